@@ -1,0 +1,165 @@
+// Keeps track of which blocks are free. A block that the last commit uses isn't handed out again
+// until the next commit, so a power cut always finds the last one whole.
+//
+// The bitmap is cut into groups of one block each. The disk has two copies of every group, which
+// commits write in turn. A group only exists once it's needed, so a large disk is ready at once.
+
+import crc
+import ../device { block_size }
+import ../problem { Problem }
+
+// The disk begins with the two superblocks, and the bitmap follows them.
+pub const bitmap_start = 2
+
+const words_per_group = block_size / 8
+const blocks_per_group = block_size * 8
+
+type Group {
+  used: [u64; words_per_group] = [0; words_per_group],
+  // What `used` was at the last commit.
+  committed: [u64; words_per_group] = [0; words_per_group],
+  // The number of blocks that are in neither.
+  available: Int = blocks_per_group,
+  // How many of the two copies on disk are out of date.
+  stale_copies: Int = 2,
+  checksum: u32 = 0,
+}
+
+pub type Space {
+  first_block: Size,
+  groups: List<Group> = [],
+  // No word of the bitmap before this one has a block available.
+  search_from: Int = 0,
+  pub readonly available: Int,
+  // The blocks that have been allocated since the last commit.
+  pub readonly fresh: Int = 0,
+  // The blocks that the next commit will make available.
+  pub readonly held: Int = 0,
+}
+
+// What a superblock has to record to find the bitmap again.
+pub data Summary { group_count: Size, checksum: u32 }
+
+pub fn Space.new(block_count: Size) -> Space {
+  first_block = bitmap_start + 2 * block_count.ceil_div(blocks_per_group)
+  Space { first_block, available: max(block_count - first_block, 0) }
+}
+
+// Reads the bitmap that the commit of this generation saved.
+pub fn Space.load(block_count: Size, generation: Size, summary: Summary) -> Space {
+  var space = Space.new(block_count), bytes = [u8(0); block_size]
+  for number in 0..summary.group_count {
+    device.load(location(number, generation), edit bytes)
+
+    // A commit that never finished may have written to the other copy, so both count as stale.
+    var group = Group { checksum: crc.crc32c(0, bytes) }
+    for word in 0..words_per_group { group.used[word] = bytes.load_le64(word * 8) }
+    group.commit()
+    space.available -= blocks_per_group - group.available
+    space.groups.push(group)
+  }
+
+  if space.summary() != summary { fail Problem.damaged }
+  space
+}
+
+// Takes the lowest block that's available.
+pub fn Space.allocate(edit self) -> Size {
+  require @available > 0
+
+  loop {
+    number = @search_from / words_per_group
+    if number == @groups.size { @groups.push(Group {}) }
+    edit group = @groups[number]
+    if group.available == 0 {
+      @search_from = (number + 1) * words_per_group
+      continue
+    }
+
+    word = @search_from % words_per_group
+    if available_bit(group.used[word], group.committed[word]) is some(bit) {
+      group.used[word] |= u64(1) << bit
+      group.available -= 1
+      group.stale_copies = 2
+      @available -= 1
+      @fresh += 1
+      return @first_block + @search_from * 64 + bit
+    }
+
+    @search_from += 1
+  }
+}
+
+pub fn Space.free(edit self, block: Size) {
+  if not @is_used(block) { panic("a block was freed twice") }
+
+  index = block - @first_block
+  edit group = @groups[index / blocks_per_group]
+  word = index / 64 % words_per_group
+  mask = u64(1) << (index % 64)
+  group.used[word] &= ~mask
+  group.stale_copies = 2
+  if (group.committed[word] & mask) != 0 {
+    @held += 1
+    return
+  }
+
+  group.available += 1
+  @available += 1
+  @fresh -= 1
+  @search_from = min(@search_from, index / 64)
+}
+
+pub fn Space.is_used(self, block: Size) -> Bool {
+  index = block - @first_block
+  if index < 0 { return false }
+  group = @groups.get(index / blocks_per_group) else return false
+  ((group.used[index / 64 % words_per_group] >> (index % 64)) & 1) == 1
+}
+
+pub fn Space.used_count(self) -> Int {
+  @groups.sum(group => blocks_per_group - group.available) - @held
+}
+
+// Writes the bitmap for a commit, and makes the held blocks available. Nothing may be allocated
+// from then until that commit is durable.
+pub fn Space.save(edit self, generation: Size) -> Summary {
+  var bytes = [u8(0); block_size]
+  for number, edit group in @groups {
+    if group.stale_copies == 0 { continue }
+    for word in 0..words_per_group { bytes.store_le64(word * 8, group.used[word]) }
+    device.store(location(number, generation), bytes)
+    group.checksum = crc.crc32c(0, bytes)
+    group.stale_copies -= 1
+    group.commit()
+  }
+
+  if @held > 0 { @search_from = 0 }
+  @available += @held
+  @held = 0
+  @fresh = 0
+  @summary()
+}
+
+fn Space.summary(self) -> Summary {
+  var checksum: u32 = 0
+  for group in @groups { checksum = crc.crc32c(checksum, group.checksum.le_bytes()) }
+  Summary { group_count: @groups.size, checksum }
+}
+
+fn Group.commit(edit self) {
+  @committed = @used
+  @available = blocks_per_group - @used.sum(word => Int(word.count_ones()))
+}
+
+fn location(group: Size, generation: Size) -> Size { bitmap_start + 2 * group + generation % 2 }
+
+fn available_bit(used: u64, committed: u64) -> Int? {
+  claim (result is none) == ((used | committed) == u64.max_value())
+  claim if result is some(bit) {
+    0 <= bit < 64 and ((used >> bit) & 1) == 0 and ((committed >> bit) & 1) == 0
+  }
+
+  available = ~(used | committed)
+  if available == 0 { none } else { Int(available.trailing_zeros()) }
+}
