@@ -79,10 +79,13 @@ pub fn Page.has_room(self, key: Key, value: [u8]) -> Bool {
 pub fn Page.insert(edit self, row: Int, key: Key, value: [u8]) {
   require 0 <= row <= @count(), value.size <= max_value_size, @has_room(key, value)
 
+  if @field(lowest_at) - offset_at(@count()) < row_size(key, value) { @compact() }
+  @insert_in_gap(row, key, value)
+}
+
+fn Page.insert_in_gap(edit self, row: Int, key: Key, value: [u8]) {
   size = row_size(key, value)
   count = @count()
-  if @field(lowest_at) - offset_at(count) < size { @compact() }
-
   cell = @field(lowest_at) - (size - offset_size)
   value_at = cell + cell_header_size + key.tail.size
   @bytes.store_le64(cell, u64(key.head))
@@ -134,7 +137,7 @@ pub fn Page.split_to_insert(edit self, row: Int, key: Key, value: [u8]) -> Page 
 
 fn Page.compact(edit self) {
   var packed = Page.new(@level())
-  packed.append(self, 0, @count())
+  for row in 0..@count() { packed.insert_in_gap(row, @key(row), @value(row)) }
   self = packed
 }
 
