@@ -1,0 +1,187 @@
+// A copy-on-write B+tree. Above the leaves, each row holds the pointer to a child and a key that
+// nothing in that child is below. The first row's key is never looked at.
+
+import ./page { Key, Page }
+import ./pager { FrameId, Pager, Pointer }
+
+// Where a row was found. It's only good until the next call that edits the tree.
+pub type Found { frame: FrameId, row: Int }
+
+// A page on the way from the root to a leaf, and the row that was followed from it.
+type Ancestor { frame: FrameId, row: Int }
+
+pub type Tree {
+  pub pager: Pager,
+  pub readonly root: Pointer,
+  pub readonly height: Size,
+  path: List<Ancestor> = [],
+}
+
+pub fn Tree.new(take pager: Pager) -> Tree {
+  root = pager.add(Page.new(0))
+  Tree { root: pager.unsaved_pointer(root), height: 1, pager }
+}
+
+pub fn Tree.at(take pager: Pager, root: Pointer, height: Size) -> Tree {
+  Tree { pager, root, height }
+}
+
+pub fn Tree.save(edit self) { @root = @pager.save(@root) }
+
+pub fn Tree.key(self, found: Found) -> Key { @pager.page(found.frame).key(found.row) }
+pub fn Tree.value(self, found: Found) -> [u8] { @pager.page(found.frame).value(found.row) }
+
+pub fn Tree.find(edit self, key: Key) -> Found? {
+  var frame = @pager.load(@root)
+  for _ in 1..@height { frame = @pager.load(@child(frame, @row_toward(frame, key))) }
+  (row, is_there) = @pager.page(frame).search(key)
+  if is_there { Found { frame, row } } else { none }
+}
+
+// Returns the first row whose key isn't below this one, or with `skips_equal`, is above it.
+pub fn Tree.seek(edit self, key: Key, skips_equal: Bool = false) -> Found? {
+  var frame = @pager.load(@root), next_subtree: Pointer? = none
+  for _ in 1..@height {
+    row = @row_toward(frame, key)
+    if row + 1 < @pager.page(frame).count() { next_subtree = @child(frame, row + 1) }
+    frame = @pager.load(@child(frame, row))
+  }
+
+  (position, is_there) = @pager.page(frame).search(key)
+  var found = position + Int(is_there and skips_equal)
+  if found == @pager.page(frame).count() {
+    // Only the root is ever empty, so the next leaf has a first row.
+    frame = @pager.load(try next_subtree)
+    while @pager.page(frame).level() > 0 { frame = @pager.load(@child(frame, 0)) }
+    found = 0
+  }
+
+  Found { frame, row: found }
+}
+
+// Adds or replaces a row. It allocates at most two blocks for each level, and one for a new root.
+pub fn Tree.put(edit self, key: Key, value: [u8]) {
+  var frame = @descend_to_change(key)
+  edit leaf = @pager.page(frame)
+  (row, is_there) = leaf.search(key)
+  if is_there and leaf.value(row).size == value.size {
+    leaf.value(row).copy_from(value)
+    return
+  }
+
+  if is_there { leaf.remove(row) }
+  var new_page = @insert(frame, row, key, value)
+  while new_page is some(right) {
+    parent = @path.pop() else { @add_root() }
+    separator = @pager.page(right).key(0)
+    tail = copy separator.tail
+    pointer = @pager.unsaved_pointer(right).encode()
+    new_page = @insert(parent.frame, parent.row + 1, Key { head: separator.head, tail }, pointer)
+  }
+}
+
+// Removes a row, if it's there. It allocates at most one block for each level.
+pub fn Tree.remove(edit self, key: Key) {
+  var frame = @descend_to_change(key)
+  (row, is_there) = @pager.page(frame).search(key)
+  if not is_there { return }
+  @pager.page(frame).remove(row)
+
+  while @pager.page(frame).used() < page.capacity / 4 and @path.pop() is some(parent) {
+    if @pager.page(frame).count() == 0 {
+      @pager.discard(frame)
+      @pager.page(parent.frame).remove(parent.row)
+    } else {
+      @absorb_neighbor(frame, parent)
+    }
+
+    frame = parent.frame
+  }
+
+  while @height > 1 {
+    root = @pager.load(@root)
+    if @pager.page(root).count() > 1 { break }
+    @root = @child(root, 0)
+    @height -= 1
+    @pager.discard(root)
+  }
+}
+
+fn Tree.row_toward(self, frame: FrameId, key: Key) -> Int {
+  (row, is_there) = @pager.page(frame).search(key, 1)
+  if is_there { row } else { row - 1 }
+}
+
+fn Tree.child(self, frame: FrameId, row: Int) -> Pointer {
+  Pointer.decode(@pager.page(frame).value(row))
+}
+
+// Makes the pages from the root to the key's leaf changeable, and leaves the ancestors in `path`.
+fn Tree.descend_to_change(edit self, key: Key) -> FrameId {
+  @path.clear()
+  var frame = @pager.load_to_change(@root)
+  @root = @pager.unsaved_pointer(frame)
+  for _ in 1..@height {
+    parent = Ancestor { frame, row: @row_toward(frame, key) }
+    frame = @pager.load_to_change(@child(frame, parent.row))
+    @point_to(frame, parent)
+    @path.push(parent)
+  }
+
+  frame
+}
+
+fn Tree.point_to(edit self, frame: FrameId, parent: Ancestor) {
+  pointer = @pager.unsaved_pointer(frame).encode()
+  @pager.page(parent.frame).value(parent.row).copy_from(pointer)
+}
+
+// Returns the new page on the right, if this one had to split.
+fn Tree.insert(edit self, frame: FrameId, row: Int, key: Key, value: [u8]) -> FrameId? {
+  edit target = @pager.page(frame)
+  if target.has_room(key, value) {
+    target.insert(row, key, value)
+    return none
+  }
+
+  right = target.split_to_insert(row, key, value)
+  @pager.add(right)
+}
+
+fn Tree.add_root(edit self) -> Ancestor {
+  var root = Page.new(@height)
+  root.insert(0, Key { head: 0, tail: "" }, @root.encode())
+  frame = @pager.add(root)
+  @root = @pager.unsaved_pointer(frame)
+  @height += 1
+  Ancestor { frame, row: 0 }
+}
+
+// Moves a neighbor's rows into a page that has few, if they fit.
+fn Tree.absorb_neighbor(edit self, frame: FrameId, parent: Ancestor) {
+  if @pager.page(parent.frame).count() == 1 { return }
+  neighbor_row = if parent.row > 0 { parent.row - 1 } else { 1 }
+  neighbor = @pager.load(@child(parent.frame, neighbor_row))
+  (left, right) = if parent.row > 0 { (neighbor, frame) } else { (frame, neighbor) }
+  right_row = max(parent.row, neighbor_row)
+
+  separator = @pager.page(parent.frame).key(right_row)
+  merged = merge(@pager.page(left), separator, @pager.page(right)) else return
+  @pager.page(frame) = merged
+  @pager.discard(neighbor)
+  @pager.page(parent.frame).remove(right_row)
+  @point_to(frame, Ancestor { frame: parent.frame, row: right_row - 1 })
+}
+
+fn merge(left: Page, separator: Key, right: Page) -> Page? {
+  // The key of an inner page's first row will be looked at from now on, so it has to be right.
+  key = if right.level() > 0 { separator } else { right.key(0) }
+  if left.used() + right.used() + key.tail.size - right.key(0).tail.size > page.capacity {
+    return none
+  }
+
+  var merged = left
+  merged.insert(merged.count(), key, right.value(0))
+  merged.append(right, 1, right.count())
+  merged
+}

@@ -1,0 +1,74 @@
+import random
+import ../device { Device }
+import ../memory_disk { MemoryDisk }
+import ./space { Space }
+
+with Device = MemoryDisk.new(10_000)
+
+type Rows = List<((Int, List<u8>), List<u8>)>
+
+fn Tree.rows(edit self) -> Rows {
+  var rows = Rows(), head = 0, tail = List<u8>()
+  while @seek(Key { head, tail }, skips_equal: rows.size > 0) is some(found) {
+    rows.push(((@key(found).head, copy @key(found).tail), copy @value(found)))
+    (head, tail) = rows[rows.size - 1].0
+  }
+
+  rows
+}
+
+// Long keys make the tree tall with few rows.
+fn tail_for(number: Int) -> List<u8> {
+  List.filled(if number % 5 == 0 { 1 } else { page.max_tail_size }, u8(number % 200))
+}
+
+test "a tree agrees with a Map as it grows, is reloaded and shrinks to nothing" (seed: u16) {
+  var rng = random.new(seed), model = Map<(Int, List<u8>), List<u8>>()
+  var tree = Tree.new(Pager.new(Space.new(10_000), 8))
+  for generation in 0..12 {
+    for _ in 0..100 {
+      number = rng.below(1000)
+      key = Key { head: number / 200, tail: tail_for(number) }
+      name = (key.head, copy key.tail)
+      found = tree.find(key)
+      expect found.map(row => copy tree.value(row)) == model.get(name)
+
+      (available, height) = (tree.pager.space.available, tree.height)
+      if rng.chance(0.8) {
+        model[name] = List.filled(rng.below(4) * 256, u8(rng.below(256)))
+        tree.put(key, model[name])
+        expect available - tree.pager.space.available <= 2 * height + 1
+      } else {
+        model.swap_remove(name)
+        tree.remove(key)
+        expect available - tree.pager.space.available <= height
+      }
+    }
+
+    tree.save()
+    summary = tree.pager.space.save(generation)
+    tree = Tree.at(Pager.new(Space.load(10_000, generation, summary), 8), tree.root, tree.height)
+  }
+
+  expect tree.height >= 3 and tree.rows() == model.into_list().sorted()
+  var names = model.keys()
+  rng.shuffle(edit names)
+  for index, name in names {
+    tree.remove(Key { head: name.0, tail: name.1 })
+    model.swap_remove(name)
+    if index % 100 == 0 { expect tree.rows() == model.into_list().sorted() }
+  }
+
+  expect tree.rows() == [] and tree.pager.space.used_count() == 1
+}
+
+test "pages are merged when most of their rows have gone" {
+  var tree = Tree.new(Pager.new(Space.new(10_000), 8))
+  for head in 0..10_000 { tree.put(Key { head, tail: "" }, "sixteen bytes...") }
+  expect tree.pager.space.used_count() <= 75
+  for head in 0..10_000 {
+    if head % 100 != 0 { tree.remove(Key { head, tail: "" }) }
+  }
+
+  expect tree.pager.space.used_count() <= 4 and tree.rows().size == 100
+}
