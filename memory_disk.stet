@@ -7,7 +7,7 @@ import ./device { Device, block_size }
 
 const sector_size = 512
 
-pub type MemoryDisk {
+pub shared type MemoryDisk {
   size: Size,
   blocks: Map<Int, List<u8>> = Map(),
   // What each block held at the last flush, if it has been written since. A blank one is empty.

@@ -1,0 +1,201 @@
+// Rows and blocks that change together. A change runs from `begin` to `end`, and commits only come
+// between changes, so a power cut keeps all of a change or none of it.
+
+import ../device { Device, block_size }
+import ../problem { Problem }
+import ./page { Key }
+import ./pager { Pager, Pointer }
+import ./space { Space }
+import ./superblock { Superblock, Totals }
+import ./tree { Found, Tree }
+
+// The most paths through the tree that a removal changes. A run of neighboring rows counts as two,
+// since each page in between is freed before the next is touched.
+pub const rows_per_removal = 8
+
+pub data Options {
+  // How many blocks of names and block maps are kept in memory.
+  cache_blocks: Size = 4096,
+  // The volume syncs by itself once it has written this many blocks since the last time.
+  sync_after_blocks: Size = 16_384,
+}
+
+pub type Store {
+  pub totals: Totals,
+  pub readonly tree: Tree,
+  pub readonly generation: Size,
+  block_count: Size,
+  sync_after_blocks: Size,
+  // The superblock that a commit writes first. The other one is whole while this one may be torn.
+  first_superblock: Size,
+  has_uncommitted: Bool = true,
+  // If a change or a commit fails partway, this stays set, and everything is refused from then on.
+  is_busy: Bool = false,
+}
+
+// Nothing is on the disk until the first commit.
+pub fn Store.new(totals: Totals, options: Options) -> Store {
+  if superblock.find() is not none { fail Problem.disk_in_use }
+  block_count = Device.block_count()
+  space = Space.new(block_count)
+  if space.available == 0 { fail Problem.no_space }
+  Store {
+    totals,
+    tree: Tree.new(Pager.new(space, options.cache_blocks)),
+    generation: 0,
+    block_count,
+    sync_after_blocks: options.sync_after_blocks,
+    first_superblock: 0,
+  }
+}
+
+pub fn Store.mount(options: Options) -> Store {
+  // If only the program died, its last commit may not be durable yet, and we're about to reuse the
+  // blocks of the one before.
+  device.flush()
+
+  (found, block) = superblock.find() else fail Problem.no_volume
+  if found.block_count > Device.block_count() { fail Problem.damaged }
+  space = Space.load(found.block_count, found.generation, found.bitmap)
+  var store = Store {
+    totals: found.totals,
+    tree: Tree.at(Pager.new(space, options.cache_blocks), found.root, found.height),
+    generation: found.generation,
+    block_count: found.block_count,
+    sync_after_blocks: options.sync_after_blocks,
+    first_superblock: 1 - block,
+  }
+
+  // This mends a torn superblock, and gives each mount a generation of its own.
+  store.commit()
+  store
+}
+
+pub fn Store.refuse_if_stopped(self) {
+  if @is_busy { fail Problem.stopped }
+}
+
+pub fn Store.commit(edit self) {
+  claim if succeeds and old @has_uncommitted { last Device.flush returned :done }
+
+  @refuse_if_stopped()
+  if not @has_uncommitted { return }
+  @is_busy = true
+  @generation += 1
+  @tree.save()
+  bytes = Superblock {
+    generation: @generation,
+    block_count: @block_count,
+    root: @tree.root,
+    height: @tree.height,
+    bitmap: @tree.pager.space.save(@generation),
+    totals: @totals,
+  }.encode()
+
+  device.flush()
+  device.store(@first_superblock, bytes)
+  device.flush()
+
+  // With a second copy, damage to one can't take the volume back to an older commit.
+  device.store(1 - @first_superblock, bytes)
+  @has_uncommitted = false
+  @is_busy = false
+}
+
+// Says whether a change of this many rows and blocks fits, and still leaves room for a removal. The
+// extra levels allow for the tree growing meanwhile.
+pub fn Store.has_room(edit self, rows: Size, blocks: Size = 0) -> Bool {
+  @make_room(blocks + rows * (2 * @tree.height + 3) + removal_cost(@tree.height + 2))
+}
+
+pub fn Store.begin(edit self, rows: Size, blocks: Size = 0) {
+  if not @has_room(rows, blocks) { fail Problem.no_space }
+  @is_busy = true
+}
+
+// Begins a change that adds no row and lengthens none, and so can be made on a full disk.
+pub fn Store.begin_removal(edit self) {
+  if not @make_room(removal_cost(@tree.height)) { fail Problem.no_space }
+  @is_busy = true
+}
+
+pub fn Store.end(edit self) {
+  require @is_busy
+
+  @has_uncommitted = true
+  @is_busy = false
+}
+
+pub fn Store.find(edit self, key: Key) -> Found? { @tree.find(key) }
+
+pub fn Store.seek(edit self, key: Key, skips_equal: Bool = false) -> Found? {
+  @tree.seek(key, skips_equal)
+}
+
+pub fn Store.put(edit self, key: Key, value: [u8]) {
+  require @is_busy
+
+  @tree.put(key, value)
+}
+
+pub fn Store.remove(edit self, key: Key) {
+  require @is_busy
+
+  @tree.remove(key)
+}
+
+// Writes data to new blocks, with one call of the device for each run of them.
+pub fn Store.write_blocks(edit self, data: [u8], edit pointers: [Pointer]) {
+  require @is_busy, data.size == pointers.size * block_size
+
+  for index, edit pointer in pointers {
+    pointer = Pointer.to(@tree.pager.space.allocate(), data.chunk(index, block_size))
+  }
+
+  var start = 0
+  while start < pointers.size {
+    end = end_of_run(pointers, start)
+    device.store(pointers[start].block, data[start * block_size..end * block_size])
+    start = end
+  }
+}
+
+pub fn read_blocks(pointers: [Pointer], edit into: [u8]) {
+  require into.size == pointers.size * block_size
+
+  var start = 0
+  while start < pointers.size {
+    end = end_of_run(pointers, start)
+    device.load(pointers[start].block, edit into[start * block_size..end * block_size])
+    start = end
+  }
+
+  for index, pointer in pointers { pointer.verify(into.chunk(index, block_size)) }
+}
+
+pub fn Store.free_block(edit self, pointer: Pointer) {
+  require @is_busy
+
+  @tree.pager.space.free(pointer.block)
+}
+
+fn Store.make_room(edit self, blocks: Int) -> Bool {
+  @refuse_if_stopped()
+  space = @tree.pager.space
+  if space.fresh > @sync_after_blocks
+      or @tree.pager.changed_count > @tree.pager.capacity / 2
+      or space.available < blocks <= space.available + space.held {
+    @commit()
+  }
+
+  blocks <= @tree.pager.space.available
+}
+
+// The one block is for the new end of a file that's cut short.
+fn removal_cost(height: Int) -> Int { rows_per_removal * height + 1 }
+
+fn end_of_run(pointers: [Pointer], start: Int) -> Int {
+  var end = start + 1
+  while end < pointers.size and pointers[end].block == pointers[end - 1].block + 1 { end += 1 }
+  end
+}

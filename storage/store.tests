@@ -1,0 +1,108 @@
+import ../memory_disk { MemoryDisk }
+
+with Device = MemoryDisk.new(200)
+
+fn new_store() -> Store {
+  var store = Store.new(Totals { old_volume: 7, next_id: 0, blocks_left: 1 << 70 }, Options {})
+  store.commit()
+  store
+}
+
+// A version is a number that's kept in the totals and in a block that a row points to.
+fn Store.set_version(edit self, version: u8) {
+  key = Key { head: 1, tail: "" }
+  var pointers = [Pointer { block: 0, checksum: 0 }]
+  @begin(1, 1)
+  if @find(key) is some(found) { @free_block(Pointer.decode(@tree.value(found))) }
+  @write_blocks([version; block_size], edit pointers)
+  @put(key, pointers[0].encode())
+  @totals.next_id = version
+  @end()
+}
+
+fn Store.version(edit self) -> Int {
+  var bytes = [u8(0); block_size]
+  if @find(Key { head: 1, tail: "" }) is some(found) {
+    read_blocks([Pointer.decode(@tree.value(found))], edit bytes)
+  }
+
+  expect @totals == Totals { old_volume: 7, next_id: bytes[0], blocks_left: 1 << 70 }
+  bytes[0]
+}
+
+// Mounts and commits versions until the disk fails. Returns the last that was acknowledged.
+fn commit_until_failure(start: Int, calls: Size) -> Int {
+  var acknowledged = start
+  Device.fail_after(calls)
+  {
+    var store = Store.mount(Options {})
+    loop {
+      store.set_version(u8(store.version() + 1))
+      store.commit()
+      acknowledged = store.totals.next_id
+    }
+  } catch :device_failed {}
+
+  Device.recover()
+  acknowledged
+}
+
+fn mounted_version() -> Int {
+  var store = Store.mount(Options {})
+  store.version()
+}
+
+test "a commit is all or nothing, wherever the program dies and the power then fails" {
+  _ = new_store()
+  first = commit_until_failure(0, each(0..30))
+  if each(true, false) { Device.cut_power(1) }
+  second = commit_until_failure(first, each(0..12))
+  Device.cut_power(each(0..4))
+  expect second == first and first <= mounted_version() <= first + 1
+}
+
+test "either superblock is enough, and damage to both is reported" {
+  var store = new_store()
+  store.set_version(1)
+  store.commit()
+  Device.damage(each(0, 1), 20)
+  expect mounted_version() == 1
+
+  Device.damage(0, 20)
+  Device.damage(1, 20)
+  expect Store.mount(Options {}) fails :damaged
+  expect new_store() fails :damaged
+}
+
+test "a blank disk isn't mounted, and a used one isn't formatted" {
+  expect Store.mount(Options {}) fails :no_volume
+  _ = new_store()
+  expect new_store() fails :disk_in_use
+}
+
+test "a change that fails partway is never committed" {
+  var store = new_store()
+  store.set_version(1)
+  store.commit()
+  Device.fail_after(0)
+  expect store.set_version(2) fails :device_failed
+  Device.recover()
+  expect store.commit() fails :stopped
+  expect store.set_version(3) fails :stopped
+  expect mounted_version() == 1
+}
+
+test "a change that needs the held blocks commits to get them, and one that can't fit is refused" {
+  var store = new_store(), pointers = [Pointer { block: 0, checksum: 0 }; 150]
+  for _ in 0..3 {
+    store.begin(0, 150)
+    store.write_blocks(List.filled(150 * block_size, u8(1)), edit pointers)
+    store.end()
+    expect store.begin(0, 150) fails :no_space
+    store.commit()
+
+    store.begin_removal()
+    for pointer in pointers { store.free_block(pointer) }
+    store.end()
+  }
+}

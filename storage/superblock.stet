@@ -1,0 +1,86 @@
+// The block that a commit writes last, and that everything else is found from. Blocks 0 and 1 each
+// hold a copy.
+
+import crc
+import ../device { Device, block_size }
+import ../problem { Problem }
+import ./pager { Pointer }
+import ./space { Summary }
+
+// The last character is the format's version.
+const magic = "move-in1"
+const checksum_at = block_size - 4
+
+// What the file system keeps beside its rows.
+pub data Totals {
+  old_volume: u64,
+  next_id: Size,
+  // The directories and the named files that still need the old volume, and those files' blocks.
+  directories_left: Size = 0,
+  files_left: Size = 0,
+  blocks_left: i128 = 0,
+}
+
+pub data Superblock {
+  generation: Size,
+  block_count: Size,
+  root: Pointer,
+  height: Size,
+  bitmap: Summary,
+  totals: Totals,
+}
+
+pub fn Superblock.encode(self) -> List<u8> {
+  var bytes = copy magic.bytes
+  for number in [@generation, @block_count, @height, @bitmap.group_count] {
+    bytes.put_le_i64(number)
+  }
+
+  bytes.put_le32(@bitmap.checksum)
+  bytes.extend(@root.encode())
+  bytes.put_le64(@totals.old_volume)
+  for number in [@totals.next_id, @totals.directories_left, @totals.files_left] {
+    bytes.put_le_i64(number)
+  }
+
+  bytes.put_le64(u64.wrap(@totals.blocks_left))
+  bytes.put_le64(u64(@totals.blocks_left >> 64))
+  bytes.grow_to(checksum_at, 0)
+  bytes.put_le32(crc.crc32c(0, bytes))
+  bytes
+}
+
+// Returns the newest whole copy and its block, or none if the disk has never held a volume.
+pub fn find() -> (Superblock, Size)? {
+  if Device.block_count() < 2 { return none }
+  var both = [u8(0); 2 * block_size]
+  device.load(0, edit both)
+
+  copies = [0, 1].filter_map(block => (try decode(both.chunk(block, block_size)), block))
+  if copies.max_by(found => found.0.generation) is some(newest) { return newest }
+
+  // A power cut tears one copy at most, so two bad ones aren't a volume that was never finished.
+  if both.chunks(block_size).all(bytes => bytes.starts_with(magic)) { fail Problem.damaged }
+  none
+}
+
+fn decode(bytes: [u8]) -> Superblock? {
+  if not bytes.starts_with(magic) { return none }
+  if bytes.load_le32(checksum_at) != crc.crc32c(0, bytes[..checksum_at]) { return none }
+  Superblock {
+    generation: try size_at(bytes, 8),
+    block_count: try size_at(bytes, 16),
+    height: try size_at(bytes, 24),
+    bitmap: Summary { group_count: try size_at(bytes, 32), checksum: bytes.load_le32(40) },
+    root: Pointer.decode(bytes[44..]),
+    totals: Totals {
+      old_volume: bytes.load_le64(56),
+      next_id: try size_at(bytes, 64),
+      directories_left: try size_at(bytes, 72),
+      files_left: try size_at(bytes, 80),
+      blocks_left: (i128(try size_at(bytes, 96)) << 64) + bytes.load_le64(88),
+    },
+  }
+}
+
+fn size_at(bytes: [u8], at: Int) -> Size? { Size.of(try bytes.le_i64(at)) }
