@@ -1,0 +1,30 @@
+with OldVolume = MemoryOldVolume.new(page_size: 2)
+
+fn listing(directory: u64, cursor: u64) -> Listing {
+  :listed(found) = OldVolume.list(directory, cursor) else panic("it should be readable")
+  found
+}
+
+test "a directory is listed a page at a time, and linked names have one id" {
+  OldVolume.add_file("/a", "stars")
+  OldVolume.add_link("/a", "/b")
+  OldVolume.add_link("/a", "/deep/er/c")
+
+  first = listing(0, 0)
+  expect first.entries.map(entry => entry.name) == ["a", "b"]
+  expect first.entries.all(entry => {
+    entry.id == 1 and entry.kind == :file(OldFile { size: 5, links: 3 })
+  })
+
+  rest = listing(0, try first.next)
+  expect rest.entries.map(entry => entry.kind) == [:directory] and rest.next is none
+  expect OldVolume.entries_listed == 3
+}
+
+test "a file can be read, unless it has been made unreadable" {
+  OldVolume.add_file("/a", "stars")
+  var bytes = [u8(0); 3]
+  expect OldVolume.read_file(1, 1, edit bytes) is :done and bytes[..] == "tar"
+  OldVolume.set_unreadable("/a", true)
+  expect OldVolume.read_file(1, 1, edit bytes) is :failed and OldVolume.bytes_read == 3
+}

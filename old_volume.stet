@@ -1,0 +1,38 @@
+// The volume that's being replaced. It's only ever read, and mustn't change until it's removable.
+
+pub module
+
+// `volume` tells this volume from any other, as a serial number does. `root` is its top directory.
+pub data Identity { volume: u64, root: u64 }
+
+// How many names a file has. A count that's too high only delays freeing a deleted file, so if you
+// don't know it, give `Int.max_value()`. It must never be too low.
+pub type LinkCount = Int where it >= 1
+
+pub data OldFile { size: Size, links: LinkCount }
+pub type OldKind = directory | file(OldFile)
+
+// The id is an inode number. Two entries have the same one only if they're names of the same file.
+pub data OldEntry { name: List<u8>, id: u64, kind: OldKind }
+
+// Some of a directory's entries, in any order, and the cursor for the rest if there may be more.
+pub data Listing { entries: List<OldEntry>, next: u64? }
+
+pub port OldVolume {
+  identify() within forever -> found(Identity) | failed
+
+  // A listing starts at cursor 0. Cursors are saved, so they have to work after a restart.
+  list(directory: u64, cursor: u64) within forever -> listed(Listing) | failed
+
+  // Fills all of `into`, which never reaches past the end of the file.
+  read_file(file: u64, at: Size, edit into: [u8]) within forever -> done | failed
+}
+
+// Stands in for an old volume that has been taken away.
+pub data Unplugged {}
+
+pub Unplugged is OldVolume {
+  fn identify(self) -> OldVolume.identify { :failed }
+  fn list(self, _directory: u64, _cursor: u64) -> OldVolume.list { :failed }
+  fn read_file(self, _file: u64, _at: Size, edit _into: [u8]) -> OldVolume.read_file { :failed }
+}
