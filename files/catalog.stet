@@ -1,0 +1,113 @@
+// The file system's tables, which all share the store's tree.
+
+import ../storage/page { Key }
+import ../storage/store { Store }
+import ./node { File, Id, Kind, Node }
+
+// A key's head is a table and an id.
+//
+//   table                id          tail       value
+//   nodes                node                   the node
+//   names                directory   name       id and kind
+//   spans                file        number     where its blocks are
+//   links                            old id     id
+//   directories_to_move  directory
+//   files_to_move        file
+pub type Table = nodes | names | spans | links | directories_to_move | files_to_move
+
+const id_bits = 57
+
+pub fn key(within: Table, id: Id, tail: [u8] = "") -> Key {
+  Key { head: (Int(within) << id_bits) | Int(id), tail }
+}
+
+// What a name refers to.
+pub data Target { id: Id, kind: Kind }
+
+pub data Entry { name: List<u8>, target: Target }
+
+pub type Catalog {
+  pub store: Store,
+  // Whether the old volume has shown that it's the right one, since the mount or its last failure.
+  pub knows_old_volume: Bool = false,
+}
+
+pub fn Catalog.new_id(edit self) -> Id {
+  @store.totals.next_id += 1
+  Id(@store.totals.next_id - 1)
+}
+
+pub fn Catalog.find_node(edit self, id: Id) -> Node? {
+  found = try @store.find(key(:nodes, id))
+  Node.decode(@store.tree.value(found))
+}
+
+pub fn Catalog.node(edit self, id: Id) -> Node {
+  @find_node(id) else panic("a name or a queue refers to a node that doesn't exist")
+}
+
+pub fn Catalog.file(edit self, id: Id) -> File {
+  :file(file) = @node(id) else panic("a directory was taken for a file")
+  file
+}
+
+// Every change to a node comes through these three, which keep the walk's queues and the totals in
+// step with it. Each changes at most two rows.
+
+pub fn Catalog.add_node(edit self, id: Id, added: Node) { @change_node(id, none, added) }
+pub fn Catalog.save_node(edit self, id: Id, changed: Node) { @change_node(id, @node(id), changed) }
+pub fn Catalog.remove_node(edit self, id: Id) { @change_node(id, @node(id), none) }
+
+fn Catalog.change_node(edit self, id: Id, before: Node?, after: Node?) {
+  if after is some(changed) {
+    var row = [u8(0); node.max_row_size]
+    size = changed.encode(edit row)
+    @store.put(key(:nodes, id), row[..size])
+  } else {
+    @store.remove(key(:nodes, id))
+  }
+
+  was_queued = @count(before, -1)
+  is_queued = @count(after, 1)
+  if was_queued is some(queue) and is_queued is none { @store.remove(key(queue, id)) }
+  if is_queued is some(queue) and was_queued is none { @store.put(key(queue, id), "") }
+}
+
+// If a node needs the old volume, adds it to the totals or takes it off, and returns its queue.
+fn Catalog.count(edit self, counted: Node?, sign: Int) -> Table? {
+  present = try counted
+  if not present.needs_old_volume() { return none }
+  edit totals = @store.totals
+  :file(file) = present else {
+    totals.directories_left += sign
+    return :directories_to_move
+  }
+
+  totals.files_left += sign
+  totals.blocks_left += sign * file.missing_blocks
+  :files_to_move
+}
+
+pub fn Catalog.find_name(edit self, directory: Id, name: [u8]) -> Target? {
+  found = try @store.find(key(:names, directory, name))
+  Target.decode(@store.tree.value(found))
+}
+
+// Returns the directory's first name that sorts after this one. Every name is after "".
+pub fn Catalog.name_after(edit self, directory: Id, name: [u8]) -> Entry? {
+  start = key(:names, directory, name)
+  found = try @store.seek(start, skips_equal: true)
+  next = @store.tree.key(found)
+  if next.head != start.head { return none }
+  Entry { name: next.tail, target: Target.decode(@store.tree.value(found)) }
+}
+
+pub fn Catalog.put_name(edit self, directory: Id, name: [u8], target: Target) {
+  row = (u64(Int(target.id)) << 1) | u64(target.kind is :directory)
+  @store.put(key(:names, directory, name), row.le_bytes())
+}
+
+fn Target.decode(row: [u8]) -> Target {
+  bits = Int(row.load_le64(0))
+  Target { id: Id(bits >> 1), kind: if (bits & 1) == 1 { :directory } else { :file } }
+}

@@ -1,0 +1,106 @@
+// What the volume records about each file and directory, and the rules that need nothing else.
+
+import ../device { block_size }
+import ../old_volume { OldFile }
+
+// Ids count up from the root's, and are never used again.
+pub type Id = distinct Int
+pub const root = Id(1)
+
+type Count = Int where it >= 0
+
+pub type Kind = file | directory
+
+// Where to go on listing a directory of the old volume.
+pub data Unfinished { old_id: u64, cursor: u64 = 0 }
+
+pub data File {
+  size: Size = 0,
+  // Its names here, and the most that may still turn up in unfinished directories.
+  names: Count = 1,
+  undiscovered_names: Count = 0,
+  old_id: u64 = 0,
+  // A byte below this offset comes from the old file, unless its block is here. It only ever
+  // shrinks, so what was cut off can't come back when the file grows again.
+  inherited: Size = 0,
+  // How many of the inherited blocks aren't here. None of them is before block `walked`.
+  missing_blocks: Size = 0,
+  walked: Size = 0,
+}
+
+pub type Node = file(File) | directory(Unfinished?)
+
+pub fn File.from_old(old_id: u64, found: OldFile) -> File {
+  claim result.names == 1 and result.names + result.undiscovered_names == found.links
+  claim result.size == found.size and result.inherited == found.size
+  claim (result.missing_blocks == 0) == (found.size == 0)
+
+  File {
+    size: found.size,
+    undiscovered_names: found.links - 1,
+    old_id,
+    inherited: found.size,
+    missing_blocks: found.size.ceil_div(block_size),
+  }
+}
+
+// A file whose known names have all been deleted has to be kept while another may turn up, since
+// that name has to show whatever was written to it.
+pub fn File.may_have_name(self, directories_left: Size) -> Bool {
+  @names > 0 or (@undiscovered_names > 0 and directories_left > 0)
+}
+
+// A file with no known name doesn't count. If one turns up, the directory that it's in has counted
+// until then.
+pub fn Node.needs_old_volume(self) -> Bool {
+  match self {
+    :file(file) => file.names > 0 and file.missing_blocks > 0
+    :directory(unfinished) => unfinished is not none
+  }
+}
+
+pub fn Node.kind(self) -> Kind {
+  if self is :file(_) { :file } else { :directory }
+}
+
+// A node's row is all 64-bit numbers, and its length says what it is: seven for a file, two for an
+// unfinished directory and none for a finished one. So no change to a node lengthens its row.
+pub const max_row_size = 56
+
+// Returns the length of the row.
+pub fn Node.encode(self, edit row: [u8; max_row_size]) -> Size {
+  match self {
+    :directory(none) => 0
+    :directory(some(unfinished)) => {
+      row.store_le64(0, unfinished.old_id)
+      row.store_le64(8, unfinished.cursor)
+      16
+    }
+    :file(file) => {
+      row.store_le64(0, file.old_id)
+      row.store_le64(8, u64(file.size))
+      row.store_le64(16, u64(file.names))
+      row.store_le64(24, u64(file.undiscovered_names))
+      row.store_le64(32, u64(file.inherited))
+      row.store_le64(40, u64(file.missing_blocks))
+      row.store_le64(48, u64(file.walked))
+      max_row_size
+    }
+  }
+}
+
+pub fn Node.decode(row: [u8]) -> Node {
+  match row.size {
+    0 => :directory(none)
+    16 => :directory(Unfinished { old_id: row.load_le64(0), cursor: row.load_le64(8) })
+    else => :file(File {
+      old_id: row.load_le64(0),
+      size: Int(row.load_le64(8)),
+      names: Int(row.load_le64(16)),
+      undiscovered_names: Int(row.load_le64(24)),
+      inherited: Int(row.load_le64(32)),
+      missing_blocks: Int(row.load_le64(40)),
+      walked: Int(row.load_le64(48)),
+    })
+  }
+}
