@@ -1,17 +1,34 @@
 // Every way that a call on a volume can fail.
 
-pub type Problem = no_space | no_volume | disk_in_use | device_failed | damaged | stopped
+pub type Problem =
+  | not_found
+  | not_directory
+  | invalid_name
+  | no_space
+  | old_unreadable
+  | old_invalid
+  | wrong_old_volume
+  | no_volume
+  | disk_in_use
+  | device_failed
+  | damaged
+  | stopped
 
 pub Problem is Shown {
   fn text(self) -> LogLine {
     match self {
+      :not_found => "there's no such file or directory"
+      :not_directory => "that isn't a directory"
+      :invalid_name => "a name has to have 1 to 255 bytes, and can't be . or .."
       :no_space => "the new disk is full"
+      :old_unreadable => "the old volume couldn't be read"
+      :old_invalid => "the old volume has an invalid name, or a directory with two names"
+      :wrong_old_volume => "this isn't the old volume that the move began with"
       :no_volume => "the new disk doesn't hold a volume"
       :disk_in_use => "the new disk already holds a volume"
       :device_failed => "the new disk didn't complete a read, a write or a flush"
       :damaged => "a block of the new disk doesn't match its checksum"
-      :stopped =>
-        "the new disk failed partway through a change, so the volume has to be mounted again"
+      :stopped => "a change failed partway, so the volume has to be mounted again"
     }
   }
 }

@@ -1,0 +1,78 @@
+// Brings directories across from the old volume.
+//
+// Users can only change a directory once it's finished, and a finished one is never listed again.
+// That's why a deleted name can't come back, with no record kept of deletions.
+
+import ../old_volume { OldEntry }
+import ../problem { Problem }
+import ../storage/page
+import ../storage/store { Options, Store }
+import ../storage/superblock { Totals }
+import ./catalog { Catalog, Target }
+import ./node { File, Id, Node, Unfinished }
+import ./source
+
+// A directory that has no more names to come. Only this module can make one, and each function that
+// changes a name for a user asks for it.
+pub type Finished { pub readonly id: Id }
+
+pub fn is_valid_name(name: [u8]) -> Bool {
+  1 <= name.size <= page.max_tail_size and not name.has('/') and name != "." and name != ".."
+}
+
+// Starts a volume that has nothing but an unfinished root.
+pub fn start(options: Options) -> Catalog {
+  identity = source.identify()
+  totals = Totals { old_volume: identity.volume, next_id: Int(node.root) }
+  var catalog = Catalog { store: Store.new(totals, options) }
+  catalog.store.begin(rows: 3)
+  _ = add_old_node(edit catalog, OldEntry { name: [], id: identity.root, kind: :directory })
+  catalog.store.end()
+  catalog.store.commit()
+  catalog
+}
+
+// Imports whatever is left of a directory.
+pub fn finish(edit catalog: Catalog, id: Id) -> Finished {
+  while catalog.store.totals.directories_left > 0
+      and catalog.node(id) is :directory(some(unfinished)) {
+    import_page(edit catalog, id, unfinished)
+  }
+
+  Finished { id }
+}
+
+// Each entry is a change of its own, so a directory of any size needs little memory.
+pub fn import_page(edit catalog: Catalog, directory: Id, unfinished: Unfinished) {
+  listing = source.list(edit catalog, unfinished)
+  for entry in listing.entries { import_entry(edit catalog, directory, entry) }
+
+  catalog.store.begin_removal()
+  rest = listing.next.map(cursor => Unfinished { ..unfinished, cursor })
+  catalog.save_node(directory, :directory(rest))
+  catalog.store.end()
+}
+
+fn import_entry(edit catalog: Catalog, directory: Id, entry: OldEntry) {
+  if entry.name == "." or entry.name == ".." { return }
+  if not is_valid_name(entry.name) { fail Problem.old_invalid }
+
+  // A page that was interrupted is listed again, and its names mustn't be counted twice.
+  if catalog.find_name(directory, entry.name) is not none { return }
+
+  catalog.store.begin(rows: 4)
+  target = add_old_node(edit catalog, entry)
+  catalog.put_name(directory, entry.name, target)
+  catalog.store.end()
+}
+
+fn add_old_node(edit catalog: Catalog, entry: OldEntry) -> Target {
+  added: Node = match entry.kind {
+    :directory => :directory(Unfinished { old_id: entry.id })
+    :file(found) => :file(File.from_old(entry.id, found))
+  }
+
+  id = catalog.new_id()
+  catalog.add_node(id, added)
+  Target { id, kind: added.kind() }
+}

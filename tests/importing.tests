@@ -1,0 +1,77 @@
+import ../device { Device }
+import ../memory_disk { MemoryDisk }
+import ../memory_old_volume { MemoryOldVolume }
+import ../movein { Volume }
+import ../old_volume { Listing, OldEntry, OldVolume, Unplugged }
+import ./helpers { names_in, observatory }
+
+with Device = MemoryDisk.new(1000), OldVolume = observatory()
+
+test "taking over lists nothing, and writes a few blocks however large the disk is" {
+  var disk = MemoryDisk.new(1 << 40)
+  with Device = edit disk { _ = Volume.take_over() }
+  expect disk.blocks_written == 4 and OldVolume.list never called
+}
+
+test "a path imports its own directories, once, and no others" {
+  var volume = Volume.take_over()
+  expect volume.info("/nights/jan/m31").size == 10_000
+  expect OldVolume.entries_listed == 3 + 2 + 3
+  expect volume.info("nights//jan/m42").size == 20_000
+  expect volume.info("/nights/feb/").kind == :directory
+  expect OldVolume.entries_listed == 3 + 2 + 3 and OldVolume.bytes_read == 0
+}
+
+test "a directory is listed in order, whole or in parts" {
+  var volume = Volume.take_over()
+  expect names_in(edit volume, "/") == "nights readme spare"
+  expect names_in(edit volume, "/spare") == ""
+  expect volume.list("/nights/jan", limit: 2).map(entry => entry.name) == ["log", "m31"]
+  expect volume.list("/nights/jan", after: "m31").map(entry => entry.name) == ["m42"]
+}
+
+test "a bad path is refused" {
+  var volume = Volume.take_over()
+  expect volume.info("/nights/mar") fails :not_found
+  expect volume.info("/readme/more") fails :not_directory
+  expect volume.list("/readme") fails :not_directory
+  expect volume.info("/nights/../readme") fails :invalid_name
+  expect volume.info("n".repeat(255)) fails :not_found
+  expect volume.info("n".repeat(256)) fails :invalid_name
+}
+
+test "what was imported and synced needs no old volume after a restart" {
+  var volume = Volume.take_over()
+  _ = volume.list("/nights")
+  volume.sync()
+  Device.cut_power(0)
+
+  with OldVolume = Unplugged {} {
+    volume = Volume.mount()
+    expect names_in(edit volume, "/nights") == "feb jan"
+    expect volume.list("/nights/jan") fails :old_unreadable
+  }
+
+  expect names_in(edit volume, "/nights/jan") == "log m31 m42"
+}
+
+test "a different old volume is refused" {
+  _ = Volume.take_over()
+  var volume = Volume.mount()
+  with OldVolume = MemoryOldVolume.new(serial: 2) {
+    expect volume.list("/") fails :wrong_old_volume
+  }
+}
+
+fn answer_with(names: [Str]) -> OldVolume.list {
+  entries = names.map(name => OldEntry { name: name.bytes, id: 99, kind: :directory })
+  :listed(Listing { entries, next: none })
+}
+
+test "the old volume's . and .. are passed over, and a name that no path can reach is reported" {
+  var volume = Volume.take_over()
+  OldVolume.list.answer_next(answer_with([each("", "a/b")]))
+  expect volume.list("/") fails :old_invalid
+  OldVolume.list.answer_next(answer_with([".", "..", "a"]))
+  expect names_in(edit volume, "/") == "a"
+}
