@@ -9,6 +9,7 @@ import ../storage/page
 import ../storage/store { Options, Store }
 import ../storage/superblock { Totals }
 import ./catalog { Catalog, Target }
+import ./links
 import ./node { File, Id, Node, Unfinished }
 import ./source
 
@@ -60,10 +61,30 @@ fn import_entry(edit catalog: Catalog, directory: Id, entry: OldEntry) {
   // A page that was interrupted is listed again, and its names mustn't be counted twice.
   if catalog.find_name(directory, entry.name) is not none { return }
 
+  known = find_known_file(edit catalog, entry)
   catalog.store.begin(rows: 4)
-  target = add_old_node(edit catalog, entry)
+  target = match known {
+    some((id, file)) => reunite(edit catalog, id, file)
+    none => add_old_node(edit catalog, entry)
+  }
+
   catalog.put_name(directory, entry.name, target)
   catalog.store.end()
+}
+
+// Returns the file that an earlier name of this entry's was imported as.
+fn find_known_file(edit catalog: Catalog, entry: OldEntry) -> (Id, File)? {
+  id = try links.find(edit catalog, entry.id)
+  if entry.kind is :directory { fail Problem.old_invalid }
+  :file(file) = catalog.node(id) else fail Problem.old_invalid
+  (id, file)
+}
+
+fn reunite(edit catalog: Catalog, id: Id, file: File) -> Target {
+  reunited = file.with_discovered_name()
+  catalog.save_node(id, :file(reunited))
+  if reunited.undiscovered_names == 0 { links.forget(edit catalog, file.old_id) }
+  Target { id, kind: :file }
 }
 
 fn add_old_node(edit catalog: Catalog, entry: OldEntry) -> Target {
@@ -74,5 +95,7 @@ fn add_old_node(edit catalog: Catalog, entry: OldEntry) -> Target {
 
   id = catalog.new_id()
   catalog.add_node(id, added)
+  has_one_name = added is :file(file) and file.undiscovered_names == 0
+  if not has_one_name { links.remember(edit catalog, entry.id, id) }
   Target { id, kind: added.kind() }
 }

@@ -44,6 +44,13 @@ pub fn File.from_old(old_id: u64, found: OldFile) -> File {
   }
 }
 
+// The new name takes the file as it is now, and nothing from its own entry on the old volume.
+pub fn File.with_discovered_name(self) -> File {
+  require @undiscovered_names > 0
+
+  File { ..self, names: @names + 1, undiscovered_names: @undiscovered_names - 1 }
+}
+
 // A file whose known names have all been deleted has to be kept while another may turn up, since
 // that name has to show whatever was written to it.
 pub fn File.may_have_name(self, directories_left: Size) -> Bool {

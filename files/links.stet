@@ -1,0 +1,22 @@
+// The on-disk table that reunites hard links. It maps an old id to the node that was made for it,
+// for as long as another of its names may turn up. Files with one name never enter it.
+//
+// Directories are entered too. One that's met twice would make the walk endless.
+
+import ./catalog { Catalog, key }
+import ./node { Id }
+
+const no_id = Id(0)
+
+pub fn find(edit catalog: Catalog, old_id: u64) -> Id? {
+  found = try catalog.store.find(key(:links, no_id, old_id.be_bytes()))
+  Id(Int(catalog.store.tree.value(found).load_le64(0)))
+}
+
+pub fn remember(edit catalog: Catalog, old_id: u64, id: Id) {
+  catalog.store.put(key(:links, no_id, old_id.be_bytes()), u64(Int(id)).le_bytes())
+}
+
+pub fn forget(edit catalog: Catalog, old_id: u64) {
+  catalog.store.remove(key(:links, no_id, old_id.be_bytes()))
+}
