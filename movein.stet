@@ -8,8 +8,9 @@ pub module
 
 import ./device { Device }
 import ./files/catalog { Catalog, Target }
+import ./files/contents
 import ./files/importing
-import ./files/node
+import ./files/node { File, Id }
 import ./files/paths
 import ./old_volume { OldVolume }
 import ./problem
@@ -24,18 +25,26 @@ pub data Entry { name: List<u8>, kind: Kind }
 // Two names have the same id exactly if they share a file. A directory's size is 0.
 pub data Info { id: Int, kind: Kind, size: Size }
 
+// An open file. It follows the file through renames, and doesn't have to be closed. It's only for
+// the volume that gave it, and goes stale when the file is deleted or the volume is mounted again.
+pub type Handle { id: Id, mount_number: Size }
+
 // It can't be copied, since two of them would hand out the same blocks.
-pub unique type Volume { catalog: Catalog }
+pub unique type Volume {
+  catalog: Catalog,
+  // After a power cut an id may go to another file, so a handle says which mount it's from.
+  mount_number: Size,
+}
 
 // Starts a new volume on the disk, which at once appears to hold all that the old volume does.
 pub fn Volume.take_over(options: Options = Options {}) -> Volume fails Problem
     uses Device, OldVolume.identify {
-  Volume { catalog: importing.start(options) }
+  Volume.of(importing.start(options))
 }
 
 // Goes on with the volume that's on the disk, as it was at its last sync.
 pub fn Volume.mount(options: Options = Options {}) -> Volume fails Problem uses Device {
-  Volume { catalog: Catalog { store: Store.mount(options) } }
+  Volume.of(Catalog { store: Store.mount(options) })
 }
 
 // Makes everything so far survive a power cut. Call it before you drop the volume.
@@ -63,6 +72,49 @@ pub fn Volume.list(edit self, path: [u8], after: [u8] = "", limit: Size? = none)
   }
 
   entries
+}
+
+// Imports the directories on the path, and none of the file's contents.
+pub fn Volume.open(edit self, path: [u8]) -> Handle fails Problem uses Device, OldVolume {
+  claim OldVolume.read_file never called
+
+  target = @resolve(path)
+  if target.kind is :directory { fail Problem.is_directory }
+  Handle { id: target.id, mount_number: @mount_number }
+}
+
+pub fn Volume.size(edit self, handle: Handle) -> Size fails Problem uses Device {
+  @file(handle).size
+}
+
+// Returns how many bytes it read, which is fewer than `into` holds only at the end of the file.
+pub fn Volume.read(edit self, handle: Handle, at: Size, edit into: [u8]) -> Size fails Problem
+    uses Device, OldVolume {
+  var file = @file(handle)
+  contents.read(edit @catalog, handle.id, edit file, at, edit into)
+}
+
+// Reads a whole file into memory.
+pub fn Volume.read_all(edit self, path: [u8]) -> List<u8> fails Problem uses Device, OldVolume {
+  handle = @open(path)
+  var bytes = List.filled(@size(handle), u8(0))
+  _ = @read(handle, 0, edit bytes)
+  bytes
+}
+
+fn Volume.of(take catalog: Catalog) -> Volume {
+  Volume { mount_number: catalog.store.generation, catalog }
+}
+
+fn Volume.file(edit self, handle: Handle) -> File {
+  @catalog.store.refuse_if_stopped()
+  if handle.mount_number == @mount_number
+      and @catalog.find_node(handle.id) is some(:file(file))
+      and file.may_have_name(@catalog.store.totals.directories_left) {
+    return file
+  }
+
+  fail Problem.stale_handle
 }
 
 fn Volume.resolve(edit self, path: [u8]) -> Target {

@@ -3,7 +3,9 @@
 pub type Problem =
   | not_found
   | not_directory
+  | is_directory
   | invalid_name
+  | stale_handle
   | no_space
   | old_unreadable
   | old_invalid
@@ -19,7 +21,9 @@ pub Problem is Shown {
     match self {
       :not_found => "there's no such file or directory"
       :not_directory => "that isn't a directory"
+      :is_directory => "that's a directory"
       :invalid_name => "a name has to have 1 to 255 bytes, and can't be . or .."
+      :stale_handle => "the file has been deleted, or was opened before the volume was mounted"
       :no_space => "the new disk is full"
       :old_unreadable => "the old volume couldn't be read"
       :old_invalid => "the old volume has an invalid name, or a directory with two names"

@@ -21,6 +21,14 @@ pub fn list(edit catalog: Catalog, directory: Unfinished) -> Listing {
   listing
 }
 
+pub fn read(edit catalog: Catalog, old_id: u64, at: Size, edit into: [u8]) {
+  confirm_identity(edit catalog)
+  if OldVolume.read_file(old_id, at, edit into) is not :done {
+    catalog.knows_old_volume = false
+    fail Problem.old_unreadable
+  }
+}
+
 // Another volume's inode numbers would bring in the wrong contents without any error.
 fn confirm_identity(edit catalog: Catalog) {
   if catalog.knows_old_volume { return }

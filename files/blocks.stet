@@ -1,0 +1,112 @@
+// Reads and replaces whole blocks within one span of a file.
+
+import ../device { block_size }
+import ../storage/pager { Pointer }
+import ../storage/store { Store }
+import ./catalog { Catalog }
+import ./node { File, Id }
+import ./source
+import ./span { Slot, Span, blocks_per_span }
+
+const zero_block = [u8(0); block_size]
+const no_pointers = [Pointer { block: 0, checksum: 0 }; blocks_per_span]
+
+pub type Origin = new_disk | old_volume | nowhere
+
+// Where a block's bytes have to be read from.
+pub fn origin(file: File, span: Span, index: Int) -> Origin {
+  match span.slots[index] {
+    :stored(_) => :new_disk
+    :absent if (span.first_block() + index) * block_size < file.inherited => :old_volume
+    :absent | :zeros => :nowhere
+  }
+}
+
+// Returns where the blocks that have the same origin as this one end, going no further than
+// `limit`.
+pub fn end_of_run(file: File, span: Span, start: Int, limit: Int) -> Int {
+  require 0 <= start < limit <= blocks_per_span
+  claim start < result <= limit
+  claim every index in start..result { origin(file, span, index) == origin(file, span, start) }
+
+  first = origin(file, span, start)
+  var end = start + 1
+  while end < limit and origin(file, span, end) == first { end += 1 }
+  end
+}
+
+// Fills `into` with the span's blocks from `first` on, and changes nothing. Returns whether any of
+// them came from the old volume.
+pub fn fetch(edit catalog: Catalog, file: File, span: Span, first: Int, edit into: [u8]) -> Bool {
+  limit = first + into.size / block_size
+  var start = first, has_old = false
+  while start < limit {
+    end = end_of_run(file, span, start, limit)
+    edit run = into[(start - first) * block_size..(end - first) * block_size]
+    match origin(file, span, start) {
+      :nowhere => run.fill(0)
+      :new_disk => read_stored(span.slots[start..end], edit run)
+      :old_volume => {
+        at = (span.first_block() + start) * block_size
+        inherited = min(run.size, file.inherited - at)
+        source.read(edit catalog, file.old_id, at, edit run[..inherited])
+        run[inherited..].fill(0)
+        has_old = true
+      }
+    }
+
+    start = end
+  }
+
+  has_old
+}
+
+// Stores those of the fetched blocks that were on the old volume. It's the only way that migration
+// puts anything in a file.
+pub fn adopt(edit store: Store, edit file: File, edit span: Span, first: Int, fetched: [u8]) {
+  // Migration never replaces a block that's already here.
+  claim every index in 0..blocks_per_span {
+    old span.slots[index] is :absent or span.slots[index] == old span.slots[index]
+  }
+
+  limit = first + fetched.size / block_size
+  var start = first
+  while start < limit {
+    end = end_of_run(file, span, start, limit)
+    if origin(file, span, start) is :old_volume {
+      run = fetched[(start - first) * block_size..(end - first) * block_size]
+      write_slots(edit store, run, edit span.slots[start..end])
+      file.missing_blocks -= end - start
+    }
+
+    start = end
+  }
+}
+
+// Saves a file and its span, which changes at most three rows.
+pub fn save(edit catalog: Catalog, id: Id, file: File, span: Span) {
+  span.save(edit catalog, id)
+  catalog.save_node(id, :file(file))
+}
+
+fn read_stored(slots: [Slot], edit into: [u8]) {
+  var pointers = no_pointers
+  for index, slot in slots {
+    :stored(pointer) = slot else panic("a run has a single origin")
+    pointers[index] = pointer
+  }
+
+  store.read_blocks(pointers[..slots.size], edit into)
+}
+
+fn write_slots(edit store: Store, data: [u8], edit slots: [Slot]) {
+  var pointers = no_pointers, start = 0
+  while start < slots.size {
+    var end = start
+    while end < slots.size and data.chunk(end, block_size) != zero_block { end += 1 }
+    store.write_blocks(data[start * block_size..end * block_size], edit pointers[start..end])
+    for index in start..end { slots[index] = :stored(pointers[index]) }
+    if end < slots.size { slots[end] = :zeros }
+    start = end + 1
+  }
+}

@@ -1,0 +1,58 @@
+// Where a run of a file's blocks are. Each span is one row, and one that's all absent has none.
+
+import ../storage/pager { Pointer, pointer_size }
+import ./catalog { Catalog, key }
+import ./node { Id }
+
+pub const blocks_per_span = 64
+
+// An absent block is still on the old volume if the file inherits it, and otherwise is a hole.
+// `zeros` is a block that's here but takes no space, which keeps a sparse file sparse.
+pub type Slot = absent | zeros | stored(Pointer)
+
+pub type Span { pub readonly number: Size, pub slots: [Slot; blocks_per_span] }
+
+// No data is ever in blocks 0 and 1, so a row uses those for the first two cases.
+const absent_block = 0
+const zeros_block = 1
+
+pub fn Span.first_block(self) -> Int { @number * blocks_per_span }
+
+pub fn Span.load(edit catalog: Catalog, id: Id, number: Size) -> Span {
+  found =
+    catalog.store.find(key(:spans, id, u64(number).be_bytes())) else return Span.decode(number, "")
+
+  Span.decode(number, catalog.store.tree.value(found))
+}
+
+// Absent blocks at the end are left out, so a small file has a small row.
+pub fn Span.save(self, edit catalog: Catalog, id: Id) {
+  last = @slots.find_last_where(slot => slot is not :absent) else {
+    catalog.store.remove(key(:spans, id, u64(@number).be_bytes()))
+    return
+  }
+
+  var row = [u8(0); blocks_per_span * pointer_size]
+  for index, slot in @slots[..last + 1] {
+    pointer = match slot {
+      :absent => Pointer { block: absent_block, checksum: 0 }
+      :zeros => Pointer { block: zeros_block, checksum: 0 }
+      :stored(stored) => stored
+    }
+
+    row.chunk(index, pointer_size).copy_from(pointer.encode())
+  }
+
+  catalog.store.put(key(:spans, id, u64(@number).be_bytes()), row[..(last + 1) * pointer_size])
+}
+
+fn Span.decode(number: Size, row: [u8]) -> Span {
+  var span = Span { number, slots: [Slot.absent; blocks_per_span] }
+  for index in 0..row.size / pointer_size {
+    pointer = Pointer.decode(row.chunk(index, pointer_size))
+    if pointer.block == absent_block { continue }
+    span.slots[index] = if pointer.block == zeros_block { :zeros } else { :stored(pointer) }
+  }
+
+  span
+}
