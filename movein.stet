@@ -102,6 +102,13 @@ pub fn Volume.read_all(edit self, path: [u8]) -> List<u8> fails Problem uses Dev
   bytes
 }
 
+// Writes all of the data or none of it, even if the power fails. A gap before it reads as zeros.
+pub fn Volume.write(edit self, handle: Handle, at: Size, data: [u8]) fails Problem
+    uses Device, OldVolume {
+  var file = @file(handle)
+  contents.write(edit @catalog, handle.id, edit file, at, data)
+}
+
 fn Volume.of(take catalog: Catalog) -> Volume {
   Volume { mount_number: catalog.store.generation, catalog }
 }

@@ -6,6 +6,7 @@ pub type Problem =
   | is_directory
   | invalid_name
   | stale_handle
+  | too_large
   | no_space
   | old_unreadable
   | old_invalid
@@ -24,6 +25,7 @@ pub Problem is Shown {
       :is_directory => "that's a directory"
       :invalid_name => "a name has to have 1 to 255 bytes, and can't be . or .."
       :stale_handle => "the file has been deleted, or was opened before the volume was mounted"
+      :too_large => "a file can't be larger than 2^56 bytes"
       :no_space => "the new disk is full"
       :old_unreadable => "the old volume couldn't be read"
       :old_invalid => "the old volume has an invalid name, or a directory with two names"

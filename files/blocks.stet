@@ -83,6 +83,22 @@ pub fn adopt(edit store: Store, edit file: File, edit span: Span, first: Int, fe
   }
 }
 
+// Replaces blocks with a user's data. The old volume is never asked for them again.
+pub fn overwrite(edit store: Store, edit file: File, edit span: Span, first: Int, data: [u8]) {
+  require 0 <= first, first + data.size / block_size <= blocks_per_span
+  claim if succeeds {
+    every index in first..first + data.size / block_size { span.slots[index] is not :absent }
+  }
+
+  end = first + data.size / block_size
+  for index in first..end {
+    if origin(file, span, index) is :old_volume { file.missing_blocks -= 1 }
+    if span.slots[index] is :stored(pointer) { store.free_block(pointer) }
+  }
+
+  write_slots(edit store, data, edit span.slots[first..end])
+}
+
 // Saves a file and its span, which changes at most three rows.
 pub fn save(edit catalog: Catalog, id: Id, file: File, span: Span) {
   span.save(edit catalog, id)
@@ -100,6 +116,10 @@ fn read_stored(slots: [Slot], edit into: [u8]) {
 }
 
 fn write_slots(edit store: Store, data: [u8], edit slots: [Slot]) {
+  claim if succeeds {
+    every slot in slots { slot is not :absent }
+  }
+
   var pointers = no_pointers, start = 0
   while start < slots.size {
     var end = start

@@ -1,10 +1,13 @@
-// A file's bytes, at any offset.
+// A file's bytes, at any offset. Whatever is past the end of a file in its last block is zero.
 
 import ../device { block_size }
+import ../problem { Problem }
 import ./blocks
 import ./catalog { Catalog }
 import ./node { File, Id }
 import ./span { Span, blocks_per_span }
+
+type Block = [u8; block_size]
 
 // Returns how many bytes it read, which is fewer than were asked for only at the end of the file.
 pub fn read(edit catalog: Catalog, id: Id, edit file: File, at: Size, edit into: [u8]) -> Size {
@@ -27,6 +30,58 @@ pub fn read(edit catalog: Catalog, id: Id, edit file: File, at: Size, edit into:
   }
 
   count
+}
+
+// Writes all of the data as one change. What can fail without harm is done before that begins.
+pub fn write(edit catalog: Catalog, id: Id, edit file: File, at: Size, data: [u8]) {
+  if data.is_empty() { return }
+  end = Size.of(at + data.size) else fail Problem.too_large
+
+  // The data is a part of a block, then whole blocks, and then a part, any of which may be empty.
+  middle_start = min(at.round_up(block_size), end)
+  middle_end = max(end - end % block_size, middle_start)
+  head = patched_block(edit catalog, id, file, at, data[..middle_start - at])
+  tail = patched_block(edit catalog, id, file, middle_end, data[middle_end - at..])
+
+  first = at / block_size
+  last = (end - 1) / block_size
+  spans = last / blocks_per_span - first / blocks_per_span + 1
+  catalog.store.begin(rows: spans + 4, blocks: last - first + 1)
+  middle = data[middle_start - at..middle_end - at]
+  if head is some(bytes) { put_blocks(edit catalog, id, edit file, first, bytes) }
+  put_blocks(edit catalog, id, edit file, middle_start / block_size, middle)
+  if tail is some(bytes) { put_blocks(edit catalog, id, edit file, last, bytes) }
+  file.size = max(file.size, end)
+  catalog.save_node(id, :file(file))
+  catalog.store.end()
+}
+
+// Returns the block that `at` is in, as it will be once `part` is written there.
+fn patched_block(edit catalog: Catalog, id: Id, file: File, at: Size, part: [u8]) -> Block? {
+  if part.is_empty() { return none }
+  offset = at % block_size
+  start = at - offset
+  var bytes = [u8(0); block_size]
+  if start < file.size and (offset > 0 or at + part.size < file.size) {
+    span = Span.load(edit catalog, id, start / block_size / blocks_per_span)
+    _ = blocks.fetch(edit catalog, file, span, start / block_size % blocks_per_span, edit bytes)
+  }
+
+  bytes[offset..offset + part.size].copy_from(part)
+  bytes
+}
+
+fn put_blocks(edit catalog: Catalog, id: Id, edit file: File, first: Size, data: [u8]) {
+  var block = first, rest = data
+  while not rest.is_empty() {
+    index = block % blocks_per_span
+    part = rest.first_items((blocks_per_span - index) * block_size)
+    var span = Span.load(edit catalog, id, block / blocks_per_span)
+    blocks.overwrite(edit catalog.store, edit file, edit span, index, part)
+    span.save(edit catalog, id)
+    block += part.size / block_size
+    rest = rest[part.size..]
+  }
 }
 
 // Reads blocks of one span, and keeps those that came from the old volume. On a full disk the read
