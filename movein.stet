@@ -10,6 +10,7 @@ import ./device { Device }
 import ./files/catalog { Catalog, Target }
 import ./files/contents
 import ./files/importing
+import ./files/naming
 import ./files/node { File, Id }
 import ./files/paths
 import ./old_volume { OldVolume }
@@ -109,6 +110,38 @@ pub fn Volume.write(edit self, handle: Handle, at: Size, data: [u8]) fails Probl
   contents.write(edit @catalog, handle.id, edit file, at, data)
 }
 
+// Cuts a file short, or extends it with zeros.
+pub fn Volume.resize(edit self, handle: Handle, size: Size) fails Problem uses Device, OldVolume {
+  var file = @file(handle)
+  contents.resize(edit @catalog, handle.id, edit file, size)
+}
+
+// Makes an empty file. It fails if the name exists, even if only the old volume knew it so far.
+pub fn Volume.create(edit self, path: [u8]) -> Handle fails Problem uses Device, OldVolume {
+  names = @split(path)
+  Handle { id: naming.create(edit @catalog, names, :file(File {})), mount_number: @mount_number }
+}
+
+pub fn Volume.make_directory(edit self, path: [u8]) fails Problem uses Device, OldVolume {
+  _ = naming.create(edit @catalog, @split(path), :directory(none))
+}
+
+// Gives a file another name.
+pub fn Volume.link(edit self, existing: [u8], path: [u8]) fails Problem uses Device, OldVolume {
+  naming.link(edit @catalog, @split(existing), @split(path))
+}
+
+// Moves a name in one step, and replaces a file or an empty directory that's in the way.
+pub fn Volume.rename(edit self, old_path: [u8], new_path: [u8]) fails Problem
+    uses Device, OldVolume {
+  naming.rename(edit @catalog, @split(old_path), @split(new_path))
+}
+
+// Removes a file's name, or an empty directory.
+pub fn Volume.remove(edit self, path: [u8]) fails Problem uses Device, OldVolume {
+  naming.remove(edit @catalog, @split(path))
+}
+
 fn Volume.of(take catalog: Catalog) -> Volume {
   Volume { mount_number: catalog.store.generation, catalog }
 }
@@ -124,7 +157,12 @@ fn Volume.file(edit self, handle: Handle) -> File {
   fail Problem.stale_handle
 }
 
-fn Volume.resolve(edit self, path: [u8]) -> Target {
+fn Volume.resolve(edit self, path: [u8]) -> Target { paths.resolve(edit @catalog, @split(path)) }
+
+// Each call that takes a path starts here, so none of them sees a change that was half made.
+fn Volume.split(self, path: [u8]) -> List<[u8]> {
+  from path
+
   @catalog.store.refuse_if_stopped()
-  paths.resolve(edit @catalog, paths.split(path))
+  paths.split(path)
 }

@@ -2,6 +2,9 @@
 
 pub type Problem =
   | not_found
+  | already_exists
+  | not_empty
+  | inside_itself
   | not_directory
   | is_directory
   | invalid_name
@@ -21,6 +24,9 @@ pub Problem is Shown {
   fn text(self) -> LogLine {
     match self {
       :not_found => "there's no such file or directory"
+      :already_exists => "that name already exists"
+      :not_empty => "the directory isn't empty"
+      :inside_itself => "a directory can't be moved inside itself"
       :not_directory => "that isn't a directory"
       :is_directory => "that's a directory"
       :invalid_name => "a name has to have 1 to 255 bytes, and can't be . or .."

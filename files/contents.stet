@@ -97,3 +97,53 @@ fn pull(edit catalog: Catalog, id: Id, edit file: File, block: Size, edit into: 
   blocks.save(edit catalog, id, file, span)
   catalog.store.end()
 }
+
+// Cuts a file short, or extends it with zeros. It needs neither free space nor the old volume.
+pub fn resize(edit catalog: Catalog, id: Id, edit file: File, size: Size) {
+  last_block = if size < file.size { cut_block(edit catalog, id, file, size) } else { none }
+  catalog.store.begin_removal()
+  if last_block is some(bytes) {
+    put_blocks(edit catalog, id, edit file, size / block_size, bytes)
+  }
+
+  if size < file.size { drop_from(edit catalog, id, edit file, size) }
+  file.size = size
+  catalog.save_node(id, :file(file))
+  catalog.store.end()
+}
+
+// Returns the block that a file will end in, if it's stored and has to have its end cleared.
+fn cut_block(edit catalog: Catalog, id: Id, file: File, size: Size) -> Block? {
+  if size % block_size == 0 { return none }
+  span = Span.load(edit catalog, id, size / block_size / blocks_per_span)
+  index = size / block_size % blocks_per_span
+  if blocks.origin(file, span, index) is not :new_disk { return none }
+
+  var bytes = [u8(0); block_size]
+  _ = blocks.fetch(edit catalog, file, span, index, edit bytes)
+  bytes[size % block_size..].fill(0)
+  bytes
+}
+
+// Frees the blocks that lie wholly past this size, and stops inheriting anything past it.
+pub fn drop_from(edit catalog: Catalog, id: Id, edit file: File, size: Size) {
+  kept = size.ceil_div(block_size)
+  inherited_blocks = file.inherited.ceil_div(block_size)
+  var dropped_missing = max(inherited_blocks - kept, 0), number = kept / blocks_per_span
+  loop {
+    var span = Span.next_saved(edit catalog, id, number) else break
+    for index in max(kept - span.first_block(), 0)..blocks_per_span {
+      slot = replace(edit span.slots[index], :absent)
+      if slot is :stored(pointer) { catalog.store.free_block(pointer) }
+      if slot is not :absent and span.first_block() + index < inherited_blocks {
+        dropped_missing -= 1
+      }
+    }
+
+    span.save(edit catalog, id)
+    number = span.number + 1
+  }
+
+  file.missing_blocks -= dropped_missing
+  file.inherited = min(file.inherited, size)
+}

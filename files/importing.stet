@@ -76,7 +76,7 @@ fn import_entry(edit catalog: Catalog, directory: Id, entry: OldEntry) {
 fn find_known_file(edit catalog: Catalog, entry: OldEntry) -> (Id, File)? {
   id = try links.find(edit catalog, entry.id)
   if entry.kind is :directory { fail Problem.old_invalid }
-  :file(file) = catalog.node(id) else fail Problem.old_invalid
+  some(:file(file)) = catalog.find_node(id) else fail Problem.old_invalid
   (id, file)
 }
 

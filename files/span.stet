@@ -25,6 +25,14 @@ pub fn Span.load(edit catalog: Catalog, id: Id, number: Size) -> Span {
   Span.decode(number, catalog.store.tree.value(found))
 }
 
+// Returns the file's first span, from this number on, that has a row.
+pub fn Span.next_saved(edit catalog: Catalog, id: Id, number: Size) -> Span? {
+  found = try catalog.store.seek(key(:spans, id, u64(number).be_bytes()))
+  next = catalog.store.tree.key(found)
+  if next.head != key(:spans, id).head { return none }
+  Span.decode(Int(next.tail.load_be64(0)), catalog.store.tree.value(found))
+}
+
 // Absent blocks at the end are left out, so a small file has a small row.
 pub fn Span.save(self, edit catalog: Catalog, id: Id) {
   last = @slots.find_last_where(slot => slot is not :absent) else {

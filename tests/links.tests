@@ -33,3 +33,17 @@ test "a directory with a second name is reported, since it could lead round in a
   expect volume.list("/best") fails :old_invalid
   expect volume.list("/raw").size == 3
 }
+
+test "a name that's found later shows what was written, even after every known name has gone" {
+  var volume = Volume.take_over()
+  file = volume.open("/raw/m31")
+  volume.write(file, 0, "stacked")
+  volume.remove("/raw/m31")
+  volume.rename("/raw/twin", "/raw/andromeda")
+  volume.write(file, 7, " twice")
+  volume.sync()
+  Device.cut_power(0)
+
+  volume = Volume.mount()
+  expect volume.read_all("/best/m31") == concat(["stacked twice", noise(10_000)[13..]])
+}

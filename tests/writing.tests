@@ -53,3 +53,28 @@ test "the last byte that a file can have is usable" {
   volume.write(file, (1 << 56) - 1, "x")
   expect volume.read(file, (1 << 56) - 2, edit bytes) == 2 and bytes[..2] == [0, 'x']
 }
+
+test "what was cut off doesn't come back when the file grows again" {
+  size = each(0, 1, 4096, 5000, 19_999)
+  var volume = Volume.take_over()
+  file = volume.open(m42)
+  if each(true, false) { _ = volume.read_all(m42) }
+  with OldVolume = Unplugged {} {
+    volume.resize(file, size)
+    expect volume.size(file) == size
+    volume.resize(file, 30_000)
+  }
+
+  expect volume.read_all(m42) == noise(20_000, 42)[..size] + List.filled(30_000 - size, u8(0))
+}
+
+test "cutting a file short frees its blocks" {
+  var volume = Volume.take_over()
+  file = volume.open(m42)
+  for round in 0..3 {
+    volume.write(file, 0, noise(3_000_000, round))
+    volume.resize(file, 10)
+  }
+
+  expect volume.read_all(m42) == noise(10, 2)
+}
