@@ -13,6 +13,7 @@ import ./files/importing
 import ./files/naming
 import ./files/node { File, Id }
 import ./files/paths
+import ./files/walk { Walk }
 import ./old_volume { OldVolume }
 import ./problem
 import ./storage/store { Store }
@@ -26,6 +27,9 @@ pub data Entry { name: List<u8>, kind: Kind }
 // Two names have the same id exactly if they share a file. A directory's size is 0.
 pub data Info { id: Int, kind: Kind, size: Size }
 
+// What's known to need the old volume. The files and blocks can rise as directories are imported.
+pub data Progress { directories_left: Size, files_left: Size, blocks_left: i128 }
+
 // An open file. It follows the file through renames, and doesn't have to be closed. It's only for
 // the volume that gave it, and goes stale when the file is deleted or the volume is mounted again.
 pub type Handle { id: Id, mount_number: Size }
@@ -33,6 +37,7 @@ pub type Handle { id: Id, mount_number: Size }
 // It can't be copied, since two of them would hand out the same blocks.
 pub unique type Volume {
   catalog: Catalog,
+  walk: Walk,
   // After a power cut an id may go to another file, so a handle says which mount it's from.
   mount_number: Size,
 }
@@ -142,8 +147,38 @@ pub fn Volume.remove(edit self, path: [u8]) fails Problem uses Device, OldVolume
   naming.remove(edit @catalog, @split(path))
 }
 
+// Does one small piece of the background walk, such as a page of a listing or 256 KiB of a file.
+// Call it whenever there's time. It returns false once the move is complete and synced. After a
+// failure, the next call goes on with something else, and comes back to that later.
+pub fn Volume.step(edit self) -> Bool fails Problem uses Device, OldVolume {
+  if @walk.step(edit @catalog) { return true }
+  @sync()
+  false
+}
+
+pub fn Volume.progress(self) -> Progress fails Problem {
+  @catalog.store.refuse_if_stopped()
+  totals = @catalog.store.totals
+  Progress {
+    directories_left: totals.directories_left,
+    files_left: totals.files_left,
+    blocks_left: totals.blocks_left,
+  }
+}
+
+// Says whether nothing reachable depends on the old volume. It syncs before it says yes, so that a
+// power cut can't bring back a state that does.
+pub fn Volume.old_volume_is_removable(edit self) -> Bool fails Problem uses Device {
+  claim if succeeds and result { Store.commit returned _ }
+
+  left = @progress()
+  if left.directories_left > 0 or left.files_left > 0 { return false }
+  @sync()
+  true
+}
+
 fn Volume.of(take catalog: Catalog) -> Volume {
-  Volume { mount_number: catalog.store.generation, catalog }
+  Volume { mount_number: catalog.store.generation, catalog, walk: Walk.new() }
 }
 
 fn Volume.file(edit self, handle: Handle) -> File {

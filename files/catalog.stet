@@ -21,6 +21,8 @@ pub fn key(within: Table, id: Id, tail: [u8] = "") -> Key {
   Key { head: (Int(within) << id_bits) | Int(id), tail }
 }
 
+pub fn id_in(head: Int) -> Id { Id(head & ((1 << id_bits) - 1)) }
+
 // What a name refers to.
 pub data Target { id: Id, kind: Kind }
 

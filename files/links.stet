@@ -10,7 +10,16 @@ const no_id = Id(0)
 
 pub fn find(edit catalog: Catalog, old_id: u64) -> Id? {
   found = try catalog.store.find(key(:links, no_id, old_id.be_bytes()))
-  Id(Int(catalog.store.tree.value(found).load_le64(0)))
+  decode(catalog.store.tree.value(found))
+}
+
+// Returns some old id and its node, unless the table is empty.
+pub fn first(edit catalog: Catalog) -> (u64, Id)? {
+  start = key(:links, no_id)
+  found = try catalog.store.seek(start)
+  row = catalog.store.tree.key(found)
+  if row.head != start.head { return none }
+  (row.tail.load_be64(0), decode(catalog.store.tree.value(found)))
 }
 
 pub fn remember(edit catalog: Catalog, old_id: u64, id: Id) {
@@ -20,3 +29,5 @@ pub fn remember(edit catalog: Catalog, old_id: u64, id: Id) {
 pub fn forget(edit catalog: Catalog, old_id: u64) {
   catalog.store.remove(key(:links, no_id, old_id.be_bytes()))
 }
+
+fn decode(value: [u8]) -> Id { Id(Int(value.load_le64(0))) }
