@@ -147,6 +147,12 @@ pub fn Volume.remove(edit self, path: [u8]) fails Problem uses Device, OldVolume
   naming.remove(edit @catalog, @split(path))
 }
 
+// Removes a name and all that's below it. What hasn't been imported yet never is. Like `rm -r`, it
+// may have removed only some of it if the power fails.
+pub fn Volume.remove_tree(edit self, path: [u8]) fails Problem uses Device, OldVolume {
+  naming.remove_tree(edit @catalog, @split(path))
+}
+
 // Does one small piece of the background walk, such as a page of a listing or 256 KiB of a file.
 // Call it whenever there's time. It returns false once the move is complete and synced. After a
 // failure, the next call goes on with something else, and comes back to that later.
@@ -164,6 +170,14 @@ pub fn Volume.progress(self) -> Progress fails Problem {
     files_left: totals.files_left,
     blocks_left: totals.blocks_left,
   }
+}
+
+// Lists the paths that still need the old volume, such as those that the walk can't read. It looks
+// at every imported name until it has found `limit` of them.
+pub fn Volume.dependents(edit self, limit: Size? = none) -> List<List<u8>> fails Problem
+    uses Device {
+  @catalog.store.refuse_if_stopped()
+  paths.dependents(edit @catalog, limit)
 }
 
 // Says whether nothing reachable depends on the old volume. It syncs before it says yes, so that a

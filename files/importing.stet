@@ -43,6 +43,17 @@ pub fn finish(edit catalog: Catalog, id: Id) -> Finished {
   Finished { id }
 }
 
+// Finishes a directory by giving up the names that haven't been imported.
+pub fn abandon(edit catalog: Catalog, id: Id) -> Finished {
+  if catalog.node(id).needs_old_volume() {
+    catalog.store.begin_removal()
+    catalog.save_node(id, :directory(none))
+    catalog.store.end()
+  }
+
+  Finished { id }
+}
+
 // Each entry is a change of its own, so a directory of any size needs little memory.
 pub fn import_page(edit catalog: Catalog, directory: Id, unfinished: Unfinished) {
   listing = source.list(edit catalog, unfinished)

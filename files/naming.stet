@@ -2,7 +2,7 @@
 
 import ../problem { Problem }
 import ../storage/store
-import ./catalog { Catalog, Target, key }
+import ./catalog { Catalog, Entry, Target, key }
 import ./contents
 import ./importing { Finished }
 import ./node { File, Id, Node }
@@ -37,6 +37,32 @@ pub fn remove(edit catalog: Catalog, names: [[u8]]) {
   target = place.target(edit catalog) else fail Problem.not_found
   refuse_unless_empty(edit catalog, target)
   unlink(edit catalog, place, target)
+}
+
+// A name that's waiting to be removed.
+type Doomed { directory: Finished, entry: Entry }
+
+// Removes one name at a time, from the bottom up.
+pub fn remove_tree(edit catalog: Catalog, names: [[u8]]) {
+  top = locate(edit catalog, names)
+  target = top.target(edit catalog) else fail Problem.not_found
+  var stack: List<Doomed> = [
+    Doomed { directory: top.directory, entry: Entry { name: top.name, target } },
+  ]
+
+  while stack.pop() is some(doomed) {
+    if doomed.entry.target.kind is :directory {
+      directory = importing.abandon(edit catalog, doomed.entry.target.id)
+      if catalog.name_after(directory.id, "") is some(entry) {
+        stack.push(doomed)
+        stack.push(Doomed { directory, entry })
+        continue
+      }
+    }
+
+    place = Place { directory: doomed.directory, name: doomed.entry.name }
+    unlink(edit catalog, place, doomed.entry.target)
+  }
 }
 
 // Replaces whatever has the new name, as POSIX does. An unfinished directory moves unfinished.

@@ -3,7 +3,7 @@
 import ../problem { Problem }
 import ./catalog { Catalog, Target }
 import ./importing { Finished }
-import ./node
+import ./node { Id }
 
 // Splits a path into its names. Slashes at the ends, and repeated ones, mean nothing.
 pub fn split(path: [u8]) -> List<[u8]> {
@@ -31,4 +31,28 @@ pub fn resolve(edit catalog: Catalog, names: [[u8]]) -> Target {
 pub fn enter(edit catalog: Catalog, target: Target) -> Finished {
   if target.kind is :file { fail Problem.not_directory }
   importing.finish(edit catalog, target.id)
+}
+
+// Returns the paths that still need the old volume, in order, without importing anything.
+pub fn dependents(edit catalog: Catalog, limit: Size?) -> List<List<u8>> {
+  var found = List<List<u8>>(), path = List<u8>()
+  if limit != 0 and catalog.node(node.root).needs_old_volume() { found.push("/") }
+
+  // Each directory on the way down, and the last name that was visited in it.
+  var stack: List<(Id, List<u8>)> = [(node.root, [])]
+  while found.size != limit and edit stack.last() is some(top) {
+    path.truncate(path.size - top.1.size - Int(not top.1.is_empty()))
+    entry = catalog.name_after(top.0, top.1) else {
+      stack.pop()
+      continue
+    }
+
+    top.1 = entry.name
+    path.push('/')
+    path.extend(entry.name)
+    if catalog.node(entry.target.id).needs_old_volume() { found.push(path) }
+    if entry.target.kind is :directory { stack.push((entry.target.id, [])) }
+  }
+
+  found
 }

@@ -74,3 +74,12 @@ test "a full disk still lets a file be deleted, which makes room" {
   file = volume.create("/large")
   volume.write(file, 0, noise(3_000_000))
 }
+
+test "a tree is removed without importing the rest of it" {
+  var volume = Volume.take_over()
+  _ = volume.read_all("/nights/jan/m31")
+  listed = OldVolume.entries_listed
+  volume.remove_tree("/nights")
+  expect OldVolume.entries_listed == listed and names_in(edit volume, "/") == "readme spare"
+  expect volume.dependents() == ["/readme", "/spare"]
+}

@@ -115,3 +115,19 @@ test "a walk that fills the disk goes on once there's room" {
   while volume.step() {}
   with OldVolume = Unplugged {} { expect volume.read_all("/second") == noise(2_500_000, 2) }
 }
+
+test "what can't be read can be found and given up, which frees the old volume" {
+  OldVolume.set_unreadable("/nights/jan/m31", true)
+  OldVolume.set_unreadable("/nights/feb", true)
+  var volume = Volume.take_over()
+  expect volume.dependents() == ["/"] and volume.dependents(limit: 0) == []
+  for _ in 0..30 {
+    _ = volume.step() catch :old_unreadable { true }
+  }
+
+  expect volume.dependents() == ["/nights/feb", "/nights/jan/m31"]
+  expect volume.dependents(limit: 1) == ["/nights/feb"]
+
+  for path in volume.dependents() { volume.remove_tree(path) }
+  expect volume.old_volume_is_removable() and volume.dependents() == []
+}
