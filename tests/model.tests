@@ -1,0 +1,200 @@
+// What users should see: a plain file system that was copied from the old volume all at once. It
+// knows nothing of migration, and calls none of the package's code.
+
+import random
+import ../memory_old_volume { MemoryOldVolume }
+import ../movein { Problem }
+import ./helpers { noise }
+
+pub type Call =
+  | create(Text)
+  | make_directory(Text)
+  | link(Text, Text)
+  | rename(Text, Text)
+  | remove(Text)
+  | remove_tree(Text)
+  | write(Text, Size, List<u8>)
+  | resize(Text, Size)
+  | read(Text, Size, Size)
+  | list(Text)
+
+pub type Item = directory | file(Int)
+
+// For a file, the lowest of the paths that share it, and its contents.
+pub type Seen = directory | file(Text, List<u8>)
+pub type View = Map<Text, Seen>
+
+// The root's path is "", and every other path starts with a slash.
+pub data Model { items: Map<Text, Item>, files: List<Frozen<List<u8>>> = [] }
+
+pub fn Model.view(self) -> View {
+  paths = @items.keys().sorted()
+  Map.of(paths, path => {
+    :file(number) = @items[path] else return (path, Seen.directory)
+    first = paths.first_where(other => @items[other] == :file(number)) else panic("it has a path")
+    (path, Seen.file(first, @files[number].list()))
+  })
+}
+
+// Returns the bytes that were read, or the names that were listed. A failure changes nothing.
+pub fn Model.apply(edit self, call: Call) -> List<u8> fails Problem {
+  match call {
+    :create(path) => @add(path, :file(@add_contents([])))
+    :make_directory(path) => @add(path, :directory)
+    :link(existing, path) => @add(path, :file(@file(existing)))
+    :rename(before, after) => @rename(before, after)
+    :remove(path) => {
+      _ = @item(path)
+      if @below(path).size > 0 { fail :not_empty }
+      @items.swap_remove(path)
+    }
+    :remove_tree(path) => {
+      _ = @item(path)
+      for doomed in @below(path) + [path] { @items.swap_remove(doomed) }
+    }
+    :write(path, at, data) => {
+      number = @file(path)
+      @files[number].edit_value(bytes => {
+        bytes.grow_to(at + data.size, 0)
+        bytes[at..at + data.size].copy_from(data)
+      })
+    }
+    :resize(path, size) => {
+      number = @file(path)
+      @files[number].edit_value(bytes => {
+        bytes.truncate(size)
+        bytes.grow_to(size, 0)
+      })
+    }
+    :read(path, at, count) => {
+      bytes = @files[@file(path)]
+      return copy bytes[min(at, bytes.size)..min(at + count, bytes.size)]
+    }
+    :list(path) => {
+      if @item(path) is :file(_) { fail :not_directory }
+      inside = @below(path).filter(other => parent_of(other) == path).sorted()
+      return inside.map(other => copy other[path.size + 1..]).join("/").into_bytes()
+    }
+  }
+
+  []
+}
+
+fn Model.rename(edit self, before: Str, after: Str) fails Problem {
+  moved = @item(before)
+  @enter_parent(after)
+  if before == after { return }
+  if after.starts_with("{before}/") { fail :inside_itself }
+  match (moved, @items.get(after)) {
+    (:file(a), some(:file(b))) => if a == b { return }
+    (:file(_), some(:directory)) => fail :is_directory
+    (:directory, some(:file(_))) => fail :not_directory
+    else => if @below(after).size > 0 { fail :not_empty }
+  }
+
+  for path in @below(before) + [copy before] {
+    item = @items.swap_remove(path) else panic("it was just listed")
+    @items["{after}{path[before.size..]}"] = item
+  }
+}
+
+fn Model.add(edit self, path: Str, item: Item) fails Problem {
+  @enter_parent(path)
+  if @items.has(path) { fail :already_exists }
+  @items[path] = item
+}
+
+fn Model.add_contents(edit self, take bytes: List<u8>) -> Int {
+  @files.push(Frozen.of(bytes))
+  @files.size - 1
+}
+
+fn Model.enter_parent(self, path: Str) fails Problem {
+  for at, byte in path.bytes {
+    if byte != '/' { continue }
+    above = @items.get(path[..at]) else fail :not_found
+    if above is :file(_) { fail :not_directory }
+  }
+}
+
+fn Model.item(self, path: Str) -> Item fails Problem {
+  @enter_parent(path)
+  @items.get(path) else fail :not_found
+}
+
+fn Model.file(self, path: Str) -> Int fails Problem {
+  :file(number) = @item(path) else fail :is_directory
+  number
+}
+
+fn Model.below(self, path: Str) -> List<Text> {
+  @items.keys().filter(other => other.starts_with("{path}/"))
+}
+
+fn parent_of(path: Str) -> Str { path.cut_last('/').0 }
+
+// Makes a random old volume, with many hard links, and the model of it.
+pub fn random_old_volume(edit rng: random.Rng) -> (MemoryOldVolume, Model) {
+  var source = MemoryOldVolume.new(page_size: rng.between(1, 4))
+  var model = Model { items: Map.of_pairs([("", Item.directory)]) }
+  for _ in 0..rng.below(40) {
+    path = model.new_path(edit rng)
+    if model.items.has(path) { continue }
+    existing = model.old_path(edit rng)
+    if rng.chance(0.35) {
+      source.add_directory(path)
+      model.items[path] = :directory
+    } else if model.items.get(existing) is some(:file(number)) {
+      source.add_link(existing, path)
+      model.items[path] = :file(number)
+    } else {
+      bytes = noise(some_offset(edit rng), rng.below(1000))
+      source.add_file(path, bytes)
+      if rng.chance(0.2) { source.add_outside_link(path) }
+      model.items[path] = :file(model.add_contents(bytes))
+    }
+  }
+
+  (source, model)
+}
+
+pub fn Model.random_call(self, edit rng: random.Rng) -> Call {
+  path = @old_path(edit rng)
+  other = if rng.chance(0.6) { @new_path(edit rng) } else { @old_path(edit rng) }
+  match rng.below(20) {
+    0 => :create(other)
+    1 => :make_directory(other)
+    2 => :link(path, other)
+    3..=5 => :rename(path, other)
+    6..=8 => :remove(path)
+    9 => :remove_tree(path)
+    10..=13 => :write(path, some_offset(edit rng), some_data(edit rng))
+    14 | 15 => :resize(path, some_offset(edit rng))
+    16..=18 => :read(path, some_offset(edit rng), some_offset(edit rng))
+    else => :list(if rng.chance(0.5) { path } else { parent_of(path) })
+  }
+}
+
+// Usually a path that exists, and never the root.
+fn Model.old_path(self, edit rng: random.Rng) -> Text {
+  path = @items.key_at(rng.below(@items.size))
+  if path == "" or rng.chance(0.05) { "{path}/a" } else { path }
+}
+
+// The long names make the tree split.
+fn Model.new_path(self, edit rng: random.Rng) -> Text {
+  directories = @items.filter((_, item) => item is :directory).keys()
+  letter = ["a", "b", "c"][rng.below(3)]
+  "{directories[rng.below(directories.size)]}/{letter.repeat(if rng.chance(0.5) { 1 } else { 255 })}"
+}
+
+// It favors the edges of blocks, and now and then is in a file's second span.
+fn some_offset(edit rng: random.Rng) -> Size {
+  block = if rng.chance(0.06) { rng.between(63, 66) } else { rng.below(4) }
+  block * 4096 + [0, 0, 1, 4095, rng.below(4096)][rng.below(5)]
+}
+
+fn some_data(edit rng: random.Rng) -> List<u8> {
+  size = max(some_offset(edit rng), 1)
+  if rng.chance(0.2) { List.filled(size, u8(0)) } else { rng.bytes(size) }
+}
