@@ -3,6 +3,8 @@
 import random
 import ./memory_disk { MemoryDisk }
 import ./old_volume { Unplugged }
+import ./tests/audit { audit }
+import ./tests/helpers { noise, observatory }
 import ./tests/model { Call, Model, Seen, View }
 
 // With these, pages are evicted and commits happen all the time.
@@ -94,6 +96,7 @@ test "users see a plain copy of the old volume, which is removable exactly when 
           expect volume.outcome(call) == expected_outcome(edit expected, call)
         }
 
+        audit(edit volume.catalog)
         volume.sync()
         if rng.chance(0.3) { volume = Volume.mount(options) }
         volume.old_volume_is_removable()
@@ -106,8 +109,160 @@ test "users see a plain copy of the old volume, which is removable exactly when 
     with Device = edit disk {
       while volume.step() {}
       expect volume.old_volume_is_removable()
+      audit(edit volume.catalog, is_complete: true)
     }
   }
 
   with OldVolume = Unplugged {} { expect view_of(disk) == expected.view() }
+}
+
+// Makes calls until the disk fails, and returns each state since the last sync. The last one's call
+// may have been under way.
+fn work_until_failure(edit rng: random.Rng, start: Model) -> List<Model> {
+  var history: List<Model> = [start]
+  {
+    var volume = Volume.mount(cramped)
+    loop {
+      if rng.chance(0.3) { _ = volume.step() }
+      var expected = history[history.size - 1]
+      call = expected.random_call(edit rng)
+
+      // It isn't atomic, and has a test of its own.
+      if call is :remove_tree(_) { continue }
+
+      wanted = expected_outcome(edit expected, call)
+      history.push(expected)
+      outcome = volume.outcome(call)
+      if outcome == :refused(:device_failed) { break }
+      expect outcome == wanted
+      if rng.chance(0.1) {
+        volume.sync()
+        history = [expected]
+      }
+    }
+  } catch :device_failed {}
+
+  history
+}
+
+test "each power cut leaves the volume as it was at some moment since the last sync" (seed: u32) {
+  var rng = random.new(seed), disk = MemoryDisk.new(4000)
+  (source, start) = model.random_old_volume(edit rng)
+  var expected = start
+  with OldVolume = copy source {
+    with Device = edit disk { _ = Volume.take_over() }
+    for _ in 0..8 {
+      disk.fail_after(rng.below(200))
+      history = with Device = edit disk { work_until_failure(edit rng, expected) }
+      disk.cut_power(rng.below(1000))
+      found = view_of(disk)
+      expected = history.first_where(state => state.view() == found) else panic("no such moment")
+    }
+
+    with Device = edit disk {
+      var volume = Volume.mount()
+      audit(edit volume.catalog)
+      while volume.step() {}
+      audit(edit volume.catalog, is_complete: true)
+    }
+  }
+
+  with OldVolume = Unplugged {} { expect view_of(disk) == expected.view() }
+}
+
+test "a call that's refused for want of space or of the old volume changes nothing" (seed: u32) {
+  var rng = random.new(seed), disk = MemoryDisk.new(700)
+  (source, start) = model.random_old_volume(edit rng)
+  var expected = start
+  with OldVolume = copy source, Device = edit disk {
+    var volume = Volume.take_over(cramped)
+    ballast = volume.create("/ballast")
+    volume.write(ballast, 0, List.filled(rng.between(480, 560) * 4096, u8(1)))
+    for _ in 0..80 {
+      call = expected.random_call(edit rng)
+      if call == :list("") { continue }
+      if rng.chance(0.3) {
+        _ = volume.step() catch :no_space { true }
+      }
+
+      outcome = if rng.chance(0.2) {
+        with OldVolume = Unplugged {} { volume.outcome(call) }
+      } else {
+        volume.outcome(call)
+      }
+
+      if outcome is :refused(:no_space | :old_unreadable) { continue }
+      expect outcome == expected_outcome(edit expected, call)
+    }
+
+    audit(edit volume.catalog)
+    volume.remove("/ballast")
+    expect volume.view() == expected.view()
+  }
+}
+
+test "a power cut in remove_tree leaves whole files, and brings back none that had gone" {
+  var disk = MemoryDisk.new(1000)
+  with OldVolume = observatory() {
+    var volume = with Device = edit disk { Volume.take_over(Options { cache_blocks: 0 }) }
+    with Device = edit disk {
+      volume.remove("/nights/jan/m31")
+      volume.sync()
+    }
+
+    before = view_of(disk)
+    disk.fail_after(each(0..50))
+    with Device = edit disk {
+      volume.remove_tree("/nights") catch :device_failed {}
+    }
+
+    disk.cut_power(each(0..3))
+
+    after = view_of(disk)
+    expect after.all((path, seen) => before.get(path) == seen)
+    expect before.all((path, _) => after.has(path) or path.starts_with("/nights"))
+    with Device = edit disk {
+      volume = Volume.mount()
+      audit(edit volume.catalog)
+    }
+  }
+}
+
+test "a power cut while taking over leaves a volume that works, or a disk that can be used again" {
+  var disk = MemoryDisk.new(1000)
+  with OldVolume = observatory() {
+    disk.fail_after(each(0..7))
+    with Device = edit disk { expect Volume.take_over() fails :device_failed }
+    disk.cut_power(each(0..9))
+    with Device = edit disk {
+      var volume = Volume.mount() catch :no_volume { Volume.take_over() }
+      expect volume.read_all("/nights/jan/m31") == noise(10_000, 31)
+    }
+  }
+}
+
+test "damage to any one block is harmless or reported, and never read as data" {
+  var disk = MemoryDisk.new(1000)
+  with OldVolume = observatory(), Device = edit disk {
+    var volume = Volume.take_over()
+    while volume.step() {}
+  }
+
+  with OldVolume = Unplugged {} {
+    whole = view_of(disk)
+    var reported = 0
+    for block in 0..20 {
+      var damaged = copy disk
+      damaged.damage(block, 3)
+      found = view_of(damaged) catch :damaged {
+        reported += 1
+        continue
+      }
+
+      expect found == whole
+    }
+
+    // These are the bitmap, the tree's one page, and the files' blocks.
+    expect reported == 1 + 1 + 11
+  }
 }
