@@ -1,6 +1,6 @@
 // The file system's tables, which all share the store's tree.
 
-import ../storage/page { Key }
+import ../storage/page { Key, max_tail_size }
 import ../storage/store { Store }
 import ./node { File, Id, Kind, Node }
 
@@ -91,12 +91,16 @@ fn Catalog.count(edit self, counted: Node?, sign: Int) -> Table? {
 }
 
 pub fn Catalog.find_name(edit self, directory: Id, name: [u8]) -> Target? {
+  require name.size <= max_tail_size
+
   found = try @store.find(key(:names, directory, name))
   Target.decode(@store.tree.value(found))
 }
 
 // Returns the directory's first name that sorts after this one. Every name is after "".
 pub fn Catalog.name_after(edit self, directory: Id, name: [u8]) -> Entry? {
+  require name.size <= max_tail_size
+
   start = key(:names, directory, name)
   found = try @store.seek(start, skips_equal: true)
   next = @store.tree.key(found)
@@ -105,6 +109,8 @@ pub fn Catalog.name_after(edit self, directory: Id, name: [u8]) -> Entry? {
 }
 
 pub fn Catalog.put_name(edit self, directory: Id, name: [u8], target: Target) {
+  require name.size <= max_tail_size
+
   row = (u64(Int(target.id)) << 1) | u64(target.kind is :directory)
   @store.put(key(:names, directory, name), row.le_bytes())
 }

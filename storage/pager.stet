@@ -20,7 +20,10 @@ pub fn Pointer.verify(self, contents: [u8]) {
   if crc.crc32c(0, contents) != @checksum { fail Problem.damaged }
 }
 
+// The bytes come from a block whose checksum has been verified.
 pub fn Pointer.decode(bytes: [u8]) -> Pointer {
+  require bytes.size >= pointer_size, bytes.load_le64(0) <= 1 << 56
+
   Pointer { block: Int(bytes.load_le64(0)), checksum: bytes.load_le32(8) }
 }
 
