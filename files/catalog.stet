@@ -2,6 +2,7 @@
 
 import ../storage/page { Key, max_tail_size }
 import ../storage/store { Store }
+import ../storage/tree
 import ./node { File, Id, Kind, Node }
 
 // A key's head is a table and an id.
@@ -15,7 +16,8 @@ import ./node { File, Id, Kind, Node }
 //   files_to_move        file
 pub type Table = nodes | names | spans | links | directories_to_move | files_to_move
 
-const id_bits = 57
+// Each table is a region of the tree.
+const id_bits = tree.region_shift
 
 pub fn key(within: Table, id: Id, tail: [u8] = "") -> Key {
   Key { head: (Int(within) << id_bits) | Int(id), tail }

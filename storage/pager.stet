@@ -37,6 +37,7 @@ pub fn Pointer.encode(self) -> [u8; pointer_size] {
 // A place in the cache. An unchanged page may lose its frame at the next `load` or `add`.
 pub type FrameId = distinct Int
 
+// A vacant frame has block 0, which is never a page.
 type Frame { block: Size, is_changed: Bool, is_recent: Bool, page: Page }
 
 pub type Pager {
@@ -58,6 +59,13 @@ pub fn Pager.page(self, frame: FrameId) -> edit Page { @frames[Int(frame)].page 
 pub fn Pager.unsaved_pointer(self, frame: FrameId) -> Pointer {
   Pointer { block: @frames[Int(frame)].block, checksum: 0 }
 }
+
+// Whether a frame that was handed out earlier now holds a leaf of the tree, even if it's another.
+pub fn Pager.holds_leaf(self, frame: FrameId) -> Bool {
+  @frames[Int(frame)].block != 0 and @page(frame).level() == 0
+}
+
+pub fn Pager.is_changed(self, frame: FrameId) -> Bool { @frames[Int(frame)].is_changed }
 
 pub fn Pager.load(edit self, pointer: Pointer) -> FrameId {
   index = @frame_of_block.get(pointer.block) else return @read_page(pointer)
@@ -88,7 +96,7 @@ pub fn Pager.discard(edit self, frame: FrameId) {
   if held.is_changed { @changed_count -= 1 }
   held.is_changed = false
   @space.free(held.block)
-  @frame_of_block.swap_remove(held.block)
+  @frame_of_block.swap_remove(replace(edit held.block, 0))
   @vacant.push(Int(frame))
 }
 
@@ -147,7 +155,7 @@ fn Pager.evict(edit self) {
     @clock_hand = (@clock_hand + 1) % @frames.size
     edit frame = @frames[@clock_hand]
     if frame.is_changed or replace(edit frame.is_recent, false) { continue }
-    @frame_of_block.swap_remove(frame.block)
+    @frame_of_block.swap_remove(replace(edit frame.block, 0))
     @vacant.push(@clock_hand)
     return
   }

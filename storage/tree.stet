@@ -10,11 +10,17 @@ pub type Found { frame: FrameId, row: Int }
 // A page on the way from the root to a leaf, and the row that was followed from it.
 type Ancestor { frame: FrameId, row: Int }
 
+// Work tends to stay in a few places at once, such as the end of each table. So the tree remembers
+// the last leaf that it used in each region of the keys, which are told apart by their top bits.
+pub const region_shift = 57
+const region_count = 8
+
 pub type Tree {
   pub pager: Pager,
   pub readonly root: Pointer,
   pub readonly height: Size,
   path: List<Ancestor> = [],
+  recent_leaves: [FrameId?; region_count] = [none; region_count],
 }
 
 pub fn Tree.new(take pager: Pager) -> Tree {
@@ -32,43 +38,38 @@ pub fn Tree.key(self, found: Found) -> Key { @pager.page(found.frame).key(found.
 pub fn Tree.value(self, found: Found) -> [u8] { @pager.page(found.frame).value(found.row) }
 
 pub fn Tree.find(edit self, key: Key) -> Found? {
-  var frame = @pager.load(@root)
-  for _ in 1..@height { frame = @pager.load(@child(frame, @row_toward(frame, key))) }
-  (row, is_there) = @pager.page(frame).search(key)
-  if is_there { Found { frame, row } } else { none }
+  (found, is_there) = @search_recent_leaf(key) else @descend(key).0
+  if is_there { found } else { none }
 }
 
 // Returns the first row whose key isn't below this one, or with `skips_equal`, is above it.
 pub fn Tree.seek(edit self, key: Key, skips_equal: Bool = false) -> Found? {
-  var frame = @pager.load(@root), next_subtree: Pointer? = none
-  for _ in 1..@height {
-    row = @row_toward(frame, key)
-    if row + 1 < @pager.page(frame).count() { next_subtree = @child(frame, row + 1) }
-    frame = @pager.load(@child(frame, row))
+  if @search_recent_leaf(key) is some((found, is_there)) and not (is_there and skips_equal) {
+    return found
   }
 
-  (position, is_there) = @pager.page(frame).search(key)
-  var found = position + Int(is_there and skips_equal)
-  if found == @pager.page(frame).count() {
-    // Only the root is ever empty, so the next leaf has a first row.
-    frame = @pager.load(try next_subtree)
-    while @pager.page(frame).level() > 0 { frame = @pager.load(@child(frame, 0)) }
-    found = 0
-  }
+  ((leaf, is_there), next_subtree) = @descend(key)
+  row = leaf.row + Int(is_there and skips_equal)
+  if row < @pager.page(leaf.frame).count() { return Found { frame: leaf.frame, row } }
 
-  Found { frame, row: found }
+  // Only the root is ever empty, so the next leaf has a first row.
+  var frame = @pager.load(try next_subtree)
+  while @pager.page(frame).level() > 0 { frame = @pager.load(@child(frame, 0)) }
+  Found { frame, row: 0 }
 }
 
 // Adds or replaces a row. It allocates at most two blocks for each level, and one for a new root.
 pub fn Tree.put(edit self, key: Key, value: [u8]) {
-  var frame = @descend_to_change(key)
-  edit leaf = @pager.page(frame)
-  (row, is_there) = leaf.search(key)
-  if is_there and leaf.value(row).size == value.size {
-    leaf.value(row).copy_from(value)
+  if @search_recent_leaf(key) is some((found, is_there))
+      and @pager.is_changed(found.frame)
+      and put_in_leaf(edit @pager.page(found.frame), found.row, is_there, key, value) {
     return
   }
 
+  frame = @descend_to_change(key)
+  edit leaf = @pager.page(frame)
+  (row, is_there) = leaf.search(key)
+  if put_in_leaf(edit leaf, row, is_there, key, value) { return }
   if is_there { leaf.remove(row) }
   var new_page = @insert(frame, row, key, value)
   while new_page is some(right) {
@@ -82,6 +83,13 @@ pub fn Tree.put(edit self, key: Key, value: [u8]) {
 
 // Removes a row, if it's there. It allocates at most one block for each level.
 pub fn Tree.remove(edit self, key: Key) {
+  if @search_recent_leaf(key) is some((found, true))
+      and @pager.is_changed(found.frame)
+      and @pager.page(found.frame).used() > page.capacity / 2 {
+    @pager.page(found.frame).remove(found.row)
+    return
+  }
+
   var frame = @descend_to_change(key)
   (row, is_there) = @pager.page(frame).search(key)
   if not is_there { return }
@@ -107,6 +115,48 @@ pub fn Tree.remove(edit self, key: Key) {
   }
 }
 
+// Returns the key's place and whether it's there, if the region's recent leaf has that key or has
+// one on each side of it. Whichever leaf that is by now, no other can hold the key.
+fn Tree.search_recent_leaf(self, key: Key) -> (Found, Bool)? {
+  frame = try @recent_leaves[region_of(key)]
+  if not @pager.holds_leaf(frame) { return none }
+  (row, is_there) = @pager.page(frame).search(key)
+  if is_there or 0 < row < @pager.page(frame).count() {
+    (Found { frame, row }, is_there)
+  } else {
+    none
+  }
+}
+
+// Returns the key's place in its leaf and whether it's there, and the subtree after that leaf.
+fn Tree.descend(edit self, key: Key) -> ((Found, Bool), Pointer?) {
+  var frame = @pager.load(@root), next_subtree: Pointer? = none
+  for _ in 1..@height {
+    row = @row_toward(frame, key)
+    if row + 1 < @pager.page(frame).count() { next_subtree = @child(frame, row + 1) }
+    frame = @pager.load(@child(frame, row))
+  }
+
+  @recent_leaves[region_of(key)] = frame
+  (row, is_there) = @pager.page(frame).search(key)
+  ((Found { frame, row }, is_there), next_subtree)
+}
+
+fn region_of(key: Key) -> Int { (key.head >> region_shift) % region_count }
+
+// Returns false, with nothing changed, if the leaf may have to split.
+fn put_in_leaf(edit leaf: Page, row: Int, is_there: Bool, key: Key, value: [u8]) -> Bool {
+  if is_there and leaf.value(row).size == value.size {
+    leaf.value(row).copy_from(value)
+    return true
+  }
+
+  if not leaf.has_room(key, value) { return false }
+  if is_there { leaf.remove(row) }
+  leaf.insert(row, key, value)
+  true
+}
+
 fn Tree.row_toward(self, frame: FrameId, key: Key) -> Int {
   (row, is_there) = @pager.page(frame).search(key, 1)
   if is_there { row } else { row - 1 }
@@ -128,6 +178,7 @@ fn Tree.descend_to_change(edit self, key: Key) -> FrameId {
     @path.push(parent)
   }
 
+  @recent_leaves[region_of(key)] = frame
   frame
 }
 

@@ -28,7 +28,7 @@ test "a tree agrees with a Map as it grows, is reloaded and shrinks to nothing" 
   for generation in 0..12 {
     for _ in 0..100 {
       number = rng.below(1000)
-      key = Key { head: number / 200, tail: tail_for(number) }
+      key = Key { head: (number / 200) << (region_shift - 1), tail: tail_for(number) }
       name = (key.head, copy key.tail)
       found = tree.find(key)
       expect found.map(row => copy tree.value(row)) == model.get(name)
