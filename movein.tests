@@ -232,7 +232,8 @@ test "a power cut while taking over leaves a volume that works, or a disk that c
   var disk = MemoryDisk.new(1000)
   with OldVolume = observatory() {
     disk.fail_after(each(0..7))
-    with Device = edit disk { expect Volume.take_over() fails :device_failed }
+    options = each(Options {}, Options { cache_blocks: 0, sync_after_blocks: 0 })
+    with Device = edit disk { expect Volume.take_over(options) fails :device_failed }
     disk.cut_power(each(0..9))
     with Device = edit disk {
       var volume = Volume.mount() catch :no_volume { Volume.take_over() }

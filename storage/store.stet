@@ -28,12 +28,12 @@ pub type Store {
   sync_after_blocks: Size,
   // The superblock that a commit writes first. The other one is whole while this one may be torn.
   first_superblock: Size,
-  has_uncommitted: Bool = true,
+  has_uncommitted: Bool,
   // If a change or a commit fails partway, this stays set, and everything is refused from then on.
   is_busy: Bool = false,
 }
 
-// Nothing is on the disk until the first commit.
+// Nothing is on the disk until the first change is committed, so a volume always has its root.
 pub fn Store.new(totals: Totals, options: Options) -> Store {
   if superblock.find() is not none { fail Problem.disk_in_use }
   block_count = Device.block_count()
@@ -46,6 +46,7 @@ pub fn Store.new(totals: Totals, options: Options) -> Store {
     block_count,
     sync_after_blocks: options.sync_after_blocks,
     first_superblock: 0,
+    has_uncommitted: false,
   }
 }
 
@@ -64,6 +65,7 @@ pub fn Store.mount(options: Options) -> Store {
     block_count: found.block_count,
     sync_after_blocks: options.sync_after_blocks,
     first_superblock: 1 - block,
+    has_uncommitted: true,
   }
 
   // This mends a torn superblock, and gives each mount a generation of its own.

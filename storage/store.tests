@@ -4,6 +4,7 @@ with Device = MemoryDisk.new(200)
 
 fn new_store() -> Store {
   var store = Store.new(Totals { old_volume: 7, next_id: 0, blocks_left: 1 << 70 }, Options {})
+  store.set_version(0)
   store.commit()
   store
 }
