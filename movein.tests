@@ -267,3 +267,38 @@ test "damage to any one block is harmless or reported, and never read as data" {
     expect reported == 1 + 1 + 11
   }
 }
+
+test "a tall tree on a full disk can be emptied, and gives back every block" {
+  set_time_limit(120s)
+  var source = observatory()
+  for number in 0..1500 {
+    source.add_file("/many/{"{number * 7919}".pad_start(255)}", "x")
+  }
+
+  with OldVolume = edit source, Device = MemoryDisk.new(2500) {
+    var volume = Volume.take_over(Options { cache_blocks: 64 })
+    while volume.step() {}
+
+    // Each of these has a span of its own, so they fill the disk with rows.
+    scattered = volume.create("/scattered")
+    var spans = 0
+    loop {
+      volume.write(scattered, (spans * 64 + 63) * 4096, [0]) catch :no_space { break }
+      spans += 1
+    }
+
+    volume.sync()
+    expect volume.catalog.store.tree.height >= 3 and spans > 2000
+    volume.resize(scattered, spans * 32 * 4096)
+    audit(edit volume.catalog, is_complete: true)
+    for entry in volume.list("/") { volume.remove_tree(entry.name) }
+    audit(edit volume.catalog, is_complete: true)
+    expect volume.catalog.store.tree.pager.space.used_count() == 1
+  }
+}
+
+test "a disk that's too small is refused untouched" with OldVolume = observatory() {
+  var disk = MemoryDisk.new(each(0, 1, 4, 5, 40))
+  with Device = edit disk { expect Volume.take_over() fails :no_space }
+  expect disk.blocks_written == 0
+}
