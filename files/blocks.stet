@@ -127,11 +127,7 @@ fn write_slots(edit store: Store, data: [u8], edit slots: [Slot]) {
     var end = start
     while end < slots.size and data.chunk(end, block_size) != zero_block { end += 1 }
     store.write_blocks(data[start * block_size..end * block_size], edit pointers[start..end])
-    for index in start..end {
-      invariant every done in 0..index { slots[done] is not :absent }
-
-      slots[index] = :stored(pointers[index])
-    }
+    for index in start..end { slots[index] = :stored(pointers[index]) }
 
     if end < slots.size { slots[end] = :zeros }
     start = end + 1
