@@ -118,9 +118,11 @@ pub fn Page.append(edit self, other: Page, start: Int, end: Int) {
 
 // Inserts a row that doesn't fit, by moving the later rows to a new page, which it returns.
 pub fn Page.split_to_insert(edit self, row: Int, key: Key, value: [u8]) -> Page {
+  // `cut` counts the rows that stay, as if the new one were already among them.
+  size = row_size(key, value)
   var cut = 0, left_size = 0
-  while left_size < @used() / 2 {
-    left_size += @size_of(cut)
+  while left_size < (@used() + size) / 2 {
+    left_size += if cut == row { size } else { @size_of(cut - Int(cut > row)) }
     cut += 1
   }
 
@@ -128,8 +130,9 @@ pub fn Page.split_to_insert(edit self, row: Int, key: Key, value: [u8]) -> Page 
   if row > cut and @cell(row - 1) == @field(lowest_at) { cut = row }
 
   var left = Page.new(@level()), right = Page.new(@level())
-  left.append(self, 0, cut)
-  right.append(self, cut, @count())
+  first_moved = cut - Int(row < cut)
+  left.append(self, 0, first_moved)
+  right.append(self, first_moved, @count())
   if row < cut { left.insert(row, key, value) } else { right.insert(row - cut, key, value) }
   self = left
   right

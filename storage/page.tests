@@ -52,3 +52,15 @@ test "rows that arrive in order leave a full page behind" {
 
   expect page.split_to_insert(head, Key { head, tail: "" }, "value").count() == 1
 }
+
+test "a split leaves room for a large row that lands in the fuller half" {
+  tail = List.filled(max_tail_size, u8(1))
+  value = List.filled(max_value_size, u8(2))
+  var page = Page.new(0)
+  for row, size in [750, 750, max_value_size, max_value_size - 20] {
+    page.insert(row, Key { head: row + 1, tail }, value[..size])
+  }
+
+  right = page.split_to_insert(0, Key { head: 0, tail }, value)
+  expect rows_of(page).map(row => row.0) + rows_of(right).map(row => row.0) == [0, 1, 2, 3, 4]
+}
