@@ -118,6 +118,8 @@ pub fn Page.append(edit self, other: Page, start: Int, end: Int) {
 
 // Inserts a row that doesn't fit, by moving the later rows to a new page, which it returns.
 pub fn Page.split_to_insert(edit self, row: Int, key: Key, value: [u8]) -> Page {
+  require value.size <= max_value_size, not @has_room(key, value)
+
   // `cut` counts the rows that stay, as if the new one were already among them.
   size = row_size(key, value)
   var cut = 0, left_size = 0
