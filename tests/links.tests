@@ -47,3 +47,29 @@ test "a name that's found later shows what was written, even after every known n
   volume = Volume.mount()
   expect volume.read_all("/best/m31") == concat(["stacked twice", noise(10_000)[13..]])
 }
+
+test "a deleted file keeps its handle only while another name may turn up" {
+  OldVolume.add_outside_link("/raw/twin")
+  var volume = Volume.take_over()
+  twin = volume.open("/raw/twin")
+  volume.remove("/raw/twin")
+  expect volume.size(twin) == 10_000
+
+  // This finishes the last directory. The walk hasn't freed the file, and its bytes may now be
+  // lost.
+  _ = volume.list("/best")
+  expect volume.size(twin) fails :stale_handle
+  expect volume.write(twin, 0, "x") fails :stale_handle
+}
+
+test "a file goes with its last name, even while other directories are unfinished" {
+  OldVolume.add_directory("/later")
+  var volume = Volume.take_over()
+  m31 = volume.open("/raw/m31")
+  for path in ["/raw/m31", "/raw/andromeda", "/best/m31"] {
+    expect volume.size(m31) == 10_000
+    volume.remove(path)
+  }
+
+  expect volume.size(m31) fails :stale_handle
+}
