@@ -2,7 +2,7 @@ import ../device { Device }
 import ../memory_disk { MemoryDisk }
 import ../memory_old_volume { MemoryOldVolume }
 import ../movein { Volume }
-import ../old_volume { Listing, OldEntry, OldVolume, Unplugged }
+import ../old_volume { Identity, Listing, OldEntry, OldFile, OldVolume, Unplugged }
 import ./helpers { names_in, observatory }
 
 with Device = MemoryDisk.new(1000), OldVolume = observatory()
@@ -74,4 +74,32 @@ test "the old volume's . and .. are passed over, and a name that no path can rea
   expect volume.list("/") fails :old_invalid
   OldVolume.list.answer_next(answer_with([".", "..", "a"]))
   expect names_in(edit volume, "/") == "a"
+}
+
+fn empty_file(name: Str, id: u64) -> OldEntry {
+  OldEntry { name: name.bytes, id, kind: :file(OldFile { size: 0, links: Int.max_value() }) }
+}
+
+test "a listing starts at the root that the old volume names, and goes on past an empty page" {
+  OldVolume.identify.answer_next(:found(Identity { volume: 1, root: 1 << 40 }))
+  var volume = Volume.take_over()
+  OldVolume.list.answer_next(:listed(Listing { entries: [], next: u64.max_value() }))
+  OldVolume.list.answer_next(:listed(Listing { entries: [empty_file("a", 0)], next: none }))
+  expect names_in(edit volume, "/") == "a"
+  expect OldVolume.list.calls.map(call => (call.args.directory, call.args.cursor))
+    == [(1 << 40, 0), (1 << 40, u64.max_value())]
+}
+
+test "files whose old ids differ in any one bit are kept apart" {
+  var volume = Volume.take_over()
+  id = u64(5) << 20
+  entries: List<OldEntry> = [
+    empty_file("a", id),
+    empty_file("b", id ^ (u64(1) << each(0..64))),
+    empty_file("c", id),
+  ]
+
+  OldVolume.list.answer_next(:listed(Listing { entries, next: none }))
+  expect volume.info("/a").id == volume.info("/c").id
+  expect volume.info("/a").id != volume.info("/b").id
 }

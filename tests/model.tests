@@ -2,8 +2,8 @@
 // knows nothing of migration, and calls none of the package's code.
 
 import random
-import ../memory_old_volume { MemoryOldVolume }
 import ../movein { Problem }
+import ./awkward { AwkwardOldVolume, Inode }
 import ./helpers { noise }
 
 pub type Call =
@@ -134,28 +134,34 @@ fn Model.below(self, path: Str) -> List<Text> {
 fn parent_of(path: Str) -> Str { path.cut_last('/').0 }
 
 // Makes a random old volume, with many hard links, and the model of it.
-pub fn random_old_volume(edit rng: random.Rng) -> (MemoryOldVolume, Model) {
-  var source = MemoryOldVolume.new(page_size: rng.between(1, 4))
+pub fn random_old_volume(edit rng: random.Rng) -> (AwkwardOldVolume, Model) {
+  var inodes: List<Inode> = [Inode { is_directory: true }], numbers = Map.of_pairs([(Text(), 0)])
   var model = Model { items: Map.of_pairs([("", Item.directory)]) }
   for _ in 0..rng.below(40) {
     path = model.new_path(edit rng)
     if model.items.has(path) { continue }
     existing = model.old_path(edit rng)
+    numbers[path] = inodes.size
     if rng.chance(0.35) {
-      source.add_directory(path)
+      inodes.push(Inode { is_directory: true })
       model.items[path] = :directory
     } else if model.items.get(existing) is some(:file(number)) {
-      source.add_link(existing, path)
+      numbers[path] = numbers[existing]
+      inodes[numbers[path]].links += 1
       model.items[path] = :file(number)
     } else {
-      bytes = noise(some_offset(edit rng), rng.below(1000))
-      source.add_file(path, bytes)
-      if rng.chance(0.2) { source.add_outside_link(path) }
-      model.items[path] = :file(model.add_contents(bytes))
+      contents = noise(some_offset(edit rng), rng.below(1000))
+
+      // Some files also have a name outside the tree.
+      inodes.push(Inode { is_directory: false, contents, links: 1 + Int(rng.chance(0.2)) })
+      model.items[path] = :file(model.add_contents(contents))
     }
+
+    parent = parent_of(path)
+    inodes[numbers[parent]].children.push((path[parent.size + 1..], numbers[path]))
   }
 
-  (source, model)
+  (AwkwardOldVolume.new(inodes, edit rng), model)
 }
 
 pub fn Model.random_call(self, edit rng: random.Rng) -> Call {

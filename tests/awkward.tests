@@ -1,0 +1,76 @@
+// An old volume that takes every liberty which its port allows.
+
+import random
+import ../old_volume { Identity, Listing, OldEntry, OldFile, OldVolume }
+
+// An inode's number is its place in the list, and the root's is 0.
+pub data Inode {
+  is_directory: Bool,
+  children: List<(Text, Int)> = [],
+  contents: List<u8> = [],
+  links: Int = 1,
+}
+
+// With `has_empty_pages`, each page is served as three, of which only the second has names.
+const steps_per_page = 3
+
+pub type AwkwardOldVolume {
+  inodes: List<Inode>,
+  page_size: Int,
+  has_empty_pages: Bool,
+  // Ids and cursors use all 64 bits, and two of them may differ in only a few, high or low.
+  rotation: Int,
+  mask: u64,
+  // How much too high each link count is.
+  extra_links: Int,
+}
+
+pub fn AwkwardOldVolume.new(take inodes: List<Inode>, edit rng: random.Rng) -> AwkwardOldVolume {
+  AwkwardOldVolume {
+    inodes,
+    page_size: rng.between(1, 4),
+    has_empty_pages: rng.chance(0.5),
+    rotation: [0, 32, 56, 63, rng.below(64)][rng.below(5)],
+    mask: [0, u64.max_value(), rng.next()][rng.below(3)],
+    extra_links: [0, 0, 0, 1 << 32, Int.max_value()][rng.below(5)],
+  }
+}
+
+fn AwkwardOldVolume.id_of(self, number: Int) -> u64 { u64(number).rotate_left(@rotation) ^ @mask }
+fn AwkwardOldVolume.number_of(self, id: u64) -> Int { Int((id ^ @mask).rotate_right(@rotation)) }
+
+// Cursors count down from the top, and only the first is 0.
+fn AwkwardOldVolume.cursor_at(self, step: Int) -> u64 { u64.wrap(-step).rotate_left(@rotation) }
+fn AwkwardOldVolume.step_at(self, cursor: u64) -> Int { Int(0 -% cursor.rotate_right(@rotation)) }
+
+fn AwkwardOldVolume.entry(self, name: Str, number: Int) -> OldEntry {
+  inode = @inodes[number]
+  file = OldFile { size: inode.contents.size, links: inode.links.saturating_add(@extra_links) }
+  kind: old_volume.OldKind = if inode.is_directory { :directory } else { :file(file) }
+  OldEntry { name: name.bytes, id: @id_of(number), kind }
+}
+
+pub AwkwardOldVolume is OldVolume {
+  fn identify(self) -> OldVolume.identify { :found(Identity { volume: ~@mask, root: @id_of(0) }) }
+
+  fn list(self, directory: u64, cursor: u64) -> OldVolume.list {
+    number = @number_of(directory)
+    step = @step_at(cursor)
+    page = step / steps_per_page
+    rest = @inodes[number].children[page * @page_size..]
+    entries = rest.first_items(@page_size).map(((name, child)) => @entry(name, child))
+    next: u64? = if rest.size > @page_size { @cursor_at((page + 1) * steps_per_page) } else { none }
+    if not @has_empty_pages { return :listed(Listing { entries, next }) }
+
+    :listed(match step % steps_per_page {
+      0 => Listing { entries: [], next: @cursor_at(step + 1) }
+      1 => Listing { entries, next: @cursor_at(step + 1) }
+      else => Listing { entries: [@entry(".", number)], next }
+    })
+  }
+
+  fn read_file(self, file: u64, at: Size, edit into: [u8]) -> OldVolume.read_file {
+    into.copy_from(@inodes[@number_of(file)].contents[at..at + into.size])
+    :done
+  }
+}
