@@ -5,7 +5,7 @@ import ./memory_disk { MemoryDisk }
 import ./old_volume { Unplugged }
 import ./tests/audit { audit }
 import ./tests/helpers { noise, observatory }
-import ./tests/model { Call, Model, Seen, View }
+import ./tests/model { Call, FileCall, Model, Seen, View }
 
 // With these, pages are evicted and commits happen all the time.
 const cramped = Options { cache_blocks: 4, sync_after_blocks: 20 }
@@ -20,14 +20,22 @@ fn Volume.apply(edit self, call: Call) -> List<u8> {
     :rename(before, after) => @rename(before, after)
     :remove(path) => @remove(path)
     :remove_tree(path) => @remove_tree(path)
-    :write(path, at, data) => @write(@open(path), at, data)
-    :resize(path, size) => @resize(@open(path), size)
-    :read(path, at, count) => {
+    :use_file(path, use) => return @use_file(@open(path), use)
+    :list(path) => return @list(path).map(entry => entry.name).join("/")
+  }
+
+  []
+}
+
+fn Volume.use_file(edit self, handle: Handle, call: FileCall) -> List<u8> {
+  match call {
+    :write(at, data) => @write(handle, at, data)
+    :resize(size) => @resize(handle, size)
+    :read(at, count) => {
       var bytes = List.filled(count, u8(0xee))
-      bytes.truncate(@read(@open(path), at, edit bytes))
+      bytes.truncate(@read(handle, at, edit bytes))
       return bytes
     }
-    :list(path) => return @list(path).map(entry => entry.name).join("/")
   }
 
   []
@@ -114,6 +122,50 @@ test "users see a plain copy of the old volume, which is removable exactly when 
   }
 
   with OldVolume = Unplugged {} { expect view_of(disk) == expected.view() }
+}
+
+// A handle that's kept open, and the model's number for its file.
+type Held { handle: Handle, number: Int, is_stale: Bool = false }
+
+fn use_held(edit volume: Volume, edit expected: Model, edit held: Held, call: FileCall) {
+  has_name = expected.items.any((_, item) => item == :file(held.number))
+  bytes = volume.use_file(held.handle, call) catch :stale_handle {
+    expect not has_name
+    held.is_stale = true
+    return
+  }
+
+  // The model can't tell whether a link count still promises a name, but none can turn up once
+  // every directory is finished.
+  expect not held.is_stale and (has_name or volume.progress().directories_left > 0)
+  expect bytes == expected.use_file(held.number, call)
+  expect volume.size(held.handle) == expected.files[held.number].size
+}
+
+test "handles that are kept open follow their files, whatever happens to the names" (seed: u32) {
+  var rng = random.new(seed), handles = List<Held>()
+  (source, start) = model.random_old_volume(edit rng)
+  var expected = start
+  walk_rate = [0.0, 0.1, 0.5][rng.below(3)]
+  with OldVolume = copy source, Device = MemoryDisk.new(4000) {
+    var volume = Volume.take_over(cramped)
+    for _ in 0..60 {
+      while rng.chance(walk_rate) { _ = volume.step() }
+      call = expected.random_call(edit rng)
+      outcome = volume.outcome(call)
+      expect outcome == expected_outcome(edit expected, call)
+      if call is :use_file(path, _) and outcome is :done(_) {
+        handles.push(Held { handle: volume.open(path), number: expected.file(path) })
+      }
+
+      if handles.is_empty() { continue }
+      edit held = handles[rng.below(handles.size)]
+      use_held(edit volume, edit expected, edit held, model.random_file_call(edit rng))
+    }
+
+    audit(edit volume.catalog)
+    expect volume.view() == expected.view()
+  }
 }
 
 // Makes calls until the disk fails, and returns each state since the last sync. The last one's call

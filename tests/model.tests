@@ -13,10 +13,10 @@ pub type Call =
   | rename(Text, Text)
   | remove(Text)
   | remove_tree(Text)
-  | write(Text, Size, List<u8>)
-  | resize(Text, Size)
-  | read(Text, Size, Size)
+  | use_file(Text, FileCall)
   | list(Text)
+
+pub type FileCall = write(Size, List<u8>) | resize(Size) | read(Size, Size)
 
 pub type Item = directory | file(Int)
 
@@ -52,28 +52,30 @@ pub fn Model.apply(edit self, call: Call) -> List<u8> fails Problem {
       _ = @item(path)
       for doomed in @below(path) + [path] { @items.swap_remove(doomed) }
     }
-    :write(path, at, data) => {
-      number = @file(path)
-      @files[number].edit_value(bytes => {
-        bytes.grow_to(at + data.size, 0)
-        bytes[at..at + data.size].copy_from(data)
-      })
-    }
-    :resize(path, size) => {
-      number = @file(path)
-      @files[number].edit_value(bytes => {
-        bytes.truncate(size)
-        bytes.grow_to(size, 0)
-      })
-    }
-    :read(path, at, count) => {
-      bytes = @files[@file(path)]
-      return copy bytes[min(at, bytes.size)..min(at + count, bytes.size)]
-    }
+    :use_file(path, use) => return @use_file(@file(path), use)
     :list(path) => {
       if @item(path) is :file(_) { fail :not_directory }
       inside = @below(path).filter(other => parent_of(other) == path).sorted()
       return inside.map(other => copy other[path.size + 1..]).join("/").into_bytes()
+    }
+  }
+
+  []
+}
+
+pub fn Model.use_file(edit self, number: Int, call: FileCall) -> List<u8> {
+  match call {
+    :write(at, data) => @files[number].edit_value(bytes => {
+      bytes.grow_to(at + data.size, 0)
+      bytes[at..at + data.size].copy_from(data)
+    })
+    :resize(size) => @files[number].edit_value(bytes => {
+      bytes.truncate(size)
+      bytes.grow_to(size, 0)
+    })
+    :read(at, count) => {
+      bytes = @files[number]
+      return copy bytes[min(at, bytes.size)..min(at + count, bytes.size)]
     }
   }
 
@@ -122,7 +124,7 @@ fn Model.item(self, path: Str) -> Item fails Problem {
   @items.get(path) else fail :not_found
 }
 
-fn Model.file(self, path: Str) -> Int fails Problem {
+pub fn Model.file(self, path: Str) -> Int fails Problem {
   :file(number) = @item(path) else fail :is_directory
   number
 }
@@ -174,10 +176,16 @@ pub fn Model.random_call(self, edit rng: random.Rng) -> Call {
     3..=5 => :rename(path, other)
     6..=8 => :remove(path)
     9 => :remove_tree(path)
-    10..=13 => :write(path, some_offset(edit rng), some_data(edit rng))
-    14 | 15 => :resize(path, some_offset(edit rng))
-    16..=18 => :read(path, some_offset(edit rng), some_offset(edit rng))
+    10..=18 => :use_file(path, random_file_call(edit rng))
     else => :list(if rng.chance(0.5) { path } else { parent_of(path) })
+  }
+}
+
+pub fn random_file_call(edit rng: random.Rng) -> FileCall {
+  match rng.below(9) {
+    0..=3 => :write(some_offset(edit rng), some_data(edit rng))
+    4 | 5 => :resize(some_offset(edit rng))
+    else => :read(some_offset(edit rng), some_offset(edit rng))
   }
 }
 
