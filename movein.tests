@@ -4,6 +4,7 @@ import random
 import ./memory_disk { MemoryDisk }
 import ./old_volume { Unplugged }
 import ./tests/audit { audit }
+import ./tests/awkward { Failing, Impostor, Watcher }
 import ./tests/helpers { noise, observatory }
 import ./tests/model { Call, FileCall, Model, Seen, View }
 
@@ -250,6 +251,83 @@ test "a call that's refused for want of space or of the old volume changes nothi
     audit(edit volume.catalog)
     volume.remove("/ballast")
     expect volume.view() == expected.view()
+  }
+}
+
+// Takes a step of the walk or makes a call. Returns false if the old volume held it up.
+fn try_something(edit volume: Volume, edit expected: Model, edit rng: random.Rng) -> Bool {
+  call = expected.random_call(edit rng)
+  is_step = rng.chance(0.2)
+  outcome = if is_step {
+    Outcome.done([u8(volume.step())]) catch failure { :refused(failure) }
+  } else {
+    volume.outcome(call)
+  }
+
+  if outcome is :refused(:old_unreadable | :wrong_old_volume) { return false }
+  expect if is_step {
+    outcome is :done(_)
+  } else {
+    outcome == expected_outcome(edit expected, call)
+  }
+
+  true
+}
+
+test "an old volume that fails partway through a call, and may be swapped, spoils nothing" (
+  seed: u32,
+) {
+  var rng = random.new(seed)
+  (source, start) = model.random_old_volume(edit rng)
+  var expected = start
+  with OldVolume = copy source, Device = MemoryDisk.new(4000) {
+    var volume = Volume.take_over(cramped)
+    for _ in 0..100 {
+      var failing = Failing { calls_left: rng.below(6) }
+      has_worked = with OldVolume = edit failing {
+        try_something(edit volume, edit expected, edit rng)
+      }
+
+      expect has_worked == (failing.calls_left >= 0)
+      if not has_worked and rng.chance(0.5) {
+        with OldVolume = Impostor {} {
+          for _ in 0..3 { _ = try_something(edit volume, edit expected, edit rng) }
+        }
+      }
+    }
+
+    audit(edit volume.catalog)
+    expect volume.view() == expected.view()
+  }
+}
+
+test "an open lists only its own path, however that was renamed, and nothing is listed twice" (
+  seed: u32,
+) {
+  var rng = random.new(seed), watcher = Watcher {}
+  (source, start) = model.random_old_volume(edit rng)
+  var expected = start
+  with OldVolume = copy source, Device = MemoryDisk.new(4000) {
+    var volume = Volume.take_over()
+    for _ in 0..30 {
+      path = expected.old_path(edit rng)
+      var opening = Watcher {}
+      with OldVolume = edit watcher, OldVolume = edit opening {
+        _ = volume.open(path) catch :is_directory | :not_directory | :not_found { none }
+      }
+
+      above = expected.old_directories_above(path)
+      expect opening.pages.all(page => above.has(source.number_of(page.0)))
+      expect opening.bytes_read == 0
+
+      with OldVolume = edit watcher { expect try_something(edit volume, edit expected, edit rng) }
+    }
+
+    with OldVolume = edit watcher {
+      while volume.step() {}
+    }
+
+    expect Set.of(watcher.pages).size == watcher.pages.size
   }
 }
 

@@ -1,4 +1,5 @@
-// An old volume that takes every liberty which its port allows.
+// An old volume that takes every liberty which its port allows, and providers that go in front of
+// one to watch it or break it.
 
 import random
 import ../old_volume { Identity, Listing, OldEntry, OldFile, OldVolume }
@@ -37,7 +38,10 @@ pub fn AwkwardOldVolume.new(take inodes: List<Inode>, edit rng: random.Rng) -> A
 }
 
 fn AwkwardOldVolume.id_of(self, number: Int) -> u64 { u64(number).rotate_left(@rotation) ^ @mask }
-fn AwkwardOldVolume.number_of(self, id: u64) -> Int { Int((id ^ @mask).rotate_right(@rotation)) }
+
+pub fn AwkwardOldVolume.number_of(self, id: u64) -> Int {
+  Int((id ^ @mask).rotate_right(@rotation))
+}
 
 // Cursors count down from the top, and only the first is 0.
 fn AwkwardOldVolume.cursor_at(self, step: Int) -> u64 { u64.wrap(-step).rotate_left(@rotation) }
@@ -71,6 +75,66 @@ pub AwkwardOldVolume is OldVolume {
 
   fn read_file(self, file: u64, at: Size, edit into: [u8]) -> OldVolume.read_file {
     into.copy_from(@inodes[@number_of(file)].contents[at..at + into.size])
+    :done
+  }
+}
+
+// Notes each directory and cursor that's listed, and how many bytes are read.
+pub data Watcher { pages: List<(u64, u64)> = [], bytes_read: Int = 0 }
+
+pub Watcher is OldVolume {
+  forward identify
+
+  fn list(edit self, directory: u64, cursor: u64) -> OldVolume.list {
+    @pages.push((directory, cursor))
+    OldVolume.list(directory, cursor)
+  }
+
+  fn read_file(edit self, file: u64, at: Size, edit into: [u8]) -> OldVolume.read_file {
+    @bytes_read += into.size
+    OldVolume.read_file(file, at, edit into)
+  }
+}
+
+// Fails once this many calls have succeeded. A read that fails leaves rubbish behind.
+pub data Failing { calls_left: Int }
+
+fn Failing.accepts_call(edit self) -> Bool {
+  @calls_left -= 1
+  @calls_left >= 0
+}
+
+pub Failing is OldVolume {
+  fn identify(edit self) -> OldVolume.identify {
+    if @accepts_call() { OldVolume.identify() } else { :failed }
+  }
+
+  fn list(edit self, directory: u64, cursor: u64) -> OldVolume.list {
+    if @accepts_call() { OldVolume.list(directory, cursor) } else { :failed }
+  }
+
+  fn read_file(edit self, file: u64, at: Size, edit into: [u8]) -> OldVolume.read_file {
+    if @accepts_call() { return OldVolume.read_file(file, at, edit into) }
+    into.fill(0xbb)
+    :failed
+  }
+}
+
+// Another volume, in which every directory is empty and every file is rubbish.
+pub data Impostor {}
+
+pub Impostor is OldVolume {
+  fn identify(self) -> OldVolume.identify {
+    :found(identity) = OldVolume.identify() else return :failed
+    :found(Identity { ..identity, volume: identity.volume ^ (1 << 63) })
+  }
+
+  fn list(self, _directory: u64, _cursor: u64) -> OldVolume.list {
+    :listed(Listing { entries: [], next: none })
+  }
+
+  fn read_file(self, _file: u64, _at: Size, edit into: [u8]) -> OldVolume.read_file {
+    into.fill(0xcc)
     :done
   }
 }

@@ -18,7 +18,8 @@ pub type Call =
 
 pub type FileCall = write(Size, List<u8>) | resize(Size) | read(Size, Size)
 
-pub type Item = directory | file(Int)
+// A directory that came from the old volume has its inode number there.
+pub type Item = directory(Int?) | file(Int)
 
 // For a file, the lowest of the paths that share it, and its contents.
 pub type Seen = directory | file(Text, List<u8>)
@@ -40,7 +41,7 @@ pub fn Model.view(self) -> View {
 pub fn Model.apply(edit self, call: Call) -> List<u8> fails Problem {
   match call {
     :create(path) => @add(path, :file(@add_contents([])))
-    :make_directory(path) => @add(path, :directory)
+    :make_directory(path) => @add(path, :directory(none))
     :link(existing, path) => @add(path, :file(@file(existing)))
     :rename(before, after) => @rename(before, after)
     :remove(path) => {
@@ -89,8 +90,8 @@ fn Model.rename(edit self, before: Str, after: Str) fails Problem {
   if after.starts_with("{before}/") { fail :inside_itself }
   match (moved, @items.get(after)) {
     (:file(a), some(:file(b))) => if a == b { return }
-    (:file(_), some(:directory)) => fail :is_directory
-    (:directory, some(:file(_))) => fail :not_directory
+    (:file(_), some(:directory(_))) => fail :is_directory
+    (:directory(_), some(:file(_))) => fail :not_directory
     else => if @below(after).size > 0 { fail :not_empty }
   }
 
@@ -129,6 +130,13 @@ pub fn Model.file(self, path: Str) -> Int fails Problem {
   number
 }
 
+// The old volume's numbers for the directories that a path goes through.
+pub fn Model.old_directories_above(self, path: Str) -> List<Int> {
+  @items.filter_map((above, item) => {
+    if path.starts_with("{above}/") and item is :directory(number) { number } else { none }
+  })
+}
+
 fn Model.below(self, path: Str) -> List<Text> {
   @items.keys().filter(other => other.starts_with("{path}/"))
 }
@@ -138,7 +146,7 @@ fn parent_of(path: Str) -> Str { path.cut_last('/').0 }
 // Makes a random old volume, with many hard links, and the model of it.
 pub fn random_old_volume(edit rng: random.Rng) -> (AwkwardOldVolume, Model) {
   var inodes: List<Inode> = [Inode { is_directory: true }], numbers = Map.of_pairs([(Text(), 0)])
-  var model = Model { items: Map.of_pairs([("", Item.directory)]) }
+  var model = Model { items: Map.of_pairs([("", Item.directory(0))]) }
   for _ in 0..rng.below(40) {
     path = model.new_path(edit rng)
     if model.items.has(path) { continue }
@@ -146,7 +154,7 @@ pub fn random_old_volume(edit rng: random.Rng) -> (AwkwardOldVolume, Model) {
     numbers[path] = inodes.size
     if rng.chance(0.35) {
       inodes.push(Inode { is_directory: true })
-      model.items[path] = :directory
+      model.items[path] = :directory(numbers[path])
     } else if model.items.get(existing) is some(:file(number)) {
       numbers[path] = numbers[existing]
       inodes[numbers[path]].links += 1
@@ -190,14 +198,14 @@ pub fn random_file_call(edit rng: random.Rng) -> FileCall {
 }
 
 // Usually a path that exists, and never the root.
-fn Model.old_path(self, edit rng: random.Rng) -> Text {
+pub fn Model.old_path(self, edit rng: random.Rng) -> Text {
   path = @items.key_at(rng.below(@items.size))
   if path == "" or rng.chance(0.05) { "{path}/a" } else { path }
 }
 
 // The long names make the tree split.
 fn Model.new_path(self, edit rng: random.Rng) -> Text {
-  directories = @items.filter((_, item) => item is :directory).keys()
+  directories = @items.filter((_, item) => item is :directory(_)).keys()
   letter = ["a", "b", "c"][rng.below(3)]
   "{directories[rng.below(directories.size)]}/{letter.repeat(if rng.chance(0.5) { 1 } else { 255 })}"
 }
