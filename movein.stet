@@ -50,11 +50,11 @@ pub fn Volume.take_over(options: Options = Options {}) -> Volume fails Problem
 
 // Goes on with the volume that's on the disk, as it was at its last sync.
 pub fn Volume.mount(options: Options = Options {}) -> Volume fails Problem uses Device {
-  Volume.of(Catalog { store: Store.mount(options) })
+  Volume.of(Catalog.new(Store.mount(options)))
 }
 
 // Makes everything so far survive a power cut. Call it before you drop the volume.
-pub fn Volume.sync(edit self) fails Problem uses Device { @catalog.store.commit() }
+pub fn Volume.sync(edit self) fails Problem uses Device { @catalog.commit() }
 
 pub fn Volume.info(edit self, path: [u8]) -> Info fails Problem uses Device, OldVolume {
   target = @resolve(path)

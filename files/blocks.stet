@@ -2,7 +2,7 @@
 
 import ../device { block_size }
 import ../storage/pager { Pointer }
-import ../storage/store { Store }
+import ../storage/store
 import ./catalog { Catalog }
 import ./node { File, Id }
 import ./source
@@ -63,7 +63,7 @@ pub fn fetch(edit catalog: Catalog, file: File, span: Span, first: Int, edit int
 
 // Stores those of the fetched blocks that were on the old volume. It's the only way that migration
 // puts anything in a file.
-pub fn adopt(edit store: Store, edit file: File, edit span: Span, first: Int, fetched: [u8]) {
+pub fn adopt(edit catalog: Catalog, edit file: File, edit span: Span, first: Int, fetched: [u8]) {
   // Migration never replaces a block that's already here.
   claim every index in 0..blocks_per_span {
     old span.slots[index] is :absent or span.slots[index] == old span.slots[index]
@@ -75,7 +75,7 @@ pub fn adopt(edit store: Store, edit file: File, edit span: Span, first: Int, fe
     end = end_of_run(file, span, start, limit)
     if origin(file, span, start) is :old_volume {
       run = fetched[(start - first) * block_size..(end - first) * block_size]
-      write_slots(edit store, run, edit span.slots[start..end])
+      write_slots(edit catalog, run, edit span.slots[start..end])
       file.missing_blocks -= end - start
     }
 
@@ -84,7 +84,7 @@ pub fn adopt(edit store: Store, edit file: File, edit span: Span, first: Int, fe
 }
 
 // Replaces blocks with a user's data. The old volume is never asked for them again.
-pub fn overwrite(edit store: Store, edit file: File, edit span: Span, first: Int, data: [u8]) {
+pub fn overwrite(edit catalog: Catalog, edit file: File, edit span: Span, first: Int, data: [u8]) {
   require 0 <= first, first + data.size / block_size <= blocks_per_span
   claim if succeeds {
     every index in first..first + data.size / block_size { span.slots[index] is not :absent }
@@ -93,15 +93,15 @@ pub fn overwrite(edit store: Store, edit file: File, edit span: Span, first: Int
   end = first + data.size / block_size
   for index in first..end {
     if origin(file, span, index) is :old_volume { file.missing_blocks -= 1 }
-    if span.slots[index] is :stored(pointer) { store.free_block(pointer) }
+    if span.slots[index] is :stored(pointer) { catalog.free_block(pointer) }
   }
 
-  write_slots(edit store, data, edit span.slots[first..end])
+  write_slots(edit catalog, data, edit span.slots[first..end])
 }
 
 // Saves a file and its span, which changes at most three rows.
 pub fn save(edit catalog: Catalog, id: Id, file: File, span: Span) {
-  span.save(edit catalog, id)
+  catalog.save_span(id, span)
   catalog.save_node(id, :file(file))
 }
 
@@ -115,7 +115,7 @@ fn read_stored(slots: [Slot], edit into: [u8]) {
   store.read_blocks(pointers[..slots.size], edit into)
 }
 
-fn write_slots(edit store: Store, data: [u8], edit slots: [Slot]) {
+fn write_slots(edit catalog: Catalog, data: [u8], edit slots: [Slot]) {
   claim if succeeds {
     every slot in slots { slot is not :absent }
   }
@@ -126,7 +126,7 @@ fn write_slots(edit store: Store, data: [u8], edit slots: [Slot]) {
 
     var end = start
     while end < slots.size and data.chunk(end, block_size) != zero_block { end += 1 }
-    store.write_blocks(data[start * block_size..end * block_size], edit pointers[start..end])
+    catalog.write_blocks(data[start * block_size..end * block_size], edit pointers[start..end])
     for index in start..end { slots[index] = :stored(pointers[index]) }
 
     if end < slots.size { slots[end] = :zeros }

@@ -1,9 +1,13 @@
-// The file system's tables, which all share the store's tree.
+// The file system's tables, which all share the store's tree. Nothing else can change the store.
+
+part links, spans
 
 import ../storage/page { Key, max_tail_size }
+import ../storage/pager { Pointer }
 import ../storage/store { Store }
 import ../storage/tree
 import ./node { File, Id, Kind, Node }
+import ./span { Span }
 
 // A key's head is a table and an id.
 //
@@ -31,15 +35,21 @@ pub data Target { id: Id, kind: Kind }
 pub data Entry { name: List<u8>, target: Target }
 
 pub type Catalog {
-  pub store: Store,
+  pub readonly store: Store,
   // Whether the old volume has shown that it's the right one, since the mount or its last failure.
   pub knows_old_volume: Bool = false,
 }
 
-pub fn Catalog.new_id(edit self) -> Id {
-  @store.totals.next_id += 1
-  Id(@store.totals.next_id - 1)
+pub fn Catalog.new(take store: Store) -> Catalog { Catalog { store } }
+
+pub fn Catalog.has_room(edit self, rows: Size, blocks: Size) -> Bool {
+  @store.has_room(rows, blocks)
 }
+
+pub fn Catalog.begin(edit self, rows: Size, blocks: Size = 0) { @store.begin(rows, blocks) }
+pub fn Catalog.begin_removal(edit self) { @store.begin_removal() }
+pub fn Catalog.end(edit self) { @store.end() }
+pub fn Catalog.commit(edit self) { @store.commit() }
 
 pub fn Catalog.find_node(edit self, id: Id) -> Node? {
   found = try @store.find(key(:nodes, id))
@@ -58,7 +68,13 @@ pub fn Catalog.file(edit self, id: Id) -> File {
 // Every change to a node comes through these three, which keep the walk's queues and the totals in
 // step with it. Each changes at most two rows.
 
-pub fn Catalog.add_node(edit self, id: Id, added: Node) { @change_node(id, none, added) }
+pub fn Catalog.add_node(edit self, added: Node) -> Id {
+  id = Id(@store.totals.next_id)
+  @store.totals.next_id += 1
+  @change_node(id, none, added)
+  id
+}
+
 pub fn Catalog.save_node(edit self, id: Id, changed: Node) { @change_node(id, @node(id), changed) }
 pub fn Catalog.remove_node(edit self, id: Id) { @change_node(id, @node(id), none) }
 
@@ -92,6 +108,12 @@ fn Catalog.count(edit self, counted: Node?, sign: Int) -> Table? {
   :files_to_move
 }
 
+// Returns the head of the first row, from this one on. The two queues are the last tables.
+pub fn Catalog.queued_from(edit self, head: Int) -> Int? {
+  found = try @store.seek(Key { head, tail: "" })
+  @store.tree.key(found).head
+}
+
 pub fn Catalog.find_name(edit self, directory: Id, name: [u8]) -> Target? {
   require name.size <= max_tail_size
 
@@ -115,6 +137,12 @@ pub fn Catalog.put_name(edit self, directory: Id, name: [u8], target: Target) {
 
   row = (u64(Int(target.id)) << 1) | u64(target.kind is :directory)
   @store.put(key(:names, directory, name), row.le_bytes())
+}
+
+pub fn Catalog.remove_name(edit self, directory: Id, name: [u8]) {
+  require name.size <= max_tail_size
+
+  @store.remove(key(:names, directory, name))
 }
 
 fn Target.decode(row: [u8]) -> Target {

@@ -20,8 +20,7 @@ fn Catalog.left(edit self, id: Id) -> (Int, Int, i128, Bool) {
 
 test "a directory is queued until it's finished" {
   var catalog = open_catalog()
-  id = catalog.new_id()
-  catalog.add_node(id, :directory(Unfinished { old_id: 9 }))
+  id = catalog.add_node(:directory(Unfinished { old_id: 9 }))
   expect catalog.left(id) == (1, 0, 0, true)
   catalog.save_node(id, :directory(none))
   expect catalog.left(id) == (0, 0, 0, false)
@@ -29,8 +28,7 @@ test "a directory is queued until it's finished" {
 
 test "a file is queued while it has both a name and missing blocks" {
   var catalog = open_catalog()
-  id = catalog.new_id()
-  catalog.add_node(id, :file(File { missing_blocks: 5 }))
+  id = catalog.add_node(:file(File { missing_blocks: 5 }))
   expect catalog.left(id) == (0, 1, 5, true)
   catalog.save_node(id, :file(File { missing_blocks: 5, names: 0 }))
   expect catalog.left(id) == (0, 0, 0, false)

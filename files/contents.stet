@@ -5,7 +5,7 @@ import ../problem { Problem }
 import ./blocks
 import ./catalog { Catalog }
 import ./node { File, Id }
-import ./span { Span, blocks_per_span }
+import ./span { blocks_per_span }
 
 type Block = [u8; block_size]
 
@@ -46,14 +46,14 @@ pub fn write(edit catalog: Catalog, id: Id, edit file: File, at: Size, data: [u8
   first = at / block_size
   last = (end - 1) / block_size
   spans = last / blocks_per_span - first / blocks_per_span + 1
-  catalog.store.begin(rows: spans + 4, blocks: last - first + 1)
+  catalog.begin(rows: spans + 4, blocks: last - first + 1)
   middle = data[middle_start - at..middle_end - at]
   if head is some(bytes) { put_blocks(edit catalog, id, edit file, first, bytes) }
   put_blocks(edit catalog, id, edit file, middle_start / block_size, middle)
   if tail is some(bytes) { put_blocks(edit catalog, id, edit file, last, bytes) }
   file.size = max(file.size, end)
   catalog.save_node(id, :file(file))
-  catalog.store.end()
+  catalog.end()
 }
 
 // Returns the block that `at` is in, as it will be once `part` is written there.
@@ -63,7 +63,7 @@ fn patched_block(edit catalog: Catalog, id: Id, file: File, at: Size, part: [u8]
   start = at - offset
   var bytes = [u8(0); block_size]
   if start < file.size and (offset > 0 or at + part.size < file.size) {
-    span = Span.load(edit catalog, id, start / block_size / blocks_per_span)
+    span = catalog.span(id, start / block_size / blocks_per_span)
     _ = blocks.fetch(edit catalog, file, span, start / block_size % blocks_per_span, edit bytes)
   }
 
@@ -76,9 +76,9 @@ fn put_blocks(edit catalog: Catalog, id: Id, edit file: File, first: Size, data:
   while not rest.is_empty() {
     index = block % blocks_per_span
     part = rest.first_items((blocks_per_span - index) * block_size)
-    var span = Span.load(edit catalog, id, block / blocks_per_span)
-    blocks.overwrite(edit catalog.store, edit file, edit span, index, part)
-    span.save(edit catalog, id)
+    var span = catalog.span(id, block / blocks_per_span)
+    blocks.overwrite(edit catalog, edit file, edit span, index, part)
+    catalog.save_span(id, span)
     block += part.size / block_size
     rest = rest[part.size..]
   }
@@ -87,21 +87,21 @@ fn put_blocks(edit catalog: Catalog, id: Id, edit file: File, first: Size, data:
 // Reads blocks of one span, and keeps those that came from the old volume. On a full disk the read
 // still works, and they stay where they are.
 fn pull(edit catalog: Catalog, id: Id, edit file: File, block: Size, edit into: [u8]) {
-  var span = Span.load(edit catalog, id, block / blocks_per_span)
+  var span = catalog.span(id, block / blocks_per_span)
   first = block % blocks_per_span
   if not blocks.fetch(edit catalog, file, span, first, edit into) { return }
-  if not catalog.store.has_room(rows: 3, blocks: into.size / block_size) { return }
+  if not catalog.has_room(rows: 3, blocks: into.size / block_size) { return }
 
-  catalog.store.begin(rows: 3, blocks: into.size / block_size)
-  blocks.adopt(edit catalog.store, edit file, edit span, first, into)
+  catalog.begin(rows: 3, blocks: into.size / block_size)
+  blocks.adopt(edit catalog, edit file, edit span, first, into)
   blocks.save(edit catalog, id, file, span)
-  catalog.store.end()
+  catalog.end()
 }
 
 // Cuts a file short, or extends it with zeros. It needs neither free space nor the old volume.
 pub fn resize(edit catalog: Catalog, id: Id, edit file: File, size: Size) {
   last_block = if size < file.size { cut_block(edit catalog, id, file, size) } else { none }
-  catalog.store.begin_removal()
+  catalog.begin_removal()
   if last_block is some(bytes) {
     put_blocks(edit catalog, id, edit file, size / block_size, bytes)
   }
@@ -109,13 +109,13 @@ pub fn resize(edit catalog: Catalog, id: Id, edit file: File, size: Size) {
   if size < file.size { drop_from(edit catalog, id, edit file, size) }
   file.size = size
   catalog.save_node(id, :file(file))
-  catalog.store.end()
+  catalog.end()
 }
 
 // Returns the block that a file will end in, if it's stored and has to have its end cleared.
 fn cut_block(edit catalog: Catalog, id: Id, file: File, size: Size) -> Block? {
   if size % block_size == 0 { return none }
-  span = Span.load(edit catalog, id, size / block_size / blocks_per_span)
+  span = catalog.span(id, size / block_size / blocks_per_span)
   index = size / block_size % blocks_per_span
   if blocks.origin(file, span, index) is not :new_disk { return none }
 
@@ -131,16 +131,16 @@ pub fn drop_from(edit catalog: Catalog, id: Id, edit file: File, size: Size) {
   inherited_blocks = file.inherited.ceil_div(block_size)
   var dropped_missing = max(inherited_blocks - kept, 0), number = kept / blocks_per_span
   loop {
-    var span = Span.next_saved(edit catalog, id, number) else break
+    var span = catalog.next_span(id, number) else break
     for index in max(kept - span.first_block(), 0)..blocks_per_span {
       slot = replace(edit span.slots[index], :absent)
-      if slot is :stored(pointer) { catalog.store.free_block(pointer) }
+      if slot is :stored(pointer) { catalog.free_block(pointer) }
       if slot is not :absent and span.first_block() + index < inherited_blocks {
         dropped_missing -= 1
       }
     }
 
-    span.save(edit catalog, id)
+    catalog.save_span(id, span)
     number = span.number + 1
   }
 

@@ -9,7 +9,6 @@ import ../storage/page
 import ../storage/store { Options, Store }
 import ../storage/superblock { Totals }
 import ./catalog { Catalog, Target }
-import ./links
 import ./node { File, Id, Node, Unfinished }
 import ./source
 
@@ -25,11 +24,11 @@ pub fn is_valid_name(name: [u8]) -> Bool {
 pub fn start(options: Options) -> Catalog {
   identity = source.identify()
   totals = Totals { old_volume: identity.volume, next_id: Int(node.root) }
-  var catalog = Catalog { store: Store.new(totals, options) }
-  catalog.store.begin(rows: 3)
+  var catalog = Catalog.new(Store.new(totals, options))
+  catalog.begin(rows: 3)
   _ = add_old_node(edit catalog, OldEntry { name: [], id: identity.root, kind: :directory })
-  catalog.store.end()
-  catalog.store.commit()
+  catalog.end()
+  catalog.commit()
   catalog
 }
 
@@ -46,9 +45,9 @@ pub fn finish(edit catalog: Catalog, id: Id) -> Finished {
 // Finishes a directory by giving up the names that haven't been imported.
 pub fn abandon(edit catalog: Catalog, id: Id) -> Finished {
   if catalog.node(id).needs_old_volume() {
-    catalog.store.begin_removal()
+    catalog.begin_removal()
     catalog.save_node(id, :directory(none))
-    catalog.store.end()
+    catalog.end()
   }
 
   Finished { id }
@@ -59,10 +58,10 @@ pub fn import_page(edit catalog: Catalog, directory: Id, unfinished: Unfinished)
   listing = source.list(edit catalog, unfinished)
   for entry in listing.entries { import_entry(edit catalog, directory, entry) }
 
-  catalog.store.begin_removal()
+  catalog.begin_removal()
   rest = listing.next.map(cursor => Unfinished { ..unfinished, cursor })
   catalog.save_node(directory, :directory(rest))
-  catalog.store.end()
+  catalog.end()
 }
 
 fn import_entry(edit catalog: Catalog, directory: Id, entry: OldEntry) {
@@ -73,19 +72,19 @@ fn import_entry(edit catalog: Catalog, directory: Id, entry: OldEntry) {
   if catalog.find_name(directory, entry.name) is not none { return }
 
   known = find_known_file(edit catalog, entry)
-  catalog.store.begin(rows: 4)
+  catalog.begin(rows: 4)
   target = match known {
     some((id, file)) => reunite(edit catalog, id, file)
     none => add_old_node(edit catalog, entry)
   }
 
   catalog.put_name(directory, entry.name, target)
-  catalog.store.end()
+  catalog.end()
 }
 
 // Returns the file that an earlier name of this entry's was imported as.
 fn find_known_file(edit catalog: Catalog, entry: OldEntry) -> (Id, File)? {
-  id = try links.find(edit catalog, entry.id)
+  id = try catalog.find_link(entry.id)
   if entry.kind is :directory { fail Problem.old_invalid }
   some(:file(file)) = catalog.find_node(id) else fail Problem.old_invalid
   (id, file)
@@ -94,7 +93,7 @@ fn find_known_file(edit catalog: Catalog, entry: OldEntry) -> (Id, File)? {
 fn reunite(edit catalog: Catalog, id: Id, file: File) -> Target {
   reunited = file.with_discovered_name()
   catalog.save_node(id, :file(reunited))
-  if reunited.undiscovered_names == 0 { links.forget(edit catalog, file.old_id) }
+  if reunited.undiscovered_names == 0 { catalog.remove_link(file.old_id) }
   Target { id, kind: :file }
 }
 
@@ -104,9 +103,8 @@ fn add_old_node(edit catalog: Catalog, entry: OldEntry) -> Target {
     :file(found) => :file(File.from_old(entry.id, found))
   }
 
-  id = catalog.new_id()
-  catalog.add_node(id, added)
+  id = catalog.add_node(added)
   has_one_name = added is :file(file) and file.undiscovered_names == 0
-  if not has_one_name { links.remember(edit catalog, entry.id, id) }
+  if not has_one_name { catalog.put_link(entry.id, id) }
   Target { id, kind: added.kind() }
 }

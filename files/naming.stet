@@ -2,7 +2,7 @@
 
 import ../problem { Problem }
 import ../storage/store
-import ./catalog { Catalog, Entry, Target, key }
+import ./catalog { Catalog, Entry, Target }
 import ./contents
 import ./importing { Finished }
 import ./node { File, Id, Node }
@@ -13,11 +13,10 @@ type Place { directory: Finished, name: [u8] }
 
 pub fn create(edit catalog: Catalog, names: [[u8]], created: Node) -> Id {
   place = locate_unused(edit catalog, names)
-  catalog.store.begin(rows: 2)
-  id = catalog.new_id()
-  catalog.add_node(id, created)
+  catalog.begin(rows: 2)
+  id = catalog.add_node(created)
   catalog.put_name(place.directory.id, place.name, Target { id, kind: created.kind() })
-  catalog.store.end()
+  catalog.end()
   id
 }
 
@@ -26,10 +25,10 @@ pub fn link(edit catalog: Catalog, existing: [[u8]], names: [[u8]]) {
   if target.kind is :directory { fail Problem.is_directory }
   place = locate_unused(edit catalog, names)
   file = catalog.file(target.id)
-  catalog.store.begin(rows: 2)
+  catalog.begin(rows: 2)
   catalog.save_node(target.id, :file(File { ..file, names: file.names + 1 }))
   catalog.put_name(place.directory.id, place.name, target)
-  catalog.store.end()
+  catalog.end()
 }
 
 pub fn remove(edit catalog: Catalog, names: [[u8]]) {
@@ -84,11 +83,11 @@ pub fn rename(edit catalog: Catalog, old_names: [[u8]], new_names: [[u8]]) {
     refuse_unless_empty(edit catalog, target)
   }
 
-  catalog.store.begin(rows: 1 + store.rows_per_removal)
+  catalog.begin(rows: 1 + store.rows_per_removal)
   if replaced is some(target) { release(edit catalog, target) }
-  catalog.store.remove(key(:names, source.directory.id, source.name))
+  catalog.remove_name(source.directory.id, source.name)
   catalog.put_name(destination.directory.id, destination.name, moved)
-  catalog.store.end()
+  catalog.end()
 }
 
 // Frees a file and all its blocks, within a change.
@@ -128,10 +127,10 @@ fn refuse_unless_empty(edit catalog: Catalog, target: Target) {
 }
 
 fn unlink(edit catalog: Catalog, place: Place, target: Target) {
-  catalog.store.begin_removal()
-  catalog.store.remove(key(:names, place.directory.id, place.name))
+  catalog.begin_removal()
+  catalog.remove_name(place.directory.id, place.name)
   release(edit catalog, target)
-  catalog.store.end()
+  catalog.end()
 }
 
 // Accounts for a file or an empty directory losing a name.

@@ -1,8 +1,6 @@
-// Where a run of a file's blocks are. Each span is one row, and one that's all absent has none.
+// Where a run of a file's blocks are. Each span is one row.
 
 import ../storage/pager { Pointer, pointer_size }
-import ./catalog { Catalog, key }
-import ./node { Id }
 
 pub const blocks_per_span = 64
 
@@ -18,29 +16,12 @@ const zeros_block = 1
 
 pub fn Span.first_block(self) -> Int { @number * blocks_per_span }
 
-pub fn Span.load(edit catalog: Catalog, id: Id, number: Size) -> Span {
-  found =
-    catalog.store.find(key(:spans, id, u64(number).be_bytes())) else return Span.decode(number, "")
+pub const max_row_size = blocks_per_span * pointer_size
 
-  Span.decode(number, catalog.store.tree.value(found))
-}
-
-// Returns the file's first span, from this number on, that has a row.
-pub fn Span.next_saved(edit catalog: Catalog, id: Id, number: Size) -> Span? {
-  found = try catalog.store.seek(key(:spans, id, u64(number).be_bytes()))
-  next = catalog.store.tree.key(found)
-  if next.head != key(:spans, id).head { return none }
-  Span.decode(Int(next.tail.load_be64(0)), catalog.store.tree.value(found))
-}
-
-// Absent blocks at the end are left out, so a small file has a small row.
-pub fn Span.save(self, edit catalog: Catalog, id: Id) {
-  last = @slots.find_last_where(slot => slot is not :absent) else {
-    catalog.store.remove(key(:spans, id, u64(@number).be_bytes()))
-    return
-  }
-
-  var row = [u8(0); blocks_per_span * pointer_size]
+// Returns the length of the row. Absent blocks at the end are left out, so a small file has a small
+// row.
+pub fn Span.encode(self, edit row: [u8; max_row_size]) -> Size {
+  last = @slots.find_last_where(slot => slot is not :absent) else return 0
   for index, slot in @slots[..last + 1] {
     pointer = match slot {
       :absent => Pointer { block: absent_block, checksum: 0 }
@@ -51,10 +32,10 @@ pub fn Span.save(self, edit catalog: Catalog, id: Id) {
     row.chunk(index, pointer_size).copy_from(pointer.encode())
   }
 
-  catalog.store.put(key(:spans, id, u64(@number).be_bytes()), row[..(last + 1) * pointer_size])
+  (last + 1) * pointer_size
 }
 
-fn Span.decode(number: Size, row: [u8]) -> Span {
+pub fn Span.decode(number: Size, row: [u8]) -> Span {
   var span = Span { number, slots: [Slot.absent; blocks_per_span] }
   for index in 0..row.size / pointer_size {
     pointer = Pointer.decode(row.chunk(index, pointer_size))

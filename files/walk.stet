@@ -3,14 +3,12 @@
 // those.
 
 import ../device { block_size }
-import ../storage/page { Key }
 import ./blocks
 import ./catalog { Catalog, id_in, key }
 import ./importing
-import ./links
 import ./naming
 import ./node { File, Id }
-import ./span { Span, blocks_per_span }
+import ./span { blocks_per_span }
 
 // The two queues are the last tables in the tree.
 const queue_start = key(:directories_to_move, Id(0)).head
@@ -22,14 +20,12 @@ pub fn Walk.new() -> Walk { Walk {} }
 // Returns false if there was nothing left to do.
 pub fn Walk.step(edit self, edit catalog: Catalog) -> Bool {
   catalog.store.refuse_if_stopped()
-  if catalog.store.totals.directories_left == 0 and links.first(edit catalog) is some(link) {
+  if catalog.store.totals.directories_left == 0 and catalog.first_link() is some(link) {
     retire(edit catalog, link.0, link.1)
     return true
   }
 
-  head = queued_from(edit catalog, @position)
-    else queued_from(edit catalog, queue_start)
-    else return false
+  head = catalog.queued_from(@position) else catalog.queued_from(queue_start) else return false
   id = id_in(head)
 
   // If this one fails, the others get their turn before it's tried again.
@@ -46,16 +42,16 @@ pub fn Walk.step(edit self, edit catalog: Catalog) -> Bool {
 
 // Copies the next run of missing blocks, looking no further than the end of one span.
 fn Walk.copy_run(edit self, edit catalog: Catalog, id: Id, before: File) {
-  var file = before, span = Span.load(edit catalog, id, before.walked / blocks_per_span)
+  var file = before, span = catalog.span(id, before.walked / blocks_per_span)
   var start = file.walked % blocks_per_span
   while start < blocks_per_span and blocks.origin(file, span, start) is not :old_volume {
     start += 1
   }
 
   if start == blocks_per_span {
-    catalog.store.begin_removal()
+    catalog.begin_removal()
     catalog.save_node(id, :file(File { ..file, walked: span.first_block() + blocks_per_span }))
-    catalog.store.end()
+    catalog.end()
     return
   }
 
@@ -64,27 +60,22 @@ fn Walk.copy_run(edit self, edit catalog: Catalog, id: Id, before: File) {
   edit run = @buffer[..(end - start) * block_size]
   _ = blocks.fetch(edit catalog, file, span, start, edit run)
 
-  catalog.store.begin(rows: 3, blocks: end - start)
-  blocks.adopt(edit catalog.store, edit file, edit span, start, run)
+  catalog.begin(rows: 3, blocks: end - start)
+  blocks.adopt(edit catalog, edit file, edit span, start, run)
   file.walked = span.first_block() + end
   blocks.save(edit catalog, id, file, span)
-  catalog.store.end()
+  catalog.end()
 }
 
 // Once every directory is finished no name can turn up, so a row of the link table has no more use,
 // and nor has a file that was kept only for it.
 fn retire(edit catalog: Catalog, old_id: u64, id: Id) {
-  catalog.store.begin_removal()
-  links.forget(edit catalog, old_id)
+  catalog.begin_removal()
+  catalog.remove_link(old_id)
   if catalog.find_node(id) is some(:file(file))
       and not file.may_have_name(catalog.store.totals.directories_left) {
     naming.discard(edit catalog, id, file)
   }
 
-  catalog.store.end()
-}
-
-fn queued_from(edit catalog: Catalog, head: Int) -> Int? {
-  found = try catalog.store.seek(Key { head, tail: "" })
-  catalog.store.tree.key(found).head
+  catalog.end()
 }

@@ -2,15 +2,14 @@
 
 import ../files/catalog { Catalog, Table, id_in, key }
 import ../files/node { Id, Node }
-import ../files/span { Span }
 import ../storage/pager { Pointer }
 
 type Row { id: Id, tail: List<u8> }
 
-fn rows_in(edit catalog: Catalog, within: Table) -> List<Row> {
-  var rows = List<Row>(), last = Row { id: Id(0), tail: [] }
-  while catalog.store.seek(key(within, last.id, last.tail), skips_equal: true) is some(found) {
-    next = catalog.store.tree.key(found)
+fn rows_in(catalog: Catalog, within: Table) -> List<Row> {
+  var tree = copy catalog.store.tree, rows = List<Row>(), last = Row { id: Id(0), tail: [] }
+  while tree.seek(key(within, last.id, last.tail), skips_equal: true) is some(found) {
+    next = tree.key(found)
     if next.head != key(within, id_in(next.head)).head { break }
     last = Row { id: id_in(next.head), tail: next.tail }
     rows.push(last)
@@ -37,15 +36,15 @@ fn tree_blocks(edit catalog: Catalog) -> List<Int> {
 pub fn audit(edit catalog: Catalog, is_complete: Bool = false) {
   var names = Map<Id, Int>(), blocks = tree_blocks(edit catalog), present = Map<Id, List<Int>>()
   names[node.root] = 1
-  for row in rows_in(edit catalog, :names) {
+  for row in rows_in(catalog, :names) {
     expect catalog.node(row.id).kind() == :directory
     target = catalog.find_name(row.id, row.tail) else panic("a row can't be found by its key")
     expect catalog.node(target.id).kind() == target.kind
     names.increment(target.id)
   }
 
-  for row in rows_in(edit catalog, :spans) {
-    span = Span.load(edit catalog, row.id, Int(row.tail.load_be64(0)))
+  for row in rows_in(catalog, :spans) {
+    span = catalog.span(row.id, Int(row.tail.load_be64(0)))
     for index, slot in span.slots {
       if slot is :absent { continue }
       expect (span.first_block() + index) * 4096 < catalog.file(row.id).size
@@ -59,7 +58,7 @@ pub fn audit(edit catalog: Catalog, is_complete: Bool = false) {
   expect blocks.all(block => space.is_used(block))
 
   var directories = List<Id>(), files = List<Id>(), blocks_left = 0
-  for row in rows_in(edit catalog, :nodes) {
+  for row in rows_in(catalog, :nodes) {
     count = names.get(row.id) else 0
     match catalog.node(row.id) {
       :directory(unfinished) => {
@@ -82,9 +81,9 @@ pub fn audit(edit catalog: Catalog, is_complete: Bool = false) {
     }
   }
 
-  expect rows_in(edit catalog, :directories_to_move).map(row => row.id) == directories
-  expect rows_in(edit catalog, :files_to_move).map(row => row.id) == files
-  expect not is_complete or rows_in(edit catalog, :links).is_empty()
+  expect rows_in(catalog, :directories_to_move).map(row => row.id) == directories
+  expect rows_in(catalog, :files_to_move).map(row => row.id) == files
+  expect not is_complete or rows_in(catalog, :links).is_empty()
   totals = catalog.store.totals
   expect totals.directories_left == directories.size and totals.files_left == files.size
   expect totals.blocks_left == blocks_left
