@@ -50,7 +50,7 @@ pub fn Volume.take_over(options: Options = Options {}) -> Volume fails Problem
 
 // Goes on with the volume that's on the disk, as it was at its last sync.
 pub fn Volume.mount(options: Options = Options {}) -> Volume fails Problem uses Device {
-  Volume.of(Catalog.new(Store.mount(options)))
+  Volume.of(Catalog.mount(options))
 }
 
 // Makes everything so far survive a power cut. Call it before you drop the volume.
@@ -183,6 +183,10 @@ pub fn Volume.dependents(edit self, limit: Size? = none) -> List<List<u8>> fails
 // Says whether nothing reachable depends on the old volume. It syncs before it says yes, so that a
 // power cut can't bring back a state that does.
 pub fn Volume.old_volume_is_removable(edit self) -> Bool fails Problem uses Device {
+  claim if succeeds and @catalog.is_faithful {
+    result == every _, found in @catalog.tables.nodes { not found.needs_old_volume() }
+  }
+
   claim if succeeds and result { Store.commit returned _ }
 
   left = @progress()

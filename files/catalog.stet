@@ -4,10 +4,12 @@ part links, spans
 
 import ../storage/page { Key, max_tail_size }
 import ../storage/pager { Pointer }
-import ../storage/store { Store }
+import ../storage/store { Options, Store }
+import ../storage/superblock { Totals }
 import ../storage/tree
 import ./node { File, Id, Kind, Node }
 import ./span { Span }
+import ./tables { Tables }
 
 // A key's head is a table and an id.
 //
@@ -38,9 +40,39 @@ pub type Catalog {
   pub readonly store: Store,
   // Whether the old volume has shown that it's the right one, since the mount or its last failure.
   pub knows_old_volume: Bool = false,
+  // What has been put in the tables. Every read is compared with this, and `is_faithful` says that
+  // they've all agreed. That the store gives back what was put in it is only tested, so that's the
+  // condition of each claim about the tables.
+  pub readonly tables: ProofOnly<Tables>,
+  pub readonly is_faithful: ProofOnly<Bool>,
+}
+  claim if @is_faithful {
+    @store.totals.next_id == @tables.next_id
+      and @store.totals.directories_left == @tables.directories_left()
+      and @store.totals.files_left == @tables.files_left()
+  }
+  claim if @is_faithful {
+    every id, _ in @tables.nodes { Int(id) < @tables.next_id }
+  }
+
+// Starts on a blank disk, and begins the change that has to add the root.
+pub fn Catalog.start(old_volume: u64, options: Options) -> Catalog {
+  claim if succeeds { result.is_faithful }
+
+  var store = Store.new(Totals { old_volume, next_id: Int(node.root) }, options)
+  store.begin(rows: 3)
+  Catalog { store, tables: proof_only(Tables {}), is_faithful: proof_only(true) }
 }
 
-pub fn Catalog.new(take store: Store) -> Catalog { Catalog { store } }
+// A proof can't name what's on the disk. But `tables` has no effect on a run, and each call's
+// claims are proved for any value of it, so they also hold for the tables that were last committed.
+pub fn Catalog.mount(options: Options) -> Catalog {
+  Catalog {
+    store: Store.mount(options),
+    tables: proof_only(Tables {}),
+    is_faithful: proof_only(false),
+  }
+}
 
 pub fn Catalog.has_room(edit self, rows: Size, blocks: Size) -> Bool {
   @store.has_room(rows, blocks)
@@ -52,8 +84,13 @@ pub fn Catalog.end(edit self) { @store.end() }
 pub fn Catalog.commit(edit self) { @store.commit() }
 
 pub fn Catalog.find_node(edit self, id: Id) -> Node? {
-  found = try @store.find(key(:nodes, id))
-  Node.decode(@store.tree.value(found))
+  claim if @is_faithful {
+    old @is_faithful and (fails or result == @tables.nodes.get(id))
+  }
+
+  found = @store.find(key(:nodes, id)).map(row => Node.decode(@store.tree.value(row)))
+  @is_faithful = proof_only(@is_faithful and found == @tables.nodes.get(id))
+  found
 }
 
 pub fn Catalog.node(edit self, id: Id) -> Node {
@@ -71,6 +108,7 @@ pub fn Catalog.file(edit self, id: Id) -> File {
 pub fn Catalog.add_node(edit self, added: Node) -> Id {
   id = Id(@store.totals.next_id)
   @store.totals.next_id += 1
+  @tables = proof_only(Tables { ..@tables, next_id: @store.totals.next_id })
   @change_node(id, none, added)
   id
 }
@@ -79,6 +117,10 @@ pub fn Catalog.save_node(edit self, id: Id, changed: Node) { @change_node(id, @n
 pub fn Catalog.remove_node(edit self, id: Id) { @change_node(id, @node(id), none) }
 
 fn Catalog.change_node(edit self, id: Id, before: Node?, after: Node?) {
+  proved require if @is_faithful {
+    before == @tables.nodes.get(id) and Int(id) < @tables.next_id
+  }
+
   if after is some(changed) {
     var row = [u8(0); node.max_row_size]
     size = changed.encode(edit row)
@@ -87,17 +129,17 @@ fn Catalog.change_node(edit self, id: Id, before: Node?, after: Node?) {
     @store.remove(key(:nodes, id))
   }
 
-  was_queued = @count(before, -1)
-  is_queued = @count(after, 1)
+  was_queued = count(edit @store.totals, before, -1)
+  is_queued = count(edit @store.totals, after, 1)
+  @tables = proof_only(@tables.with_node(id, after))
   if was_queued is some(queue) and is_queued is none { @store.remove(key(queue, id)) }
   if is_queued is some(queue) and was_queued is none { @store.put(key(queue, id), "") }
 }
 
 // If a node needs the old volume, adds it to the totals or takes it off, and returns its queue.
-fn Catalog.count(edit self, counted: Node?, sign: Int) -> Table? {
+fn count(edit totals: Totals, counted: Node?, sign: Int) -> Table? {
   present = try counted
   if not present.needs_old_volume() { return none }
-  edit totals = @store.totals
   :file(file) = present else {
     totals.directories_left += sign
     return :directories_to_move

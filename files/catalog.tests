@@ -1,16 +1,10 @@
 import ../device { Device }
 import ../memory_disk { MemoryDisk }
-import ../storage/store { Options }
-import ../storage/superblock { Totals }
 import ./node { Unfinished }
 
 with Device = MemoryDisk.new(200)
 
-fn open_catalog() -> Catalog {
-  var store = Store.new(Totals { old_volume: 0, next_id: 1 }, Options {})
-  store.begin(10)
-  Catalog { store }
-}
+fn open_catalog() -> Catalog { Catalog.start(0, Options {}) }
 
 fn Catalog.left(edit self, id: Id) -> (Int, Int, i128, Bool) {
   is_queued = @store.find(key(:files_to_move, id)) is not none

@@ -7,7 +7,6 @@ import ../old_volume { OldEntry }
 import ../problem { Problem }
 import ../storage/page
 import ../storage/store { Options, Store }
-import ../storage/superblock { Totals }
 import ./catalog { Catalog, Target }
 import ./node { File, Id, Node, Unfinished }
 import ./source
@@ -23,9 +22,7 @@ pub fn is_valid_name(name: [u8]) -> Bool {
 // Starts a volume that has nothing but an unfinished root.
 pub fn start(options: Options) -> Catalog {
   identity = source.identify()
-  totals = Totals { old_volume: identity.volume, next_id: Int(node.root) }
-  var catalog = Catalog.new(Store.new(totals, options))
-  catalog.begin(rows: 3)
+  var catalog = Catalog.start(identity.volume, options)
   _ = add_old_node(edit catalog, OldEntry { name: [], id: identity.root, kind: :directory })
   catalog.end()
   catalog.commit()
