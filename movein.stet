@@ -41,6 +41,20 @@ pub unique type Volume {
   // After a power cut an id may go to another file, so a handle says which mount it's from.
   mount_number: Size,
 }
+  // Migration, by the walk or on first use, never brings back a name, or takes one away.
+  claim every pub method except [
+    write,
+    resize,
+    create,
+    make_directory,
+    link,
+    rename,
+    remove,
+    remove_tree,
+  ] { @catalog.has_only_migrated(old @catalog) }
+  claim every pub method except [create, make_directory, link, rename] {
+    @catalog.adds_no_names(old @catalog, none)
+  }
 
 // Starts a new volume on the disk, which at once appears to hold all that the old volume does.
 pub fn Volume.take_over(options: Options = Options {}) -> Volume fails Problem
@@ -111,12 +125,16 @@ pub fn Volume.read_all(edit self, path: [u8]) -> List<u8> fails Problem uses Dev
 // Writes all of the data or none of it, even if the power fails. A gap before it reads as zeros.
 pub fn Volume.write(edit self, handle: Handle, at: Size, data: [u8]) fails Problem
     uses Device, OldVolume {
+  claim @catalog.keeps_names(old @catalog)
+
   var file = @file(handle)
   contents.write(edit @catalog, handle.id, edit file, at, data)
 }
 
 // Cuts a file short, or extends it with zeros.
 pub fn Volume.resize(edit self, handle: Handle, size: Size) fails Problem uses Device, OldVolume {
+  claim @catalog.keeps_names(old @catalog)
+
   var file = @file(handle)
   contents.resize(edit @catalog, handle.id, edit file, size)
 }
@@ -200,6 +218,10 @@ fn Volume.of(take catalog: Catalog) -> Volume {
 }
 
 fn Volume.file(edit self, handle: Handle) -> File {
+  claim if @catalog.is_faithful {
+    old @catalog.is_faithful and (fails or @catalog.tables.file(handle.id) == result)
+  }
+
   @catalog.store.refuse_if_stopped()
   if handle.mount_number == @mount_number
       and @catalog.find_node(handle.id) is some(:file(file))

@@ -101,6 +101,11 @@ pub fn overwrite(edit catalog: Catalog, edit file: File, edit span: Span, first:
 
 // Saves a file and its span, which changes at most three rows.
 pub fn save(edit catalog: Catalog, id: Id, file: File, span: Span) {
+  claim if catalog.is_faithful { old catalog.is_faithful }
+  claim if succeeds {
+    identical(catalog.tables, (old catalog.tables).with_node(id, :file(file)))
+  }
+
   catalog.save_span(id, span)
   catalog.save_node(id, :file(file))
 }

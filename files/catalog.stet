@@ -6,10 +6,10 @@ import ../storage/page { Key, max_tail_size }
 import ../storage/pager { Pointer }
 import ../storage/store { Options, Store }
 import ../storage/superblock { Totals }
-import ../storage/tree
+import ../storage/tree { Found }
 import ./node { File, Id, Kind, Node }
 import ./span { Span }
-import ./tables { Tables }
+import ./tables { Name, Tables }
 
 // A key's head is a table and an id.
 //
@@ -48,16 +48,36 @@ pub type Catalog {
 }
   claim if @is_faithful {
     @store.totals.next_id == @tables.next_id
-      and @store.totals.directories_left == @tables.directories_left()
-      and @store.totals.files_left == @tables.files_left()
+      and @store.totals.directories_left == tables.directories_left(@tables.nodes)
+      and @store.totals.files_left == tables.files_left(@tables.nodes)
   }
-  claim if @is_faithful {
-    every id, _ in @tables.nodes { Int(id) < @tables.next_id }
+  claim if @is_faithful { @tables.has_no_node_past_next_id() }
+  claim if @is_faithful and not @store.is_busy { @tables.is_in_order() }
+
+// Whether the store has been faithful, and is between changes. One that has stopped never is again.
+pub spec fn Catalog.is_settled(self) -> Bool { @is_faithful and not @store.is_busy }
+
+// Nothing that a user could see has changed.
+pub spec fn Catalog.has_only_migrated(self, before: Catalog) -> Bool {
+  if @is_settled() { before.is_settled() and @tables.keeps_names(before.tables) }
+}
+
+// No name has come back or been added, other than `made`.
+pub spec fn Catalog.adds_no_names(self, before: Catalog, made: Name?) -> Bool {
+  if @is_settled() {
+    before.is_settled() and @tables.adds_no_names(before.tables, made)
   }
+}
+
+pub spec fn Catalog.keeps_names(self, before: Catalog) -> Bool {
+  if @is_settled() { before.is_settled() and @tables.keeps_names(before.tables) }
+}
 
 // Starts on a blank disk, and begins the change that has to add the root.
 pub fn Catalog.start(old_volume: u64, options: Options) -> Catalog {
-  claim if succeeds { result.is_faithful }
+  claim if succeeds {
+    result.is_faithful and result.store.is_busy and identical(result.tables, Tables {})
+  }
 
   var store = Store.new(Totals { old_volume, next_id: Int(node.root) }, options)
   store.begin(rows: 3)
@@ -75,12 +95,33 @@ pub fn Catalog.mount(options: Options) -> Catalog {
 }
 
 pub fn Catalog.has_room(edit self, rows: Size, blocks: Size) -> Bool {
+  claim if old @store.is_busy { fails and @store.is_busy } else { fails or not @store.is_busy }
+
   @store.has_room(rows, blocks)
 }
 
-pub fn Catalog.begin(edit self, rows: Size, blocks: Size = 0) { @store.begin(rows, blocks) }
-pub fn Catalog.begin_removal(edit self) { @store.begin_removal() }
-pub fn Catalog.end(edit self) { @store.end() }
+pub fn Catalog.begin(edit self, rows: Size, blocks: Size = 0) {
+  claim @store.is_busy or (fails and not old @store.is_busy)
+  claim if succeeds { not old @store.is_busy }
+  claim if succeeds and @is_faithful { @tables.is_in_order() }
+
+  @store.begin(rows, blocks)
+}
+
+pub fn Catalog.begin_removal(edit self) {
+  claim @store.is_busy or (fails and not old @store.is_busy)
+  claim if succeeds { not old @store.is_busy }
+  claim if succeeds and @is_faithful { @tables.is_in_order() }
+
+  @store.begin_removal()
+}
+
+pub fn Catalog.end(edit self) {
+  proved require if @is_faithful { @tables.is_in_order() }
+
+  @store.end()
+}
+
 pub fn Catalog.commit(edit self) { @store.commit() }
 
 pub fn Catalog.find_node(edit self, id: Id) -> Node? {
@@ -94,10 +135,16 @@ pub fn Catalog.find_node(edit self, id: Id) -> Node? {
 }
 
 pub fn Catalog.node(edit self, id: Id) -> Node {
+  claim if @is_faithful {
+    old @is_faithful and (fails or @tables.nodes.get(id) == result)
+  }
+
   @find_node(id) else panic("a name or a queue refers to a node that doesn't exist")
 }
 
 pub fn Catalog.file(edit self, id: Id) -> File {
+  claim if @is_faithful { old @is_faithful and (fails or @tables.file(id) == result) }
+
   :file(file) = @node(id) else panic("a directory was taken for a file")
   file
 }
@@ -106,6 +153,11 @@ pub fn Catalog.file(edit self, id: Id) -> File {
 // step with it. Each changes at most two rows.
 
 pub fn Catalog.add_node(edit self, added: Node) -> Id {
+  require @store.is_busy
+  claim if succeeds and @is_faithful {
+    Int(result) == old @tables.next_id and identical(@tables, (old @tables).with_new_node(added))
+  }
+
   id = Id(@store.totals.next_id)
   @store.totals.next_id += 1
   @tables = proof_only(Tables { ..@tables, next_id: @store.totals.next_id })
@@ -113,13 +165,26 @@ pub fn Catalog.add_node(edit self, added: Node) -> Id {
   id
 }
 
-pub fn Catalog.save_node(edit self, id: Id, changed: Node) { @change_node(id, @node(id), changed) }
-pub fn Catalog.remove_node(edit self, id: Id) { @change_node(id, @node(id), none) }
+pub fn Catalog.save_node(edit self, id: Id, changed: Node) {
+  claim if @is_faithful { old @is_faithful }
+  claim if succeeds { identical(@tables, (old @tables).with_node(id, changed)) }
+
+  @change_node(id, @node(id), changed)
+}
+
+pub fn Catalog.remove_node(edit self, id: Id) {
+  claim if @is_faithful { old @is_faithful }
+  claim if succeeds { identical(@tables, (old @tables).with_node(id, none)) }
+
+  @change_node(id, @node(id), none)
+}
 
 fn Catalog.change_node(edit self, id: Id, before: Node?, after: Node?) {
   proved require if @is_faithful {
     before == @tables.nodes.get(id) and Int(id) < @tables.next_id
   }
+
+  claim if succeeds { identical(@tables, (old @tables).with_node(id, after)) }
 
   if after is some(changed) {
     var row = [u8(0); node.max_row_size]
@@ -158,33 +223,56 @@ pub fn Catalog.queued_from(edit self, head: Int) -> Int? {
 
 pub fn Catalog.find_name(edit self, directory: Id, name: [u8]) -> Target? {
   require name.size <= max_tail_size
+  claim if @is_faithful {
+    old @is_faithful and (fails or result == @tables.names.get((directory, name)))
+  }
 
-  found = try @store.find(key(:names, directory, name))
-  Target.decode(@store.tree.value(found))
+  found =
+    @store.find(key(:names, directory, name)).map(row => Target.decode(@store.tree.value(row)))
+  @is_faithful = proof_only(@is_faithful and found == @tables.names.get((directory, name)))
+  found
 }
 
 // Returns the directory's first name that sorts after this one. Every name is after "".
 pub fn Catalog.name_after(edit self, directory: Id, name: [u8]) -> Entry? {
   require name.size <= max_tail_size
+  claim if @is_faithful {
+    old @is_faithful and (fails or @tables.may_list(directory, name, result))
+  }
 
-  start = key(:names, directory, name)
-  found = try @store.seek(start, skips_equal: true)
-  next = @store.tree.key(found)
-  if next.head != start.head { return none }
-  Entry { name: next.tail, target: Target.decode(@store.tree.value(found)) }
+  found = @seek(key(:names, directory, name), skips_equal: true).map(row => {
+    Entry { name: @store.tree.key(row).tail, target: Target.decode(@store.tree.value(row)) }
+  })
+
+  @is_faithful = proof_only(@is_faithful and @tables.may_list(directory, name, found))
+  found
 }
 
 pub fn Catalog.put_name(edit self, directory: Id, name: [u8], target: Target) {
   require name.size <= max_tail_size
+  claim if succeeds {
+    identical(@tables, (old @tables).with_name((directory, name), target))
+  }
 
   row = (u64(Int(target.id)) << 1) | u64(target.kind is :directory)
   @store.put(key(:names, directory, name), row.le_bytes())
+  @tables = proof_only(@tables.with_name((directory, name), target))
 }
 
 pub fn Catalog.remove_name(edit self, directory: Id, name: [u8]) {
   require name.size <= max_tail_size
+  claim if succeeds {
+    identical(@tables, (old @tables).with_name((directory, name), none))
+  }
 
   @store.remove(key(:names, directory, name))
+  @tables = proof_only(@tables.with_name((directory, name), none))
+}
+
+// Returns the first row from this key on, if it has the same table and id.
+fn Catalog.seek(edit self, start: Key, skips_equal: Bool = false) -> Found? {
+  found = try @store.seek(start, skips_equal)
+  if @store.tree.key(found).head == start.head { found } else { none }
 }
 
 fn Target.decode(row: [u8]) -> Target {

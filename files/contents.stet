@@ -4,6 +4,7 @@ import ../device { block_size }
 import ../problem { Problem }
 import ./blocks
 import ./catalog { Catalog }
+import ./changes
 import ./node { File, Id }
 import ./span { blocks_per_span }
 
@@ -11,9 +12,15 @@ type Block = [u8; block_size]
 
 // Returns how many bytes it read, which is fewer than were asked for only at the end of the file.
 pub fn read(edit catalog: Catalog, id: Id, edit file: File, at: Size, edit into: [u8]) -> Size {
+  proved require if catalog.is_settled() { catalog.tables.file(id) == file }
+  claim catalog.has_only_migrated(old catalog)
+
   count = (file.size - at).clamp(0, into.size)
   var done = 0
   while done < count {
+    invariant catalog.has_only_migrated(old catalog)
+    invariant if catalog.is_settled() { catalog.tables.file(id) == file }
+
     block = (at + done) / block_size
     offset = (at + done) % block_size
     whole_blocks = min((count - done) / block_size, blocks_per_span - block % blocks_per_span)
@@ -34,6 +41,9 @@ pub fn read(edit catalog: Catalog, id: Id, edit file: File, at: Size, edit into:
 
 // Writes all of the data as one change. What can fail without harm is done before that begins.
 pub fn write(edit catalog: Catalog, id: Id, edit file: File, at: Size, data: [u8]) {
+  proved require if catalog.is_settled() { catalog.tables.file(id) == file }
+  claim catalog.keeps_names(old catalog)
+
   if data.is_empty() { return }
   end = Size.of(at + data.size) else fail Problem.too_large
 
@@ -52,6 +62,7 @@ pub fn write(edit catalog: Catalog, id: Id, edit file: File, at: Size, data: [u8
   put_blocks(edit catalog, id, edit file, middle_start / block_size, middle)
   if tail is some(bytes) { put_blocks(edit catalog, id, edit file, last, bytes) }
   file.size = max(file.size, end)
+  proof if catalog.is_faithful { changes.change_file(catalog.tables, id, file) }
   catalog.save_node(id, :file(file))
   catalog.end()
 }
@@ -87,6 +98,10 @@ fn put_blocks(edit catalog: Catalog, id: Id, edit file: File, first: Size, data:
 // Reads blocks of one span, and keeps those that came from the old volume. On a full disk the read
 // still works, and they stay where they are.
 fn pull(edit catalog: Catalog, id: Id, edit file: File, block: Size, edit into: [u8]) {
+  proved require if catalog.is_settled() { catalog.tables.file(id) == file }
+  claim catalog.has_only_migrated(old catalog)
+  claim if succeeds and catalog.is_settled() { catalog.tables.file(id) == file }
+
   var span = catalog.span(id, block / blocks_per_span)
   first = block % blocks_per_span
   if not blocks.fetch(edit catalog, file, span, first, edit into) { return }
@@ -94,12 +109,16 @@ fn pull(edit catalog: Catalog, id: Id, edit file: File, block: Size, edit into: 
 
   catalog.begin(rows: 3, blocks: into.size / block_size)
   blocks.adopt(edit catalog, edit file, edit span, first, into)
+  proof if catalog.is_faithful { changes.change_file(catalog.tables, id, file) }
   blocks.save(edit catalog, id, file, span)
   catalog.end()
 }
 
 // Cuts a file short, or extends it with zeros. It needs neither free space nor the old volume.
 pub fn resize(edit catalog: Catalog, id: Id, edit file: File, size: Size) {
+  proved require if catalog.is_settled() { catalog.tables.file(id) == file }
+  claim catalog.keeps_names(old catalog)
+
   last_block = if size < file.size { cut_block(edit catalog, id, file, size) } else { none }
   catalog.begin_removal()
   if last_block is some(bytes) {
@@ -108,6 +127,7 @@ pub fn resize(edit catalog: Catalog, id: Id, edit file: File, size: Size) {
 
   if size < file.size { drop_from(edit catalog, id, edit file, size) }
   file.size = size
+  proof if catalog.is_faithful { changes.change_file(catalog.tables, id, file) }
   catalog.save_node(id, :file(file))
   catalog.end()
 }

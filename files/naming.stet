@@ -3,17 +3,24 @@
 import ../problem { Problem }
 import ../storage/store
 import ./catalog { Catalog, Entry, Target }
+import ./changes
 import ./contents
 import ./importing { Finished }
 import ./node { File, Id, Node }
 import ./paths
+import ./tables { Name, Tables }
 
 // A name, which may not exist yet, in a directory that may be changed.
 type Place { directory: Finished, name: [u8] }
 
+spec fn Place.key(self) -> Name { (@directory.id, @name) }
+
 pub fn create(edit catalog: Catalog, names: [[u8]], created: Node) -> Id {
+  proved require if created is :file(file) { file.names == 1 }
+
   place = locate_unused(edit catalog, names)
   catalog.begin(rows: 2)
+  proof if catalog.is_faithful { changes.add_named_node(catalog.tables, place.key(), created) }
   id = catalog.add_node(created)
   catalog.put_name(place.directory.id, place.name, Target { id, kind: created.kind() })
   catalog.end()
@@ -26,12 +33,19 @@ pub fn link(edit catalog: Catalog, existing: [[u8]], names: [[u8]]) {
   place = locate_unused(edit catalog, names)
   file = catalog.file(target.id)
   catalog.begin(rows: 2)
-  catalog.save_node(target.id, :file(File { ..file, names: file.names + 1 }))
+  linked = File { ..file, names: file.names + 1 }
+  proof if catalog.is_faithful {
+    changes.add_name(catalog.tables, place.key(), target.id, linked)
+  }
+
+  catalog.save_node(target.id, :file(linked))
   catalog.put_name(place.directory.id, place.name, target)
   catalog.end()
 }
 
 pub fn remove(edit catalog: Catalog, names: [[u8]]) {
+  claim catalog.adds_no_names(old catalog, none)
+
   place = locate(edit catalog, names)
   target = place.target(edit catalog) else fail Problem.not_found
   refuse_unless_empty(edit catalog, target)
@@ -41,8 +55,18 @@ pub fn remove(edit catalog: Catalog, names: [[u8]]) {
 // A name that's waiting to be removed.
 type Doomed { directory: Finished, entry: Entry }
 
+spec fn Doomed.key(self) -> Name { (@directory.id, @entry.name) }
+
+// Each of these names is there, in the directory that the one before it names.
+spec fn is_a_way_down(stack: [Doomed], now: Tables) -> Bool {
+  (every i in 0..stack.size { now.names.get(stack[i].key()) == stack[i].entry.target })
+    and every i in 1..stack.size { stack[i].directory.id == stack[i - 1].entry.target.id }
+}
+
 // Removes one name at a time, from the bottom up.
 pub fn remove_tree(edit catalog: Catalog, names: [[u8]]) {
+  claim catalog.adds_no_names(old catalog, none)
+
   top = locate(edit catalog, names)
   target = top.target(edit catalog) else fail Problem.not_found
   var stack: List<Doomed> = [
@@ -50,6 +74,9 @@ pub fn remove_tree(edit catalog: Catalog, names: [[u8]]) {
   ]
 
   while stack.pop() is some(doomed) {
+    invariant catalog.adds_no_names(old catalog, none)
+    invariant if catalog.is_settled() { is_a_way_down(stack, catalog.tables) }
+
     if doomed.entry.target.kind is :directory {
       directory = importing.abandon(edit catalog, doomed.entry.target.id)
       if catalog.name_after(directory.id, "") is some(entry) {
@@ -84,6 +111,10 @@ pub fn rename(edit catalog: Catalog, old_names: [[u8]], new_names: [[u8]]) {
   }
 
   catalog.begin(rows: 1 + store.rows_per_removal)
+  proof if catalog.is_faithful {
+    changes.move_name(catalog.tables, source.key(), destination.key(), moved)
+  }
+
   if replaced is some(target) { release(edit catalog, target) }
   catalog.remove_name(source.directory.id, source.name)
   catalog.put_name(destination.directory.id, destination.name, moved)
@@ -95,6 +126,10 @@ pub fn discard(edit catalog: Catalog, id: Id, file: File) {
   // No file is thrown away while it has a name, or while one may still turn up.
   proved require file.names == 0
   proved require file.undiscovered_names == 0 or catalog.store.totals.directories_left == 0
+  claim if catalog.is_faithful { old catalog.is_faithful }
+  claim if succeeds {
+    identical(catalog.tables, (old catalog.tables).with_node(id, none))
+  }
 
   var emptied = file
   contents.drop_from(edit catalog, id, edit emptied, 0)
@@ -104,6 +139,8 @@ pub fn discard(edit catalog: Catalog, id: Id, file: File) {
 // The root isn't a name in any directory, so it can't be made, moved or removed.
 fn locate(edit catalog: Catalog, names: [[u8]]) -> Place {
   from names
+  claim catalog.has_only_migrated(old catalog)
+  claim if succeeds and catalog.is_settled() { catalog.tables.is_finished(result.directory.id) }
 
   name = names.last() else fail Problem.invalid_name
   parent = paths.resolve(edit catalog, names[..names.size - 1])
@@ -112,6 +149,9 @@ fn locate(edit catalog: Catalog, names: [[u8]]) -> Place {
 
 fn locate_unused(edit catalog: Catalog, names: [[u8]]) -> Place {
   from names
+  claim catalog.has_only_migrated(old catalog)
+  claim if succeeds and catalog.is_settled() { catalog.tables.is_finished(result.directory.id) }
+  claim if succeeds and catalog.is_settled() { catalog.tables.names.get(result.key()) is none }
 
   place = locate(edit catalog, names)
   if place.target(edit catalog) is not none { fail Problem.already_exists }
@@ -121,13 +161,33 @@ fn locate_unused(edit catalog: Catalog, names: [[u8]]) -> Place {
 fn Place.target(self, edit catalog: Catalog) -> Target? { catalog.find_name(@directory.id, @name) }
 
 fn refuse_unless_empty(edit catalog: Catalog, target: Target) {
+  proved require if catalog.is_settled() { catalog.tables.has(target) }
+  claim catalog.has_only_migrated(old catalog)
+  claim if succeeds and catalog.is_settled() {
+    target.kind is :file or catalog.tables.is_empty(target.id)
+  }
+
   if target.kind is :file { return }
   directory = paths.enter(edit catalog, target)
   if catalog.name_after(directory.id, "") is not none { fail Problem.not_empty }
 }
 
 fn unlink(edit catalog: Catalog, place: Place, target: Target) {
+  proved require if catalog.is_settled() {
+    catalog.tables.names.get(place.key()) == target
+      and (target.kind is :file or catalog.tables.is_empty(target.id))
+  }
+
+  claim catalog.adds_no_names(old catalog, none)
+  claim if succeeds and catalog.is_settled() {
+    every name: Name {
+      catalog.tables.names.get(name)
+        == if name == place.key() { none } else { (old catalog.tables).names.get(name) }
+    }
+  }
+
   catalog.begin_removal()
+  proof if catalog.is_faithful { changes.remove_name(catalog.tables, place.key(), target) }
   catalog.remove_name(place.directory.id, place.name)
   release(edit catalog, target)
   catalog.end()
@@ -135,6 +195,11 @@ fn unlink(edit catalog: Catalog, place: Place, target: Target) {
 
 // Accounts for a file or an empty directory losing a name.
 fn release(edit catalog: Catalog, target: Target) {
+  claim if catalog.is_faithful { old catalog.is_faithful }
+  claim if succeeds and catalog.is_faithful {
+    identical(catalog.tables, (old catalog.tables).released(target.id))
+  }
+
   :file(before) = catalog.node(target.id) else {
     catalog.remove_node(target.id)
     return

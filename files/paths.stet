@@ -19,8 +19,14 @@ pub fn split(path: [u8]) -> List<[u8]> {
 
 // What the path ends at isn't imported.
 pub fn resolve(edit catalog: Catalog, names: [[u8]]) -> Target {
+  claim catalog.has_only_migrated(old catalog)
+  claim if succeeds and catalog.is_settled() { catalog.tables.has(result) }
+
   var target = Target { id: node.root, kind: :directory }
   for name in names {
+    invariant catalog.has_only_migrated(old catalog)
+    invariant if catalog.is_settled() { catalog.tables.has(target) }
+
     directory = enter(edit catalog, target)
     target = catalog.find_name(directory.id, name) else fail Problem.not_found
   }
@@ -29,6 +35,11 @@ pub fn resolve(edit catalog: Catalog, names: [[u8]]) -> Target {
 }
 
 pub fn enter(edit catalog: Catalog, target: Target) -> Finished {
+  proved require if catalog.is_settled() { catalog.tables.has(target) }
+  claim catalog.has_only_migrated(old catalog)
+  claim if succeeds { result.id == target.id }
+  claim if succeeds and catalog.is_settled() { catalog.tables.is_finished(target.id) }
+
   if target.kind is :file { fail Problem.not_directory }
   importing.finish(edit catalog, target.id)
 }

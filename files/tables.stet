@@ -1,10 +1,145 @@
 // What the catalog's tables hold, as plain maps that only proofs can see.
 
+import ./catalog { Entry, Target }
 import ./node { File, Id, Node }
+
+// A directory, and a name in it.
+pub type Name = (Id, List<u8>)
 
 pub spec data Tables {
   next_id: Int = Int(node.root),
   nodes: SpecMap<Id, Node> = SpecMap<Id, Node>(),
+  names: SpecMap<Name, Target> = SpecMap<Name, Target>(),
+}
+
+// This holds between changes, and so of whatever is committed.
+pub spec fn Tables.is_in_order(self) -> Bool { @has_names_in_order() }
+
+// Every name is in a directory and has a node, and every node has as many names as it says.
+pub spec fn Tables.has_names_in_order(self) -> Bool {
+  opaque
+
+  claim if result { @is_directory(node.root) and @has_no_dangling_name() }
+
+  @is_directory(node.root) and @has_no_dangling_name() and every id: Id {
+    name_count(@names, id) == match @nodes.get(id) {
+      some(:file(file)) => file.names
+      some(:directory(_)) => Int(id != node.root)
+      none => 0
+    }
+  }
+}
+
+spec fn Tables.has_no_dangling_name(self) -> Bool {
+  every name: Name {
+    if @names.get(name) is some(target) { @is_directory(name.0) and @has(target) }
+  }
+}
+
+pub spec fn Tables.has_no_node_past_next_id(self) -> Bool {
+  every id: Id {
+    if @nodes.get(id) is not none { Int(id) < @next_id }
+  }
+}
+
+// No directory that was closed has been opened again, or has gained a name other than `made`.
+pub spec fn Tables.adds_no_names(self, before: Tables, made: Name?) -> Bool {
+  opaque
+
+  claim if identical(self, before) { result }
+  claim if result {
+    every id: Id {
+      if before.is_closed(id) { @is_closed(id) }
+    }
+  }
+
+  (every id: Id {
+    if before.is_closed(id) { @is_closed(id) }
+  })
+    and every name: Name {
+      if @names.get(name) is some(target) and before.is_closed(name.0) and name != made {
+        before.names.get(name) == target
+      }
+    }
+}
+
+// Every name is still there, for the same node.
+pub spec fn Tables.loses_no_names(self, before: Tables) -> Bool {
+  opaque
+
+  claim if identical(self, before) { result }
+  claim if result {
+    every name: Name {
+      if before.names.get(name) is some(target) { @names.get(name) == target }
+    }
+  }
+
+  claim if result {
+    every id: Id {
+      if before.is_directory(id) { @is_directory(id) }
+    }
+  }
+
+  (every name: Name {
+    if before.names.get(name) is some(target) { @names.get(name) == target }
+  })
+    and every id: Id {
+      if before.is_directory(id) { @is_directory(id) }
+    }
+}
+
+pub spec fn Tables.keeps_names(self, before: Tables) -> Bool {
+  @adds_no_names(before, none) and @loses_no_names(before)
+}
+
+proof fn adding_no_names_twice(first: Tables, second: Tables, third: Tables, made: Name?) {
+  about second.adds_no_names(first, none), third.adds_no_names(second, made)
+  claim if second.adds_no_names(first, none) and third.adds_no_names(second, made) {
+    third.adds_no_names(first, made)
+  }
+}
+
+proof fn losing_no_names_twice(first: Tables, second: Tables, third: Tables) {
+  about second.loses_no_names(first), third.loses_no_names(second)
+  claim if second.loses_no_names(first) and third.loses_no_names(second) {
+    third.loses_no_names(first)
+  }
+}
+
+pub spec fn Tables.has(self, target: Target) -> Bool {
+  @nodes.get(target.id) is some(found) and (found is :file(_)) == (target.kind is :file)
+}
+
+pub spec fn Tables.is_directory(self, id: Id) -> Bool { @nodes.get(id) is some(:directory(_)) }
+
+pub spec fn Tables.is_finished(self, id: Id) -> Bool { @nodes.get(id) is some(:directory(none)) }
+
+// The old volume can add nothing under this id: it's a finished directory, a file, or deleted.
+pub spec fn Tables.is_closed(self, id: Id) -> Bool { Int(id) < @next_id and not @is_unfinished(id) }
+
+pub spec fn Tables.is_empty(self, directory: Id) -> Bool {
+  every name: Name {
+    if @names.get(name) is not none { name.0 != directory }
+  }
+}
+
+// What proofs rely on in an answer of `Catalog.name_after`.
+pub spec fn Tables.may_list(self, directory: Id, after: [u8], next: Entry?) -> Bool {
+  match next {
+    some(entry) => @names.get((directory, entry.name)) == entry.target
+    none => after.size > 0 or @is_empty(directory)
+  }
+}
+
+pub spec fn name_count(names: SpecMap<Name, Target>, id: Id) -> Int {
+  opaque
+
+  claim result >= 0
+  claim every name: Name {
+    if names.get(name) is some(target) and target.id == id { result > 0 }
+  }
+
+  names.entry_list().count(entry => entry.value.id == id)
 }
 
 pub spec fn Tables.file(self, id: Id) -> File? {
@@ -19,22 +154,84 @@ spec fn is_file_left(found: Node?) -> Bool {
   found is some(:file(file)) and file.names > 0 and file.missing_blocks > 0
 }
 
-pub spec fn Tables.directories_left(self) -> Int {
-  @nodes.entry_list().count(entry => is_unfinished(entry.value))
+pub spec fn directories_left(nodes: SpecMap<Id, Node>) -> Int {
+  opaque
+
+  claim result >= 0
+  claim every id: Id {
+    if is_unfinished(nodes.get(id)) { result > 0 }
+  }
+
+  nodes.entry_list().count(entry => is_unfinished(entry.value))
 }
 
-pub spec fn Tables.files_left(self) -> Int {
-  @nodes.entry_list().count(entry => is_file_left(entry.value))
+pub spec fn files_left(nodes: SpecMap<Id, Node>) -> Int {
+  opaque
+  nodes.entry_list().count(entry => is_file_left(entry.value))
 }
 
 // Saves a node, or with none, removes it.
 pub spec fn Tables.with_node(self, id: Id, saved: Node?) -> Tables {
-  spec before = @nodes.get(id)
+  Tables { ..self, nodes: set_node(@nodes, id, saved) }
+}
 
-  claim result.directories_left()
-    == @directories_left() - Int(is_unfinished(before)) + Int(is_unfinished(saved))
-  claim result.files_left() == @files_left() - Int(is_file_left(before)) + Int(is_file_left(saved))
+pub spec fn Tables.with_new_node(self, added: Node) -> Tables {
+  require 0 <= @next_id <= 1 << 56
 
-  nodes = if saved is some(present) { @nodes.with_entry(id, present) } else { @nodes.without(id) }
-  Tables { ..self, nodes }
+  Tables { ..self, next_id: @next_id + 1 }.with_node(Id(@next_id), added)
+}
+
+// Saves a name, or with none, removes it.
+pub spec fn Tables.with_name(self, name: Name, saved: Target?) -> Tables {
+  Tables { ..self, names: set_name(@names, name, saved) }
+}
+
+spec fn set_node(nodes: SpecMap<Id, Node>, id: Id, saved: Node?) -> SpecMap<Id, Node> {
+  opaque
+
+  claim every other: Id {
+    result.get(other) == if other == id { saved } else { nodes.get(other) }
+  }
+
+  claim directories_left(result)
+    == directories_left(nodes) - Int(is_unfinished(nodes.get(id))) + Int(is_unfinished(saved))
+  claim files_left(result)
+    == files_left(nodes) - Int(is_file_left(nodes.get(id))) + Int(is_file_left(saved))
+
+  if saved is some(present) { nodes.with_entry(id, present) } else { nodes.without(id) }
+}
+
+spec fn set_name(
+  names: SpecMap<Name, Target>,
+  name: Name,
+  saved: Target?,
+) -> SpecMap<Name, Target> {
+  opaque
+
+  claim every other: Name {
+    result.get(other) == if other == name { saved } else { names.get(other) }
+  }
+
+  claim every id: Id {
+    name_count(result, id)
+      == name_count(names, id)
+        - Int(names.get(name) is some(was) and was.id == id)
+        + Int(saved is some(now) and now.id == id)
+  }
+
+  if saved is some(target) { names.with_entry(name, target) } else { names.without(name) }
+}
+
+// What's left of a node that has lost a name.
+pub spec fn Tables.released(self, id: Id) -> Tables {
+  @with_node(
+    id,
+    if @file(id) is some(file)
+        and file.names > 0
+        and (file.names > 1 or (file.undiscovered_names > 0 and directories_left(@nodes) > 0)) {
+      some(Node.file(File { ..file, names: file.names - 1 }))
+    } else {
+      none
+    },
+  )
 }

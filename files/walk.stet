@@ -5,6 +5,7 @@
 import ../device { block_size }
 import ./blocks
 import ./catalog { Catalog, id_in, key }
+import ./changes
 import ./importing
 import ./naming
 import ./node { File, Id }
@@ -19,6 +20,8 @@ pub fn Walk.new() -> Walk { Walk {} }
 
 // Returns false if there was nothing left to do.
 pub fn Walk.step(edit self, edit catalog: Catalog) -> Bool {
+  claim catalog.has_only_migrated(old catalog)
+
   catalog.store.refuse_if_stopped()
   if catalog.store.totals.directories_left == 0 and catalog.first_link() is some(link) {
     retire(edit catalog, link.0, link.1)
@@ -42,6 +45,9 @@ pub fn Walk.step(edit self, edit catalog: Catalog) -> Bool {
 
 // Copies the next run of missing blocks, looking no further than the end of one span.
 fn Walk.copy_run(edit self, edit catalog: Catalog, id: Id, before: File) {
+  proved require if catalog.is_settled() { catalog.tables.file(id) == before }
+  claim catalog.has_only_migrated(old catalog)
+
   var file = before, span = catalog.span(id, before.walked / blocks_per_span)
   var start = file.walked % blocks_per_span
   while start < blocks_per_span and blocks.origin(file, span, start) is not :old_volume {
@@ -50,7 +56,9 @@ fn Walk.copy_run(edit self, edit catalog: Catalog, id: Id, before: File) {
 
   if start == blocks_per_span {
     catalog.begin_removal()
-    catalog.save_node(id, :file(File { ..file, walked: span.first_block() + blocks_per_span }))
+    file.walked = span.first_block() + blocks_per_span
+    proof if catalog.is_faithful { changes.change_file(catalog.tables, id, file) }
+    catalog.save_node(id, :file(file))
     catalog.end()
     return
   }
@@ -63,6 +71,7 @@ fn Walk.copy_run(edit self, edit catalog: Catalog, id: Id, before: File) {
   catalog.begin(rows: 3, blocks: end - start)
   blocks.adopt(edit catalog, edit file, edit span, start, run)
   file.walked = span.first_block() + end
+  proof if catalog.is_faithful { changes.change_file(catalog.tables, id, file) }
   blocks.save(edit catalog, id, file, span)
   catalog.end()
 }
@@ -70,10 +79,13 @@ fn Walk.copy_run(edit self, edit catalog: Catalog, id: Id, before: File) {
 // Once every directory is finished no name can turn up, so a row of the link table has no more use,
 // and nor has a file that was kept only for it.
 fn retire(edit catalog: Catalog, old_id: u64, id: Id) {
+  claim catalog.has_only_migrated(old catalog)
+
   catalog.begin_removal()
   catalog.remove_link(old_id)
   if catalog.find_node(id) is some(:file(file))
       and not file.may_have_name(catalog.store.totals.directories_left) {
+    proof if catalog.is_faithful { changes.remove_nameless_file(catalog.tables, id) }
     naming.discard(edit catalog, id, file)
   }
 

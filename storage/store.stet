@@ -30,7 +30,7 @@ pub type Store {
   first_superblock: Size,
   has_uncommitted: Bool,
   // If a change or a commit fails partway, this stays set, and everything is refused from then on.
-  is_busy: Bool = false,
+  pub readonly is_busy: Bool = false,
 }
 
 // Nothing is on the disk until the first change is committed, so a volume always has its root.
@@ -78,6 +78,7 @@ pub fn Store.refuse_if_stopped(self) {
 }
 
 pub fn Store.commit(edit self) {
+  claim if old @is_busy { fails and @is_busy } else { fails or not @is_busy }
   claim if succeeds and old @has_uncommitted { last Device.flush returned :done }
 
   @refuse_if_stopped()
@@ -182,6 +183,8 @@ pub fn Store.free_block(edit self, pointer: Pointer) {
 }
 
 fn Store.make_room(edit self, blocks: Int) -> Bool {
+  claim if old @is_busy { fails and @is_busy } else { fails or not @is_busy }
+
   @refuse_if_stopped()
   space = @tree.pager.space
   if space.fresh > @sync_after_blocks
