@@ -13,6 +13,7 @@ import ./files/importing
 import ./files/naming
 import ./files/node { File, Id }
 import ./files/paths
+import ./files/reaching
 import ./files/walk { Walk }
 import ./old_volume { OldVolume }
 import ./problem
@@ -56,6 +57,25 @@ pub unique type Volume {
     @catalog.adds_no_names(old @catalog, none)
   }
 
+// The words that the claims below use. Each is about the names that have been imported.
+
+spec fn Volume.is_settled(self) -> Bool { @catalog.is_settled() }
+
+spec fn Volume.target_at(self, path: [u8]) -> Target? {
+  reaching.follow(@catalog.tables.names, paths.names_in(path))
+}
+
+spec fn Volume.is_deleted(self, path: [u8]) -> Bool {
+  reaching.is_deleted(@catalog.tables, paths.names_in(path))
+}
+
+spec fn Volume.adds_only(self, before: Volume, path: [u8]) -> Bool {
+  @catalog.adds_no_names(
+    before.catalog,
+    reaching.name_at(@catalog.tables.names, paths.names_in(path)),
+  )
+}
+
 // Starts a new volume on the disk, which at once appears to hold all that the old volume does.
 pub fn Volume.take_over(options: Options = Options {}) -> Volume fails Problem
     uses Device, OldVolume.identify {
@@ -71,6 +91,10 @@ pub fn Volume.mount(options: Options = Options {}) -> Volume fails Problem uses 
 pub fn Volume.sync(edit self) fails Problem uses Device { @catalog.commit() }
 
 pub fn Volume.info(edit self, path: [u8]) -> Info fails Problem uses Device, OldVolume {
+  claim if succeeds and @is_settled() {
+    @target_at(path) == Target { id: Id(result.id), kind: result.kind }
+  }
+
   target = @resolve(path)
   size = if target.kind is :file { @catalog.file(target.id).size } else { 0 }
   Info { id: Int(target.id), kind: target.kind, size }
@@ -97,6 +121,7 @@ pub fn Volume.list(edit self, path: [u8], after: [u8] = "", limit: Size? = none)
 // Imports the directories on the path, and none of the file's contents.
 pub fn Volume.open(edit self, path: [u8]) -> Handle fails Problem uses Device, OldVolume {
   claim OldVolume.read_file never called
+  claim if succeeds and @is_settled() { @target_at(path) == Target { id: result.id, kind: :file } }
 
   target = @resolve(path)
   if target.kind is :directory { fail Problem.is_directory }
@@ -141,33 +166,53 @@ pub fn Volume.resize(edit self, handle: Handle, size: Size) fails Problem uses D
 
 // Makes an empty file. It fails if the name exists, even if only the old volume knew it so far.
 pub fn Volume.create(edit self, path: [u8]) -> Handle fails Problem uses Device, OldVolume {
+  claim @adds_only(old self, path)
+  claim if succeeds and @is_settled() { @target_at(path)?.id == result.id }
+
   names = @split(path)
   Handle { id: naming.create(edit @catalog, names, :file(File {})), mount_number: @mount_number }
 }
 
 pub fn Volume.make_directory(edit self, path: [u8]) fails Problem uses Device, OldVolume {
+  claim @adds_only(old self, path)
+  claim if succeeds and @is_settled() { @target_at(path) is not none }
+
   _ = naming.create(edit @catalog, @split(path), :directory(none))
 }
 
 // Gives a file another name.
 pub fn Volume.link(edit self, existing: [u8], path: [u8]) fails Problem uses Device, OldVolume {
+  claim @adds_only(old self, path)
+  claim if succeeds and @is_settled() {
+    @target_at(path) is some(file) and @target_at(existing) == file
+  }
+
   naming.link(edit @catalog, @split(existing), @split(path))
 }
 
 // Moves a name in one step, and replaces a file or an empty directory that's in the way.
 pub fn Volume.rename(edit self, old_path: [u8], new_path: [u8]) fails Problem
     uses Device, OldVolume {
+  claim @adds_only(old self, new_path)
+  claim if succeeds and @is_settled() {
+    @target_at(new_path) is some(moved) and (@is_deleted(old_path) or @target_at(old_path) == moved)
+  }
+
   naming.rename(edit @catalog, @split(old_path), @split(new_path))
 }
 
 // Removes a file's name, or an empty directory.
 pub fn Volume.remove(edit self, path: [u8]) fails Problem uses Device, OldVolume {
+  claim if succeeds and @is_settled() { @is_deleted(path) }
+
   naming.remove(edit @catalog, @split(path))
 }
 
 // Removes a name and all that's below it. What hasn't been imported yet never is. Like `rm -r`, it
 // may have removed only some of it if the power fails.
 pub fn Volume.remove_tree(edit self, path: [u8]) fails Problem uses Device, OldVolume {
+  claim if succeeds and @is_settled() { @is_deleted(path) }
+
   naming.remove_tree(edit @catalog, @split(path))
 }
 

@@ -2,6 +2,7 @@
 
 import ./catalog { Target }
 import ./node { File, Id, Node, Unfinished }
+import ./reaching { follow, name_at }
 import ./tables { Name, Tables }
 
 pub proof fn add_root(root: Unfinished) {
@@ -26,6 +27,8 @@ pub proof fn add_named_node(before: Tables, name: Name, added: Node) {
 
   claim after.is_in_order() and after.loses_no_names(before)
   claim after.adds_no_names(before, if before.is_closed(name.0) { some(name) } else { none })
+
+  reaching.connect_name(before, after, name)
 }
 
 pub proof fn add_name(before: Tables, name: Name, id: Id, file: File) {
@@ -36,6 +39,8 @@ pub proof fn add_name(before: Tables, name: Name, id: Id, file: File) {
 
   claim after.is_in_order() and after.loses_no_names(before)
   claim after.adds_no_names(before, if before.is_closed(name.0) { some(name) } else { none })
+
+  reaching.connect_name(before, after, name)
 }
 
 pub proof fn remove_name(before: Tables, name: Name, target: Target) {
@@ -45,21 +50,92 @@ pub proof fn remove_name(before: Tables, name: Name, target: Target) {
   require target.kind is :file or before.is_empty(target.id)
 
   claim after.is_in_order() and after.adds_no_names(before, none)
+  claim reaching.keeps_paths_to_names(before, after)
+
+  prove before.is_empty(target.id)
+  reaching.stay_connected(before, after.names)
+  prove every path: List<List<u8>> {
+    if follow(before.names, path) is some(end) and not before.is_empty(end.id) {
+      follow(after.names, path) == end
+    }
+  } by {
+    reaching.keep_other_path(before, after.names, path, name, [])
+  }
 }
 
-pub proof fn move_name(before: Tables, source: Name, destination: Name, moved: Target) {
-  spec replaced = before.names.get(destination)
-  spec cleared = if replaced is some(target) { before.released(target.id) } else { before }
-  spec after = cleared.with_name(source, none).with_name(destination, moved)
+pub spec fn with_moved_name(
+  before: Tables,
+  source: Name,
+  destination: Name,
+  moved: Target,
+) -> Tables {
+  cleared = if before.names.get(destination) is some(target) {
+    before.released(target.id)
+  } else {
+    before
+  }
+
+  cleared.with_name(source, none).with_name(destination, moved)
+}
+
+pub spec fn may_replace(before: Tables, destination: Name, moved: Target) -> Bool {
+  if before.names.get(destination) is some(target) {
+    target != moved and (target.kind is :file or before.is_empty(target.id))
+  }
+}
+
+pub proof fn move_name(
+  before: Tables,
+  source: Name,
+  destination: Name,
+  moved: Target,
+  old_path: [[u8]],
+  new_path: [[u8]],
+) {
+  spec after = with_moved_name(before, source, destination, moved)
 
   require before.is_in_order(),
     before.names.get(source) == moved,
     before.is_directory(destination.0)
-  require if replaced is some(target) {
-    target != moved and (target.kind is :file or before.is_empty(target.id))
-  }
+  require name_at(before.names, old_path) == source, name_at(before.names, new_path) == destination
+  require not old_path.is_prefix_of(new_path[..new_path.size - 1])
+  require may_replace(before, destination, moved)
 
   claim after.is_in_order() and after.adds_no_names(before, destination)
+  claim name_at(after.names, old_path) == source and name_at(after.names, new_path) == destination
+
+  move_counts(before, source, destination, moved)
+  prove if before.names.get(destination) is some(target) { before.is_empty(target.id) }
+  prove every name: Name {
+    name == source or name == destination or after.names.get(name) == before.names.get(name)
+  }
+
+  reaching.keep_other_path(
+    before,
+    after.names,
+    old_path[..old_path.size - 1],
+    destination,
+    old_path,
+  )
+  reaching.keep_other_path(
+    before,
+    after.names,
+    new_path[..new_path.size - 1],
+    destination,
+    old_path,
+  )
+  reaching.reach(after.names, new_path[..new_path.size - 1], destination.0)
+  reaching.reach(after.names, new_path, moved.id)
+  reaching.stay_connected(before, after.names)
+}
+
+proof fn move_counts(before: Tables, source: Name, destination: Name, moved: Target) {
+  spec after = with_moved_name(before, source, destination, moved)
+
+  require before.has_names_in_order(), before.names.get(source) == moved
+  require before.is_directory(destination.0), may_replace(before, destination, moved)
+
+  claim after.has_names_in_order() and after.adds_no_names(before, destination)
 }
 
 pub proof fn change_file(before: Tables, id: Id, file: File) {

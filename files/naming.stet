@@ -8,6 +8,7 @@ import ./contents
 import ./importing { Finished }
 import ./node { File, Id, Node }
 import ./paths
+import ./reaching { follow, is_deleted, name_at }
 import ./tables { Name, Tables }
 
 // A name, which may not exist yet, in a directory that may be changed.
@@ -17,6 +18,10 @@ spec fn Place.key(self) -> Name { (@directory.id, @name) }
 
 pub fn create(edit catalog: Catalog, names: [[u8]], created: Node) -> Id {
   proved require if created is :file(file) { file.names == 1 }
+  claim catalog.adds_no_names(old catalog, name_at(catalog.tables.names, names))
+  claim if succeeds and catalog.is_settled() {
+    reaching.leads_to(catalog.tables.names, names, result)
+  }
 
   place = locate_unused(edit catalog, names)
   catalog.begin(rows: 2)
@@ -28,6 +33,12 @@ pub fn create(edit catalog: Catalog, names: [[u8]], created: Node) -> Id {
 }
 
 pub fn link(edit catalog: Catalog, existing: [[u8]], names: [[u8]]) {
+  claim catalog.adds_no_names(old catalog, name_at(catalog.tables.names, names))
+  claim if succeeds and catalog.is_settled() {
+    follow(catalog.tables.names, existing) is some(target)
+      and follow(catalog.tables.names, names) == target
+  }
+
   target = paths.resolve(edit catalog, existing)
   if target.kind is :directory { fail Problem.is_directory }
   place = locate_unused(edit catalog, names)
@@ -45,6 +56,7 @@ pub fn link(edit catalog: Catalog, existing: [[u8]], names: [[u8]]) {
 
 pub fn remove(edit catalog: Catalog, names: [[u8]]) {
   claim catalog.adds_no_names(old catalog, none)
+  claim if succeeds and catalog.is_settled() { is_deleted(catalog.tables, names) }
 
   place = locate(edit catalog, names)
   target = place.target(edit catalog) else fail Problem.not_found
@@ -66,6 +78,7 @@ spec fn is_a_way_down(stack: [Doomed], now: Tables) -> Bool {
 // Removes one name at a time, from the bottom up.
 pub fn remove_tree(edit catalog: Catalog, names: [[u8]]) {
   claim catalog.adds_no_names(old catalog, none)
+  claim if succeeds and catalog.is_settled() { is_deleted(catalog.tables, names) }
 
   top = locate(edit catalog, names)
   target = top.target(edit catalog) else fail Problem.not_found
@@ -75,6 +88,16 @@ pub fn remove_tree(edit catalog: Catalog, names: [[u8]]) {
 
   while stack.pop() is some(doomed) {
     invariant catalog.adds_no_names(old catalog, none)
+    invariant if catalog.is_settled() {
+      name_at(catalog.tables.names, names) == top.key()
+        and catalog.tables.is_closed(top.directory.id)
+        and if stack.size > 0 {
+          stack[0].key() == top.key()
+        } else {
+          catalog.tables.names.get(top.key()) is none
+        }
+    }
+
     invariant if catalog.is_settled() { is_a_way_down(stack, catalog.tables) }
 
     if doomed.entry.target.kind is :directory {
@@ -93,6 +116,13 @@ pub fn remove_tree(edit catalog: Catalog, names: [[u8]]) {
 
 // Replaces whatever has the new name, as POSIX does. An unfinished directory moves unfinished.
 pub fn rename(edit catalog: Catalog, old_names: [[u8]], new_names: [[u8]]) {
+  claim catalog.adds_no_names(old catalog, name_at(catalog.tables.names, new_names))
+  claim if succeeds and catalog.is_settled() {
+    follow(catalog.tables.names, new_names) is some(moved)
+      and (is_deleted(catalog.tables, old_names)
+        or follow(catalog.tables.names, old_names) == moved)
+  }
+
   source = locate(edit catalog, old_names)
   moved = source.target(edit catalog) else fail Problem.not_found
   destination = locate(edit catalog, new_names)
@@ -112,7 +142,7 @@ pub fn rename(edit catalog: Catalog, old_names: [[u8]], new_names: [[u8]]) {
 
   catalog.begin(rows: 1 + store.rows_per_removal)
   proof if catalog.is_faithful {
-    changes.move_name(catalog.tables, source.key(), destination.key(), moved)
+    changes.move_name(catalog.tables, source.key(), destination.key(), moved, old_names, new_names)
   }
 
   if replaced is some(target) { release(edit catalog, target) }
@@ -140,7 +170,10 @@ pub fn discard(edit catalog: Catalog, id: Id, file: File) {
 fn locate(edit catalog: Catalog, names: [[u8]]) -> Place {
   from names
   claim catalog.has_only_migrated(old catalog)
-  claim if succeeds and catalog.is_settled() { catalog.tables.is_finished(result.directory.id) }
+  claim if succeeds and catalog.is_settled() {
+    catalog.tables.is_finished(result.directory.id)
+      and name_at(catalog.tables.names, names) == result.key()
+  }
 
   name = names.last() else fail Problem.invalid_name
   parent = paths.resolve(edit catalog, names[..names.size - 1])
@@ -150,7 +183,11 @@ fn locate(edit catalog: Catalog, names: [[u8]]) -> Place {
 fn locate_unused(edit catalog: Catalog, names: [[u8]]) -> Place {
   from names
   claim catalog.has_only_migrated(old catalog)
-  claim if succeeds and catalog.is_settled() { catalog.tables.is_finished(result.directory.id) }
+  claim if succeeds and catalog.is_settled() {
+    catalog.tables.is_finished(result.directory.id)
+      and name_at(catalog.tables.names, names) == result.key()
+  }
+
   claim if succeeds and catalog.is_settled() { catalog.tables.names.get(result.key()) is none }
 
   place = locate(edit catalog, names)
@@ -176,6 +213,10 @@ fn unlink(edit catalog: Catalog, place: Place, target: Target) {
   proved require if catalog.is_settled() {
     catalog.tables.names.get(place.key()) == target
       and (target.kind is :file or catalog.tables.is_empty(target.id))
+  }
+
+  claim if succeeds and catalog.is_settled() {
+    reaching.keeps_paths_to_names(old catalog.tables, catalog.tables)
   }
 
   claim catalog.adds_no_names(old catalog, none)

@@ -4,9 +4,14 @@ import ../problem { Problem }
 import ./catalog { Catalog, Target }
 import ./importing { Finished }
 import ./node { Id }
+import ./reaching { follow }
+
+pub spec fn names_in(path: [u8]) -> List<[u8]> { path.parts('/').filter(name => name.size > 0) }
 
 // Splits a path into its names. Slashes at the ends, and repeated ones, mean nothing.
 pub fn split(path: [u8]) -> List<[u8]> {
+  claim if succeeds { result == names_in(path) }
+
   var names = List<[u8]>()
   for name in path.split('/') {
     if name.is_empty() { continue }
@@ -20,12 +25,16 @@ pub fn split(path: [u8]) -> List<[u8]> {
 // What the path ends at isn't imported.
 pub fn resolve(edit catalog: Catalog, names: [[u8]]) -> Target {
   claim catalog.has_only_migrated(old catalog)
-  claim if succeeds and catalog.is_settled() { catalog.tables.has(result) }
+  claim if succeeds and catalog.is_settled() {
+    catalog.tables.has(result) and follow(catalog.tables.names, names) == result
+  }
 
   var target = Target { id: node.root, kind: :directory }
-  for name in names {
+  for done, name in names {
     invariant catalog.has_only_migrated(old catalog)
-    invariant if catalog.is_settled() { catalog.tables.has(target) }
+    invariant if catalog.is_settled() {
+      catalog.tables.has(target) and follow(catalog.tables.names, names[..done]) == target
+    }
 
     directory = enter(edit catalog, target)
     target = catalog.find_name(directory.id, name) else fail Problem.not_found

@@ -2,18 +2,22 @@
 
 import ./catalog { Entry, Target }
 import ./node { File, Id, Node }
+import ./reaching
 
 // A directory, and a name in it.
 pub type Name = (Id, List<u8>)
+pub type Names = SpecMap<Name, Target>
 
 pub spec data Tables {
   next_id: Int = Int(node.root),
   nodes: SpecMap<Id, Node> = SpecMap<Id, Node>(),
-  names: SpecMap<Name, Target> = SpecMap<Name, Target>(),
+  names: Names = SpecMap<Name, Target>(),
 }
 
 // This holds between changes, and so of whatever is committed.
-pub spec fn Tables.is_in_order(self) -> Bool { @has_names_in_order() }
+pub spec fn Tables.is_in_order(self) -> Bool {
+  @has_names_in_order() and reaching.is_connected(@names)
+}
 
 // Every name is in a directory and has a node, and every node has as many names as it says.
 pub spec fn Tables.has_names_in_order(self) -> Bool {
@@ -99,6 +103,11 @@ proof fn adding_no_names_twice(first: Tables, second: Tables, third: Tables, mad
   }
 }
 
+proof fn adding_no_names_at_all(first: Tables, second: Tables, made: Name?) {
+  about second.adds_no_names(first, made)
+  claim if second.adds_no_names(first, none) { second.adds_no_names(first, made) }
+}
+
 proof fn losing_no_names_twice(first: Tables, second: Tables, third: Tables) {
   about second.loses_no_names(first), third.loses_no_names(second)
   claim if second.loses_no_names(first) and third.loses_no_names(second) {
@@ -131,15 +140,24 @@ pub spec fn Tables.may_list(self, directory: Id, after: [u8], next: Entry?) -> B
   }
 }
 
-pub spec fn name_count(names: SpecMap<Name, Target>, id: Id) -> Int {
+pub spec fn name_count(names: Names, id: Id) -> Int {
   opaque
 
   claim result >= 0
+  claim result == 0 or any name: Name { names.get(name) is some(target) and target.id == id }
   claim every name: Name {
     if names.get(name) is some(target) and target.id == id { result > 0 }
   }
 
   names.entry_list().count(entry => entry.value.id == id)
+}
+
+pub proof fn count_two(names: Names, first: Name, second: Name, id: Id) {
+  require names.get(first) is some(one) and one.id == id
+  require names.get(second) is some(other) and other.id == id
+  claim first == second or name_count(names, id) >= 2
+
+  prove first == second or set_name(names, first, none).get(second) == names.get(second)
 }
 
 pub spec fn Tables.file(self, id: Id) -> File? {
@@ -201,11 +219,7 @@ spec fn set_node(nodes: SpecMap<Id, Node>, id: Id, saved: Node?) -> SpecMap<Id, 
   if saved is some(present) { nodes.with_entry(id, present) } else { nodes.without(id) }
 }
 
-spec fn set_name(
-  names: SpecMap<Name, Target>,
-  name: Name,
-  saved: Target?,
-) -> SpecMap<Name, Target> {
+spec fn set_name(names: Names, name: Name, saved: Target?) -> Names {
   opaque
 
   claim every other: Name {
