@@ -2,6 +2,7 @@
 
 part links, spans
 
+import ../old_volume { OldEntry }
 import ../storage/page { Key, max_tail_size }
 import ../storage/pager { Pointer }
 import ../storage/store { Options, Store }

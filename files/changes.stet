@@ -1,12 +1,14 @@
 // A lemma for each kind of change, which says that it leaves the tables in order.
 
+import ../old_volume { OldEntry }
 import ./catalog { Target }
 import ./node { File, Id, Node, Unfinished }
 import ./reaching { follow, name_at }
 import ./tables { Name, Tables }
 
-pub proof fn add_root(root: Unfinished) {
-  claim Tables {}.with_new_node(:directory(root)).is_in_order()
+pub proof fn add_root(root: OldEntry) {
+  require root.kind is :directory
+  claim with_old_node(Tables {}, root).is_in_order()
 }
 
 pub proof fn advance_directory(before: Tables, id: Id, rest: Unfinished?) {
@@ -17,27 +19,98 @@ pub proof fn advance_directory(before: Tables, id: Id, rest: Unfinished?) {
   claim after.is_in_order() and after.keeps_names(before)
 }
 
-pub proof fn add_named_node(before: Tables, name: Name, added: Node) {
-  spec after = before.with_new_node(added)
-    .with_name(name, Target { id: Id(before.next_id), kind: added.kind() })
+pub spec fn with_old_node(before: Tables, entry: OldEntry) -> Tables {
+  require 0 <= before.next_id <= 1 << 56
 
-  require before.is_in_order(), before.has_no_node_past_next_id(), 0 <= before.next_id <= 1 << 56
-  require before.is_directory(name.0), before.names.get(name) is none
-  require if added is :file(file) { file.names == 1 }
-
-  claim after.is_in_order() and after.loses_no_names(before)
-  claim after.adds_no_names(before, if before.is_closed(name.0) { some(name) } else { none })
-
-  reaching.connect_name(before, after, name)
+  added = before.with_new_node(Node.from_old(entry))
+  if entry.kind is :file(found) and found.links == 1 {
+    added
+  } else {
+    added.with_link(entry.id, Id(before.next_id))
+  }
 }
 
-pub proof fn add_name(before: Tables, name: Name, id: Id, file: File) {
-  spec after = before.with_node(id, :file(file)).with_name(name, Target { id, kind: :file })
+// Imports the first name of an old file or directory.
+pub proof fn import_first(before: Tables, directory: Id, entry: OldEntry) {
+  spec target = Target { id: Id(before.next_id), kind: Node.from_old(entry).kind() }
+  spec after = with_old_node(before, entry)
+    .with_name((directory, entry.name), target)
+    .with_sighting(entry, target.id)
 
+  require before.is_in_order(), before.has_no_node_past_next_id(), 0 <= before.next_id <= 1 << 56
+  require before.is_unfinished(directory), before.names.get((directory, entry.name)) is none
+  require before.links.get(entry.id) is none
+
+  claim after.is_in_order() and after.keeps_names(before)
+  claim before.awaited(entry.id) is none
+
+  name_node(before, after, (directory, entry.name), target, Node.from_old(entry))
+}
+
+pub spec fn reunited(before: Tables, id: Id, file: File) -> Tables {
+  require file.undiscovered_names > 0, file.names < Int.max_value()
+
+  saved = before.with_node(id, :file(file.with_discovered_name()))
+  if file.undiscovered_names == 1 { saved.with_link(file.old_id, none) } else { saved }
+}
+
+// Imports a later name.
+pub proof fn import_again(before: Tables, directory: Id, entry: OldEntry, id: Id, file: File) {
+  spec target = Target { id, kind: :file }
+  spec after =
+    reunited(before, id, file).with_name((directory, entry.name), target).with_sighting(entry, id)
+
+  require before.is_in_order(), file.undiscovered_names > 0, file.names < Int.max_value()
+  require before.is_unfinished(directory), before.names.get((directory, entry.name)) is none
+  require before.links.get(entry.id) == id, before.file(id) == file
+
+  claim after.is_in_order() and after.keeps_names(before)
+  claim before.awaited(entry.id) == id
+
+  name_node(before, after, (directory, entry.name), target, :file(file.with_discovered_name()))
+}
+
+pub proof fn create(before: Tables, name: Name, added: Node) {
+  spec target = Target { id: Id(before.next_id), kind: added.kind() }
+  spec after = before.with_new_node(added).with_name(name, target)
+
+  require before.is_in_order(), before.has_no_node_past_next_id(), 0 <= before.next_id <= 1 << 56
+  require before.is_finished(name.0), before.names.get(name) is none
+  require added == :file(File {}) or added == :directory(none)
+
+  claim after.is_in_order() and after.loses_no_names(before) and after.adds_no_names(before, name)
+
+  name_node(before, after, name, target, added)
+}
+
+pub proof fn link(before: Tables, name: Name, id: Id, file: File) {
+  spec target = Target { id, kind: :file }
+  spec after = before.with_node(id, :file(file)).with_name(name, target)
+
+  require before.is_in_order(), before.is_finished(name.0), before.names.get(name) is none
+  require before.file(id) is some(was)
+    and file.names == was.names + 1
+    and was == File { ..file, names: was.names }
+
+  claim after.is_in_order() and after.loses_no_names(before) and after.adds_no_names(before, name)
+
+  name_node(before, after, name, target, :file(file))
+}
+
+// Those four each add a name, for a new node or for a file that has one more name than it had.
+proof fn name_node(before: Tables, after: Tables, name: Name, target: Target, named: Node) {
   require before.is_in_order(), before.is_directory(name.0), before.names.get(name) is none
-  require before.file(id) is some(was) and file.names == was.names + 1
+  require identical(after.names, before.with_name(name, target).names)
+  require identical(after.nodes, before.with_node(target.id, named).nodes)
+  require target.kind == named.kind(), after.next_id >= before.next_id
+  require match before.nodes.get(target.id) {
+    none => Int(target.id) >= before.next_id and if named is :file(file) { file.names == 1 }
+    some(found) => found is :file(was) and named is :file(file) and file.names == was.names + 1
+  }
 
-  claim after.is_in_order() and after.loses_no_names(before)
+  claim after.has_names_in_order()
+    and reaching.is_connected(after.names)
+    and after.loses_no_names(before)
   claim after.adds_no_names(before, if before.is_closed(name.0) { some(name) } else { none })
 
   reaching.connect_name(before, after, name)
@@ -141,7 +214,11 @@ proof fn move_counts(before: Tables, source: Name, destination: Name, moved: Tar
 pub proof fn change_file(before: Tables, id: Id, file: File) {
   spec after = before.with_node(id, :file(file))
 
-  require before.is_in_order(), before.file(id) is some(was) and file.names == was.names
+  require before.is_in_order(),
+    before.file(id) is some(was)
+      and file.names == was.names
+      and file.undiscovered_names == was.undiscovered_names
+      and file.old_id == was.old_id
 
   claim after.is_in_order() and after.keeps_names(before)
 }
@@ -150,6 +227,15 @@ pub proof fn remove_nameless_file(before: Tables, id: Id) {
   spec after = before.with_node(id, none)
 
   require before.is_in_order(), before.file(id) is some(file) and file.names == 0
+  require tables.directories_left(before.nodes) == 0
+
+  claim after.is_in_order() and after.keeps_names(before)
+}
+
+pub proof fn forget_link(before: Tables, old_id: u64) {
+  spec after = before.with_link(old_id, none)
+
+  require before.is_in_order(), tables.directories_left(before.nodes) == 0
 
   claim after.is_in_order() and after.keeps_names(before)
 }

@@ -24,8 +24,9 @@ pub fn is_valid_name(name: [u8]) -> Bool {
 pub fn start(options: Options) -> Catalog {
   identity = source.identify()
   var catalog = Catalog.start(identity.volume, options)
-  proof changes.add_root(Unfinished { old_id: identity.root })
-  _ = add_old_node(edit catalog, OldEntry { name: [], id: identity.root, kind: :directory })
+  root = OldEntry { name: [], id: identity.root, kind: :directory }
+  proof changes.add_root(root)
+  _ = add_old_node(edit catalog, root)
   catalog.end()
   catalog.commit()
   catalog
@@ -85,9 +86,26 @@ pub fn import_page(edit catalog: Catalog, directory: Id, unfinished: Unfinished)
 }
 
 fn import_entry(edit catalog: Catalog, directory: Id, entry: OldEntry) {
+  spec name = (directory, entry.name)
+  spec was = old catalog.tables
+
   proved require if catalog.is_settled() { catalog.tables.is_unfinished(directory) }
   claim catalog.has_only_migrated(old catalog)
   claim if catalog.is_settled() { catalog.tables.is_unfinished(directory) }
+
+  // A name gets the node that an earlier name of its old file got, and otherwise a new one.
+  claim if succeeds
+      and catalog.is_settled()
+      and is_valid_name(entry.name)
+      and was.names.get(name) is none {
+    catalog.tables.names.get(name) is some(target)
+      and identical(catalog.tables.sightings, was.with_sighting(entry, target.id).sightings)
+      and match was.awaited(entry.id) {
+        some(id) => target.id == id
+        none => Int(target.id) == was.next_id
+          and catalog.tables.nodes.get(target.id) == Node.from_old(entry)
+      }
+  }
 
   if entry.name == "." or entry.name == ".." { return }
   if not is_valid_name(entry.name) { fail Problem.old_invalid }
@@ -103,12 +121,12 @@ fn import_entry(edit catalog: Catalog, directory: Id, entry: OldEntry) {
     none => add_old_node(edit catalog, entry)
   }
 
-  catalog.put_name(directory, entry.name, target)
+  catalog.put_old_name(directory, entry, target)
   proof if catalog.is_faithful {
     if known is some((id, file)) {
-      changes.add_name(before, (directory, entry.name), id, file.with_discovered_name())
+      changes.import_again(before, directory, entry, id, file)
     } else {
-      changes.add_named_node(before, (directory, entry.name), node_for(entry))
+      changes.import_first(before, directory, entry)
     }
   }
 
@@ -118,8 +136,12 @@ fn import_entry(edit catalog: Catalog, directory: Id, entry: OldEntry) {
 // Returns the file that an earlier name of this entry's was imported as.
 fn find_known_file(edit catalog: Catalog, entry: OldEntry) -> (Id, File)? {
   claim if catalog.is_faithful { old catalog.is_faithful }
-  claim if succeeds and catalog.is_faithful and result is some((id, file)) {
-    catalog.tables.file(id) == file
+  claim if succeeds and catalog.is_faithful {
+    match result {
+      some((id, file)) =>
+        catalog.tables.links.get(entry.id) == id and catalog.tables.file(id) == file
+      none => catalog.tables.links.get(entry.id) is none
+    }
   }
 
   id = try catalog.find_link(entry.id)
@@ -132,11 +154,9 @@ fn reunite(edit catalog: Catalog, id: Id, file: File) -> Target {
   claim if catalog.is_faithful { old catalog.is_faithful }
   claim if succeeds {
     file.undiscovered_names > 0
+      and file.names < Int.max_value()
       and result == Target { id, kind: :file }
-      and identical(
-        catalog.tables,
-        (old catalog.tables).with_node(id, :file(file.with_discovered_name())),
-      )
+      and identical(catalog.tables, changes.reunited(old catalog.tables, id, file))
   }
 
   reunited = file.with_discovered_name()
@@ -148,20 +168,13 @@ fn reunite(edit catalog: Catalog, id: Id, file: File) -> Target {
 fn add_old_node(edit catalog: Catalog, entry: OldEntry) -> Target {
   claim if succeeds and catalog.is_faithful {
     Int(result.id) == old catalog.tables.next_id
-      and result.kind == node_for(entry).kind()
-      and identical(catalog.tables, (old catalog.tables).with_new_node(node_for(entry)))
+      and result.kind == Node.from_old(entry).kind()
+      and identical(catalog.tables, changes.with_old_node(old catalog.tables, entry))
   }
 
-  added = node_for(entry)
+  added = Node.from_old(entry)
   id = catalog.add_node(added)
   has_one_name = added is :file(file) and file.undiscovered_names == 0
   if not has_one_name { catalog.put_link(entry.id, id) }
   Target { id, kind: added.kind() }
-}
-
-fn node_for(entry: OldEntry) -> Node {
-  match entry.kind {
-    :directory => :directory(Unfinished { old_id: entry.id })
-    :file(found) => :file(File.from_old(entry.id, found))
-  }
 }

@@ -8,25 +8,48 @@ part of catalog
 const no_id = Id(0)
 
 pub fn Catalog.find_link(edit self, old_id: u64) -> Id? {
-  found = try @store.find(key(:links, no_id, old_id.be_bytes()))
-  decode_id(@store.tree.value(found))
+  claim if @is_faithful {
+    old @is_faithful and (fails or result == @tables.links.get(old_id))
+  }
+
+  found =
+    @store.find(key(:links, no_id, old_id.be_bytes())).map(row => decode_id(@store.tree.value(row)))
+  @is_faithful = proof_only(@is_faithful and found == @tables.links.get(old_id))
+  found
 }
 
 // Returns some old id and its node, unless the table is empty.
 pub fn Catalog.first_link(edit self) -> (u64, Id)? {
-  start = key(:links, no_id)
-  found = try @store.seek(start)
-  row = @store.tree.key(found)
-  if row.head != start.head { return none }
-  (row.tail.load_be64(0), decode_id(@store.tree.value(found)))
+  found = try @seek(key(:links, no_id))
+  (@store.tree.key(found).tail.load_be64(0), decode_id(@store.tree.value(found)))
 }
 
 pub fn Catalog.put_link(edit self, old_id: u64, id: Id) {
+  claim if succeeds { identical(@tables, (old @tables).with_link(old_id, id)) }
+
   @store.put(key(:links, no_id, old_id.be_bytes()), u64(Int(id)).le_bytes())
+  @tables = proof_only(@tables.with_link(old_id, id))
 }
 
 pub fn Catalog.remove_link(edit self, old_id: u64) {
+  claim if succeeds { identical(@tables, (old @tables).with_link(old_id, none)) }
+
   @store.remove(key(:links, no_id, old_id.be_bytes()))
+  @tables = proof_only(@tables.with_link(old_id, none))
+}
+
+// Adds a name that came from the old volume.
+pub fn Catalog.put_old_name(edit self, directory: Id, entry: OldEntry, target: Target) {
+  require entry.name.size <= max_tail_size
+  claim if succeeds {
+    identical(
+      @tables,
+      (old @tables).with_name((directory, entry.name), target).with_sighting(entry, target.id),
+    )
+  }
+
+  @put_name(directory, entry.name, target)
+  @tables = proof_only(@tables.with_sighting(entry, target.id))
 }
 
 fn decode_id(value: [u8]) -> Id { Id(Int(value.load_le64(0))) }

@@ -17,7 +17,7 @@ type Place { directory: Finished, name: [u8] }
 spec fn Place.key(self) -> Name { (@directory.id, @name) }
 
 pub fn create(edit catalog: Catalog, names: [[u8]], created: Node) -> Id {
-  proved require if created is :file(file) { file.names == 1 }
+  proved require created == :file(File {}) or created == :directory(none)
   claim catalog.adds_no_names(old catalog, name_at(catalog.tables.names, names))
   claim if succeeds and catalog.is_settled() {
     reaching.leads_to(catalog.tables.names, names, result)
@@ -25,7 +25,7 @@ pub fn create(edit catalog: Catalog, names: [[u8]], created: Node) -> Id {
 
   place = locate_unused(edit catalog, names)
   catalog.begin(rows: 2)
-  proof if catalog.is_faithful { changes.add_named_node(catalog.tables, place.key(), created) }
+  proof if catalog.is_faithful { changes.create(catalog.tables, place.key(), created) }
   id = catalog.add_node(created)
   catalog.put_name(place.directory.id, place.name, Target { id, kind: created.kind() })
   catalog.end()
@@ -45,9 +45,7 @@ pub fn link(edit catalog: Catalog, existing: [[u8]], names: [[u8]]) {
   file = catalog.file(target.id)
   catalog.begin(rows: 2)
   linked = File { ..file, names: file.names + 1 }
-  proof if catalog.is_faithful {
-    changes.add_name(catalog.tables, place.key(), target.id, linked)
-  }
+  proof if catalog.is_faithful { changes.link(catalog.tables, place.key(), target.id, linked) }
 
   catalog.save_node(target.id, :file(linked))
   catalog.put_name(place.directory.id, place.name, target)

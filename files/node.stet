@@ -1,7 +1,7 @@
 // What the volume records about each file and directory, and the rules that need nothing else.
 
 import ../device { block_size }
-import ../old_volume { OldFile }
+import ../old_volume { OldEntry, OldFile }
 
 // Ids count up from the root's, and are never used again.
 pub type Id = distinct Int
@@ -55,6 +55,13 @@ pub fn File.with_discovered_name(self) -> File {
 // that name has to show whatever was written to it.
 pub fn File.may_have_name(self, directories_left: Size) -> Bool {
   @names > 0 or (@undiscovered_names > 0 and directories_left > 0)
+}
+
+pub fn Node.from_old(entry: OldEntry) -> Node {
+  match entry.kind {
+    :directory => :directory(Unfinished { old_id: entry.id })
+    :file(found) => :file(File.from_old(entry.id, found))
+  }
 }
 
 // A file with no known name doesn't count. If one turns up, the directory that it's in has counted

@@ -1,5 +1,6 @@
 // What the catalog's tables hold, as plain maps that only proofs can see.
 
+import ../old_volume { OldEntry }
 import ./catalog { Entry, Target }
 import ./node { File, Id, Node }
 import ./reaching
@@ -12,11 +13,17 @@ pub spec data Tables {
   next_id: Int = Int(node.root),
   nodes: SpecMap<Id, Node> = SpecMap<Id, Node>(),
   names: Names = SpecMap<Name, Target>(),
+  links: SpecMap<u64, Id> = SpecMap<u64, Id>(),
+  // This is history, and isn't on the disk: each old id that a name has been imported for.
+  sightings: SpecMap<u64, Sighting> = SpecMap<u64, Sighting>(),
 }
+
+// The node that an old file's first name was given, and how many more its link count promises.
+pub data Sighting { id: Id, names_to_come: Int }
 
 // This holds between changes, and so of whatever is committed.
 pub spec fn Tables.is_in_order(self) -> Bool {
-  @has_names_in_order() and reaching.is_connected(@names)
+  @has_names_in_order() and reaching.is_connected(@names) and @has_links_in_order()
 }
 
 // Every name is in a directory and has a node, and every node has as many names as it says.
@@ -32,6 +39,33 @@ pub spec fn Tables.has_names_in_order(self) -> Bool {
       none => 0
     }
   }
+}
+
+// While another name of an old file may turn up, its node exists and the link table leads to it.
+// The table never leads to any other file.
+pub spec fn Tables.has_links_in_order(self) -> Bool {
+  opaque
+
+  (every old_id: u64 {
+    if @awaited(old_id) is some(id) and directories_left(@nodes) > 0 {
+      @links.get(old_id) == id and @file(id) is not none
+    }
+  })
+    and every old_id: u64 {
+      if @links.get(old_id) is some(id) {
+        Int(id) < @next_id
+          and if @file(id) is some(file) {
+            file.old_id == old_id
+              and file.undiscovered_names > 0
+              and @sightings.get(old_id) == Sighting { id, names_to_come: file.undiscovered_names }
+          }
+      }
+    }
+}
+
+// The node that an earlier name of this old file was given, unless its link count has been used up.
+pub spec fn Tables.awaited(self, old_id: u64) -> Id? {
+  if @sightings.get(old_id) is some(seen) and seen.names_to_come > 0 { seen.id } else { none }
 }
 
 spec fn Tables.has_no_dangling_name(self) -> Bool {
@@ -202,6 +236,23 @@ pub spec fn Tables.with_new_node(self, added: Node) -> Tables {
 // Saves a name, or with none, removes it.
 pub spec fn Tables.with_name(self, name: Name, saved: Target?) -> Tables {
   Tables { ..self, names: set_name(@names, name, saved) }
+}
+
+// Saves a link, or with none, removes it.
+pub spec fn Tables.with_link(self, old_id: u64, saved: Id?) -> Tables {
+  links = if saved is some(id) { @links.with_entry(old_id, id) } else { @links.without(old_id) }
+  Tables { ..self, links }
+}
+
+// Notes that an entry of the old volume was imported as a name of this node.
+pub spec fn Tables.with_sighting(self, entry: OldEntry, id: Id) -> Tables {
+  seen = if @sightings.get(entry.id) is some(earlier) and earlier.names_to_come > 0 {
+    Sighting { ..earlier, names_to_come: earlier.names_to_come - 1 }
+  } else {
+    Sighting { id, names_to_come: if entry.kind is :file(found) { found.links - 1 } else { 0 } }
+  }
+
+  Tables { ..self, sightings: @sightings.with_entry(entry.id, seen) }
 }
 
 spec fn set_node(nodes: SpecMap<Id, Node>, id: Id, saved: Node?) -> SpecMap<Id, Node> {

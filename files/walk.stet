@@ -79,9 +79,11 @@ fn Walk.copy_run(edit self, edit catalog: Catalog, id: Id, before: File) {
 // Once every directory is finished no name can turn up, so a row of the link table has no more use,
 // and nor has a file that was kept only for it.
 fn retire(edit catalog: Catalog, old_id: u64, id: Id) {
+  proved require catalog.store.totals.directories_left == 0
   claim catalog.has_only_migrated(old catalog)
 
   catalog.begin_removal()
+  proof if catalog.is_faithful { changes.forget_link(catalog.tables, old_id) }
   catalog.remove_link(old_id)
   if catalog.find_node(id) is some(:file(file))
       and not file.may_have_name(catalog.store.totals.directories_left) {
