@@ -42,7 +42,8 @@ pub unique type Volume {
   // After a power cut an id may go to another file, so a handle says which mount it's from.
   mount_number: Size,
 }
-  // Migration, by the walk or on first use, never brings back a name, or takes one away.
+  // Migration, by the walk or on first use, never brings back a name, takes one away, or replaces a
+  // block that's here.
   claim every pub method except [
     write,
     resize,
@@ -53,9 +54,12 @@ pub unique type Volume {
     remove,
     remove_tree,
   ] { @catalog.has_only_migrated(old @catalog) }
+  // Only the calls that make a name can add one to a directory that was finished.
   claim every pub method except [create, make_directory, link, rename] {
     @catalog.adds_no_names(old @catalog, none)
   }
+  // Only `write` and `resize` change what's in a file.
+  claim every pub method except [write, resize] { @catalog.keeps_contents(old @catalog, none) }
 
 // The words that the claims below use. Each is about the names that have been imported.
 
@@ -150,7 +154,10 @@ pub fn Volume.read_all(edit self, path: [u8]) -> List<u8> fails Problem uses Dev
 // Writes all of the data or none of it, even if the power fails. A gap before it reads as zeros.
 pub fn Volume.write(edit self, handle: Handle, at: Size, data: [u8]) fails Problem
     uses Device, OldVolume {
-  claim @catalog.keeps_names(old @catalog)
+  claim @catalog.keeps_names(old @catalog) and @catalog.keeps_contents(old @catalog, handle.id)
+  claim if succeeds and @is_settled() and data.size > 0 {
+    contents.is_written(old @catalog, @catalog, handle.id, at, at + data.size)
+  }
 
   var file = @file(handle)
   contents.write(edit @catalog, handle.id, edit file, at, data)
@@ -158,7 +165,10 @@ pub fn Volume.write(edit self, handle: Handle, at: Size, data: [u8]) fails Probl
 
 // Cuts a file short, or extends it with zeros.
 pub fn Volume.resize(edit self, handle: Handle, size: Size) fails Problem uses Device, OldVolume {
-  claim @catalog.keeps_names(old @catalog)
+  claim @catalog.keeps_names(old @catalog) and @catalog.keeps_contents(old @catalog, handle.id)
+  claim if succeeds and @is_settled() {
+    contents.is_resized(old @catalog, @catalog, handle.id, size)
+  }
 
   var file = @file(handle)
   contents.resize(edit @catalog, handle.id, edit file, size)

@@ -3,6 +3,7 @@
 import ../device { block_size }
 import ../storage/pager { Pointer }
 import ../storage/store
+import ./block_map { fills, is_old, old_blocks }
 import ./catalog { Catalog }
 import ./node { File, Id }
 import ./source
@@ -64,15 +65,41 @@ pub fn fetch(edit catalog: Catalog, file: File, span: Span, first: Int, edit int
 // Stores those of the fetched blocks that were on the old volume. It's the only way that migration
 // puts anything in a file.
 pub fn adopt(edit catalog: Catalog, edit file: File, edit span: Span, first: Int, fetched: [u8]) {
+  spec before = old span
+  spec last = first + fetched.size / block_size
+
+  require 0 <= first, first + fetched.size / block_size <= blocks_per_span
+
   // Migration never replaces a block that's already here.
   claim every index in 0..blocks_per_span {
-    old span.slots[index] is :absent or span.slots[index] == old span.slots[index]
+    is_old(before, file.inherited, index) or span.slots[index] == before.slots[index]
+  }
+
+  claim if succeeds {
+    fills(before, span, file.inherited, first, last)
+      and file.missing_blocks
+        == old file.missing_blocks - old_blocks(before, file.inherited, first, last)
   }
 
   limit = first + fetched.size / block_size
   var start = first
   while start < limit {
+    invariant first <= start <= limit and fills(before, span, file.inherited, first, start)
+    invariant file.missing_blocks
+      == old file.missing_blocks - old_blocks(before, file.inherited, first, start)
+    invariant every index in 0..blocks_per_span {
+      is_old(before, file.inherited, index) or span.slots[index] == before.slots[index]
+    }
+
     end = end_of_run(file, span, start, limit)
+    proof block_map.count_old_run(
+      before,
+      file.inherited,
+      first,
+      start,
+      end,
+      is_old(before, file.inherited, start),
+    )
     if origin(file, span, start) is :old_volume {
       run = fetched[(start - first) * block_size..(end - first) * block_size]
       write_slots(edit catalog, run, edit span.slots[start..end])
@@ -90,8 +117,18 @@ pub fn overwrite(edit catalog: Catalog, edit file: File, edit span: Span, first:
     every index in first..first + data.size / block_size { span.slots[index] is not :absent }
   }
 
+  claim if succeeds {
+    fills(old span, span, file.inherited, first, first + data.size / block_size)
+      and file.missing_blocks
+        == old file.missing_blocks
+          - old_blocks(old span, file.inherited, first, first + data.size / block_size)
+  }
+
   end = first + data.size / block_size
   for index in first..end {
+    invariant file.missing_blocks
+      == old file.missing_blocks - old_blocks(span, file.inherited, first, index)
+
     if origin(file, span, index) is :old_volume { file.missing_blocks -= 1 }
     if span.slots[index] is :stored(pointer) { catalog.free_block(pointer) }
   }
@@ -104,6 +141,10 @@ pub fn save(edit catalog: Catalog, id: Id, file: File, span: Span) {
   claim if catalog.is_faithful { old catalog.is_faithful }
   claim if succeeds {
     identical(catalog.tables, (old catalog.tables).with_node(id, :file(file)))
+      and identical(
+        catalog.maps,
+        (old catalog.maps).with_map(id, (old catalog.maps).of(id).with_span(span)),
+      )
   }
 
   catalog.save_span(id, span)

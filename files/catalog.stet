@@ -8,6 +8,7 @@ import ../storage/pager { Pointer }
 import ../storage/store { Options, Store }
 import ../storage/superblock { Totals }
 import ../storage/tree { Found }
+import ./file_data { BlockMaps, FileData }
 import ./node { File, Id, Kind, Node }
 import ./span { Span }
 import ./tables { Name, Tables }
@@ -45,6 +46,7 @@ pub type Catalog {
   // they've all agreed. That the store gives back what was put in it is only tested, so that's the
   // condition of each claim about the tables.
   pub readonly tables: ProofOnly<Tables>,
+  pub readonly maps: ProofOnly<BlockMaps>,
   pub readonly is_faithful: ProofOnly<Bool>,
 }
   claim if @is_faithful {
@@ -53,14 +55,32 @@ pub type Catalog {
       and @store.totals.files_left == tables.files_left(@tables.nodes)
   }
   claim if @is_faithful { @tables.has_no_node_past_next_id() }
-  claim if @is_faithful and not @store.is_busy { @tables.is_in_order() }
+  claim if @is_faithful and not @store.is_busy {
+    @tables.is_in_order() and file_data_of(@tables, @maps).is_in_order()
+  }
+
+spec fn file_data_of(now: Tables, maps: BlockMaps) -> FileData {
+  FileData { next_id: now.next_id, nodes: now.nodes, maps }
+}
+
+pub spec fn Catalog.file_data(self) -> FileData { file_data_of(@tables, @maps) }
+
+pub spec fn Catalog.is_in_order(self) -> Bool {
+  @tables.is_in_order() and @file_data().is_in_order()
+}
 
 // Whether the store has been faithful, and is between changes. One that has stopped never is again.
 pub spec fn Catalog.is_settled(self) -> Bool { @is_faithful and not @store.is_busy }
 
 // Nothing that a user could see has changed.
 pub spec fn Catalog.has_only_migrated(self, before: Catalog) -> Bool {
-  if @is_settled() { before.is_settled() and @tables.keeps_names(before.tables) }
+  @keeps_names(before) and @keeps_contents(before, none)
+}
+
+pub spec fn Catalog.keeps_contents(self, before: Catalog, changed: Id?) -> Bool {
+  if @is_settled() {
+    before.is_settled() and @file_data().keeps_contents(before.file_data(), changed)
+  }
 }
 
 // No name has come back or been added, other than `made`.
@@ -77,12 +97,20 @@ pub spec fn Catalog.keeps_names(self, before: Catalog) -> Bool {
 // Starts on a blank disk, and begins the change that has to add the root.
 pub fn Catalog.start(old_volume: u64, options: Options) -> Catalog {
   claim if succeeds {
-    result.is_faithful and result.store.is_busy and identical(result.tables, Tables {})
+    result.is_faithful
+      and result.store.is_busy
+      and identical(result.tables, Tables {})
+      and identical(result.maps, BlockMaps {})
   }
 
   var store = Store.new(Totals { old_volume, next_id: Int(node.root) }, options)
   store.begin(rows: 3)
-  Catalog { store, tables: proof_only(Tables {}), is_faithful: proof_only(true) }
+  Catalog {
+    store,
+    tables: proof_only(Tables {}),
+    maps: proof_only(BlockMaps {}),
+    is_faithful: proof_only(true),
+  }
 }
 
 // A proof can't name what's on the disk. But `tables` has no effect on a run, and each call's
@@ -91,6 +119,7 @@ pub fn Catalog.mount(options: Options) -> Catalog {
   Catalog {
     store: Store.mount(options),
     tables: proof_only(Tables {}),
+    maps: proof_only(BlockMaps {}),
     is_faithful: proof_only(false),
   }
 }
@@ -104,7 +133,7 @@ pub fn Catalog.has_room(edit self, rows: Size, blocks: Size) -> Bool {
 pub fn Catalog.begin(edit self, rows: Size, blocks: Size = 0) {
   claim @store.is_busy or (fails and not old @store.is_busy)
   claim if succeeds { not old @store.is_busy }
-  claim if succeeds and @is_faithful { @tables.is_in_order() }
+  claim if succeeds and @is_faithful { @is_in_order() }
 
   @store.begin(rows, blocks)
 }
@@ -112,13 +141,13 @@ pub fn Catalog.begin(edit self, rows: Size, blocks: Size = 0) {
 pub fn Catalog.begin_removal(edit self) {
   claim @store.is_busy or (fails and not old @store.is_busy)
   claim if succeeds { not old @store.is_busy }
-  claim if succeeds and @is_faithful { @tables.is_in_order() }
+  claim if succeeds and @is_faithful { @is_in_order() }
 
   @store.begin_removal()
 }
 
 pub fn Catalog.end(edit self) {
-  proved require if @is_faithful { @tables.is_in_order() }
+  proved require if @is_faithful { @is_in_order() }
 
   @store.end()
 }

@@ -2,11 +2,13 @@
 
 import ../device { block_size }
 import ../problem { Problem }
+import ./block_map { blocks_in }
 import ./blocks
 import ./catalog { Catalog }
 import ./changes
+import ./file_data
 import ./node { File, Id }
-import ./span { blocks_per_span }
+import ./span { Slot, blocks_per_span }
 
 type Block = [u8; block_size]
 
@@ -39,10 +41,23 @@ pub fn read(edit catalog: Catalog, id: Id, edit file: File, at: Size, edit into:
   count
 }
 
+// The blocks that hold these bytes are all here, and the file's other blocks are as they were.
+pub spec fn is_written(before: Catalog, after: Catalog, id: Id, start: Int, end: Int) -> Bool {
+  before.tables.file(id) is some(was)
+    and after.tables.file(id) is some(now)
+    and now.size == max(was.size, end)
+    and now.inherited == was.inherited
+    and after.maps.of(id).replaces(before.maps.of(id), start / block_size, blocks_in(end))
+}
+
 // Writes all of the data as one change. What can fail without harm is done before that begins.
 pub fn write(edit catalog: Catalog, id: Id, edit file: File, at: Size, data: [u8]) {
   proved require if catalog.is_settled() { catalog.tables.file(id) == file }
+  claim catalog.keeps_contents(old catalog, id)
   claim catalog.keeps_names(old catalog)
+  claim if succeeds and catalog.is_settled() and data.size > 0 {
+    is_written(old catalog, catalog, id, at, at + data.size)
+  }
 
   if data.is_empty() { return }
   end = Size.of(at + data.size) else fail Problem.too_large
@@ -64,11 +79,18 @@ pub fn write(edit catalog: Catalog, id: Id, edit file: File, at: Size, data: [u8
   file.size = max(file.size, end)
   proof if catalog.is_faithful { changes.change_file(catalog.tables, id, file) }
   catalog.save_node(id, :file(file))
+  proof if catalog.is_faithful {
+    file_data.change_one((old catalog).file_data(), catalog.file_data(), id, id)
+  }
+
   catalog.end()
 }
 
 // Returns the block that `at` is in, as it will be once `part` is written there.
 fn patched_block(edit catalog: Catalog, id: Id, file: File, at: Size, part: [u8]) -> Block? {
+  claim if catalog.is_faithful { old catalog.is_faithful }
+  claim if succeeds { (result is none) == part.is_empty() }
+
   if part.is_empty() { return none }
   offset = at % block_size
   start = at - offset
@@ -83,12 +105,37 @@ fn patched_block(edit catalog: Catalog, id: Id, file: File, at: Size, part: [u8]
 }
 
 fn put_blocks(edit catalog: Catalog, id: Id, edit file: File, first: Size, data: [u8]) {
+  spec was = (old catalog.maps).of(id)
+
+  proved require data.size % block_size == 0
+  claim if catalog.is_faithful { old catalog.is_faithful }
+  claim if succeeds and catalog.is_faithful {
+    catalog.maps.change_only(old catalog.maps, id)
+      and catalog.maps.of(id).replaces(was, first, first + data.size / block_size)
+      and file.missing_blocks - catalog.maps.of(id).missing(file)
+        == old file.missing_blocks - was.missing(file)
+  }
+
   var block = first, rest = data
   while not rest.is_empty() {
+    invariant first <= block and rest.size == data.size - (block - first) * block_size
+    invariant if catalog.is_faithful {
+      old catalog.is_faithful
+        and catalog.maps.change_only(old catalog.maps, id)
+        and catalog.maps.of(id).replaces(was, first, block)
+        and file.missing_blocks - catalog.maps.of(id).missing(file)
+          == old file.missing_blocks - was.missing(file)
+    }
+
     index = block % blocks_per_span
     part = rest.first_items((blocks_per_span - index) * block_size)
     var span = catalog.span(id, block / blocks_per_span)
+    spec loaded = span
     blocks.overwrite(edit catalog, edit file, edit span, index, part)
+    proof if catalog.is_faithful {
+      block_map.fill(catalog.maps.of(id), file, loaded, span, index, index + part.size / block_size)
+    }
+
     catalog.save_span(id, span)
     block += part.size / block_size
     rest = rest[part.size..]
@@ -108,16 +155,39 @@ fn pull(edit catalog: Catalog, id: Id, edit file: File, block: Size, edit into: 
   if not catalog.has_room(rows: 3, blocks: into.size / block_size) { return }
 
   catalog.begin(rows: 3, blocks: into.size / block_size)
+  spec loaded = span
   blocks.adopt(edit catalog, edit file, edit span, first, into)
-  proof if catalog.is_faithful { changes.change_file(catalog.tables, id, file) }
+  proof if catalog.is_faithful {
+    changes.change_file(catalog.tables, id, file)
+    block_map.fill(catalog.maps.of(id), file, loaded, span, first, first + into.size / block_size)
+  }
+
   blocks.save(edit catalog, id, file, span)
+  proof if catalog.is_faithful {
+    file_data.change_one((old catalog).file_data(), catalog.file_data(), id, none)
+  }
+
   catalog.end()
+}
+
+// Nothing past this size is stored or inherited, and the whole blocks before it are as they were.
+pub spec fn is_resized(before: Catalog, after: Catalog, id: Id, size: Int) -> Bool {
+  before.tables.file(id) is some(was)
+    and after.tables.file(id) is some(now)
+    and now.size == size
+    and now.inherited == min(was.inherited, size)
+    and after.maps.of(id).is_blank_from(blocks_in(size))
+    and every block in 0..size / block_size {
+      after.maps.of(id).slot(block) == before.maps.of(id).slot(block)
+    }
 }
 
 // Cuts a file short, or extends it with zeros. It needs neither free space nor the old volume.
 pub fn resize(edit catalog: Catalog, id: Id, edit file: File, size: Size) {
   proved require if catalog.is_settled() { catalog.tables.file(id) == file }
+  claim catalog.keeps_contents(old catalog, id)
   claim catalog.keeps_names(old catalog)
+  claim if succeeds and catalog.is_settled() { is_resized(old catalog, catalog, id, size) }
 
   last_block = if size < file.size { cut_block(edit catalog, id, file, size) } else { none }
   catalog.begin_removal()
@@ -129,11 +199,21 @@ pub fn resize(edit catalog: Catalog, id: Id, edit file: File, size: Size) {
   file.size = size
   proof if catalog.is_faithful { changes.change_file(catalog.tables, id, file) }
   catalog.save_node(id, :file(file))
+  proof if catalog.is_faithful {
+    file_data.change_one((old catalog).file_data(), catalog.file_data(), id, id)
+  }
+
   catalog.end()
 }
 
 // Returns the block that a file will end in, if it's stored and has to have its end cleared.
 fn cut_block(edit catalog: Catalog, id: Id, file: File, size: Size) -> Block? {
+  claim if catalog.is_faithful { old catalog.is_faithful }
+  claim if succeeds and result is not none { size % block_size != 0 }
+  claim if succeeds and catalog.is_faithful and result is not none {
+    catalog.maps.of(id).slot(size / block_size) is :stored(_)
+  }
+
   if size % block_size == 0 { return none }
   span = catalog.span(id, size / block_size / blocks_per_span)
   index = size / block_size % blocks_per_span
@@ -147,13 +227,60 @@ fn cut_block(edit catalog: Catalog, id: Id, file: File, size: Size) -> Block? {
 
 // Frees the blocks that lie wholly past this size, and stops inheriting anything past it.
 pub fn drop_from(edit catalog: Catalog, id: Id, edit file: File, size: Size) {
+  spec was = (old catalog.maps).of(id)
+
+  claim if catalog.is_faithful { old catalog.is_faithful }
+  claim if succeeds { file.inherited == min(old file.inherited, size) }
+  claim if succeeds and catalog.is_faithful {
+    catalog.maps.change_only(old catalog.maps, id)
+      and catalog.maps.of(id).is_blank_from(blocks_in(size))
+      and (every block in 0..blocks_in(size) { catalog.maps.of(id).slot(block) == was.slot(block) })
+      and file.missing_blocks - catalog.maps.of(id).missing(file)
+        == old file.missing_blocks - was.missing(old file)
+  }
+
   kept = size.ceil_div(block_size)
   inherited_blocks = file.inherited.ceil_div(block_size)
   var dropped_missing = max(inherited_blocks - kept, 0), number = kept / blocks_per_span
   loop {
+    invariant if catalog.is_faithful {
+      old catalog.is_faithful
+        and catalog.maps.change_only(old catalog.maps, id)
+        and catalog.maps.of(id).clears(was, kept, number * blocks_per_span)
+        and dropped_missing
+          == max(inherited_blocks - kept, 0)
+            - was.present_in(kept, min(number * blocks_per_span, inherited_blocks))
+    }
+
     var span = catalog.next_span(id, number) else break
+    spec loaded = span
+    proof if catalog.is_faithful {
+      block_map.skip_gap(
+        was,
+        kept,
+        min(number * blocks_per_span, inherited_blocks),
+        min(span.first_block(), inherited_blocks),
+      )
+    }
+
     for index in max(kept - span.first_block(), 0)..blocks_per_span {
+      invariant every other in 0..blocks_per_span {
+        span.slots[other]
+          == if kept - span.first_block() <= other < index {
+            Slot.absent
+          } else {
+            loaded.slots[other]
+          }
+      }
+
+      invariant if catalog.is_faithful {
+        dropped_missing
+          == max(inherited_blocks - kept, 0)
+            - was.present_in(kept, min(span.first_block() + index, inherited_blocks))
+      }
+
       slot = replace(edit span.slots[index], :absent)
+      prove if catalog.is_faithful { slot == was.slot(span.first_block() + index) }
       if slot is :stored(pointer) { catalog.free_block(pointer) }
       if slot is not :absent and span.first_block() + index < inherited_blocks {
         dropped_missing -= 1
@@ -162,6 +289,11 @@ pub fn drop_from(edit catalog: Catalog, id: Id, edit file: File, size: Size) {
 
     catalog.save_span(id, span)
     number = span.number + 1
+  }
+
+  proof if catalog.is_faithful {
+    block_map.skip_gap(was, kept, min(number * blocks_per_span, inherited_blocks), inherited_blocks)
+    block_map.count_same(was, catalog.maps.of(id), min(kept, inherited_blocks))
   }
 
   file.missing_blocks -= dropped_missing

@@ -9,6 +9,7 @@ import ../storage/page
 import ../storage/store { Options, Store }
 import ./catalog { Catalog, Target }
 import ./changes
+import ./file_data
 import ./node { File, Id, Node, Unfinished }
 import ./source
 
@@ -128,6 +129,8 @@ fn import_entry(edit catalog: Catalog, directory: Id, entry: OldEntry) {
     } else {
       changes.import_first(before, directory, entry)
     }
+
+    file_data.change_one((old catalog).file_data(), catalog.file_data(), target.id, none)
   }
 
   catalog.end()

@@ -5,6 +5,7 @@ import ../storage/store
 import ./catalog { Catalog, Entry, Target }
 import ./changes
 import ./contents
+import ./file_data
 import ./importing { Finished }
 import ./node { File, Id, Node }
 import ./paths
@@ -18,6 +19,7 @@ spec fn Place.key(self) -> Name { (@directory.id, @name) }
 
 pub fn create(edit catalog: Catalog, names: [[u8]], created: Node) -> Id {
   proved require created == :file(File {}) or created == :directory(none)
+  claim catalog.keeps_contents(old catalog, none)
   claim catalog.adds_no_names(old catalog, name_at(catalog.tables.names, names))
   claim if succeeds and catalog.is_settled() {
     reaching.leads_to(catalog.tables.names, names, result)
@@ -33,6 +35,7 @@ pub fn create(edit catalog: Catalog, names: [[u8]], created: Node) -> Id {
 }
 
 pub fn link(edit catalog: Catalog, existing: [[u8]], names: [[u8]]) {
+  claim catalog.keeps_contents(old catalog, none)
   claim catalog.adds_no_names(old catalog, name_at(catalog.tables.names, names))
   claim if succeeds and catalog.is_settled() {
     follow(catalog.tables.names, existing) is some(target)
@@ -53,6 +56,7 @@ pub fn link(edit catalog: Catalog, existing: [[u8]], names: [[u8]]) {
 }
 
 pub fn remove(edit catalog: Catalog, names: [[u8]]) {
+  claim catalog.keeps_contents(old catalog, none)
   claim catalog.adds_no_names(old catalog, none)
   claim if succeeds and catalog.is_settled() { is_deleted(catalog.tables, names) }
 
@@ -75,6 +79,7 @@ spec fn is_a_way_down(stack: [Doomed], now: Tables) -> Bool {
 
 // Removes one name at a time, from the bottom up.
 pub fn remove_tree(edit catalog: Catalog, names: [[u8]]) {
+  claim catalog.keeps_contents(old catalog, none)
   claim catalog.adds_no_names(old catalog, none)
   claim if succeeds and catalog.is_settled() { is_deleted(catalog.tables, names) }
 
@@ -85,6 +90,7 @@ pub fn remove_tree(edit catalog: Catalog, names: [[u8]]) {
   ]
 
   while stack.pop() is some(doomed) {
+    invariant catalog.keeps_contents(old catalog, none)
     invariant catalog.adds_no_names(old catalog, none)
     invariant if catalog.is_settled() {
       name_at(catalog.tables.names, names) == top.key()
@@ -114,6 +120,7 @@ pub fn remove_tree(edit catalog: Catalog, names: [[u8]]) {
 
 // Replaces whatever has the new name, as POSIX does. An unfinished directory moves unfinished.
 pub fn rename(edit catalog: Catalog, old_names: [[u8]], new_names: [[u8]]) {
+  claim catalog.keeps_contents(old catalog, none)
   claim catalog.adds_no_names(old catalog, name_at(catalog.tables.names, new_names))
   claim if succeeds and catalog.is_settled() {
     follow(catalog.tables.names, new_names) is some(moved)
@@ -157,6 +164,10 @@ pub fn discard(edit catalog: Catalog, id: Id, file: File) {
   claim if catalog.is_faithful { old catalog.is_faithful }
   claim if succeeds {
     identical(catalog.tables, (old catalog.tables).with_node(id, none))
+  }
+
+  claim if succeeds and catalog.is_faithful {
+    catalog.maps.change_only(old catalog.maps, id) and catalog.maps.of(id).is_blank_from(0)
   }
 
   var emptied = file
@@ -217,6 +228,7 @@ fn unlink(edit catalog: Catalog, place: Place, target: Target) {
     reaching.keeps_paths_to_names(old catalog.tables, catalog.tables)
   }
 
+  claim catalog.keeps_contents(old catalog, none)
   claim catalog.adds_no_names(old catalog, none)
   claim if succeeds and catalog.is_settled() {
     every name: Name {
@@ -237,6 +249,11 @@ fn release(edit catalog: Catalog, target: Target) {
   claim if catalog.is_faithful { old catalog.is_faithful }
   claim if succeeds and catalog.is_faithful {
     identical(catalog.tables, (old catalog.tables).released(target.id))
+  }
+
+  claim if succeeds and catalog.is_faithful and (old catalog).file_data().is_in_order() {
+    catalog.file_data().is_in_order()
+      and catalog.file_data().keeps_contents((old catalog).file_data(), none)
   }
 
   :file(before) = catalog.node(target.id) else {

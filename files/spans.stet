@@ -3,20 +3,35 @@
 part of catalog
 
 pub fn Catalog.span(edit self, id: Id, number: Size) -> Span {
-  found = @store.find(key(:spans, id, u64(number).be_bytes())) else return Span.decode(number, "")
-  Span.decode(number, @store.tree.value(found))
+  claim if succeeds { result.number == number }
+  claim if @is_faithful { old @is_faithful and (fails or @maps.of(id).holds(result)) }
+
+  row = @store.find(key(:spans, id, u64(number).be_bytes()))
+  found = Span.decode(number, if row is some(saved) { @store.tree.value(saved) } else { "" })
+  @is_faithful = proof_only(@is_faithful and @maps.of(id).holds(found))
+  found
 }
 
 // Returns the file's first span, from this number on, that has a row.
 pub fn Catalog.next_span(edit self, id: Id, number: Size) -> Span? {
-  found = try @store.seek(key(:spans, id, u64(number).be_bytes()))
-  next = @store.tree.key(found)
-  if next.head != key(:spans, id).head { return none }
-  Span.decode(Int(next.tail.load_be64(0)), @store.tree.value(found))
+  claim if @is_faithful {
+    old @is_faithful and (fails or @maps.of(id).may_be_next(number, result))
+  }
+
+  found = @seek(key(:spans, id, u64(number).be_bytes())).map(row => {
+    Span.decode(Int(@store.tree.key(row).tail.load_be64(0)), @store.tree.value(row))
+  })
+
+  @is_faithful = proof_only(@is_faithful and @maps.of(id).may_be_next(number, found))
+  found
 }
 
 // A span that's all absent has no row.
 pub fn Catalog.save_span(edit self, id: Id, saved: Span) {
+  claim if succeeds {
+    identical(@maps, (old @maps).with_map(id, (old @maps).of(id).with_span(saved)))
+  }
+
   var row = [u8(0); span.max_row_size]
   size = saved.encode(edit row)
   number = u64(saved.number).be_bytes()
@@ -25,6 +40,8 @@ pub fn Catalog.save_span(edit self, id: Id, saved: Span) {
   } else {
     @store.put(key(:spans, id, number), row[..size])
   }
+
+  @maps = proof_only(@maps.with_map(id, @maps.of(id).with_span(saved)))
 }
 
 pub fn Catalog.write_blocks(edit self, data: [u8], edit pointers: [Pointer]) {

@@ -3,9 +3,11 @@
 // those.
 
 import ../device { block_size }
+import ./block_map
 import ./blocks
 import ./catalog { Catalog, id_in, key }
 import ./changes
+import ./file_data
 import ./importing
 import ./naming
 import ./node { File, Id }
@@ -51,6 +53,10 @@ fn Walk.copy_run(edit self, edit catalog: Catalog, id: Id, before: File) {
   var file = before, span = catalog.span(id, before.walked / blocks_per_span)
   var start = file.walked % blocks_per_span
   while start < blocks_per_span and blocks.origin(file, span, start) is not :old_volume {
+    invariant every index in before.walked % blocks_per_span..start {
+      not block_map.is_old(span, file.inherited, index)
+    }
+
     start += 1
   }
 
@@ -59,6 +65,10 @@ fn Walk.copy_run(edit self, edit catalog: Catalog, id: Id, before: File) {
     file.walked = span.first_block() + blocks_per_span
     proof if catalog.is_faithful { changes.change_file(catalog.tables, id, file) }
     catalog.save_node(id, :file(file))
+    proof if catalog.is_faithful {
+      file_data.change_one((old catalog).file_data(), catalog.file_data(), id, none)
+    }
+
     catalog.end()
     return
   }
@@ -69,10 +79,19 @@ fn Walk.copy_run(edit self, edit catalog: Catalog, id: Id, before: File) {
   _ = blocks.fetch(edit catalog, file, span, start, edit run)
 
   catalog.begin(rows: 3, blocks: end - start)
+  spec loaded = span
   blocks.adopt(edit catalog, edit file, edit span, start, run)
   file.walked = span.first_block() + end
-  proof if catalog.is_faithful { changes.change_file(catalog.tables, id, file) }
+  proof if catalog.is_faithful {
+    changes.change_file(catalog.tables, id, file)
+    block_map.fill(catalog.maps.of(id), file, loaded, span, start, end)
+  }
+
   blocks.save(edit catalog, id, file, span)
+  proof if catalog.is_faithful {
+    file_data.change_one((old catalog).file_data(), catalog.file_data(), id, none)
+  }
+
   catalog.end()
 }
 
@@ -89,6 +108,10 @@ fn retire(edit catalog: Catalog, old_id: u64, id: Id) {
       and not file.may_have_name(catalog.store.totals.directories_left) {
     proof if catalog.is_faithful { changes.remove_nameless_file(catalog.tables, id) }
     naming.discard(edit catalog, id, file)
+  }
+
+  proof if catalog.is_faithful {
+    file_data.change_one((old catalog).file_data(), catalog.file_data(), id, none)
   }
 
   catalog.end()

@@ -1,0 +1,118 @@
+// Every file's node together with its block map, for proofs.
+
+import ./block_map { BlockMap }
+import ./node { File, Id, Node }
+
+pub spec data BlockMaps { by_id: SpecMap<Id, BlockMap> = SpecMap<Id, BlockMap>() }
+
+pub spec fn BlockMaps.of(self, id: Id) -> BlockMap {
+  opaque
+
+  claim if @by_id.is_empty() { result.is_blank_from(0) }
+
+  @by_id.get(id) else BlockMap {}
+}
+
+pub spec fn BlockMaps.with_map(self, id: Id, map: BlockMap) -> BlockMaps {
+  opaque
+
+  claim every other: Id {
+    identical(result.of(other), if other == id { map } else { @of(other) })
+  }
+
+  BlockMaps { by_id: @by_id.with_entry(id, map) }
+}
+
+pub spec fn BlockMaps.change_only(self, before: BlockMaps, id: Id) -> Bool {
+  every other: Id { other == id or identical(@of(other), before.of(other)) }
+}
+
+pub spec data FileData { next_id: Int, nodes: SpecMap<Id, Node>, maps: BlockMaps }
+
+pub spec fn FileData.file(self, id: Id) -> File? {
+  if @nodes.get(id) is some(:file(file)) { file } else { none }
+}
+
+// This holds between changes.
+pub spec fn FileData.is_in_order(self) -> Bool {
+  opaque
+
+  claim if result {
+    every id: Id { @is_in_order_at(id) }
+  }
+
+  every id: Id { @is_in_order_at(id) }
+}
+
+pub spec fn FileData.is_in_order_at(self, id: Id) -> Bool {
+  if @file(id) is some(file) {
+    describes(file, @maps.of(id))
+  } else {
+    @maps.of(id).is_blank_from(0)
+  }
+}
+
+// The file counts the blocks that are on the old volume, the walk has passed none of them, and it
+// has nothing past its end.
+pub spec fn describes(file: File, map: BlockMap) -> Bool {
+  file.missing_blocks == map.missing(file)
+    and (every block: Int {
+      if map.is_old(file, block) { block >= file.walked }
+    })
+    and file.inherited <= file.size
+    and map.is_blank_from(block_map.blocks_in(file.size))
+}
+
+// No file takes anything from the old volume that it had stopped taking. And except in `changed`,
+// the only difference is that blocks have come across.
+pub spec fn FileData.keeps_contents(self, before: FileData, changed: Id?) -> Bool {
+  opaque
+
+  claim if identical(self, before) { result }
+
+  before.next_id <= @next_id and every id: Id { @keeps_contents_at(before, changed, id) }
+}
+
+pub spec fn FileData.keeps_contents_at(self, before: FileData, changed: Id?, id: Id) -> Bool {
+  if Int(id) < before.next_id and @file(id) is some(now) {
+    before.file(id) is some(was)
+      and never_goes_back(was, before.maps.of(id), now, @maps.of(id))
+      and (id == changed or only_migrates(was, before.maps.of(id), now, @maps.of(id)))
+  }
+}
+
+pub spec fn never_goes_back(was: File, old_map: BlockMap, now: File, map: BlockMap) -> Bool {
+  now.old_id == was.old_id and now.inherited <= was.inherited and every block: Int {
+    if map.is_old(now, block) { old_map.is_old(was, block) }
+  }
+}
+
+pub spec fn only_migrates(was: File, old_map: BlockMap, now: File, map: BlockMap) -> Bool {
+  now.size == was.size and now.inherited == was.inherited and every block: Int {
+    old_map.is_old(was, block) or map.slot(block) == old_map.slot(block)
+  }
+}
+
+proof fn keeping_contents_twice(first: FileData, second: FileData, third: FileData, changed: Id?) {
+  about second.keeps_contents(first, none), third.keeps_contents(second, changed)
+  claim if second.keeps_contents(first, none) and third.keeps_contents(second, changed) {
+    third.keeps_contents(first, changed)
+  }
+}
+
+proof fn keeping_all_contents(first: FileData, second: FileData, changed: Id?) {
+  about second.keeps_contents(first, changed)
+  claim if second.keeps_contents(first, none) { second.keeps_contents(first, changed) }
+}
+
+// Each change is to one node at most.
+pub proof fn change_one(before: FileData, after: FileData, id: Id, changed: Id?) {
+  require before.is_in_order(), before.next_id <= after.next_id
+  require every other: Id {
+    other == id or after.nodes.get(other) == before.nodes.get(other)
+  }
+
+  require after.maps.change_only(before.maps, id)
+  require after.is_in_order_at(id), after.keeps_contents_at(before, changed, id)
+  claim after.is_in_order() and after.keeps_contents(before, changed)
+}
