@@ -14,6 +14,7 @@ import ./files/naming
 import ./files/node { File, Id }
 import ./files/paths
 import ./files/reaching
+import ./files/verdict
 import ./files/walk { Walk }
 import ./old_volume { OldVolume }
 import ./problem
@@ -256,13 +257,11 @@ pub fn Volume.dependents(edit self, limit: Size? = none) -> List<List<u8>> fails
 // Says whether nothing reachable depends on the old volume. It syncs before it says yes, so that a
 // power cut can't bring back a state that does.
 pub fn Volume.old_volume_is_removable(edit self) -> Bool fails Problem uses Device {
-  claim if succeeds and @catalog.is_faithful {
-    result == every _, found in @catalog.tables.nodes { not found.needs_old_volume() }
-  }
-
+  claim if succeeds and @is_settled() { result == not verdict.needs_old_volume(@catalog) }
   claim if succeeds and result { Store.commit returned _ }
 
   left = @progress()
+  proof if @is_settled() { verdict.totals_tell(@catalog) }
   if left.directories_left > 0 or left.files_left > 0 { return false }
   @sync()
   true

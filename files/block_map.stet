@@ -151,6 +151,15 @@ pub proof fn count_all(map: BlockMap, end: Int) {
   if end > 0 { count_all(map, end - 1) }
 }
 
+pub proof fn count_missing(map: BlockMap, file: File) {
+  claim (map.missing(file) > 0) == any block: Int { map.is_old(file, block) }
+
+  count_all(map, blocks_in(file.inherited))
+  prove every block in 0..blocks_in(file.inherited) {
+    map.is_old(file, block) == (map.slot(block) is :absent)
+  }
+}
+
 // These blocks of the span are no longer on the old volume, and the others are as they were.
 pub spec fn fills(before: Span, after: Span, inherited: Int, start: Int, end: Int) -> Bool {
   after.number == before.number and every index in 0..blocks_per_span {

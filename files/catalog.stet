@@ -72,6 +72,10 @@ pub spec fn Catalog.is_in_order(self) -> Bool {
 // Whether the store has been faithful, and is between changes. One that has stopped never is again.
 pub spec fn Catalog.is_settled(self) -> Bool { @is_faithful and not @store.is_busy }
 
+pub spec fn Catalog.has_work_left(self) -> Bool {
+  @store.totals.directories_left > 0 or @store.totals.files_left > 0
+}
+
 // Nothing that a user could see has changed.
 pub spec fn Catalog.has_only_migrated(self, before: Catalog) -> Bool {
   @keeps_names(before) and @keeps_contents(before, none)

@@ -66,10 +66,10 @@ proof fn reach_through(names: Names, name: Name, target: Target) {
   }
 }
 
-// Whatever has a name can be reached, and so can the root.
+// What can be reached is the root, and whatever has a name.
 pub proof fn reach_named(names: Names, id: Id) {
-  require is_connected(names), id == node.root or tables.name_count(names, id) > 0
-  claim is_reachable(names, id)
+  require is_connected(names)
+  claim is_reachable(names, id) == (id == node.root or tables.name_count(names, id) > 0)
 
   reach(names, [], node.root)
   prove every name: Name {

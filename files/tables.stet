@@ -206,10 +206,13 @@ spec fn is_file_left(found: Node?) -> Bool {
   found is some(:file(file)) and file.names > 0 and file.missing_blocks > 0
 }
 
+pub spec fn is_left(found: Node?) -> Bool { is_unfinished(found) or is_file_left(found) }
+
 pub spec fn directories_left(nodes: SpecMap<Id, Node>) -> Int {
   opaque
 
   claim result >= 0
+  claim result == 0 or any id: Id { is_unfinished(nodes.get(id)) }
   claim every id: Id {
     if is_unfinished(nodes.get(id)) { result > 0 }
   }
@@ -219,6 +222,13 @@ pub spec fn directories_left(nodes: SpecMap<Id, Node>) -> Int {
 
 pub spec fn files_left(nodes: SpecMap<Id, Node>) -> Int {
   opaque
+
+  claim result >= 0
+  claim result == 0 or any id: Id { is_file_left(nodes.get(id)) }
+  claim every id: Id {
+    if is_file_left(nodes.get(id)) { result > 0 }
+  }
+
   nodes.entry_list().count(entry => is_file_left(entry.value))
 }
 
