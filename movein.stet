@@ -59,6 +59,10 @@ pub unique type Volume {
   claim every pub method except [create, make_directory, link, rename] {
     @catalog.adds_no_names(old @catalog, none)
   }
+  // Once the old volume is removable, no call makes it needed again.
+  claim every pub method {
+    if @is_settled() and not (old @catalog).has_work_left() { not @catalog.has_work_left() }
+  }
   // Only `write` and `resize` change what's in a file.
   claim every pub method except [write, resize] { @catalog.keeps_contents(old @catalog, none) }
 
@@ -231,7 +235,11 @@ pub fn Volume.remove_tree(edit self, path: [u8]) fails Problem uses Device, OldV
 // Call it whenever there's time. It returns false once the move is complete and synced. After a
 // failure, the next call goes on with something else, and comes back to that later.
 pub fn Volume.step(edit self) -> Bool fails Problem uses Device, OldVolume {
+  claim if succeeds and @is_settled() and not result { not verdict.needs_old_volume(@catalog) }
+  claim if succeeds and not result { Store.commit returned _ }
+
   if @walk.step(edit @catalog) { return true }
+  proof if @is_settled() { verdict.totals_tell(@catalog) }
   @sync()
   false
 }
@@ -273,7 +281,7 @@ fn Volume.of(take catalog: Catalog) -> Volume {
 
 fn Volume.file(edit self, handle: Handle) -> File {
   claim if @catalog.is_faithful {
-    old @catalog.is_faithful and (fails or @catalog.tables.file(handle.id) == result)
+    old @catalog.is_faithful and (fails or @catalog.has_in_use(handle.id, result))
   }
 
   @catalog.store.refuse_if_stopped()

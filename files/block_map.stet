@@ -110,6 +110,10 @@ pub spec fn is_old(span: Span, inherited: Int, index: Int) -> Bool {
   span.slots[index] is :absent and (span.first_block() + index) * block_size < inherited
 }
 
+pub spec fn has_old(span: Span, file: File) -> Bool {
+  any index in 0..blocks_per_span { is_old(span, file.inherited, index) }
+}
+
 pub proof fn count_old_run(
   span: Span,
   inherited: Int,
@@ -157,6 +161,16 @@ pub proof fn count_missing(map: BlockMap, file: File) {
   count_all(map, blocks_in(file.inherited))
   prove every block in 0..blocks_in(file.inherited) {
     map.is_old(file, block) == (map.slot(block) is :absent)
+  }
+}
+
+pub proof fn count_in_span(map: BlockMap, file: File, span: Span) {
+  require map.holds(span)
+  claim if has_old(span, file) { map.missing(file) > 0 }
+
+  count_missing(map, file)
+  prove every index in 0..blocks_per_span {
+    is_old(span, file.inherited, index) == map.is_old(file, span.first_block() + index)
   }
 }
 

@@ -39,6 +39,10 @@ pub fn end_of_run(file: File, span: Span, start: Int, limit: Int) -> Int {
 // Fills `into` with the span's blocks from `first` on, and changes nothing. Returns whether any of
 // them came from the old volume.
 pub fn fetch(edit catalog: Catalog, file: File, span: Span, first: Int, edit into: [u8]) -> Bool {
+  proved require if catalog.is_settled() and block_map.has_old(span, file) {
+    catalog.has_work_left()
+  }
+
   limit = first + into.size / block_size
   var start = first, has_old = false
   while start < limit {

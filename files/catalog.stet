@@ -8,6 +8,7 @@ import ../storage/pager { Pointer }
 import ../storage/store { Options, Store }
 import ../storage/superblock { Totals }
 import ../storage/tree { Found }
+import ./block_map
 import ./file_data { BlockMaps, FileData }
 import ./node { File, Id, Kind, Node }
 import ./span { Span }
@@ -47,12 +48,16 @@ pub type Catalog {
   // condition of each claim about the tables.
   pub readonly tables: ProofOnly<Tables>,
   pub readonly maps: ProofOnly<BlockMaps>,
+  queued: ProofOnly<SpecSet<Id>> = proof_only(SpecSet<Id>()),
   pub readonly is_faithful: ProofOnly<Bool>,
 }
   claim if @is_faithful {
     @store.totals.next_id == @tables.next_id
       and @store.totals.directories_left == tables.directories_left(@tables.nodes)
       and @store.totals.files_left == tables.files_left(@tables.nodes)
+  }
+  claim if @is_faithful {
+    every id: Id { @queued.has(id) == tables.is_left(@tables.nodes.get(id)) }
   }
   claim if @is_faithful { @tables.has_no_node_past_next_id() }
   claim if @is_faithful and not @store.is_busy {
@@ -74,6 +79,11 @@ pub spec fn Catalog.is_settled(self) -> Bool { @is_faithful and not @store.is_bu
 
 pub spec fn Catalog.has_work_left(self) -> Bool {
   @store.totals.directories_left > 0 or @store.totals.files_left > 0
+}
+
+// This is the file's node, and it has a name or may yet get one.
+pub spec fn Catalog.has_in_use(self, id: Id, file: File) -> Bool {
+  @tables.file(id) == file and (file.names > 0 or @store.totals.directories_left > 0)
 }
 
 // Nothing that a user could see has changed.
@@ -228,31 +238,63 @@ fn Catalog.change_node(edit self, id: Id, before: Node?, after: Node?) {
     @store.remove(key(:nodes, id))
   }
 
-  was_queued = count(edit @store.totals, before, -1)
-  is_queued = count(edit @store.totals, after, 1)
-  @tables = proof_only(@tables.with_node(id, after))
-  if was_queued is some(queue) and is_queued is none { @store.remove(key(queue, id)) }
-  if is_queued is some(queue) and was_queued is none { @store.put(key(queue, id), "") }
-}
-
-// If a node needs the old volume, adds it to the totals or takes it off, and returns its queue.
-fn count(edit totals: Totals, counted: Node?, sign: Int) -> Table? {
-  present = try counted
-  if not present.needs_old_volume() { return none }
-  :file(file) = present else {
-    totals.directories_left += sign
-    return :directories_to_move
+  match (queue_for(before), queue_for(after)) {
+    (some(queue), none) => {
+      @store.remove(key(queue, id))
+      @queued = proof_only(@queued.without(id))
+    }
+    (none, some(queue)) => {
+      @store.put(key(queue, id), "")
+      @queued = proof_only(@queued.with_key(id))
+    }
+    else => {}
   }
 
-  totals.files_left += sign
-  totals.blocks_left += sign * file.missing_blocks
-  :files_to_move
+  count(edit @store.totals, before, -1)
+  count(edit @store.totals, after, 1)
+  @tables = proof_only(@tables.with_node(id, after))
 }
 
-// Returns the head of the first row, from this one on. The two queues are the last tables.
+fn queue_for(found: Node?) -> Table? {
+  present = try found
+  if not present.needs_old_volume() { return none }
+  if present is :file(_) { :files_to_move } else { :directories_to_move }
+}
+
+// If a node needs the old volume, adds it to the totals or takes it off.
+fn count(edit totals: Totals, counted: Node?, sign: Int) {
+  present = counted else return
+  if not present.needs_old_volume() { return }
+  if present is :file(file) {
+    totals.files_left += sign
+    totals.blocks_left += sign * file.missing_blocks
+  } else {
+    totals.directories_left += sign
+  }
+}
+
+// The two queues are the last tables in the tree.
+pub const queue_start = key(:directories_to_move, Id(0)).head
+
+// Returns the head of the queues' first row, from this one on.
 pub fn Catalog.queued_from(edit self, head: Int) -> Int? {
-  found = try @store.seek(Key { head, tail: "" })
-  @store.tree.key(found).head
+  claim if @is_faithful { old @is_faithful }
+  claim if succeeds and @is_faithful {
+    match result {
+      some(next) => tables.is_left(@tables.nodes.get(id_in(next)))
+      none => head != queue_start or not @has_work_left()
+    }
+  }
+
+  found = @store.seek(Key { head, tail: "" }).map(row => @store.tree.key(row).head)
+  @is_faithful = proof_only(
+    @is_faithful and match found {
+      some(next) => @queued.has(id_in(next))
+      none => head != queue_start or @queued.is_empty()
+    }
+  )
+
+  found
 }
 
 pub fn Catalog.find_name(edit self, directory: Id, name: [u8]) -> Target? {

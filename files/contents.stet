@@ -14,14 +14,14 @@ type Block = [u8; block_size]
 
 // Returns how many bytes it read, which is fewer than were asked for only at the end of the file.
 pub fn read(edit catalog: Catalog, id: Id, edit file: File, at: Size, edit into: [u8]) -> Size {
-  proved require if catalog.is_settled() { catalog.tables.file(id) == file }
+  proved require if catalog.is_settled() { catalog.has_in_use(id, file) }
   claim catalog.has_only_migrated(old catalog)
 
   count = (file.size - at).clamp(0, into.size)
   var done = 0
   while done < count {
     invariant catalog.has_only_migrated(old catalog)
-    invariant if catalog.is_settled() { catalog.tables.file(id) == file }
+    invariant if catalog.is_settled() { catalog.has_in_use(id, file) }
 
     block = (at + done) / block_size
     offset = (at + done) % block_size
@@ -52,7 +52,7 @@ pub spec fn is_written(before: Catalog, after: Catalog, id: Id, start: Int, end:
 
 // Writes all of the data as one change. What can fail without harm is done before that begins.
 pub fn write(edit catalog: Catalog, id: Id, edit file: File, at: Size, data: [u8]) {
-  proved require if catalog.is_settled() { catalog.tables.file(id) == file }
+  proved require if catalog.is_settled() { catalog.has_in_use(id, file) }
   claim catalog.keeps_contents(old catalog, id)
   claim catalog.keeps_names(old catalog)
   claim if succeeds and catalog.is_settled() and data.size > 0 {
@@ -88,6 +88,7 @@ pub fn write(edit catalog: Catalog, id: Id, edit file: File, at: Size, data: [u8
 
 // Returns the block that `at` is in, as it will be once `part` is written there.
 fn patched_block(edit catalog: Catalog, id: Id, file: File, at: Size, part: [u8]) -> Block? {
+  proved require if catalog.is_settled() { catalog.has_in_use(id, file) }
   claim if catalog.is_faithful { old catalog.is_faithful }
   claim if succeeds { (result is none) == part.is_empty() }
 
@@ -145,9 +146,9 @@ fn put_blocks(edit catalog: Catalog, id: Id, edit file: File, first: Size, data:
 // Reads blocks of one span, and keeps those that came from the old volume. On a full disk the read
 // still works, and they stay where they are.
 fn pull(edit catalog: Catalog, id: Id, edit file: File, block: Size, edit into: [u8]) {
-  proved require if catalog.is_settled() { catalog.tables.file(id) == file }
+  proved require if catalog.is_settled() { catalog.has_in_use(id, file) }
   claim catalog.has_only_migrated(old catalog)
-  claim if succeeds and catalog.is_settled() { catalog.tables.file(id) == file }
+  claim if succeeds and catalog.is_settled() { catalog.has_in_use(id, file) }
 
   var span = catalog.span(id, block / blocks_per_span)
   first = block % blocks_per_span
@@ -184,7 +185,7 @@ pub spec fn is_resized(before: Catalog, after: Catalog, id: Id, size: Int) -> Bo
 
 // Cuts a file short, or extends it with zeros. It needs neither free space nor the old volume.
 pub fn resize(edit catalog: Catalog, id: Id, edit file: File, size: Size) {
-  proved require if catalog.is_settled() { catalog.tables.file(id) == file }
+  proved require if catalog.is_settled() { catalog.has_in_use(id, file) }
   claim catalog.keeps_contents(old catalog, id)
   claim catalog.keeps_names(old catalog)
   claim if succeeds and catalog.is_settled() { is_resized(old catalog, catalog, id, size) }
@@ -208,6 +209,7 @@ pub fn resize(edit catalog: Catalog, id: Id, edit file: File, size: Size) {
 
 // Returns the block that a file will end in, if it's stored and has to have its end cleared.
 fn cut_block(edit catalog: Catalog, id: Id, file: File, size: Size) -> Block? {
+  proved require if catalog.is_settled() { catalog.has_in_use(id, file) }
   claim if catalog.is_faithful { old catalog.is_faithful }
   claim if succeeds and result is not none { size % block_size != 0 }
   claim if succeeds and catalog.is_faithful and result is not none {

@@ -2,6 +2,7 @@
 
 import ./block_map { BlockMap }
 import ./node { File, Id, Node }
+import ./tables
 
 pub spec data BlockMaps { by_id: SpecMap<Id, BlockMap> = SpecMap<Id, BlockMap>() }
 
@@ -63,14 +64,21 @@ pub spec fn describes(file: File, map: BlockMap) -> Bool {
     and map.is_blank_from(block_map.blocks_in(file.size))
 }
 
+pub spec fn FileData.is_all_here(self) -> Bool {
+  tables.directories_left(@nodes) == 0 and tables.files_left(@nodes) == 0
+}
+
 // No file takes anything from the old volume that it had stopped taking. And except in `changed`,
-// the only difference is that blocks have come across.
+// the only difference is that blocks have come across. Once nothing is left to move, that stays so.
 pub spec fn FileData.keeps_contents(self, before: FileData, changed: Id?) -> Bool {
   opaque
 
   claim if identical(self, before) { result }
+  claim if result and before.is_all_here() { @is_all_here() }
 
-  before.next_id <= @next_id and every id: Id { @keeps_contents_at(before, changed, id) }
+  before.next_id <= @next_id
+    and (not before.is_all_here() or @is_all_here())
+    and every id: Id { @keeps_contents_at(before, changed, id) }
 }
 
 pub spec fn FileData.keeps_contents_at(self, before: FileData, changed: Id?, id: Id) -> Bool {
@@ -114,5 +122,21 @@ pub proof fn change_one(before: FileData, after: FileData, id: Id, changed: Id?)
 
   require after.maps.change_only(before.maps, id)
   require after.is_in_order_at(id), after.keeps_contents_at(before, changed, id)
+  require if before.is_all_here() and tables.is_left(after.nodes.get(id)) {
+    Int(id) < before.next_id
+      and after.file(id) is not none
+      and before.file(id) is some(was)
+      and was.names > 0
+  }
+
   claim after.is_in_order() and after.keeps_contents(before, changed)
+
+  if before.file(id) is some(was) and after.file(id) is some(now) {
+    block_map.count_missing(before.maps.of(id), was)
+    block_map.count_missing(after.maps.of(id), now)
+  }
+
+  prove if before.is_all_here() {
+    every other: Id { not tables.is_left(after.nodes.get(other)) }
+  }
 }

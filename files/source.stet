@@ -12,6 +12,9 @@ pub fn identify() -> Identity {
 }
 
 pub fn list(edit catalog: Catalog, directory: Unfinished) -> Listing {
+  // Once the old volume is removable, it's never asked for anything.
+  proved require if catalog.is_settled() { catalog.has_work_left() }
+
   confirm_identity(edit catalog)
   :listed(listing) = OldVolume.list(directory.old_id, directory.cursor) else {
     catalog.knows_old_volume = false
@@ -22,6 +25,9 @@ pub fn list(edit catalog: Catalog, directory: Unfinished) -> Listing {
 }
 
 pub fn read(edit catalog: Catalog, old_id: u64, at: Size, edit into: [u8]) {
+  // Once the old volume is removable, it's never asked for anything.
+  proved require if catalog.is_settled() { catalog.has_work_left() }
+
   confirm_identity(edit catalog)
   if OldVolume.read_file(old_id, at, edit into) is not :done {
     catalog.knows_old_volume = false

@@ -5,10 +5,20 @@ part of catalog
 pub fn Catalog.span(edit self, id: Id, number: Size) -> Span {
   claim if succeeds { result.number == number }
   claim if @is_faithful { old @is_faithful and (fails or @maps.of(id).holds(result)) }
+  claim if succeeds
+      and @is_settled()
+      and @tables.file(id) is some(file)
+      and block_map.has_old(result, file) {
+    file.missing_blocks > 0
+  }
 
   row = @store.find(key(:spans, id, u64(number).be_bytes()))
   found = Span.decode(number, if row is some(saved) { @store.tree.value(saved) } else { "" })
   @is_faithful = proof_only(@is_faithful and @maps.of(id).holds(found))
+  proof if @is_settled() and @tables.file(id) is some(file) {
+    block_map.count_in_span(@maps.of(id), file, found)
+  }
+
   found
 }
 

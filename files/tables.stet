@@ -30,6 +30,12 @@ pub spec fn Tables.is_in_order(self) -> Bool {
 pub spec fn Tables.has_names_in_order(self) -> Bool {
   opaque
 
+  claim if result {
+    every name: Name {
+      if @names.get(name) is some(target) and @file(target.id) is some(file) { file.names > 0 }
+    }
+  }
+
   claim if result { @is_directory(node.root) and @has_no_dangling_name() }
 
   @is_directory(node.root) and @has_no_dangling_name() and every id: Id {

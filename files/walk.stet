@@ -5,16 +5,13 @@
 import ../device { block_size }
 import ./block_map
 import ./blocks
-import ./catalog { Catalog, id_in, key }
+import ./catalog { Catalog, id_in, queue_start }
 import ./changes
 import ./file_data
 import ./importing
 import ./naming
 import ./node { File, Id }
 import ./span { blocks_per_span }
-
-// The two queues are the last tables in the tree.
-const queue_start = key(:directories_to_move, Id(0)).head
 
 pub type Walk { position: Int = queue_start, buffer: List<u8> = [] }
 
@@ -23,6 +20,7 @@ pub fn Walk.new() -> Walk { Walk {} }
 // Returns false if there was nothing left to do.
 pub fn Walk.step(edit self, edit catalog: Catalog) -> Bool {
   claim catalog.has_only_migrated(old catalog)
+  claim if succeeds and catalog.is_settled() and not result { not catalog.has_work_left() }
 
   catalog.store.refuse_if_stopped()
   if catalog.store.totals.directories_left == 0 and catalog.first_link() is some(link) {
@@ -47,7 +45,7 @@ pub fn Walk.step(edit self, edit catalog: Catalog) -> Bool {
 
 // Copies the next run of missing blocks, looking no further than the end of one span.
 fn Walk.copy_run(edit self, edit catalog: Catalog, id: Id, before: File) {
-  proved require if catalog.is_settled() { catalog.tables.file(id) == before }
+  proved require if catalog.is_settled() { catalog.has_in_use(id, before) }
   claim catalog.has_only_migrated(old catalog)
 
   var file = before, span = catalog.span(id, before.walked / blocks_per_span)
