@@ -14,11 +14,14 @@ import ./files/naming
 import ./files/node { File, Id }
 import ./files/paths
 import ./files/reaching
+import ./files/source
 import ./files/verdict
 import ./files/walk { Walk }
 import ./old_volume { OldVolume }
 import ./problem
 import ./storage/store { Store }
+
+claim never uses OldVolume except [source.identify, source.list, source.read]
 
 pub type Problem = problem.Problem
 pub type Options = store.Options
@@ -54,7 +57,7 @@ pub unique type Volume {
     rename,
     remove,
     remove_tree,
-  ] { @catalog.has_only_migrated(old @catalog) }
+  ] { @has_only_migrated(old self) }
   // Only the calls that make a name can add one to a directory that was finished.
   claim every pub method except [create, make_directory, link, rename] {
     @catalog.adds_no_names(old @catalog, none)
@@ -63,12 +66,20 @@ pub unique type Volume {
   claim every pub method {
     if @is_settled() and not (old @catalog).has_work_left() { not @catalog.has_work_left() }
   }
+  // A volume that has stopped refuses every call, so nothing that was half made is seen or saved.
+  claim every pub method {
+    if old @catalog.store.is_busy { fails and @catalog.store.is_busy }
+  }
   // Only `write` and `resize` change what's in a file.
   claim every pub method except [write, resize] { @catalog.keeps_contents(old @catalog, none) }
 
 // The words that the claims below use. Each is about the names that have been imported.
 
-spec fn Volume.is_settled(self) -> Bool { @catalog.is_settled() }
+internal spec fn Volume.is_settled(self) -> Bool { @catalog.is_settled() }
+
+internal spec fn Volume.has_only_migrated(self, before: Volume) -> Bool {
+  @catalog.has_only_migrated(before.catalog)
+}
 
 spec fn Volume.target_at(self, path: [u8]) -> Target? {
   reaching.follow(@catalog.tables.names, paths.names_in(path))
@@ -131,6 +142,12 @@ pub fn Volume.list(edit self, path: [u8], after: [u8] = "", limit: Size? = none)
 pub fn Volume.open(edit self, path: [u8]) -> Handle fails Problem uses Device, OldVolume {
   claim OldVolume.read_file never called
   claim if succeeds and @is_settled() { @target_at(path) == Target { id: result.id, kind: :file } }
+  claim never uses OldVolume.list except [importing.import_page]
+  claim before importing.import_page(now, directory, _) {
+    if now.is_settled() {
+      reaching.goes_through(now.tables.names, paths.names_in(path), directory)
+    }
+  }
 
   target = @resolve(path)
   if target.kind is :directory { fail Problem.is_directory }
@@ -283,6 +300,8 @@ fn Volume.file(edit self, handle: Handle) -> File {
   claim if @catalog.is_faithful {
     old @catalog.is_faithful and (fails or @catalog.has_in_use(handle.id, result))
   }
+
+  claim if @catalog.store.is_busy { fails }
 
   @catalog.store.refuse_if_stopped()
   if handle.mount_number == @mount_number

@@ -36,16 +36,46 @@ pub fn end_of_run(file: File, span: Span, start: Int, limit: Int) -> Int {
   end
 }
 
+// Whether the byte at this offset in the span is one that no disk holds.
+spec fn is_blank(file: File, span: Span, at: Int) -> Bool {
+  require 0 <= at < blocks_per_span * block_size
+
+  match span.slots[at / block_size] {
+    :stored(_) => false
+    :zeros => true
+    :absent => span.first_block() * block_size + at >= file.inherited
+  }
+}
+
 // Fills `into` with the span's blocks from `first` on, and changes nothing. Returns whether any of
 // them came from the old volume.
 pub fn fetch(edit catalog: Catalog, file: File, span: Span, first: Int, edit into: [u8]) -> Bool {
+  require 0 <= first, first + into.size / block_size <= blocks_per_span
   proved require if catalog.is_settled() and block_map.has_old(span, file) {
     catalog.has_work_left()
+  }
+
+  // The old volume is only asked for bytes that the file still inherits, in blocks that aren't
+  // here.
+  claim before source.read(_, old_id, at, bytes) {
+    old_id == file.old_id and at + bytes.size <= file.inherited
+  }
+
+  // Whatever is neither stored nor inherited reads as zero.
+  claim if succeeds {
+    every at in 0..into.size / block_size * block_size {
+      if is_blank(file, span, first * block_size + at) { into[at] == 0 }
+    }
   }
 
   limit = first + into.size / block_size
   var start = first, has_old = false
   while start < limit {
+    invariant first <= start <= limit
+    invariant every at in 0..(start - first) * block_size {
+      if is_blank(file, span, first * block_size + at) { into[at] == 0 }
+    }
+
     end = end_of_run(file, span, start, limit)
     edit run = into[(start - first) * block_size..(end - first) * block_size]
     match origin(file, span, start) {

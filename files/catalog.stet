@@ -117,6 +117,8 @@ pub fn Catalog.start(old_volume: u64, options: Options) -> Catalog {
       and identical(result.maps, BlockMaps {})
   }
 
+  claim if succeeds { result.store.totals.old_volume == old_volume }
+
   var store = Store.new(Totals { old_volume, next_id: Int(node.root) }, options)
   store.begin(rows: 3)
   Catalog {

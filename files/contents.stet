@@ -216,6 +216,14 @@ fn cut_block(edit catalog: Catalog, id: Id, file: File, size: Size) -> Block? {
     catalog.maps.of(id).slot(size / block_size) is :stored(_)
   }
 
+  claim if succeeds and catalog.is_faithful and result is none {
+    size % block_size == 0 or catalog.maps.of(id).slot(size / block_size) is not :stored(_)
+  }
+
+  claim if succeeds and result is some(bytes) {
+    every at in size % block_size..block_size { bytes[at] == 0 }
+  }
+
   if size % block_size == 0 { return none }
   span = catalog.span(id, size / block_size / blocks_per_span)
   index = size / block_size % blocks_per_span

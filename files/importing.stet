@@ -23,6 +23,14 @@ pub fn is_valid_name(name: [u8]) -> Bool {
 
 // Starts a volume that has nothing but an unfinished root.
 pub fn start(options: Options) -> Catalog {
+  claim if succeeds { result.is_settled() }
+  claim if succeeds {
+    any source.identify returned found {
+      result.store.totals.old_volume == found.volume
+        and result.tables.nodes.get(node.root) == :directory(Unfinished { old_id: found.root })
+    }
+  }
+
   identity = source.identify()
   var catalog = Catalog.start(identity.volume, options)
   root = OldEntry { name: [], id: identity.root, kind: :directory }
@@ -38,6 +46,7 @@ pub fn finish(edit catalog: Catalog, id: Id) -> Finished {
   claim catalog.has_only_migrated(old catalog)
   claim if succeeds { result.id == id }
   claim if succeeds and catalog.is_settled() { not catalog.tables.is_unfinished(id) }
+  claim before import_page(now, directory, _) { directory == id and now.keeps_names(old catalog) }
 
   while catalog.store.totals.directories_left > 0
       and catalog.node(id) is :directory(some(unfinished)) {
@@ -66,15 +75,35 @@ pub fn abandon(edit catalog: Catalog, id: Id) -> Finished {
   Finished { id }
 }
 
+spec fn has_name_for(entry: OldEntry, catalog: Catalog, directory: Id) -> Bool {
+  entry.name == "."
+    or entry.name == ".."
+    or catalog.tables.names.get((directory, entry.name)) is not none
+}
+
 // Each entry is a change of its own, so a directory of any size needs little memory.
 pub fn import_page(edit catalog: Catalog, directory: Id, unfinished: Unfinished) {
-  proved require if catalog.is_settled() { catalog.tables.is_unfinished(directory) }
+  proved require if catalog.is_settled() {
+    catalog.tables.nodes.get(directory) == :directory(unfinished)
+  }
+
   claim catalog.has_only_migrated(old catalog)
 
+  // No name is passed over, and a directory is only finished when its listing says so.
+  claim if succeeds and catalog.is_settled() {
+    last source.list(_, unfinished) returned listing
+      and (every entry in listing.entries { has_name_for(entry, catalog, directory) })
+      and catalog.tables.nodes.get(directory)
+        == :directory(listing.next.map(cursor => Unfinished { ..unfinished, cursor }))
+  }
+
   listing = source.list(edit catalog, unfinished)
-  for entry in listing.entries {
+  for done, entry in listing.entries {
     invariant catalog.has_only_migrated(old catalog)
-    invariant if catalog.is_settled() { catalog.tables.is_unfinished(directory) }
+    invariant if catalog.is_settled() {
+      catalog.tables.is_unfinished(directory)
+        and every i in 0..done { has_name_for(listing.entries[i], catalog, directory) }
+    }
 
     import_entry(edit catalog, directory, entry)
   }
@@ -87,6 +116,8 @@ pub fn import_page(edit catalog: Catalog, directory: Id, unfinished: Unfinished)
 }
 
 fn import_entry(edit catalog: Catalog, directory: Id, entry: OldEntry) {
+  claim if succeeds and catalog.is_settled() { has_name_for(entry, catalog, directory) }
+
   spec name = (directory, entry.name)
   spec was = old catalog.tables
 

@@ -29,6 +29,10 @@ pub fn resolve(edit catalog: Catalog, names: [[u8]]) -> Target {
     catalog.tables.has(result) and follow(catalog.tables.names, names) == result
   }
 
+  claim before importing.import_page(now, directory, _) {
+    if now.is_settled() { reaching.goes_through(now.tables.names, names, directory) }
+  }
+
   var target = Target { id: node.root, kind: :directory }
   for done, name in names {
     invariant catalog.has_only_migrated(old catalog)

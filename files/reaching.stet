@@ -32,6 +32,11 @@ pub spec fn leads_to(names: Names, path: [[u8]], id: Id) -> Bool {
   follow(names, path) is some(target) and target.id == id
 }
 
+// The path's last name is in this directory, or is somewhere below it.
+pub spec fn goes_through(names: Names, path: [[u8]], id: Id) -> Bool {
+  any count in 0..path.size { leads_to(names, path[..count], id) }
+}
+
 pub spec fn is_reachable(names: Names, id: Id) -> Bool {
   opaque
 

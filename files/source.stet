@@ -6,7 +6,19 @@ import ../problem { Problem }
 import ./catalog { Catalog }
 import ./node { Unfinished }
 
+// The old volume had shown that it's the right one before this call, or has during it.
+pub spec fn is_confirmed(before: Catalog) -> Bool {
+  before.knows_old_volume
+    or any OldVolume.identify returned answer {
+      answer is :found(identity) and identity.volume == before.store.totals.old_volume
+    }
+}
+
 pub fn identify() -> Identity {
+  claim if succeeds {
+    last OldVolume.identify returned :found(found) and found == result
+  }
+
   :found(identity) = OldVolume.identify() else fail Problem.old_unreadable
   identity
 }
@@ -14,6 +26,15 @@ pub fn identify() -> Identity {
 pub fn list(edit catalog: Catalog, directory: Unfinished) -> Listing {
   // Once the old volume is removable, it's never asked for anything.
   proved require if catalog.is_settled() { catalog.has_work_left() }
+  claim before OldVolume.list(id, cursor) {
+    is_confirmed(old catalog) and id == directory.old_id and cursor == directory.cursor
+  }
+
+  claim if succeeds {
+    last OldVolume.list returned :listed(listing) and listing == result
+  } else {
+    not catalog.knows_old_volume
+  }
 
   confirm_identity(edit catalog)
   :listed(listing) = OldVolume.list(directory.old_id, directory.cursor) else {
@@ -27,6 +48,11 @@ pub fn list(edit catalog: Catalog, directory: Unfinished) -> Listing {
 pub fn read(edit catalog: Catalog, old_id: u64, at: Size, edit into: [u8]) {
   // Once the old volume is removable, it's never asked for anything.
   proved require if catalog.is_settled() { catalog.has_work_left() }
+  claim before OldVolume.read_file(id, offset, _) {
+    is_confirmed(old catalog) and id == old_id and offset == at
+  }
+
+  claim if succeeds { OldVolume.read_file returned :done } else { not catalog.knows_old_volume }
 
   confirm_identity(edit catalog)
   if OldVolume.read_file(old_id, at, edit into) is not :done {
