@@ -36,6 +36,37 @@ pub type Space {
   // The blocks that the next commit will make available.
   pub readonly held: Int = 0,
 }
+  claim @first_block >= bitmap_start and @search_from >= 0
+  claim every group in @groups { group.stale_copies != 0 or group.committed == group.used }
+
+// The last commit uses this block.
+pub spec fn Space.is_committed(self, block: Int) -> Bool {
+  index = block - @first_block
+  index >= 0
+    and @groups.get(index / blocks_per_group) is some(group)
+    and has_bit(group.committed[index / 64 % words_per_group], index % 64)
+}
+
+// The volume uses this block now.
+pub spec fn Space.is_in_use(self, block: Int) -> Bool {
+  index = block - @first_block
+  index >= 0
+    and @groups.get(index / blocks_per_group) is some(group)
+    and has_bit(group.used[index / 64 % words_per_group], index % 64)
+}
+
+pub spec fn Space.is_free(self, block: Int) -> Bool {
+  block >= @first_block and not @is_in_use(block) and not @is_committed(block)
+}
+
+spec fn has_bit(word: u64, bit: Int) -> Bool {
+  opaque
+
+  require 0 <= bit < 64
+  claim if word == 0 { not result }
+
+  ((word >> bit) & 1) == 1
+}
 
 // What a superblock has to record to find the bitmap again.
 pub data Summary { group_count: Size, checksum: u32 }
@@ -66,8 +97,23 @@ pub fn Space.load(block_count: Size, generation: Size, summary: Summary) -> Spac
 // Takes the lowest block that's available.
 pub fn Space.allocate(edit self) -> Size {
   require @available > 0
+  claim (old self).is_free(result)
+  claim every block: Size {
+    @is_in_use(block) == (block == result or (old self).is_in_use(block))
+  }
+
+  claim every block: Size { @is_committed(block) == (old self).is_committed(block) }
 
   loop {
+    invariant @groups.size >= old @groups.size
+    invariant every number, group in @groups {
+      if (old @groups).get(number) is some(was) {
+        group.used == was.used and group.committed == was.committed
+      } else {
+        every word in 0..words_per_group { group.used[word] == 0 and group.committed[word] == 0 }
+      }
+    }
+
     number = @search_from / words_per_group
     if number == @groups.size { @groups.push(Group {}) }
     edit group = @groups[number]
@@ -78,7 +124,7 @@ pub fn Space.allocate(edit self) -> Size {
 
     word = @search_from % words_per_group
     if available_bit(group.used[word], group.committed[word]) is some(bit) {
-      group.used[word] |= u64(1) << bit
+      group.used[word] = with_bit(group.used[word], bit)
       group.available -= 1
       group.stale_copies = 2
       @available -= 1
@@ -91,15 +137,20 @@ pub fn Space.allocate(edit self) -> Size {
 }
 
 pub fn Space.free(edit self, block: Size) {
+  claim every other: Size {
+    @is_in_use(other) == (other != block and (old self).is_in_use(other))
+  }
+
+  claim every other: Size { @is_committed(other) == (old self).is_committed(other) }
+
   if not @is_used(block) { panic("a block was freed twice") }
 
   index = block - @first_block
   edit group = @groups[index / blocks_per_group]
   word = index / 64 % words_per_group
-  mask = u64(1) << (index % 64)
-  group.used[word] &= ~mask
+  group.used[word] = without_bit(group.used[word], index % 64)
   group.stale_copies = 2
-  if (group.committed[word] & mask) != 0 {
+  if ((group.committed[word] >> (index % 64)) & 1) == 1 {
     @held += 1
     return
   }
@@ -124,6 +175,15 @@ pub fn Space.used_count(self) -> Int {
 // Writes the bitmap for a commit, and makes the held blocks available. Nothing may be allocated
 // from then until that commit is durable.
 pub fn Space.save(edit self, generation: Size) -> Summary {
+  claim if succeeds {
+    every block: Size { @is_committed(block) == (old self).is_in_use(block) }
+  }
+
+  claim every block: Size { @is_in_use(block) == (old self).is_in_use(block) }
+
+  // It leaves alone the copy that the commit before this one wrote.
+  claim before device.store(block, _) { block >= bitmap_start and block % 2 == generation % 2 }
+
   var bytes = [u8(0); block_size]
   for number, edit group in @groups {
     if group.stale_copies == 0 { continue }
@@ -157,9 +217,27 @@ fn location(group: Size, generation: Size) -> Size { bitmap_start + 2 * group + 
 fn available_bit(used: u64, committed: u64) -> Int? {
   claim (result is none) == ((used | committed) == u64.max_value())
   claim if result is some(bit) {
-    0 <= bit < 64 and ((used >> bit) & 1) == 0 and ((committed >> bit) & 1) == 0
+    0 <= bit < 64 and not has_bit(used, bit) and not has_bit(committed, bit)
   }
 
   available = ~(used | committed)
   if available == 0 { none } else { Int(available.trailing_zeros()) }
+}
+
+fn with_bit(word: u64, bit: Int) -> u64 {
+  require 0 <= bit < 64
+  claim every other in 0..64 {
+    has_bit(result, other) == (other == bit or has_bit(word, other))
+  }
+
+  word | (u64(1) << bit)
+}
+
+fn without_bit(word: u64, bit: Int) -> u64 {
+  require 0 <= bit < 64
+  claim every other in 0..64 {
+    has_bit(result, other) == (other != bit and has_bit(word, other))
+  }
+
+  word & ~(u64(1) << bit)
 }

@@ -1,6 +1,7 @@
 // Rows and blocks that change together. A change runs from `begin` to `end`, and commits only come
 // between changes, so a power cut keeps all of a change or none of it.
 
+import crc
 import ../device { Device, block_size }
 import ../problem { Problem }
 import ./page { Key }
@@ -51,6 +52,8 @@ pub fn Store.new(totals: Totals, options: Options) -> Store {
 }
 
 pub fn Store.mount(options: Options) -> Store {
+  claim before device.store(_, _) { Device.flush returned :done }
+
   // If only the program died, its last commit may not be durable yet, and we're about to reuse the
   // blocks of the one before.
   device.flush()
@@ -81,6 +84,16 @@ pub fn Store.commit(edit self) {
   claim if old @is_busy { fails and @is_busy } else { fails or not @is_busy }
   claim if succeeds and old @has_uncommitted { last Device.flush returned :done }
 
+  // A superblock is written only once all that it leads to is durable, and so is the other copy.
+  claim before superblock.store(_, _) {
+    Tree.save returned _
+      and Space.save returned _
+      and after device.store(_, _) returned _ { Device.flush returned :done }
+  }
+
+  // It succeeds only once a superblock is durable.
+  claim if succeeds and old @has_uncommitted { superblock.store.calls.size == 2 }
+
   @refuse_if_stopped()
   if not @has_uncommitted { return }
   @is_busy = true
@@ -96,11 +109,11 @@ pub fn Store.commit(edit self) {
   }.encode()
 
   device.flush()
-  device.store(@first_superblock, bytes)
+  superblock.store(@first_superblock, bytes)
   device.flush()
 
   // With a second copy, damage to one can't take the volume back to an older commit.
-  device.store(1 - @first_superblock, bytes)
+  superblock.store(1 - @first_superblock, bytes)
   @has_uncommitted = false
   @is_busy = false
 }
@@ -151,13 +164,28 @@ pub fn Store.remove(edit self, key: Key) {
 pub fn Store.write_blocks(edit self, data: [u8], edit pointers: [Pointer]) {
   require @is_busy, data.size == pointers.size * block_size
 
+  // Data never lands on a block that's in use, or that the last commit uses.
+  claim before device.store(first, run) {
+    every block in first..first + run.size / block_size { (old @tree.pager.space).is_free(block) }
+  }
+
   for index, edit pointer in pointers {
+    invariant every done in 0..index { (old @tree.pager.space).is_free(pointers[done].block) }
+    invariant every block: Size {
+      if @tree.pager.space.is_free(block) { (old @tree.pager.space).is_free(block) }
+    }
+
     pointer = Pointer.to(@tree.pager.space.allocate(), data.chunk(index, block_size))
   }
 
   var start = 0
   while start < pointers.size {
     end = end_of_run(pointers, start)
+    prove every block in pointers[start].block..pointers[start].block + end - start {
+      pointers[start + block - pointers[start].block].block == block
+        and (old @tree.pager.space).is_free(block)
+    }
+
     device.store(pointers[start].block, data[start * block_size..end * block_size])
     start = end
   }
@@ -165,6 +193,11 @@ pub fn Store.write_blocks(edit self, data: [u8], edit pointers: [Pointer]) {
 
 pub fn read_blocks(pointers: [Pointer], edit into: [u8]) {
   require into.size == pointers.size * block_size
+  claim if succeeds {
+    every index, pointer in pointers {
+      pointer.checksum == crc.crc32c(0, into[index * block_size..(index + 1) * block_size])
+    }
+  }
 
   var start = 0
   while start < pointers.size {
@@ -200,6 +233,12 @@ fn Store.make_room(edit self, blocks: Int) -> Bool {
 fn removal_cost(height: Int) -> Int { rows_per_removal * height + 1 }
 
 fn end_of_run(pointers: [Pointer], start: Int) -> Int {
+  require 0 <= start < pointers.size
+  claim start < result <= pointers.size
+  claim every index in start..result {
+    pointers[index].block == pointers[start].block + index - start
+  }
+
   var end = start + 1
   while end < pointers.size and pointers[end].block == pointers[end - 1].block + 1 { end += 1 }
   end

@@ -50,6 +50,12 @@ pub fn Superblock.encode(self) -> List<u8> {
   bytes
 }
 
+pub fn store(block: Size, bytes: [u8]) {
+  require block < 2
+
+  device.store(block, bytes)
+}
+
 // Returns the newest whole copy and its block, or none if the disk has never held a volume.
 pub fn find() -> (Superblock, Size)? {
   if Device.block_count() < 2 { return none }
