@@ -34,6 +34,17 @@ pub fn key(within: Table, id: Id, tail: [u8] = "") -> Key {
 
 pub fn id_in(head: Int) -> Id { Id(head & ((1 << id_bits) - 1)) }
 
+spec fn is_valid(id: Id) -> Bool { 0 <= Int(id) < 1 << id_bits }
+
+// Rows of different tables, or of different ids, never have the same key.
+pub proof fn heads_differ(within: Table, id: Id, other_table: Table, other_id: Id) {
+  require is_valid(id), is_valid(other_id)
+  claim id_in(key(within, id).head) == id
+  claim if key(within, id).head == key(other_table, other_id).head {
+    within == other_table and id == other_id
+  }
+}
+
 // What a name refers to.
 pub data Target { id: Id, kind: Kind }
 
@@ -332,8 +343,7 @@ pub fn Catalog.put_name(edit self, directory: Id, name: [u8], target: Target) {
     identical(@tables, (old @tables).with_name((directory, name), target))
   }
 
-  row = (u64(Int(target.id)) << 1) | u64(target.kind is :directory)
-  @store.put(key(:names, directory, name), row.le_bytes())
+  @store.put(key(:names, directory, name), target.encode())
   @tables = proof_only(@tables.with_name((directory, name), target))
 }
 
@@ -351,6 +361,12 @@ pub fn Catalog.remove_name(edit self, directory: Id, name: [u8]) {
 fn Catalog.seek(edit self, start: Key, skips_equal: Bool = false) -> Found? {
   found = try @store.seek(start, skips_equal)
   if @store.tree.key(found).head == start.head { found } else { none }
+}
+
+fn Target.encode(self) -> [u8; 8] {
+  claim if is_valid(@id) { Target.decode(result) == self }
+
+  ((u64(Int(@id)) << 1) | u64(@kind is :directory)).le_bytes()
 }
 
 fn Target.decode(row: [u8]) -> Target {

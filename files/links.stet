@@ -13,7 +13,7 @@ pub fn Catalog.find_link(edit self, old_id: u64) -> Id? {
   }
 
   found =
-    @store.find(key(:links, no_id, old_id.be_bytes())).map(row => decode_id(@store.tree.value(row)))
+    @store.find(key(:links, no_id, link_tail(old_id))).map(row => decode_id(@store.tree.value(row)))
   @is_faithful = proof_only(@is_faithful and found == @tables.links.get(old_id))
   found
 }
@@ -27,14 +27,14 @@ pub fn Catalog.first_link(edit self) -> (u64, Id)? {
 pub fn Catalog.put_link(edit self, old_id: u64, id: Id) {
   claim if succeeds { identical(@tables, (old @tables).with_link(old_id, id)) }
 
-  @store.put(key(:links, no_id, old_id.be_bytes()), u64(Int(id)).le_bytes())
+  @store.put(key(:links, no_id, link_tail(old_id)), encode_id(id))
   @tables = proof_only(@tables.with_link(old_id, id))
 }
 
 pub fn Catalog.remove_link(edit self, old_id: u64) {
   claim if succeeds { identical(@tables, (old @tables).with_link(old_id, none)) }
 
-  @store.remove(key(:links, no_id, old_id.be_bytes()))
+  @store.remove(key(:links, no_id, link_tail(old_id)))
   @tables = proof_only(@tables.with_link(old_id, none))
 }
 
@@ -50,6 +50,18 @@ pub fn Catalog.put_old_name(edit self, directory: Id, entry: OldEntry, target: T
 
   @put_name(directory, entry.name, target)
   @tables = proof_only(@tables.with_sighting(entry, target.id))
+}
+
+fn link_tail(old_id: u64) -> [u8; 8] {
+  claim result.load_be64(0) == old_id
+
+  old_id.be_bytes()
+}
+
+fn encode_id(id: Id) -> [u8; 8] {
+  claim decode_id(result) == id
+
+  u64(Int(id)).le_bytes()
 }
 
 fn decode_id(value: [u8]) -> Id { Id(Int(value.load_le64(0))) }

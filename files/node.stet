@@ -83,6 +83,8 @@ pub const max_row_size = 56
 
 // Returns the length of the row.
 pub fn Node.encode(self, edit row: [u8; max_row_size]) -> Size {
+  claim result <= max_row_size and Node.decode(row[..result]) == self
+
   match self {
     :directory(none) => 0
     :directory(some(unfinished)) => {

@@ -14,6 +14,10 @@ pub type Span { pub readonly number: Size, pub slots: [Slot; blocks_per_span] }
 const absent_block = 0
 const zeros_block = 1
 
+spec fn Slot.is_valid(self) -> Bool {
+  if self is :stored(pointer) { pointer.block > zeros_block }
+}
+
 pub fn Span.first_block(self) -> Int { @number * blocks_per_span }
 
 pub const max_row_size = blocks_per_span * pointer_size
@@ -21,21 +25,33 @@ pub const max_row_size = blocks_per_span * pointer_size
 // Returns the length of the row. Absent blocks at the end are left out, so a small file has a small
 // row.
 pub fn Span.encode(self, edit row: [u8; max_row_size]) -> Size {
+  claim result <= max_row_size
+  claim if Span.decode(@number, row[..result]) returns decoded {
+    decoded == self or any slot in @slots { not slot.is_valid() }
+  }
+
   last = @slots.find_last_where(slot => slot is not :absent) else return 0
   for index, slot in @slots[..last + 1] {
-    pointer = match slot {
-      :absent => Pointer { block: absent_block, checksum: 0 }
-      :zeros => Pointer { block: zeros_block, checksum: 0 }
-      :stored(stored) => stored
+    invariant every done in 0..index {
+      if @slots[done].is_valid() { row_has(row, done, @slots[done]) }
     }
 
-    row.chunk(index, pointer_size).copy_from(pointer.encode())
+    row.chunk(index, pointer_size).copy_from(slot.pointer().encode())
   }
 
   (last + 1) * pointer_size
 }
 
 pub fn Span.decode(number: Size, row: [u8]) -> Span {
+  claim result.number == number
+  claim every index in 0..blocks_per_span {
+    if index < row.size / pointer_size {
+      row_has(row, index, result.slots[index])
+    } else {
+      result.slots[index] is :absent
+    }
+  }
+
   var span = Span { number, slots: [Slot.absent; blocks_per_span] }
   for index in 0..row.size / pointer_size {
     pointer = Pointer.decode(row.chunk(index, pointer_size))
@@ -44,4 +60,25 @@ pub fn Span.decode(number: Size, row: [u8]) -> Span {
   }
 
   span
+}
+
+fn Slot.pointer(self) -> Pointer {
+  match self {
+    :absent => Pointer { block: absent_block, checksum: 0 }
+    :zeros => Pointer { block: zeros_block, checksum: 0 }
+    :stored(stored) => stored
+  }
+}
+
+spec fn row_has(row: [u8], index: Int, slot: Slot) -> Bool {
+  require 0 <= index, (index + 1) * pointer_size <= row.size
+
+  block = row.load_le64(index * pointer_size)
+  match slot {
+    :absent => block == absent_block
+    :zeros => block == zeros_block
+    :stored(pointer) => block > zeros_block
+      and block == pointer.block
+      and row.load_le32(index * pointer_size + 8) == pointer.checksum
+  }
 }

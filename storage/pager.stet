@@ -28,6 +28,8 @@ pub fn Pointer.decode(bytes: [u8]) -> Pointer {
 }
 
 pub fn Pointer.encode(self) -> [u8; pointer_size] {
+  claim result.load_le64(0) == @block and Pointer.decode(result) == self
+
   var bytes = [u8(0); pointer_size]
   bytes.store_le64(0, u64(@block))
   bytes.store_le32(8, @checksum)

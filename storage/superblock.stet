@@ -31,6 +31,10 @@ pub data Superblock {
 }
 
 pub fn Superblock.encode(self) -> List<u8> {
+  claim if 0 <= @totals.blocks_left <= i128(1) << 112 {
+    result.size == block_size and decode(result) == self
+  }
+
   var bytes = copy magic.bytes
   for number in [@generation, @block_count, @height, @bitmap.group_count] {
     bytes.put_le_i64(number)
