@@ -66,7 +66,10 @@ pub unique type Volume {
   claim every pub method {
     if @is_settled() and not (old @catalog).has_work_left() { not @catalog.has_work_left() }
   }
-  // A volume that has stopped refuses every call, so nothing that was half made is seen or saved.
+  // A call that succeeds leaves no change half made. After one that does, every call is refused.
+  claim every pub method {
+    if succeeds { not @catalog.store.is_busy }
+  }
   claim every pub method {
     if old @catalog.store.is_busy { fails and @catalog.store.is_busy }
   }

@@ -88,6 +88,10 @@ pub spec fn Catalog.is_in_order(self) -> Bool {
 // Whether the store has been faithful, and is between changes. One that has stopped never is again.
 pub spec fn Catalog.is_settled(self) -> Bool { @is_faithful and not @store.is_busy }
 
+pub spec fn Catalog.has_ended_its_changes(self, before: Catalog) -> Bool {
+  before.store.is_busy or not @store.is_busy
+}
+
 pub spec fn Catalog.has_work_left(self) -> Bool {
   @store.totals.directories_left > 0 or @store.totals.files_left > 0
 }

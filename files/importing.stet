@@ -43,6 +43,7 @@ pub fn start(options: Options) -> Catalog {
 
 // Imports whatever is left of a directory.
 pub fn finish(edit catalog: Catalog, id: Id) -> Finished {
+  claim fails or catalog.has_ended_its_changes(old catalog)
   claim catalog.has_only_migrated(old catalog)
   claim if succeeds { result.id == id }
   claim if succeeds and catalog.is_settled() { not catalog.tables.is_unfinished(id) }
@@ -50,6 +51,7 @@ pub fn finish(edit catalog: Catalog, id: Id) -> Finished {
 
   while catalog.store.totals.directories_left > 0
       and catalog.node(id) is :directory(some(unfinished)) {
+    invariant catalog.has_ended_its_changes(old catalog)
     invariant catalog.has_only_migrated(old catalog)
 
     import_page(edit catalog, id, unfinished)
@@ -87,6 +89,7 @@ pub fn import_page(edit catalog: Catalog, directory: Id, unfinished: Unfinished)
     catalog.tables.nodes.get(directory) == :directory(unfinished)
   }
 
+  claim fails or catalog.has_ended_its_changes(old catalog)
   claim catalog.has_only_migrated(old catalog)
 
   // No name is passed over, and a directory is only finished when its listing says so.
@@ -99,6 +102,7 @@ pub fn import_page(edit catalog: Catalog, directory: Id, unfinished: Unfinished)
 
   listing = source.list(edit catalog, unfinished)
   for done, entry in listing.entries {
+    invariant catalog.has_ended_its_changes(old catalog)
     invariant catalog.has_only_migrated(old catalog)
     invariant if catalog.is_settled() {
       catalog.tables.is_unfinished(directory)
@@ -122,6 +126,7 @@ fn import_entry(edit catalog: Catalog, directory: Id, entry: OldEntry) {
   spec was = old catalog.tables
 
   proved require if catalog.is_settled() { catalog.tables.is_unfinished(directory) }
+  claim fails or catalog.has_ended_its_changes(old catalog)
   claim catalog.has_only_migrated(old catalog)
   claim if catalog.is_settled() { catalog.tables.is_unfinished(directory) }
 

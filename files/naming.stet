@@ -35,6 +35,7 @@ pub fn create(edit catalog: Catalog, names: [[u8]], created: Node) -> Id {
 }
 
 pub fn link(edit catalog: Catalog, existing: [[u8]], names: [[u8]]) {
+  claim fails or catalog.has_ended_its_changes(old catalog)
   claim catalog.keeps_contents(old catalog, none)
   claim catalog.adds_no_names(old catalog, name_at(catalog.tables.names, names))
   claim if succeeds and catalog.is_settled() {
@@ -56,6 +57,7 @@ pub fn link(edit catalog: Catalog, existing: [[u8]], names: [[u8]]) {
 }
 
 pub fn remove(edit catalog: Catalog, names: [[u8]]) {
+  claim fails or catalog.has_ended_its_changes(old catalog)
   claim catalog.keeps_contents(old catalog, none)
   claim catalog.adds_no_names(old catalog, none)
   claim if succeeds and catalog.is_settled() { is_deleted(catalog.tables, names) }
@@ -73,12 +75,44 @@ spec fn Doomed.key(self) -> Name { (@directory.id, @entry.name) }
 
 // Each of these names is there, in the directory that the one before it names.
 spec fn is_a_way_down(stack: [Doomed], now: Tables) -> Bool {
+  opaque
+
+  claim if result {
+    every i in 0..stack.size { now.names.get(stack[i].key()) == stack[i].entry.target }
+  }
+
   (every i in 0..stack.size { now.names.get(stack[i].key()) == stack[i].entry.target })
     and every i in 1..stack.size { stack[i].directory.id == stack[i - 1].entry.target.id }
 }
 
+proof fn go_down(stack: [Doomed], before: Tables, after: Tables, next: Doomed) {
+  require is_a_way_down(stack, before), after.loses_no_names(before)
+  require after.names.get(next.key()) == next.entry.target
+  require stack.size == 0 or next.directory.id == stack[stack.size - 1].entry.target.id
+  claim is_a_way_down(stack + [next], after)
+}
+
+// The name at the bottom has nothing below it, so it's none of the others.
+proof fn go_up(stack: [Doomed], last: Doomed, before: Tables, now: Tables, after: Tables) {
+  require is_a_way_down(stack + [last], before),
+    now.loses_no_names(before),
+    now.is_empty(last.entry.target.id)
+  require every name: Name {
+    name == last.key() or after.names.get(name) == now.names.get(name)
+  }
+
+  claim is_a_way_down(stack, after)
+
+  whole = stack + [last]
+  prove every i in 0..stack.size {
+    whole[i + 1].directory.id == stack[i].entry.target.id
+      and now.names.get(whole[i + 1].key()) is not none
+  }
+}
+
 // Removes one name at a time, from the bottom up.
 pub fn remove_tree(edit catalog: Catalog, names: [[u8]]) {
+  claim fails or catalog.has_ended_its_changes(old catalog)
   claim catalog.keeps_contents(old catalog, none)
   claim catalog.adds_no_names(old catalog, none)
   claim if succeeds and catalog.is_settled() { is_deleted(catalog.tables, names) }
@@ -90,6 +124,7 @@ pub fn remove_tree(edit catalog: Catalog, names: [[u8]]) {
   ]
 
   while stack.pop() is some(doomed) {
+    invariant catalog.has_ended_its_changes(old catalog)
     invariant catalog.keeps_contents(old catalog, none)
     invariant catalog.adds_no_names(old catalog, none)
     invariant if catalog.is_settled() {
@@ -104,22 +139,30 @@ pub fn remove_tree(edit catalog: Catalog, names: [[u8]]) {
 
     invariant if catalog.is_settled() { is_a_way_down(stack, catalog.tables) }
 
+    spec before = catalog.tables
     if doomed.entry.target.kind is :directory {
       directory = importing.abandon(edit catalog, doomed.entry.target.id)
       if catalog.name_after(directory.id, "") is some(entry) {
         stack.push(doomed)
+        proof if catalog.is_settled() {
+          go_down(stack, before, catalog.tables, Doomed { directory, entry })
+        }
+
         stack.push(Doomed { directory, entry })
         continue
       }
     }
 
     place = Place { directory: doomed.directory, name: doomed.entry.name }
+    spec emptied = catalog.tables
     unlink(edit catalog, place, doomed.entry.target)
+    proof if catalog.is_settled() { go_up(stack, doomed, before, emptied, catalog.tables) }
   }
 }
 
 // Replaces whatever has the new name, as POSIX does. An unfinished directory moves unfinished.
 pub fn rename(edit catalog: Catalog, old_names: [[u8]], new_names: [[u8]]) {
+  claim fails or catalog.has_ended_its_changes(old catalog)
   claim catalog.keeps_contents(old catalog, none)
   claim catalog.adds_no_names(old catalog, name_at(catalog.tables.names, new_names))
   claim if succeeds and catalog.is_settled() {
@@ -178,6 +221,7 @@ pub fn discard(edit catalog: Catalog, id: Id, file: File) {
 // The root isn't a name in any directory, so it can't be made, moved or removed.
 fn locate(edit catalog: Catalog, names: [[u8]]) -> Place {
   from names
+  claim fails or catalog.has_ended_its_changes(old catalog)
   claim catalog.has_only_migrated(old catalog)
   claim if succeeds and catalog.is_settled() {
     catalog.tables.is_finished(result.directory.id)
@@ -228,6 +272,7 @@ fn unlink(edit catalog: Catalog, place: Place, target: Target) {
     reaching.keeps_paths_to_names(old catalog.tables, catalog.tables)
   }
 
+  claim fails or catalog.has_ended_its_changes(old catalog)
   claim catalog.keeps_contents(old catalog, none)
   claim catalog.adds_no_names(old catalog, none)
   claim if succeeds and catalog.is_settled() {

@@ -24,6 +24,7 @@ pub fn split(path: [u8]) -> List<[u8]> {
 
 // What the path ends at isn't imported.
 pub fn resolve(edit catalog: Catalog, names: [[u8]]) -> Target {
+  claim fails or catalog.has_ended_its_changes(old catalog)
   claim catalog.has_only_migrated(old catalog)
   claim if succeeds and catalog.is_settled() {
     catalog.tables.has(result) and follow(catalog.tables.names, names) == result
@@ -35,6 +36,7 @@ pub fn resolve(edit catalog: Catalog, names: [[u8]]) -> Target {
 
   var target = Target { id: node.root, kind: :directory }
   for done, name in names {
+    invariant catalog.has_ended_its_changes(old catalog)
     invariant catalog.has_only_migrated(old catalog)
     invariant if catalog.is_settled() {
       catalog.tables.has(target) and follow(catalog.tables.names, names[..done]) == target
