@@ -46,3 +46,10 @@ test "a damaged page is refused" {
   pager = Pager.new(Space.new(100), 3)
   expect pager.load(pointer) fails :damaged
 }
+
+test "the frame of a changed page that's discarded is no longer counted as changed" {
+  var pager = Pager.new(Space.new(100), 3)
+  frame = pager.add(page_with(1))
+  pager.discard(frame)
+  expect pager.changed_count == 0 and not pager.is_changed(frame)
+}

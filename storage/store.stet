@@ -81,7 +81,8 @@ pub fn Store.refuse_if_stopped(self) {
 }
 
 pub fn Store.commit(edit self) {
-  claim if old @is_busy { fails and @is_busy } else { fails or not @is_busy }
+  claim fails == @is_busy
+  claim if old @is_busy { fails }
   claim if succeeds and old @has_uncommitted { last Device.flush returned :done }
 
   // A superblock is written only once all that it leads to is durable, and so is the other copy.

@@ -107,3 +107,51 @@ test "a change that needs the held blocks commits to get them, and one that can'
     store.end()
   }
 }
+
+test "a removal on a full disk commits to get the blocks that earlier ones freed" {
+  var store = new_store(), pointers = [Pointer { block: 0, checksum: 0 }; 150]
+  store.begin(0, 150)
+  store.write_blocks(List.filled(150 * block_size, u8(1)), edit pointers)
+  store.end()
+  store.commit()
+
+  // Each takes a new block in place of a committed one, as cutting a file short does.
+  for pointer in pointers {
+    var replacement = [pointer]
+    store.begin_removal()
+    store.free_block(pointer)
+    store.write_blocks([u8(2); block_size], edit replacement)
+    store.end()
+  }
+
+  expect store.tree.pager.space.used_count() == 152
+}
+
+test "the store commits by itself only for blocks that are still unsaved, and never for nothing" {
+  _ = new_store()
+  var store = Store.mount(Options { sync_after_blocks: 3 })
+  for _ in 0..3 {
+    generation = store.generation
+    for version in 0..10 { store.set_version(u8(version)) }
+    store.commit()
+    written = Device.blocks_written
+    store.commit()
+    expect store.generation == generation + 1 and Device.blocks_written == written
+  }
+}
+
+test "a disk that has shrunk isn't mounted" {
+  _ = new_store()
+  for _ in 0..2 { Device.block_count.answer_next(199) }
+  expect Store.mount(Options {}) fails :damaged
+}
+
+test "a volume in another version of the format isn't mounted" {
+  _ = new_store()
+  var bytes = [u8(0); block_size]
+  device.load(0, edit bytes)
+  bytes[7] += 1
+  bytes.store_le32(block_size - 4, crc.crc32c(0, bytes[..block_size - 4]))
+  for block in 0..2 { device.store(block, bytes) }
+  expect Store.mount(Options {}) fails :no_volume
+}

@@ -72,3 +72,23 @@ test "pages are merged when most of their rows have gone" {
 
   expect tree.pager.space.used_count() <= 4 and tree.rows().size == 100
 }
+
+test "rows can be removed from a leaf that's its parent's only child" {
+  var tree = Tree.new(Pager.new(Space.new(10_000), 8)), head = 0
+  tail = tail_for(1)
+
+  // Rows that arrive in order leave just the last one on the right of each split.
+  while tree.height < 3 {
+    tree.put(Key { head, tail }, "")
+    head += 1
+  }
+
+  tree.put(Key { head, tail }, "")
+  for removed in [head, head - 1] {
+    tree.remove(Key { head: removed, tail })
+    expect tree.rows().map(row => row.0.0) == List.filled_by(removed, kept => kept)
+  }
+
+  tree.save()
+  expect tree.height == 2 and tree.pager.changed_count == 0
+}

@@ -36,6 +36,7 @@ test "a bad path is refused" {
   expect volume.info("/readme/more") fails :not_directory
   expect volume.list("/readme") fails :not_directory
   expect volume.info("/nights/../readme") fails :invalid_name
+  expect volume.list("/", after: each("a/b", "n".repeat(256))) fails :invalid_name
   expect volume.info("n".repeat(255)) fails :not_found
   expect volume.info("n".repeat(256)) fails :invalid_name
 }

@@ -1,4 +1,4 @@
-// The new disk fails partway through a change.
+// The new disk fails partway through a change or a sync.
 
 import ../device { Device }
 import ../memory_disk { MemoryDisk }
@@ -42,4 +42,14 @@ test "no call sees or saves a change that was half made" {
 
   volume = Volume.mount()
   expect volume.read_all("/readme") == "Keep the dome shut in rain."
+}
+
+test "a sync that fails stops the volume, since what reached the disk isn't known" {
+  var volume = Volume.take_over()
+  _ = volume.create("/new")
+  Device.fail_after(each(0..6))
+  expect volume.sync() fails :device_failed
+  Device.recover()
+  expect volume.sync() fails :stopped
+  expect volume.create("/newer") fails :stopped
 }

@@ -131,3 +131,16 @@ test "what can't be read can be found and given up, which frees the old volume" 
   for path in volume.dependents() { volume.remove_tree(path) }
   expect volume.old_volume_is_removable() and volume.dependents() == []
 }
+
+test "the walk passes over whole spans that a user has replaced, and copies only the rest" {
+  OldVolume.add_file("/survey", noise(1_000_000))
+  var volume = Volume.take_over()
+  replaced = each(64, 128, 130) * 4096
+  survey = volume.open("/survey")
+  volume.write(survey, 0, noise(replaced, 1))
+  for _ in 0..30 { _ = volume.step() }
+
+  expect volume.old_volume_is_removable()
+  expect OldVolume.bytes_read == all_bytes + 1_000_000 - replaced
+  expect volume.read_all("/survey") == noise(replaced, 1) + noise(1_000_000)[replaced..]
+}
