@@ -21,6 +21,7 @@ import ./old_volume { OldVolume }
 import ./problem
 import ./storage/store { Store }
 
+// The claims in files/source.stet cover every call of the old volume.
 claim never uses OldVolume except [source.identify, source.list, source.read]
 
 pub type Problem = problem.Problem
@@ -111,7 +112,11 @@ pub fn Volume.mount(options: Options = Options {}) -> Volume fails Problem uses 
 }
 
 // Makes everything so far survive a power cut. Call it before you drop the volume.
-pub fn Volume.sync(edit self) fails Problem uses Device { @catalog.commit() }
+pub fn Volume.sync(edit self) fails Problem uses Device {
+  claim if succeeds { Store.commit returned _ }
+
+  @catalog.commit()
+}
 
 pub fn Volume.info(edit self, path: [u8]) -> Info fails Problem uses Device, OldVolume {
   claim if succeeds and @is_settled() {
@@ -133,6 +138,8 @@ pub fn Volume.list(edit self, path: [u8], after: [u8] = "", limit: Size? = none)
 
   var entries = List<Entry>()
   while entries.size != limit {
+    invariant @has_only_migrated(old self)
+
     previous = if entries.last() is some(entry) { entry.name[..] } else { after }
     next = @catalog.name_after(directory.id, previous) else break
     entries.push(Entry { name: next.name, kind: next.target.kind })
@@ -256,7 +263,7 @@ pub fn Volume.remove_tree(edit self, path: [u8]) fails Problem uses Device, OldV
 // failure, the next call goes on with something else, and comes back to that later.
 pub fn Volume.step(edit self) -> Bool fails Problem uses Device, OldVolume {
   claim if succeeds and @is_settled() and not result { not verdict.needs_old_volume(@catalog) }
-  claim if succeeds and not result { Store.commit returned _ }
+  claim if succeeds and not result { Volume.sync returned _ }
 
   if @walk.step(edit @catalog) { return true }
   proof if @is_settled() { verdict.totals_tell(@catalog) }

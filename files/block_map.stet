@@ -185,6 +185,13 @@ pub spec fn fills(before: Span, after: Span, inherited: Int, start: Int, end: In
   }
 }
 
+// Only blocks that were on the old volume have changed.
+pub spec fn adopts(before: Span, after: Span, inherited: Int) -> Bool {
+  every index in 0..blocks_per_span {
+    is_old(before, inherited, index) or after.slots[index] == before.slots[index]
+  }
+}
+
 pub proof fn count_filled(
   map: BlockMap,
   before: Span,

@@ -3,7 +3,7 @@
 import ../device { block_size }
 import ../storage/pager { Pointer }
 import ../storage/store
-import ./block_map { fills, is_old, old_blocks }
+import ./block_map { adopts, fills, is_old, old_blocks }
 import ./catalog { Catalog }
 import ./node { File, Id }
 import ./source
@@ -105,9 +105,7 @@ pub fn adopt(edit catalog: Catalog, edit file: File, edit span: Span, first: Int
   require 0 <= first, first + fetched.size / block_size <= blocks_per_span
 
   // Migration never replaces a block that's already here.
-  claim every index in 0..blocks_per_span {
-    is_old(before, file.inherited, index) or span.slots[index] == before.slots[index]
-  }
+  claim adopts(before, span, file.inherited)
 
   claim if succeeds {
     fills(before, span, file.inherited, first, last)
@@ -121,9 +119,7 @@ pub fn adopt(edit catalog: Catalog, edit file: File, edit span: Span, first: Int
     invariant first <= start <= limit and fills(before, span, file.inherited, first, start)
     invariant file.missing_blocks
       == old file.missing_blocks - old_blocks(before, file.inherited, first, start)
-    invariant every index in 0..blocks_per_span {
-      is_old(before, file.inherited, index) or span.slots[index] == before.slots[index]
-    }
+    invariant adopts(before, span, file.inherited)
 
     end = end_of_run(file, span, start, limit)
     proof block_map.count_old_run(

@@ -164,7 +164,15 @@ fn pull(edit catalog: Catalog, id: Id, edit file: File, block: Size, edit into: 
   blocks.adopt(edit catalog, edit file, edit span, first, into)
   proof if catalog.is_faithful {
     changes.change_file(catalog.tables, id, file)
-    block_map.fill(catalog.maps.of(id), file, loaded, span, first, first + into.size / block_size)
+    file_data.pull_across(
+      catalog.maps.of(id),
+      old file,
+      file,
+      loaded,
+      span,
+      first,
+      first + into.size / block_size,
+    )
   }
 
   blocks.save(edit catalog, id, file, span)
@@ -190,6 +198,7 @@ pub spec fn is_resized(before: Catalog, after: Catalog, id: Id, size: Int) -> Bo
 // Cuts a file short, or extends it with zeros. It needs neither free space nor the old volume.
 pub fn resize(edit catalog: Catalog, id: Id, edit file: File, size: Size) {
   proved require if catalog.is_settled() { catalog.has_in_use(id, file) }
+  claim fails or catalog.has_ended_its_changes(old catalog)
   claim catalog.keeps_contents(old catalog, id)
   claim catalog.keeps_names(old catalog)
   claim if succeeds and catalog.is_settled() { is_resized(old catalog, catalog, id, size) }

@@ -2,6 +2,7 @@
 
 import ./block_map { BlockMap }
 import ./node { File, Id, Node }
+import ./span { Span, blocks_per_span }
 import ./tables
 
 pub spec data BlockMaps { by_id: SpecMap<Id, BlockMap> = SpecMap<Id, BlockMap>() }
@@ -139,4 +140,36 @@ pub proof fn change_one(before: FileData, after: FileData, id: Id, changed: Id?)
   prove if before.is_all_here() {
     every other: Id { not tables.is_left(after.nodes.get(other)) }
   }
+}
+
+// Blocks of one span come across from the old volume, and the walk may move on to their end.
+pub proof fn pull_across(
+  map: BlockMap,
+  was: File,
+  now: File,
+  before: Span,
+  after: Span,
+  start: Int,
+  end: Int,
+) {
+  spec filled = map.with_span(after)
+  spec first = before.first_block()
+
+  require describes(was, map), map.holds(before), 0 <= start <= end <= blocks_per_span
+  require block_map.adopts(before, after, was.inherited),
+    block_map.fills(before, after, was.inherited, start, end)
+  require now.missing_blocks
+    == was.missing_blocks - block_map.old_blocks(before, was.inherited, start, end)
+  require now.size == was.size, now.inherited == was.inherited, now.old_id == was.old_id
+  require now.walked == was.walked
+    or (now.walked == first + end
+      and first <= was.walked
+      and every index in was.walked - first..start {
+        not block_map.is_old(before, was.inherited, index)
+      })
+
+  claim describes(now, filled)
+  claim never_goes_back(was, map, now, filled) and only_migrates(was, map, now, filled)
+
+  block_map.fill(map, was, before, after, start, end)
 }

@@ -63,6 +63,7 @@ pub fn finish(edit catalog: Catalog, id: Id) -> Finished {
 // Finishes a directory by giving up the names that haven't been imported.
 pub fn abandon(edit catalog: Catalog, id: Id) -> Finished {
   proved require if catalog.is_settled() { catalog.tables.is_directory(id) }
+  claim fails or catalog.has_ended_its_changes(old catalog)
   claim catalog.has_only_migrated(old catalog)
   claim if succeeds { result.id == id }
   claim if succeeds and catalog.is_settled() { not catalog.tables.is_unfinished(id) }

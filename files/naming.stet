@@ -19,6 +19,7 @@ spec fn Place.key(self) -> Name { (@directory.id, @name) }
 
 pub fn create(edit catalog: Catalog, names: [[u8]], created: Node) -> Id {
   proved require created == :file(File {}) or created == :directory(none)
+  claim fails or catalog.has_ended_its_changes(old catalog)
   claim catalog.keeps_contents(old catalog, none)
   claim catalog.adds_no_names(old catalog, name_at(catalog.tables.names, names))
   claim if succeeds and catalog.is_settled() {
@@ -235,6 +236,7 @@ fn locate(edit catalog: Catalog, names: [[u8]]) -> Place {
 
 fn locate_unused(edit catalog: Catalog, names: [[u8]]) -> Place {
   from names
+  claim fails or catalog.has_ended_its_changes(old catalog)
   claim catalog.has_only_migrated(old catalog)
   claim if succeeds and catalog.is_settled() {
     catalog.tables.is_finished(result.directory.id)
@@ -252,6 +254,7 @@ fn Place.target(self, edit catalog: Catalog) -> Target? { catalog.find_name(@dir
 
 fn refuse_unless_empty(edit catalog: Catalog, target: Target) {
   proved require if catalog.is_settled() { catalog.tables.has(target) }
+  claim fails or catalog.has_ended_its_changes(old catalog)
   claim catalog.has_only_migrated(old catalog)
   claim if succeeds and catalog.is_settled() {
     target.kind is :file or catalog.tables.is_empty(target.id)

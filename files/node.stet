@@ -58,6 +58,12 @@ pub fn File.may_have_name(self, directories_left: Size) -> Bool {
 }
 
 pub fn Node.from_old(entry: OldEntry) -> Node {
+  claim match entry.kind {
+    :directory =>
+      result is :directory(some(start)) and start.old_id == entry.id and start.cursor == 0
+    :file(found) => result is :file(file) and file.old_id == entry.id and file.size == found.size
+  }
+
   match entry.kind {
     :directory => :directory(Unfinished { old_id: entry.id })
     :file(found) => :file(File.from_old(entry.id, found))

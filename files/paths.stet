@@ -51,6 +51,7 @@ pub fn resolve(edit catalog: Catalog, names: [[u8]]) -> Target {
 
 pub fn enter(edit catalog: Catalog, target: Target) -> Finished {
   proved require if catalog.is_settled() { catalog.tables.has(target) }
+  claim fails or catalog.has_ended_its_changes(old catalog)
   claim catalog.has_only_migrated(old catalog)
   claim if succeeds { result.id == target.id }
   claim if succeeds and catalog.is_settled() { catalog.tables.is_finished(target.id) }

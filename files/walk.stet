@@ -19,6 +19,8 @@ pub fn Walk.new() -> Walk { Walk {} }
 
 // Returns false if there was nothing left to do.
 pub fn Walk.step(edit self, edit catalog: Catalog) -> Bool {
+  claim if old catalog.store.is_busy { fails and catalog.store.is_busy }
+  claim fails or catalog.has_ended_its_changes(old catalog)
   claim catalog.has_only_migrated(old catalog)
   claim if succeeds and catalog.is_settled() and not result { not catalog.has_work_left() }
 
@@ -46,6 +48,7 @@ pub fn Walk.step(edit self, edit catalog: Catalog) -> Bool {
 // Copies the next run of missing blocks, looking no further than the end of one span.
 fn Walk.copy_run(edit self, edit catalog: Catalog, id: Id, before: File) {
   proved require if catalog.is_settled() { catalog.has_in_use(id, before) }
+  claim fails or catalog.has_ended_its_changes(old catalog)
   claim catalog.has_only_migrated(old catalog)
 
   var file = before, span = catalog.span(id, before.walked / blocks_per_span)
@@ -82,7 +85,7 @@ fn Walk.copy_run(edit self, edit catalog: Catalog, id: Id, before: File) {
   file.walked = span.first_block() + end
   proof if catalog.is_faithful {
     changes.change_file(catalog.tables, id, file)
-    block_map.fill(catalog.maps.of(id), file, loaded, span, start, end)
+    file_data.pull_across(catalog.maps.of(id), before, file, loaded, span, start, end)
   }
 
   blocks.save(edit catalog, id, file, span)
@@ -97,6 +100,7 @@ fn Walk.copy_run(edit self, edit catalog: Catalog, id: Id, before: File) {
 // and nor has a file that was kept only for it.
 fn retire(edit catalog: Catalog, old_id: u64, id: Id) {
   proved require catalog.store.totals.directories_left == 0
+  claim fails or catalog.has_ended_its_changes(old catalog)
   claim catalog.has_only_migrated(old catalog)
 
   catalog.begin_removal()
