@@ -104,3 +104,14 @@ test "files whose old ids differ in any one bit are kept apart" {
   expect volume.info("/a").id == volume.info("/c").id
   expect volume.info("/a").id != volume.info("/b").id
 }
+
+test "a file and a directory with the same old id are reported" {
+  var volume = Volume.take_over()
+  var entries: List<OldEntry> = [
+    empty_file("a", 7),
+    OldEntry { name: "b", id: 7, kind: :directory },
+  ]
+  if each(true, false) { entries.reverse() }
+  OldVolume.list.answer_next(:listed(Listing { entries, next: none }))
+  expect volume.list("/") fails :old_invalid
+}
