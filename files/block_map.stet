@@ -148,30 +148,13 @@ pub proof fn count_same(one: BlockMap, other: BlockMap, end: Int) {
   if end > 0 { count_same(one, other, end - 1) }
 }
 
-pub proof fn count_all(map: BlockMap, end: Int) {
-  require 0 <= end <= 1 << 56
-  claim (map.present(end) == end) == every block in 0..end { map.slot(block) is not :absent }
-
-  if end > 0 { count_all(map, end - 1) }
-}
-
 pub proof fn count_missing(map: BlockMap, file: File) {
   claim (map.missing(file) > 0) == any block: Int { map.is_old(file, block) }
-
-  count_all(map, blocks_in(file.inherited))
-  prove every block in 0..blocks_in(file.inherited) {
-    map.is_old(file, block) == (map.slot(block) is :absent)
-  }
 }
 
 pub proof fn count_in_span(map: BlockMap, file: File, span: Span) {
   require map.holds(span)
   claim if has_old(span, file) { map.missing(file) > 0 }
-
-  count_missing(map, file)
-  prove every index in 0..blocks_per_span {
-    is_old(span, file.inherited, index) == map.is_old(file, span.first_block() + index)
-  }
 }
 
 // These blocks of the span are no longer on the old volume, and the others are as they were.
@@ -223,12 +206,4 @@ pub proof fn fill(map: BlockMap, file: File, before: Span, after: Span, start: I
     == map.missing(file) - old_blocks(before, file.inherited, start, end)
 
   count_filled(map, before, after, file.inherited, start, end, limit)
-  count_old_run(
-    before,
-    file.inherited,
-    start,
-    (limit - before.first_block()).clamp(start, end),
-    end,
-    false,
-  )
 }

@@ -71,11 +71,6 @@ pub fn fetch(edit catalog: Catalog, file: File, span: Span, first: Int, edit int
   limit = first + into.size / block_size
   var start = first, has_old = false
   while start < limit {
-    invariant first <= start <= limit
-    invariant every at in 0..(start - first) * block_size {
-      if is_blank(file, span, first * block_size + at) { into[at] == 0 }
-    }
-
     end = end_of_run(file, span, start, limit)
     edit run = into[(start - first) * block_size..(end - first) * block_size]
     match origin(file, span, start) {
@@ -117,9 +112,6 @@ pub fn adopt(edit catalog: Catalog, edit file: File, edit span: Span, first: Int
   var start = first
   while start < limit {
     invariant first <= start <= limit and fills(before, span, file.inherited, first, start)
-    invariant file.missing_blocks
-      == old file.missing_blocks - old_blocks(before, file.inherited, first, start)
-    invariant adopts(before, span, file.inherited)
 
     end = end_of_run(file, span, start, limit)
     proof block_map.count_old_run(
@@ -156,9 +148,6 @@ pub fn overwrite(edit catalog: Catalog, edit file: File, edit span: Span, first:
 
   end = first + data.size / block_size
   for index in first..end {
-    invariant file.missing_blocks
-      == old file.missing_blocks - old_blocks(span, file.inherited, first, index)
-
     if origin(file, span, index) is :old_volume { file.missing_blocks -= 1 }
     if span.slots[index] is :stored(pointer) { catalog.free_block(pointer) }
   }

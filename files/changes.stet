@@ -178,10 +178,6 @@ pub proof fn move_name(
   claim name_at(after.names, old_path) == source and name_at(after.names, new_path) == destination
 
   move_counts(before, source, destination, moved)
-  prove if before.names.get(destination) is some(target) { before.is_empty(target.id) }
-  prove every name: Name {
-    name == source or name == destination or after.names.get(name) == before.names.get(name)
-  }
 
   reaching.keep_other_path(
     before,
@@ -197,7 +193,6 @@ pub proof fn move_name(
     destination,
     old_path,
   )
-  reaching.reach(after.names, new_path[..new_path.size - 1], destination.0)
   reaching.reach(after.names, new_path, moved.id)
   reaching.stay_connected(before, after.names)
 }

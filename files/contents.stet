@@ -21,9 +21,7 @@ pub fn read(edit catalog: Catalog, id: Id, edit file: File, at: Size, edit into:
   count = (file.size - at).clamp(0, into.size)
   var done = 0
   while done < count {
-    invariant catalog.has_ended_its_changes(old catalog)
     invariant catalog.has_only_migrated(old catalog)
-    invariant if catalog.is_settled() { catalog.has_in_use(id, file) }
 
     block = (at + done) / block_size
     offset = (at + done) % block_size

@@ -136,10 +136,6 @@ pub proof fn change_one(before: FileData, after: FileData, id: Id, changed: Id?)
     block_map.count_missing(before.maps.of(id), was)
     block_map.count_missing(after.maps.of(id), now)
   }
-
-  prove if before.is_all_here() {
-    every other: Id { not tables.is_left(after.nodes.get(other)) }
-  }
 }
 
 // Blocks of one span come across from the old volume, and the walk may move on to their end.

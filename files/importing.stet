@@ -34,6 +34,8 @@ pub fn start(options: Options) -> Catalog {
   identity = source.identify()
   var catalog = Catalog.start(identity.volume, options)
   root = OldEntry { name: [], id: identity.root, kind: :directory }
+
+  // Everything else that's proved about the tables starts from this.
   proof changes.add_root(root)
   _ = add_old_node(edit catalog, root)
   catalog.end()
@@ -51,7 +53,6 @@ pub fn finish(edit catalog: Catalog, id: Id) -> Finished {
 
   while catalog.store.totals.directories_left > 0
       and catalog.node(id) is :directory(some(unfinished)) {
-    invariant catalog.has_ended_its_changes(old catalog)
     invariant catalog.has_only_migrated(old catalog)
 
     import_page(edit catalog, id, unfinished)

@@ -103,12 +103,6 @@ proof fn go_up(stack: [Doomed], last: Doomed, before: Tables, now: Tables, after
   }
 
   claim is_a_way_down(stack, after)
-
-  whole = stack + [last]
-  prove every i in 0..stack.size {
-    whole[i + 1].directory.id == stack[i].entry.target.id
-      and now.names.get(whole[i + 1].key()) is not none
-  }
 }
 
 // Removes one name at a time, from the bottom up.

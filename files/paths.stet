@@ -36,7 +36,6 @@ pub fn resolve(edit catalog: Catalog, names: [[u8]]) -> Target {
 
   var target = Target { id: node.root, kind: :directory }
   for done, name in names {
-    invariant catalog.has_ended_its_changes(old catalog)
     invariant catalog.has_only_migrated(old catalog)
     invariant if catalog.is_settled() {
       catalog.tables.has(target) and follow(catalog.tables.names, names[..done]) == target

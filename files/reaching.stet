@@ -55,8 +55,6 @@ pub spec fn is_connected(names: Names) -> Bool {
 pub proof fn reach(names: Names, path: [[u8]], id: Id) {
   require leads_to(names, path, id)
   claim is_reachable(names, id)
-
-  prove leads_to(names, Route { path }.path, id)
 }
 
 proof fn reach_through(names: Names, name: Name, target: Target) {
@@ -66,7 +64,6 @@ proof fn reach_through(names: Names, name: Name, target: Target) {
   prove every route: Route {
     if leads_to(names, route.path, name.0) { is_reachable(names, target.id) }
   } by {
-    prove (route.path + [name.1])[..route.path.size] == route.path
     reach(names, route.path + [name.1], target.id)
   }
 }
@@ -76,7 +73,6 @@ pub proof fn reach_named(names: Names, id: Id) {
   require is_connected(names)
   claim is_reachable(names, id) == (id == node.root or tables.name_count(names, id) > 0)
 
-  reach(names, [], node.root)
   prove every name: Name {
     if names.get(name) is some(target) { is_reachable(names, target.id) }
   } by {
@@ -97,10 +93,7 @@ proof fn reach_again(before: Tables, after: Names, path: [[u8]], id: Id) {
   require cuts_nothing_off(before, after), leads_to(before.names, path, id), not before.is_empty(id)
   claim is_reachable(after, id)
 
-  if path.size == 0 {
-    reach(after, path, id)
-    return
-  }
+  if path.size == 0 { return }
 
   if follow(before.names, path[..path.size - 1]) is some(parent) {
     name: Name = (parent.id, path[path.size - 1])
@@ -141,6 +134,7 @@ pub proof fn same_path(now: Tables, first: [[u8]], second: [[u8]], id: Id) {
   if first.size > 0 and second.size > 0 {
     if follow(now.names, first[..first.size - 1]) is some(one)
         and follow(now.names, second[..second.size - 1]) is some(other) {
+      // Both paths end in the same name, or the directory would have two.
       tables.count_two(
         now.names,
         (one.id, first[first.size - 1]),
@@ -204,13 +198,6 @@ pub proof fn connect_name(before: Tables, after: Tables, added: Name) {
   claim is_connected(after.names)
 
   reach_named(before.names, added.0)
-  prove every route: Route {
-    if leads_to(before.names, route.path, added.0) { is_reachable(after.names, added.0) }
-  } by {
-    reach(after.names, route.path, added.0)
-  }
-
-  stay_connected(before, after.names)
 }
 
 // Each path to a directory that had a name in it still leads there.

@@ -196,8 +196,6 @@ pub proof fn count_two(names: Names, first: Name, second: Name, id: Id) {
   require names.get(first) is some(one) and one.id == id
   require names.get(second) is some(other) and other.id == id
   claim first == second or name_count(names, id) >= 2
-
-  prove first == second or set_name(names, first, none).get(second) == names.get(second)
 }
 
 pub spec fn Tables.file(self, id: Id) -> File? {

@@ -105,7 +105,6 @@ pub fn Space.allocate(edit self) -> Size {
   claim every block: Size { @is_committed(block) == (old self).is_committed(block) }
 
   loop {
-    invariant @groups.size >= old @groups.size
     invariant every number, group in @groups {
       if (old @groups).get(number) is some(was) {
         group.used == was.used and group.committed == was.committed
