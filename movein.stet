@@ -237,7 +237,9 @@ pub fn Volume.rename(edit self, old_path: [u8], new_path: [u8]) fails Problem
     uses Device, OldVolume {
   claim @adds_only(old self, new_path)
   claim if succeeds and @is_settled() {
-    @target_at(new_path) is some(moved) and (@is_deleted(old_path) or @target_at(old_path) == moved)
+    @target_at(new_path) is some(moved)
+      and (@is_deleted(old_path)
+        or (@target_at(old_path) == moved and @has_only_migrated(old self)))
   }
 
   naming.rename(edit @catalog, @split(old_path), @split(new_path))

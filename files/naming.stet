@@ -163,7 +163,8 @@ pub fn rename(edit catalog: Catalog, old_names: [[u8]], new_names: [[u8]]) {
   claim if succeeds and catalog.is_settled() {
     follow(catalog.tables.names, new_names) is some(moved)
       and (is_deleted(catalog.tables, old_names)
-        or follow(catalog.tables.names, old_names) == moved)
+        or (follow(catalog.tables.names, old_names) == moved
+          and catalog.has_only_migrated(old catalog)))
   }
 
   source = locate(edit catalog, old_names)
