@@ -108,6 +108,8 @@ pub fn Volume.take_over(options: Options = Options {}) -> Volume fails Problem
 
 // Goes on with the volume that's on the disk, as it was at its last sync.
 pub fn Volume.mount(options: Options = Options {}) -> Volume fails Problem uses Device {
+  claim if succeeds { not result.catalog.knows_old_volume }
+
   Volume.of(Catalog.mount(options))
 }
 
@@ -274,6 +276,8 @@ pub fn Volume.step(edit self) -> Bool fails Problem uses Device, OldVolume {
 }
 
 pub fn Volume.progress(self) -> Progress fails Problem {
+  claim fails == @catalog.store.is_busy
+
   @catalog.store.refuse_if_stopped()
   totals = @catalog.store.totals
   Progress {
