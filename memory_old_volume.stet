@@ -85,6 +85,12 @@ fn MemoryOldVolume.add_name(edit self, path: [u8], id: Int) {
   @inodes[id].links += 1
 }
 
+// An id may come from another volume that has the same serial.
+fn readable(inodes: [Inode], id: u64) -> read Inode? {
+  inode = try inodes.get(try Int.of(id))
+  if inode.is_unreadable { none } else { inode }
+}
+
 fn MemoryOldVolume.entry(self, name: [u8], id: Int) -> OldEntry {
   inode = @inodes[id]
   if inode.is_directory { return OldEntry { name, id: u64(id), kind: :directory } }
@@ -96,8 +102,8 @@ pub MemoryOldVolume is OldVolume {
   fn identify(self) -> OldVolume.identify { :found(Identity { volume: @serial, root: 0 }) }
 
   fn list(edit self, directory: u64, cursor: u64) -> OldVolume.list {
-    inode = @inodes[Int(directory)]
-    if inode.is_unreadable { return :failed }
+    inode = readable(@inodes, directory) else return :failed
+    if cursor > u64(inode.children.size) { return :failed }
 
     start = Int(cursor)
     end = start + min(@page_size, inode.children.size - start)
@@ -111,8 +117,8 @@ pub MemoryOldVolume is OldVolume {
   }
 
   fn read_file(edit self, file: u64, at: Size, edit into: [u8]) -> OldVolume.read_file {
-    if @inodes[Int(file)].is_unreadable { return :failed }
-    into.copy_from(@inodes[Int(file)].contents[at..at + into.size])
+    inode = readable(@inodes, file) else return :failed
+    into.copy_from(inode.contents.slice(at, at + into.size) else return :failed)
     @bytes_read += into.size
     :done
   }

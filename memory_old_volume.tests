@@ -28,3 +28,12 @@ test "a file can be read, unless it has been made unreadable" {
   OldVolume.set_unreadable("/a", true)
   expect OldVolume.read_file(1, 1, edit bytes) is :failed and OldVolume.bytes_read == 3
 }
+
+test "an id, a cursor or an offset that the volume doesn't have is a failure" {
+  OldVolume.add_file("/a", "stars")
+  var bytes = [u8(0); 3]
+  unknown = each(u64(99), u64.max_value())
+  expect OldVolume.list(unknown, 0) is :failed and OldVolume.list(0, unknown) is :failed
+  expect OldVolume.read_file(unknown, 0, edit bytes) is :failed
+  expect OldVolume.read_file(1, 3, edit bytes) is :failed
+}

@@ -29,6 +29,8 @@ pub type Table = nodes | names | spans | links | directories_to_move | files_to_
 const id_bits = tree.region_shift
 
 pub fn key(within: Table, id: Id, tail: [u8] = "") -> Key {
+  require tail.size <= max_tail_size
+
   Key { head: (Int(within) << id_bits) | Int(id), tail }
 }
 
