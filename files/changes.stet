@@ -4,7 +4,7 @@ import ../old_volume { OldEntry }
 import ./catalog { Target }
 import ./node { File, Id, Node, Unfinished }
 import ./reaching { follow, name_at }
-import ./tables { Name, Tables }
+import ./tables { Name, Tables, fits }
 
 pub proof fn add_root(root: OldEntry) {
   require root.kind is :directory
@@ -75,7 +75,7 @@ pub proof fn create(before: Tables, name: Name, added: Node) {
   spec after = before.with_new_node(added).with_name(name, target)
 
   require before.is_in_order(), before.has_no_node_past_next_id(), 0 <= before.next_id <= 1 << 56
-  require before.is_finished(name.0), before.names.get(name) is none
+  require fits(name), before.is_finished(name.0), before.names.get(name) is none
   require added == :file(File {}) or added == :directory(none)
 
   claim after.is_in_order() and after.loses_no_names(before) and after.adds_no_names(before, name)
@@ -87,7 +87,8 @@ pub proof fn link(before: Tables, name: Name, id: Id, file: File) {
   spec target = Target { id, kind: :file }
   spec after = before.with_node(id, :file(file)).with_name(name, target)
 
-  require before.is_in_order(), before.is_finished(name.0), before.names.get(name) is none
+  require before.is_in_order()
+  require fits(name), before.is_finished(name.0), before.names.get(name) is none
   require before.file(id) is some(was)
     and file.names == was.names + 1
     and was == File { ..file, names: was.names }
@@ -99,7 +100,8 @@ pub proof fn link(before: Tables, name: Name, id: Id, file: File) {
 
 // Those four each add a name, for a new node or for a file that has one more name than it had.
 proof fn name_node(before: Tables, after: Tables, name: Name, target: Target, named: Node) {
-  require before.is_in_order(), before.is_directory(name.0), before.names.get(name) is none
+  require before.is_in_order()
+  require fits(name), before.is_directory(name.0), before.names.get(name) is none
   require identical(after.names, before.with_name(name, target).names)
   require identical(after.nodes, before.with_node(target.id, named).nodes)
   require target.kind == named.kind(), after.next_id >= before.next_id
@@ -119,7 +121,7 @@ proof fn name_node(before: Tables, after: Tables, name: Name, target: Target, na
 pub proof fn remove_name(before: Tables, name: Name, target: Target) {
   spec after = before.with_name(name, none).released(target.id)
 
-  require before.is_in_order(), before.names.get(name) == target
+  require before.is_in_order(), fits(name), before.names.get(name) == target
   require target.kind is :file or before.is_empty(target.id)
 
   claim after.is_in_order() and after.adds_no_names(before, none)
@@ -142,6 +144,8 @@ pub spec fn with_moved_name(
   destination: Name,
   moved: Target,
 ) -> Tables {
+  require fits(source), fits(destination)
+
   cleared = if before.names.get(destination) is some(target) {
     before.released(target.id)
   } else {
@@ -167,6 +171,7 @@ pub proof fn move_name(
 ) {
   spec after = with_moved_name(before, source, destination, moved)
 
+  require fits(source), fits(destination)
   require before.is_in_order(),
     before.names.get(source) == moved,
     before.is_directory(destination.0)
@@ -200,6 +205,7 @@ pub proof fn move_name(
 proof fn move_counts(before: Tables, source: Name, destination: Name, moved: Target) {
   spec after = with_moved_name(before, source, destination, moved)
 
+  require fits(source), fits(destination)
   require before.has_names_in_order(), before.names.get(source) == moved
   require before.is_directory(destination.0), may_replace(before, destination, moved)
 

@@ -9,6 +9,11 @@ import ./reaching
 pub type Name = (Id, List<u8>)
 pub type Names = SpecMap<Name, Target>
 
+// A proof's list can be any length, but a map only holds keys that code could. The prover takes
+// that for granted of a `pub` function's arguments here, and not in a program that imports the
+// package.
+pub spec fn fits(name: Name) -> Bool { name.1.size <= Size.max_items() }
+
 pub spec data Tables {
   next_id: Int = Int(node.root),
   nodes: SpecMap<Id, Node> = SpecMap<Id, Node>(),
@@ -249,6 +254,8 @@ pub spec fn Tables.with_new_node(self, added: Node) -> Tables {
 
 // Saves a name, or with none, removes it.
 pub spec fn Tables.with_name(self, name: Name, saved: Target?) -> Tables {
+  require fits(name)
+
   Tables { ..self, names: set_name(@names, name, saved) }
 }
 
@@ -287,6 +294,7 @@ spec fn set_node(nodes: SpecMap<Id, Node>, id: Id, saved: Node?) -> SpecMap<Id, 
 spec fn set_name(names: Names, name: Name, saved: Target?) -> Names {
   opaque
 
+  require fits(name)
   claim every other: Name {
     result.get(other) == if other == name { saved } else { names.get(other) }
   }
