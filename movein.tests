@@ -398,6 +398,21 @@ test "damage to any one block is harmless or reported, and never read as data" {
   }
 }
 
+test "a synced write survives the power going off, and then damage to a superblock" {
+  var disk = MemoryDisk.new(1000)
+  with OldVolume = observatory() {
+    with Device = edit disk {
+      var volume = Volume.take_over()
+      volume.write(volume.create("/tonight"), 0, "comet")
+      volume.sync()
+    }
+
+    disk.cut_power(each(0..6))
+    disk.damage(each(0, 1), 20)
+    expect view_of(disk).get("/tonight") == Seen.file("/tonight", "comet")
+  }
+}
+
 test "a tall tree on a full disk can be emptied, and gives back every block" {
   set_time_limit(120s)
   var source = observatory()
