@@ -92,8 +92,11 @@ pub fn Store.commit(edit self) {
       and after device.store(_, _) returned _ { Device.flush returned :done }
   }
 
-  // It succeeds only once a superblock is durable.
+  // It succeeds only once all that it wrote is durable, including both superblocks.
   claim if succeeds and old @has_uncommitted { superblock.store.calls.size == 2 }
+  claim if succeeds {
+    after device.store(_, _) returned _ { Device.flush returned :done }
+  }
 
   @refuse_if_stopped()
   if not @has_uncommitted { return }
