@@ -361,7 +361,7 @@ test "a power cut in remove_tree leaves whole files, and brings back none that h
 test "a power cut while taking over leaves a volume that works, or a disk that can be used again" {
   var disk = MemoryDisk.new(1000)
   with OldVolume = observatory() {
-    disk.fail_after(each(0..7))
+    disk.fail_after(each(0..8))
     options = each(Options {}, Options { cache_blocks: 0, sync_after_blocks: 0 })
     with Device = edit disk { expect Volume.take_over(options) fails :device_failed }
     disk.cut_power(each(0..9))

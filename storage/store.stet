@@ -118,6 +118,7 @@ pub fn Store.commit(edit self) {
 
   // With a second copy, damage to one can't take the volume back to an older commit.
   superblock.store(1 - @first_superblock, bytes)
+  device.flush()
   @has_uncommitted = false
   @is_busy = false
 }

@@ -47,7 +47,7 @@ test "no call sees or saves a change that was half made" {
 test "a sync that fails stops the volume, since what reached the disk isn't known" {
   var volume = Volume.take_over()
   _ = volume.create("/new")
-  Device.fail_after(each(0..6))
+  Device.fail_after(each(0..7))
   expect volume.sync() fails :device_failed
   Device.recover()
   expect volume.sync() fails :stopped
