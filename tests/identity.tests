@@ -17,14 +17,15 @@ fn labeled(serial: u64, label: Str) -> MemoryOldVolume {
 
 with Device = MemoryDisk.new(1000), OldVolume = labeled(1, "right")
 
-type Gap = restart | failed_read | failed_listing
+type Gap = idle | restart | failed_read | failed_listing
 
-test "another volume's names and bytes are refused, after a restart or a failure" {
+test "another volume's names and bytes are refused, whenever it was swapped in" {
   var volume = Volume.take_over()
   _ = volume.list("/")
   volume.sync()
   with OldVolume = Unplugged {} {
     match each(Gap.all) {
+      :idle => {}
       :restart => volume = Volume.mount()
       :failed_read => expect volume.read_all("/log") fails :old_unreadable
       :failed_listing => expect volume.list("/nights") fails :old_unreadable
