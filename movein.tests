@@ -289,7 +289,7 @@ test "an old volume that fails partway through a call, and may be swapped, spoil
       }
 
       expect has_worked == (failing.calls_left >= 0)
-      if not has_worked and rng.chance(0.5) {
+      if rng.chance(0.5) {
         with OldVolume = Impostor {} {
           for _ in 0..3 { _ = try_something(edit volume, edit expected, edit rng) }
         }

@@ -6,12 +6,11 @@ import ../problem { Problem }
 import ./catalog { Catalog }
 import ./node { Unfinished }
 
-// The old volume had shown that it's the right one before this call, or has during it.
-pub spec fn is_confirmed(before: Catalog) -> Bool {
-  before.knows_old_volume
-    or any OldVolume.identify returned answer {
-      answer is :found(identity) and identity.volume == before.store.totals.old_volume
-    }
+// The old volume has shown during this call that it's the right one.
+pub spec fn is_confirmed(catalog: Catalog) -> Bool {
+  any OldVolume.identify returned answer {
+    answer is :found(identity) and identity.volume == catalog.store.totals.old_volume
+  }
 }
 
 pub fn identify() -> Identity {
