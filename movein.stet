@@ -108,8 +108,6 @@ pub fn Volume.take_over(options: Options = Options {}) -> Volume fails Problem
 
 // Goes on with the volume that's on the disk, as it was at its last sync.
 pub fn Volume.mount(options: Options = Options {}) -> Volume fails Problem uses Device {
-  claim if succeeds { not result.catalog.knows_old_volume }
-
   Volume.of(Catalog.mount(options))
 }
 

@@ -283,7 +283,7 @@ test "an old volume that fails partway through a call, and may be swapped, spoil
   with OldVolume = copy source, Device = MemoryDisk.new(4000) {
     var volume = Volume.take_over(cramped)
     for _ in 0..100 {
-      var failing = Failing { calls_left: rng.below(6) }
+      var failing = Failing { calls_left: rng.below(12) }
       has_worked = with OldVolume = edit failing {
         try_something(edit volume, edit expected, edit rng)
       }

@@ -19,6 +19,7 @@ pub data OldEntry { name: List<u8>, id: u64, kind: OldKind }
 pub data Listing { entries: List<OldEntry>, next: u64? }
 
 pub port OldVolume {
+  // It's asked before every listing and read, so it should be cheap.
   identify() within forever -> found(Identity) | failed
 
   // A listing starts at cursor 0. Cursors are saved, so they have to work after a restart.

@@ -49,7 +49,7 @@ spec fn is_blank(file: File, span: Span, at: Int) -> Bool {
 
 // Fills `into` with the span's blocks from `first` on, and changes nothing. Returns whether any of
 // them came from the old volume.
-pub fn fetch(edit catalog: Catalog, file: File, span: Span, first: Int, edit into: [u8]) -> Bool {
+pub fn fetch(catalog: Catalog, file: File, span: Span, first: Int, edit into: [u8]) -> Bool {
   require 0 <= first, first + into.size / block_size <= blocks_per_span
   proved require if catalog.is_settled() and block_map.has_old(span, file) {
     catalog.has_work_left()
@@ -79,7 +79,7 @@ pub fn fetch(edit catalog: Catalog, file: File, span: Span, first: Int, edit int
       :old_volume => {
         at = (span.first_block() + start) * block_size
         inherited = min(run.size, file.inherited - at)
-        source.read(edit catalog, file.old_id, at, edit run[..inherited])
+        source.read(catalog, file.old_id, at, edit run[..inherited])
         run[inherited..].fill(0)
         has_old = true
       }

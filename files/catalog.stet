@@ -54,8 +54,6 @@ pub data Entry { name: List<u8>, target: Target }
 
 pub type Catalog {
   pub readonly store: Store,
-  // Whether the old volume has shown that it's the right one, since the mount or its last failure.
-  pub knows_old_volume: Bool = false,
   // What has been put in the tables. Every read is compared with this, and `is_faithful` says that
   // they've all agreed. That the store gives back what was put in it is only tested, so that's the
   // condition of each claim about the tables.

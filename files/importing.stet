@@ -102,7 +102,7 @@ pub fn import_page(edit catalog: Catalog, directory: Id, unfinished: Unfinished)
         == :directory(listing.next.map(cursor => Unfinished { ..unfinished, cursor }))
   }
 
-  listing = source.list(edit catalog, unfinished)
+  listing = source.list(catalog, unfinished)
   for done, entry in listing.entries {
     invariant catalog.has_ended_its_changes(old catalog)
     invariant catalog.has_only_migrated(old catalog)

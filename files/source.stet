@@ -22,47 +22,38 @@ pub fn identify() -> Identity {
   identity
 }
 
-pub fn list(edit catalog: Catalog, directory: Unfinished) -> Listing {
+pub fn list(catalog: Catalog, directory: Unfinished) -> Listing {
   // Once the old volume is removable, it's never asked for anything.
   proved require if catalog.is_settled() { catalog.has_work_left() }
   claim before OldVolume.list(id, cursor) {
-    is_confirmed(old catalog) and id == directory.old_id and cursor == directory.cursor
+    is_confirmed(catalog) and id == directory.old_id and cursor == directory.cursor
   }
 
   claim if succeeds {
     last OldVolume.list returned :listed(listing) and listing == result
-  } else {
-    not catalog.knows_old_volume
   }
 
-  confirm_identity(edit catalog)
-  :listed(listing) = OldVolume.list(directory.old_id, directory.cursor) else {
-    catalog.knows_old_volume = false
-    fail Problem.old_unreadable
-  }
-
+  confirm_identity(catalog)
+  :listed(listing) =
+    OldVolume.list(directory.old_id, directory.cursor) else fail Problem.old_unreadable
   listing
 }
 
-pub fn read(edit catalog: Catalog, old_id: u64, at: Size, edit into: [u8]) {
+pub fn read(catalog: Catalog, old_id: u64, at: Size, edit into: [u8]) {
   // Once the old volume is removable, it's never asked for anything.
   proved require if catalog.is_settled() { catalog.has_work_left() }
   claim before OldVolume.read_file(id, offset, _) {
-    is_confirmed(old catalog) and id == old_id and offset == at
+    is_confirmed(catalog) and id == old_id and offset == at
   }
 
-  claim if succeeds { OldVolume.read_file returned :done } else { not catalog.knows_old_volume }
+  claim if succeeds { OldVolume.read_file returned :done }
 
-  confirm_identity(edit catalog)
-  if OldVolume.read_file(old_id, at, edit into) is not :done {
-    catalog.knows_old_volume = false
-    fail Problem.old_unreadable
-  }
+  confirm_identity(catalog)
+  if OldVolume.read_file(old_id, at, edit into) is not :done { fail Problem.old_unreadable }
 }
 
-// Another volume's inode numbers would bring in the wrong contents without any error.
-fn confirm_identity(edit catalog: Catalog) {
-  if catalog.knows_old_volume { return }
+// Another volume's inode numbers would bring in the wrong contents without any error. It can be
+// swapped in between two calls with nothing failing, so the answer is never kept.
+fn confirm_identity(catalog: Catalog) {
   if identify().volume != catalog.store.totals.old_volume { fail Problem.wrong_old_volume }
-  catalog.knows_old_volume = true
 }
