@@ -81,6 +81,10 @@ fn empty_file(name: Str, id: u64) -> OldEntry {
   OldEntry { name: name.bytes, id, kind: :file(OldFile { size: 0, links: Int.max_value() }) }
 }
 
+fn empty_directory(name: Str, id: u64) -> OldEntry {
+  OldEntry { name: name.bytes, id, kind: :directory }
+}
+
 test "a listing starts at the root that the old volume names, and goes on past an empty page" {
   OldVolume.identify.answer_next(:found(Identity { volume: 1, root: 1 << 40 }))
   var volume = Volume.take_over()
@@ -107,11 +111,25 @@ test "files whose old ids differ in any one bit are kept apart" {
 
 test "a file and a directory with the same old id are reported" {
   var volume = Volume.take_over()
-  var entries: List<OldEntry> = [
-    empty_file("a", 7),
-    OldEntry { name: "b", id: 7, kind: :directory },
-  ]
+  var entries: List<OldEntry> = [empty_file("a", 7), empty_directory("b", 7)]
   if each(true, false) { entries.reverse() }
   OldVolume.list.answer_next(:listed(Listing { entries, next: none }))
   expect volume.list("/") fails :old_invalid
+}
+
+test "two files or directories with one name are reported, and neither is dropped" {
+  var volume = Volume.take_over()
+  first = each(empty_file("a", 7), empty_directory("a", 7))
+  second = each(empty_file("a", 8), empty_directory("a", 8))
+  OldVolume.list.answer_next(:listed(Listing { entries: [first], next: u64(1) }))
+  OldVolume.list.answer_next(:listed(Listing { entries: [second], next: none }))
+  expect volume.list("/") fails :old_invalid
+  expect not volume.old_volume_is_removable()
+}
+
+test "an entry that's listed twice is imported once" {
+  var volume = Volume.take_over()
+  entry = each(empty_file("a", 7), empty_directory("a", 7))
+  OldVolume.list.answer_next(:listed(Listing { entries: [entry, entry], next: none }))
+  expect names_in(edit volume, "/") == "a"
 }
