@@ -79,10 +79,12 @@ pub fn abandon(edit catalog: Catalog, id: Id) -> Finished {
   Finished { id }
 }
 
+// The entry's name is in the directory, and leads to the entry's own file or directory.
 spec fn has_name_for(entry: OldEntry, catalog: Catalog, directory: Id) -> Bool {
   entry.name == "."
     or entry.name == ".."
-    or catalog.tables.names.get((directory, entry.name)) is not none
+    or (catalog.tables.names.get((directory, entry.name)) is some(target)
+      and catalog.tables.came_from(target.id, entry.id))
 }
 
 // Each entry is a change of its own, so a directory of any size needs little memory.
@@ -94,7 +96,7 @@ pub fn import_page(edit catalog: Catalog, directory: Id, unfinished: Unfinished)
   claim fails or catalog.has_ended_its_changes(old catalog)
   claim catalog.has_only_migrated(old catalog)
 
-  // No name is passed over, and a directory is only finished when its listing says so.
+  // No entry is passed over, and a directory is only finished when its listing says so.
   claim if succeeds and catalog.is_settled() {
     last source.list(_, unfinished) returned listing
       and (every entry in listing.entries { has_name_for(entry, catalog, directory) })
@@ -164,8 +166,12 @@ fn import_entry(edit catalog: Catalog, directory: Id, entry: OldEntry) {
   proof if catalog.is_faithful {
     if known is some((id, file)) {
       changes.import_again(before, directory, entry, id, file)
+      prove file_data.describes(file, catalog.maps.of(id))
+      prove catalog.tables.file(id) == file.with_discovered_name()
     } else {
       changes.import_first(before, directory, entry)
+      prove catalog.maps.of(target.id).is_blank_from(0)
+      prove catalog.tables.nodes.get(target.id) == Node.from_old(entry)
     }
 
     file_data.change_one((old catalog).file_data(), catalog.file_data(), target.id, none)

@@ -79,6 +79,11 @@ pub spec fn Tables.awaited(self, old_id: u64) -> Id? {
   if @sightings.get(old_id) is some(seen) and seen.names_to_come > 0 { seen.id } else { none }
 }
 
+// The node was made for this old id. Only the link table says so of a directory.
+pub spec fn Tables.came_from(self, id: Id, old_id: u64) -> Bool {
+  if @file(id) is some(file) { file.old_id == old_id } else { @links.get(old_id) == id }
+}
+
 spec fn Tables.has_no_dangling_name(self) -> Bool {
   every name: Name {
     if @names.get(name) is some(target) { @is_directory(name.0) and @has(target) }
