@@ -17,7 +17,7 @@
 ## Other rules that a user would notice
 - A name is 1 to 255 bytes of anything but `/`, and isn't `.` or `..`. Repeated and trailing slashes are ignored. A file holds up to 2^56 bytes.
 - An unfinished directory depends on the old volume even if it turns out to be empty. An empty file doesn't, nor does one whose old blocks have all been read, replaced or cut off.
-- If the old volume has an invalid name or a directory with two names, the directory that lists it fails with `:old_invalid`. It holds up the move until it's given up with `remove_tree`, which can't be done to the root.
+- If the old volume has an invalid name, one name for two files, or a directory with two names, the directory that lists it fails with `:old_invalid`. It holds up the move until it's given up with `remove_tree`, which can't be done to the root.
 - The old volume's identity is checked before every listing and read, and another volume fails with `:wrong_old_volume`.
 - A deleted file whose link count promises more names keeps its space, and its handles, until those names have been found and deleted or every directory is finished. In the second case, the walk frees it.
 - Renaming a name onto another name of the same file does nothing, as in POSIX.

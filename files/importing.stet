@@ -125,6 +125,11 @@ pub fn import_page(edit catalog: Catalog, directory: Id, unfinished: Unfinished)
 
 fn import_entry(edit catalog: Catalog, directory: Id, entry: OldEntry) {
   claim if succeeds and catalog.is_settled() { has_name_for(entry, catalog, directory) }
+  claim if succeeds and catalog.is_settled() {
+    every other: OldEntry {
+      if has_name_for(other, old catalog, directory) { has_name_for(other, catalog, directory) }
+    }
+  }
 
   spec name = (directory, entry.name)
   spec was = old catalog.tables
@@ -151,8 +156,12 @@ fn import_entry(edit catalog: Catalog, directory: Id, entry: OldEntry) {
   if entry.name == "." or entry.name == ".." { return }
   if not is_valid_name(entry.name) { fail Problem.old_invalid }
 
-  // A page that was interrupted is listed again, and its names mustn't be counted twice.
-  if catalog.find_name(directory, entry.name) is not none { return }
+  // A page that was interrupted is listed again, and its names mustn't be counted twice. But to
+  // pass over another file of the same name would lose it.
+  if catalog.find_name(directory, entry.name) is some(earlier) {
+    if not came_from(edit catalog, earlier.id, entry.id) { fail Problem.old_invalid }
+    return
+  }
 
   known = find_known_file(edit catalog, entry)
   catalog.begin(rows: 4)
@@ -178,6 +187,18 @@ fn import_entry(edit catalog: Catalog, directory: Id, entry: OldEntry) {
   }
 
   catalog.end()
+}
+
+fn came_from(edit catalog: Catalog, id: Id, old_id: u64) -> Bool {
+  claim if catalog.is_faithful {
+    old catalog.is_faithful and (fails or result == catalog.tables.came_from(id, old_id))
+  }
+
+  if catalog.node(id) is :file(file) {
+    file.old_id == old_id
+  } else {
+    catalog.find_link(old_id) == id
+  }
 }
 
 // Returns the file that an earlier name of this entry's was imported as.
