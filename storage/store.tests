@@ -146,12 +146,22 @@ test "a disk that has shrunk isn't mounted" {
   expect Store.mount(Options {}) fails :damaged
 }
 
+fn set_format_version(block: Size, version: u8) {
+  var bytes = [u8(0); block_size]
+  device.load(block, edit bytes)
+  bytes[7] = version
+  bytes.store_le32(block_size - 4, crc.crc32c(0, bytes[..block_size - 4]))
+  device.store(block, bytes)
+}
+
 test "a volume in another version of the format isn't mounted" {
   _ = new_store()
-  var bytes = [u8(0); block_size]
-  device.load(0, edit bytes)
-  bytes[7] += 1
-  bytes.store_le32(block_size - 4, crc.crc32c(0, bytes[..block_size - 4]))
-  for block in 0..2 { device.store(block, bytes) }
+  for block in 0..2 { set_format_version(block, '2') }
   expect Store.mount(Options {}) fails :no_volume
+}
+
+test "a volume in another version of the format isn't overwritten" {
+  _ = new_store()
+  for block in 0..2 { set_format_version(block, '2') }
+  expect new_store() fails _
 }
