@@ -165,3 +165,28 @@ test "a volume in another version of the format isn't overwritten" {
   for block in 0..2 { set_format_version(block, '2') }
   expect new_store() fails _
 }
+
+type Harm = unharmed | torn | wiped
+
+test "a disk is only taken for blank if a first commit could have left it so" (version: u8) {
+  _ = new_store()
+  is_ours = each(true, false) or version == '1'
+  harms = [each(Harm.all), each(Harm.all)]
+  for block, harm in harms {
+    if not is_ours { set_format_version(block, version) }
+    if harm is :torn { Device.damage(block, 20) }
+    if harm is :wiped { device.store(block, [u8(0); block_size]) }
+  }
+
+  is_blank = harms == [Harm.wiped, :wiped] or (is_ours and harms == [Harm.torn, :wiped])
+  if is_blank {
+    expect Store.mount(Options {}) fails :no_volume
+    _ = new_store()
+  } else {
+    expect new_store() fails _
+    _ = Store.mount(Options {}) catch failure {
+      expect failure != :no_volume
+      return
+    }
+  }
+}
