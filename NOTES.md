@@ -24,4 +24,4 @@
 - A write needs free space for all of its data and some to spare, even if it replaces as much. No space is set aside for what's still to move, so the walk can fail with `:no_space`, and goes on once there's room.
 - On a full disk you can still read, resize and delete in directories that have been imported.
 - Blocks of zeros take no space.
-- `take_over` refuses a disk that holds a volume, and overwrites any other. Mounting writes to the disk.
+- `take_over` refuses a disk that holds a volume, even in another version of the format, and overwrites any other. Mounting writes to the disk.

@@ -16,6 +16,7 @@ pub type Problem =
   | wrong_old_volume
   | no_volume
   | disk_in_use
+  | other_version
   | device_failed
   | damaged
   | stopped
@@ -39,6 +40,7 @@ pub Problem is Shown {
       :wrong_old_volume => "this isn't the old volume that the move began with"
       :no_volume => "the new disk doesn't hold a volume"
       :disk_in_use => "the new disk already holds a volume"
+      :other_version => "the new disk holds a volume in another version of the format"
       :device_failed => "the new disk didn't complete a read, a write or a flush"
       :damaged => "a block of the new disk doesn't match its checksum"
       :stopped => "a change failed partway, so the volume has to be mounted again"

@@ -154,16 +154,11 @@ fn set_format_version(block: Size, version: u8) {
   device.store(block, bytes)
 }
 
-test "a volume in another version of the format isn't mounted" {
+test "a volume in another version of the format isn't mounted or overwritten" {
   _ = new_store()
   for block in 0..2 { set_format_version(block, '2') }
-  expect Store.mount(Options {}) fails :no_volume
-}
-
-test "a volume in another version of the format isn't overwritten" {
-  _ = new_store()
-  for block in 0..2 { set_format_version(block, '2') }
-  expect new_store() fails _
+  expect Store.mount(Options {}) fails :other_version
+  expect new_store() fails :other_version
 }
 
 type Harm = unharmed | torn | wiped
@@ -182,11 +177,14 @@ test "a disk is only taken for blank if a first commit could have left it so" (v
   if is_blank {
     expect Store.mount(Options {}) fails :no_volume
     _ = new_store()
+  } else if not is_ours {
+    expect new_store() fails :other_version
+    expect Store.mount(Options {}) fails :other_version
+  } else if harms.has(:unharmed) {
+    expect new_store() fails :disk_in_use
+    expect mounted_version() == 0
   } else {
-    expect new_store() fails _
-    _ = Store.mount(Options {}) catch failure {
-      expect failure != :no_volume
-      return
-    }
+    expect new_store() fails :damaged
+    expect Store.mount(Options {}) fails :damaged
   }
 }

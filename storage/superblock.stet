@@ -7,8 +7,9 @@ import ../problem { Problem }
 import ./pager { Pointer }
 import ./space { Summary }
 
-// The last character is the format's version.
-const magic = "move-in1"
+// Every version of the format starts with its name, and then a character for the version.
+const format_name = "move-in"
+const magic = "{format_name}1"
 const checksum_at = block_size - 4
 
 // What the file system keeps beside its rows.
@@ -69,8 +70,14 @@ pub fn find() -> (Superblock, Size)? {
   copies = [0, 1].filter_map(block => (try decode(both.chunk(block, block_size)), block))
   if copies.max_by(found => found.0.generation) is some(newest) { return newest }
 
-  // A power cut tears one copy at most, so two bad ones aren't a volume that was never finished.
-  if both.chunks(block_size).all(bytes => bytes.starts_with(magic)) { fail Problem.damaged }
+  for bytes in both.chunks(block_size) {
+    if bytes.starts_with(format_name) and not bytes.starts_with(magic) {
+      fail Problem.other_version
+    }
+  }
+
+  // A first commit that's cut short may tear block 0, but only writes block 1 once that's whole.
+  if both[block_size..].starts_with(magic) { fail Problem.damaged }
   none
 }
 
