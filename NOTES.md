@@ -1,9 +1,13 @@
 # Notes
 
 ## Open questions
+- **Should space be set aside for directories that are still to be imported?** None is, and a full disk can then stay full for good. Importing needs room, and deleting a file whose link count promises more names frees none until every directory is imported. To avoid that, run the walk until `directories_left` is 0 before filling the disk, or cut such a file to nothing before deleting it. A reserve would make this rare, but would refuse writes sooner.
+- **Should the walk leave room for new writes?** If the old volume doesn't fit, the walk fills the disk, and tonight's writes fail with `:no_space`. It could stop short, by an amount that you'd have to choose.
+- **Should one bad entry shut its whole directory?** An invalid name, such as one of 86 Chinese characters, or an unreadable page of a listing, keeps every other name there from being opened, and in the root that's the whole volume. Skipping it would lose a file. For now, `remove_tree` gives up any directory but the root, or a provider in front of the old volume can rename or hide the entry, and the move then goes on.
 - **Does the old volume hold more than files and directories?** SPEC.md mentions nothing else, so symbolic links, owners, modes and times aren't moved.
-- **Can its link counts be trusted?** They may be too high, as when a file also has a name outside the tree that's moving. They're taken never to be too low. If one is, the names beyond the count may get a file of their own.
+- **Can its link counts be trusted?** They may be too high, as when a file also has a name outside the tree that's moving. They're taken never to be too low. If one is, the names beyond the count may get a file of their own, with no error. Not trusting them would keep every deleted file until every directory is imported.
 - **How much is "its own path"?** An open imports the whole of each directory on its path, since SPEC.md imports a directory when it's first touched. So a huge directory on the path makes the first open slower.
+- **Should a caller's mistakes be caught?** These three aren't. A handle that's used on another volume may read or write another file. Two mounts of one disk lose each other's writes. A listing whose cursors go round in a circle makes an open hang. The first two would need a random id and a lock from the host, and the third a record of cursors.
 
 ## Rules that always hold
 1. What I write stays written. Migration never puts old bytes over it.
@@ -17,11 +21,13 @@
 ## Other rules that a user would notice
 - A name is 1 to 255 bytes of anything but `/`, and isn't `.` or `..`. Repeated and trailing slashes are ignored. A file holds up to 2^56 bytes.
 - An unfinished directory depends on the old volume even if it turns out to be empty. An empty file doesn't, nor does one whose old blocks have all been read, replaced or cut off.
-- If the old volume has an invalid name, one name for two files, or a directory with two names, the directory that lists it fails with `:old_invalid`. It holds up the move until it's given up with `remove_tree`, which can't be done to the root.
+- If the old volume has an invalid name, one name for two files, or a directory with two names, the directory that lists it fails with `:old_invalid`, and holds up the move.
 - The old volume's identity is checked before every listing and read, and another volume fails with `:wrong_old_volume`.
 - A deleted file whose link count promises more names keeps its space, and its handles, until those names have been found and deleted or every directory is finished. In the second case, the walk frees it.
 - Renaming a name onto another name of the same file does nothing, as in POSIX.
 - A write needs free space for all of its data and some to spare, even if it replaces as much. No space is set aside for what's still to move, so the walk can fail with `:no_space`, and goes on once there's room.
 - On a full disk you can still read, resize and delete in directories that have been imported.
+- `dependents` also names what has been imported of an unfinished directory, after that directory.
 - Blocks of zeros take no space.
+- A damaged superblock is harmless while the other is whole. A damaged block of the bitmap that's in use makes `mount` fail with `:damaged`, and there's no repair.
 - `take_over` refuses a disk that holds a volume, even in another version of the format, and overwrites any other. Mounting writes to the disk.

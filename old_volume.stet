@@ -5,8 +5,9 @@ pub module
 // `volume` tells this volume from any other, as a serial number does. `root` is its top directory.
 pub data Identity { volume: u64, root: u64 }
 
-// How many names a file has. A count that's too high only delays freeing a deleted file, so if you
-// don't know it, give `Int.max_value()`. It must never be too low.
+// How many names a file has. It must never be too low, so if you don't know it, give
+// `Int.max_value()`. With a count that's too high, deleting the file frees no space until every
+// directory has been imported, which itself needs space.
 pub type LinkCount = Int where it >= 1
 
 pub data OldFile { size: Size, links: LinkCount }
@@ -22,7 +23,8 @@ pub port OldVolume {
   // It's asked before every listing and read, so it should be cheap.
   identify() within forever -> found(Identity) | failed
 
-  // A listing starts at cursor 0. Cursors are saved, so they have to work after a restart.
+  // A listing starts at cursor 0. Cursors are saved, so they have to work after a restart. They
+  // have to reach an end, since nothing notices one that comes round again.
   list(directory: u64, cursor: u64) within forever -> listed(Listing) | failed
 
   // Fills all of `into`, which never reaches past the end of the file.
