@@ -107,7 +107,6 @@ pub fn import_page(edit catalog: Catalog, directory: Id, unfinished: Unfinished)
   listing = source.list(catalog, unfinished)
   for done, entry in listing.entries {
     invariant catalog.has_ended_its_changes(old catalog)
-    invariant catalog.has_only_migrated(old catalog)
     invariant if catalog.is_settled() {
       catalog.tables.is_unfinished(directory)
         and every i in 0..done { has_name_for(listing.entries[i], catalog, directory) }

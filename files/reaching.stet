@@ -129,6 +129,7 @@ pub proof fn same_path(now: Tables, first: [[u8]], second: [[u8]], id: Id) {
   require leads_to(now.names, first, id), leads_to(now.names, second, id)
   claim first == second
 
+  // The root has no name, and any other directory has one.
   prove tables.name_count(now.names, id) == Int(id != node.root)
 
   if first.size > 0 and second.size > 0 {
