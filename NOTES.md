@@ -4,17 +4,14 @@
 - **Should space be set aside for directories that are still to be imported?** None is, and a full disk can then stay full for good. Importing needs room, and deleting a file whose link count promises more names frees none until every directory is imported. To avoid that, run the walk until `directories_left` is 0 before filling the disk, or cut such a file to nothing before deleting it. A reserve would make this rare, but would refuse writes sooner.
 - **Should the walk leave room for new writes?** If the old volume doesn't fit, the walk fills the disk, and tonight's writes fail with `:no_space`. It could stop short, by an amount that you'd have to choose.
 - **Should one bad entry shut its whole directory?** An invalid name, such as one of 86 Chinese characters, or an unreadable page of a listing, keeps every other name there from being opened, and in the root that's the whole volume. Skipping it would lose a file. For now, `remove_tree` gives up any directory but the root, or a provider in front of the old volume can rename or hide the entry, and the move then goes on.
-- **Does the old volume hold more than files and directories?** SPEC.md mentions nothing else, so symbolic links, owners, modes and times aren't moved.
-- **Can its link counts be trusted?** They may be too high, as when a file also has a name outside the tree that's moving. They're taken never to be too low. If one is, the names beyond the count may get a file of their own, with no error. Not trusting them would keep every deleted file until every directory is imported.
-- **How much is "its own path"?** An open imports the whole of each directory on its path, since SPEC.md imports a directory when it's first touched. So a huge directory on the path makes the first open slower.
-- **Should a caller's mistakes be caught?** These three aren't. A handle that's used on another volume may read or write another file. Two mounts of one disk lose each other's writes. A listing whose cursors go round in a circle makes an open hang. The first two would need a random id and a lock from the host, and the third a record of cursors.
+- **Should a handle from another volume be refused?** It isn't, and may read or write another file.
 
 ## Rules that always hold
 1. What I write stays written. Migration never puts old bytes over it.
 2. A name that I delete or rename never comes back.
 3. Names that shared a file still share one, whenever each is discovered, even if I've changed the file and deleted every name that I'd seen.
 4. The old volume is declared removable exactly when nothing reachable depends on it, and a power cut doesn't take that back.
-5. An open reads only the directories on its own path from the old volume, and no contents.
+5. An open reads only the directories on its own path from the old volume, the whole of each, and no contents.
 6. After a power cut I get the volume as it was at some moment since my last sync, and the walk goes on from there.
 7. The old volume is never changed.
 
