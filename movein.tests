@@ -254,6 +254,65 @@ test "a call that's refused for want of space or of the old volume changes nothi
   }
 }
 
+// The blocks that are free, or will be at the next sync, beyond those that a removal may need.
+fn Volume.unneeded_blocks(self) -> Int {
+  tree = @catalog.store.tree
+  tree.pager.space.available + tree.pager.space.held - store.rows_per_removal * tree.height
+}
+
+fn Volume.expect_room_for_names(self, room: Size) {
+  expect @progress().directories_left == 0 or @unneeded_blocks() > room
+}
+
+test "whatever stores a file's contents leaves the rooms free" (seed: u32) {
+  var rng = random.new(seed)
+  (source, start) = model.random_old_volume(edit rng)
+  var expected = start
+  for_names = 100
+  walk_rate = [0.0, 0.1, 0.5][rng.below(3)]
+  with OldVolume = copy source, Device = MemoryDisk.new(1600) {
+    var volume = Volume.take_over(cramped)
+    ballast = volume.create("/ballast")
+    for blocks in [256, 16, 1] {
+      data = List.filled(blocks * 4096, u8(1))
+      loop {
+        volume.write(ballast, volume.size(ballast), data) catch :no_space { break }
+        volume.expect_room_for_names(for_names)
+      }
+    }
+
+    for _ in 0..60 {
+      if rng.chance(0.1) {
+        volume.resize(ballast, volume.size(ballast) - rng.below(40) * 4096)
+      }
+
+      call = expected.random_call(edit rng)
+      if call == :list("") { continue }
+
+      // An import adds to what's left to copy, so it's done before that's noted.
+      if call is :use_file(path, _) { _ = volume.outcome(:use_file(path, :read(0, 0))) }
+      blocks_left = volume.progress().blocks_left
+      if rng.chance(walk_rate) {
+        _ = volume.step() catch :no_space { true }
+        if volume.progress().blocks_left < blocks_left { volume.expect_room_for_names(for_names) }
+        continue
+      }
+
+      outcome = volume.outcome(call)
+      if outcome is :refused(:no_space) { continue }
+      expect outcome == expected_outcome(edit expected, call)
+      match (call, outcome) {
+        (:use_file(_, :write(_, _)), :done(_)) => volume.expect_room_for_names(for_names)
+        (:use_file(_, :read(_, _)), _) if volume.progress().blocks_left < blocks_left =>
+          volume.expect_room_for_names(for_names)
+        else => {}
+      }
+    }
+
+    audit(edit volume.catalog)
+  }
+}
+
 // Takes a step of the walk or makes a call. Returns false if the old volume held it up.
 fn try_something(edit volume: Volume, edit expected: Model, edit rng: random.Rng) -> Bool {
   call = expected.random_call(edit rng)
