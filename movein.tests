@@ -228,7 +228,9 @@ test "a call that's refused for want of space or of the old volume changes nothi
   (source, start) = model.random_old_volume(edit rng)
   var expected = start
   with OldVolume = copy source, Device = edit disk {
-    var volume = Volume.take_over(cramped)
+    // Without the rooms, changes of names are refused too.
+    room: Size? = if rng.chance(0.7) { 0 } else { none }
+    var volume = Volume.take_over(Options { ..cramped, room_for_names: room })
     ballast = volume.create("/ballast")
     volume.write(ballast, 0, List.filled(rng.between(480, 560) * 4096, u8(1)))
     for _ in 0..80 {
@@ -264,14 +266,19 @@ fn Volume.expect_room_for_names(self, room: Size) {
   expect @progress().directories_left == 0 or @unneeded_blocks() > room
 }
 
+fn some_room(edit rng: random.Rng) -> Size? {
+  if rng.chance(0.3) { none } else { [0, rng.below(600)][rng.below(2)] }
+}
+
 test "whatever stores a file's contents leaves the rooms free" (seed: u32) {
   var rng = random.new(seed)
   (source, start) = model.random_old_volume(edit rng)
   var expected = start
-  for_names = 100
+  options = Options { ..cramped, room_for_names: some_room(edit rng) }
+  for_names = options.room_for_names else 100
   walk_rate = [0.0, 0.1, 0.5][rng.below(3)]
   with OldVolume = copy source, Device = MemoryDisk.new(1600) {
-    var volume = Volume.take_over(cramped)
+    var volume = Volume.take_over(options)
     ballast = volume.create("/ballast")
     for blocks in [256, 16, 1] {
       data = List.filled(blocks * 4096, u8(1))

@@ -5,7 +5,7 @@ part links, spans
 import ../old_volume { OldEntry }
 import ../storage/page { Key, max_tail_size }
 import ../storage/pager { Pointer }
-import ../storage/store { Options, Store }
+import ../storage/store { Adding, Options, Store }
 import ../storage/superblock { Totals }
 import ../storage/tree { Found }
 import ./block_map
@@ -155,18 +155,18 @@ pub fn Catalog.mount(options: Options) -> Catalog {
   }
 }
 
-pub fn Catalog.has_room(edit self, rows: Size, blocks: Size) -> Bool {
+pub fn Catalog.has_room(edit self, rows: Size, blocks: Size, adding: Adding) -> Bool {
   claim if old @store.is_busy { fails and @store.is_busy } else { fails or not @store.is_busy }
 
-  @store.has_room(rows, blocks)
+  @store.has_room(rows, blocks, adding)
 }
 
-pub fn Catalog.begin(edit self, rows: Size, blocks: Size = 0) {
+pub fn Catalog.begin(edit self, rows: Size, blocks: Size = 0, adding: Adding = :names) {
   claim @store.is_busy or (fails and not old @store.is_busy)
   claim if succeeds { not old @store.is_busy }
   claim if succeeds and @is_faithful { @is_in_order() }
 
-  @store.begin(rows, blocks)
+  @store.begin(rows, blocks, adding)
 }
 
 pub fn Catalog.begin_removal(edit self) {

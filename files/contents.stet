@@ -72,7 +72,7 @@ pub fn write(edit catalog: Catalog, id: Id, edit file: File, at: Size, data: [u8
   first = at / block_size
   last = (end - 1) / block_size
   spans = last / blocks_per_span - first / blocks_per_span + 1
-  catalog.begin(rows: spans + 4, blocks: last - first + 1)
+  catalog.begin(rows: spans + 4, blocks: last - first + 1, adding: :written_blocks)
   middle = data[middle_start - at..middle_end - at]
   if head is some(bytes) { put_blocks(edit catalog, id, edit file, first, bytes) }
   put_blocks(edit catalog, id, edit file, middle_start / block_size, middle)
@@ -144,8 +144,8 @@ fn put_blocks(edit catalog: Catalog, id: Id, edit file: File, first: Size, data:
   }
 }
 
-// Reads blocks of one span, and keeps those that came from the old volume. On a full disk the read
-// still works, and they stay where they are.
+// Reads blocks of one span, and keeps those that came from the old volume. If there's no room for
+// them the read still works, and they stay where they are.
 fn pull(edit catalog: Catalog, id: Id, edit file: File, block: Size, edit into: [u8]) {
   proved require if catalog.is_settled() { catalog.has_in_use(id, file) }
   claim fails or catalog.has_ended_its_changes(old catalog)
@@ -155,9 +155,10 @@ fn pull(edit catalog: Catalog, id: Id, edit file: File, block: Size, edit into: 
   var span = catalog.span(id, block / blocks_per_span)
   first = block % blocks_per_span
   if not blocks.fetch(catalog, file, span, first, edit into) { return }
-  if not catalog.has_room(rows: 3, blocks: into.size / block_size) { return }
+  count = into.size / block_size
+  if not catalog.has_room(rows: 3, blocks: count, adding: :copied_blocks) { return }
 
-  catalog.begin(rows: 3, blocks: into.size / block_size)
+  catalog.begin(rows: 3, blocks: count, adding: :copied_blocks)
   spec loaded = span
   blocks.adopt(edit catalog, edit file, edit span, first, into)
   proof if catalog.is_faithful {

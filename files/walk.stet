@@ -79,7 +79,7 @@ fn Walk.copy_run(edit self, edit catalog: Catalog, id: Id, before: File) {
   edit run = @buffer[..(end - start) * block_size]
   _ = blocks.fetch(catalog, file, span, start, edit run)
 
-  catalog.begin(rows: 3, blocks: end - start)
+  catalog.begin(rows: 3, blocks: end - start, adding: :copied_blocks)
   spec loaded = span
   blocks.adopt(edit catalog, edit file, edit span, start, run)
   file.walked = span.first_block() + end

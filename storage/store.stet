@@ -19,6 +19,18 @@ pub data Options {
   cache_blocks: Size = 4096,
   // The volume syncs by itself once it has written this many blocks since the last time.
   sync_after_blocks: Size = 16_384,
+  // How many blocks files' contents leave free while any directory is unfinished, so that it can
+  // still be imported. The default is a sixteenth of the disk.
+  room_for_names: Size? = none,
+}
+
+// What a change adds, which decides the rooms that it has to leave free.
+pub type Adding = names | written_blocks | copied_blocks
+
+data Rooms { for_names: Size }
+
+fn Rooms.of(options: Options, block_count: Size) -> Rooms {
+  Rooms { for_names: options.room_for_names else (block_count / 16) }
 }
 
 pub type Store {
@@ -27,6 +39,7 @@ pub type Store {
   pub readonly generation: Size,
   block_count: Size,
   sync_after_blocks: Size,
+  rooms: Rooms,
   // The superblock that a commit writes first. The other one is whole while this one may be torn.
   first_superblock: Size,
   has_uncommitted: Bool,
@@ -46,6 +59,7 @@ pub fn Store.new(totals: Totals, options: Options) -> Store {
     generation: 0,
     block_count,
     sync_after_blocks: options.sync_after_blocks,
+    rooms: Rooms.of(options, block_count),
     first_superblock: 0,
     has_uncommitted: false,
   }
@@ -67,6 +81,7 @@ pub fn Store.mount(options: Options) -> Store {
     generation: found.generation,
     block_count: found.block_count,
     sync_after_blocks: options.sync_after_blocks,
+    rooms: Rooms.of(options, found.block_count),
     first_superblock: 1 - block,
     has_uncommitted: true,
   }
@@ -123,14 +138,24 @@ pub fn Store.commit(edit self) {
   @is_busy = false
 }
 
-// Says whether a change of this many rows and blocks fits, and still leaves room for a removal. The
-// extra levels allow for the tree growing meanwhile.
-pub fn Store.has_room(edit self, rows: Size, blocks: Size = 0) -> Bool {
-  @make_room(blocks + rows * (2 * @tree.height + 3) + removal_cost(@tree.height + 2))
+// Says whether a change of this many rows and blocks fits, and still leaves enough for a removal,
+// and the rooms that it may not use. The extra levels allow for the tree growing meanwhile.
+pub fn Store.has_room(edit self, rows: Size, blocks: Size = 0, adding: Adding = :names) -> Bool {
+  spare = rows * (2 * @tree.height + 3) + removal_cost(@tree.height + 2)
+  @make_room(blocks + spare + @kept_from(adding))
 }
 
-pub fn Store.begin(edit self, rows: Size, blocks: Size = 0) {
-  if not @has_room(rows, blocks) { fail Problem.no_space }
+// How many blocks the rooms keep from such a change.
+fn Store.kept_from(self, adding: Adding) -> Int {
+  for_names = if @totals.directories_left > 0 { @rooms.for_names } else { 0 }
+  match adding {
+    :names => 0
+    :written_blocks | :copied_blocks => for_names
+  }
+}
+
+pub fn Store.begin(edit self, rows: Size, blocks: Size = 0, adding: Adding = :names) {
+  if not @has_room(rows, blocks, adding) { fail Problem.no_space }
   @is_busy = true
 }
 

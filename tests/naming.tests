@@ -60,7 +60,7 @@ test "a rename replaces only its own kind, and a handle follows it" {
 }
 
 test "a full disk still lets a file be deleted, which makes room" {
-  var volume = Volume.take_over(), count = 0
+  var volume = Volume.take_over(movein.Options { room_for_names: 0 }), count = 0
   {
     loop {
       file = volume.create("/spare/{count}")

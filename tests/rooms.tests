@@ -3,7 +3,7 @@
 import ../device { Device }
 import ../memory_disk { MemoryDisk }
 import ../memory_old_volume { MemoryOldVolume }
-import ../movein { Volume }
+import ../movein { Options, Volume }
 import ../old_volume { OldVolume }
 import ./helpers { noise }
 
@@ -56,4 +56,73 @@ test "a disk that was filled by writing a file still has room to find its other 
   expect volume.list("/b").size == 1001
   expect volume.read_all("/b/big") == written
   while volume.step() {}
+}
+
+// How many blocks can be written, on a disk of this size, with one directory left or none.
+fn blocks_that_fit(disk_size: Size, options: Options, is_unfinished: Bool) -> Int {
+  var source = MemoryOldVolume.new()
+  source.add_directory("/later")
+  with Device = MemoryDisk.new(disk_size), OldVolume = edit source {
+    var volume = Volume.take_over(options)
+    _ = volume.create("/new")
+    if not is_unfinished { _ = volume.list("/later") }
+    fill_by_blocks(edit volume, "/new").size / 4096
+  }
+}
+
+test "a room takes just its own size from contents, and only while it's needed" {
+  options = Options { room_for_names: each(none, some(0), some(7)) }
+  is_unfinished = each(true, false)
+  kept = if is_unfinished { options.room_for_names else 12 } else { 0 }
+  expect blocks_that_fit(207, options, is_unfinished)
+    == blocks_that_fit(207 - kept, Options { room_for_names: 0 }, is_unfinished)
+}
+
+test "rooms that are larger than the disk stop nothing but storing contents, and aren't saved" {
+  OldVolume.add_file("/a/log", noise(10_000))
+  OldVolume.add_directory("/later")
+  var volume = Volume.take_over()
+  volume.write(volume.create("/new"), 0, noise(10_000))
+  volume.sync()
+
+  room = each(1601, 1 << 56)
+  volume = Volume.mount(Options { room_for_names: room })
+  new = volume.open("/new")
+  expect volume.write(new, 0, "x") fails :no_space
+  expect volume.read_all("/a/log") == noise(10_000) and volume.progress().blocks_left == 3
+  volume.resize(new, 5000)
+  volume.make_directory("/b")
+  _ = volume.create("/b/empty")
+  volume.link("/a/log", "/b/log")
+  volume.rename("/new", "/b/empty")
+  volume.remove("/a/log")
+  volume.remove_tree("/a")
+  volume.sync()
+
+  volume = Volume.mount()
+  volume.write(volume.open("/b/empty"), 0, "x")
+}
+
+type WayOut = cut_short | delete_another | give_up
+
+test "names that outgrow their room hold up the move until space is made, or they're given up" {
+  OldVolume.add_file("/a/big", "x")
+  OldVolume.add_outside_link("/a/big")
+  for number in 0..1000 { OldVolume.add_file("/b/{"{number}".pad_start(255)}", "") }
+
+  var volume = Volume.take_over(Options { room_for_names: 10 })
+  volume.write(volume.create("/a/other"), 0, noise(1_000_000))
+  big = volume.open("/a/big")
+  _ = fill_by_blocks(edit volume, "/a/big")
+  volume.remove("/a/big")
+  expect volume.list("/b") fails :no_space
+
+  match each(WayOut.all) {
+    :cut_short => volume.resize(big, 0)
+    :delete_another => volume.remove("/a/other")
+    :give_up => volume.remove_tree("/b")
+  }
+
+  while volume.step() {}
+  expect volume.old_volume_is_removable()
 }
