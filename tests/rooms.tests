@@ -126,3 +126,27 @@ test "names that outgrow their room hold up the move until space is made, or the
   while volume.step() {}
   expect volume.old_volume_is_removable()
 }
+
+fn add_frames(edit source: MemoryOldVolume, count: Int) {
+  for number in 0..count { source.add_file("/old/{number}", noise(500_000, number)) }
+}
+
+fn walk(edit volume: Volume) {
+  while volume.step() {}
+}
+
+test "an old volume that doesn't fit leaves room for tonight's frames" {
+  var source = MemoryOldVolume.new()
+  add_frames(edit source, 30)
+  with Device = MemoryDisk.new(3200), OldVolume = edit source {
+    var volume = Volume.take_over()
+    expect walk(edit volume) fails :no_space
+    for number in 0..30 {
+      expect read_by_blocks(edit volume, "/old/{number}") == noise(500_000, number)
+    }
+
+    volume.write(volume.create("/frame"), 0, noise(400_000))
+    volume.rename("/frame", "/first-frame")
+    expect not volume.old_volume_is_removable()
+  }
+}
