@@ -262,8 +262,9 @@ fn Volume.unneeded_blocks(self) -> Int {
   tree.pager.space.available + tree.pager.space.held - store.rows_per_removal * tree.height
 }
 
-fn Volume.expect_room_for_names(self, room: Size) {
-  expect @progress().directories_left == 0 or @unneeded_blocks() > room
+fn Volume.expect_rooms(self, for_names: Size, for_writes: Size = 0) {
+  expect @unneeded_blocks()
+    > for_writes + if @progress().directories_left > 0 { for_names } else { 0 }
 }
 
 fn some_room(edit rng: random.Rng) -> Size? {
@@ -276,6 +277,7 @@ test "whatever stores a file's contents leaves the rooms free" (seed: u32) {
   var expected = start
   options = Options { ..cramped, room_for_names: some_room(edit rng) }
   for_names = options.room_for_names else 100
+  for_writes = 100
   walk_rate = [0.0, 0.1, 0.5][rng.below(3)]
   with OldVolume = copy source, Device = MemoryDisk.new(1600) {
     var volume = Volume.take_over(options)
@@ -284,13 +286,18 @@ test "whatever stores a file's contents leaves the rooms free" (seed: u32) {
       data = List.filled(blocks * 4096, u8(1))
       loop {
         volume.write(ballast, volume.size(ballast), data) catch :no_space { break }
-        volume.expect_room_for_names(for_names)
+        volume.expect_rooms(for_names)
       }
+    }
+
+    // The disk is now at the limit for writes, and this takes it to the limit for copying.
+    if rng.chance(0.7) {
+      volume.resize(ballast, volume.size(ballast) - for_writes * 4096)
     }
 
     for _ in 0..60 {
       if rng.chance(0.1) {
-        volume.resize(ballast, volume.size(ballast) - rng.below(40) * 4096)
+        volume.resize(ballast, volume.size(ballast) - rng.below(9) * 4096)
       }
 
       call = expected.random_call(edit rng)
@@ -301,18 +308,22 @@ test "whatever stores a file's contents leaves the rooms free" (seed: u32) {
       blocks_left = volume.progress().blocks_left
       if rng.chance(walk_rate) {
         _ = volume.step() catch :no_space { true }
-        if volume.progress().blocks_left < blocks_left { volume.expect_room_for_names(for_names) }
+        if volume.progress().blocks_left < blocks_left {
+          volume.expect_rooms(for_names, for_writes)
+        }
+
         continue
       }
 
       outcome = volume.outcome(call)
       if outcome is :refused(:no_space) { continue }
       expect outcome == expected_outcome(edit expected, call)
-      match (call, outcome) {
-        (:use_file(_, :write(_, _)), :done(_)) => volume.expect_room_for_names(for_names)
-        (:use_file(_, :read(_, _)), _) if volume.progress().blocks_left < blocks_left =>
-          volume.expect_room_for_names(for_names)
-        else => {}
+      if call is :use_file(_, :write(_, _)) and outcome is :done(_) {
+        volume.expect_rooms(for_names)
+      }
+
+      if call is :use_file(_, :read(_, _)) and volume.progress().blocks_left < blocks_left {
+        volume.expect_rooms(for_names, for_writes)
       }
     }
 
