@@ -1,7 +1,6 @@
 # Notes
 
 ## Open questions
-- **Should the walk leave room for new writes?** If the old volume doesn't fit, the walk fills the disk, and tonight's writes fail with `:no_space`. It could stop short, by an amount that you'd have to choose.
 - **Should one bad entry shut its whole directory?** An invalid name, such as one of 86 Chinese characters, or an unreadable page of a listing, keeps every other name there from being opened, and in the root that's the whole volume. Skipping it would lose a file. For now, `remove_tree` gives up any directory but the root, or a provider in front of the old volume can rename or hide the entry, and the move then goes on.
 - **Should a handle from another volume be refused?** It isn't, and may read or write another file.
 
@@ -13,7 +12,7 @@
 5. An open reads only the directories on its own path from the old volume, the whole of each, and no contents.
 6. After a power cut I get the volume as it was at some moment since my last sync, and the walk goes on from there.
 7. The old volume is never changed.
-8. No file's contents take the room for names while a directory is unfinished.
+8. Copying from the old volume never takes the room for writes, and no file's contents take the room for names while a directory is unfinished.
 
 ## Other rules that a user would notice
 - A name is 1 to 255 bytes of anything but `/`, and isn't `.` or `..`. Repeated and trailing slashes are ignored. A file holds up to 2^56 bytes.
@@ -23,7 +22,7 @@
 - A deleted file whose link count promises more names keeps its space, and its handles, until those names have been found and deleted or every directory is finished. In the second case, the walk frees it.
 - Renaming a name onto another name of the same file does nothing, as in POSIX.
 - A write needs free space for all of its data and some to spare, even if it replaces as much. No space is set aside for what's still to move, so the walk can fail with `:no_space`, and goes on once there's room.
-- The default room is a sixteenth of the disk as it was at `take_over`, since a volume doesn't grow with its disk.
+- A default room is a sixteenth of the disk as it was at `take_over`, since a volume doesn't grow with its disk.
 - On a full disk you can still read, resize and delete in directories that have been imported.
 - `dependents` also names what has been imported of an unfinished directory, after that directory.
 - Blocks of zeros take no space.

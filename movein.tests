@@ -230,7 +230,8 @@ test "a call that's refused for want of space or of the old volume changes nothi
   with OldVolume = copy source, Device = edit disk {
     // Without the rooms, changes of names are refused too.
     room: Size? = if rng.chance(0.7) { 0 } else { none }
-    var volume = Volume.take_over(Options { ..cramped, room_for_names: room })
+    var volume =
+      Volume.take_over(Options { ..cramped, room_for_names: room, room_for_writes: room })
     ballast = volume.create("/ballast")
     volume.write(ballast, 0, List.filled(rng.between(480, 560) * 4096, u8(1)))
     for _ in 0..80 {
@@ -275,9 +276,14 @@ test "whatever stores a file's contents leaves the rooms free" (seed: u32) {
   var rng = random.new(seed)
   (source, start) = model.random_old_volume(edit rng)
   var expected = start
-  options = Options { ..cramped, room_for_names: some_room(edit rng) }
+  options = Options {
+    ..cramped,
+    room_for_names: some_room(edit rng),
+    room_for_writes: some_room(edit rng),
+  }
+
   for_names = options.room_for_names else 100
-  for_writes = 100
+  for_writes = options.room_for_writes else 100
   walk_rate = [0.0, 0.1, 0.5][rng.below(3)]
   with OldVolume = copy source, Device = MemoryDisk.new(1600) {
     var volume = Volume.take_over(options)

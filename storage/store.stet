@@ -22,15 +22,22 @@ pub data Options {
   // How many blocks files' contents leave free while any directory is unfinished, so that it can
   // still be imported. The default is a sixteenth of the disk.
   room_for_names: Size? = none,
+  // How many more are left free by contents that are copied from the old volume, so that new ones
+  // can still be written. The default is a sixteenth of the disk.
+  room_for_writes: Size? = none,
 }
 
 // What a change adds, which decides the rooms that it has to leave free.
 pub type Adding = names | written_blocks | copied_blocks
 
-data Rooms { for_names: Size }
+data Rooms { for_names: Size, for_writes: Size }
 
 fn Rooms.of(options: Options, block_count: Size) -> Rooms {
-  Rooms { for_names: options.room_for_names else (block_count / 16) }
+  sixteenth = block_count / 16
+  Rooms {
+    for_names: options.room_for_names else sixteenth,
+    for_writes: options.room_for_writes else sixteenth,
+  }
 }
 
 pub type Store {
@@ -150,7 +157,8 @@ fn Store.kept_from(self, adding: Adding) -> Int {
   for_names = if @totals.directories_left > 0 { @rooms.for_names } else { 0 }
   match adding {
     :names => 0
-    :written_blocks | :copied_blocks => for_names
+    :written_blocks => for_names
+    :copied_blocks => for_names + @rooms.for_writes
   }
 }
 

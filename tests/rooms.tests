@@ -9,6 +9,10 @@ import ./helpers { noise }
 
 with Device = MemoryDisk.new(1600), OldVolume = MemoryOldVolume.new()
 
+fn walk(edit volume: Volume) {
+  while volume.step() {}
+}
+
 fn read_by_blocks(edit volume: Volume, path: Str) -> List<u8> {
   file = volume.open(path)
   var bytes = List.filled(volume.size(file), u8(0))
@@ -40,7 +44,7 @@ test "a disk that was filled by reading a file with another name doesn't stay fu
   expect read_by_blocks(edit volume, "/a/big") == big
   volume.remove("/a/big")
   expect volume.list("/b").size == 200
-  while volume.step() {}
+  walk(edit volume)
   expect volume.old_volume_is_removable()
   volume.write(volume.create("/new"), 0, big[..4_000_000])
 }
@@ -55,27 +59,50 @@ test "a disk that was filled by writing a file still has room to find its other 
   volume.remove("/a/big")
   expect volume.list("/b").size == 1001
   expect volume.read_all("/b/big") == written
-  while volume.step() {}
+  walk(edit volume)
 }
 
-// How many blocks can be written, on a disk of this size, with one directory left or none.
-fn blocks_that_fit(disk_size: Size, options: Options, is_unfinished: Bool) -> Int {
+type Filling = writes | reads | walk
+
+// How many blocks can be stored on a disk of this size, with one directory left or none.
+fn blocks_that_fit(
+  disk_size: Size,
+  options: Options,
+  filling: Filling,
+  is_unfinished: Bool,
+) -> Int {
   var source = MemoryOldVolume.new()
+  for number in 0..200 { source.add_file("/{number}", "x") }
   source.add_directory("/later")
+  source.set_unreadable("/later", is_unfinished)
   with Device = MemoryDisk.new(disk_size), OldVolume = edit source {
     var volume = Volume.take_over(options)
-    _ = volume.create("/new")
-    if not is_unfinished { _ = volume.list("/later") }
-    fill_by_blocks(edit volume, "/new").size / 4096
+    _ = volume.list("/later") catch :old_unreadable { [] }
+    match filling {
+      :writes => return fill_by_blocks(edit volume, "/0").size / 4096
+      :reads => for number in 0..200 { expect volume.read_all("/{number}") == "x" }
+      :walk => for _ in 0..200 {
+        _ = volume.step() catch :old_unreadable | :no_space { true }
+      }
+    }
+
+    200 - volume.progress().files_left
   }
 }
 
-test "a room takes just its own size from contents, and only while it's needed" {
-  options = Options { room_for_names: each(none, some(0), some(7)) }
+test "each room takes just its own size, from just the contents that have to leave it" {
+  (for_names, for_writes) =
+    each((none, none), (some(0), some(5)), (some(7), some(0)), (some(7), none))
+  filling = each(Filling.all)
   is_unfinished = each(true, false)
-  kept = if is_unfinished { options.room_for_names else 12 } else { 0 }
-  expect blocks_that_fit(207, options, is_unfinished)
-    == blocks_that_fit(207 - kept, Options { room_for_names: 0 }, is_unfinished)
+  var kept = 0
+  if is_unfinished { kept += for_names else 12 }
+  if filling is not :writes { kept += for_writes else 12 }
+
+  options = Options { room_for_names: for_names, room_for_writes: for_writes }
+  no_rooms = Options { room_for_names: 0, room_for_writes: 0 }
+  fitted = blocks_that_fit(207, options, filling, is_unfinished)
+  expect fitted > 100 and fitted == blocks_that_fit(207 - kept, no_rooms, filling, is_unfinished)
 }
 
 test "rooms that are larger than the disk stop nothing but storing contents, and aren't saved" {
@@ -86,7 +113,7 @@ test "rooms that are larger than the disk stop nothing but storing contents, and
   volume.sync()
 
   room = each(1601, 1 << 56)
-  volume = Volume.mount(Options { room_for_names: room })
+  volume = Volume.mount(Options { room_for_names: room, room_for_writes: room })
   new = volume.open("/new")
   expect volume.write(new, 0, "x") fails :no_space
   expect volume.read_all("/a/log") == noise(10_000) and volume.progress().blocks_left == 3
@@ -101,6 +128,7 @@ test "rooms that are larger than the disk stop nothing but storing contents, and
 
   volume = Volume.mount()
   volume.write(volume.open("/b/empty"), 0, "x")
+  walk(edit volume)
 }
 
 type WayOut = cut_short | delete_another | give_up
@@ -123,16 +151,12 @@ test "names that outgrow their room hold up the move until space is made, or the
     :give_up => volume.remove_tree("/b")
   }
 
-  while volume.step() {}
+  walk(edit volume)
   expect volume.old_volume_is_removable()
 }
 
 fn add_frames(edit source: MemoryOldVolume, count: Int) {
   for number in 0..count { source.add_file("/old/{number}", noise(500_000, number)) }
-}
-
-fn walk(edit volume: Volume) {
-  while volume.step() {}
 }
 
 test "an old volume that doesn't fit leaves room for tonight's frames" {
@@ -148,5 +172,20 @@ test "an old volume that doesn't fit leaves room for tonight's frames" {
     volume.write(volume.create("/frame"), 0, noise(400_000))
     volume.rename("/frame", "/first-frame")
     expect not volume.old_volume_is_removable()
+  }
+}
+
+test "a move that only just fits is finished by mounting with no room for writes" {
+  var source = MemoryOldVolume.new()
+  add_frames(edit source, 20)
+  with Device = MemoryDisk.new(3200), OldVolume = edit source {
+    var volume = Volume.take_over(Options { room_for_writes: 1000 })
+    expect walk(edit volume) fails :no_space
+    expect not volume.old_volume_is_removable()
+
+    volume.sync()
+    volume = Volume.mount(Options { room_for_writes: 0 })
+    walk(edit volume)
+    expect volume.old_volume_is_removable()
   }
 }
