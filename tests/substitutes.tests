@@ -1,0 +1,75 @@
+// The old volume has names that the new one can't hold.
+
+import random
+import ../device { Device }
+import ../memory_disk { MemoryDisk }
+import ../memory_old_volume { MemoryOldVolume }
+import ../movein { Volume }
+import ../old_volume { OldVolume }
+import ./awkward { AwkwardOldVolume, Inode }
+import ./helpers { names_in }
+
+with Device = MemoryDisk.new(1000), OldVolume = MemoryOldVolume.new()
+
+test "a name that's too long arrives under a substitute, which is then an ordinary name" {
+  OldVolume.add_file("/log", "clear")
+  OldVolume.add_link("/log", "星".repeat(86))
+  substitute = "{"星".repeat(82)}~7a032a33"
+
+  var volume = Volume.take_over()
+  expect names_in(edit volume, "/") == "log {substitute}"
+  volume.write(volume.open("/log"), 5, ", comet")
+  expect volume.read_all(substitute) == "clear, comet"
+  volume.write(volume.open(substitute), 0, "C")
+  expect volume.read_all("/log") == "Clear, comet"
+  expect volume.open("星".repeat(86)) fails :invalid_name
+
+  volume.remove(substitute)
+  volume.sync()
+  volume = Volume.mount()
+  while volume.step() {}
+  expect names_in(edit volume, "/") == "log"
+}
+
+// The root has these names, each with its number: 1 is a directory that holds f, and 2 to 4 are
+// files.
+fn old_root(children: [(Text, Int)]) -> AwkwardOldVolume {
+  var inodes: List<Inode> = [
+    Inode { is_directory: true, children },
+    Inode { is_directory: true, children: [("f", 5)] },
+  ]
+
+  for number in 2..=5 {
+    inodes.push(Inode { is_directory: false, contents: "file {number}".bytes })
+  }
+
+  var rng = random.new(each(0..4))
+  AwkwardOldVolume.new(inodes, edit rng)
+}
+
+fn invalid_names() -> List<(Text, Int)> { [("a/b", 2), ("", 3), ("x{"星".repeat(86)}", 1)] }
+
+test "every kind of invalid name arrives, for a file or a directory" {
+  with OldVolume = old_root(invalid_names()) {
+    var volume = Volume.take_over()
+    directory = "x{"星".repeat(81)}~c260d654"
+    expect names_in(edit volume, "/") == "a_b~07f4401c {directory} ~00000000"
+    expect volume.read_all("/a_b~07f4401c") == "file 2"
+    expect volume.read_all("/~00000000") == "file 3"
+    expect volume.read_all("/{directory}/f") == "file 5"
+  }
+}
+
+test "a substitute that clashes with another file's name is reported, and neither is dropped" {
+  var children = invalid_names()
+  children.insert(each(0, 3), ("a_b~07f4401c", 4))
+  with OldVolume = old_root(children) {
+    var volume = Volume.take_over()
+    for _ in 0..2 { expect volume.list("/") fails :old_invalid }
+    for _ in 0..30 {
+      _ = volume.step() catch :old_invalid { true }
+    }
+
+    expect not volume.old_volume_is_removable()
+  }
+}
