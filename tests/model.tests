@@ -1,6 +1,7 @@
 // What users should see: a plain file system that was copied from the old volume all at once. It
 // knows nothing of migration, and calls none of the package's code.
 
+import crc
 import random
 import ../movein { Problem }
 import ./awkward { AwkwardOldVolume, Inode }
@@ -143,12 +144,20 @@ fn Model.below(self, path: Str) -> List<Text> {
 
 fn parent_of(path: Str) -> Str { path.cut_last('/').0 }
 
+// The name that an old one has on the new volume.
+fn arrives_as(name: Str) -> Text {
+  if name != "" and not name.contains("/") and name.size <= 255 { return name }
+  "{name.first_bytes(246).replace("/", "_")}~{crc.crc32(0, name.bytes).hex(8)}"
+}
+
 // Makes a random old volume, with many hard links, and the model of it.
 pub fn random_old_volume(edit rng: random.Rng) -> (AwkwardOldVolume, Model) {
   var inodes: List<Inode> = [Inode { is_directory: true }], numbers = Map.of_pairs([(Text(), 0)])
   var model = Model { items: Map.of_pairs([("", Item.directory(0))]) }
   for _ in 0..rng.below(40) {
-    path = model.new_path(edit rng)
+    parent = model.some_directory(edit rng)
+    name = if rng.chance(0.2) { some_invalid_name(edit rng) } else { some_name(edit rng) }
+    path = "{parent}/{arrives_as(name)}"
     if model.items.has(path) { continue }
     existing = model.old_path(edit rng)
     numbers[path] = inodes.size
@@ -167,8 +176,7 @@ pub fn random_old_volume(edit rng: random.Rng) -> (AwkwardOldVolume, Model) {
       model.items[path] = :file(model.add_contents(contents))
     }
 
-    parent = parent_of(path)
-    inodes[numbers[parent]].children.push((path[parent.size + 1..], numbers[path]))
+    inodes[numbers[parent]].children.push((name, numbers[path]))
   }
 
   (AwkwardOldVolume.new(inodes, edit rng), model)
@@ -203,11 +211,26 @@ pub fn Model.old_path(self, edit rng: random.Rng) -> Text {
   if path == "" or rng.chance(0.05) { "{path}/a" } else { path }
 }
 
-// The long names make the tree split.
 fn Model.new_path(self, edit rng: random.Rng) -> Text {
+  "{@some_directory(edit rng)}/{some_name(edit rng)}"
+}
+
+fn Model.some_directory(self, edit rng: random.Rng) -> Text {
   directories = @items.filter((_, item) => item is :directory(_)).keys()
-  letter = ["a", "b", "c"][rng.below(3)]
-  "{directories[rng.below(directories.size)]}/{letter.repeat(if rng.chance(0.5) { 1 } else { 255 })}"
+  directories[rng.below(directories.size)]
+}
+
+// The long names make the tree split.
+fn some_name(edit rng: random.Rng) -> Text {
+  ["a", "b", "c"][rng.below(3)].repeat(if rng.chance(0.5) { 1 } else { 255 })
+}
+
+// It's empty, has a slash or is too long, with characters of any size where it would be cut.
+fn some_invalid_name(edit rng: random.Rng) -> Text {
+  size = [0, 1, 3, rng.between(244, 257), 1000][rng.below(5)]
+  var name = ""
+  while name.size < size { name.add(["/", ".", "a", "é", "星", "🌠"][rng.below(6)]) }
+  if name == "" or name.size > 255 or name.contains("/") { name } else { "/{name}" }
 }
 
 // It favors the edges of blocks, and now and then is in a file's second span.

@@ -1,11 +1,12 @@
 // The old volume has names that the new one can't hold.
 
+import crc
 import random
 import ../device { Device }
 import ../memory_disk { MemoryDisk }
 import ../memory_old_volume { MemoryOldVolume }
 import ../movein { Volume }
-import ../old_volume { OldVolume }
+import ../old_volume { Listing, OldEntry, OldFile, OldVolume }
 import ./awkward { AwkwardOldVolume, Inode }
 import ./helpers { names_in }
 
@@ -72,4 +73,48 @@ test "a substitute that clashes with another file's name is reported, and neithe
 
     expect not volume.old_volume_is_removable()
   }
+}
+
+// Returns what a file arrives as, if it has this name and is alone in the old root.
+fn name_for(name: [u8]) -> List<u8> {
+  with Device = MemoryDisk.new(100) {
+    var volume = Volume.take_over()
+    entry = OldEntry { name, id: 7, kind: :file(OldFile { size: 0, links: 1 }) }
+    OldVolume.list.answer_next(:listed(Listing { entries: [entry], next: none }))
+    [arrived] = volume.list("/") else panic("it didn't arrive, or not alone")
+    _ = volume.open(arrived.name)
+    arrived.name
+  }
+}
+
+test "an old name of any bytes arrives, and is only changed if it's invalid" (bytes: List<u8>) {
+  name = List.filled(each(0, 243, 255), u8('n')) + bytes
+  if name == "." or name == ".." { return }
+  arrived = name_for(name)
+  if 1 <= name.size <= 255 and not name.has('/') {
+    expect arrived == name
+    return
+  }
+
+  start = arrived.strip_suffix("~{crc.crc32(0, name).hex(8)}") else panic("it has no checksum")
+  expect name.replace("/", "_").starts_with(start)
+  expect if name.size <= 246 { start.size == name.size } else { 243 <= start.size <= 246 }
+}
+
+// How many bytes are kept of a long name that has these at this offset.
+fn bytes_kept(at: Size, bytes: [u8]) -> Int {
+  name_for(concat(["n".repeat(at), bytes, "n".repeat(20)])).size - 9
+}
+
+test "a substitute is only cut shorter for a character that would be split" {
+  for character in ["é", "星", "🌠"] {
+    for at in 240..248 {
+      expect bytes_kept(at, character) == if at < 246 < at + character.size { at } else { 246 }
+    }
+  }
+
+  // These aren't UTF-8, though some of them look like the start or the middle of a character.
+  expect bytes_kept(245, [0xe9]) == 246 and bytes_kept(244, [0xe6, 0x98]) == 246
+  expect bytes_kept(240, [0x80; 10]) == 246
+  expect name_for([u8('/'), 0xe6]).starts_with([u8('_'), 0xe6, '~'])
 }
