@@ -1,7 +1,6 @@
 # Notes
 
 ## Open questions
-- **Should one bad entry shut its whole directory?** An invalid name, such as one of 86 Chinese characters, or an unreadable page of a listing, keeps every other name there from being opened, and in the root that's the whole volume. Skipping it would lose a file. For now, `remove_tree` gives up any directory but the root, or a provider in front of the old volume can rename or hide the entry, and the move then goes on.
 - **Should a handle from another volume be refused?** It isn't, and may read or write another file.
 
 ## Rules that always hold
@@ -13,11 +12,13 @@
 6. After a power cut I get the volume as it was at some moment since my last sync, and the walk goes on from there.
 7. The old volume is never changed.
 8. Copying from the old volume never takes the room for writes, and no file's contents take the room for names while a directory is unfinished.
+9. Every file of the old volume arrives under its own name or its substitute, or else the old volume isn't declared removable, unless I deleted it.
 
 ## Other rules that a user would notice
 - A name is 1 to 255 bytes of anything but `/`, and isn't `.` or `..`. Repeated and trailing slashes are ignored. A file holds up to 2^56 bytes.
 - An unfinished directory depends on the old volume even if it turns out to be empty. An empty file doesn't, nor does one whose old blocks have all been read, replaced or cut off.
-- If the old volume has an invalid name, one name for two files, or a directory with two names, the directory that lists it fails with `:old_invalid`, and holds up the move.
+- If the old volume has one name for two files, or a directory with two names, the directory that lists it fails with `:old_invalid`. That, or an unreadable page of its listing, keeps every name there from being opened, and holds up the move. `remove_tree` gives up any directory but the root, or a provider in front of the old volume can rename or hide the entry.
+- A substitute is only cut short for a whole, valid UTF-8 character. If it's the same as another name of the same file in that directory, the two become one name.
 - The old volume's identity is checked before every listing and read, and another volume fails with `:wrong_old_volume`.
 - A deleted file whose link count promises more names keeps its space, and its handles, until those names have been found and deleted or every directory is finished. In the second case, the walk frees it.
 - Renaming a name onto another name of the same file does nothing, as in POSIX.

@@ -14,6 +14,7 @@ pub data OldFile { size: Size, links: LinkCount }
 pub type OldKind = directory | file(OldFile)
 
 // The id is an inode number. Two entries have the same one only if they're names of the same file.
+// The name may be any bytes, and gets a substitute if the new volume can't hold it.
 pub data OldEntry { name: List<u8>, id: u64, kind: OldKind }
 
 // Some of a directory's entries, in any order, and the cursor for the rest if there may be more.

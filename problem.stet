@@ -35,8 +35,7 @@ pub Problem is Shown {
       :too_large => "a file can't be larger than 2^56 bytes"
       :no_space => "the new disk is full"
       :old_unreadable => "the old volume couldn't be read"
-      :old_invalid =>
-        "the old volume has an invalid or repeated name, or a directory with two names"
+      :old_invalid => "the old volume has one name for two files, or a directory with two names"
       :wrong_old_volume => "this isn't the old volume that the move began with"
       :no_volume => "the new disk doesn't hold a volume"
       :disk_in_use => "the new disk already holds a volume"

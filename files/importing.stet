@@ -3,6 +3,7 @@
 // Users can only change a directory once it's finished, and a finished one is never listed again.
 // That's why a deleted name can't come back, with no record kept of deletions.
 
+import crc
 import ../old_volume { OldEntry }
 import ../problem { Problem }
 import ../storage/page
@@ -19,6 +20,22 @@ pub type Finished { pub readonly id: Id }
 
 pub fn is_valid_name(name: [u8]) -> Bool {
   1 <= name.size <= page.max_tail_size and not name.has('/') and name != "." and name != ".."
+}
+
+// With a ~ and eight digits, this makes the longest valid name.
+const max_stem_size = 246
+
+// The name that an invalid one is imported under. It depends on nothing else, so a page that's
+// listed again gets the same one.
+fn substitute(name: [u8]) -> List<u8> {
+  var stem = name.first_items(max_stem_size)
+
+  // The whole name is decoded, since bytes that only look like the start of a character are kept.
+  for at in max_stem_size - 3..max_stem_size {
+    if name.decode_char(at) is some((_, size)) and at + size > max_stem_size { stem = name[..at] }
+  }
+
+  concat([stem.replace("/", "_"), "~{crc.crc32(0, name).hex(8)}"])
 }
 
 // Starts a volume that has nothing but an unfinished root.
@@ -79,12 +96,21 @@ pub fn abandon(edit catalog: Catalog, id: Id) -> Finished {
   Finished { id }
 }
 
-// The entry's name is in the directory, and leads to the entry's own file or directory.
+// The name is in the directory, and leads to the file or directory that has this old id.
+spec fn leads_to(name: [u8], old_id: u64, catalog: Catalog, directory: Id) -> Bool {
+  catalog.tables.names.get((directory, name)) is some(target)
+    and catalog.tables.came_from(target.id, old_id)
+}
+
+// The entry has arrived under its own name, or if that's invalid, under its substitute.
 spec fn has_name_for(entry: OldEntry, catalog: Catalog, directory: Id) -> Bool {
   entry.name == "."
     or entry.name == ".."
-    or (catalog.tables.names.get((directory, entry.name)) is some(target)
-      and catalog.tables.came_from(target.id, entry.id))
+    or if is_valid_name(entry.name) {
+      leads_to(entry.name, entry.id, catalog, directory)
+    } else {
+      leads_to(substitute(entry.name), entry.id, catalog, directory)
+    }
 }
 
 // Each entry is a change of its own, so a directory of any size needs little memory.
@@ -112,7 +138,11 @@ pub fn import_page(edit catalog: Catalog, directory: Id, unfinished: Unfinished)
         and every i in 0..done { has_name_for(listing.entries[i], catalog, directory) }
     }
 
-    import_entry(edit catalog, directory, entry)
+    if is_valid_name(entry.name) {
+      import_entry(edit catalog, directory, entry)
+    } else if entry.name != "." and entry.name != ".." {
+      import_entry(edit catalog, directory, OldEntry { ..entry, name: substitute(entry.name) })
+    }
   }
 
   catalog.begin_removal()
@@ -123,7 +153,8 @@ pub fn import_page(edit catalog: Catalog, directory: Id, unfinished: Unfinished)
 }
 
 fn import_entry(edit catalog: Catalog, directory: Id, entry: OldEntry) {
-  claim if succeeds and catalog.is_settled() { has_name_for(entry, catalog, directory) }
+  proved require is_valid_name(entry.name)
+  claim if succeeds and catalog.is_settled() { leads_to(entry.name, entry.id, catalog, directory) }
   claim if succeeds and catalog.is_settled() {
     every other: OldEntry {
       if has_name_for(other, old catalog, directory) { has_name_for(other, catalog, directory) }
@@ -139,10 +170,7 @@ fn import_entry(edit catalog: Catalog, directory: Id, entry: OldEntry) {
   claim if catalog.is_settled() { catalog.tables.is_unfinished(directory) }
 
   // A name gets the node that an earlier name of its old file got, and otherwise a new one.
-  claim if succeeds
-      and catalog.is_settled()
-      and is_valid_name(entry.name)
-      and was.names.get(name) is none {
+  claim if succeeds and catalog.is_settled() and was.names.get(name) is none {
     catalog.tables.names.get(name) is some(target)
       and identical(catalog.tables.sightings, was.with_sighting(entry, target.id).sightings)
       and match was.awaited(entry.id) {
@@ -151,9 +179,6 @@ fn import_entry(edit catalog: Catalog, directory: Id, entry: OldEntry) {
           and catalog.tables.nodes.get(target.id) == Node.from_old(entry)
       }
   }
-
-  if entry.name == "." or entry.name == ".." { return }
-  if not is_valid_name(entry.name) { fail Problem.old_invalid }
 
   // A page that was interrupted is listed again, and its names mustn't be counted twice. But to
   // pass over another file of the same name would lose it.

@@ -69,10 +69,8 @@ fn answer_with(names: [Str]) -> OldVolume.list {
   :listed(Listing { entries, next: none })
 }
 
-test "the old volume's . and .. are passed over, and a name that no path can reach is reported" {
+test "the old volume's . and .. are passed over" {
   var volume = Volume.take_over()
-  OldVolume.list.answer_next(answer_with([each("", "a/b")]))
-  expect volume.list("/") fails :old_invalid
   OldVolume.list.answer_next(answer_with([".", "..", "a"]))
   expect names_in(edit volume, "/") == "a"
 }
