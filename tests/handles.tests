@@ -3,7 +3,7 @@
 import ../device { Device }
 import ../memory_disk { MemoryDisk }
 import ../memory_old_volume { MemoryOldVolume }
-import ../movein { Volume }
+import ../movein { Handle, Volume }
 import ../old_volume { OldVolume }
 
 fn with_one_file(serial: u64, path: Str) -> MemoryOldVolume {
@@ -26,5 +26,49 @@ test "a handle from another volume is refused, and changes nothing" {
     expect second.resize(x, 0) fails :stale_handle
     expect second.size(x) fails :stale_handle
     expect second.read_all("/y") == "this is /y"
+  }
+}
+
+// Starts a volume and mounts it this many times. Returns it with an opened and a created file.
+fn start(mounts: Int) -> (Volume, List<Handle>) {
+  var volume = Volume.take_over()
+  for _ in 0..mounts { volume = Volume.mount() }
+  handles: List<Handle> = [volume.open("/log"), volume.create("/new")]
+  (volume, handles)
+}
+
+fn accepts(edit volume: Volume, handle: Handle) -> List<Bool> {
+  var bytes = [u8(0); 4]
+  List.filled_by(5, call => {
+    {
+      match call {
+        0 => _ = volume.size(handle)
+        1 => _ = volume.read(handle, 0, edit bytes)
+        2 => volume.write(handle, 0, "")
+        3 => volume.write(handle, 0, "x")
+        else => volume.resize(handle, 1)
+      }
+    } catch :stale_handle {
+      return false
+    }
+
+    true
+  })
+}
+
+test "only its own volume accepts a handle, however little the old volumes differ" (
+  serial: u64,
+  bit: u8,
+) {
+  other_serial = serial ^ (u64(1) << each(0, 63, Int(bit) % 64))
+  foreign = with Device = MemoryDisk.new(200), OldVolume = with_one_file(other_serial, "/log") {
+    start(each(0..3)).1
+  }
+
+  with Device = MemoryDisk.new(200), OldVolume = with_one_file(serial, "/log") {
+    var (volume, own) = start(each(0..3))
+    for handle in foreign { expect not accepts(edit volume, handle).has(true) }
+    expect volume.read_all("/log") == "this is /log" and volume.read_all("/new") == []
+    for handle in own { expect not accepts(edit volume, handle).has(false) }
   }
 }
