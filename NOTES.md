@@ -1,7 +1,7 @@
 # Notes
 
 ## Open questions
-- **Should a handle from another volume be refused?** It isn't, and may read or write another file.
+None.
 
 ## Rules that always hold
 1. What I write stays written. Migration never puts old bytes over it.

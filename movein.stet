@@ -38,15 +38,14 @@ pub data Progress { directories_left: Size, files_left: Size, blocks_left: i128 
 
 // An open file. It follows the file through renames, and doesn't have to be closed. It's only for
 // the volume that gave it, and goes stale when the file is deleted or the volume is mounted again.
-pub type Handle { id: Id, mount_number: Size }
+pub type Handle { id: Id, issuer: Issuer }
+
+// Who gave a handle. An id means another file on another volume, and after a power cut it may on
+// this one too. A volume has no identity of its own, so it goes by that of the one it took over.
+data Issuer { old_volume: u64, mount_number: Size }
 
 // It can't be copied, since two of them would hand out the same blocks.
-pub unique type Volume {
-  catalog: Catalog,
-  walk: Walk,
-  // After a power cut an id may go to another file, so a handle says which mount it's from.
-  mount_number: Size,
-}
+pub unique type Volume { catalog: Catalog, walk: Walk, issuer: Issuer }
   // Migration, by the walk or on first use, never brings back a name, takes one away, or replaces a
   // block that's here.
   claim every pub method except [
@@ -161,7 +160,7 @@ pub fn Volume.open(edit self, path: [u8]) -> Handle fails Problem uses Device, O
 
   target = @resolve(path)
   if target.kind is :directory { fail Problem.is_directory }
-  Handle { id: target.id, mount_number: @mount_number }
+  Handle { id: target.id, issuer: @issuer }
 }
 
 pub fn Volume.size(edit self, handle: Handle) -> Size fails Problem uses Device {
@@ -212,7 +211,7 @@ pub fn Volume.create(edit self, path: [u8]) -> Handle fails Problem uses Device,
   claim if succeeds and @is_settled() { @target_at(path)?.id == result.id }
 
   names = @split(path)
-  Handle { id: naming.create(edit @catalog, names, :file(File {})), mount_number: @mount_number }
+  Handle { id: naming.create(edit @catalog, names, :file(File {})), issuer: @issuer }
 }
 
 pub fn Volume.make_directory(edit self, path: [u8]) fails Problem uses Device, OldVolume {
@@ -307,7 +306,12 @@ pub fn Volume.old_volume_is_removable(edit self) -> Bool fails Problem uses Devi
 }
 
 fn Volume.of(take catalog: Catalog) -> Volume {
-  Volume { mount_number: catalog.store.generation, catalog, walk: Walk.new() }
+  issuer = Issuer {
+    old_volume: catalog.store.totals.old_volume,
+    mount_number: catalog.store.generation,
+  }
+
+  Volume { catalog, walk: Walk.new(), issuer }
 }
 
 fn Volume.file(edit self, handle: Handle) -> File {
@@ -318,7 +322,7 @@ fn Volume.file(edit self, handle: Handle) -> File {
   claim if @catalog.store.is_busy { fails }
 
   @catalog.store.refuse_if_stopped()
-  if handle.mount_number == @mount_number
+  if handle.issuer == @issuer
       and @catalog.find_node(handle.id) is some(:file(file))
       and file.may_have_name(@catalog.store.totals.directories_left) {
     return file

@@ -31,7 +31,7 @@ pub Problem is Shown {
       :not_directory => "that isn't a directory"
       :is_directory => "that's a directory"
       :invalid_name => "a name has to have 1 to 255 bytes, and can't be . or .."
-      :stale_handle => "the file has been deleted, or was opened before the volume was mounted"
+      :stale_handle => "the file has been deleted, or was opened on another volume or mount"
       :too_large => "a file can't be larger than 2^56 bytes"
       :no_space => "the new disk is full"
       :old_unreadable => "the old volume couldn't be read"
