@@ -13,6 +13,7 @@ None.
 7. The old volume is never changed.
 8. Copying from the old volume never takes the room for writes, and no file's contents take the room for names while a directory is unfinished.
 9. Every file of the old volume arrives under its own name or its substitute, or else the old volume isn't declared removable, unless I deleted it.
+10. A write that's refused changes nothing, and one that succeeds leaves me able to delete.
 
 ## Other rules that a user would notice
 - A name is 1 to 255 bytes of anything but `/`, and isn't `.` or `..`. Repeated and trailing slashes are ignored. A file holds up to 2^56 bytes.

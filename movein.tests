@@ -247,6 +247,7 @@ test "a call that's refused for want of space or of the old volume changes nothi
         volume.outcome(call)
       }
 
+      expect volume.unneeded_blocks() > 0
       if outcome is :refused(:no_space | :old_unreadable) { continue }
       expect outcome == expected_outcome(edit expected, call)
     }
@@ -333,6 +334,31 @@ test "whatever stores a file's contents leaves the rooms free" (seed: u32) {
       }
     }
 
+    audit(edit volume.catalog)
+  }
+}
+
+// On the larger disks, the write's block map takes more than any fixed spare.
+test "the largest write that's accepted leaves the room for names, and room to delete" {
+  (disk_size, at, room) =
+    each((300, 0, 0), (2000, 4095, 500), (16_000, 1 << 40, 0), (16_000, 1, 1000))
+  data = List.filled(disk_size * 4096, u8(1))
+  with OldVolume = observatory(), Device = MemoryDisk.new(disk_size) {
+    var volume = Volume.take_over(Options { room_for_names: room })
+    file = volume.open("/readme")
+    before = volume.unneeded_blocks()
+    for blocks in reverse 1..disk_size {
+      volume.write(file, at, data[..blocks * 4096]) catch :no_space {
+        expect volume.size(file) == 27 and volume.unneeded_blocks() == before
+        continue
+      }
+
+      break
+    }
+
+    expect volume.size(file) - at > data.size / 2
+    volume.expect_rooms(room)
+    volume.remove("/readme")
     audit(edit volume.catalog)
   }
 }
