@@ -99,6 +99,10 @@ pub fn adopt(edit catalog: Catalog, edit file: File, edit span: Span, first: Int
 
   require 0 <= first, first + fetched.size / block_size <= blocks_per_span
 
+  // The blocks fit without the room for writes, or the one for names.
+  proved require fetched.size / block_size + catalog.store.rooms.for_writes
+    < catalog.store.free_for_contents()
+
   // Migration never replaces a block that's already here.
   claim adopts(before, span, file.inherited)
 

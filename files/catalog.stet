@@ -165,6 +165,9 @@ pub fn Catalog.begin(edit self, rows: Size, blocks: Size = 0, adding: Adding = :
   claim @store.is_busy or (fails and not old @store.is_busy)
   claim if succeeds { not old @store.is_busy }
   claim if succeeds and @is_faithful { @is_in_order() }
+  claim if succeeds and adding is :copied_blocks {
+    blocks + @store.rooms.for_writes < @store.free_for_contents()
+  }
 
   @store.begin(rows, blocks, adding)
 }

@@ -60,6 +60,11 @@ pub fn write(edit catalog: Catalog, id: Id, edit file: File, at: Size, data: [u8
     is_written(old catalog, catalog, id, at, at + data.size)
   }
 
+  // Nothing is stored unless all of the data fits without the room for names.
+  claim before put_blocks(_, _, _, _, _) {
+    blocks_in(data.size) < (old catalog.store).free_for_contents()
+  }
+
   if data.is_empty() { return }
   end = Size.of(at + data.size) else fail Problem.too_large
 

@@ -36,7 +36,7 @@ pub type Space {
   // The blocks that the next commit will make available.
   pub readonly held: Int = 0,
 }
-  claim @first_block >= bitmap_start and @search_from >= 0
+  claim @first_block >= bitmap_start and @search_from >= 0 and @held >= 0
   claim every group in @groups { group.stale_copies != 0 or group.committed == group.used }
 
 // The last commit uses this block.

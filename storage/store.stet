@@ -30,7 +30,7 @@ pub data Options {
 // What a change adds, which decides the rooms that it has to leave free.
 pub type Adding = names | written_blocks | copied_blocks
 
-data Rooms { for_names: Size, for_writes: Size }
+pub data Rooms { for_names: Size, for_writes: Size }
 
 fn Rooms.of(options: Options, block_count: Size) -> Rooms {
   sixteenth = block_count / 16
@@ -46,7 +46,7 @@ pub type Store {
   pub readonly generation: Size,
   block_count: Size,
   sync_after_blocks: Size,
-  rooms: Rooms,
+  pub readonly rooms: Rooms,
   // The superblock that a commit writes first. The other one is whole while this one may be torn.
   first_superblock: Size,
   has_uncommitted: Bool,
@@ -143,6 +143,12 @@ pub fn Store.commit(edit self) {
   device.flush()
   @has_uncommitted = false
   @is_busy = false
+}
+
+// The blocks that are free, or will be after a commit, less the room for names while that's kept.
+pub spec fn Store.free_for_contents(self) -> Int {
+  free = @tree.pager.space.available + @tree.pager.space.held
+  if @totals.directories_left > 0 { free - @rooms.for_names } else { free }
 }
 
 // Says whether a change of this many rows and blocks fits, and still leaves enough for a removal,
