@@ -102,15 +102,17 @@ spec fn leads_to(name: [u8], old_id: u64, catalog: Catalog, directory: Id) -> Bo
     and catalog.tables.came_from(target.id, old_id)
 }
 
+spec fn arrives_as(name: [u8]) -> [u8] {
+  opaque
+
+  if is_valid_name(name) { name } else { substitute(name) }
+}
+
 // The entry has arrived under its own name, or if that's invalid, under its substitute.
 spec fn has_name_for(entry: OldEntry, catalog: Catalog, directory: Id) -> Bool {
   entry.name == "."
     or entry.name == ".."
-    or if is_valid_name(entry.name) {
-      leads_to(entry.name, entry.id, catalog, directory)
-    } else {
-      leads_to(substitute(entry.name), entry.id, catalog, directory)
-    }
+    or leads_to(arrives_as(entry.name), entry.id, catalog, directory)
 }
 
 // Each entry is a change of its own, so a directory of any size needs little memory.
@@ -138,11 +140,7 @@ pub fn import_page(edit catalog: Catalog, directory: Id, unfinished: Unfinished)
         and every i in 0..done { has_name_for(listing.entries[i], catalog, directory) }
     }
 
-    if is_valid_name(entry.name) {
-      import_entry(edit catalog, directory, entry)
-    } else if entry.name != "." and entry.name != ".." {
-      import_entry(edit catalog, directory, OldEntry { ..entry, name: substitute(entry.name) })
-    }
+    import_listed(edit catalog, directory, entry)
   }
 
   catalog.begin_removal()
@@ -150,6 +148,26 @@ pub fn import_page(edit catalog: Catalog, directory: Id, unfinished: Unfinished)
   proof if catalog.is_faithful { changes.advance_directory(catalog.tables, directory, rest) }
   catalog.save_node(directory, :directory(rest))
   catalog.end()
+}
+
+// Imports an entry under a valid name, unless it's . or ..
+fn import_listed(edit catalog: Catalog, directory: Id, entry: OldEntry) {
+  proved require if catalog.is_settled() { catalog.tables.is_unfinished(directory) }
+  claim fails or catalog.has_ended_its_changes(old catalog)
+  claim catalog.has_only_migrated(old catalog)
+  claim if catalog.is_settled() { catalog.tables.is_unfinished(directory) }
+  claim if succeeds and catalog.is_settled() { has_name_for(entry, catalog, directory) }
+  claim if succeeds and catalog.is_settled() {
+    every other: OldEntry {
+      if has_name_for(other, old catalog, directory) { has_name_for(other, catalog, directory) }
+    }
+  }
+
+  if is_valid_name(entry.name) {
+    import_entry(edit catalog, directory, entry)
+  } else if entry.name != "." and entry.name != ".." {
+    import_entry(edit catalog, directory, OldEntry { ..entry, name: substitute(entry.name) })
+  }
 }
 
 fn import_entry(edit catalog: Catalog, directory: Id, entry: OldEntry) {
