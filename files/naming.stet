@@ -150,6 +150,9 @@ pub fn remove_tree(edit catalog: Catalog, names: [[u8]]) {
 
     place = Place { directory: doomed.directory, name: doomed.entry.name }
     spec emptied = catalog.tables
+
+    // Nothing is below a file either. Without this, the proof takes minutes, in importers too.
+    prove if catalog.is_settled() { emptied.is_empty(doomed.entry.target.id) }
     unlink(edit catalog, place, doomed.entry.target)
     proof if catalog.is_settled() { go_up(stack, doomed, before, emptied, catalog.tables) }
   }
