@@ -119,6 +119,7 @@ pub fn remove_tree(edit catalog: Catalog, names: [[u8]]) {
   ]
 
   while stack.pop() is some(doomed) {
+    // The function's first three claims hold after every pass, since any of them may fail.
     invariant catalog.has_ended_its_changes(old catalog)
     invariant catalog.keeps_contents(old catalog, none)
     invariant catalog.adds_no_names(old catalog, none)
@@ -139,6 +140,8 @@ pub fn remove_tree(edit catalog: Catalog, names: [[u8]]) {
       directory = importing.abandon(edit catalog, doomed.entry.target.id)
       if catalog.name_after(directory.id, "") is some(entry) {
         stack.push(doomed)
+
+        // The new name is in the directory that the one before it names.
         proof if catalog.is_settled() {
           go_down(stack, before, catalog.tables, Doomed { directory, entry })
         }
