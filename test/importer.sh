@@ -24,7 +24,7 @@ sed -n '/^```stet$/,/^```$/p' "$package/README.md" | grep -v '^```' |
 
 # This one makes every call, through providers of its own.
 release_and_expect 'clear true' <<'END'
-import local/movein { Volume }
+import local/movein { Options, Volume }
 import local/movein/device { Device }
 import local/movein/memory_disk { MemoryDisk }
 import local/movein/memory_old_volume { MemoryOldVolume }
@@ -58,8 +58,8 @@ Counter is OldVolume {
 }
 
 fn make_every_call() {
-  _ = Volume.take_over()
-  var volume = Volume.mount(), bytes = [u8(0); 5]
+  _ = Volume.take_over(Options { room_for_names: 10 })
+  var volume = Volume.mount(Options { room_for_writes: 0 }), bytes = [u8(0); 5]
   volume.make_directory("/nights")
   log = volume.create("/nights/log")
   volume.write(log, 0, "clear skies")
