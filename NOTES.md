@@ -12,20 +12,29 @@ None.
 6. After a power cut I get the volume as it was at some moment since my last sync, and the walk goes on from there.
 7. The old volume is never changed.
 8. Copying from the old volume never takes the room for writes, and no file's contents take the room for names while a directory is unfinished.
-9. Every file of the old volume arrives under its own name or its substitute, or else the old volume isn't declared removable, unless I deleted it.
-10. A write that's refused changes nothing, and one that succeeds leaves me able to delete.
+9. Every file and symbolic link of the old volume arrives under its own name or its substitute, or else the old volume isn't declared removable, unless I deleted it. The exception is a symbolic link in a directory that version 1 finished.
+10. A write that's refused changes nothing, and one that succeeds leaves me able to delete, resize and set attributes.
+11. Each attribute and target is the old volume's until one of my calls changes it. No import, read or step of the walk changes one, or undoes my change. Names that share a file share its attributes.
+12. After a power cut, a change and the times that it set are both there or both missing, and a new symbolic link has its whole target or doesn't exist.
+13. Once the old volume is declared removable, every attribute and target reads the same without it.
+14. A symbolic link is never followed, and its target is never rewritten. A target counts as contents in all of these rules.
+15. A disk from version 1 mounts, its move goes on, and I can delete and resize however full it is. What it already holds has time 0, and owner and group 0.
 
 ## Other rules that a user would notice
 - A name is 1 to 255 bytes of anything but `/`, and isn't `.` or `..`. Repeated and trailing slashes are ignored. A file holds up to 2^56 bytes.
 - An unfinished directory depends on the old volume even if it turns out to be empty. An empty file doesn't, nor does one whose old blocks have all been read, replaced or cut off.
-- If the old volume has one name for two files, or a directory with two names, the directory that lists it fails with `:old_invalid`. That, or an unreadable page of its listing, keeps every name there from being opened, and holds up the move. `remove_tree` gives up any directory but the root, or a provider in front of the old volume can rename or hide the entry.
+- If the old volume has one name for two files, a directory with two names, or one id for things of two kinds, the directory that lists it fails with `:old_invalid`. That, or an unreadable page of its listing, keeps every name there from being opened, and holds up the move. `remove_tree` gives up any directory but the root, or a provider in front of the old volume can rename or hide the entry.
 - A substitute is only cut short for a whole, valid UTF-8 character. If it's the same as another name of the same file in that directory, the two become one name.
 - The old volume's identity is checked before every listing and read, and another volume fails with `:wrong_old_volume`.
 - A deleted file whose link count promises more names keeps its space, and its handles, until those names have been found and deleted or every directory is finished. In the second case, the walk frees it.
 - Renaming a name onto another name of the same file does nothing, as in POSIX.
 - A write needs free space for all of its data and some to spare, even if it replaces as much. No space is set aside for what's still to move, so the walk can fail with `:no_space`, and goes on once there's room.
 - A default room is a sixteenth of the disk as it was at `take_over`, since a volume doesn't grow with its disk.
-- On a full disk you can still read, resize and delete in directories that have been imported.
+- On a full disk you can still read, resize, delete and set attributes in directories that have been imported.
+- A call reads the clock once, as it starts, so every time that it sets is the same.
+- If the power fails in `remove_tree`, a directory that's left has the new time if it lost a name, or if the rest of its listing was given up.
+- A new target may hold any bytes, and is stored like a write, so it needs a block and may use the room for writes. An old target may be empty, and then doesn't depend on the old volume.
+- A symbolic link can be renamed over a file, and a file over a link. A trailing slash doesn't make a call follow one.
 - `dependents` also names what has been imported of an unfinished directory, after that directory.
 - Blocks of zeros take no space.
 - A damaged superblock is harmless while the other is whole. A damaged block of the bitmap that's in use makes `mount` fail with `:damaged`, and there's no repair.
