@@ -3,12 +3,14 @@
 
 pub module
 
-import ./old_volume { Identity, Listing, OldEntry, OldFile, OldVolume }
+import ./attributes { Attributes, Time }
+import ./old_volume { Identity, Listing, OldEntry, OldFile, OldKind, OldVolume }
 
 pub type PageSize = Int where it >= 1
 
 type Inode {
   is_directory: Bool,
+  attributes: Attributes,
   children: Map<List<u8>, Int> = Map(),
   contents: List<u8> = [],
   links: Int = 0,
@@ -18,14 +20,21 @@ type Inode {
 pub shared type MemoryOldVolume {
   serial: u64,
   page_size: PageSize,
-  inodes: List<Inode> = [Inode { is_directory: true }],
+  usual: Attributes,
+  inodes: List<Inode>,
   pub readonly entries_listed: Int = 0,
   pub readonly bytes_read: Int = 0,
 }
 
-// `page_size` is the most entries that one listing holds.
-pub fn MemoryOldVolume.new(serial: u64 = 1, page_size: PageSize = 256) -> MemoryOldVolume {
-  MemoryOldVolume { serial, page_size }
+// `page_size` is the most entries that one listing holds. Everything has the `usual` attributes
+// until it's given others.
+pub fn MemoryOldVolume.new(
+  serial: u64 = 1,
+  page_size: PageSize = 256,
+  usual: Attributes = Attributes { modified: Time { seconds: 0 }, mode: 0o755, owner: 0, group: 0 },
+) -> MemoryOldVolume {
+  root = Inode { is_directory: true, attributes: usual }
+  MemoryOldVolume { serial, page_size, usual, inodes: [root] }
 }
 
 // Each of these three also makes any directories above the new name.
@@ -33,7 +42,7 @@ pub fn MemoryOldVolume.new(serial: u64 = 1, page_size: PageSize = 256) -> Memory
 pub fn MemoryOldVolume.add_directory(edit self, path: [u8]) { _ = @make_directories(path) }
 
 pub fn MemoryOldVolume.add_file(edit self, path: [u8], take contents: List<u8>) {
-  @inodes.push(Inode { is_directory: false, contents })
+  @inodes.push(Inode { is_directory: false, attributes: @usual, contents })
   @add_name(path, @inodes.size - 1)
 }
 
@@ -45,6 +54,11 @@ pub fn MemoryOldVolume.add_link(edit self, existing: [u8], path: [u8]) {
 pub fn MemoryOldVolume.add_outside_link(edit self, path: [u8]) {
   id = @find(path)
   @inodes[id].links += 1
+}
+
+pub fn MemoryOldVolume.set_attributes(edit self, path: [u8], given: Attributes) {
+  id = @find(path)
+  @inodes[id].attributes = given
 }
 
 // Makes a file's contents or a directory's listing fail, or work again.
@@ -69,7 +83,10 @@ fn MemoryOldVolume.make_directories(edit self, path: [u8]) -> Int {
     if name.is_empty() { continue }
     unused = @inodes.size
     child = @inodes[id].children.get_or_insert(name, unused)
-    if child == unused { @inodes.push(Inode { is_directory: true }) }
+    if child == unused {
+      @inodes.push(Inode { is_directory: true, attributes: @usual })
+    }
+
     if not @inodes[child].is_directory { panic("a path on the old volume goes through a file") }
     id = child
   }
@@ -93,13 +110,19 @@ fn readable(inodes: [Inode], id: u64) -> read Inode? {
 
 fn MemoryOldVolume.entry(self, name: [u8], id: Int) -> OldEntry {
   inode = @inodes[id]
-  if inode.is_directory { return OldEntry { name, id: u64(id), kind: :directory } }
-  file = OldFile { size: inode.contents.size, links: inode.links }
-  OldEntry { name, id: u64(id), kind: :file(file) }
+  kind: OldKind = if inode.is_directory {
+    :directory
+  } else {
+    :file(OldFile { size: inode.contents.size, links: inode.links })
+  }
+
+  OldEntry { name, id: u64(id), kind, attributes: inode.attributes }
 }
 
 pub MemoryOldVolume is OldVolume {
-  fn identify(self) -> OldVolume.identify { :found(Identity { volume: @serial, root: 0 }) }
+  fn identify(self) -> OldVolume.identify {
+    :found(Identity { volume: @serial, root: 0, root_attributes: @inodes[0].attributes })
+  }
 
   fn list(edit self, directory: u64, cursor: u64) -> OldVolume.list {
     inode = readable(@inodes, directory) else return :failed

@@ -37,3 +37,15 @@ test "an id, a cursor or an offset that the volume doesn't have is a failure" {
   expect OldVolume.read_file(unknown, 0, edit bytes) is :failed
   expect OldVolume.read_file(1, 3, edit bytes) is :failed
 }
+
+test "the root and each entry have their attributes, which linked names share" {
+  OldVolume.add_file("/a", "stars")
+  OldVolume.add_link("/a", "/b")
+  given = Attributes { modified: Time { seconds: -5, nanoseconds: 1 }, mode: 0, owner: 1, group: 2 }
+  OldVolume.set_attributes("/a", given)
+  expect listing(0, 0).entries.map(entry => entry.attributes) == [given, given]
+  expect OldVolume.identify() is :found(before) and before.root_attributes == OldVolume.usual
+
+  OldVolume.set_attributes("/", given)
+  expect OldVolume.identify() is :found(after) and after.root_attributes == given
+}

@@ -2,8 +2,11 @@
 
 pub module
 
+import ./attributes { Attributes }
+
 // `volume` tells this volume from any other, as a serial number does. `root` is its top directory.
-pub data Identity { volume: u64, root: u64 }
+// Only `take_over` looks at the root's attributes, so a provider can keep them from its first call.
+pub data Identity { volume: u64, root: u64, root_attributes: Attributes }
 
 // How many names a file has. It must never be too low, so if you don't know it, give
 // `Int.max_value()`. With a count that's too high, deleting the file frees no space until every
@@ -15,7 +18,7 @@ pub type OldKind = directory | file(OldFile)
 
 // The id is an inode number. Two entries have the same one only if they're names of the same file.
 // The name may be any bytes, and gets a substitute if the new volume can't hold it.
-pub data OldEntry { name: List<u8>, id: u64, kind: OldKind }
+pub data OldEntry { name: List<u8>, id: u64, kind: OldKind, attributes: Attributes }
 
 // Some of a directory's entries, in any order, and the cursor for the rest if there may be more.
 pub data Listing { entries: List<OldEntry>, next: u64? }

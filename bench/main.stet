@@ -1,11 +1,13 @@
 // Times a move of a million small files, and of two gigabytes in large ones.
 
 import movein { Volume }
+import movein/attributes { Attributes, Time }
 import movein/device { Device }
 import movein/memory_disk { MemoryDisk }
 import movein/old_volume { Identity, Listing, OldEntry, OldFile, OldVolume }
 
 const page_size = 256
+const usual = Attributes { modified: Time { seconds: 100 }, mode: 0o750, owner: 7, group: 8 }
 
 // An old volume that's worked out as it's read. The root is 0, its directories count from 1, and
 // every hundredth file in each is linked into all the others.
@@ -15,17 +17,24 @@ fn Generated.entry(self, directory: Int, index: Int) -> OldEntry {
   // The names aren't in order, as on a real volume.
   name = "frame-{index * 7919 % 1_000_003}".into_bytes()
   if directory == 0 {
-    return OldEntry { name, id: u64(index + 1), kind: :directory }
+    return OldEntry { name, id: u64(index + 1), kind: :directory, attributes: usual }
   }
 
   is_shared = index % 100 == 99
   id = ((if is_shared { 1 } else { directory }) << 32) + index
   links = if is_shared { @directories } else { 1 }
-  OldEntry { name, id: u64(id), kind: :file(OldFile { size: @file_size, links }) }
+  OldEntry {
+    name,
+    id: u64(id),
+    kind: :file(OldFile { size: @file_size, links }),
+    attributes: usual,
+  }
 }
 
 Generated is OldVolume {
-  fn identify(self) -> OldVolume.identify { :found(Identity { volume: 1, root: 0 }) }
+  fn identify(self) -> OldVolume.identify {
+    :found(Identity { volume: 1, root: 0, root_attributes: usual })
+  }
 
   fn list(self, directory: u64, cursor: u64) -> OldVolume.list {
     count = if directory == 0 { @directories } else { @files_each }

@@ -50,7 +50,12 @@ pub fn start(options: Options) -> Catalog {
 
   identity = source.identify()
   var catalog = Catalog.start(identity.volume, options)
-  root = OldEntry { name: [], id: identity.root, kind: :directory }
+  root = OldEntry {
+    name: [],
+    id: identity.root,
+    kind: :directory,
+    attributes: identity.root_attributes,
+  }
 
   // Everything else that's proved about the tables starts from this.
   proof changes.add_root(root)

@@ -2,11 +2,13 @@
 // one to watch it or break it.
 
 import random
+import ../attributes { Attributes }
 import ../old_volume { Identity, Listing, OldEntry, OldFile, OldVolume }
 
 // An inode's number is its place in the list, and the root's is 0.
 pub data Inode {
   is_directory: Bool,
+  attributes: Attributes,
   children: List<(Text, Int)> = [],
   contents: List<u8> = [],
   links: Int = 1,
@@ -51,11 +53,13 @@ fn AwkwardOldVolume.entry(self, name: Str, number: Int) -> OldEntry {
   inode = @inodes[number]
   file = OldFile { size: inode.contents.size, links: inode.links.saturating_add(@extra_links) }
   kind: old_volume.OldKind = if inode.is_directory { :directory } else { :file(file) }
-  OldEntry { name: name.bytes, id: @id_of(number), kind }
+  OldEntry { name: name.bytes, id: @id_of(number), kind, attributes: inode.attributes }
 }
 
 pub AwkwardOldVolume is OldVolume {
-  fn identify(self) -> OldVolume.identify { :found(Identity { volume: ~@mask, root: @id_of(0) }) }
+  fn identify(self) -> OldVolume.identify {
+    :found(Identity { volume: ~@mask, root: @id_of(0), root_attributes: @inodes[0].attributes })
+  }
 
   fn list(self, directory: u64, cursor: u64) -> OldVolume.list {
     number = @number_of(directory)

@@ -3,7 +3,7 @@ import ../memory_disk { MemoryDisk }
 import ../memory_old_volume { MemoryOldVolume }
 import ../movein { Volume }
 import ../old_volume { Identity, Listing, OldEntry, OldFile, OldVolume, Unplugged }
-import ./helpers { names_in, observatory }
+import ./helpers { names_in, observatory, usual }
 
 with Device = MemoryDisk.new(1000), OldVolume = observatory()
 
@@ -65,7 +65,7 @@ test "a different old volume is refused" {
 }
 
 fn answer_with(names: [Str]) -> OldVolume.list {
-  entries = names.map(name => OldEntry { name: name.bytes, id: 99, kind: :directory })
+  entries = names.map(name => empty_directory(name, 99))
   :listed(Listing { entries, next: none })
 }
 
@@ -76,15 +76,25 @@ test "the old volume's . and .. are passed over" {
 }
 
 fn empty_file(name: Str, id: u64) -> OldEntry {
-  OldEntry { name: name.bytes, id, kind: :file(OldFile { size: 0, links: Int.max_value() }) }
+  OldEntry {
+    name: name.bytes,
+    id,
+    kind: :file(OldFile { size: 0, links: Int.max_value() }),
+    attributes: usual,
+  }
 }
 
 fn empty_directory(name: Str, id: u64) -> OldEntry {
-  OldEntry { name: name.bytes, id, kind: :directory }
+  OldEntry { name: name.bytes, id, kind: :directory, attributes: usual }
 }
 
 test "a listing starts at the root that the old volume names, and goes on past an empty page" {
-  OldVolume.identify.answer_next(:found(Identity { volume: 1, root: 1 << 40 }))
+  OldVolume.identify.answer_next(:found(Identity {
+    volume: 1,
+    root: 1 << 40,
+    root_attributes: usual,
+  }))
+
   var volume = Volume.take_over()
   OldVolume.list.answer_next(:listed(Listing { entries: [], next: u64.max_value() }))
   OldVolume.list.answer_next(:listed(Listing { entries: [empty_file("a", 0)], next: none }))

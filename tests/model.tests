@@ -3,6 +3,7 @@
 
 import crc
 import random
+import ../attributes { Attributes, Time }
 import ../movein { Problem }
 import ./awkward { AwkwardOldVolume, Inode }
 import ./helpers { noise }
@@ -152,7 +153,8 @@ fn arrives_as(name: Str) -> Text {
 
 // Makes a random old volume, with many hard links, and the model of it.
 pub fn random_old_volume(edit rng: random.Rng) -> (AwkwardOldVolume, Model) {
-  var inodes: List<Inode> = [Inode { is_directory: true }], numbers = Map.of_pairs([(Text(), 0)])
+  var inodes: List<Inode> = [Inode { is_directory: true, attributes: some_attributes(edit rng) }]
+  var numbers = Map.of_pairs([(Text(), 0)])
   var model = Model { items: Map.of_pairs([("", Item.directory(0))]) }
   for _ in 0..rng.below(40) {
     parent = model.some_directory(edit rng)
@@ -161,8 +163,9 @@ pub fn random_old_volume(edit rng: random.Rng) -> (AwkwardOldVolume, Model) {
     if model.items.has(path) { continue }
     existing = model.old_path(edit rng)
     numbers[path] = inodes.size
+    given = some_attributes(edit rng)
     if rng.chance(0.35) {
-      inodes.push(Inode { is_directory: true })
+      inodes.push(Inode { is_directory: true, attributes: given })
       model.items[path] = :directory(numbers[path])
     } else if model.items.get(existing) is some(:file(number)) {
       numbers[path] = numbers[existing]
@@ -172,7 +175,8 @@ pub fn random_old_volume(edit rng: random.Rng) -> (AwkwardOldVolume, Model) {
       contents = noise(some_offset(edit rng), rng.below(1000))
 
       // Some files also have a name outside the tree.
-      inodes.push(Inode { is_directory: false, contents, links: 1 + Int(rng.chance(0.2)) })
+      links = 1 + Int(rng.chance(0.2))
+      inodes.push(Inode { is_directory: false, attributes: given, contents, links })
       model.items[path] = :file(model.add_contents(contents))
     }
 
@@ -242,4 +246,21 @@ fn some_offset(edit rng: random.Rng) -> Size {
 fn some_data(edit rng: random.Rng) -> List<u8> {
   size = max(some_offset(edit rng), 1)
   if rng.chance(0.2) { List.filled(size, u8(0)) } else { rng.bytes(size) }
+}
+
+fn some_attributes(edit rng: random.Rng) -> Attributes {
+  seconds = [0, -1, Int.min_value(), Int.max_value(), Int.wrap(rng.next())][rng.below(5)]
+  Attributes {
+    modified: Time {
+      seconds,
+      nanoseconds: [0, 999_999_999, rng.below(1_000_000_000)][rng.below(3)],
+    },
+    mode: [0, 0o7777, rng.below(0o10000)][rng.below(3)],
+    owner: some_owner(edit rng),
+    group: some_owner(edit rng),
+  }
+}
+
+fn some_owner(edit rng: random.Rng) -> u32 {
+  [0, u32.max_value(), u32.wrap(rng.next())][rng.below(3)]
 }

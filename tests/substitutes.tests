@@ -8,7 +8,7 @@ import ../memory_old_volume { MemoryOldVolume }
 import ../movein { Volume }
 import ../old_volume { Listing, OldEntry, OldFile, OldVolume }
 import ./awkward { AwkwardOldVolume, Inode }
-import ./helpers { names_in }
+import ./helpers { names_in, usual }
 
 with Device = MemoryDisk.new(1000), OldVolume = MemoryOldVolume.new()
 
@@ -36,12 +36,12 @@ test "a name that's too long arrives under a substitute, which is then an ordina
 // files.
 fn old_root(children: [(Text, Int)]) -> AwkwardOldVolume {
   var inodes: List<Inode> = [
-    Inode { is_directory: true, children },
-    Inode { is_directory: true, children: [("f", 5)] },
+    Inode { is_directory: true, attributes: usual, children },
+    Inode { is_directory: true, attributes: usual, children: [("f", 5)] },
   ]
 
   for number in 2..=5 {
-    inodes.push(Inode { is_directory: false, contents: "file {number}".bytes })
+    inodes.push(Inode { is_directory: false, attributes: usual, contents: "file {number}".bytes })
   }
 
   var rng = random.new(each(0..4))
@@ -79,7 +79,7 @@ test "a substitute that clashes with another file's name is reported, and neithe
 fn name_for(name: [u8]) -> List<u8> {
   with Device = MemoryDisk.new(100) {
     var volume = Volume.take_over()
-    entry = OldEntry { name, id: 7, kind: :file(OldFile { size: 0, links: 1 }) }
+    entry = OldEntry { name, id: 7, kind: :file(OldFile { size: 0, links: 1 }), attributes: usual }
     OldVolume.list.answer_next(:listed(Listing { entries: [entry], next: none }))
     [arrived] = volume.list("/") else panic("it didn't arrive, or not alone")
     _ = volume.open(arrived.name)
