@@ -156,7 +156,7 @@ fn set_format_version(block: Size, version: u8) {
 
 test "a volume in another version of the format isn't mounted or overwritten" {
   _ = new_store()
-  for block in 0..2 { set_format_version(block, '2') }
+  for block in 0..2 { set_format_version(block, '3') }
   expect Store.mount(Options {}) fails :other_version
   expect new_store() fails :other_version
 }
@@ -165,10 +165,11 @@ type Harm = unharmed | torn | wiped
 
 test "a disk is only taken for blank if a first commit could have left it so" (version: u8) {
   _ = new_store()
-  is_ours = each(true, false) or version == '1'
+  written = each(version, '1', '2')
+  is_ours = written is '1' | '2'
   harms = [each(Harm.all), each(Harm.all)]
   for block, harm in harms {
-    if not is_ours { set_format_version(block, version) }
+    set_format_version(block, written)
     if harm is :torn { Device.damage(block, 20) }
     if harm is :wiped { device.store(block, [u8(0); block_size]) }
   }

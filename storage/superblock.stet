@@ -9,7 +9,8 @@ import ./space { Summary }
 
 // Every version of the format starts with its name, and then a character for the version.
 const format_name = "move-in"
-const magic = "{format_name}1"
+const magic = "{format_name}2"
+const first_magic = "{format_name}1"
 const checksum_at = block_size - 4
 
 // What the file system keeps beside its rows.
@@ -71,18 +72,23 @@ pub fn find() -> (Superblock, Size)? {
   if copies.max_by(found => found.0.generation) is some(newest) { return newest }
 
   for bytes in both.chunks(block_size) {
-    if bytes.starts_with(format_name) and not bytes.starts_with(magic) {
+    if bytes.starts_with(format_name) and not has_known_version(bytes) {
       fail Problem.other_version
     }
   }
 
   // A first commit that's cut short may tear block 0, but only writes block 1 once that's whole.
-  if both[block_size..].starts_with(magic) { fail Problem.damaged }
+  if has_known_version(both[block_size..]) { fail Problem.damaged }
   none
 }
 
+// Version 2 only adds kinds of row, so a disk from version 1 is read as it is.
+fn has_known_version(bytes: [u8]) -> Bool {
+  bytes.starts_with(magic) or bytes.starts_with(first_magic)
+}
+
 fn decode(bytes: [u8]) -> Superblock? {
-  if not bytes.starts_with(magic) { return none }
+  if not has_known_version(bytes) { return none }
   if bytes.load_le32(checksum_at) != crc.crc32c(0, bytes[..checksum_at]) { return none }
   Superblock {
     generation: try size_at(bytes, 8),
