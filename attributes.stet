@@ -8,6 +8,11 @@ pub type Nanoseconds = Int where 0 <= it < 1_000_000_000
 // Neither of std's times holds all that a file system can.
 pub data Time { seconds: Int, nanoseconds: Nanoseconds = 0 }
 
+pub fn Time.of(moment: Moment) -> Time {
+  micros = moment.micros()
+  Time { seconds: micros.floor_div(1_000_000), nanoseconds: micros.floor_mod(1_000_000) * 1000 }
+}
+
 // It's kept, but not enforced.
 pub type Mode = Int where 0 <= it <= 0o7777
 

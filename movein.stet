@@ -2,10 +2,12 @@
 // being used.
 //
 // A Volume reaches its disk through the port Device, and the old volume through the port OldVolume.
-// A path is bytes, with / between its names, and always starts at the root.
+// It takes the present time from Clock. A path is bytes, with / between its names, and always
+// starts at the root.
 
 pub module
 
+import ./attributes { Attributes, Time }
 import ./device { Device }
 import ./files/catalog { Catalog, Target }
 import ./files/contents
@@ -31,7 +33,7 @@ pub type Kind = node.Kind
 pub data Entry { name: List<u8>, kind: Kind }
 
 // Two names have the same id exactly if they share a file. A directory's size is 0.
-pub data Info { id: Int, kind: Kind, size: Size }
+pub data Info { id: Int, kind: Kind, size: Size, attributes: Attributes }
 
 // What's known to need the old volume. The files and blocks can rise as directories are imported.
 pub data Progress { directories_left: Size, files_left: Size, blocks_left: i128 }
@@ -124,7 +126,7 @@ pub fn Volume.info(edit self, path: [u8]) -> Info fails Problem uses Device, Old
 
   target = @resolve(path)
   size = if target.kind is :file { @catalog.file(target.id).size } else { 0 }
-  Info { id: Int(target.id), kind: target.kind, size }
+  Info { id: Int(target.id), kind: target.kind, size, attributes: @catalog.attributes(target) }
 }
 
 // Lists a directory in the order of its names' bytes. To take a large one in parts, give a limit,
@@ -206,19 +208,19 @@ pub fn Volume.resize(edit self, handle: Handle, size: Size) fails Problem uses D
 }
 
 // Makes an empty file. It fails if the name exists, even if only the old volume knew it so far.
-pub fn Volume.create(edit self, path: [u8]) -> Handle fails Problem uses Device, OldVolume {
+pub fn Volume.create(edit self, path: [u8]) -> Handle fails Problem uses Clock, Device, OldVolume {
   claim @adds_only(old self, path)
   claim if succeeds and @is_settled() { @target_at(path)?.id == result.id }
 
   names = @split(path)
-  Handle { id: naming.create(edit @catalog, names, :file(File {})), issuer: @issuer }
+  Handle { id: naming.create(edit @catalog, names, :file(File {}), now()), issuer: @issuer }
 }
 
-pub fn Volume.make_directory(edit self, path: [u8]) fails Problem uses Device, OldVolume {
+pub fn Volume.make_directory(edit self, path: [u8]) fails Problem uses Clock, Device, OldVolume {
   claim @adds_only(old self, path)
   claim if succeeds and @is_settled() { @target_at(path) is not none }
 
-  _ = naming.create(edit @catalog, @split(path), :directory(none))
+  _ = naming.create(edit @catalog, @split(path), :directory(none), now())
 }
 
 // Gives a file another name.
@@ -304,6 +306,8 @@ pub fn Volume.old_volume_is_removable(edit self) -> Bool fails Problem uses Devi
   @sync()
   true
 }
+
+fn now() -> Time { Time.of(Clock.now()) }
 
 fn Volume.of(take catalog: Catalog) -> Volume {
   issuer = Issuer {

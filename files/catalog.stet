@@ -1,23 +1,25 @@
 // The file system's tables, which all share the store's tree. Nothing else can change the store.
 
-part links, spans
+part links, node_attributes, spans
 
+import ../attributes { Attributes }
 import ../old_volume { OldEntry }
 import ../storage/page { Key, max_tail_size }
 import ../storage/pager { Pointer }
 import ../storage/store { Adding, Options, Store }
 import ../storage/superblock { Totals }
 import ../storage/tree { Found }
+import ./attribute_table { AttributeTable }
 import ./block_map
 import ./file_data { BlockMaps, FileData }
-import ./node { File, Id, Kind, Node }
+import ./node { File, Id, Kind, Node, Row }
 import ./span { Span }
 import ./tables { Name, Tables }
 
 // A key's head is a table and an id.
 //
 //   table                id          tail       value
-//   nodes                node                   the node
+//   nodes                node                   the node and its attributes
 //   names                directory   name       id and kind
 //   spans                file        number     where its blocks are
 //   links                            old id     id
@@ -59,6 +61,7 @@ pub type Catalog {
   // condition of each claim about the tables.
   pub readonly tables: ProofOnly<Tables>,
   pub readonly maps: ProofOnly<BlockMaps>,
+  pub readonly recorded: ProofOnly<AttributeTable> = proof_only(AttributeTable {}),
   queued: ProofOnly<SpecSet<Id>> = proof_only(SpecSet<Id>()),
   pub readonly is_faithful: ProofOnly<Bool>,
 }
@@ -188,14 +191,36 @@ pub fn Catalog.end(edit self) {
 
 pub fn Catalog.commit(edit self) { @store.commit() }
 
+fn Catalog.find_row(edit self, id: Id) -> Row? {
+  claim if @is_faithful { old @is_faithful and (fails or result == @row_of(id)) }
+
+  found = @store.find(key(:nodes, id)).map(row => Row.decode(@store.tree.value(row)))
+  @is_faithful = proof_only(@is_faithful and found == @row_of(id))
+  found
+}
+
+spec fn Catalog.row_of(self, id: Id) -> Row? {
+  Row { node: try @tables.nodes.get(id), recorded: @recorded.by_id.get(id) }
+}
+
+fn Catalog.row(edit self, id: Id) -> Row {
+  claim if @is_faithful { old @is_faithful and (fails or @row_of(id) == result) }
+
+  @find_row(id) else panic("a name or a queue refers to a node that doesn't exist")
+}
+
+fn Catalog.put_row(edit self, id: Id, saved: Row) {
+  var row = [u8(0); node.max_row_size]
+  size = saved.encode(edit row)
+  @store.put(key(:nodes, id), row[..size])
+}
+
 pub fn Catalog.find_node(edit self, id: Id) -> Node? {
   claim if @is_faithful {
     old @is_faithful and (fails or result == @tables.nodes.get(id))
   }
 
-  found = @store.find(key(:nodes, id)).map(row => Node.decode(@store.tree.value(row)))
-  @is_faithful = proof_only(@is_faithful and found == @tables.nodes.get(id))
-  found
+  @find_row(id)?.node
 }
 
 pub fn Catalog.node(edit self, id: Id) -> Node {
@@ -203,7 +228,7 @@ pub fn Catalog.node(edit self, id: Id) -> Node {
     old @is_faithful and (fails or @tables.nodes.get(id) == result)
   }
 
-  @find_node(id) else panic("a name or a queue refers to a node that doesn't exist")
+  @row(id).node
 }
 
 pub fn Catalog.file(edit self, id: Id) -> File {
@@ -216,7 +241,7 @@ pub fn Catalog.file(edit self, id: Id) -> File {
 // Every change to a node comes through these three, which keep the walk's queues and the totals in
 // step with it. Each changes at most two rows.
 
-pub fn Catalog.add_node(edit self, added: Node) -> Id {
+pub fn Catalog.add_node(edit self, added: Node, given: Attributes) -> Id {
   require @store.is_busy
   claim if succeeds and @is_faithful {
     Int(result) == old @tables.next_id and identical(@tables, (old @tables).with_new_node(added))
@@ -225,7 +250,11 @@ pub fn Catalog.add_node(edit self, added: Node) -> Id {
   id = Id(@store.totals.next_id)
   @store.totals.next_id += 1
   @tables = proof_only(Tables { ..@tables, next_id: @store.totals.next_id })
-  @change_node(id, none, added)
+  @recorded = proof_only(
+    AttributeTable { ..@recorded.with_entry(id, given), next_id: @store.totals.next_id },
+  )
+
+  @change_node(id, none, Row { node: added, recorded: given })
   id
 }
 
@@ -233,7 +262,8 @@ pub fn Catalog.save_node(edit self, id: Id, changed: Node) {
   claim if @is_faithful { old @is_faithful }
   claim if succeeds { identical(@tables, (old @tables).with_node(id, changed)) }
 
-  @change_node(id, @node(id), changed)
+  before = @row(id)
+  @change_node(id, before.node, Row { ..before, node: changed })
 }
 
 pub fn Catalog.remove_node(edit self, id: Id) {
@@ -243,20 +273,16 @@ pub fn Catalog.remove_node(edit self, id: Id) {
   @change_node(id, @node(id), none)
 }
 
-fn Catalog.change_node(edit self, id: Id, before: Node?, after: Node?) {
+fn Catalog.change_node(edit self, id: Id, before: Node?, saved: Row?) {
   proved require if @is_faithful {
     before == @tables.nodes.get(id) and Int(id) < @tables.next_id
   }
 
-  claim if succeeds { identical(@tables, (old @tables).with_node(id, after)) }
+  proved require if @is_faithful and saved is some(row) { row.recorded == @recorded.by_id.get(id) }
+  claim if succeeds { identical(@tables, (old @tables).with_node(id, saved?.node)) }
 
-  if after is some(changed) {
-    var row = [u8(0); node.max_row_size]
-    size = changed.encode(edit row)
-    @store.put(key(:nodes, id), row[..size])
-  } else {
-    @store.remove(key(:nodes, id))
-  }
+  after = saved?.node
+  if saved is some(row) { @put_row(id, row) } else { @store.remove(key(:nodes, id)) }
 
   match (queue_for(before), queue_for(after)) {
     (some(queue), none) => {

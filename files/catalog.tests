@@ -1,6 +1,7 @@
 import random
 import ../device { Device }
 import ../memory_disk { MemoryDisk }
+import ../tests/helpers { some_attributes, usual }
 import ./node { Unfinished }
 import ./span { Slot, blocks_per_span }
 
@@ -16,7 +17,7 @@ fn Catalog.left(edit self, id: Id) -> (Int, Int, i128, Bool) {
 
 test "a directory is queued until it's finished" {
   var catalog = open_catalog()
-  id = catalog.add_node(:directory(Unfinished { old_id: 9 }))
+  id = catalog.add_node(:directory(Unfinished { old_id: 9 }), usual)
   expect catalog.left(id) == (1, 0, 0, true)
   catalog.save_node(id, :directory(none))
   expect catalog.left(id) == (0, 0, 0, false)
@@ -24,7 +25,7 @@ test "a directory is queued until it's finished" {
 
 test "a file is queued while it has both a name and missing blocks" {
   var catalog = open_catalog()
-  id = catalog.add_node(:file(File { missing_blocks: 5 }))
+  id = catalog.add_node(:file(File { missing_blocks: 5 }), usual)
   expect catalog.left(id) == (0, 1, 5, true)
   catalog.save_node(id, :file(File { missing_blocks: 5, names: 0 }))
   expect catalog.left(id) == (0, 0, 0, false)
@@ -47,7 +48,7 @@ test "each directory's names are its own, and come in order" {
 
 // The tables as plain maps. The proofs take it that the catalog's reads agree with these.
 type Plain {
-  nodes: Map<Id, Node> = Map(),
+  nodes: Map<Id, Row> = Map(),
   names: Map<(Id, List<u8>), Target> = Map(),
   spans: Map<(Id, Size), Span> = Map(),
   links: Map<u64, Id> = Map(),
@@ -93,7 +94,14 @@ fn Catalog.change_with(edit self, edit plain: Plain, edit rng: random.Rng) {
   match rng.below(8) {
     0 => {
       saved = some_node(edit rng, Int(id) % 2 == 1)
-      @change_node(id, plain.nodes.put(id, saved), saved)
+      if edit plain.nodes.get(id) is some(row) {
+        row.node = saved
+        @save_node(id, saved)
+      } else {
+        recorded: Attributes? = if rng.chance(0.3) { none } else { some_attributes(edit rng) }
+        plain.nodes[id] = Row { node: saved, recorded }
+        @change_node(id, none, plain.nodes[id])
+      }
     }
     1 => if plain.nodes.swap_remove(id) is not none { @remove_node(id) }
     2 | 3 => {
@@ -119,7 +127,7 @@ fn Catalog.change_with(edit self, edit plain: Plain, edit rng: random.Rng) {
 }
 
 fn Catalog.compare_at(edit self, plain: Plain, id: Id, name: [u8], number: Size) {
-  expect @find_node(id) == plain.nodes.get(id)
+  expect @find_row(id) == plain.nodes.get(id)
   expect @find_name(id, name) == plain.names.get((id, copy name))
   later_names = plain.names.keys().filter(other => other.0 == id and other.1[..] > name)
   expect @name_after(id, name)
@@ -171,7 +179,7 @@ test "every read gives back what was last put in the tables, across commits and 
     for old_id in some_old_ids { expect catalog.find_link(old_id) == plain.links.get(old_id) }
     expect catalog.first_link() == plain.links.into_list().min()
     expect catalog.queue()
-      == plain.nodes.filter((_, saved) => saved.needs_old_volume()).keys().sorted()
+      == plain.nodes.filter((_, saved) => saved.node.needs_old_volume()).keys().sorted()
     catalog.begin(rows: 40)
   }
 }

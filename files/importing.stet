@@ -288,7 +288,7 @@ fn add_old_node(edit catalog: Catalog, entry: OldEntry) -> Target {
   }
 
   added = Node.from_old(entry)
-  id = catalog.add_node(added)
+  id = catalog.add_node(added, entry.attributes)
   has_one_name = added is :file(file) and file.undiscovered_names == 0
   if not has_one_name { catalog.put_link(entry.id, id) }
   Target { id, kind: added.kind() }

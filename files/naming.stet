@@ -1,5 +1,6 @@
 // Makes, removes and moves names.
 
+import ../attributes { Attributes, Time }
 import ../problem { Problem }
 import ../storage/store
 import ./catalog { Catalog, Entry, Target }
@@ -17,7 +18,7 @@ type Place { directory: Finished, name: [u8] }
 
 spec fn Place.key(self) -> Name { (@directory.id, @name) }
 
-pub fn create(edit catalog: Catalog, names: [[u8]], created: Node) -> Id {
+pub fn create(edit catalog: Catalog, names: [[u8]], created: Node, now: Time) -> Id {
   proved require created == :file(File {}) or created == :directory(none)
   claim fails or catalog.has_ended_its_changes(old catalog)
   claim catalog.keeps_contents(old catalog, none)
@@ -27,9 +28,11 @@ pub fn create(edit catalog: Catalog, names: [[u8]], created: Node) -> Id {
   }
 
   place = locate_unused(edit catalog, names)
+  above = catalog.attributes(Target { id: place.directory.id, kind: :directory })
+  given = Attributes { ..above, modified: now, mode: node.usual_mode(created.kind()) }
   catalog.begin(rows: 2)
   proof if catalog.is_faithful { changes.create(catalog.tables, place.key(), created) }
-  id = catalog.add_node(created)
+  id = catalog.add_node(created, given)
   catalog.put_name(place.directory.id, place.name, Target { id, kind: created.kind() })
   catalog.end()
   id

@@ -1,5 +1,6 @@
 // What the volume records about each file and directory, and the rules that need nothing else.
 
+import ../attributes { Attributes, Mode, Time }
 import ../device { block_size }
 import ../old_volume { OldEntry, OldFile }
 
@@ -10,6 +11,16 @@ pub const root = Id(1)
 type Count = Int where it >= 0
 
 pub type Kind = file | directory
+
+pub table usual_mode(kind: Kind) -> Mode {
+  :file      => 0o644
+  :directory => 0o755
+}
+
+// What a node that version 1 made has, until a call sets one of its attributes.
+pub fn unrecorded_attributes(kind: Kind) -> Attributes {
+  Attributes { modified: Time { seconds: 0 }, mode: usual_mode(kind), owner: 0, group: 0 }
+}
 
 // Where to go on listing a directory of the old volume.
 pub data Unfinished { old_id: u64, cursor: u64 = 0 }
@@ -83,13 +94,47 @@ pub fn Node.kind(self) -> Kind {
   if self is :file(_) { :file } else { :directory }
 }
 
-// A node's row is all 64-bit numbers, and its length says what it is: seven for a file, two for an
+// A node and then its attributes, which a row from version 1 lacks.
+pub data Row { node: Node, recorded: Attributes? }
+
+// A node is all 64-bit numbers, and their count says what it is: seven for a file, two for an
 // unfinished directory and none for a finished one. So no change to a node lengthens its row.
-pub const max_row_size = 56
+const max_node_size = 56
+
+// It isn't a multiple of 8, so a row's length also says whether it has attributes.
+const attributes_size = 22
+
+pub const max_row_size = max_node_size + attributes_size
 
 // Returns the length of the row.
-pub fn Node.encode(self, edit row: [u8; max_row_size]) -> Size {
-  claim result <= max_row_size and Node.decode(row[..result]) == self
+pub fn Row.encode(self, edit row: [u8; max_row_size]) -> Size {
+  claim result <= max_row_size and Row.decode(row[..result]) == self
+
+  at = @node.encode(edit row)
+  recorded = @recorded else return at
+  row.store_le64(at, u64.wrap(recorded.modified.seconds))
+  row.store_le32(at + 8, u32(recorded.modified.nanoseconds))
+  row.store_le32(at + 12, recorded.owner)
+  row.store_le32(at + 16, recorded.group)
+  row.store_le16(at + 20, u16(recorded.mode))
+  at + attributes_size
+}
+
+pub fn Row.decode(row: [u8]) -> Row {
+  if row.size % 8 == 0 { return Row { node: Node.decode(row), recorded: none } }
+  at = row.size - attributes_size
+  recorded = Attributes {
+    modified: Time { seconds: Int.wrap(row.load_le64(at)), nanoseconds: row.load_le32(at + 8) },
+    owner: row.load_le32(at + 12),
+    group: row.load_le32(at + 16),
+    mode: row.load_le16(at + 20),
+  }
+
+  Row { node: Node.decode(row[..at]), recorded }
+}
+
+fn Node.encode(self, edit row: [u8; max_row_size]) -> Size {
+  claim result <= max_node_size and Node.decode(row[..result]) == self
 
   match self {
     :directory(none) => 0
@@ -106,12 +151,12 @@ pub fn Node.encode(self, edit row: [u8; max_row_size]) -> Size {
       row.store_le64(32, u64(file.inherited))
       row.store_le64(40, u64(file.missing_blocks))
       row.store_le64(48, u64(file.walked))
-      max_row_size
+      56
     }
   }
 }
 
-pub fn Node.decode(row: [u8]) -> Node {
+fn Node.decode(row: [u8]) -> Node {
   match row.size {
     0 => :directory(none)
     16 => :directory(Unfinished { old_id: row.load_le64(0), cursor: row.load_le64(8) })

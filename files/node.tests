@@ -1,5 +1,5 @@
-test "a node reads back from its row" (node: Node) {
+test "a node and its attributes read back from their row" (saved: Row) {
   var row = [u8(0); max_row_size]
-  size = node.encode(edit row)
-  expect Node.decode(row[..size]) == node
+  size = saved.encode(edit row)
+  expect Row.decode(row[..size]) == saved
 }

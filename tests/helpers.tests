@@ -1,9 +1,13 @@
 import random
-import ../attributes { Attributes, Time }
+import ../attributes { Attributes, Mode, Time }
 import ../memory_old_volume { MemoryOldVolume }
 import ../movein { Volume }
 
-pub const usual = Attributes { modified: Time { seconds: 100 }, mode: 0o750, owner: 7, group: 8 }
+pub fn stamp(seconds: Int, mode: Mode, owner: u32, group: u32) -> Attributes {
+  Attributes { modified: Time { seconds }, mode, owner, group }
+}
+
+pub const usual = stamp(100, 0o750, 7, 8)
 
 // Bytes in which no two blocks are alike.
 pub fn noise(size: Size, seed: Int = 0) -> List<u8> {
@@ -25,4 +29,23 @@ pub fn observatory() -> MemoryOldVolume {
 
 pub fn names_in(edit volume: Volume, path: Str) -> Text {
   volume.list(path).map(entry => entry.name.utf8_lossy()).join(" ")
+}
+
+pub fn attributes_of(edit volume: Volume, path: Str) -> Attributes { volume.info(path).attributes }
+
+pub fn some_attributes(edit rng: random.Rng) -> Attributes {
+  seconds = [0, -1, Int.min_value(), Int.max_value(), Int.wrap(rng.next())][rng.below(5)]
+  Attributes {
+    modified: Time {
+      seconds,
+      nanoseconds: [0, 999_999_999, rng.below(1_000_000_000)][rng.below(3)],
+    },
+    mode: [0, 0o7777, rng.below(0o10000)][rng.below(3)],
+    owner: some_owner(edit rng),
+    group: some_owner(edit rng),
+  }
+}
+
+fn some_owner(edit rng: random.Rng) -> u32 {
+  [0, u32.max_value(), u32.wrap(rng.next())][rng.below(3)]
 }

@@ -3,10 +3,9 @@
 
 import crc
 import random
-import ../attributes { Attributes, Time }
 import ../movein { Problem }
 import ./awkward { AwkwardOldVolume, Inode }
-import ./helpers { noise }
+import ./helpers { noise, some_attributes }
 
 pub type Call =
   | create(Text)
@@ -246,21 +245,4 @@ fn some_offset(edit rng: random.Rng) -> Size {
 fn some_data(edit rng: random.Rng) -> List<u8> {
   size = max(some_offset(edit rng), 1)
   if rng.chance(0.2) { List.filled(size, u8(0)) } else { rng.bytes(size) }
-}
-
-fn some_attributes(edit rng: random.Rng) -> Attributes {
-  seconds = [0, -1, Int.min_value(), Int.max_value(), Int.wrap(rng.next())][rng.below(5)]
-  Attributes {
-    modified: Time {
-      seconds,
-      nanoseconds: [0, 999_999_999, rng.below(1_000_000_000)][rng.below(3)],
-    },
-    mode: [0, 0o7777, rng.below(0o10000)][rng.below(3)],
-    owner: some_owner(edit rng),
-    group: some_owner(edit rng),
-  }
-}
-
-fn some_owner(edit rng: random.Rng) -> u32 {
-  [0, u32.max_value(), u32.wrap(rng.next())][rng.below(3)]
 }

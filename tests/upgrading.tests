@@ -5,7 +5,7 @@ import ../memory_disk { MemoryDisk }
 import ../memory_old_volume { MemoryOldVolume }
 import ../movein { Volume }
 import ../old_volume { OldVolume }
-import ./helpers { usual }
+import ./helpers { attributes_of, stamp, usual }
 
 // The first blocks of a disk of 400, as version 1 left it after it took over `two_files()`, listed
 // /a, wrote hello to a new file /new, and synced. The rest are blank.
@@ -39,6 +39,22 @@ test "a disk from version 1 mounts, after which that version refuses it" {
   var volume = Volume.mount()
   expect formats() == ["move-in2", "move-in2"]
   expect volume.read_all("/new") == "hello" and volume.read_all("/b/y") == "old y"
+}
+
+test "what version 1 held has the plain attributes, and what's imported later has its own" {
+  load_sample()
+  var volume = Volume.mount()
+  expect volume.read_all("/new") == "hello"
+  for path in ["/new", "/a/x"] {
+    expect attributes_of(edit volume, path) == stamp(0, 0o644, 0, 0)
+  }
+
+  for path in ["/", "/a", "/b"] {
+    expect attributes_of(edit volume, path) == stamp(0, 0o755, 0, 0)
+  }
+
+  expect attributes_of(edit volume, "/b/y") == usual
+  expect attributes_of(edit volume, "/b") == stamp(0, 0o755, 0, 0)
 }
 
 test "a power cut in the first mount of a disk from version 1 loses nothing" {

@@ -1,0 +1,63 @@
+import clock { FakeClock }
+import ../attributes { Attributes, Mode, Time }
+import ../device { Device }
+import ../memory_disk { MemoryDisk }
+import ../memory_old_volume { MemoryOldVolume }
+import ../movein { Volume }
+import ../old_volume { OldVolume, Unplugged }
+import ./helpers { attributes_of, noise, stamp, usual }
+
+with Device = MemoryDisk.new(400),
+  OldVolume = MemoryOldVolume.new(page_size: 1, usual: usual),
+  Clock = FakeClock { frozen: true }
+
+test "attributes arrive with a name, and stay as they are through reads, the walk and a mount" {
+  frame = Attributes {
+    modified: Time { seconds: 1_700_000_000, nanoseconds: 123_456_789 },
+    mode: 0o440,
+    owner: 4_294_967_295,
+    group: 8,
+  }
+
+  expected = [
+    ("/", stamp(100, 0o1777, 7, 8)),
+    ("/nights", stamp(200, 0o2775, 500, 50)),
+    ("/nights/frame", frame),
+    ("/plates", usual),
+    ("/plates/m31", stamp(-2_000_000_000, 0, 7, 8)),
+  ]
+
+  OldVolume.add_file("/nights/frame", noise(5000))
+  OldVolume.add_file("/plates/m31", "glass")
+  for (path, given) in expected { OldVolume.set_attributes(path, given) }
+
+  var volume = Volume.take_over()
+  expect attributes_of(edit volume, "/nights/frame") == frame
+  expect OldVolume.entries_listed == 2 + 1 and OldVolume.read_file never called
+
+  Clock.ms = 9_000_000
+  expect volume.read_all("/nights/frame") == noise(5000)
+  while volume.step() {}
+  volume = Volume.mount()
+  with OldVolume = Unplugged {} {
+    for (path, given) in expected { expect attributes_of(edit volume, path) == given }
+  }
+}
+
+test "what's made has the present time, its directory's owner and group, and the usual mode" {
+  OldVolume.add_directory("/in")
+  OldVolume.set_attributes("/in", stamp(100, 0o2700, 5, 6))
+  var volume = Volume.take_over()
+  Clock.ms = 1_000_000
+  _ = volume.create("/in/f")
+  volume.make_directory("/in/d")
+  expect attributes_of(edit volume, "/in/f") == stamp(1000, 0o644, 5, 6)
+  expect attributes_of(edit volume, "/in/d") == stamp(1000, 0o755, 5, 6)
+}
+
+test "the present keeps its fraction of a second, before 1970 too" {
+  var volume = Volume.take_over()
+  Clock.ms = -250
+  _ = volume.create("/f")
+  expect attributes_of(edit volume, "/f").modified == Time { seconds: -1, nanoseconds: 750_000_000 }
+}
