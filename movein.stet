@@ -7,7 +7,7 @@
 
 pub module
 
-import ./attributes { Attributes, Time }
+import ./attributes { Attributes, Mode, Time }
 import ./device { Device }
 import ./files/catalog { Catalog, Target }
 import ./files/contents
@@ -127,6 +127,31 @@ pub fn Volume.info(edit self, path: [u8]) -> Info fails Problem uses Device, Old
   target = @resolve(path)
   size = if target.kind is :file { @catalog.file(target.id).size } else { 0 }
   Info { id: Int(target.id), kind: target.kind, size, attributes: @catalog.attributes(target) }
+}
+
+// Sets the attributes that are given, and leaves the others. It only imports the directories above
+// the name.
+pub fn Volume.set_attributes(
+  edit self,
+  path: [u8],
+  modified: Time? = none,
+  mode: Mode? = none,
+  owner: u32? = none,
+  group: u32? = none,
+) fails Problem uses Device, OldVolume {
+  target = @resolve(path)
+  was = @catalog.attributes(target)
+  changed = Attributes {
+    modified: modified else was.modified,
+    mode: mode else was.mode,
+    owner: owner else was.owner,
+    group: group else was.group,
+  }
+
+  if not @catalog.has_room_for_attributes(target.id) { fail Problem.no_space }
+  @catalog.begin_removal()
+  @catalog.save_attributes(target.id, changed)
+  @catalog.end()
 }
 
 // Lists a directory in the order of its names' bytes. To take a large one in parts, give a limit,

@@ -91,7 +91,7 @@ fn Catalog.change_with(edit self, edit plain: Plain, edit rng: random.Rng) {
   other = Id(some_ids[rng.below(some_ids.size)])
   old_id = some_old_ids[rng.below(some_old_ids.size)]
   name = some_name(edit rng)
-  match rng.below(8) {
+  match rng.below(9) {
     0 => {
       saved = some_node(edit rng, Int(id) % 2 == 1)
       if edit plain.nodes.get(id) is some(row) {
@@ -104,6 +104,11 @@ fn Catalog.change_with(edit self, edit plain: Plain, edit rng: random.Rng) {
       }
     }
     1 => if plain.nodes.swap_remove(id) is not none { @remove_node(id) }
+    7 => if edit plain.nodes.get(id) is some(row) {
+      changed = some_attributes(edit rng)
+      row.recorded = changed
+      @save_attributes(id, changed)
+    }
     2 | 3 => {
       plain.names[(id, name)] = Target { id: other, kind: Kind.all[rng.below(2)] }
       @put_name(id, name, plain.names[(id, name)])

@@ -1,5 +1,5 @@
 import clock { FakeClock }
-import ../attributes { Attributes, Mode, Time }
+import ../attributes { Attributes, Time }
 import ../device { Device }
 import ../memory_disk { MemoryDisk }
 import ../memory_old_volume { MemoryOldVolume }
@@ -60,4 +60,34 @@ test "the present keeps its fraction of a second, before 1970 too" {
   Clock.ms = -250
   _ = volume.create("/f")
   expect attributes_of(edit volume, "/f").modified == Time { seconds: -1, nanoseconds: 750_000_000 }
+}
+
+test "each attribute can be set by itself, on the root too, without reading what the name holds" {
+  OldVolume.add_file("/d/f", "stars")
+  (path, entries_above) = each(("/", 0), ("/d", 1), ("/d/f", 2))
+  var volume = Volume.take_over()
+  volume.set_attributes(path, modified: Time { seconds: -5 })
+  expect attributes_of(edit volume, path) == stamp(-5, 0o750, 7, 8)
+  volume.set_attributes(path, mode: 0)
+  expect attributes_of(edit volume, path) == stamp(-5, 0, 7, 8)
+  volume.set_attributes(path, owner: 0)
+  expect attributes_of(edit volume, path) == stamp(-5, 0, 0, 8)
+  volume.set_attributes(path, group: 1)
+  volume.set_attributes(path)
+  expect attributes_of(edit volume, path) == stamp(-5, 0, 0, 1)
+  expect OldVolume.entries_listed == entries_above and OldVolume.read_file never called
+  expect volume.set_attributes("/e", mode: 0) fails :not_found
+}
+
+test "what's set on an unfinished directory needs no old volume, and outlasts its import" {
+  for name in ["a", "b", "c"] { OldVolume.add_file("/d/{name}", "x") }
+  var volume = Volume.take_over()
+  _ = volume.list("/")
+  with OldVolume = Unplugged {} {
+    volume.set_attributes("/d", modified: Time { seconds: 50 }, group: 9)
+  }
+
+  while volume.step() {}
+  expect attributes_of(edit volume, "/d") == stamp(50, 0o750, 7, 9)
+  for name in ["a", "b", "c"] { expect attributes_of(edit volume, "/d/{name}") == usual }
 }

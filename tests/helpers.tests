@@ -31,6 +31,18 @@ pub fn names_in(edit volume: Volume, path: Str) -> Text {
   volume.list(path).map(entry => entry.name.utf8_lossy()).join(" ")
 }
 
+// Writes /ballast a block at a time until that's refused, and then makes files until that is too.
+pub fn fill_disk(edit volume: Volume) {
+  ballast = volume.create("/ballast")
+  loop {
+    volume.write(ballast, volume.size(ballast), [u8(1); 4096]) catch :no_space { break }
+  }
+
+  for number in 0..Int.max_value() {
+    _ = volume.create("/filler-{number}") catch :no_space { return }
+  }
+}
+
 pub fn attributes_of(edit volume: Volume, path: Str) -> Attributes { volume.info(path).attributes }
 
 pub fn some_attributes(edit rng: random.Rng) -> Attributes {

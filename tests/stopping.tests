@@ -20,6 +20,7 @@ test "no call sees or saves a change that was half made" {
   written = Device.blocks_written
 
   expect volume.info("/readme") fails :stopped
+  expect volume.set_attributes("/readme", mode: 0) fails :stopped
   expect volume.list("/") fails :stopped
   expect volume.open("/readme") fails :stopped
   expect volume.read_all("/readme") fails :stopped

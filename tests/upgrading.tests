@@ -1,11 +1,17 @@
 // The disk was written by version 1 of the format, which had no attributes or symbolic links.
 
+import crc
+import ../attributes { Time }
 import ../device { Device }
+import ../files/catalog { Catalog, key }
 import ../memory_disk { MemoryDisk }
 import ../memory_old_volume { MemoryOldVolume }
-import ../movein { Volume }
-import ../old_volume { OldVolume }
-import ./helpers { attributes_of, stamp, usual }
+import ../movein { Options, Volume }
+import ../old_volume { OldVolume, Unplugged }
+import ../storage/page { Key }
+import ../storage/store { Store }
+import ./audit { audit }
+import ./helpers { attributes_of, fill_disk, stamp, usual }
 
 // The first blocks of a disk of 400, as version 1 left it after it took over `two_files()`, listed
 // /a, wrote hello to a new file /new, and synced. The rest are blank.
@@ -54,7 +60,15 @@ test "what version 1 held has the plain attributes, and what's imported later ha
   }
 
   expect attributes_of(edit volume, "/b/y") == usual
-  expect attributes_of(edit volume, "/b") == stamp(0, 0o755, 0, 0)
+
+  volume.set_attributes("/a/x", modified: Time { seconds: 100 })
+  while volume.step() {}
+  volume = Volume.mount()
+  with OldVolume = Unplugged {} {
+    expect attributes_of(edit volume, "/a/x") == stamp(100, 0o644, 0, 0)
+    expect attributes_of(edit volume, "/b") == stamp(0, 0o755, 0, 0)
+    expect volume.read_all("/a/x") == "old x" and volume.old_volume_is_removable()
+  }
 }
 
 test "a power cut in the first mount of a disk from version 1 loses nothing" {
@@ -71,4 +85,69 @@ test "a damaged disk from version 1 isn't taken for a blank one" {
   for block in 0..2 { Device.damage(block, 20) }
   expect Volume.mount() fails :damaged
   expect Volume.take_over() fails :damaged
+}
+
+// Rewrites the synced volume in version 1. The rows are all put back in order, which fills their
+// pages, so that none can be lengthened for free.
+fn rewrite_as_version_1() {
+  var store = Store.mount(Options {}), rows = List<(Int, List<u8>, List<u8>)>()
+  store.begin(rows: 0)
+  while store.seek(Key { head: 0, tail: "" }) is some(found) {
+    head = store.tree.key(found).head
+    tail = copy store.tree.key(found).tail
+    value = store.tree.value(found)
+    is_node = head == key(:nodes, catalog.id_in(head)).head
+    rows.push((head, tail, copy value[..value.size - if is_node { 22 } else { 0 }]))
+    store.remove(Key { head, tail })
+  }
+
+  for (head, tail, value) in rows { store.put(Key { head, tail }, value) }
+  store.end()
+  store.commit()
+
+  var block = [u8(0); 4096]
+  device.load(0, edit block)
+  block[7] = '1'
+  block.store_le32(4092, crc.crc32c(0, block[..4092]))
+  for number in 0..2 { device.store(number, block) }
+  device.flush()
+}
+
+fn close_and_audit(take volume: Volume) {
+  volume.sync()
+  var mounted = Catalog.mount(Options {})
+  audit(edit mounted)
+}
+
+const crowd = 2000
+
+// A volume from version 1, with files in /a, on which attributes have been set until one was
+// refused. It returns that one's path too.
+fn too_full_for_attributes() -> (Volume, Text) {
+  for number in 0..crowd { OldVolume.add_file("/a/{number}", "old") }
+  var volume = Volume.take_over()
+  _ = (volume.list("/a"), volume.list("/b"))
+  volume.sync()
+  rewrite_as_version_1()
+
+  volume = Volume.mount()
+  fill_disk(edit volume)
+  for number in 0..crowd {
+    volume.set_attributes("/a/{number}", owner: 1) catch :no_space {
+      return (volume, "/a/{number}")
+    }
+  }
+
+  panic("the disk never got too full")
+}
+
+test "a full disk from version 1 may refuse to record attributes, but not to change recorded ones" {
+  var (volume, refused) = too_full_for_attributes()
+  expect attributes_of(edit volume, refused) == stamp(0, 0o644, 0, 0)
+  volume.set_attributes("/a/0", group: 2)
+  expect attributes_of(edit volume, "/a/0") == stamp(0, 0o644, 1, 2)
+
+  volume.remove("/ballast")
+  volume.set_attributes(refused, owner: 1)
+  close_and_audit(volume)
 }
