@@ -211,25 +211,26 @@ pub fn Volume.read_all(edit self, path: [u8]) -> List<u8> fails Problem uses Dev
 
 // Writes all of the data or none of it, even if the power fails. A gap before it reads as zeros.
 pub fn Volume.write(edit self, handle: Handle, at: Size, data: [u8]) fails Problem
-    uses Device, OldVolume {
+    uses Clock, Device, OldVolume {
   claim @catalog.keeps_names(old @catalog) and @catalog.keeps_contents(old @catalog, handle.id)
   claim if succeeds and @is_settled() and data.size > 0 {
     contents.is_written(old @catalog, @catalog, handle.id, at, at + data.size)
   }
 
   var file = @file(handle)
-  contents.write(edit @catalog, handle.id, edit file, at, data)
+  contents.write(edit @catalog, handle.id, edit file, at, data, now())
 }
 
 // Cuts a file short, or extends it with zeros.
-pub fn Volume.resize(edit self, handle: Handle, size: Size) fails Problem uses Device, OldVolume {
+pub fn Volume.resize(edit self, handle: Handle, size: Size) fails Problem
+    uses Clock, Device, OldVolume {
   claim @catalog.keeps_names(old @catalog) and @catalog.keeps_contents(old @catalog, handle.id)
   claim if succeeds and @is_settled() {
     contents.is_resized(old @catalog, @catalog, handle.id, size)
   }
 
   var file = @file(handle)
-  contents.resize(edit @catalog, handle.id, edit file, size)
+  contents.resize(edit @catalog, handle.id, edit file, size, now())
 }
 
 // Makes an empty file. It fails if the name exists, even if only the old volume knew it so far.
@@ -249,18 +250,19 @@ pub fn Volume.make_directory(edit self, path: [u8]) fails Problem uses Clock, De
 }
 
 // Gives a file another name.
-pub fn Volume.link(edit self, existing: [u8], path: [u8]) fails Problem uses Device, OldVolume {
+pub fn Volume.link(edit self, existing: [u8], path: [u8]) fails Problem
+    uses Clock, Device, OldVolume {
   claim @adds_only(old self, path)
   claim if succeeds and @is_settled() {
     @target_at(path) is some(file) and @target_at(existing) == file
   }
 
-  naming.link(edit @catalog, @split(existing), @split(path))
+  naming.link(edit @catalog, @split(existing), @split(path), now())
 }
 
 // Moves a name in one step, and replaces a file or an empty directory that's in the way.
 pub fn Volume.rename(edit self, old_path: [u8], new_path: [u8]) fails Problem
-    uses Device, OldVolume {
+    uses Clock, Device, OldVolume {
   claim @adds_only(old self, new_path)
   claim if succeeds and @is_settled() {
     @target_at(new_path) is some(moved)
@@ -268,22 +270,22 @@ pub fn Volume.rename(edit self, old_path: [u8], new_path: [u8]) fails Problem
         or (@target_at(old_path) == moved and @has_only_migrated(old self)))
   }
 
-  naming.rename(edit @catalog, @split(old_path), @split(new_path))
+  naming.rename(edit @catalog, @split(old_path), @split(new_path), now())
 }
 
 // Removes a file's name, or an empty directory.
-pub fn Volume.remove(edit self, path: [u8]) fails Problem uses Device, OldVolume {
+pub fn Volume.remove(edit self, path: [u8]) fails Problem uses Clock, Device, OldVolume {
   claim if succeeds and @is_settled() { @is_deleted(path) }
 
-  naming.remove(edit @catalog, @split(path))
+  naming.remove(edit @catalog, @split(path), now())
 }
 
 // Removes a name and all that's below it. What hasn't been imported yet never is. Like `rm -r`, it
 // may have removed only some of it if the power fails.
-pub fn Volume.remove_tree(edit self, path: [u8]) fails Problem uses Device, OldVolume {
+pub fn Volume.remove_tree(edit self, path: [u8]) fails Problem uses Clock, Device, OldVolume {
   claim if succeeds and @is_settled() { @is_deleted(path) }
 
-  naming.remove_tree(edit @catalog, @split(path))
+  naming.remove_tree(edit @catalog, @split(path), now())
 }
 
 // Does one small piece of the background walk, such as a page of a listing or 256 KiB of a file.

@@ -1,5 +1,6 @@
 // Runs random calls on a volume and on the plain model, with the walk stepping in between.
 
+import clock { FakeClock }
 import random
 import ./memory_disk { MemoryDisk }
 import ./old_volume { Unplugged }
@@ -10,6 +11,14 @@ import ./tests/model { Call, FileCall, Model, Seen, View }
 
 // With these, pages are evicted and commits happen all the time.
 const cramped = Options { cache_blocks: 4, sync_after_blocks: 20 }
+
+with Clock = FakeClock { frozen: true }
+
+// The clock jumps, forward or back, before each call.
+fn next_call(expected: Model, edit rng: random.Rng) -> Call {
+  Clock.ms = rng.between(-1_000_000, 1_000_000) * 1000
+  expected.random_call(edit rng)
+}
 
 type Outcome = done(List<u8>) | refused(Problem)
 
@@ -23,6 +32,8 @@ fn Volume.apply(edit self, call: Call) -> List<u8> {
     :remove_tree(path) => @remove_tree(path)
     :use_file(path, use) => return @use_file(@open(path), use)
     :list(path) => return @list(path).map(entry => entry.name).join("/")
+    :set_attributes(path, given) =>
+      @set_attributes(path, given.modified, given.mode, given.owner, given.group)
   }
 
   []
@@ -64,7 +75,12 @@ fn Volume.view(edit self) -> View {
   var view = View(), first_paths = Map<Int, Text>()
   for path in infos.keys().sorted() {
     first = first_paths.get_or_insert(infos[path].id, path)
-    view[path] = if infos[path].kind is :file { :file(first, @read_all(path)) } else { :directory }
+    seen: Seen = match infos[path].kind {
+      :directory => :directory
+      :file => :file(first, @read_all(path))
+    }
+
+    view[path] = (seen, infos[path].attributes)
   }
 
   view
@@ -101,7 +117,7 @@ test "users see a plain copy of the old volume, which is removable exactly when 
       is_removable = with Device = edit disk {
         for _ in 0..15 {
           while rng.chance(walk_rate) { _ = volume.step() }
-          call = expected.random_call(edit rng)
+          call = next_call(expected, edit rng)
           expect volume.outcome(call) == expected_outcome(edit expected, call)
         }
 
@@ -129,7 +145,7 @@ test "users see a plain copy of the old volume, which is removable exactly when 
 type Held { handle: Handle, number: Int, is_stale: Bool = false }
 
 fn use_held(edit volume: Volume, edit expected: Model, edit held: Held, call: FileCall) {
-  has_name = expected.items.any((_, item) => item == :file(held.number))
+  has_name = expected.items.any((_, item) => item.number == held.number)
   bytes = volume.use_file(held.handle, call) catch :stale_handle {
     expect not has_name
     held.is_stale = true
@@ -140,7 +156,7 @@ fn use_held(edit volume: Volume, edit expected: Model, edit held: Held, call: Fi
   // every directory is finished.
   expect not held.is_stale and (has_name or volume.progress().directories_left > 0)
   expect bytes == expected.use_file(held.number, call)
-  expect volume.size(held.handle) == expected.files[held.number].size
+  expect volume.size(held.handle) == expected.nodes[held.number].contents.size
 }
 
 test "handles that are kept open follow their files, whatever happens to the names" (seed: u32) {
@@ -152,7 +168,7 @@ test "handles that are kept open follow their files, whatever happens to the nam
     var volume = Volume.take_over(cramped)
     for _ in 0..60 {
       while rng.chance(walk_rate) { _ = volume.step() }
-      call = expected.random_call(edit rng)
+      call = next_call(expected, edit rng)
       outcome = volume.outcome(call)
       expect outcome == expected_outcome(edit expected, call)
       if call is :use_file(path, _) and outcome is :done(_) {
@@ -178,7 +194,7 @@ fn work_until_failure(edit rng: random.Rng, start: Model) -> List<Model> {
     loop {
       if rng.chance(0.3) { _ = volume.step() }
       var expected = history[history.size - 1]
-      call = expected.random_call(edit rng)
+      call = next_call(expected, edit rng)
 
       // It isn't atomic, and has a test of its own.
       if call is :remove_tree(_) { continue }
@@ -235,7 +251,7 @@ test "a call that's refused for want of space or of the old volume changes nothi
     ballast = volume.create("/ballast")
     volume.write(ballast, 0, List.filled(rng.between(480, 560) * 4096, u8(1)))
     for _ in 0..80 {
-      call = expected.random_call(edit rng)
+      call = next_call(expected, edit rng)
       if call == :list("") { continue }
       if rng.chance(0.3) {
         _ = volume.step() catch :no_space { true }
@@ -254,6 +270,7 @@ test "a call that's refused for want of space or of the old volume changes nothi
 
     audit(edit volume.catalog)
     volume.remove("/ballast")
+    for call in [Call.create("/ballast"), :remove("/ballast")] { _ = expected.apply(call) }
     expect volume.view() == expected.view()
   }
 }
@@ -307,7 +324,7 @@ test "whatever stores a file's contents leaves the rooms free" (seed: u32) {
         volume.resize(ballast, volume.size(ballast) - rng.below(9) * 4096)
       }
 
-      call = expected.random_call(edit rng)
+      call = next_call(expected, edit rng)
       if call == :list("") { continue }
 
       // An import adds to what's left to copy, so it's done before that's noted.
@@ -365,7 +382,7 @@ test "the largest write that's accepted leaves the room for names, and room to d
 
 // Takes a step of the walk or makes a call. Returns false if the old volume held it up.
 fn try_something(edit volume: Volume, edit expected: Model, edit rng: random.Rng) -> Bool {
-  call = expected.random_call(edit rng)
+  call = next_call(expected, edit rng)
   is_step = rng.chance(0.2)
   outcome = if is_step {
     Outcome.done([u8(volume.step())]) catch failure { :refused(failure) }
@@ -442,15 +459,25 @@ test "an open lists only its own path, however that was renamed, and nothing is 
 
 test "a power cut in remove_tree leaves whole files, and brings back none that had gone" {
   var disk = MemoryDisk.new(1000)
-  with OldVolume = observatory() {
+  var source = observatory()
+  source.add_directory("/nights/empty")
+  for name in ["a", "b", "c"] { source.add_file("/nights/half/{name}", "x") }
+  with OldVolume = edit source {
     var volume = with Device = edit disk { Volume.take_over(Options { cache_blocks: 0 }) }
     with Device = edit disk {
       volume.remove("/nights/jan/m31")
+
+      // This imports only the first page.
+      with OldVolume = Failing { calls_left: 2 } {
+        expect volume.list("/nights/half") fails :old_unreadable
+      }
+
       volume.sync()
     }
 
     before = view_of(disk)
-    disk.fail_after(each(0..50))
+    Clock.ms += 1000
+    disk.fail_after(each(0..80))
     with Device = edit disk {
       volume.remove_tree("/nights") catch :device_failed {}
     }
@@ -458,8 +485,16 @@ test "a power cut in remove_tree leaves whole files, and brings back none that h
     disk.cut_power(each(0..3))
 
     after = view_of(disk)
-    expect after.all((path, seen) => before.get(path) == seen)
+    expect after.all((path, found) => before.get(path)?.0 == found.0)
     expect before.all((path, _) => after.has(path) or path.starts_with("/nights"))
+
+    // A directory has the new time exactly if it has lost a name.
+    for path, found in after {
+      has_lost = before.any((other, _) => other.cut_last('/').0 == path and not after.has(other))
+      was = before[path].1
+      expect found.1 == if has_lost { Attributes { ..was, modified: now() } } else { was }
+    }
+
     with Device = edit disk {
       volume = Volume.mount()
       audit(edit volume.catalog)
@@ -518,7 +553,7 @@ test "a synced write survives the power going off, and then damage to a superblo
 
     disk.cut_power(each(0..6))
     disk.damage(each(0, 1), 20)
-    expect view_of(disk).get("/tonight") == Seen.file("/tonight", "comet")
+    expect view_of(disk).get("/tonight")?.0 == Seen.file("/tonight", "comet")
   }
 }
 
@@ -543,6 +578,10 @@ test "a tall tree on a full disk can be emptied, and gives back every block" {
 
     volume.sync()
     expect volume.catalog.store.tree.height >= 3 and spans > 2000
+    for entry in volume.list("/many") {
+      volume.set_attributes(concat(["/many/", entry.name]), owner: 1)
+    }
+
     volume.resize(scattered, spans * 32 * 4096)
     audit(edit volume.catalog, is_complete: true)
     for entry in volume.list("/") { volume.remove_tree(entry.name) }

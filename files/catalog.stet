@@ -2,7 +2,7 @@
 
 part links, node_attributes, spans
 
-import ../attributes { Attributes }
+import ../attributes { Attributes, Time }
 import ../old_volume { OldEntry }
 import ../storage/page { Key, max_tail_size }
 import ../storage/pager { Pointer }

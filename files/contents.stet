@@ -1,5 +1,6 @@
 // A file's bytes, at any offset. Whatever is past the end of a file in its last block is zero.
 
+import ../attributes { Time }
 import ../device { block_size }
 import ../problem { Problem }
 import ./block_map { blocks_in }
@@ -51,7 +52,7 @@ pub spec fn is_written(before: Catalog, after: Catalog, id: Id, start: Int, end:
 }
 
 // Writes all of the data as one change. What can fail without harm is done before that begins.
-pub fn write(edit catalog: Catalog, id: Id, edit file: File, at: Size, data: [u8]) {
+pub fn write(edit catalog: Catalog, id: Id, edit file: File, at: Size, data: [u8], now: Time) {
   proved require if catalog.is_settled() { catalog.has_in_use(id, file) }
   claim fails or catalog.has_ended_its_changes(old catalog)
   claim catalog.keeps_contents(old catalog, id)
@@ -83,6 +84,7 @@ pub fn write(edit catalog: Catalog, id: Id, edit file: File, at: Size, data: [u8
   put_blocks(edit catalog, id, edit file, middle_start / block_size, middle)
   if tail is some(bytes) { put_blocks(edit catalog, id, edit file, last, bytes) }
   file.size = max(file.size, end)
+  catalog.touch(id, now)
   proof if catalog.is_faithful { changes.change_file(catalog.tables, id, file) }
   catalog.save_node(id, :file(file))
   proof if catalog.is_faithful {
@@ -200,7 +202,7 @@ pub spec fn is_resized(before: Catalog, after: Catalog, id: Id, size: Int) -> Bo
 }
 
 // Cuts a file short, or extends it with zeros. It needs neither free space nor the old volume.
-pub fn resize(edit catalog: Catalog, id: Id, edit file: File, size: Size) {
+pub fn resize(edit catalog: Catalog, id: Id, edit file: File, size: Size, now: Time) {
   proved require if catalog.is_settled() { catalog.has_in_use(id, file) }
   claim fails or catalog.has_ended_its_changes(old catalog)
   claim catalog.keeps_contents(old catalog, id)
@@ -208,7 +210,9 @@ pub fn resize(edit catalog: Catalog, id: Id, edit file: File, size: Size) {
   claim if succeeds and catalog.is_settled() { is_resized(old catalog, catalog, id, size) }
 
   last_block = if size < file.size { cut_block(edit catalog, id, file, size) } else { none }
+  sets_time = size != file.size and catalog.has_room_for_attributes(id)
   catalog.begin_removal()
+  if sets_time { catalog.touch(id, now) }
   if last_block is some(bytes) {
     put_blocks(edit catalog, id, edit file, size / block_size, bytes)
   }

@@ -4,6 +4,7 @@
 // That's why a deleted name can't come back, with no record kept of deletions.
 
 import crc
+import ../attributes { Time }
 import ../old_volume { OldEntry }
 import ../problem { Problem }
 import ../storage/page
@@ -83,8 +84,8 @@ pub fn finish(edit catalog: Catalog, id: Id) -> Finished {
   Finished { id }
 }
 
-// Finishes a directory by giving up the names that haven't been imported.
-pub fn abandon(edit catalog: Catalog, id: Id) -> Finished {
+// Finishes a directory by giving up the names that haven't been imported, which removes them.
+pub fn abandon(edit catalog: Catalog, id: Id, now: Time) -> Finished {
   proved require if catalog.is_settled() { catalog.tables.is_directory(id) }
   claim fails or catalog.has_ended_its_changes(old catalog)
   claim catalog.has_only_migrated(old catalog)
@@ -92,7 +93,9 @@ pub fn abandon(edit catalog: Catalog, id: Id) -> Finished {
   claim if succeeds and catalog.is_settled() { not catalog.tables.is_unfinished(id) }
 
   if catalog.node(id).needs_old_volume() {
+    sets_time = catalog.has_room_for_attributes(id)
     catalog.begin_removal()
+    if sets_time { catalog.touch(id, now) }
     proof if catalog.is_faithful { changes.advance_directory(catalog.tables, id, none) }
     catalog.save_node(id, :directory(none))
     catalog.end()

@@ -1,4 +1,4 @@
-// Makes, removes and moves names.
+// Makes, removes and moves names, and sets the time of each directory that gains or loses one.
 
 import ../attributes { Attributes, Time }
 import ../problem { Problem }
@@ -30,7 +30,8 @@ pub fn create(edit catalog: Catalog, names: [[u8]], created: Node, now: Time) ->
   place = locate_unused(edit catalog, names)
   above = catalog.attributes(Target { id: place.directory.id, kind: :directory })
   given = Attributes { ..above, modified: now, mode: node.usual_mode(created.kind()) }
-  catalog.begin(rows: 2)
+  catalog.begin(rows: 3)
+  catalog.touch(place.directory.id, now)
   proof if catalog.is_faithful { changes.create(catalog.tables, place.key(), created) }
   id = catalog.add_node(created, given)
   catalog.put_name(place.directory.id, place.name, Target { id, kind: created.kind() })
@@ -38,7 +39,7 @@ pub fn create(edit catalog: Catalog, names: [[u8]], created: Node, now: Time) ->
   id
 }
 
-pub fn link(edit catalog: Catalog, existing: [[u8]], names: [[u8]]) {
+pub fn link(edit catalog: Catalog, existing: [[u8]], names: [[u8]], now: Time) {
   claim fails or catalog.has_ended_its_changes(old catalog)
   claim catalog.keeps_contents(old catalog, none)
   claim catalog.adds_no_names(old catalog, name_at(catalog.tables.names, names))
@@ -51,7 +52,8 @@ pub fn link(edit catalog: Catalog, existing: [[u8]], names: [[u8]]) {
   if target.kind is :directory { fail Problem.is_directory }
   place = locate_unused(edit catalog, names)
   file = catalog.file(target.id)
-  catalog.begin(rows: 2)
+  catalog.begin(rows: 3)
+  catalog.touch(place.directory.id, now)
   linked = File { ..file, names: file.names + 1 }
   proof if catalog.is_faithful { changes.link(catalog.tables, place.key(), target.id, linked) }
 
@@ -60,7 +62,7 @@ pub fn link(edit catalog: Catalog, existing: [[u8]], names: [[u8]]) {
   catalog.end()
 }
 
-pub fn remove(edit catalog: Catalog, names: [[u8]]) {
+pub fn remove(edit catalog: Catalog, names: [[u8]], now: Time) {
   claim fails or catalog.has_ended_its_changes(old catalog)
   claim catalog.keeps_contents(old catalog, none)
   claim catalog.adds_no_names(old catalog, none)
@@ -69,7 +71,7 @@ pub fn remove(edit catalog: Catalog, names: [[u8]]) {
   place = locate(edit catalog, names)
   target = place.target(edit catalog) else fail Problem.not_found
   refuse_unless_empty(edit catalog, target)
-  unlink(edit catalog, place, target)
+  unlink(edit catalog, place, target, now)
 }
 
 // A name that's waiting to be removed.
@@ -109,7 +111,7 @@ proof fn go_up(stack: [Doomed], last: Doomed, before: Tables, now: Tables, after
 }
 
 // Removes one name at a time, from the bottom up.
-pub fn remove_tree(edit catalog: Catalog, names: [[u8]]) {
+pub fn remove_tree(edit catalog: Catalog, names: [[u8]], now: Time) {
   claim fails or catalog.has_ended_its_changes(old catalog)
   claim catalog.keeps_contents(old catalog, none)
   claim catalog.adds_no_names(old catalog, none)
@@ -139,19 +141,21 @@ pub fn remove_tree(edit catalog: Catalog, names: [[u8]]) {
     invariant if catalog.is_settled() { is_a_way_down(stack, catalog.tables) }
 
     spec before = catalog.tables
-    if doomed.entry.target.kind is :directory {
-      directory = importing.abandon(edit catalog, doomed.entry.target.id)
-      if catalog.name_after(directory.id, "") is some(entry) {
-        stack.push(doomed)
 
-        // The new name is in the directory that the one before it names.
-        proof if catalog.is_settled() {
-          go_down(stack, before, catalog.tables, Doomed { directory, entry })
-        }
+    // A directory with no imported name goes in one change, even if it's unfinished, so a power cut
+    // can't leave an empty one with a new time.
+    if doomed.entry.target.kind is :directory
+        and catalog.name_after(doomed.entry.target.id, "") is some(entry) {
+      directory = importing.abandon(edit catalog, doomed.entry.target.id, now)
+      stack.push(doomed)
 
-        stack.push(Doomed { directory, entry })
-        continue
+      // The new name is in the directory that the one before it names.
+      proof if catalog.is_settled() {
+        go_down(stack, before, catalog.tables, Doomed { directory, entry })
       }
+
+      stack.push(Doomed { directory, entry })
+      continue
     }
 
     place = Place { directory: doomed.directory, name: doomed.entry.name }
@@ -159,13 +163,13 @@ pub fn remove_tree(edit catalog: Catalog, names: [[u8]]) {
 
     // Nothing is below a file either. Without this, the proof takes minutes, in importers too.
     prove if catalog.is_settled() { emptied.is_empty(doomed.entry.target.id) }
-    unlink(edit catalog, place, doomed.entry.target)
+    unlink(edit catalog, place, doomed.entry.target, now)
     proof if catalog.is_settled() { go_up(stack, doomed, before, emptied, catalog.tables) }
   }
 }
 
 // Replaces whatever has the new name, as POSIX does. An unfinished directory moves unfinished.
-pub fn rename(edit catalog: Catalog, old_names: [[u8]], new_names: [[u8]]) {
+pub fn rename(edit catalog: Catalog, old_names: [[u8]], new_names: [[u8]], now: Time) {
   claim fails or catalog.has_ended_its_changes(old catalog)
   claim catalog.keeps_contents(old catalog, none)
   claim catalog.adds_no_names(old catalog, name_at(catalog.tables.names, new_names))
@@ -194,6 +198,8 @@ pub fn rename(edit catalog: Catalog, old_names: [[u8]], new_names: [[u8]]) {
   }
 
   catalog.begin(rows: 1 + store.rows_per_removal)
+  catalog.touch(source.directory.id, now)
+  catalog.touch(destination.directory.id, now)
   proof if catalog.is_faithful {
     changes.move_name(catalog.tables, source.key(), destination.key(), moved, old_names, new_names)
   }
@@ -269,7 +275,7 @@ fn refuse_unless_empty(edit catalog: Catalog, target: Target) {
   if catalog.name_after(directory.id, "") is not none { fail Problem.not_empty }
 }
 
-fn unlink(edit catalog: Catalog, place: Place, target: Target) {
+fn unlink(edit catalog: Catalog, place: Place, target: Target, now: Time) {
   proved require if catalog.is_settled() {
     catalog.tables.names.get(place.key()) == target
       and (target.kind is :file or catalog.tables.is_empty(target.id))
@@ -289,7 +295,9 @@ fn unlink(edit catalog: Catalog, place: Place, target: Target) {
     }
   }
 
+  sets_time = catalog.has_room_for_attributes(place.directory.id)
   catalog.begin_removal()
+  if sets_time { catalog.touch(place.directory.id, now) }
   proof if catalog.is_faithful { changes.remove_name(catalog.tables, place.key(), target) }
   catalog.remove_name(place.directory.id, place.name)
   release(edit catalog, target)

@@ -17,3 +17,10 @@ pub fn Catalog.save_attributes(edit self, id: Id, changed: Attributes) {
   @put_row(id, Row { node: @node(id), recorded: changed })
   @recorded = proof_only(@recorded.with_entry(id, changed))
 }
+
+// Sets a node's time, within the change that it's the time of.
+pub fn Catalog.touch(edit self, id: Id, now: Time) {
+  row = @row(id)
+  was = row.recorded else node.unrecorded_attributes(row.node.kind())
+  if was.modified != now { @save_attributes(id, Attributes { ..was, modified: now }) }
+}

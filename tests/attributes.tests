@@ -5,7 +5,7 @@ import ../memory_disk { MemoryDisk }
 import ../memory_old_volume { MemoryOldVolume }
 import ../movein { Volume }
 import ../old_volume { OldVolume, Unplugged }
-import ./helpers { attributes_of, noise, stamp, usual }
+import ./helpers { attributes_of, fill_disk, noise, stamp, usual }
 
 with Device = MemoryDisk.new(400),
   OldVolume = MemoryOldVolume.new(page_size: 1, usual: usual),
@@ -90,4 +90,60 @@ test "what's set on an unfinished directory needs no old volume, and outlasts it
   while volume.step() {}
   expect attributes_of(edit volume, "/d") == stamp(50, 0o750, 7, 9)
   for name in ["a", "b", "c"] { expect attributes_of(edit volume, "/d/{name}") == usual }
+}
+
+fn times(edit volume: Volume, paths: [Str]) -> List<Int> {
+  paths.map(path => attributes_of(edit volume, path).modified.seconds)
+}
+
+test "a name that's discovered later has the attributes that were set through another" {
+  OldVolume.add_file("/a/x", "stars")
+  OldVolume.add_link("/a/x", "/b/x")
+  var volume = Volume.take_over()
+  volume.set_attributes("/a/x", mode: 0o600)
+  Clock.ms = 2_000_000
+  volume.write(volume.open("/a/x"), 0, "S")
+  Clock.ms = 3_000_000
+  volume.remove("/a/x")
+  expect OldVolume.entries_listed == 2 + 1
+  expect attributes_of(edit volume, "/b/x") == stamp(2000, 0o600, 7, 8)
+  expect times(edit volume, ["/a", "/b", "/"]) == [3000, 100, 100]
+}
+
+test "only a call that changes something sets a time, even if the clock has gone back" {
+  OldVolume.add_directory("/in")
+  OldVolume.add_directory("/out")
+  OldVolume.set_attributes("/in", stamp(100, 0o750, 5, 6))
+  var volume = Volume.take_over()
+  Clock.ms = 1_000_000
+  file = volume.create("/in/f")
+  expect attributes_of(edit volume, "/in/f") == stamp(1000, 0o644, 5, 6)
+  expect times(edit volume, ["/in"]) == [1000]
+
+  Clock.ms = 2_000_000
+  volume.write(file, 0, "")
+  volume.resize(file, 0)
+  volume.rename("/in/f", "/in/f")
+  expect volume.create("/in/f") fails :already_exists
+  expect times(edit volume, ["/in/f", "/in", "/out", "/"]) == [1000, 1000, 100, 100]
+
+  Clock.ms = 500_000
+  volume.rename("/in/f", "/out/f")
+  expect times(edit volume, ["/in", "/out", "/"]) == [500, 500, 100]
+  expect attributes_of(edit volume, "/out/f") == stamp(1000, 0o644, 5, 6)
+}
+
+test "on a full disk attributes can be set, and resizing and deleting set times" {
+  OldVolume.add_file("/d/x", noise(100))
+  var volume = Volume.take_over()
+  while volume.step() {}
+  fill_disk(edit volume)
+
+  Clock.ms = 7_000_000
+  volume.set_attributes("/d/x", mode: 0o400)
+  volume.resize(volume.open("/d/x"), 1)
+  expect attributes_of(edit volume, "/d/x") == stamp(7000, 0o400, 7, 8)
+  Clock.ms = 8_000_000
+  volume.remove("/d/x")
+  expect times(edit volume, ["/d"]) == [8000]
 }

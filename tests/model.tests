@@ -3,7 +3,8 @@
 
 import crc
 import random
-import ../movein { Problem }
+import ../attributes { Attributes, Mode, Time }
+import ../movein { Kind, Problem }
 import ./awkward { AwkwardOldVolume, Inode }
 import ./helpers { noise, some_attributes }
 
@@ -16,49 +17,69 @@ pub type Call =
   | remove_tree(Text)
   | use_file(Text, FileCall)
   | list(Text)
+  | set_attributes(Text, Setting)
 
 pub type FileCall = write(Size, List<u8>) | resize(Size) | read(Size, Size)
 
-// A directory that came from the old volume has its inode number there.
-pub type Item = directory(Int?) | file(Int)
+pub data Setting { modified: Time?, mode: Mode?, owner: u32?, group: u32? }
+
+// What came from the old volume has its inode number there.
+pub data Item { kind: Kind, number: Int }
+pub data Node { attributes: Attributes, contents: Frozen<List<u8>> }
 
 // For a file, the lowest of the paths that share it, and its contents.
 pub type Seen = directory | file(Text, List<u8>)
-pub type View = Map<Text, Seen>
+pub type View = Map<Text, (Seen, Attributes)>
 
 // The root's path is "", and every other path starts with a slash.
-pub data Model { items: Map<Text, Item>, files: List<Frozen<List<u8>>> = [] }
+pub data Model { items: Map<Text, Item>, nodes: List<Node> }
 
 pub fn Model.view(self) -> View {
   paths = @items.keys().sorted()
   Map.of(paths, path => {
-    :file(number) = @items[path] else return (path, Seen.directory)
-    first = paths.first_where(other => @items[other] == :file(number)) else panic("it has a path")
-    (path, Seen.file(first, @files[number].list()))
+    item = @items[path]
+    node = @nodes[item.number]
+    first = paths.first_where(other => @items[other] == item) else panic("it has a path")
+    seen: Seen = match item.kind {
+      :directory => :directory
+      :file => :file(first, node.contents.list())
+    }
+
+    (path, (seen, node.attributes))
   })
 }
 
 // Returns the bytes that were read, or the names that were listed. A failure changes nothing.
 pub fn Model.apply(edit self, call: Call) -> List<u8> fails Problem {
   match call {
-    :create(path) => @add(path, :file(@add_contents([])))
-    :make_directory(path) => @add(path, :directory(none))
-    :link(existing, path) => @add(path, :file(@file(existing)))
+    :create(path) => @make(path, :file, 0o644)
+    :make_directory(path) => @make(path, :directory, 0o755)
+    :link(existing, path) => @add(path, Item { kind: :file, number: @file(existing) })
     :rename(before, after) => @rename(before, after)
     :remove(path) => {
       _ = @item(path)
       if @below(path).size > 0 { fail :not_empty }
       @items.swap_remove(path)
+      @touch_parent(path)
     }
     :remove_tree(path) => {
       _ = @item(path)
       for doomed in @below(path) + [path] { @items.swap_remove(doomed) }
+      @touch_parent(path)
     }
     :use_file(path, use) => return @use_file(@file(path), use)
     :list(path) => {
-      if @item(path) is :file(_) { fail :not_directory }
+      if @item(path).kind is :file { fail :not_directory }
       inside = @below(path).filter(other => parent_of(other) == path).sorted()
       return inside.map(other => copy other[path.size + 1..]).join("/").into_bytes()
+    }
+    :set_attributes(path, setting) => {
+      number = @item(path).number
+      edit now = @nodes[number].attributes
+      if setting.modified is some(modified) { now.modified = modified }
+      if setting.mode is some(mode) { now.mode = mode }
+      if setting.owner is some(owner) { now.owner = owner }
+      if setting.group is some(group) { now.group = group }
     }
   }
 
@@ -66,17 +87,21 @@ pub fn Model.apply(edit self, call: Call) -> List<u8> fails Problem {
 }
 
 pub fn Model.use_file(edit self, number: Int, call: FileCall) -> List<u8> {
+  if call is :write(_, _) or (call is :resize(size) and size != @nodes[number].contents.size) {
+    @nodes[number].attributes.modified = present()
+  }
+
   match call {
-    :write(at, data) => @files[number].edit_value(bytes => {
+    :write(at, data) => @nodes[number].contents.edit_value(bytes => {
       bytes.grow_to(at + data.size, 0)
       bytes[at..at + data.size].copy_from(data)
     })
-    :resize(size) => @files[number].edit_value(bytes => {
+    :resize(size) => @nodes[number].contents.edit_value(bytes => {
       bytes.truncate(size)
       bytes.grow_to(size, 0)
     })
     :read(at, count) => {
-      bytes = @files[number]
+      bytes = @nodes[number].contents
       return copy bytes[min(at, bytes.size)..min(at + count, bytes.size)]
     }
   }
@@ -89,13 +114,15 @@ fn Model.rename(edit self, before: Str, after: Str) fails Problem {
   @enter_parent(after)
   if before == after { return }
   if after.starts_with("{before}/") { fail :inside_itself }
-  match (moved, @items.get(after)) {
-    (:file(a), some(:file(b))) => if a == b { return }
-    (:file(_), some(:directory(_))) => fail :is_directory
-    (:directory(_), some(:file(_))) => fail :not_directory
-    else => if @below(after).size > 0 { fail :not_empty }
+  if @items.get(after) is some(replaced) {
+    if replaced == moved { return }
+    if replaced.kind is :directory and moved.kind is not :directory { fail :is_directory }
+    if replaced.kind is not :directory and moved.kind is :directory { fail :not_directory }
+    if @below(after).size > 0 { fail :not_empty }
   }
 
+  @touch_parent(before)
+  @touch_parent(after)
   for path in @below(before) + [copy before] {
     item = @items.swap_remove(path) else panic("it was just listed")
     @items["{after}{path[before.size..]}"] = item
@@ -106,18 +133,28 @@ fn Model.add(edit self, path: Str, item: Item) fails Problem {
   @enter_parent(path)
   if @items.has(path) { fail :already_exists }
   @items[path] = item
+  @touch_parent(path)
 }
 
-fn Model.add_contents(edit self, take bytes: List<u8>) -> Int {
-  @files.push(Frozen.of(bytes))
-  @files.size - 1
+fn Model.make(edit self, path: Str, kind: Kind, mode: Mode) fails Problem {
+  @add(path, Item { kind, number: @nodes.size })
+  parent = @nodes[@items[parent_of(path)].number].attributes
+  given = Attributes { modified: present(), mode, owner: parent.owner, group: parent.group }
+  @nodes.push(Node { attributes: given, contents: Frozen.of(List<u8>()) })
 }
+
+fn Model.touch_parent(edit self, path: Str) {
+  @nodes[@items[parent_of(path)].number].attributes.modified = present()
+}
+
+// The tests' clock only shows whole seconds.
+fn present() -> Time { Time { seconds: Clock.now().seconds() } }
 
 fn Model.enter_parent(self, path: Str) fails Problem {
   for at, byte in path.bytes {
     if byte != '/' { continue }
     above = @items.get(path[..at]) else fail :not_found
-    if above is :file(_) { fail :not_directory }
+    if above.kind is :file { fail :not_directory }
   }
 }
 
@@ -127,14 +164,15 @@ fn Model.item(self, path: Str) -> Item fails Problem {
 }
 
 pub fn Model.file(self, path: Str) -> Int fails Problem {
-  :file(number) = @item(path) else fail :is_directory
-  number
+  item = @item(path)
+  if item.kind is :directory { fail :is_directory }
+  item.number
 }
 
 // The old volume's numbers for the directories that a path goes through.
 pub fn Model.old_directories_above(self, path: Str) -> List<Int> {
   @items.filter_map((above, item) => {
-    if path.starts_with("{above}/") and item is :directory(number) { number } else { none }
+    if path.starts_with("{above}/") and item.kind is :directory { item.number } else { none }
   })
 }
 
@@ -153,42 +191,41 @@ fn arrives_as(name: Str) -> Text {
 // Makes a random old volume, with many hard links, and the model of it.
 pub fn random_old_volume(edit rng: random.Rng) -> (AwkwardOldVolume, Model) {
   var inodes: List<Inode> = [Inode { is_directory: true, attributes: some_attributes(edit rng) }]
-  var numbers = Map.of_pairs([(Text(), 0)])
-  var model = Model { items: Map.of_pairs([("", Item.directory(0))]) }
+  var model = Model { items: Map.of_pairs([("", Item { kind: :directory, number: 0 })]), nodes: [] }
   for _ in 0..rng.below(40) {
     parent = model.some_directory(edit rng)
     name = if rng.chance(0.2) { some_invalid_name(edit rng) } else { some_name(edit rng) }
     path = "{parent}/{arrives_as(name)}"
     if model.items.has(path) { continue }
     existing = model.old_path(edit rng)
-    numbers[path] = inodes.size
     given = some_attributes(edit rng)
     if rng.chance(0.35) {
       inodes.push(Inode { is_directory: true, attributes: given })
-      model.items[path] = :directory(numbers[path])
-    } else if model.items.get(existing) is some(:file(number)) {
-      numbers[path] = numbers[existing]
-      inodes[numbers[path]].links += 1
-      model.items[path] = :file(number)
+      model.items[path] = Item { kind: :directory, number: inodes.size - 1 }
+    } else if model.items.get(existing) is some(item) and item.kind is not :directory {
+      inodes[item.number].links += 1
+      model.items[path] = item
     } else {
       contents = noise(some_offset(edit rng), rng.below(1000))
 
       // Some files also have a name outside the tree.
       links = 1 + Int(rng.chance(0.2))
       inodes.push(Inode { is_directory: false, attributes: given, contents, links })
-      model.items[path] = :file(model.add_contents(contents))
+      model.items[path] = Item { kind: :file, number: inodes.size - 1 }
     }
 
-    inodes[numbers[parent]].children.push((name, numbers[path]))
+    inodes[model.items[parent].number].children.push((name, model.items[path].number))
   }
 
+  model.nodes =
+    inodes.map(inode => Node { attributes: inode.attributes, contents: Frozen.of(inode.contents) })
   (AwkwardOldVolume.new(inodes, edit rng), model)
 }
 
 pub fn Model.random_call(self, edit rng: random.Rng) -> Call {
   path = @old_path(edit rng)
   other = if rng.chance(0.6) { @new_path(edit rng) } else { @old_path(edit rng) }
-  match rng.below(20) {
+  match rng.below(22) {
     0 => :create(other)
     1 => :make_directory(other)
     2 => :link(path, other)
@@ -196,7 +233,19 @@ pub fn Model.random_call(self, edit rng: random.Rng) -> Call {
     6..=8 => :remove(path)
     9 => :remove_tree(path)
     10..=18 => :use_file(path, random_file_call(edit rng))
+    19 | 20 =>
+      :set_attributes(if rng.chance(0.7) { path } else { parent_of(path) }, some_setting(edit rng))
     else => :list(if rng.chance(0.5) { path } else { parent_of(path) })
+  }
+}
+
+fn some_setting(edit rng: random.Rng) -> Setting {
+  given = some_attributes(edit rng)
+  Setting {
+    modified: if rng.chance(0.4) { given.modified } else { none },
+    mode: if rng.chance(0.4) { given.mode } else { none },
+    owner: if rng.chance(0.4) { given.owner } else { none },
+    group: if rng.chance(0.4) { given.group } else { none },
   }
 }
 
@@ -219,7 +268,7 @@ fn Model.new_path(self, edit rng: random.Rng) -> Text {
 }
 
 fn Model.some_directory(self, edit rng: random.Rng) -> Text {
-  directories = @items.filter((_, item) => item is :directory(_)).keys()
+  directories = @items.filter((_, item) => item.kind is :directory).keys()
   directories[rng.below(directories.size)]
 }
 

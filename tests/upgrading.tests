@@ -1,5 +1,6 @@
 // The disk was written by version 1 of the format, which had no attributes or symbolic links.
 
+import clock { FakeClock }
 import crc
 import ../attributes { Time }
 import ../device { Device }
@@ -24,7 +25,9 @@ fn two_files() -> MemoryOldVolume {
   source
 }
 
-with Device = MemoryDisk.new(400), OldVolume = two_files()
+with Device = MemoryDisk.new(400),
+  OldVolume = two_files(),
+  Clock = FakeClock { ms: 5_000_000, frozen: true }
 
 fn load_sample() {
   device.store(0, sample)
@@ -85,6 +88,21 @@ test "a damaged disk from version 1 isn't taken for a blank one" {
   for block in 0..2 { Device.damage(block, 20) }
   expect Volume.mount() fails :damaged
   expect Volume.take_over() fails :damaged
+}
+
+test "a change sets the time of what version 1 held, and leaves its other attributes" {
+  load_sample()
+  var volume = Volume.mount()
+  new = volume.open("/new")
+  if each(true, false) { volume.resize(new, 1) } else { volume.write(new, 0, "H") }
+  match each(0..3) {
+    0 => volume.remove("/a/x")
+    1 => volume.rename("/a/x", "/a/z")
+    else => volume.make_directory("/a/z")
+  }
+
+  expect attributes_of(edit volume, "/new") == stamp(5000, 0o644, 0, 0)
+  expect attributes_of(edit volume, "/a") == stamp(5000, 0o755, 0, 0)
 }
 
 // Rewrites the synced volume in version 1. The rows are all put back in order, which fills their
@@ -149,5 +167,23 @@ test "a full disk from version 1 may refuse to record attributes, but not to cha
 
   volume.remove("/ballast")
   volume.set_attributes(refused, owner: 1)
+  close_and_audit(volume)
+}
+
+test "a disk from version 1 that's too full for a new time can still be resized and emptied" {
+  var (volume, refused) = too_full_for_attributes()
+  file = volume.open(refused)
+  for size in [10_000, 1] { volume.resize(file, size) }
+  expect volume.read_all(refused) == "o"
+  expect attributes_of(edit volume, refused) == stamp(0, 0o644, 0, 0)
+  volume.remove("/b/y")
+  expect attributes_of(edit volume, "/b") == stamp(0, 0o755, 0, 0)
+
+  for entry in volume.list("/a") {
+    volume.resize(volume.open("/a/{entry.name.utf8_lossy()}"), 2)
+  }
+
+  for entry in volume.list("/") { volume.remove_tree(entry.name) }
+  expect volume.list("/") == []
   close_and_audit(volume)
 }
