@@ -4,12 +4,13 @@
 pub module
 
 import ./attributes { Attributes, Time }
+import ./files/node { Kind }
 import ./old_volume { Identity, Listing, OldEntry, OldFile, OldKind, OldVolume }
 
 pub type PageSize = Int where it >= 1
 
 type Inode {
-  is_directory: Bool,
+  kind: Kind,
   attributes: Attributes,
   children: Map<List<u8>, Int> = Map(),
   contents: List<u8> = [],
@@ -33,16 +34,21 @@ pub fn MemoryOldVolume.new(
   page_size: PageSize = 256,
   usual: Attributes = Attributes { modified: Time { seconds: 0 }, mode: 0o755, owner: 0, group: 0 },
 ) -> MemoryOldVolume {
-  root = Inode { is_directory: true, attributes: usual }
+  root = Inode { kind: :directory, attributes: usual }
   MemoryOldVolume { serial, page_size, usual, inodes: [root] }
 }
 
-// Each of these three also makes any directories above the new name.
+// Each of these four also makes any directories above the new name.
 
 pub fn MemoryOldVolume.add_directory(edit self, path: [u8]) { _ = @make_directories(path) }
 
 pub fn MemoryOldVolume.add_file(edit self, path: [u8], take contents: List<u8>) {
-  @inodes.push(Inode { is_directory: false, attributes: @usual, contents })
+  @inodes.push(Inode { kind: :file, attributes: @usual, contents })
+  @add_name(path, @inodes.size - 1)
+}
+
+pub fn MemoryOldVolume.add_symlink(edit self, path: [u8], take target: List<u8>) {
+  @inodes.push(Inode { kind: :symlink, attributes: @usual, contents: target })
   @add_name(path, @inodes.size - 1)
 }
 
@@ -61,7 +67,7 @@ pub fn MemoryOldVolume.set_attributes(edit self, path: [u8], given: Attributes) 
   @inodes[id].attributes = given
 }
 
-// Makes a file's contents or a directory's listing fail, or work again.
+// Makes a file's contents, a link's target or a directory's listing fail, or work again.
 pub fn MemoryOldVolume.set_unreadable(edit self, path: [u8], is_unreadable: Bool) {
   id = @find(path)
   @inodes[id].is_unreadable = is_unreadable
@@ -83,11 +89,12 @@ fn MemoryOldVolume.make_directories(edit self, path: [u8]) -> Int {
     if name.is_empty() { continue }
     unused = @inodes.size
     child = @inodes[id].children.get_or_insert(name, unused)
-    if child == unused {
-      @inodes.push(Inode { is_directory: true, attributes: @usual })
+    if child == unused { @inodes.push(Inode { kind: :directory, attributes: @usual }) }
+
+    if @inodes[child].kind is not :directory {
+      panic("a path on the old volume goes through a file")
     }
 
-    if not @inodes[child].is_directory { panic("a path on the old volume goes through a file") }
     id = child
   }
 
@@ -110,10 +117,10 @@ fn readable(inodes: [Inode], id: u64) -> read Inode? {
 
 fn MemoryOldVolume.entry(self, name: [u8], id: Int) -> OldEntry {
   inode = @inodes[id]
-  kind: OldKind = if inode.is_directory {
-    :directory
-  } else {
-    :file(OldFile { size: inode.contents.size, links: inode.links })
+  kind: OldKind = match inode.kind {
+    :directory => :directory
+    :file => :file(OldFile { size: inode.contents.size, links: inode.links })
+    :symlink => :symlink(OldFile { size: inode.contents.size, links: inode.links })
   }
 
   OldEntry { name, id: u64(id), kind, attributes: inode.attributes }

@@ -32,7 +32,8 @@ pub type Kind = node.Kind
 
 pub data Entry { name: List<u8>, kind: Kind }
 
-// Two names have the same id exactly if they share a file. A directory's size is 0.
+// Two names have the same id exactly if they share a file. A directory's size is 0, and a symbolic
+// link's is the length of its target.
 pub data Info { id: Int, kind: Kind, size: Size, attributes: Attributes }
 
 // What's known to need the old volume. The files and blocks can rise as directories are imported.
@@ -125,7 +126,7 @@ pub fn Volume.info(edit self, path: [u8]) -> Info fails Problem uses Device, Old
   }
 
   target = @resolve(path)
-  size = if target.kind is :file { @catalog.file(target.id).size } else { 0 }
+  size = if target.kind is :directory { 0 } else { @catalog.file(target.id).size }
   Info { id: Int(target.id), kind: target.kind, size, attributes: @catalog.attributes(target) }
 }
 
@@ -187,6 +188,7 @@ pub fn Volume.open(edit self, path: [u8]) -> Handle fails Problem uses Device, O
 
   target = @resolve(path)
   if target.kind is :directory { fail Problem.is_directory }
+  if target.kind is :symlink { fail Problem.is_symlink }
   Handle { id: target.id, issuer: @issuer }
 }
 
@@ -206,6 +208,15 @@ pub fn Volume.read_all(edit self, path: [u8]) -> List<u8> fails Problem uses Dev
   handle = @open(path)
   var bytes = List.filled(@size(handle), u8(0))
   _ = @read(handle, 0, edit bytes)
+  bytes
+}
+
+// Returns a symbolic link's target, which is pulled across as a file's contents are.
+pub fn Volume.read_target(edit self, path: [u8]) -> List<u8> fails Problem uses Device, OldVolume {
+  found = @resolve(path)
+  if found.kind is not :symlink { fail Problem.not_symlink }
+  var file = @catalog.file(found.id), bytes = List.filled(file.size, u8(0))
+  _ = contents.read(edit @catalog, found.id, edit file, 0, edit bytes)
   bytes
 }
 
@@ -249,7 +260,7 @@ pub fn Volume.make_directory(edit self, path: [u8]) fails Problem uses Clock, De
   _ = naming.create(edit @catalog, @split(path), :directory(none), now())
 }
 
-// Gives a file another name.
+// Gives a file or a symbolic link another name.
 pub fn Volume.link(edit self, existing: [u8], path: [u8]) fails Problem
     uses Clock, Device, OldVolume {
   claim @adds_only(old self, path)
@@ -260,7 +271,8 @@ pub fn Volume.link(edit self, existing: [u8], path: [u8]) fails Problem
   naming.link(edit @catalog, @split(existing), @split(path), now())
 }
 
-// Moves a name in one step, and replaces a file or an empty directory that's in the way.
+// Moves a name in one step, and replaces a file, a symbolic link or an empty directory that's in
+// the way.
 pub fn Volume.rename(edit self, old_path: [u8], new_path: [u8]) fails Problem
     uses Clock, Device, OldVolume {
   claim @adds_only(old self, new_path)
@@ -273,7 +285,7 @@ pub fn Volume.rename(edit self, old_path: [u8], new_path: [u8]) fails Problem
   naming.rename(edit @catalog, @split(old_path), @split(new_path), now())
 }
 
-// Removes a file's name, or an empty directory.
+// Removes a name of a file or a symbolic link, or an empty directory.
 pub fn Volume.remove(edit self, path: [u8]) fails Problem uses Clock, Device, OldVolume {
   claim if succeeds and @is_settled() { @is_deleted(path) }
 
@@ -355,6 +367,7 @@ fn Volume.file(edit self, handle: Handle) -> File {
   @catalog.store.refuse_if_stopped()
   if handle.issuer == @issuer
       and @catalog.find_node(handle.id) is some(:file(file))
+      and not file.is_symlink
       and file.may_have_name(@catalog.store.totals.directories_left) {
     return file
   }

@@ -32,6 +32,7 @@ fn Volume.apply(edit self, call: Call) -> List<u8> {
     :remove_tree(path) => @remove_tree(path)
     :use_file(path, use) => return @use_file(@open(path), use)
     :list(path) => return @list(path).map(entry => entry.name).join("/")
+    :read_target(path) => return @read_target(path)
     :set_attributes(path, given) =>
       @set_attributes(path, given.modified, given.mode, given.owner, given.group)
   }
@@ -78,6 +79,7 @@ fn Volume.view(edit self) -> View {
     seen: Seen = match infos[path].kind {
       :directory => :directory
       :file => :file(first, @read_all(path))
+      :symlink => :symlink(first, @read_target(path))
     }
 
     view[path] = (seen, infos[path].attributes)
@@ -328,7 +330,10 @@ test "whatever stores a file's contents leaves the rooms free" (seed: u32) {
       if call == :list("") { continue }
 
       // An import adds to what's left to copy, so it's done before that's noted.
-      if call is :use_file(path, _) { _ = volume.outcome(:use_file(path, :read(0, 0))) }
+      if call is :use_file(path, _) | :read_target(path) {
+        _ = volume.outcome(:use_file(path, :read(0, 0)))
+      }
+
       blocks_left = volume.progress().blocks_left
       if rng.chance(walk_rate) {
         _ = volume.step() catch :no_space { true }
@@ -346,7 +351,8 @@ test "whatever stores a file's contents leaves the rooms free" (seed: u32) {
         volume.expect_rooms(for_names)
       }
 
-      if call is :use_file(_, :read(_, _)) and volume.progress().blocks_left < blocks_left {
+      if call is :use_file(_, :read(_, _)) | :read_target(_)
+          and volume.progress().blocks_left < blocks_left {
         volume.expect_rooms(for_names, for_writes)
       }
     }
@@ -439,7 +445,9 @@ test "an open lists only its own path, however that was renamed, and nothing is 
       path = expected.old_path(edit rng)
       var opening = Watcher {}
       with OldVolume = edit watcher, OldVolume = edit opening {
-        _ = volume.open(path) catch :is_directory | :not_directory | :not_found { none }
+        _ = volume.open(path) catch :is_directory | :is_symlink | :not_directory | :not_found {
+          none
+        }
       }
 
       above = expected.old_directories_above(path)

@@ -13,8 +13,9 @@ pub data Identity { volume: u64, root: u64, root_attributes: Attributes }
 // directory has been imported, which itself needs space.
 pub type LinkCount = Int where it >= 1
 
+// A symbolic link is like a file whose contents are its target.
 pub data OldFile { size: Size, links: LinkCount }
-pub type OldKind = directory | file(OldFile)
+pub type OldKind = directory | file(OldFile) | symlink(OldFile)
 
 // The id is an inode number. Two entries have the same one only if they're names of the same file.
 // The name may be any bytes, and gets a substitute if the new volume can't hold it.
@@ -31,7 +32,8 @@ pub port OldVolume {
   // have to reach an end, since nothing notices one that comes round again.
   list(directory: u64, cursor: u64) within forever -> listed(Listing) | failed
 
-  // Fills all of `into`, which never reaches past the end of the file.
+  // Fills all of `into`, which never reaches past the end of the file. For a symbolic link, it
+  // reads the link's own target, and mustn't follow it.
   read_file(file: u64, at: Size, edit into: [u8]) within forever -> done | failed
 }
 

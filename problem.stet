@@ -7,6 +7,8 @@ pub type Problem =
   | inside_itself
   | not_directory
   | is_directory
+  | not_symlink
+  | is_symlink
   | invalid_name
   | stale_handle
   | too_large
@@ -30,6 +32,8 @@ pub Problem is Shown {
       :inside_itself => "a directory can't be moved inside itself"
       :not_directory => "that isn't a directory"
       :is_directory => "that's a directory"
+      :not_symlink => "that isn't a symbolic link"
+      :is_symlink => "that's a symbolic link, or goes through one, and they're never followed"
       :invalid_name => "a name has to have 1 to 255 bytes, and can't be . or .."
       :stale_handle => "the file has been deleted, or was opened on another volume or mount"
       :too_large => "a file can't be larger than 2^56 bytes"

@@ -396,13 +396,22 @@ fn Catalog.seek(edit self, start: Key, skips_equal: Bool = false) -> Found? {
   if @store.tree.key(found).head == start.head { found } else { none }
 }
 
+// The lowest bit is set for a directory, and the highest for a symbolic link.
 fn Target.encode(self) -> [u8; 8] {
   claim if is_valid(@id) { Target.decode(result) == self }
 
-  ((u64(Int(@id)) << 1) | u64(@kind is :directory)).le_bytes()
+  ((u64(@kind is :symlink) << 63) | (u64(Int(@id)) << 1) | u64(@kind is :directory)).le_bytes()
 }
 
 fn Target.decode(row: [u8]) -> Target {
-  bits = Int(row.load_le64(0))
-  Target { id: Id(bits >> 1), kind: if (bits & 1) == 1 { :directory } else { :file } }
+  bits = row.load_le64(0)
+  kind: Kind = if (bits & 1) == 1 {
+    :directory
+  } else if (bits >> 63) == 1 {
+    :symlink
+  } else {
+    :file
+  }
+
+  Target { id: Id(Int((bits <<% 1) >> 2)), kind }
 }

@@ -76,6 +76,7 @@ fn some_span(edit rng: random.Rng) -> Span {
 fn some_node(edit rng: random.Rng, is_file: Bool) -> Node {
   if is_file {
     return :file(File {
+      is_symlink: rng.chance(0.5),
       names: rng.below(2),
       missing_blocks: rng.below(2) << 44,
       old_id: rng.next(),
@@ -110,7 +111,7 @@ fn Catalog.change_with(edit self, edit plain: Plain, edit rng: random.Rng) {
       @save_attributes(id, changed)
     }
     2 | 3 => {
-      plain.names[(id, name)] = Target { id: other, kind: Kind.all[rng.below(2)] }
+      plain.names[(id, name)] = Target { id: other, kind: Kind.all[rng.below(3)] }
       @put_name(id, name, plain.names[(id, name)])
     }
     4 => {

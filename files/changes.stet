@@ -23,7 +23,7 @@ pub spec fn with_old_node(before: Tables, entry: OldEntry) -> Tables {
   require 0 <= before.next_id <= 1 << 56
 
   added = before.with_new_node(Node.from_old(entry))
-  if entry.kind is :file(found) and found.links == 1 {
+  if entry.kind is :file(found) | :symlink(found) and found.links == 1 {
     added
   } else {
     added.with_link(entry.id, Id(before.next_id))
@@ -56,7 +56,7 @@ pub spec fn reunited(before: Tables, id: Id, file: File) -> Tables {
 
 // Imports a later name.
 pub proof fn import_again(before: Tables, directory: Id, entry: OldEntry, id: Id, file: File) {
-  spec target = Target { id, kind: :file }
+  spec target = Target { id, kind: file.kind() }
   spec after =
     reunited(before, id, file).with_name((directory, entry.name), target).with_sighting(entry, id)
 
@@ -84,7 +84,7 @@ pub proof fn create(before: Tables, name: Name, added: Node) {
 }
 
 pub proof fn link(before: Tables, name: Name, id: Id, file: File) {
-  spec target = Target { id, kind: :file }
+  spec target = Target { id, kind: file.kind() }
   spec after = before.with_node(id, :file(file)).with_name(name, target)
 
   require before.is_in_order()
@@ -107,7 +107,10 @@ proof fn name_node(before: Tables, after: Tables, name: Name, target: Target, na
   require target.kind == named.kind(), after.next_id >= before.next_id
   require match before.nodes.get(target.id) {
     none => Int(target.id) >= before.next_id and if named is :file(file) { file.names == 1 }
-    some(found) => found is :file(was) and named is :file(file) and file.names == was.names + 1
+    some(found) => found is :file(was)
+      and named is :file(file)
+      and file.names == was.names + 1
+      and file.is_symlink == was.is_symlink
   }
 
   claim after.has_names_in_order()
@@ -122,7 +125,7 @@ pub proof fn remove_name(before: Tables, name: Name, target: Target) {
   spec after = before.with_name(name, none).released(target.id)
 
   require before.is_in_order(), fits(name), before.names.get(name) == target
-  require target.kind is :file or before.is_empty(target.id)
+  require target.kind is not :directory or before.is_empty(target.id)
 
   claim after.is_in_order() and after.adds_no_names(before, none)
   claim reaching.keeps_paths_to_names(before, after)
@@ -157,7 +160,7 @@ pub spec fn with_moved_name(
 
 pub spec fn may_replace(before: Tables, destination: Name, moved: Target) -> Bool {
   if before.names.get(destination) is some(target) {
-    target != moved and (target.kind is :file or before.is_empty(target.id))
+    target != moved and (target.kind is not :directory or before.is_empty(target.id))
   }
 }
 
@@ -220,6 +223,7 @@ pub proof fn change_file(before: Tables, id: Id, file: File) {
       and file.names == was.names
       and file.undiscovered_names == was.undiscovered_names
       and file.old_id == was.old_id
+      and file.is_symlink == was.is_symlink
 
   claim after.is_in_order() and after.keeps_names(before)
 }

@@ -265,6 +265,7 @@ fn find_known_file(edit catalog: Catalog, entry: OldEntry) -> (Id, File)? {
   id = try catalog.find_link(entry.id)
   if entry.kind is :directory { fail Problem.old_invalid }
   some(:file(file)) = catalog.find_node(id) else fail Problem.old_invalid
+  if file.is_symlink != (entry.kind is :symlink(_)) { fail Problem.old_invalid }
   (id, file)
 }
 
@@ -273,14 +274,14 @@ fn reunite(edit catalog: Catalog, id: Id, file: File) -> Target {
   claim if succeeds {
     file.undiscovered_names > 0
       and file.names < Int.max_value()
-      and result == Target { id, kind: :file }
+      and result == Target { id, kind: file.kind() }
       and identical(catalog.tables, changes.reunited(old catalog.tables, id, file))
   }
 
   reunited = file.with_discovered_name()
   catalog.save_node(id, :file(reunited))
   if reunited.undiscovered_names == 0 { catalog.remove_link(file.old_id) }
-  Target { id, kind: :file }
+  Target { id, kind: file.kind() }
 }
 
 fn add_old_node(edit catalog: Catalog, entry: OldEntry) -> Target {

@@ -192,8 +192,8 @@ pub fn rename(edit catalog: Catalog, old_names: [[u8]], new_names: [[u8]], now: 
   replaced = destination.target(edit catalog)
   if replaced is some(target) {
     if target == moved { return }
-    if target.kind is :directory and moved.kind is :file { fail Problem.is_directory }
-    if target.kind is :file and moved.kind is :directory { fail Problem.not_directory }
+    if target.kind is :directory and moved.kind is not :directory { fail Problem.is_directory }
+    if target.kind is not :directory and moved.kind is :directory { fail Problem.not_directory }
     refuse_unless_empty(edit catalog, target)
   }
 
@@ -267,10 +267,10 @@ fn refuse_unless_empty(edit catalog: Catalog, target: Target) {
   claim fails or catalog.has_ended_its_changes(old catalog)
   claim catalog.has_only_migrated(old catalog)
   claim if succeeds and catalog.is_settled() {
-    target.kind is :file or catalog.tables.is_empty(target.id)
+    target.kind is not :directory or catalog.tables.is_empty(target.id)
   }
 
-  if target.kind is :file { return }
+  if target.kind is not :directory { return }
   directory = paths.enter(edit catalog, target)
   if catalog.name_after(directory.id, "") is not none { fail Problem.not_empty }
 }
@@ -278,7 +278,7 @@ fn refuse_unless_empty(edit catalog: Catalog, target: Target) {
 fn unlink(edit catalog: Catalog, place: Place, target: Target, now: Time) {
   proved require if catalog.is_settled() {
     catalog.tables.names.get(place.key()) == target
-      and (target.kind is :file or catalog.tables.is_empty(target.id))
+      and (target.kind is not :directory or catalog.tables.is_empty(target.id))
   }
 
   claim if succeeds and catalog.is_settled() {

@@ -10,11 +10,12 @@ pub const root = Id(1)
 
 type Count = Int where it >= 0
 
-pub type Kind = file | directory
+pub type Kind = file | directory | symlink
 
 pub table usual_mode(kind: Kind) -> Mode {
   :file      => 0o644
   :directory => 0o755
+  :symlink   => 0o777
 }
 
 // What a node that version 1 made has, until a call sets one of its attributes.
@@ -25,7 +26,9 @@ pub fn unrecorded_attributes(kind: Kind) -> Attributes {
 // Where to go on listing a directory of the old volume.
 pub data Unfinished { old_id: u64, cursor: u64 = 0 }
 
+// A symbolic link is kept as a file whose contents are its target.
 pub data File {
+  is_symlink: Bool = false,
   size: Size = 0,
   // Its names here, and the most that may still turn up in unfinished directories.
   names: Count = 1,
@@ -41,18 +44,23 @@ pub data File {
 
 pub type Node = file(File) | directory(Unfinished?)
 
-pub fn File.from_old(old_id: u64, found: OldFile) -> File {
+pub fn File.from_old(old_id: u64, found: OldFile, is_symlink: Bool) -> File {
   claim result.names == 1 and result.names + result.undiscovered_names == found.links
   claim result.size == found.size and result.inherited == found.size
   claim (result.missing_blocks == 0) == (found.size == 0)
 
   File {
+    is_symlink,
     size: found.size,
     undiscovered_names: found.links - 1,
     old_id,
     inherited: found.size,
     missing_blocks: found.size.ceil_div(block_size),
   }
+}
+
+pub fn File.kind(self) -> Kind {
+  if @is_symlink { :symlink } else { :file }
 }
 
 // The new name takes the file as it is now, and nothing from its own entry on the old volume.
@@ -72,12 +80,16 @@ pub fn Node.from_old(entry: OldEntry) -> Node {
   claim match entry.kind {
     :directory =>
       result is :directory(some(start)) and start.old_id == entry.id and start.cursor == 0
-    :file(found) => result is :file(file) and file.old_id == entry.id and file.size == found.size
+    :file(found) | :symlink(found) => result is :file(file)
+      and file.old_id == entry.id
+      and file.size == found.size
+      and file.is_symlink == (entry.kind is :symlink(_))
   }
 
   match entry.kind {
     :directory => :directory(Unfinished { old_id: entry.id })
-    :file(found) => :file(File.from_old(entry.id, found))
+    :file(found) => :file(File.from_old(entry.id, found, is_symlink: false))
+    :symlink(found) => :file(File.from_old(entry.id, found, is_symlink: true))
   }
 }
 
@@ -91,15 +103,16 @@ pub fn Node.needs_old_volume(self) -> Bool {
 }
 
 pub fn Node.kind(self) -> Kind {
-  if self is :file(_) { :file } else { :directory }
+  if self is :file(file) { file.kind() } else { :directory }
 }
 
 // A node and then its attributes, which a row from version 1 lacks.
 pub data Row { node: Node, recorded: Attributes? }
 
-// A node is all 64-bit numbers, and their count says what it is: seven for a file, two for an
-// unfinished directory and none for a finished one. So no change to a node lengthens its row.
-const max_node_size = 56
+// A node is all 64-bit numbers, and their count says what it is: seven for a file, those and a zero
+// for a symbolic link, two for an unfinished directory and none for a finished one. So no change to
+// a node lengthens its row.
+const max_node_size = 64
 
 // It isn't a multiple of 8, so a row's length also says whether it has attributes.
 const attributes_size = 22
@@ -151,7 +164,8 @@ fn Node.encode(self, edit row: [u8; max_row_size]) -> Size {
       row.store_le64(32, u64(file.inherited))
       row.store_le64(40, u64(file.missing_blocks))
       row.store_le64(48, u64(file.walked))
-      56
+      row.store_le64(56, 0)
+      if file.is_symlink { 64 } else { 56 }
     }
   }
 }
@@ -161,6 +175,7 @@ fn Node.decode(row: [u8]) -> Node {
     0 => :directory(none)
     16 => :directory(Unfinished { old_id: row.load_le64(0), cursor: row.load_le64(8) })
     else => :file(File {
+      is_symlink: row.size == 64,
       old_id: row.load_le64(0),
       size: Int(row.load_le64(8)),
       names: Int(row.load_le64(16)),

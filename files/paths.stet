@@ -56,6 +56,7 @@ pub fn enter(edit catalog: Catalog, target: Target) -> Finished {
   claim if succeeds and catalog.is_settled() { catalog.tables.is_finished(target.id) }
 
   if target.kind is :file { fail Problem.not_directory }
+  if target.kind is :symlink { fail Problem.is_symlink }
   importing.finish(edit catalog, target.id)
 }
 

@@ -166,7 +166,7 @@ proof fn losing_no_names_twice(first: Tables, second: Tables, third: Tables) {
 }
 
 pub spec fn Tables.has(self, target: Target) -> Bool {
-  @nodes.get(target.id) is some(found) and (found is :file(_)) == (target.kind is :file)
+  @nodes.get(target.id) is some(found) and found.kind() == target.kind
 }
 
 pub spec fn Tables.is_directory(self, id: Id) -> Bool { @nodes.get(id) is some(:directory(_)) }
@@ -275,7 +275,10 @@ pub spec fn Tables.with_sighting(self, entry: OldEntry, id: Id) -> Tables {
   seen = if @sightings.get(entry.id) is some(earlier) and earlier.names_to_come > 0 {
     Sighting { ..earlier, names_to_come: earlier.names_to_come - 1 }
   } else {
-    Sighting { id, names_to_come: if entry.kind is :file(found) { found.links - 1 } else { 0 } }
+    Sighting {
+      id,
+      names_to_come: if entry.kind is :file(found) | :symlink(found) { found.links - 1 } else { 0 },
+    }
   }
 
   Tables { ..self, sightings: @sightings.with_entry(entry.id, seen) }

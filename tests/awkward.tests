@@ -3,11 +3,12 @@
 
 import random
 import ../attributes { Attributes }
+import ../movein { Kind }
 import ../old_volume { Identity, Listing, OldEntry, OldFile, OldVolume }
 
 // An inode's number is its place in the list, and the root's is 0.
 pub data Inode {
-  is_directory: Bool,
+  kind: Kind,
   attributes: Attributes,
   children: List<(Text, Int)> = [],
   contents: List<u8> = [],
@@ -52,7 +53,12 @@ fn AwkwardOldVolume.step_at(self, cursor: u64) -> Int { Int(0 -% cursor.rotate_r
 fn AwkwardOldVolume.entry(self, name: Str, number: Int) -> OldEntry {
   inode = @inodes[number]
   file = OldFile { size: inode.contents.size, links: inode.links.saturating_add(@extra_links) }
-  kind: old_volume.OldKind = if inode.is_directory { :directory } else { :file(file) }
+  kind: old_volume.OldKind = match inode.kind {
+    :directory => :directory
+    :file => :file(file)
+    :symlink => :symlink(file)
+  }
+
   OldEntry { name: name.bytes, id: @id_of(number), kind, attributes: inode.attributes }
 }
 

@@ -17,6 +17,7 @@ pub type Call =
   | remove_tree(Text)
   | use_file(Text, FileCall)
   | list(Text)
+  | read_target(Text)
   | set_attributes(Text, Setting)
 
 pub type FileCall = write(Size, List<u8>) | resize(Size) | read(Size, Size)
@@ -27,8 +28,8 @@ pub data Setting { modified: Time?, mode: Mode?, owner: u32?, group: u32? }
 pub data Item { kind: Kind, number: Int }
 pub data Node { attributes: Attributes, contents: Frozen<List<u8>> }
 
-// For a file, the lowest of the paths that share it, and its contents.
-pub type Seen = directory | file(Text, List<u8>)
+// For a file or a link, the lowest of the paths that share it, and its contents or target.
+pub type Seen = directory | file(Text, List<u8>) | symlink(Text, List<u8>)
 pub type View = Map<Text, (Seen, Attributes)>
 
 // The root's path is "", and every other path starts with a slash.
@@ -43,6 +44,7 @@ pub fn Model.view(self) -> View {
     seen: Seen = match item.kind {
       :directory => :directory
       :file => :file(first, node.contents.list())
+      :symlink => :symlink(first, node.contents.list())
     }
 
     (path, (seen, node.attributes))
@@ -54,7 +56,11 @@ pub fn Model.apply(edit self, call: Call) -> List<u8> fails Problem {
   match call {
     :create(path) => @make(path, :file, 0o644)
     :make_directory(path) => @make(path, :directory, 0o755)
-    :link(existing, path) => @add(path, Item { kind: :file, number: @file(existing) })
+    :link(existing, path) => {
+      item = @item(existing)
+      if item.kind is :directory { fail :is_directory }
+      @add(path, item)
+    }
     :rename(before, after) => @rename(before, after)
     :remove(path) => {
       _ = @item(path)
@@ -69,9 +75,14 @@ pub fn Model.apply(edit self, call: Call) -> List<u8> fails Problem {
     }
     :use_file(path, use) => return @use_file(@file(path), use)
     :list(path) => {
-      if @item(path).kind is :file { fail :not_directory }
+      enter(@item(path))
       inside = @below(path).filter(other => parent_of(other) == path).sorted()
       return inside.map(other => copy other[path.size + 1..]).join("/").into_bytes()
+    }
+    :read_target(path) => {
+      item = @item(path)
+      if item.kind is not :symlink { fail :not_symlink }
+      return @nodes[item.number].contents.list()
     }
     :set_attributes(path, setting) => {
       number = @item(path).number
@@ -153,9 +164,13 @@ fn present() -> Time { Time { seconds: Clock.now().seconds() } }
 fn Model.enter_parent(self, path: Str) fails Problem {
   for at, byte in path.bytes {
     if byte != '/' { continue }
-    above = @items.get(path[..at]) else fail :not_found
-    if above.kind is :file { fail :not_directory }
+    enter(@items.get(path[..at]) else fail :not_found)
   }
+}
+
+fn enter(item: Item) fails Problem {
+  if item.kind is :file { fail :not_directory }
+  if item.kind is :symlink { fail :is_symlink }
 }
 
 fn Model.item(self, path: Str) -> Item fails Problem {
@@ -166,6 +181,7 @@ fn Model.item(self, path: Str) -> Item fails Problem {
 pub fn Model.file(self, path: Str) -> Int fails Problem {
   item = @item(path)
   if item.kind is :directory { fail :is_directory }
+  if item.kind is :symlink { fail :is_symlink }
   item.number
 }
 
@@ -188,9 +204,9 @@ fn arrives_as(name: Str) -> Text {
   "{name.first_bytes(246).replace("/", "_")}~{crc.crc32(0, name.bytes).hex(8)}"
 }
 
-// Makes a random old volume, with many hard links, and the model of it.
+// Makes a random old volume, with many hard and symbolic links, and the model of it.
 pub fn random_old_volume(edit rng: random.Rng) -> (AwkwardOldVolume, Model) {
-  var inodes: List<Inode> = [Inode { is_directory: true, attributes: some_attributes(edit rng) }]
+  var inodes: List<Inode> = [Inode { kind: :directory, attributes: some_attributes(edit rng) }]
   var model = Model { items: Map.of_pairs([("", Item { kind: :directory, number: 0 })]), nodes: [] }
   for _ in 0..rng.below(40) {
     parent = model.some_directory(edit rng)
@@ -200,7 +216,7 @@ pub fn random_old_volume(edit rng: random.Rng) -> (AwkwardOldVolume, Model) {
     existing = model.old_path(edit rng)
     given = some_attributes(edit rng)
     if rng.chance(0.35) {
-      inodes.push(Inode { is_directory: true, attributes: given })
+      inodes.push(Inode { kind: :directory, attributes: given })
       model.items[path] = Item { kind: :directory, number: inodes.size - 1 }
     } else if model.items.get(existing) is some(item) and item.kind is not :directory {
       inodes[item.number].links += 1
@@ -209,9 +225,10 @@ pub fn random_old_volume(edit rng: random.Rng) -> (AwkwardOldVolume, Model) {
       contents = noise(some_offset(edit rng), rng.below(1000))
 
       // Some files also have a name outside the tree.
+      kind: Kind = if rng.chance(0.25) { :symlink } else { :file }
       links = 1 + Int(rng.chance(0.2))
-      inodes.push(Inode { is_directory: false, attributes: given, contents, links })
-      model.items[path] = Item { kind: :file, number: inodes.size - 1 }
+      inodes.push(Inode { kind, attributes: given, contents, links })
+      model.items[path] = Item { kind, number: inodes.size - 1 }
     }
 
     inodes[model.items[parent].number].children.push((name, model.items[path].number))
@@ -225,7 +242,7 @@ pub fn random_old_volume(edit rng: random.Rng) -> (AwkwardOldVolume, Model) {
 pub fn Model.random_call(self, edit rng: random.Rng) -> Call {
   path = @old_path(edit rng)
   other = if rng.chance(0.6) { @new_path(edit rng) } else { @old_path(edit rng) }
-  match rng.below(22) {
+  match rng.below(23) {
     0 => :create(other)
     1 => :make_directory(other)
     2 => :link(path, other)
@@ -235,6 +252,7 @@ pub fn Model.random_call(self, edit rng: random.Rng) -> Call {
     10..=18 => :use_file(path, random_file_call(edit rng))
     19 | 20 =>
       :set_attributes(if rng.chance(0.7) { path } else { parent_of(path) }, some_setting(edit rng))
+    21 => :read_target(path)
     else => :list(if rng.chance(0.5) { path } else { parent_of(path) })
   }
 }

@@ -24,6 +24,7 @@ test "no call sees or saves a change that was half made" {
   expect volume.list("/") fails :stopped
   expect volume.open("/readme") fails :stopped
   expect volume.read_all("/readme") fails :stopped
+  expect volume.read_target("/readme") fails :stopped
   expect volume.size(file) fails :stopped
   expect volume.read(file, 0, edit bytes) fails :stopped
   expect volume.write(file, 0, "") fails :stopped

@@ -36,12 +36,12 @@ test "a name that's too long arrives under a substitute, which is then an ordina
 // files.
 fn old_root(children: [(Text, Int)]) -> AwkwardOldVolume {
   var inodes: List<Inode> = [
-    Inode { is_directory: true, attributes: usual, children },
-    Inode { is_directory: true, attributes: usual, children: [("f", 5)] },
+    Inode { kind: :directory, attributes: usual, children },
+    Inode { kind: :directory, attributes: usual, children: [("f", 5)] },
   ]
 
   for number in 2..=5 {
-    inodes.push(Inode { is_directory: false, attributes: usual, contents: "file {number}".bytes })
+    inodes.push(Inode { kind: :file, attributes: usual, contents: "file {number}".bytes })
   }
 
   var rng = random.new(each(0..4))
