@@ -260,6 +260,12 @@ pub fn Volume.make_directory(edit self, path: [u8]) fails Problem uses Clock, De
   _ = naming.create(edit @catalog, @split(path), :directory(none), now())
 }
 
+// Makes a symbolic link at `path`. Its target has 1 to 4,095 bytes, and needn't exist.
+pub fn Volume.make_symlink(edit self, path: [u8], target: [u8]) fails Problem
+    uses Clock, Device, OldVolume {
+  naming.create_symlink(edit @catalog, @split(path), target, now())
+}
+
 // Gives a file or a symbolic link another name.
 pub fn Volume.link(edit self, existing: [u8], path: [u8]) fails Problem
     uses Clock, Device, OldVolume {

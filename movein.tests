@@ -26,6 +26,7 @@ fn Volume.apply(edit self, call: Call) -> List<u8> {
   match call {
     :create(path) => _ = @create(path)
     :make_directory(path) => @make_directory(path)
+    :make_symlink(path, target) => @make_symlink(path, target)
     :link(existing, path) => @link(existing, path)
     :rename(before, after) => @rename(before, after)
     :remove(path) => @remove(path)
@@ -347,7 +348,7 @@ test "whatever stores a file's contents leaves the rooms free" (seed: u32) {
       outcome = volume.outcome(call)
       if outcome is :refused(:no_space) { continue }
       expect outcome == expected_outcome(edit expected, call)
-      if call is :use_file(_, :write(_, _)) and outcome is :done(_) {
+      if call is :use_file(_, :write(_, _)) | :make_symlink(_, _) and outcome is :done(_) {
         volume.expect_rooms(for_names)
       }
 

@@ -10,6 +10,7 @@ pub type Problem =
   | not_symlink
   | is_symlink
   | invalid_name
+  | invalid_target
   | stale_handle
   | too_large
   | no_space
@@ -35,6 +36,7 @@ pub Problem is Shown {
       :not_symlink => "that isn't a symbolic link"
       :is_symlink => "that's a symbolic link, or goes through one, and they're never followed"
       :invalid_name => "a name has to have 1 to 255 bytes, and can't be . or .."
+      :invalid_target => "a new symbolic link's target has to have 1 to 4,095 bytes"
       :stale_handle => "the file has been deleted, or was opened on another volume or mount"
       :too_large => "a file can't be larger than 2^56 bytes"
       :no_space => "the new disk is full"

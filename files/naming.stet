@@ -28,14 +28,33 @@ pub fn create(edit catalog: Catalog, names: [[u8]], created: Node, now: Time) ->
   }
 
   place = locate_unused(edit catalog, names)
-  above = catalog.attributes(Target { id: place.directory.id, kind: :directory })
-  given = Attributes { ..above, modified: now, mode: node.usual_mode(created.kind()) }
   catalog.begin(rows: 3)
-  catalog.touch(place.directory.id, now)
   proof if catalog.is_faithful { changes.create(catalog.tables, place.key(), created) }
+  id = add_new(edit catalog, place, created, now)
+  catalog.end()
+  id
+}
+
+const max_target_size = 4095
+
+// The link and its target are one change, so a power cut keeps both or neither.
+pub fn create_symlink(edit catalog: Catalog, names: [[u8]], target: [u8], now: Time) {
+  if not 1 <= target.size <= max_target_size { fail Problem.invalid_target }
+  place = locate_unused(edit catalog, names)
+  catalog.begin(rows: 4, blocks: 1, adding: :written_blocks)
+  created = Node.file(File { is_symlink: true, size: target.size })
+  id = add_new(edit catalog, place, created, now)
+  contents.put_target(edit catalog, id, target)
+  catalog.end()
+}
+
+// Adds a node and its first name, within a change.
+fn add_new(edit catalog: Catalog, place: Place, created: Node, now: Time) -> Id {
+  above = catalog.attributes(Target { id: place.directory.id, kind: :directory })
+  catalog.touch(place.directory.id, now)
+  given = Attributes { ..above, modified: now, mode: node.usual_mode(created.kind()) }
   id = catalog.add_node(created, given)
   catalog.put_name(place.directory.id, place.name, Target { id, kind: created.kind() })
-  catalog.end()
   id
 }
 

@@ -11,6 +11,7 @@ import ./helpers { noise, some_attributes }
 pub type Call =
   | create(Text)
   | make_directory(Text)
+  | make_symlink(Text, List<u8>)
   | link(Text, Text)
   | rename(Text, Text)
   | remove(Text)
@@ -56,6 +57,10 @@ pub fn Model.apply(edit self, call: Call) -> List<u8> fails Problem {
   match call {
     :create(path) => @make(path, :file, 0o644)
     :make_directory(path) => @make(path, :directory, 0o755)
+    :make_symlink(path, target) => {
+      if target.is_empty() or target.size > 4095 { fail :invalid_target }
+      @make(path, :symlink, 0o777, target)
+    }
     :link(existing, path) => {
       item = @item(existing)
       if item.kind is :directory { fail :is_directory }
@@ -147,11 +152,11 @@ fn Model.add(edit self, path: Str, item: Item) fails Problem {
   @touch_parent(path)
 }
 
-fn Model.make(edit self, path: Str, kind: Kind, mode: Mode) fails Problem {
+fn Model.make(edit self, path: Str, kind: Kind, mode: Mode, contents: [u8] = "") fails Problem {
   @add(path, Item { kind, number: @nodes.size })
   parent = @nodes[@items[parent_of(path)].number].attributes
   given = Attributes { modified: present(), mode, owner: parent.owner, group: parent.group }
-  @nodes.push(Node { attributes: given, contents: Frozen.of(List<u8>()) })
+  @nodes.push(Node { attributes: given, contents: Frozen.of(copy contents) })
 }
 
 fn Model.touch_parent(edit self, path: Str) {
@@ -242,7 +247,7 @@ pub fn random_old_volume(edit rng: random.Rng) -> (AwkwardOldVolume, Model) {
 pub fn Model.random_call(self, edit rng: random.Rng) -> Call {
   path = @old_path(edit rng)
   other = if rng.chance(0.6) { @new_path(edit rng) } else { @old_path(edit rng) }
-  match rng.below(23) {
+  match rng.below(24) {
     0 => :create(other)
     1 => :make_directory(other)
     2 => :link(path, other)
@@ -253,6 +258,7 @@ pub fn Model.random_call(self, edit rng: random.Rng) -> Call {
     19 | 20 =>
       :set_attributes(if rng.chance(0.7) { path } else { parent_of(path) }, some_setting(edit rng))
     21 => :read_target(path)
+    22 => :make_symlink(other, rng.bytes([0, 1, 20, 4095, 4096][rng.below(5)]))
     else => :list(if rng.chance(0.5) { path } else { parent_of(path) })
   }
 }

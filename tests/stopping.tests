@@ -31,6 +31,7 @@ test "no call sees or saves a change that was half made" {
   expect volume.resize(file, 0) fails :stopped
   expect volume.create("/readme") fails :stopped
   expect volume.make_directory("/spare") fails :stopped
+  expect volume.make_symlink("/spare", "") fails :stopped
   expect volume.link("/readme", "/spare") fails :stopped
   expect volume.rename("/readme", "/readme") fails :stopped
   expect volume.remove("/missing") fails :stopped

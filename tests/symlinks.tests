@@ -4,7 +4,7 @@ import ../memory_disk { MemoryDisk }
 import ../memory_old_volume { MemoryOldVolume }
 import ../movein { Entry, Options, Volume }
 import ../old_volume { Listing, OldEntry, OldFile, OldVolume, Unplugged }
-import ./helpers { noise, usual }
+import ./helpers { attributes_of, noise, stamp, usual }
 
 with Device = MemoryDisk.new(400),
   OldVolume = MemoryOldVolume.new(usual: usual),
@@ -77,4 +77,61 @@ test "a handle from another move of the same old volume can't rewrite a target" 
   expect volume.info("/l").id == Int(foreign.id)
   expect volume.write(foreign, 0, "w") fails :stale_handle
   expect volume.resize(foreign, 0) fails :stale_handle
+}
+
+test "naming, removing and setting attributes act on the link itself" {
+  long = "../".repeat(2000)
+  OldVolume.add_file("/keep/f", "kept")
+  OldVolume.add_directory("/tmp")
+  OldVolume.add_symlink("/a/long", long.bytes)
+  OldVolume.add_link("/a/long", "/b/long")
+  var volume = Volume.take_over()
+  Clock.ms = 4_000_000
+  volume.make_symlink("/tmp/l", "/keep")
+  volume.link("/tmp/l", "/l")
+  volume.remove_tree("/tmp")
+  expect volume.read_all("/keep/f") == "kept" and volume.read_target("/l") == "/keep"
+  expect attributes_of(edit volume, "/l") == stamp(4000, 0o777, 7, 8)
+
+  volume.set_attributes("/a/long", owner: 1)
+  expect volume.info("/b/long").id == volume.info("/a/long").id
+  expect attributes_of(edit volume, "/b/long") == stamp(100, 0o750, 1, 8)
+  expect volume.read_target("/b/long") == long.bytes and volume.info("/b/long").size == 6000
+}
+
+test "a new target has 1 to 4,095 bytes" {
+  var volume = Volume.take_over()
+  expect volume.make_symlink("/l", noise(each(0, 4096))) fails :invalid_target
+  expect volume.list("/") == [] and attributes_of(edit volume, "/") == usual
+  target = each(noise(1), noise(4095), List.filled(4095, u8(0)))
+  volume.make_symlink("/l", target)
+  expect volume.read_target("/l") == target
+}
+
+test "a new target may use the room for writes, but not the room for names" {
+  OldVolume.add_directory("/later")
+  var volume = Volume.take_over(Options { room_for_names: 400, room_for_writes: 400 })
+  expect volume.make_symlink("/l", "there") fails :no_space
+  _ = volume.list("/later")
+  volume.make_symlink("/l", "there")
+}
+
+test "after a power cut a new link is there with its target and its times, or none of them is" {
+  var volume = Volume.take_over(Options { cache_blocks: 0, sync_after_blocks: 0 })
+  Clock.ms = 4_000_000
+  Device.fail_after(each(0..30))
+  {
+    volume.make_symlink("/l", noise(4095))
+    volume.sync()
+  } catch :device_failed {}
+
+  Device.cut_power(each(0..4))
+  volume = Volume.mount()
+  if volume.list("/").is_empty() {
+    expect attributes_of(edit volume, "/") == usual
+  } else {
+    expect volume.read_target("/l") == noise(4095)
+    expect attributes_of(edit volume, "/l") == stamp(4000, 0o777, 7, 8)
+    expect attributes_of(edit volume, "/") == stamp(4000, 0o750, 7, 8)
+  }
 }
