@@ -29,6 +29,7 @@ None.
 - A deleted file whose link count promises more names keeps its space, and its handles, until those names have been found and deleted or every directory is finished. In the second case, the walk frees it.
 - Renaming a name onto another name of the same file does nothing, as in POSIX.
 - A write needs free space for all of its data and some to spare, even if it replaces as much. No space is set aside for what's still to move, so the walk can fail with `:no_space`, and goes on once there's room.
+- A directory that version 1 had listed only part of is listed again from its start, so that its symbolic links arrive. The names that were imported stay as they are.
 - A default room is a sixteenth of the disk as it was at `take_over`, since a volume doesn't grow with its disk.
 - On a full disk you can still read, resize, delete and set attributes in directories that have been imported.
 - A call reads the clock once, as it starts, so every time that it sets is the same.

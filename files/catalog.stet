@@ -191,6 +191,14 @@ pub fn Catalog.end(edit self) {
 
 pub fn Catalog.commit(edit self) { @store.commit() }
 
+// From this commit on, version 1 refuses the disk.
+pub fn Catalog.leave_version_1(edit self) {
+  @begin_removal()
+  @store.totals.is_version_1 = false
+  @end()
+  @commit()
+}
+
 fn Catalog.find_row(edit self, id: Id) -> Row? {
   claim if @is_faithful { old @is_faithful and (fails or result == @row_of(id)) }
 

@@ -9,7 +9,7 @@ import ../old_volume { OldEntry }
 import ../problem { Problem }
 import ../storage/page
 import ../storage/store { Options, Store }
-import ./catalog { Catalog, Target }
+import ./catalog { Catalog, Target, id_in, queue_start }
 import ./changes
 import ./file_data
 import ./node { File, Id, Node, Unfinished }
@@ -64,6 +64,24 @@ pub fn start(options: Options) -> Catalog {
   catalog.end()
   catalog.commit()
   catalog
+}
+
+// Version 1 never saw symbolic links, so a directory that it had listed part of starts again. The
+// names that it did import are passed over, as on any page that's listed twice.
+pub fn upgrade(edit catalog: Catalog) {
+  var position = queue_start
+  while catalog.queued_from(position) is some(head)
+      and catalog.node(id_in(head)) is :directory(some(unfinished)) {
+    position = head + 1
+    if unfinished.cursor == 0 { continue }
+    catalog.begin_removal()
+    rest = Unfinished { old_id: unfinished.old_id }
+    proof if catalog.is_faithful { changes.advance_directory(catalog.tables, id_in(head), rest) }
+    catalog.save_node(id_in(head), :directory(rest))
+    catalog.end()
+  }
+
+  catalog.leave_version_1()
 }
 
 // Imports whatever is left of a directory.

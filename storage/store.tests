@@ -27,7 +27,8 @@ fn Store.version(edit self) -> Int {
     read_blocks([Pointer.decode(@tree.value(found))], edit bytes)
   }
 
-  expect @totals == Totals { old_volume: 7, next_id: bytes[0], blocks_left: 1 << 70 }
+  expect Totals { ..@totals, is_version_1: false }
+    == Totals { old_volume: 7, next_id: bytes[0], blocks_left: 1 << 70 }
   bytes[0]
 }
 
@@ -184,6 +185,7 @@ test "a disk is only taken for blank if a first commit could have left it so" (v
   } else if harms.has(:unharmed) {
     expect new_store() fails :disk_in_use
     expect mounted_version() == 0
+    expect Store.mount(Options {}).totals.is_version_1 == (written == '1')
   } else {
     expect new_store() fails :damaged
     expect Store.mount(Options {}) fails :damaged

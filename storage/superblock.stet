@@ -21,6 +21,8 @@ pub data Totals {
   directories_left: Size = 0,
   files_left: Size = 0,
   blocks_left: i128 = 0,
+  // This is the version in the superblock, until the first mount has upgraded the rows.
+  is_version_1: Bool = false,
 }
 
 pub data Superblock {
@@ -37,7 +39,7 @@ pub fn Superblock.encode(self) -> List<u8> {
     result.size == block_size and decode(result) == self
   }
 
-  var bytes = copy magic.bytes
+  var bytes = copy (if @totals.is_version_1 { first_magic } else { magic }).bytes
   for number in [@generation, @block_count, @height, @bitmap.group_count] {
     bytes.put_le_i64(number)
   }
@@ -102,6 +104,7 @@ fn decode(bytes: [u8]) -> Superblock? {
       directories_left: try size_at(bytes, 72),
       files_left: try size_at(bytes, 80),
       blocks_left: (i128(try size_at(bytes, 96)) << 64) + bytes.load_le64(88),
+      is_version_1: bytes.starts_with(first_magic),
     },
   }
 }

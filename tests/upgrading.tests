@@ -8,11 +8,12 @@ import ../files/catalog { Catalog, key }
 import ../memory_disk { MemoryDisk }
 import ../memory_old_volume { MemoryOldVolume }
 import ../movein { Options, Volume }
-import ../old_volume { OldVolume, Unplugged }
+import ../old_volume { Listing, OldVolume, Unplugged }
 import ../storage/page { Key }
 import ../storage/store { Store }
 import ./audit { audit }
-import ./helpers { attributes_of, fill_disk, stamp, usual }
+import ./awkward { Failing }
+import ./helpers { attributes_of, fill_disk, names_in, stamp, usual }
 
 // The first blocks of a disk of 400, as version 1 left it after it took over `two_files()`, listed
 // /a, wrote hello to a new file /new, and synced. The rest are blank.
@@ -129,6 +130,66 @@ fn rewrite_as_version_1() {
   block.store_le32(4092, crc.crc32c(0, block[..4092]))
   for number in 0..2 { device.store(number, block) }
   device.flush()
+}
+
+// All that a provider for version 1 could do with a symbolic link was to leave it out.
+data WithoutSymlinks {}
+
+WithoutSymlinks is OldVolume {
+  forward identify, read_file
+
+  fn list(self, directory: u64, cursor: u64) -> OldVolume.list {
+    :listed(page) = OldVolume.list(directory, cursor) else return :failed
+    :listed(Listing {
+      ..page,
+      entries: page.entries.filter(entry => entry.kind is not :symlink(_)),
+    })
+  }
+}
+
+test "links arrive from each directory that version 1 hadn't finished, even across a power cut" {
+  var source = MemoryOldVolume.new(page_size: 2, usual: usual)
+  for directory in ["done", "half", "other-half", "untouched"] {
+    source.add_symlink("/{directory}/link", "first")
+    for name in ["first", "last"] { source.add_file("/{directory}/{name}", name.bytes) }
+  }
+
+  source.add_link("/half/first", "/untouched/twin")
+  with OldVolume = edit source {
+    with OldVolume = WithoutSymlinks {} {
+      var volume = Volume.take_over()
+      _ = volume.list("/done")
+      for path in ["/half", "/other-half"] {
+        with OldVolume = Failing { calls_left: 2 } {
+          expect volume.list(path) fails :old_unreadable
+        }
+      }
+
+      volume.sync()
+    }
+
+    rewrite_as_version_1()
+    Device.fail_after(each(0..40))
+    _ = Volume.mount(Options { cache_blocks: 0 }) catch :device_failed { none }
+    Device.cut_power(each(0..2))
+
+    var volume = Volume.mount()
+    while volume.step() {
+      volume.sync()
+      volume = Volume.mount()
+    }
+
+    expect names_in(edit volume, "/done") == "first last"
+    for path in ["/half", "/other-half", "/untouched"] {
+      expect volume.read_target("{path}/link") == "first"
+      expect attributes_of(edit volume, "{path}/link") == usual
+    }
+
+    expect volume.info("/untouched/twin") == volume.info("/half/first")
+    expect attributes_of(edit volume, "/half/first") == stamp(0, 0o644, 0, 0)
+    expect attributes_of(edit volume, "/half/last") == usual
+    close_and_audit(volume)
+  }
 }
 
 fn close_and_audit(take volume: Volume) {
