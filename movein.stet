@@ -56,13 +56,14 @@ pub unique type Volume { catalog: Catalog, walk: Walk, issuer: Issuer }
     resize,
     create,
     make_directory,
+    make_symlink,
     link,
     rename,
     remove,
     remove_tree,
   ] { @has_only_migrated(old self) }
   // Only the calls that make a name can add one to a directory that was finished.
-  claim every pub method except [create, make_directory, link, rename] {
+  claim every pub method except [create, make_directory, make_symlink, link, rename] {
     @catalog.adds_no_names(old @catalog, none)
   }
   // Once the old volume is removable, no call makes it needed again.
@@ -265,6 +266,9 @@ pub fn Volume.make_directory(edit self, path: [u8]) fails Problem uses Clock, De
 // Makes a symbolic link at `path`. Its target has 1 to 4,095 bytes, and needn't exist.
 pub fn Volume.make_symlink(edit self, path: [u8], target: [u8]) fails Problem
     uses Clock, Device, OldVolume {
+  claim @adds_only(old self, path)
+  claim if succeeds and @is_settled() { @target_at(path) is some(made) and made.kind is :symlink }
+
   naming.create_symlink(edit @catalog, @split(path), target, now())
 }
 

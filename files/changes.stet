@@ -70,13 +70,21 @@ pub proof fn import_again(before: Tables, directory: Id, entry: OldEntry, id: Id
   name_node(before, after, (directory, entry.name), target, :file(file.with_discovered_name()))
 }
 
+// The node has one name, and nothing from the old volume.
+pub spec fn is_new(added: Node) -> Bool {
+  match added {
+    :directory(unfinished) => unfinished is none
+    :file(file) => file == File { is_symlink: file.is_symlink, size: file.size }
+  }
+}
+
 pub proof fn create(before: Tables, name: Name, added: Node) {
   spec target = Target { id: Id(before.next_id), kind: added.kind() }
   spec after = before.with_new_node(added).with_name(name, target)
 
   require before.is_in_order(), before.has_no_node_past_next_id(), 0 <= before.next_id <= 1 << 56
   require fits(name), before.is_finished(name.0), before.names.get(name) is none
-  require added == :file(File {}) or added == :directory(none)
+  require is_new(added)
 
   claim after.is_in_order() and after.loses_no_names(before) and after.adds_no_names(before, name)
 

@@ -97,6 +97,11 @@ pub fn write(edit catalog: Catalog, id: Id, edit file: File, at: Size, data: [u8
 // Stores the target of a symbolic link, within the change that makes it.
 pub fn put_target(edit catalog: Catalog, id: Id, target: [u8]) {
   require target.size <= block_size
+  claim if catalog.is_faithful { old catalog.is_faithful }
+  claim if succeeds and catalog.is_faithful {
+    catalog.maps.change_only(old catalog.maps, id)
+      and catalog.maps.of(id).replaces((old catalog.maps).of(id), 0, 1)
+  }
 
   var link = File { is_symlink: true, size: target.size }, bytes = [u8(0); block_size]
   bytes[..target.size].copy_from(target)

@@ -106,7 +106,7 @@ pub fn finish(edit catalog: Catalog, id: Id) -> Finished {
 pub fn abandon(edit catalog: Catalog, id: Id, now: Time) -> Finished {
   proved require if catalog.is_settled() { catalog.tables.is_directory(id) }
   claim fails or catalog.has_ended_its_changes(old catalog)
-  claim catalog.has_only_migrated(old catalog)
+  claim catalog.keeps_names(old catalog) and catalog.keeps_contents(old catalog, none)
   claim if succeeds { result.id == id }
   claim if succeeds and catalog.is_settled() { not catalog.tables.is_unfinished(id) }
 

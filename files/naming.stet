@@ -39,12 +39,25 @@ const max_target_size = 4095
 
 // The link and its target are one change, so a power cut keeps both or neither.
 pub fn create_symlink(edit catalog: Catalog, names: [[u8]], target: [u8], now: Time) {
+  claim fails or catalog.has_ended_its_changes(old catalog)
+  claim catalog.keeps_contents(old catalog, none)
+  claim catalog.adds_no_names(old catalog, name_at(catalog.tables.names, names))
+  claim if succeeds and catalog.is_settled() {
+    follow(catalog.tables.names, names) is some(made)
+      and made.kind is :symlink
+      and catalog.tables.file(made.id)?.size == target.size
+      and catalog.maps.of(made.id).slot(0) is not :absent
+  }
+
   if not 1 <= target.size <= max_target_size { fail Problem.invalid_target }
   place = locate_unused(edit catalog, names)
   catalog.begin(rows: 4, blocks: 1, adding: :written_blocks)
   created = Node.file(File { is_symlink: true, size: target.size })
+  proof if catalog.is_faithful { changes.create(catalog.tables, place.key(), created) }
+  spec before = catalog.file_data()
   id = add_new(edit catalog, place, created, now)
   contents.put_target(edit catalog, id, target)
+  proof if catalog.is_faithful { file_data.change_one(before, catalog.file_data(), id, none) }
   catalog.end()
 }
 
@@ -226,6 +239,7 @@ pub fn rename(edit catalog: Catalog, old_names: [[u8]], new_names: [[u8]], now: 
   if replaced is some(target) { release(edit catalog, target) }
   catalog.remove_name(source.directory.id, source.name)
   catalog.put_name(destination.directory.id, destination.name, moved)
+  prove if catalog.is_faithful { is_deleted(catalog.tables, old_names) }
   catalog.end()
 }
 

@@ -3,23 +3,39 @@
 
 part of catalog
 
+pub spec fn Catalog.attributes_of(self, target: Target) -> Attributes {
+  @recorded.by_id.get(target.id) else node.unrecorded_attributes(target.kind)
+}
+
 pub fn Catalog.attributes(edit self, target: Target) -> Attributes {
+  claim if @is_faithful {
+    old @is_faithful and (fails or result == @attributes_of(target))
+  }
+
   @row(target.id).recorded else node.unrecorded_attributes(target.kind)
 }
 
 // Says whether a node's attributes can be saved in a change that begins as a removal. They always
 // can, unless that lengthens a row from version 1.
 pub fn Catalog.has_room_for_attributes(edit self, id: Id) -> Bool {
+  claim if @is_faithful { old @is_faithful }
+  claim if succeeds { @store.is_busy == old @store.is_busy }
+  claim if old @store.is_busy { @store.is_busy }
+
   @row(id).recorded is not none or @has_room(rows: 1, blocks: 0, adding: :names)
 }
 
 pub fn Catalog.save_attributes(edit self, id: Id, changed: Attributes) {
+  claim if @is_faithful { old @is_faithful }
+
   @put_row(id, Row { node: @node(id), recorded: changed })
   @recorded = proof_only(@recorded.with_entry(id, changed))
 }
 
 // Sets a node's time, within the change that it's the time of.
 pub fn Catalog.touch(edit self, id: Id, now: Time) {
+  claim if @is_faithful { old @is_faithful }
+
   row = @row(id)
   was = row.recorded else node.unrecorded_attributes(row.node.kind())
   if was.modified != now { @save_attributes(id, Attributes { ..was, modified: now }) }
