@@ -49,8 +49,8 @@ data Issuer { old_volume: u64, mount_number: Size }
 
 // It can't be copied, since two of them would hand out the same blocks.
 pub unique type Volume { catalog: Catalog, walk: Walk, issuer: Issuer }
-  // Migration, by the walk or on first use, never brings back a name, takes one away, or replaces a
-  // block that's here.
+  // Migration, by the walk or on first use, never brings back a name, takes one away, replaces a
+  // block that's here, or changes an attribute.
   claim every pub method except [
     write,
     resize,
@@ -61,6 +61,7 @@ pub unique type Volume { catalog: Catalog, walk: Walk, issuer: Issuer }
     rename,
     remove,
     remove_tree,
+    set_attributes,
   ] { @has_only_migrated(old self) }
   // Only the calls that make a name can add one to a directory that was finished.
   claim every pub method except [create, make_directory, make_symlink, link, rename] {
@@ -79,6 +80,11 @@ pub unique type Volume { catalog: Catalog, walk: Walk, issuer: Issuer }
   }
   // Only `write` and `resize` change what's in a file.
   claim every pub method except [write, resize] { @catalog.keeps_contents(old @catalog, none) }
+  // Only `set_attributes` changes a mode, an owner or a group, and a refused call sets no time.
+  claim every pub method except [set_attributes] { @catalog.sets_only_times(old @catalog) }
+  claim every pub method except [remove_tree] {
+    if fails { @catalog.keeps_attributes(old @catalog, none) }
+  }
 
 // The words that the claims below use. Each is about the names that have been imported.
 
@@ -90,6 +96,14 @@ internal spec fn Volume.has_only_migrated(self, before: Volume) -> Bool {
 
 spec fn Volume.target_at(self, path: [u8]) -> Target? {
   reaching.follow(@catalog.tables.names, paths.names_in(path))
+}
+
+spec fn Volume.attributes_at(self, path: [u8]) -> Attributes? {
+  @catalog.attributes_of(try @target_at(path))
+}
+
+spec fn Volume.is_symlink(self, id: Id) -> Bool {
+  @catalog.tables.file(id) is some(file) and file.is_symlink
 }
 
 spec fn Volume.is_deleted(self, path: [u8]) -> Bool {
@@ -128,6 +142,9 @@ pub fn Volume.info(edit self, path: [u8]) -> Info fails Problem uses Device, Old
     @target_at(path) == Target { id: Id(result.id), kind: result.kind }
   }
 
+  claim if succeeds and @is_settled() { @attributes_at(path) == result.attributes }
+  claim OldVolume.read_file never called
+
   target = @resolve(path)
   size = if target.kind is :directory { 0 } else { @catalog.file(target.id).size }
   Info { id: Int(target.id), kind: target.kind, size, attributes: @catalog.attributes(target) }
@@ -143,6 +160,25 @@ pub fn Volume.set_attributes(
   owner: u32? = none,
   group: u32? = none,
 ) fails Problem uses Device, OldVolume {
+  claim OldVolume.read_file never called
+  claim @catalog.keeps_names(old @catalog)
+  claim @catalog.keeps_attributes(old @catalog, @target_at(path)?.id)
+  claim if succeeds and @is_settled() {
+    @attributes_at(path) is some(after)
+      and (modified is none or after.modified == modified)
+      and (mode is none or after.mode == mode)
+      and (owner is none or after.owner == owner)
+      and (group is none or after.group == group)
+  }
+
+  claim if succeeds and @is_settled() and (old self).attributes_at(path) is some(before) {
+    @attributes_at(path) is some(after)
+      and (modified is not none or after.modified == before.modified)
+      and (mode is not none or after.mode == before.mode)
+      and (owner is not none or after.owner == before.owner)
+      and (group is not none or after.group == before.group)
+  }
+
   target = @resolve(path)
   was = @catalog.attributes(target)
   changed = Attributes {
@@ -216,6 +252,8 @@ pub fn Volume.read_all(edit self, path: [u8]) -> List<u8> fails Problem uses Dev
 
 // Returns a symbolic link's target, which is pulled across as a file's contents are.
 pub fn Volume.read_target(edit self, path: [u8]) -> List<u8> fails Problem uses Device, OldVolume {
+  claim if succeeds and @is_settled() { @target_at(path) is some(link) and @is_symlink(link.id) }
+
   found = @resolve(path)
   if found.kind is not :symlink { fail Problem.not_symlink }
   var file = @catalog.file(found.id), bytes = List.filled(file.size, u8(0))
@@ -227,6 +265,8 @@ pub fn Volume.read_target(edit self, path: [u8]) -> List<u8> fails Problem uses 
 pub fn Volume.write(edit self, handle: Handle, at: Size, data: [u8]) fails Problem
     uses Clock, Device, OldVolume {
   claim @catalog.keeps_names(old @catalog) and @catalog.keeps_contents(old @catalog, handle.id)
+  claim @catalog.keeps_attributes(old @catalog, handle.id)
+  claim if (old self).is_symlink(handle.id) { @has_only_migrated(old self) }
   claim if succeeds and @is_settled() and data.size > 0 {
     contents.is_written(old @catalog, @catalog, handle.id, at, at + data.size)
   }
@@ -239,6 +279,8 @@ pub fn Volume.write(edit self, handle: Handle, at: Size, data: [u8]) fails Probl
 pub fn Volume.resize(edit self, handle: Handle, size: Size) fails Problem
     uses Clock, Device, OldVolume {
   claim @catalog.keeps_names(old @catalog) and @catalog.keeps_contents(old @catalog, handle.id)
+  claim @catalog.keeps_attributes(old @catalog, handle.id)
+  claim if (old self).is_symlink(handle.id) { @has_only_migrated(old self) }
   claim if succeeds and @is_settled() {
     contents.is_resized(old @catalog, @catalog, handle.id, size)
   }
@@ -374,6 +416,7 @@ fn Volume.file(edit self, handle: Handle) -> File {
     old @catalog.is_faithful and (fails or @catalog.has_in_use(handle.id, result))
   }
 
+  claim if succeeds { not result.is_symlink }
   claim if @catalog.store.is_busy { fails }
 
   @catalog.store.refuse_if_stopped()

@@ -7,7 +7,7 @@ import ./movein { Volume }
 import ./old_volume
 
 // The ways that things get pulled across.
-pub type Migration = step | list(List<u8>) | read(List<u8>)
+pub type Migration = step | list(List<u8>) | read(List<u8>) | read_target(List<u8>)
 
 // Any of them may fail, as when the old volume is unplugged or the disk is full.
 fn migrate(edit volume: Volume, migrations: [Migration]) {
@@ -21,6 +21,7 @@ fn migrate(edit volume: Volume, migrations: [Migration]) {
         :step => _ = volume.step()
         :list(path) => _ = volume.list(path)
         :read(path) => _ = volume.read_all(path)
+        :read_target(path) => _ = volume.read_target(path)
       }
     } catch _ {}
   }
@@ -41,6 +42,14 @@ pub fn name_keeps_its_file(edit volume: Volume, path: [u8], migrations: [Migrati
   before = volume.info(path)
   migrate(edit volume, migrations)
   volume.info(path).id == before.id
+}
+
+pub fn name_keeps_its_attributes(edit volume: Volume, path: [u8], migrations: [Migration]) -> Bool {
+  claim if succeeds and volume.is_settled() { result }
+
+  before = volume.info(path)
+  migrate(edit volume, migrations)
+  volume.info(path).attributes == before.attributes
 }
 
 pub fn stays_removable(edit volume: Volume, migrations: [Migration]) -> Bool {

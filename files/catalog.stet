@@ -74,6 +74,7 @@ pub type Catalog {
     every id: Id { @queued.has(id) == tables.is_left(@tables.nodes.get(id)) }
   }
   claim if @is_faithful { @tables.has_no_node_past_next_id() }
+  claim if @is_faithful { @recorded.next_id == @tables.next_id }
   claim if @is_faithful and not @store.is_busy {
     @tables.is_in_order() and file_data_of(@tables, @maps).is_in_order()
   }
@@ -106,7 +107,19 @@ pub spec fn Catalog.has_in_use(self, id: Id, file: File) -> Bool {
 
 // Nothing that a user could see has changed.
 pub spec fn Catalog.has_only_migrated(self, before: Catalog) -> Bool {
-  @keeps_names(before) and @keeps_contents(before, none)
+  @keeps_names(before) and @keeps_contents(before, none) and @keeps_attributes(before, none)
+}
+
+pub spec fn Catalog.keeps_attributes(self, before: Catalog, changed: Id?) -> Bool {
+  if @is_settled() {
+    before.is_settled() and @recorded.keeps(before.recorded, changed)
+  }
+}
+
+pub spec fn Catalog.sets_only_times(self, before: Catalog) -> Bool {
+  if @is_settled() {
+    before.is_settled() and @recorded.sets_only_times(before.recorded)
+  }
 }
 
 pub spec fn Catalog.keeps_contents(self, before: Catalog, changed: Id?) -> Bool {
@@ -253,6 +266,10 @@ pub fn Catalog.add_node(edit self, added: Node, given: Attributes) -> Id {
   require @store.is_busy
   claim if succeeds and @is_faithful {
     Int(result) == old @tables.next_id and identical(@tables, (old @tables).with_new_node(added))
+  }
+
+  claim if succeeds and @is_faithful {
+    @recorded.by_id.get(result) == given and @recorded.keeps(old @recorded, none)
   }
 
   id = Id(@store.totals.next_id)

@@ -97,9 +97,12 @@ pub spec fn never_goes_back(was: File, old_map: BlockMap, now: File, map: BlockM
 }
 
 pub spec fn only_migrates(was: File, old_map: BlockMap, now: File, map: BlockMap) -> Bool {
-  now.size == was.size and now.inherited == was.inherited and every block: Int {
-    old_map.is_old(was, block) or map.slot(block) == old_map.slot(block)
-  }
+  now.is_symlink == was.is_symlink
+    and now.size == was.size
+    and now.inherited == was.inherited
+    and every block: Int {
+      old_map.is_old(was, block) or map.slot(block) == old_map.slot(block)
+    }
 }
 
 proof fn keeping_contents_twice(first: FileData, second: FileData, third: FileData, changed: Id?) {
@@ -157,6 +160,7 @@ pub proof fn pull_across(
   require now.missing_blocks
     == was.missing_blocks - block_map.old_blocks(before, was.inherited, start, end)
   require now.size == was.size, now.inherited == was.inherited, now.old_id == was.old_id
+  require now.is_symlink == was.is_symlink
   require now.walked == was.walked
     or (now.walked == first + end
       and first <= was.walked

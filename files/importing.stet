@@ -46,6 +46,7 @@ pub fn start(options: Options) -> Catalog {
     any source.identify returned found {
       result.store.totals.old_volume == found.volume
         and result.tables.nodes.get(node.root) == :directory(Unfinished { old_id: found.root })
+        and result.recorded.by_id.get(node.root) == found.root_attributes
     }
   }
 
@@ -107,6 +108,7 @@ pub fn abandon(edit catalog: Catalog, id: Id, now: Time) -> Finished {
   proved require if catalog.is_settled() { catalog.tables.is_directory(id) }
   claim fails or catalog.has_ended_its_changes(old catalog)
   claim catalog.keeps_names(old catalog) and catalog.keeps_contents(old catalog, none)
+  claim catalog.sets_only_times(old catalog)
   claim if succeeds { result.id == id }
   claim if succeeds and catalog.is_settled() { not catalog.tables.is_unfinished(id) }
 
@@ -213,7 +215,8 @@ fn import_entry(edit catalog: Catalog, directory: Id, entry: OldEntry) {
   claim catalog.has_only_migrated(old catalog)
   claim if catalog.is_settled() { catalog.tables.is_unfinished(directory) }
 
-  // A name gets the node that an earlier name of its old file got, and otherwise a new one.
+  // A name gets the node that an earlier name of its old file got, and otherwise a new one, with
+  // the entry's attributes.
   claim if succeeds and catalog.is_settled() and was.names.get(name) is none {
     catalog.tables.names.get(name) is some(target)
       and identical(catalog.tables.sightings, was.with_sighting(entry, target.id).sightings)
@@ -221,6 +224,7 @@ fn import_entry(edit catalog: Catalog, directory: Id, entry: OldEntry) {
         some(id) => target.id == id
         none => Int(target.id) == was.next_id
           and catalog.tables.nodes.get(target.id) == Node.from_old(entry)
+          and catalog.recorded.by_id.get(target.id) == entry.attributes
       }
   }
 
@@ -307,6 +311,8 @@ fn add_old_node(edit catalog: Catalog, entry: OldEntry) -> Target {
     Int(result.id) == old catalog.tables.next_id
       and result.kind == Node.from_old(entry).kind()
       and identical(catalog.tables, changes.with_old_node(old catalog.tables, entry))
+      and catalog.recorded.by_id.get(result.id) == entry.attributes
+      and catalog.recorded.keeps(old catalog.recorded, none)
   }
 
   added = Node.from_old(entry)

@@ -22,6 +22,8 @@ pub fn create(edit catalog: Catalog, names: [[u8]], created: Node, now: Time) ->
   proved require created == :file(File {}) or created == :directory(none)
   claim fails or catalog.has_ended_its_changes(old catalog)
   claim catalog.keeps_contents(old catalog, none)
+  claim catalog.sets_only_times(old catalog)
+  claim if fails { catalog.keeps_attributes(old catalog, none) }
   claim catalog.adds_no_names(old catalog, name_at(catalog.tables.names, names))
   claim if succeeds and catalog.is_settled() {
     reaching.leads_to(catalog.tables.names, names, result)
@@ -41,6 +43,8 @@ const max_target_size = 4095
 pub fn create_symlink(edit catalog: Catalog, names: [[u8]], target: [u8], now: Time) {
   claim fails or catalog.has_ended_its_changes(old catalog)
   claim catalog.keeps_contents(old catalog, none)
+  claim catalog.sets_only_times(old catalog)
+  claim if fails { catalog.keeps_attributes(old catalog, none) }
   claim catalog.adds_no_names(old catalog, name_at(catalog.tables.names, names))
   claim if succeeds and catalog.is_settled() {
     follow(catalog.tables.names, names) is some(made)
@@ -74,6 +78,8 @@ fn add_new(edit catalog: Catalog, place: Place, created: Node, now: Time) -> Id 
 pub fn link(edit catalog: Catalog, existing: [[u8]], names: [[u8]], now: Time) {
   claim fails or catalog.has_ended_its_changes(old catalog)
   claim catalog.keeps_contents(old catalog, none)
+  claim catalog.sets_only_times(old catalog)
+  claim if fails { catalog.keeps_attributes(old catalog, none) }
   claim catalog.adds_no_names(old catalog, name_at(catalog.tables.names, names))
   claim if succeeds and catalog.is_settled() {
     follow(catalog.tables.names, existing) is some(target)
@@ -97,6 +103,8 @@ pub fn link(edit catalog: Catalog, existing: [[u8]], names: [[u8]], now: Time) {
 pub fn remove(edit catalog: Catalog, names: [[u8]], now: Time) {
   claim fails or catalog.has_ended_its_changes(old catalog)
   claim catalog.keeps_contents(old catalog, none)
+  claim catalog.sets_only_times(old catalog)
+  claim if fails { catalog.keeps_attributes(old catalog, none) }
   claim catalog.adds_no_names(old catalog, none)
   claim if succeeds and catalog.is_settled() { is_deleted(catalog.tables, names) }
 
@@ -146,6 +154,7 @@ proof fn go_up(stack: [Doomed], last: Doomed, before: Tables, now: Tables, after
 pub fn remove_tree(edit catalog: Catalog, names: [[u8]], now: Time) {
   claim fails or catalog.has_ended_its_changes(old catalog)
   claim catalog.keeps_contents(old catalog, none)
+  claim catalog.sets_only_times(old catalog)
   claim catalog.adds_no_names(old catalog, none)
   claim if succeeds and catalog.is_settled() { is_deleted(catalog.tables, names) }
 
@@ -156,9 +165,10 @@ pub fn remove_tree(edit catalog: Catalog, names: [[u8]], now: Time) {
   ]
 
   while stack.pop() is some(doomed) {
-    // The function's first three claims hold after every pass, since any of them may fail.
+    // The function's first four claims hold after every pass, since any of them may fail.
     invariant catalog.has_ended_its_changes(old catalog)
     invariant catalog.keeps_contents(old catalog, none)
+    invariant catalog.sets_only_times(old catalog)
     invariant catalog.adds_no_names(old catalog, none)
     invariant if catalog.is_settled() {
       name_at(catalog.tables.names, names) == top.key()
@@ -204,6 +214,8 @@ pub fn remove_tree(edit catalog: Catalog, names: [[u8]], now: Time) {
 pub fn rename(edit catalog: Catalog, old_names: [[u8]], new_names: [[u8]], now: Time) {
   claim fails or catalog.has_ended_its_changes(old catalog)
   claim catalog.keeps_contents(old catalog, none)
+  claim catalog.sets_only_times(old catalog)
+  claim if fails { catalog.keeps_attributes(old catalog, none) }
   claim catalog.adds_no_names(old catalog, name_at(catalog.tables.names, new_names))
   claim if succeeds and catalog.is_settled() {
     follow(catalog.tables.names, new_names) is some(moved)
@@ -320,6 +332,8 @@ fn unlink(edit catalog: Catalog, place: Place, target: Target, now: Time) {
 
   claim fails or catalog.has_ended_its_changes(old catalog)
   claim catalog.keeps_contents(old catalog, none)
+  claim catalog.sets_only_times(old catalog)
+  claim if fails { catalog.keeps_attributes(old catalog, none) }
   claim catalog.adds_no_names(old catalog, none)
   claim if succeeds and catalog.is_settled() {
     every name: Name {

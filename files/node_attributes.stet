@@ -27,6 +27,9 @@ pub fn Catalog.has_room_for_attributes(edit self, id: Id) -> Bool {
 
 pub fn Catalog.save_attributes(edit self, id: Id, changed: Attributes) {
   claim if @is_faithful { old @is_faithful }
+  claim if succeeds {
+    identical(@recorded, (old @recorded).with_entry(id, changed))
+  }
 
   @put_row(id, Row { node: @node(id), recorded: changed })
   @recorded = proof_only(@recorded.with_entry(id, changed))
@@ -35,6 +38,9 @@ pub fn Catalog.save_attributes(edit self, id: Id, changed: Attributes) {
 // Sets a node's time, within the change that it's the time of.
 pub fn Catalog.touch(edit self, id: Id, now: Time) {
   claim if @is_faithful { old @is_faithful }
+  claim if succeeds and @is_faithful {
+    @recorded.keeps(old @recorded, id) and @recorded.sets_only_times(old @recorded)
+  }
 
   row = @row(id)
   was = row.recorded else node.unrecorded_attributes(row.node.kind())
