@@ -9,6 +9,7 @@ trap 'rm -rf "$program"' EXIT
 cd "$program"
 stet new . tool empty
 stet add "$package" local/movein
+echo '  may use Clock' >> package.stet
 
 # Releases the program on standard input, and compares what it prints with the arguments.
 release_and_expect() {
@@ -23,8 +24,9 @@ sed -n '/^```stet$/,/^```$/p' "$package/README.md" | grep -v '^```' |
   release_and_expect 'clear, comet seen' true
 
 # This one makes every call, through providers of its own.
-release_and_expect 'clear true' <<'END'
+release_and_expect 'clear true' 'latest 1' <<'END'
 import local/movein { Options, Volume }
+import local/movein/attributes { Time }
 import local/movein/device { Device }
 import local/movein/memory_disk { MemoryDisk }
 import local/movein/memory_old_volume { MemoryOldVolume }
@@ -66,6 +68,8 @@ fn make_every_call() {
   volume.resize(log, 5)
   volume.link("/nights/log", "/log")
   volume.rename("/log", "/latest")
+  volume.make_symlink("/newest", "latest")
+  volume.set_attributes("/newest", modified: Time { seconds: -1 }, owner: 1)
   volume.remove("/nights/log")
   volume.remove_tree("/nights")
   _ = volume.read(volume.open("/latest"), 0, edit bytes)
@@ -74,6 +78,8 @@ fn make_every_call() {
   while volume.step() {}
   volume.sync()
   Console.print("{volume.read_all("/latest").utf8_lossy()} {volume.old_volume_is_removable()}")
+  target = volume.read_target("/newest").utf8_lossy()
+  Console.print("{target} {volume.info("/newest").attributes.owner}")
 }
 
 fn main() {
