@@ -9,8 +9,7 @@ import ./space { Summary }
 
 // Every version of the format starts with its name, and then a character for the version.
 const format_name = "move-in"
-const magic = "{format_name}2"
-const first_magic = "{format_name}1"
+const version_at = format_name.size
 const checksum_at = block_size - 4
 
 // What the file system keeps beside its rows.
@@ -39,7 +38,8 @@ pub fn Superblock.encode(self) -> List<u8> {
     result.size == block_size and decode(result) == self
   }
 
-  var bytes = copy (if @totals.is_version_1 { first_magic } else { magic }).bytes
+  var bytes = copy format_name.bytes
+  bytes.push(if @totals.is_version_1 { '1' } else { '2' })
   for number in [@generation, @block_count, @height, @bitmap.group_count] {
     bytes.put_le_i64(number)
   }
@@ -86,7 +86,7 @@ pub fn find() -> (Superblock, Size)? {
 
 // Version 2 only adds kinds of row, so a disk from version 1 is read as it is.
 fn has_known_version(bytes: [u8]) -> Bool {
-  bytes.starts_with(magic) or bytes.starts_with(first_magic)
+  bytes.starts_with(format_name) and bytes[version_at] is '1' | '2'
 }
 
 fn decode(bytes: [u8]) -> Superblock? {
@@ -104,7 +104,7 @@ fn decode(bytes: [u8]) -> Superblock? {
       directories_left: try size_at(bytes, 72),
       files_left: try size_at(bytes, 80),
       blocks_left: (i128(try size_at(bytes, 96)) << 64) + bytes.load_le64(88),
-      is_version_1: bytes.starts_with(first_magic),
+      is_version_1: bytes[version_at] == '1',
     },
   }
 }
