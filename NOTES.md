@@ -18,7 +18,7 @@ None.
 12. After a power cut, a change and the times that it set are both there or both missing, and a new symbolic link has its whole target or doesn't exist.
 13. Once the old volume is declared removable, every attribute and target reads the same without it.
 14. A symbolic link is never followed, and its target is never rewritten. A target counts as contents in all of these rules.
-15. A disk from version 1 mounts, its move goes on, and I can delete and resize however full it is. What it already holds has time 0, and owner and group 0.
+15. A disk from version 1 mounts, its move goes on, and I can delete and resize however full it is. It has two exceptions to these rules: what it already holds has time 0, owner and group 0 and the usual modes, and if it's too full to record attributes, setting them may be refused and a time may be left unset.
 
 ## Other rules that a user would notice
 - A name is 1 to 255 bytes of anything but `/`, and isn't `.` or `..`. Repeated and trailing slashes are ignored. A file holds up to 2^56 bytes.
