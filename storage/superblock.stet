@@ -38,23 +38,22 @@ pub fn Superblock.encode(self) -> List<u8> {
     result.size == block_size and decode(result) == self
   }
 
-  var bytes = copy format_name.bytes
-  bytes.push(if @totals.is_version_1 { '1' } else { '2' })
-  for number in [@generation, @block_count, @height, @bitmap.group_count] {
-    bytes.put_le_i64(number)
-  }
-
-  bytes.put_le32(@bitmap.checksum)
-  bytes.extend(@root.encode())
-  bytes.put_le64(@totals.old_volume)
-  for number in [@totals.next_id, @totals.directories_left, @totals.files_left] {
-    bytes.put_le_i64(number)
-  }
-
-  bytes.put_le64(u64.wrap(@totals.blocks_left))
-  bytes.put_le64(u64(@totals.blocks_left >> 64))
-  bytes.grow_to(checksum_at, 0)
-  bytes.put_le32(crc.crc32c(0, bytes))
+  var bytes = List.filled(block_size, u8(0))
+  bytes[..version_at].copy_from(format_name)
+  bytes[version_at] = if @totals.is_version_1 { '1' } else { '2' }
+  bytes.store_le64(8, u64(@generation))
+  bytes.store_le64(16, u64(@block_count))
+  bytes.store_le64(24, u64(@height))
+  bytes.store_le64(32, u64(@bitmap.group_count))
+  bytes.store_le32(40, @bitmap.checksum)
+  bytes[44..56].copy_from(@root.encode())
+  bytes.store_le64(56, @totals.old_volume)
+  bytes.store_le64(64, u64(@totals.next_id))
+  bytes.store_le64(72, u64(@totals.directories_left))
+  bytes.store_le64(80, u64(@totals.files_left))
+  bytes.store_le64(88, u64.wrap(@totals.blocks_left))
+  bytes.store_le64(96, u64(@totals.blocks_left >> 64))
+  bytes.store_le32(checksum_at, crc.crc32c(0, bytes[..checksum_at]))
   bytes
 }
 
