@@ -3,9 +3,11 @@
 import ../device { block_size }
 import ./node { File }
 import ./span { Slot, Span, blocks_per_span }
+import ./stretch { ByteSet, Stretch }
 
 pub spec data BlockMap {
   spans: SpecMap<Int, [Slot; blocks_per_span]> = SpecMap<Int, [Slot; blocks_per_span]>(),
+  erased: ByteSet = ByteSet {},
 }
 
 pub spec fn BlockMap.slot(self, block: Int) -> Slot {
@@ -38,7 +40,11 @@ pub spec fn BlockMap.with_span(self, span: Span) -> BlockMap {
       }
   }
 
-  BlockMap { spans: @spans.with_entry(span.number, span.slots) }
+  BlockMap { ..self, spans: @spans.with_entry(span.number, span.slots) }
+}
+
+pub spec fn BlockMap.with_erased(self, changed: Stretch, is_erased: Bool) -> BlockMap {
+  BlockMap { ..self, erased: @erased.with_range(changed.start, changed.end, is_erased) }
 }
 
 pub spec fn BlockMap.is_blank_from(self, start: Int) -> Bool {

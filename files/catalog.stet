@@ -1,6 +1,6 @@
 // The file system's tables, which all share the store's tree. Nothing else can change the store.
 
-part links, node_attributes, spans
+part erased, links, node_attributes, spans
 
 import ../attributes { Attributes, Time }
 import ../old_volume { OldEntry }
@@ -14,6 +14,7 @@ import ./block_map
 import ./file_data { BlockMaps, FileData }
 import ./node { File, Id, Kind, Node, Row }
 import ./span { Span }
+import ./stretch { Stretch }
 import ./tables { Name, Tables }
 
 // A key's head is a table and an id.
@@ -25,7 +26,8 @@ import ./tables { Name, Tables }
 //   links                            old id     id
 //   directories_to_move  directory
 //   files_to_move        file
-pub type Table = nodes | names | spans | links | directories_to_move | files_to_move
+//   erased               file        end        start
+pub type Table = nodes | names | spans | links | directories_to_move | files_to_move | erased
 
 // Each table is a region of the tree.
 const id_bits = tree.region_shift
@@ -207,7 +209,7 @@ pub fn Catalog.commit(edit self) { @store.commit() }
 // From this commit on, version 1 refuses the disk.
 pub fn Catalog.leave_version_1(edit self) {
   @begin_removal()
-  @store.totals.is_version_1 = false
+  @store.totals.version = 2
   @end()
   @commit()
 }
@@ -344,8 +346,9 @@ fn count(edit totals: Totals, counted: Node?, sign: Int) {
   }
 }
 
-// The two queues are the last tables in the tree.
+// The two queues are next to each other in the tree.
 pub const queue_start = key(:directories_to_move, Id(0)).head
+const queue_end = key(:erased, Id(0)).head
 
 // Returns the head of the queues' first row, from this one on.
 pub fn Catalog.queued_from(edit self, head: Int) -> Int? {
@@ -357,7 +360,8 @@ pub fn Catalog.queued_from(edit self, head: Int) -> Int? {
     }
   }
 
-  found = @store.seek(Key { head, tail: "" }).map(row => @store.tree.key(row).head)
+  first = @store.seek(Key { head, tail: "" }).map(row => @store.tree.key(row).head)
+  found = if first is some(next) and next < queue_end { first } else { none }
   @is_faithful = proof_only(
     @is_faithful and match found {
       some(next) => @queued.has(id_in(next))

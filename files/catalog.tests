@@ -52,12 +52,19 @@ type Plain {
   names: Map<(Id, List<u8>), Target> = Map(),
   spans: Map<(Id, Size), Span> = Map(),
   links: Map<u64, Id> = Map(),
+  erased: List<(Id, Stretch)> = [],
 }
 
 // Few enough to be used again and again, and alike in all but some high or low bits.
 const some_ids = [1, 2, 1 + (1 << 32), 1 + (1 << 55), 1 << 56]
 const some_numbers = [0, 1, 255, 256, 1 << 32, 1 << 38]
 const some_old_ids: [u64; 5] = [0, 1, 1 + (1 << 32), 1 + (1 << 63), u64.max_value()]
+
+// They're on each side of the edges of blocks and spans, and some are far apart.
+fn some_offset(edit rng: random.Rng) -> Size {
+  block = [1, 2, 3, 63, 64, 65, 255 * 64 + 5, 1 << 38, (1 << 44) - 1][rng.below(9)]
+  block * 4096 + rng.between(-1, 1)
+}
 
 fn some_name(edit rng: random.Rng) -> List<u8> {
   List.filled([1, 2, 255][rng.below(3)], [u8(0), 'a', 0xff][rng.below(3)])
@@ -92,7 +99,7 @@ fn Catalog.change_with(edit self, edit plain: Plain, edit rng: random.Rng) {
   other = Id(some_ids[rng.below(some_ids.size)])
   old_id = some_old_ids[rng.below(some_old_ids.size)]
   name = some_name(edit rng)
-  match rng.below(9) {
+  match rng.below(12) {
     0 => {
       saved = some_node(edit rng, Int(id) % 2 == 1)
       if edit plain.nodes.get(id) is some(row) {
@@ -123,6 +130,20 @@ fn Catalog.change_with(edit self, edit plain: Plain, edit rng: random.Rng) {
       plain.spans[(id, saved.number)] = saved
       @save_span(id, saved)
     }
+    9..=11 => {
+      start = some_offset(edit rng)
+      added = Stretch { start, end: max(some_offset(edit rng), start + 1) }
+      touched = plain.erased.find_where(((file, saved)) => {
+        file == id and saved.start <= added.end and added.start <= saved.end
+      })
+
+      if touched is some(index) {
+        @remove_erased(id, plain.erased.remove(index).1)
+      } else {
+        plain.erased.push((id, added))
+        @put_erased(id, added)
+      }
+    }
     else => if plain.links.swap_remove(old_id) is none {
       plain.links[old_id] = other
       @put_link(old_id, other)
@@ -145,6 +166,11 @@ fn Catalog.compare_at(edit self, plain: Plain, id: Id, name: [u8], number: Size)
   })
 
   expect @next_span(id, number) == later_spans.values().min_by(saved => saved.number)
+}
+
+fn Catalog.compare_erased(edit self, plain: Plain, id: Id, at: Size) {
+  later = plain.erased.filter(((file, saved)) => file == id and saved.end > at)
+  expect @next_erased(id, at) == later.map(row => row.1).min_by(saved => saved.start)
 }
 
 fn Catalog.queue(edit self) -> List<Id> {
@@ -173,6 +199,7 @@ test "every read gives back what was last put in the tables, across commits and 
 
     for id in some_ids {
       for number in some_numbers {
+        catalog.compare_erased(plain, Id(id), if number == 0 { 0 } else { some_offset(edit rng) })
         catalog.compare_at(
           plain,
           Id(id),

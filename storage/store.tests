@@ -27,7 +27,7 @@ fn Store.version(edit self) -> Int {
     read_blocks([Pointer.decode(@tree.value(found))], edit bytes)
   }
 
-  expect Totals { ..@totals, is_version_1: false }
+  expect Totals { ..@totals, version: 2 }
     == Totals { old_volume: 7, next_id: bytes[0], blocks_left: 1 << 70 }
   bytes[0]
 }
@@ -157,7 +157,7 @@ fn set_format_version(block: Size, version: u8) {
 
 test "a volume in another version of the format isn't mounted or overwritten" {
   _ = new_store()
-  for block in 0..2 { set_format_version(block, '3') }
+  for block in 0..2 { set_format_version(block, '4') }
   expect Store.mount(Options {}) fails :other_version
   expect new_store() fails :other_version
 }
@@ -166,8 +166,8 @@ type Harm = unharmed | torn | wiped
 
 test "a disk is only taken for blank if a first commit could have left it so" (version: u8) {
   _ = new_store()
-  written = each(version, '1', '2')
-  is_ours = written is '1' | '2'
+  written = each(version, '1', '2', '3')
+  is_ours = written is '1' | '2' | '3'
   harms = [each(Harm.all), each(Harm.all)]
   for block, harm in harms {
     set_format_version(block, written)
@@ -185,7 +185,7 @@ test "a disk is only taken for blank if a first commit could have left it so" (v
   } else if harms.has(:unharmed) {
     expect new_store() fails :disk_in_use
     expect mounted_version() == 0
-    expect Store.mount(Options {}).totals.is_version_1 == (written == '1')
+    expect Store.mount(Options {}).totals.version == written - '0'
   } else {
     expect new_store() fails :damaged
     expect Store.mount(Options {}) fails :damaged

@@ -12,6 +12,9 @@ const format_name = "move-in"
 const version_at = format_name.size
 const checksum_at = block_size - 4
 
+// Version 2 added attributes and symbolic links, and version 3 added erased stretches.
+pub type Version = u8 where 1 <= it <= 3
+
 // What the file system keeps beside its rows.
 pub data Totals {
   old_volume: u64,
@@ -20,8 +23,8 @@ pub data Totals {
   directories_left: Size = 0,
   files_left: Size = 0,
   blocks_left: i128 = 0,
-  // This is the version in the superblock, until the first mount has upgraded the rows.
-  is_version_1: Bool = false,
+  // A disk leaves version 1 at its first mount, and version 2 when it first records a stretch.
+  version: Version = 2,
 }
 
 pub data Superblock {
@@ -40,7 +43,7 @@ pub fn Superblock.encode(self) -> List<u8> {
 
   var bytes = List.filled(block_size, u8(0))
   bytes[..version_at].copy_from(format_name)
-  bytes[version_at] = if @totals.is_version_1 { '1' } else { '2' }
+  bytes[version_at] = '0' + @totals.version
   bytes.store_le64(8, u64(@generation))
   bytes.store_le64(16, u64(@block_count))
   bytes.store_le64(24, u64(@height))
@@ -83,9 +86,9 @@ pub fn find() -> (Superblock, Size)? {
   none
 }
 
-// Version 2 only adds kinds of row, so a disk from version 1 is read as it is.
+// Each version only adds kinds of row, so a disk from an earlier one is read as it is.
 fn has_known_version(bytes: [u8]) -> Bool {
-  bytes.starts_with(format_name) and bytes[version_at] is '1' | '2'
+  bytes.starts_with(format_name) and bytes[version_at] is '1'..='3'
 }
 
 fn decode(bytes: [u8]) -> Superblock? {
@@ -103,7 +106,7 @@ fn decode(bytes: [u8]) -> Superblock? {
       directories_left: try size_at(bytes, 72),
       files_left: try size_at(bytes, 80),
       blocks_left: (i128(try size_at(bytes, 96)) << 64) + bytes.load_le64(88),
-      is_version_1: bytes[version_at] == '1',
+      version: bytes[version_at] - '0',
     },
   }
 }

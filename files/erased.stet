@@ -1,0 +1,53 @@
+// The table of stretches that were erased while their files still took bytes from the old volume.
+// One small row hides any number of those, where marking each block would need free space. A block
+// that's here isn't hidden, so a write leaves these rows alone.
+//
+// A file's stretches never touch each other. Each is kept under its end, so that one search finds
+// the stretch that a byte is in.
+
+part of catalog
+
+// Returns the file's first stretch that has this byte or a later one.
+pub fn Catalog.next_erased(edit self, id: Id, at: Size) -> Stretch? {
+  claim if @is_faithful {
+    old @is_faithful and (fails or @maps.of(id).erased.may_be_next(at, result))
+  }
+
+  // Most disks never record one, and are spared the search.
+  row = if @store.totals.version < 3 {
+    none
+  } else {
+    @seek(key(:erased, id, u64(at).be_bytes()), skips_equal: true)
+  }
+
+  found = row.map(saved => Stretch {
+    start: Int(@store.tree.value(saved).load_le64(0)),
+    end: Int(@store.tree.key(saved).tail.load_be64(0)),
+  })
+
+  @is_faithful = proof_only(@is_faithful and @maps.of(id).erased.may_be_next(at, found))
+  found
+}
+
+// From this change on, version 2 refuses the disk, since it would bring the old bytes back.
+pub fn Catalog.put_erased(edit self, id: Id, added: Stretch) {
+  proved require added.start < added.end
+  proved require if @is_faithful { @maps.of(id).erased.has_none(added.start - 1, added.end + 1) }
+  claim if succeeds {
+    identical(@maps, (old @maps).with_map(id, (old @maps).of(id).with_erased(added, true)))
+  }
+
+  @store.put(key(:erased, id, u64(added.end).be_bytes()), u64(added.start).le_bytes())
+  @store.totals.version = 3
+  @maps = proof_only(@maps.with_map(id, @maps.of(id).with_erased(added, true)))
+}
+
+pub fn Catalog.remove_erased(edit self, id: Id, removed: Stretch) {
+  proved require if @is_faithful { @maps.of(id).erased.has_run(removed) }
+  claim if succeeds {
+    identical(@maps, (old @maps).with_map(id, (old @maps).of(id).with_erased(removed, false)))
+  }
+
+  @store.remove(key(:erased, id, u64(removed.end).be_bytes()))
+  @maps = proof_only(@maps.with_map(id, @maps.of(id).with_erased(removed, false)))
+}
