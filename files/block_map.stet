@@ -22,7 +22,15 @@ pub spec fn BlockMap.slot(self, block: Int) -> Slot {
   }
 }
 
-pub spec fn BlockMap.holds(self, span: Span) -> Bool {
+pub spec fn BlockMap.holds(self, span: Span) -> Bool { @has_slots(span) and @has_marks(span) }
+
+pub spec fn BlockMap.has_marks(self, span: Span) -> Bool {
+  every block in span.first_block()..span.first_block() + blocks_per_span {
+    @erased.has_block(block) == span.erased[block - span.first_block()]
+  }
+}
+
+pub spec fn BlockMap.has_slots(self, span: Span) -> Bool {
   every block in span.first_block()..span.first_block() + blocks_per_span {
     @slot(block) == span.slots[block - span.first_block()]
   }
@@ -55,7 +63,7 @@ pub spec fn BlockMap.is_blank_from(self, start: Int) -> Bool {
 pub spec fn BlockMap.may_be_next(self, number: Int, next: Span?) -> Bool {
   span = next else return @is_blank_from(number * blocks_per_span)
   span.number >= number
-    and @holds(span)
+    and @has_slots(span)
     and every block in number * blocks_per_span..span.first_block() { @slot(block) is :absent }
 }
 
@@ -79,19 +87,24 @@ pub spec fn BlockMap.clears(self, before: BlockMap, start: Int, end: Int) -> Boo
 
 // A read of this block would have to go to the old volume.
 pub spec fn BlockMap.is_old(self, file: File, block: Int) -> Bool {
-  0 <= block and block * block_size < file.inherited and @slot(block) is :absent
+  0 <= block and block * block_size < file.inherited and not @is_present(block)
+}
+
+// The block is here, or has been erased.
+pub spec fn BlockMap.is_present(self, block: Int) -> Bool {
+  @slot(block) is not :absent or @erased.has_block(block)
 }
 
 pub spec fn blocks_in(bytes: Int) -> Int { bytes.ceil_div(block_size) }
 
-// How many of the blocks before this one are here.
+// How many of the blocks before this one are present.
 pub spec fn BlockMap.present(self, end: Int) -> Int {
   opaque
 
   claim 0 <= result <= max(end, 0)
   claim if @is_blank_from(0) and end <= 1 << 56 { result == 0 }
 
-  if end <= 0 { 0 } else { @present(end - 1) + Int(@slot(end - 1) is not :absent) }
+  if end <= 0 { 0 } else { @present(end - 1) + Int(@is_present(end - 1)) }
 }
 
 pub spec fn BlockMap.present_in(self, start: Int, end: Int) -> Int {
@@ -113,7 +126,9 @@ pub spec fn old_blocks(span: Span, inherited: Int, start: Int, end: Int) -> Int 
 pub spec fn is_old(span: Span, inherited: Int, index: Int) -> Bool {
   require 0 <= index < blocks_per_span
 
-  span.slots[index] is :absent and (span.first_block() + index) * block_size < inherited
+  span.slots[index] is :absent
+    and not span.erased[index]
+    and (span.first_block() + index) * block_size < inherited
 }
 
 pub spec fn has_old(span: Span, file: File) -> Bool {

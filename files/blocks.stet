@@ -18,6 +18,7 @@ pub type Origin = new_disk | old_volume | nowhere
 pub fn origin(file: File, span: Span, index: Int) -> Origin {
   match span.slots[index] {
     :stored(_) => :new_disk
+    :absent if span.erased[index] => :nowhere
     :absent if (span.first_block() + index) * block_size < file.inherited => :old_volume
     :absent | :zeros => :nowhere
   }
@@ -49,7 +50,14 @@ spec fn is_blank(file: File, span: Span, at: Int) -> Bool {
 
 // Fills `into` with the span's blocks from `first` on, and changes nothing. Returns whether any of
 // them came from the old volume.
-pub fn fetch(catalog: Catalog, file: File, span: Span, first: Int, edit into: [u8]) -> Bool {
+pub fn fetch(
+  edit catalog: Catalog,
+  id: Id,
+  file: File,
+  span: Span,
+  first: Int,
+  edit into: [u8],
+) -> Bool {
   require 0 <= first, first + into.size / block_size <= blocks_per_span
   proved require if catalog.is_settled() and block_map.has_old(span, file) {
     catalog.has_work_left()
@@ -81,6 +89,7 @@ pub fn fetch(catalog: Catalog, file: File, span: Span, first: Int, edit into: [u
         inherited = min(run.size, file.inherited - at)
         source.read(catalog, file.old_id, at, edit run[..inherited])
         run[inherited..].fill(0)
+        hide_erased(edit catalog, id, at, edit run)
         has_old = true
       }
     }
@@ -89,6 +98,16 @@ pub fn fetch(catalog: Catalog, file: File, span: Span, first: Int, edit into: [u
   }
 
   has_old
+}
+
+// Clears whatever has been erased of these bytes, which the old volume gave from `at` on.
+fn hide_erased(edit catalog: Catalog, id: Id, at: Size, edit bytes: [u8]) {
+  var done = 0
+  while done < bytes.size and catalog.next_erased(id, at + done) is some(next) {
+    end = min(next.end - at, bytes.size)
+    bytes[(next.start - at).clamp(done, end)..end].fill(0)
+    done = end
+  }
 }
 
 // Stores those of the fetched blocks that were on the old volume. It's the only way that migration

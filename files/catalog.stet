@@ -3,6 +3,7 @@
 part erased, links, node_attributes, spans
 
 import ../attributes { Attributes, Time }
+import ../device { block_size }
 import ../old_volume { OldEntry }
 import ../storage/page { Key, max_tail_size }
 import ../storage/pager { Pointer }
@@ -13,7 +14,7 @@ import ./attribute_table { AttributeTable }
 import ./block_map
 import ./file_data { BlockMaps, FileData }
 import ./node { File, Id, Kind, Node, Row }
-import ./span { Span }
+import ./span { Span, blocks_per_span }
 import ./stretch { Stretch }
 import ./tables { Name, Tables }
 

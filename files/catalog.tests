@@ -153,6 +153,16 @@ fn Catalog.change_with(edit self, edit plain: Plain, edit rng: random.Rng) {
   }
 }
 
+fn Plain.marked(self, id: Id, take marked: Span) -> Span {
+  for index, edit is_erased in marked.erased {
+    at = (marked.number * 64 + index) * 4096
+    is_erased =
+      @erased.any(((file, row)) => file == id and row.start <= at and at + 4096 <= row.end)
+  }
+
+  marked
+}
+
 fn Catalog.compare_at(edit self, plain: Plain, id: Id, name: [u8], number: Size) {
   expect @find_row(id) == plain.nodes.get(id)
   expect @find_name(id, name) == plain.names.get((id, copy name))
@@ -160,12 +170,14 @@ fn Catalog.compare_at(edit self, plain: Plain, id: Id, name: [u8], number: Size)
   expect @name_after(id, name)
     == later_names.min().map(next => Entry { name: next.1, target: plain.names[next] })
 
-  expect @span(id, number) == (plain.spans.get((id, number)) else Span.decode(number, ""))
+  expect @span(id, number)
+    == plain.marked(id, plain.spans.get((id, number)) else Span.decode(number, ""))
   later_spans = plain.spans.filter((place, saved) => {
     place.0 == id and place.1 >= number and saved.slots.any(slot => slot is not :absent)
   })
 
-  expect @next_span(id, number) == later_spans.values().min_by(saved => saved.number)
+  expect @next_span(id, number)
+    == later_spans.values().map(saved => plain.marked(id, saved)).min_by(saved => saved.number)
 }
 
 fn Catalog.compare_erased(edit self, plain: Plain, id: Id, at: Size) {

@@ -122,7 +122,7 @@ fn patched_block(edit catalog: Catalog, id: Id, file: File, at: Size, part: [u8]
   var bytes = [u8(0); block_size]
   if start < file.size and (offset > 0 or at + part.size < file.size) {
     span = catalog.span(id, start / block_size / blocks_per_span)
-    _ = blocks.fetch(catalog, file, span, start / block_size % blocks_per_span, edit bytes)
+    _ = blocks.fetch(edit catalog, id, file, span, start / block_size % blocks_per_span, edit bytes)
   }
 
   bytes[offset..offset + part.size].copy_from(part)
@@ -177,7 +177,7 @@ fn pull(edit catalog: Catalog, id: Id, edit file: File, block: Size, edit into: 
 
   var span = catalog.span(id, block / blocks_per_span)
   first = block % blocks_per_span
-  if not blocks.fetch(catalog, file, span, first, edit into) { return }
+  if not blocks.fetch(edit catalog, id, file, span, first, edit into) { return }
   count = into.size / block_size
   if not catalog.has_room(rows: 3, blocks: count, adding: :copied_blocks) { return }
 
@@ -269,7 +269,7 @@ fn cut_block(edit catalog: Catalog, id: Id, file: File, size: Size) -> Block? {
   if blocks.origin(file, span, index) is not :new_disk { return none }
 
   var bytes = [u8(0); block_size]
-  _ = blocks.fetch(catalog, file, span, index, edit bytes)
+  _ = blocks.fetch(edit catalog, id, file, span, index, edit bytes)
   bytes[size % block_size..].fill(0)
   bytes
 }

@@ -29,6 +29,22 @@ pub fn Catalog.next_erased(edit self, id: Id, at: Size) -> Stretch? {
   found
 }
 
+// Marks the span's blocks that are wholly erased. It searches at most once for each.
+fn Catalog.mark_erased(edit self, id: Id, edit marked: Span) {
+  proved require every is_erased in marked.erased { not is_erased }
+  claim if @is_faithful {
+    old @is_faithful and (fails or @maps.of(id).has_marks(marked))
+  }
+
+  first = marked.first_block()
+  var done = 0
+  while done < blocks_per_span and @next_erased(id, (first + done) * block_size) is some(next) {
+    end = min(next.end.ceil_div(block_size) - first, blocks_per_span)
+    for index in done..end { marked.erased[index] = next.covers(first + index) }
+    done = end
+  }
+}
+
 // From this change on, version 2 refuses the disk, since it would bring the old bytes back.
 pub fn Catalog.put_erased(edit self, id: Id, added: Stretch) {
   proved require added.start < added.end

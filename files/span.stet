@@ -8,7 +8,12 @@ pub const blocks_per_span = 64
 // `zeros` is a block that's here but takes no space, which keeps a sparse file sparse.
 pub type Slot = absent | zeros | stored(Pointer)
 
-pub type Span { pub readonly number: Size, pub slots: [Slot; blocks_per_span] }
+pub type Span {
+  pub readonly number: Size,
+  pub slots: [Slot; blocks_per_span],
+  // The blocks that are wholly in an erased stretch, and so aren't inherited. It isn't in the row.
+  pub erased: [Bool; blocks_per_span] = [false; blocks_per_span],
+}
 
 // No data is ever in blocks 0 and 1, so a row uses those for the first two cases.
 const absent_block = 0
@@ -27,7 +32,7 @@ pub const max_row_size = blocks_per_span * pointer_size
 pub fn Span.encode(self, edit row: [u8; max_row_size]) -> Size {
   claim result <= max_row_size
   claim if Span.decode(@number, row[..result]) returns decoded {
-    decoded == self or any slot in @slots { not slot.is_valid() }
+    decoded.slots == @slots or any slot in @slots { not slot.is_valid() }
   }
 
   last = @slots.find_last_where(slot => slot is not :absent) else return 0

@@ -13,8 +13,9 @@ pub fn Catalog.span(edit self, id: Id, number: Size) -> Span {
   }
 
   row = @store.find(key(:spans, id, u64(number).be_bytes()))
-  found = Span.decode(number, if row is some(saved) { @store.tree.value(saved) } else { "" })
-  @is_faithful = proof_only(@is_faithful and @maps.of(id).holds(found))
+  var found = Span.decode(number, if row is some(saved) { @store.tree.value(saved) } else { "" })
+  @is_faithful = proof_only(@is_faithful and @maps.of(id).has_slots(found))
+  @mark_erased(id, edit found)
   proof if @is_settled() and @tables.file(id) is some(file) {
     block_map.count_in_span(@maps.of(id), file, found)
   }
@@ -28,11 +29,14 @@ pub fn Catalog.next_span(edit self, id: Id, number: Size) -> Span? {
     old @is_faithful and (fails or @maps.of(id).may_be_next(number, result))
   }
 
-  found = @seek(key(:spans, id, u64(number).be_bytes())).map(row => {
+  claim if succeeds and @is_faithful and result is some(next) { @maps.of(id).holds(next) }
+
+  var found = @seek(key(:spans, id, u64(number).be_bytes())).map(row => {
     Span.decode(Int(@store.tree.key(row).tail.load_be64(0)), @store.tree.value(row))
   })
 
   @is_faithful = proof_only(@is_faithful and @maps.of(id).may_be_next(number, found))
+  if edit found is some(next) { @mark_erased(id, edit next) }
   found
 }
 

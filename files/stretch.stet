@@ -16,6 +16,14 @@ pub spec fn ByteSet.has_none(self, start: Int, end: Int) -> Bool {
   every at in start..end { not @has(at) }
 }
 
+pub spec fn ByteSet.has_block(self, block: Int) -> Bool {
+  opaque
+
+  claim if result { @has(block * block_size) }
+
+  every at in block * block_size..(block + 1) * block_size { @has(at) }
+}
+
 // Puts these bytes in the set, or takes them out.
 pub spec fn ByteSet.with_range(self, start: Int, end: Int, is_in: Bool) -> ByteSet {
   opaque

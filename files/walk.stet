@@ -77,7 +77,7 @@ fn Walk.copy_run(edit self, edit catalog: Catalog, id: Id, before: File) {
   end = blocks.end_of_run(file, span, start, blocks_per_span)
   @buffer.grow_to((end - start) * block_size, 0)
   edit run = @buffer[..(end - start) * block_size]
-  _ = blocks.fetch(catalog, file, span, start, edit run)
+  _ = blocks.fetch(edit catalog, id, file, span, start, edit run)
 
   catalog.begin(rows: 3, blocks: end - start, adding: :copied_blocks)
   spec loaded = span
