@@ -8,6 +8,7 @@ import ./blocks
 import ./catalog { Catalog }
 import ./changes
 import ./file_data
+import ./inheriting
 import ./node { File, Id }
 import ./span { Slot, blocks_per_span }
 
@@ -288,63 +289,28 @@ pub fn drop_from(edit catalog: Catalog, id: Id, edit file: File, size: Size) {
         == old file.missing_blocks - was.missing(old file)
   }
 
-  kept = size.ceil_div(block_size)
-  inherited_blocks = file.inherited.ceil_div(block_size)
-  var dropped_missing = max(inherited_blocks - kept, 0), number = kept / blocks_per_span
-  loop {
-    invariant if catalog.is_faithful {
-      old catalog.is_faithful
-        and catalog.maps.change_only(old catalog.maps, id)
-        and catalog.maps.of(id).clears(was, kept, number * blocks_per_span)
-        and dropped_missing
-          == max(inherited_blocks - kept, 0)
-            - was.present_in(kept, min(number * blocks_per_span, inherited_blocks))
-    }
+  inheriting.stop_from(edit catalog, id, edit file, size)
+  free_blocks(edit catalog, id, file, size.ceil_div(block_size), file.size.ceil_div(block_size))
+}
 
+// Makes these blocks a hole, unless they're on the old volume. A span that's wholly among them
+// loses its row, so long as the file no longer inherits it.
+fn free_blocks(edit catalog: Catalog, id: Id, file: File, start: Size, end: Size) {
+  var number = start / blocks_per_span
+  while number * blocks_per_span < end {
     var span = catalog.next_span(id, number) else break
-    spec loaded = span
-    proof if catalog.is_faithful {
-      block_map.skip_gap(
-        was,
-        kept,
-        min(number * blocks_per_span, inherited_blocks),
-        min(span.first_block(), inherited_blocks),
-      )
-    }
+    first = span.first_block()
+    if first >= end { break }
 
-    for index in max(kept - span.first_block(), 0)..blocks_per_span {
-      invariant every other in 0..blocks_per_span {
-        span.slots[other]
-          == if kept - span.first_block() <= other < index {
-            Slot.absent
-          } else {
-            loaded.slots[other]
-          }
-      }
-
-      invariant if catalog.is_faithful {
-        dropped_missing
-          == max(inherited_blocks - kept, 0)
-            - was.present_in(kept, min(span.first_block() + index, inherited_blocks))
-      }
-
+    for index in max(start - first, 0)..min(end - first, blocks_per_span) {
       slot = replace(edit span.slots[index], :absent)
-      prove if catalog.is_faithful { slot == was.slot(span.first_block() + index) }
       if slot is :stored(pointer) { catalog.free_block(pointer) }
-      if slot is not :absent and span.first_block() + index < inherited_blocks {
-        dropped_missing -= 1
+      if slot is not :absent and blocks.origin(file, span, index) is :old_volume {
+        span.slots[index] = :zeros
       }
     }
 
     catalog.save_span(id, span)
     number = span.number + 1
   }
-
-  proof if catalog.is_faithful {
-    block_map.skip_gap(was, kept, min(number * blocks_per_span, inherited_blocks), inherited_blocks)
-    block_map.count_same(was, catalog.maps.of(id), min(kept, inherited_blocks))
-  }
-
-  file.missing_blocks -= dropped_missing
-  file.inherited = min(file.inherited, size)
 }

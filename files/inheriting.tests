@@ -1,0 +1,56 @@
+import random
+import ../device { Device }
+import ../memory_disk { MemoryDisk }
+import ../storage/store { Options }
+import ./stretch { Stretch }
+
+with Device = MemoryDisk.new(200)
+
+const size = 400 * 4096
+
+fn some_offset(edit rng: random.Rng) -> Size {
+  (rng.below(401) * 4096 + rng.between(-1, 1)).clamp(0, size)
+}
+
+// A file of 400 blocks, of which some are here, and the stretches that were erased from it.
+type Plain { here: Set<Int> = Set(), erased: List<Stretch> = [] }
+
+fn Plain.missing_blocks(self, inherited: Size) -> Size {
+  var count = 0
+  for at in 0..inherited by 4096 {
+    end = min(at + 4096, inherited)
+    is_erased = @erased.any(one => one.start <= at and end <= one.end)
+    count += Int(not is_erased and not @here.has(at / 4096))
+  }
+
+  count
+}
+
+test "a file that's cut counts just the blocks that still have a byte to inherit" (seed: u16) {
+  id = Id(2)
+  var rng = random.new(seed), plain = Plain {}, catalog = Catalog.start(0, Options {})
+  for _ in 0..[0, 3, 200][rng.below(3)] {
+    block = rng.below(400)
+    var span = catalog.span(id, block / 64)
+    span.slots[block % 64] = :zeros
+    catalog.save_span(id, span)
+    plain.here.add(block)
+  }
+
+  edges = Set.of(List.filled_by(rng.below(12), _ => some_offset(edit rng))).keys().sorted()
+  for pair in edges.filter(edge => edge < size).chunks(2) {
+    [start, end] = pair else break
+    catalog.put_erased(id, Stretch { start, end })
+    plain.erased.push(Stretch { start, end })
+  }
+
+  var file = File { size, inherited: size, missing_blocks: plain.missing_blocks(size) }
+  for cut in reverse (edges + [0, some_offset(edit rng)]).sorted() {
+    if cut > 0 and rng.chance(0.5) { continue }
+    stop_from(edit catalog, id, edit file, cut)
+    expect file.missing_blocks == plain.missing_blocks(cut)
+    expect file.inherited
+      == (plain.erased.first_where(one => one.start < cut <= one.end)?.start else cut)
+    expect catalog.next_erased(id, max(file.inherited - 1, 0)) is none
+  }
+}
