@@ -54,6 +54,7 @@ pub unique type Volume { catalog: Catalog, walk: Walk, issuer: Issuer }
   claim every pub method except [
     write,
     resize,
+    erase,
     create,
     make_directory,
     make_symlink,
@@ -78,8 +79,10 @@ pub unique type Volume { catalog: Catalog, walk: Walk, issuer: Issuer }
   claim every pub method {
     if old @catalog.store.is_busy { fails and @catalog.store.is_busy }
   }
-  // Only `write` and `resize` change what's in a file.
-  claim every pub method except [write, resize] { @catalog.keeps_contents(old @catalog, none) }
+  // Only `write`, `resize` and `erase` change what's in a file.
+  claim every pub method except [write, resize, erase] {
+    @catalog.keeps_contents(old @catalog, none)
+  }
   // Only `set_attributes` changes a mode, an owner or a group, and a refused call sets no time.
   claim every pub method except [set_attributes] { @catalog.sets_only_times(old @catalog) }
   claim every pub method except [remove_tree] {
@@ -287,6 +290,14 @@ pub fn Volume.resize(edit self, handle: Handle, size: Size) fails Problem
 
   var file = @file(handle)
   contents.resize(edit @catalog, handle.id, edit file, size, now())
+}
+
+// Makes a stretch of a file read as zeros, and frees every block that's wholly in it, even on a
+// full disk. The size stays as it is, and whatever is past the end is ignored.
+pub fn Volume.erase(edit self, handle: Handle, at: Size, length: Size) fails Problem
+    uses Clock, Device {
+  var file = @file(handle)
+  contents.erase(edit @catalog, handle.id, edit file, at, length, now())
 }
 
 // Makes an empty file. It fails if the name exists, even if only the old volume knew it so far.

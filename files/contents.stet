@@ -3,6 +3,7 @@
 import ../attributes { Time }
 import ../device { block_size }
 import ../problem { Problem }
+import ../storage/store
 import ./block_map { blocks_in }
 import ./blocks
 import ./catalog { Catalog }
@@ -11,6 +12,7 @@ import ./file_data
 import ./inheriting
 import ./node { File, Id }
 import ./span { Slot, blocks_per_span }
+import ./stretch { Stretch }
 
 type Block = [u8; block_size]
 
@@ -228,7 +230,12 @@ pub fn resize(edit catalog: Catalog, id: Id, edit file: File, size: Size, now: T
   claim catalog.keeps_names(old catalog)
   claim if succeeds and catalog.is_settled() { is_resized(old catalog, catalog, id, size) }
 
-  last_block = if size < file.size { cut_block(edit catalog, id, file, size) } else { none }
+  last_block = if size < file.size {
+    cleared_block(edit catalog, id, size, size.round_up(block_size))
+  } else {
+    none
+  }
+
   sets_time = size != file.size and catalog.has_room_for_attributes(id)
   catalog.begin_removal()
   if sets_time { catalog.touch(id, now) }
@@ -247,31 +254,69 @@ pub fn resize(edit catalog: Catalog, id: Id, edit file: File, size: Size, now: T
   catalog.end()
 }
 
-// Returns the block that a file will end in, if it's stored and has to have its end cleared.
-fn cut_block(edit catalog: Catalog, id: Id, file: File, size: Size) -> Block? {
-  proved require if catalog.is_settled() { catalog.has_in_use(id, file) }
-  claim if catalog.is_faithful { old catalog.is_faithful }
-  claim if succeeds and result is not none { size % block_size != 0 }
-  claim if succeeds and catalog.is_faithful and result is not none {
-    catalog.maps.of(id).slot(size / block_size) is :stored(_)
+// Makes a stretch of a file read as zeros, as one change. It never stores more blocks than it
+// frees, and doesn't need the old volume.
+pub fn erase(edit catalog: Catalog, id: Id, edit file: File, at: Size, length: Size, now: Time) {
+  end = min(at + length, file.size)
+  if end <= at { return }
+
+  // As in a write, there's a part of a block, then whole blocks, and then a part.
+  middle_start = min(at.round_up(block_size), end)
+  middle_end = max(end - end % block_size, middle_start)
+  head = cleared_block(edit catalog, id, at, middle_start)
+  tail = cleared_block(edit catalog, id, middle_end, end)
+
+  erased = Stretch { start: at, end }
+  inherits_later = file.missing_blocks > 0 and end < file.inherited
+  adds_row = inherits_later and needs_row(edit catalog, id, file, erased)
+  if adds_row and not catalog.has_room(rows: 1, blocks: 0, adding: :names) { fail Problem.no_space }
+
+  sets_time = catalog.has_room_for_attributes(id)
+  catalog.begin_removal()
+  if sets_time { catalog.touch(id, now) }
+  if adds_row { inheriting.stop_within(edit catalog, id, edit file, erased) }
+  if not inherits_later { inheriting.stop_from(edit catalog, id, edit file, at) }
+  if head is some(bytes) {
+    put_blocks(edit catalog, id, edit file, at / block_size, bytes)
   }
 
-  claim if succeeds and catalog.is_faithful and result is none {
-    size % block_size == 0 or catalog.maps.of(id).slot(size / block_size) is not :stored(_)
+  free_blocks(edit catalog, id, file, at.ceil_div(block_size), end / block_size)
+  if tail is some(bytes) {
+    put_blocks(edit catalog, id, edit file, end / block_size, bytes)
+  }
+
+  catalog.save_node(id, :file(file))
+  catalog.end()
+}
+
+// Says whether an inherited stretch has to be recorded. If it's all here, its blocks can be marked
+// as zeros instead. But that rewrites their rows, and a full disk only has room for two of those.
+fn needs_row(edit catalog: Catalog, id: Id, file: File, erased: Stretch) -> Bool {
+  erased.end - erased.start > blocks_per_span * block_size
+    or inheriting.count_touched(edit catalog, id, file, erased) > 0
+}
+
+// Returns the block that these bytes are in, with them cleared, if there are any and it's stored.
+fn cleared_block(edit catalog: Catalog, id: Id, start: Size, end: Size) -> Block? {
+  claim if catalog.is_faithful { old catalog.is_faithful }
+  claim if succeeds and catalog.is_faithful {
+    (result is not none)
+      == (start < end and catalog.maps.of(id).slot(start / block_size) is :stored(_))
   }
 
   claim if succeeds and result is some(bytes) {
-    every at in size % block_size..block_size { bytes[at] == 0 }
+    start < end
+      and every at in start % block_size..start % block_size + end - start { bytes[at] == 0 }
   }
 
-  if size % block_size == 0 { return none }
-  span = catalog.span(id, size / block_size / blocks_per_span)
-  index = size / block_size % blocks_per_span
-  if blocks.origin(file, span, index) is not :new_disk { return none }
+  if start == end { return none }
+  span = catalog.span(id, start / block_size / blocks_per_span)
+  :stored(pointer) = span.slots[start / block_size % blocks_per_span] else return none
 
   var bytes = [u8(0); block_size]
-  _ = blocks.fetch(edit catalog, id, file, span, index, edit bytes)
-  bytes[size % block_size..].fill(0)
+  store.read_blocks([pointer], edit bytes)
+  offset = start % block_size
+  bytes[offset..offset + end - start].fill(0)
   bytes
 }
 

@@ -5,6 +5,7 @@ import ./blocks
 import ./catalog { Catalog }
 import ./node { File, Id }
 import ./span { blocks_per_span }
+import ./stretch { Stretch }
 
 // Stops inheriting anything past this size. It only removes rows.
 pub fn stop_from(edit catalog: Catalog, id: Id, edit file: File, size: Size) {
@@ -27,6 +28,26 @@ pub fn stop_from(edit catalog: Catalog, id: Id, edit file: File, size: Size) {
 
   while catalog.next_erased(id, end) is some(next) { catalog.remove_erased(id, next) }
   file.inherited = end
+}
+
+// Stops inheriting a stretch that has inherited bytes after it. It adds one row, in place of those
+// of the stretches that it touches.
+pub fn stop_within(edit catalog: Catalog, id: Id, edit file: File, erased: Stretch) {
+  before = count_touched(edit catalog, id, file, erased)
+  var joined = erased
+  while catalog.next_erased(id, max(erased.start - 1, 0)) is some(next)
+      and next.start <= erased.end {
+    catalog.remove_erased(id, next)
+    joined = Stretch { start: min(joined.start, next.start), end: max(joined.end, next.end) }
+  }
+
+  catalog.put_erased(id, joined)
+  file.missing_blocks -= before - count_touched(edit catalog, id, file, erased)
+}
+
+// Counts the blocks on the old volume that have any of these inherited bytes.
+pub fn count_touched(edit catalog: Catalog, id: Id, file: File, bytes: Stretch) -> Size {
+  count_old(edit catalog, id, file, bytes.start / block_size, bytes.end.ceil_div(block_size))
 }
 
 // Counts those of these inherited blocks that are on the old volume. It looks at the rows that

@@ -65,6 +65,7 @@ fn make_every_call() {
   volume.make_directory("/nights")
   log = volume.create("/nights/log")
   volume.write(log, 0, "clear skies")
+  volume.erase(log, 5, 3)
   volume.resize(log, 5)
   volume.link("/nights/log", "/log")
   volume.rename("/log", "/latest")

@@ -2,6 +2,7 @@
 
 import ../files/catalog { Catalog, Table, id_in, key }
 import ../files/node { Id, Node }
+import ../files/stretch { Stretch }
 import ../storage/pager { Pointer }
 
 type Row { id: Id, tail: List<u8> }
@@ -53,6 +54,16 @@ pub fn audit(edit catalog: Catalog, is_complete: Bool = false) {
     }
   }
 
+  // A file's stretches are apart from each other, and from the end of what it inherits.
+  var erased = Map<Id, List<Stretch>>()
+  for row in rows_in(catalog, :erased) {
+    end = Int(row.tail.load_be64(0))
+    found = catalog.next_erased(row.id, end - 1) else panic("a row can't be found by its key")
+    edit earlier = erased.get_or_insert(row.id, [])
+    expect (earlier.last()?.end else -1) < found.start < end < catalog.file(row.id).inherited
+    earlier.push(found)
+  }
+
   space = catalog.store.tree.pager.space
   expect Set.of(blocks).size == blocks.size and blocks.size == space.used_count()
   expect blocks.all(block => space.is_used(block))
@@ -67,9 +78,11 @@ pub fn audit(edit catalog: Catalog, is_complete: Bool = false) {
       }
       :file(file) => {
         here = present.get(row.id) else []
+        gone = erased.get(row.id) else []
         missing = List
           .filled_by(file.inherited.ceil_div(4096), block => block)
           .filter(block => not here.has(block))
+          .filter(block => not gone.any(one => one.start <= block * 4096 <= one.end - 4096))
         expect file.names == count and file.inherited <= file.size
         expect file.missing_blocks == missing.size and missing.all(block => block >= file.walked)
         expect count > 0 or (file.undiscovered_names > 0 and not is_complete)

@@ -24,6 +24,7 @@ test "a handle from another volume is refused, and changes nothing" {
     expect second.write(x, 0, "lost") fails :stale_handle
     expect second.read(x, 0, edit bytes) fails :stale_handle
     expect second.resize(x, 0) fails :stale_handle
+    expect second.erase(x, 0, 4) fails :stale_handle
     expect second.size(x) fails :stale_handle
     expect second.read_all("/y") == "this is /y"
   }
@@ -39,13 +40,14 @@ fn start(mounts: Int) -> (Volume, List<Handle>) {
 
 fn accepts(edit volume: Volume, handle: Handle) -> List<Bool> {
   var bytes = [u8(0); 4]
-  List.filled_by(5, call => {
+  List.filled_by(6, call => {
     {
       match call {
         0 => _ = volume.size(handle)
         1 => _ = volume.read(handle, 0, edit bytes)
         2 => volume.write(handle, 0, "")
         3 => volume.write(handle, 0, "x")
+        4 => volume.erase(handle, 0, 0)
         else => volume.resize(handle, 1)
       }
     } catch :stale_handle {

@@ -31,9 +31,9 @@ pub fn names_in(edit volume: Volume, path: Str) -> Text {
   volume.list(path).map(entry => entry.name.utf8_lossy()).join(" ")
 }
 
-// Writes /ballast a block at a time until that's refused, and then makes files until that is too.
-pub fn fill_disk(edit volume: Volume) {
-  ballast = volume.create("/ballast")
+// Writes a new file a block at a time until that's refused, and then makes files until that is too.
+pub fn fill_disk(edit volume: Volume, path: Str = "/ballast") {
+  ballast = volume.create(path)
   loop {
     volume.write(ballast, volume.size(ballast), [u8(1); 4096]) catch :no_space { break }
   }

@@ -21,7 +21,7 @@ pub type Call =
   | read_target(Text)
   | set_attributes(Text, Setting)
 
-pub type FileCall = write(Size, List<u8>) | resize(Size) | read(Size, Size)
+pub type FileCall = write(Size, List<u8>) | resize(Size) | erase(Size, Size) | read(Size, Size)
 
 pub data Setting { modified: Time?, mode: Mode?, owner: u32?, group: u32? }
 
@@ -116,6 +116,12 @@ pub fn Model.use_file(edit self, number: Int, call: FileCall) -> List<u8> {
       bytes.truncate(size)
       bytes.grow_to(size, 0)
     })
+    :erase(at, length) => {
+      end = min(at + length, @nodes[number].contents.size)
+      if at >= end { return [] }
+      @nodes[number].attributes.modified = present()
+      @nodes[number].contents.edit_value(bytes => bytes[at..end].fill(0))
+    }
     :read(at, count) => {
       bytes = @nodes[number].contents
       return copy bytes[min(at, bytes.size)..min(at + count, bytes.size)]
@@ -274,9 +280,11 @@ fn some_setting(edit rng: random.Rng) -> Setting {
 }
 
 pub fn random_file_call(edit rng: random.Rng) -> FileCall {
-  match rng.below(9) {
+  match rng.below(12) {
     0..=3 => :write(some_offset(edit rng), some_data(edit rng))
     4 | 5 => :resize(some_offset(edit rng))
+    6..=8 =>
+      :erase(some_offset(edit rng), if rng.chance(0.1) { 1 << 56 } else { some_offset(edit rng) })
     else => :read(some_offset(edit rng), some_offset(edit rng))
   }
 }

@@ -29,6 +29,7 @@ test "no call sees or saves a change that was half made" {
   expect volume.read(file, 0, edit bytes) fails :stopped
   expect volume.write(file, 0, "") fails :stopped
   expect volume.resize(file, 0) fails :stopped
+  expect volume.erase(file, 0, 0) fails :stopped
   expect volume.create("/readme") fails :stopped
   expect volume.make_directory("/spare") fails :stopped
   expect volume.make_symlink("/spare", "") fails :stopped
