@@ -62,8 +62,16 @@ fn Walk.copy_run(edit self, edit catalog: Catalog, id: Id, before: File) {
   }
 
   if start == blocks_per_span {
+    // An erased stretch may be far too long to pass a span at a time.
+    next = span.first_block() + blocks_per_span
+    erased = catalog.next_erased(id, next * block_size)
     catalog.begin_removal()
-    file.walked = span.first_block() + blocks_per_span
+    file.walked = if erased is some(found) and found.covers(next) {
+      found.end / block_size
+    } else {
+      next
+    }
+
     proof if catalog.is_faithful { changes.change_file(catalog.tables, id, file) }
     catalog.save_node(id, :file(file))
     proof if catalog.is_faithful {

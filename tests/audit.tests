@@ -3,6 +3,7 @@
 import ../files/catalog { Catalog, Table, id_in, key }
 import ../files/node { Id, Node }
 import ../files/stretch { Stretch }
+import ../movein { Options, Volume }
 import ../storage/pager { Pointer }
 
 type Row { id: Id, tail: List<u8> }
@@ -100,4 +101,10 @@ pub fn audit(edit catalog: Catalog, is_complete: Bool = false) {
   totals = catalog.store.totals
   expect totals.directories_left == directories.size and totals.files_left == files.size
   expect totals.blocks_left == blocks_left
+}
+
+pub fn close_and_audit(take volume: Volume) {
+  volume.sync()
+  var mounted = Catalog.mount(Options {})
+  audit(edit mounted)
 }

@@ -2,9 +2,9 @@ import clock { FakeClock }
 import ../device { Device }
 import ../memory_disk { MemoryDisk }
 import ../memory_old_volume { MemoryOldVolume }
-import ../movein { Handle, Volume }
+import ../movein { Volume }
 import ../old_volume { OldVolume }
-import ./helpers { attributes_of, fill_disk, noise }
+import ./helpers { attributes_of, bytes_at, fill_disk, noise, zeroed }
 
 with Device = MemoryDisk.new(1000),
   OldVolume = MemoryOldVolume.new(),
@@ -18,19 +18,8 @@ fn moved_in() -> Volume {
 
 fn nonzero(size: Size) -> List<u8> { noise(size).map(byte => byte | 1) }
 
-fn zeroed(take bytes: List<u8>, start: Size, end: Size) -> List<u8> {
-  bytes[start..end].fill(0)
-  bytes
-}
-
 fn time_of(edit volume: Volume, path: Str) -> Int {
   attributes_of(edit volume, path).modified.seconds
-}
-
-fn bytes_at(edit volume: Volume, file: Handle, at: Size, count: Size) -> List<u8> {
-  var bytes = List.filled(count, u8(0xee))
-  bytes.truncate(volume.read(file, at, edit bytes))
-  bytes
 }
 
 test "erased bytes are zeros, and only the file gets a new time" {

@@ -1,7 +1,7 @@
 import random
 import ../attributes { Attributes, Mode, Time }
 import ../memory_old_volume { MemoryOldVolume }
-import ../movein { Volume }
+import ../movein { Handle, Volume }
 
 pub fn stamp(seconds: Int, mode: Mode, owner: u32, group: u32) -> Attributes {
   Attributes { modified: Time { seconds }, mode, owner, group }
@@ -60,4 +60,15 @@ pub fn some_attributes(edit rng: random.Rng) -> Attributes {
 
 fn some_owner(edit rng: random.Rng) -> u32 {
   [0, u32.max_value(), u32.wrap(rng.next())][rng.below(3)]
+}
+
+pub fn zeroed(take bytes: List<u8>, start: Size, end: Size) -> List<u8> {
+  bytes[start..end].fill(0)
+  bytes
+}
+
+pub fn bytes_at(edit volume: Volume, file: Handle, at: Size, count: Size) -> List<u8> {
+  var bytes = List.filled(count, u8(0xee))
+  bytes.truncate(volume.read(file, at, edit bytes))
+  bytes
 }

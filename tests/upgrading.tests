@@ -4,14 +4,14 @@ import clock { FakeClock }
 import crc
 import ../attributes { Time }
 import ../device { Device }
-import ../files/catalog { Catalog, key }
+import ../files/catalog { key }
 import ../memory_disk { MemoryDisk }
 import ../memory_old_volume { MemoryOldVolume }
 import ../movein { Options, Volume }
 import ../old_volume { Listing, OldVolume, Unplugged }
 import ../storage/page { Key }
 import ../storage/store { Store }
-import ./audit { audit }
+import ./audit { close_and_audit }
 import ./awkward { Failing }
 import ./helpers { attributes_of, fill_disk, names_in, stamp, usual }
 
@@ -192,12 +192,6 @@ test "links arrive from each directory that version 1 hadn't finished, even acro
   }
 }
 
-fn close_and_audit(take volume: Volume) {
-  volume.sync()
-  var mounted = Catalog.mount(Options {})
-  audit(edit mounted)
-}
-
 const crowd = 2000
 
 // A volume from version 1, with files in /a, on which attributes have been set until one was
@@ -247,4 +241,18 @@ test "a disk from version 1 that's too full for a new time can still be resized 
   for entry in volume.list("/") { volume.remove_tree(entry.name) }
   expect volume.list("/") == []
   close_and_audit(volume)
+}
+
+test "a disk stays in version 2 until it records an erased stretch, which that version would miss" {
+  load_sample()
+  var volume = Volume.mount()
+  volume.erase(volume.open("/new"), 1, 1)
+  volume.erase(volume.open("/a/x"), 4, 1)
+  volume.sync()
+  expect formats() == ["move-in2", "move-in2"]
+
+  volume.erase(volume.open("/a/x"), 1, 1)
+  volume.sync()
+  volume = Volume.mount()
+  expect formats() == ["move-in3", "move-in3"] and volume.read_all("/a/x") == ['o', 0, 'd', ' ', 0]
 }
