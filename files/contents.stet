@@ -269,7 +269,7 @@ pub fn erase(edit catalog: Catalog, id: Id, edit file: File, at: Size, length: S
   erased = Stretch { start: at, end }
   inherits_later = file.missing_blocks > 0 and end < file.inherited
   adds_row = inherits_later and needs_row(edit catalog, id, file, erased)
-  if adds_row and not catalog.has_room(rows: 1, blocks: 0, adding: :names) { fail Problem.no_space }
+  if adds_row and not can_afford_row(edit catalog, id, erased) { fail Problem.no_space }
 
   sets_time = catalog.has_room_for_attributes(id)
   catalog.begin_removal()
@@ -294,6 +294,23 @@ pub fn erase(edit catalog: Catalog, id: Id, edit file: File, at: Size, length: S
 fn needs_row(edit catalog: Catalog, id: Id, file: File, erased: Stretch) -> Bool {
   erased.end - erased.start > blocks_per_span * block_size
     or inheriting.count_touched(edit catalog, id, file, erased) > 0
+}
+
+// Says whether there will still be enough to delete, once this stretch is erased and has a row.
+fn can_afford_row(edit catalog: Catalog, id: Id, erased: Stretch) -> Bool {
+  var short: Int = catalog.store.blocks_short_of_row()
+  var number = erased.start / block_size / blocks_per_span
+  while short > 0 {
+    span = catalog.next_span(id, number) else return false
+    if span.first_block() >= erased.end / block_size { return false }
+    for index, slot in span.slots {
+      if slot is :stored(_) and erased.covers(span.first_block() + index) { short -= 1 }
+    }
+
+    number = span.number + 1
+  }
+
+  true
 }
 
 // Returns the block that these bytes are in, with them cleared, if there are any and it's stored.

@@ -173,10 +173,18 @@ pub fn Store.begin(edit self, rows: Size, blocks: Size = 0, adding: Adding = :na
   @is_busy = true
 }
 
-// Begins a change that adds no row and lengthens none, and so can be made on a full disk.
+// Begins a change that adds no row and lengthens none, and so can be made on a full disk. For the
+// one exception, see `blocks_short_of_row`.
 pub fn Store.begin_removal(edit self) {
   if not @make_room(removal_cost(@tree.height)) { fail Problem.no_space }
   @is_busy = true
+}
+
+// How many blocks a removal has to free, if it's to add one row and still leave enough for the
+// next. The row may split a page at each level, and add a level.
+pub fn Store.blocks_short_of_row(self) -> Size {
+  free = @tree.pager.space.available + @tree.pager.space.held
+  max(@tree.height + 1 + removal_cost(@tree.height + 1) - free, 0)
 }
 
 pub fn Store.end(edit self) {

@@ -191,3 +191,18 @@ test "a disk is only taken for blank if a first commit could have left it so" (v
     expect Store.mount(Options {}) fails :damaged
   }
 }
+
+test "rows that are added while no blocks are short always leave enough for a removal" {
+  with Device = MemoryDisk.new(each(40..80)) {
+    var store = Store.new(Totals { old_volume: 7, next_id: 0 }, Options {}), head = 0
+    while store.blocks_short_of_row() == 0 {
+      store.begin_removal()
+      store.put(Key { head, tail: [u8(1); page.max_tail_size] }, [u8(1); page.max_value_size])
+      store.end()
+      head += 1
+    }
+
+    expect head > 0
+    store.begin_removal()
+  }
+}

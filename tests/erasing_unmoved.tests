@@ -1,12 +1,14 @@
 // The file that's erased is still being moved.
 
+import clock { FakeClock }
+import random
 import ../device { Device }
 import ../memory_disk { MemoryDisk }
 import ../memory_old_volume { MemoryOldVolume }
-import ../movein { Progress, Volume }
+import ../movein { Handle, Options, Progress, Volume }
 import ../old_volume { Identity, Listing, OldEntry, OldFile, OldVolume, Unplugged }
 import ./audit { close_and_audit }
-import ./helpers { bytes_at, noise, usual, zeroed }
+import ./helpers { attributes_of, bytes_at, fill_disk, noise, usual, zeroed }
 
 with Device = MemoryDisk.new(400), OldVolume = MemoryOldVolume.new()
 
@@ -97,4 +99,132 @@ test "nearly all of a huge old file can be erased, and the walk then moves just 
   expect bytes_at(edit volume, file, 0, 4) == [7, 7, 0, 0]
   expect bytes_at(edit volume, file, 1 << 40, 4) == [0, 0, 0, 0]
   expect bytes_at(edit volume, file, (1 << 56) - 4, 4) == [0, 0, 7, 7]
+}
+
+test "a full disk can erase a stretch whose block map is larger than all of its spare"
+    with Device = MemoryDisk.new(3000), OldVolume = Huge {} {
+  var volume = Volume.take_over()
+  file = if each(true, false) { volume.open("/huge") } else { volume.create("/new") }
+  for span in 0..2000 { volume.write(file, (span * 64 + 63) * 4096, "stars") }
+  fill_disk(edit volume)
+  volume.sync()
+
+  end = (1999 * 64 + 63) * 4096 + 2
+  volume.erase(file, 63 * 4096 + 2, end - (63 * 4096 + 2))
+  expect bytes_at(edit volume, file, 63 * 4096, 3) == ['s', 't', 0]
+  expect bytes_at(edit volume, file, end - 1, 4) == [0, 'a', 'r', 's']
+  volume.write(volume.create("/frame"), 0, List.filled(1998 * 4096, u8(1)))
+}
+
+test "erasing parts of old blocks on a full disk stores none of them" {
+  var expected = noise(201 * 4096)
+  OldVolume.add_file("/stream", expected)
+  OldVolume.add_directory("/later")
+  var volume = Volume.take_over()
+  stream = volume.open("/stream")
+  fill_disk(edit volume)
+  for n in 1..=200 {
+    volume.erase(stream, 4096 * n - 1, 2)
+    expected[4096 * n - 1..4096 * n + 1].fill(0)
+  }
+
+  expect volume.read_all("/stream") == expected and volume.progress().blocks_left == 201
+  volume.remove("/stream")
+  close_and_audit(volume)
+}
+
+// Erases every other byte from here on until that's refused, and returns how many it erased.
+fn erase_until_refused(edit volume: Volume, file: Handle, start: Size) -> Int {
+  var count = 0
+  loop {
+    volume.erase(file, start + 2 * count, 1) catch :no_space { return count }
+    count += 1
+  }
+}
+
+type WayOut = erase_here | erase_much | erase_tail | erase_another | cut_short | delete
+
+test "once stretches have taken all that they may, one is refused, but every way out works"
+    with Clock = FakeClock { frozen: true } {
+  var expected = noise(200 * 4096)
+  OldVolume.add_file("/f", expected)
+  var volume = Volume.take_over()
+  file = volume.open("/f")
+  _ = bytes_at(edit volume, file, 0, 100 * 4096)
+  fill_disk(edit volume)
+  count = erase_until_refused(edit volume, file, 150 * 4096)
+  for n in 0..count { expected[150 * 4096 + 2 * n] = 0 }
+  expect count > 1000
+
+  before = attributes_of(edit volume, "/f")
+  Clock.ms += 1000
+  expect volume.erase(file, 100 * 4096 - 1, 2 * 4096) fails :no_space
+  expect volume.read_all("/f") == expected and attributes_of(edit volume, "/f") == before
+
+  volume.set_attributes("/f", owner: 1)
+  match each(WayOut.all) {
+    :erase_here => volume.erase(file, 60 * 4096 + 1, 5 * 4096)
+    :erase_much => volume.erase(file, 80 * 4096, 40 * 4096)
+    :erase_tail => volume.erase(file, 120 * 4096 + 1, 1 << 56)
+    :erase_another => volume.erase(volume.open("/ballast"), 1, 5 * 4096)
+    :cut_short => volume.resize(file, 150 * 4096 + 1)
+    :delete => volume.remove("/ballast")
+  }
+
+  volume.erase(file, 100 * 4096 - 1, 2 * 4096)
+  close_and_audit(volume)
+}
+
+// It favors the edges of blocks and spans.
+fn some_offset(edit rng: random.Rng) -> Size {
+  block = if rng.chance(0.3) { rng.below(4) * 64 } else { rng.below(200) }
+  max(block * 4096 + [-1, 0, 0, 1, rng.below(4096)][rng.below(5)], 0)
+}
+
+test "many erases of one file agree with a plain copy, on a full disk and across power cuts" (
+  seed: u32,
+) {
+  var rng = random.new(seed), expected = noise(200 * 4096 - rng.below(4096))
+  OldVolume.add_file("/f", expected)
+  options = Options { cache_blocks: 4, sync_after_blocks: 20 }
+  var volume = Volume.take_over(options), file = volume.open("/f")
+  if rng.chance(0.5) { fill_disk(edit volume) }
+  for _ in 0..60 {
+    at = min(some_offset(edit rng), expected.size - 1)
+    end = min(
+      at + [1, 4096, rng.between(1, 20_000), some_offset(edit rng) / 2][rng.below(4)],
+      expected.size,
+    )
+    match rng.below(10) {
+      0 => _ = volume.step() catch :no_space { true }
+      1 | 2 => expect bytes_at(edit volume, file, at, end - at) == expected[at..end]
+      3 => {
+        data = rng.bytes(end - at)
+        volume.write(file, at, data) catch :no_space { continue }
+        expected[at..end].copy_from(data)
+      }
+      4 => {
+        volume.sync()
+        Device.fail_after(rng.below(12))
+        {
+          volume.erase(file, at, end - at)
+          volume.sync()
+        } catch :device_failed {}
+
+        Device.cut_power(rng.below(1000))
+        volume = Volume.mount(options)
+        file = volume.open("/f")
+        if bytes_at(edit volume, file, at, end - at) != expected[at..end] {
+          expected[at..end].fill(0)
+        }
+      }
+      else => {
+        volume.erase(file, at, end - at)
+        expected[at..end].fill(0)
+      }
+    }
+  }
+
+  expect volume.read_all("/f") == expected
+  close_and_audit(volume)
 }

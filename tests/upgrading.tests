@@ -256,3 +256,15 @@ test "a disk stays in version 2 until it records an erased stretch, which that v
   volume = Volume.mount()
   expect formats() == ["move-in3", "move-in3"] and volume.read_all("/a/x") == ['o', 0, 'd', ' ', 0]
 }
+
+test "a disk from version 1 that's too full for a new time can still be erased from" {
+  var (volume, refused) = too_full_for_attributes()
+  volume.erase(volume.open(refused), 1, 1)
+  expect volume.read_all(refused) == ['o', 0, 'd']
+  expect attributes_of(edit volume, refused) == stamp(0, 0o644, 0, 0)
+
+  volume.erase(volume.open("/ballast"), 100, 100_000)
+  volume.erase(volume.open(refused), 0, 1)
+  expect attributes_of(edit volume, refused) == stamp(5000, 0o644, 0, 0)
+  close_and_audit(volume)
+}
