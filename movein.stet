@@ -296,6 +296,13 @@ pub fn Volume.resize(edit self, handle: Handle, size: Size) fails Problem
 // full disk. The size stays as it is, and whatever is past the end is ignored.
 pub fn Volume.erase(edit self, handle: Handle, at: Size, length: Size) fails Problem
     uses Clock, Device {
+  claim @catalog.keeps_names(old @catalog) and @catalog.keeps_contents(old @catalog, handle.id)
+  claim @catalog.keeps_attributes(old @catalog, handle.id)
+  claim if fails or (old self).is_symlink(handle.id) { @has_only_migrated(old self) }
+  claim if succeeds and @is_settled() {
+    contents.is_erased(old @catalog, @catalog, handle.id, at, at + length)
+  }
+
   var file = @file(handle)
   contents.erase(edit @catalog, handle.id, edit file, at, length, now())
 }

@@ -39,6 +39,7 @@ pub spec fn BlockMap.has_slots(self, span: Span) -> Bool {
 pub spec fn BlockMap.with_span(self, span: Span) -> BlockMap {
   opaque
 
+  claim identical(result.erased, @erased)
   claim every block: Int {
     result.slot(block)
       == if span.first_block() <= block < span.first_block() + blocks_per_span {
@@ -52,7 +53,23 @@ pub spec fn BlockMap.with_span(self, span: Span) -> BlockMap {
 }
 
 pub spec fn BlockMap.with_erased(self, changed: Stretch, is_erased: Bool) -> BlockMap {
+  opaque
+
+  claim result.has_slots_of(self)
+  claim every at: Int {
+    result.erased.has(at)
+      == if changed.start <= at < changed.end { is_erased } else { @erased.has(at) }
+  }
+
   BlockMap { ..self, erased: @erased.with_range(changed.start, changed.end, is_erased) }
+}
+
+pub spec fn BlockMap.has_slots_of(self, other: BlockMap) -> Bool {
+  every block: Int { @slot(block) == other.slot(block) }
+}
+
+pub spec fn BlockMap.is_blank(self) -> Bool {
+  @is_blank_from(0) and every at: Int { not @erased.has(at) }
 }
 
 pub spec fn BlockMap.is_blank_from(self, start: Int) -> Bool {
@@ -69,7 +86,7 @@ pub spec fn BlockMap.may_be_next(self, number: Int, next: Span?) -> Bool {
 
 // These blocks are here, and the others are as they were.
 pub spec fn BlockMap.replaces(self, before: BlockMap, start: Int, end: Int) -> Bool {
-  every block: Int {
+  identical(@erased, before.erased) and every block: Int {
     if start <= block < end {
       @slot(block) is not :absent
     } else {
@@ -78,11 +95,27 @@ pub spec fn BlockMap.replaces(self, before: BlockMap, start: Int, end: Int) -> B
   }
 }
 
-// These blocks are absent, and the others are as they were.
-pub spec fn BlockMap.clears(self, before: BlockMap, start: Int, end: Int) -> Bool {
-  every block: Int {
-    @slot(block) == if start <= block < end { Slot.absent } else { before.slot(block) }
+// These blocks are absent, except for those that have to stay as zeros to hide the old volume's.
+// The others are as they were.
+pub spec fn BlockMap.clears(self, before: BlockMap, file: File, start: Int, end: Int) -> Bool {
+  identical(@erased, before.erased) and every block: Int {
+    @slot(block)
+      == if start <= block < end { before.cleared(file, block) } else { before.slot(block) }
   }
+}
+
+pub spec fn BlockMap.cleared(self, file: File, block: Int) -> Slot {
+  is_inherited = block * block_size < file.inherited and not @erased.has_block(block)
+  if is_inherited and @slot(block) is not :absent { :zeros } else { :absent }
+}
+
+// This byte comes from the old volume, unless its block is here.
+pub spec fn BlockMap.inherits(self, file: File, at: Int) -> Bool {
+  0 <= at < file.inherited and not @erased.has(at)
+}
+
+pub spec fn BlockMap.is_old_byte(self, file: File, at: Int) -> Bool {
+  @inherits(file, at) and @slot(at / block_size) is :absent
 }
 
 // A read of this block would have to go to the old volume.
@@ -102,13 +135,17 @@ pub spec fn BlockMap.present(self, end: Int) -> Int {
   opaque
 
   claim 0 <= result <= max(end, 0)
-  claim if @is_blank_from(0) and end <= 1 << 56 { result == 0 }
+  claim if @is_blank() and end <= 1 << 56 { result == 0 }
 
   if end <= 0 { 0 } else { @present(end - 1) + Int(@is_present(end - 1)) }
 }
 
 pub spec fn BlockMap.present_in(self, start: Int, end: Int) -> Int {
   @present(max(start, end)) - @present(start)
+}
+
+pub spec fn BlockMap.missing_in(self, start: Int, end: Int) -> Int {
+  end - start - @present_in(start, end)
 }
 
 pub spec fn BlockMap.missing(self, file: File) -> Int {
@@ -153,20 +190,64 @@ pub proof fn count_old_run(
   }
 }
 
-pub proof fn skip_gap(map: BlockMap, first: Int, start: Int, end: Int) {
-  require 0 <= first,
-    start <= end <= 1 << 56,
-    every block in max(first, start)..end { map.slot(block) is :absent }
-  claim map.present_in(first, end) == map.present_in(first, start)
+pub proof fn count_run(map: BlockMap, start: Int, end: Int) {
+  require 0 <= start <= end <= 1 << 56
+  claim 0 <= map.present_in(start, end) <= end - start
+  claim (map.present_in(start, end) == 0) == every block in start..end { not map.is_present(block) }
+  claim (map.present_in(start, end) == end - start)
+    == every block in start..end { map.is_present(block) }
 
-  if end > max(first, start) { skip_gap(map, first, start, end - 1) }
+  if end > start { count_run(map, start, end - 1) }
 }
 
-pub proof fn count_same(one: BlockMap, other: BlockMap, end: Int) {
-  require end <= 1 << 56, every block in 0..end { one.slot(block) == other.slot(block) }
-  claim one.present(end) == other.present(end)
+pub proof fn count_same(one: BlockMap, other: BlockMap, start: Int, end: Int) {
+  require 0 <= start <= end <= 1 << 56
+  require every block in start..end { one.is_present(block) == other.is_present(block) }
+  claim one.present_in(start, end) == other.present_in(start, end)
 
-  if end > 0 { count_same(one, other, end - 1) }
+  if end > start { count_same(one, other, start, end - 1) }
+}
+
+// The erased bytes from `end` on are forgotten, and the byte before that isn't one.
+pub proof fn count_after_cut(before: BlockMap, after: BlockMap, end: Size) {
+  require after.has_slots_of(before), not before.erased.has(end - 1)
+  require every at in 0..end { after.erased.has(at) == before.erased.has(at) }
+  claim every block in 0..blocks_in(end) { after.is_present(block) == before.is_present(block) }
+  claim after.present(blocks_in(end)) == before.present(blocks_in(end))
+
+  prove every block in 0..blocks_in(end) {
+    after.erased.has_block(block) == before.erased.has_block(block)
+  } by {
+    stretch.same_block(before.erased, after.erased, block)
+  }
+
+  count_same(before, after, 0, blocks_in(end))
+}
+
+// Only the blocks that an erased stretch touches can stop being missing.
+pub proof fn count_after_erasing(before: BlockMap, after: BlockMap, erased: Stretch, file: File) {
+  spec first = erased.start / block_size
+  spec last = blocks_in(erased.end)
+
+  require erased.start < erased.end <= file.inherited, after.has_slots_of(before)
+  require every at: Int {
+    after.erased.has(at) == (before.erased.has(at) or erased.start <= at < erased.end)
+  }
+
+  claim before.missing(file) - after.missing(file)
+    == before.missing_in(first, last) - after.missing_in(first, last)
+  claim every block: Int {
+    if before.is_present(block) { after.is_present(block) }
+  }
+
+  prove every block: Int {
+    first <= block < last or after.erased.has_block(block) == before.erased.has_block(block)
+  } by {
+    stretch.same_block(before.erased, after.erased, block)
+  }
+
+  count_same(before, after, 0, first)
+  count_same(before, after, last, blocks_in(file.inherited))
 }
 
 pub proof fn count_missing(map: BlockMap, file: File) {
@@ -180,13 +261,15 @@ pub proof fn count_in_span(map: BlockMap, file: File, span: Span) {
 
 // These blocks of the span are no longer on the old volume, and the others are as they were.
 pub spec fn fills(before: Span, after: Span, inherited: Int, start: Int, end: Int) -> Bool {
-  after.number == before.number and every index in 0..blocks_per_span {
-    if start <= index < end {
-      not is_old(after, inherited, index)
-    } else {
-      after.slots[index] == before.slots[index]
+  after.number == before.number
+    and after.erased == before.erased
+    and every index in 0..blocks_per_span {
+      if start <= index < end {
+        not is_old(after, inherited, index)
+      } else {
+        after.slots[index] == before.slots[index]
+      }
     }
-  }
 }
 
 // Only blocks that were on the old volume have changed.

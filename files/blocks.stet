@@ -44,7 +44,8 @@ spec fn is_blank(file: File, span: Span, at: Int) -> Bool {
   match span.slots[at / block_size] {
     :stored(_) => false
     :zeros => true
-    :absent => span.first_block() * block_size + at >= file.inherited
+    :absent =>
+      span.erased[at / block_size] or span.first_block() * block_size + at >= file.inherited
   }
 }
 
@@ -63,6 +64,8 @@ pub fn fetch(
     catalog.has_work_left()
   }
 
+  claim if catalog.is_faithful { old catalog.is_faithful }
+
   // The old volume is only asked for bytes that the file still inherits, in blocks that aren't
   // here.
   claim before source.read(_, old_id, at, bytes) {
@@ -73,6 +76,16 @@ pub fn fetch(
   claim if succeeds {
     every at in 0..into.size / block_size * block_size {
       if is_blank(file, span, first * block_size + at) { into[at] == 0 }
+    }
+  }
+
+  // So does every erased byte of a block that would come from the old volume.
+  claim if succeeds and catalog.is_faithful {
+    every at in 0..into.size / block_size * block_size {
+      if is_old(span, file.inherited, first + at / block_size)
+          and catalog.maps.of(id).erased.has((span.first_block() + first) * block_size + at) {
+        into[at] == 0
+      }
     }
   }
 
@@ -88,8 +101,8 @@ pub fn fetch(
         at = (span.first_block() + start) * block_size
         inherited = min(run.size, file.inherited - at)
         source.read(catalog, file.old_id, at, edit run[..inherited])
-        run[inherited..].fill(0)
         hide_erased(edit catalog, id, at, edit run)
+        run[inherited..].fill(0)
         has_old = true
       }
     }
@@ -102,8 +115,27 @@ pub fn fetch(
 
 // Clears whatever has been erased of these bytes, which the old volume gave from `at` on.
 fn hide_erased(edit catalog: Catalog, id: Id, at: Size, edit bytes: [u8]) {
+  claim if catalog.is_faithful { old catalog.is_faithful }
+  claim if succeeds and catalog.is_faithful {
+    every index, byte in bytes {
+      byte == if catalog.maps.of(id).erased.has(at + index) { 0 } else { (old bytes)[index] }
+    }
+  }
+
   var done = 0
-  while done < bytes.size and catalog.next_erased(id, at + done) is some(next) {
+  while done < bytes.size {
+    invariant if catalog.is_faithful {
+      old catalog.is_faithful and every index, byte in bytes {
+        byte
+          == if index < done and catalog.maps.of(id).erased.has(at + index) {
+            0
+          } else {
+            (old bytes)[index]
+          }
+      }
+    }
+
+    next = catalog.next_erased(id, at + done) else break
     end = min(next.end - at, bytes.size)
     bytes[(next.start - at).clamp(done, end)..end].fill(0)
     done = end

@@ -208,12 +208,16 @@ fn pull(edit catalog: Catalog, id: Id, edit file: File, block: Size, edit into: 
   catalog.end()
 }
 
-// Nothing past this size is stored or inherited, and the whole blocks before it are as they were.
+// Nothing past this size is stored or inherited. Before it, the same bytes are inherited, and the
+// whole blocks are as they were.
 pub spec fn is_resized(before: Catalog, after: Catalog, id: Id, size: Int) -> Bool {
   before.tables.file(id) is some(was)
     and after.tables.file(id) is some(now)
     and now.size == size
-    and now.inherited == min(was.inherited, size)
+    and now.inherited <= min(was.inherited, size)
+    and (every at in 0..size {
+      after.maps.of(id).inherits(now, at) == before.maps.of(id).inherits(was, at)
+    })
     and after.maps.of(id).is_blank_from(blocks_in(size))
     and every block in 0..size / block_size {
       after.maps.of(id).slot(block) == before.maps.of(id).slot(block)
@@ -254,9 +258,38 @@ pub fn resize(edit catalog: Catalog, id: Id, edit file: File, size: Size, now: T
   catalog.end()
 }
 
+// None of these bytes comes from the old volume, and no block that's wholly among them is stored.
+// Every other byte comes from where it did, and every block that has none of them is as it was.
+pub spec fn is_erased(before: Catalog, after: Catalog, id: Id, start: Int, end: Int) -> Bool {
+  old_map = before.maps.of(id)
+  map = after.maps.of(id)
+  before.tables.file(id) is some(was)
+    and after.tables.file(id) is some(now)
+    and now.size == was.size
+    and (every at: Int {
+      map.is_old_byte(now, at) == (old_map.is_old_byte(was, at) and not (start <= at < end))
+    })
+    and (every block in blocks_in(start)..min(end, was.size) / block_size {
+      map.slot(block) is not :stored(_)
+    })
+    and every block: Int {
+      start / block_size <= block < blocks_in(end) or map.slot(block) == old_map.slot(block)
+    }
+}
+
 // Makes a stretch of a file read as zeros, as one change. It never stores more blocks than it
 // frees, and doesn't need the old volume.
 pub fn erase(edit catalog: Catalog, id: Id, edit file: File, at: Size, length: Size, now: Time) {
+  proved require if catalog.is_settled() { catalog.has_in_use(id, file) }
+  claim fails or catalog.has_ended_its_changes(old catalog)
+  claim catalog.keeps_contents(old catalog, id)
+  claim catalog.sets_only_times(old catalog) and catalog.keeps_attributes(old catalog, id)
+  claim if fails or length == 0 or at >= old file.size { catalog.has_only_migrated(old catalog) }
+  claim catalog.keeps_names(old catalog)
+  claim if succeeds and catalog.is_settled() {
+    is_erased(old catalog, catalog, id, at, at + length)
+  }
+
   end = min(at + length, file.size)
   if end <= at { return }
 
@@ -267,6 +300,7 @@ pub fn erase(edit catalog: Catalog, id: Id, edit file: File, at: Size, length: S
   tail = cleared_block(edit catalog, id, middle_end, end)
 
   erased = Stretch { start: at, end }
+  proof block_map.count_missing(catalog.maps.of(id), file)
   inherits_later = file.missing_blocks > 0 and end < file.inherited
   adds_row = inherits_later and needs_row(edit catalog, id, file, erased)
   if adds_row and not can_afford_row(edit catalog, id, erased) { fail Problem.no_space }
@@ -276,6 +310,18 @@ pub fn erase(edit catalog: Catalog, id: Id, edit file: File, at: Size, length: S
   if sets_time { catalog.touch(id, now) }
   if adds_row { inheriting.stop_within(edit catalog, id, edit file, erased) }
   if not inherits_later { inheriting.stop_from(edit catalog, id, edit file, at) }
+  spec stopped = catalog.maps.of(id)
+  prove if catalog.is_faithful {
+    every byte: Int {
+      stopped.is_old_byte(file, byte)
+        == ((old catalog.maps).of(id).is_old_byte(old file, byte)
+          and not (at <= byte < at + length))
+    }
+  } by {
+    cases adds_row
+    cases inherits_later
+  }
+
   if head is some(bytes) {
     put_blocks(edit catalog, id, edit file, at / block_size, bytes)
   }
@@ -285,19 +331,41 @@ pub fn erase(edit catalog: Catalog, id: Id, edit file: File, at: Size, length: S
     put_blocks(edit catalog, id, edit file, end / block_size, bytes)
   }
 
+  prove if catalog.is_faithful {
+    every byte: Int {
+      catalog.maps.of(id).is_old_byte(file, byte) == stopped.is_old_byte(file, byte)
+    }
+  }
+
+  proof if catalog.is_faithful { changes.change_file(catalog.tables, id, file) }
   catalog.save_node(id, :file(file))
+  proof if catalog.is_faithful {
+    file_data.change_one((old catalog).file_data(), catalog.file_data(), id, id)
+  }
+
   catalog.end()
 }
 
 // Says whether an inherited stretch has to be recorded. If it's all here, its blocks can be marked
 // as zeros instead. But that rewrites their rows, and a full disk only has room for two of those.
 fn needs_row(edit catalog: Catalog, id: Id, file: File, erased: Stretch) -> Bool {
+  spec first = erased.start / block_size
+
+  proved require erased.start <= erased.end <= file.inherited
+  claim if catalog.is_faithful { old catalog.is_faithful }
+  claim if succeeds and catalog.is_faithful and not result {
+    every block in first..blocks_in(erased.end) { catalog.maps.of(id).is_present(block) }
+  }
+
+  proof block_map.count_run(catalog.maps.of(id), first, blocks_in(erased.end))
   erased.end - erased.start > blocks_per_span * block_size
     or inheriting.count_touched(edit catalog, id, file, erased) > 0
 }
 
 // Says whether there will still be enough to delete, once this stretch is erased and has a row.
 fn can_afford_row(edit catalog: Catalog, id: Id, erased: Stretch) -> Bool {
+  claim if catalog.is_faithful { old catalog.is_faithful }
+
   var short: Int = catalog.store.blocks_short_of_row()
   var number = erased.start / block_size / blocks_per_span
   while short > 0 {
@@ -342,13 +410,16 @@ pub fn drop_from(edit catalog: Catalog, id: Id, edit file: File, size: Size) {
   spec was = (old catalog.maps).of(id)
 
   claim if catalog.is_faithful { old catalog.is_faithful }
-  claim if succeeds { file.inherited == min(old file.inherited, size) }
-  claim if succeeds and catalog.is_faithful {
-    catalog.maps.change_only(old catalog.maps, id)
+  claim if succeeds { file.inherited <= min(old file.inherited, size) }
+  claim if succeeds and catalog.is_faithful { catalog.maps.change_only(old catalog.maps, id) }
+  claim if succeeds and catalog.is_faithful and file_data.describes(old file, was) {
+    file_data.describes(file, catalog.maps.of(id))
+      and file_data.never_goes_back(old file, was, file, catalog.maps.of(id))
       and catalog.maps.of(id).is_blank_from(blocks_in(size))
       and (every block in 0..blocks_in(size) { catalog.maps.of(id).slot(block) == was.slot(block) })
-      and file.missing_blocks - catalog.maps.of(id).missing(file)
-        == old file.missing_blocks - was.missing(old file)
+      and every at in 0..size {
+        catalog.maps.of(id).inherits(file, at) == was.inherits(old file, at)
+      }
   }
 
   inheriting.stop_from(edit catalog, id, edit file, size)
@@ -358,13 +429,40 @@ pub fn drop_from(edit catalog: Catalog, id: Id, edit file: File, size: Size) {
 // Makes these blocks a hole, unless they're on the old volume. A span that's wholly among them
 // loses its row, so long as the file no longer inherits it.
 fn free_blocks(edit catalog: Catalog, id: Id, file: File, start: Size, end: Size) {
+  spec was = (old catalog.maps).of(id)
+
+  claim if catalog.is_faithful { old catalog.is_faithful }
+  claim if succeeds and catalog.is_faithful {
+    catalog.maps.change_only(old catalog.maps, id)
+      and catalog.maps.of(id).clears(was, file, start, end)
+      and catalog.maps.of(id).missing(file) == was.missing(file)
+  }
+
   var number = start / blocks_per_span
   while number * blocks_per_span < end {
+    invariant if catalog.is_faithful {
+      old catalog.is_faithful
+        and catalog.maps.change_only(old catalog.maps, id)
+        and catalog.maps.of(id).clears(was, file, start, min(number * blocks_per_span, end))
+    }
+
     var span = catalog.next_span(id, number) else break
+    spec loaded = span
     first = span.first_block()
     if first >= end { break }
 
     for index in max(start - first, 0)..min(end - first, blocks_per_span) {
+      invariant if catalog.is_faithful {
+        every other in 0..blocks_per_span {
+          span.slots[other]
+            == if start - first <= other < index {
+              was.cleared(file, first + other)
+            } else {
+              loaded.slots[other]
+            }
+        }
+      }
+
       slot = replace(edit span.slots[index], :absent)
       if slot is :stored(pointer) { catalog.free_block(pointer) }
       if slot is not :absent and blocks.origin(file, span, index) is :old_volume {
@@ -374,5 +472,9 @@ fn free_blocks(edit catalog: Catalog, id: Id, file: File, start: Size, end: Size
 
     catalog.save_span(id, span)
     number = span.number + 1
+  }
+
+  proof if catalog.is_faithful {
+    block_map.count_same(was, catalog.maps.of(id), 0, blocks_in(file.inherited))
   }
 }

@@ -38,7 +38,19 @@ fn Catalog.mark_erased(edit self, id: Id, edit marked: Span) {
 
   first = marked.first_block()
   var done = 0
-  while done < blocks_per_span and @next_erased(id, (first + done) * block_size) is some(next) {
+  while done < blocks_per_span {
+    invariant if @is_faithful {
+      old @is_faithful and every index in 0..blocks_per_span {
+        marked.erased[index] == (index < done and @maps.of(id).erased.has_block(first + index))
+      }
+    }
+
+    found = @next_erased(id, (first + done) * block_size)
+    proof if @is_faithful {
+      stretch.blocks_up_to(@maps.of(id).erased, first + done, found)
+    }
+
+    next = found else break
     end = min(next.end.ceil_div(block_size) - first, blocks_per_span)
     for index in done..end { marked.erased[index] = next.covers(first + index) }
     done = end

@@ -10,7 +10,7 @@ pub spec data BlockMaps { by_id: SpecMap<Id, BlockMap> = SpecMap<Id, BlockMap>()
 pub spec fn BlockMaps.of(self, id: Id) -> BlockMap {
   opaque
 
-  claim if @by_id.is_empty() { result.is_blank_from(0) }
+  claim if @by_id.is_empty() { result.is_blank() }
 
   @by_id.get(id) else BlockMap {}
 }
@@ -47,19 +47,18 @@ pub spec fn FileData.is_in_order(self) -> Bool {
 }
 
 pub spec fn FileData.is_in_order_at(self, id: Id) -> Bool {
-  if @file(id) is some(file) {
-    describes(file, @maps.of(id))
-  } else {
-    @maps.of(id).is_blank_from(0)
-  }
+  if @file(id) is some(file) { describes(file, @maps.of(id)) } else { @maps.of(id).is_blank() }
 }
 
 // The file counts the blocks that are on the old volume, the walk has passed none of them, and it
-// has nothing past its end.
+// has nothing past its end. The last byte that it inherits isn't erased.
 pub spec fn describes(file: File, map: BlockMap) -> Bool {
   file.missing_blocks == map.missing(file)
     and (every block: Int {
       if map.is_old(file, block) { block >= file.walked }
+    })
+    and (every at: Int {
+      if map.erased.has(at) { 0 <= at < file.inherited - 1 }
     })
     and file.inherited <= file.size
     and map.is_blank_from(block_map.blocks_in(file.size))
@@ -91,15 +90,21 @@ pub spec fn FileData.keeps_contents_at(self, before: FileData, changed: Id?, id:
 }
 
 pub spec fn never_goes_back(was: File, old_map: BlockMap, now: File, map: BlockMap) -> Bool {
-  now.old_id == was.old_id and now.inherited <= was.inherited and every block: Int {
-    if map.is_old(now, block) { old_map.is_old(was, block) }
-  }
+  now.old_id == was.old_id
+    and now.inherited <= was.inherited
+    and (every block: Int {
+      if map.is_old(now, block) { old_map.is_old(was, block) }
+    })
+    and every at: Int {
+      if map.inherits(now, at) { old_map.inherits(was, at) }
+    }
 }
 
 pub spec fn only_migrates(was: File, old_map: BlockMap, now: File, map: BlockMap) -> Bool {
   now.is_symlink == was.is_symlink
     and now.size == was.size
     and now.inherited == was.inherited
+    and identical(map.erased, old_map.erased)
     and every block: Int {
       old_map.is_old(was, block) or map.slot(block) == old_map.slot(block)
     }

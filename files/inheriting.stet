@@ -1,62 +1,181 @@
 // What a file still takes from the old volume, and how it stops taking some of that.
 
 import ../device { block_size }
+import ./block_map { BlockMap, blocks_in }
 import ./blocks
 import ./catalog { Catalog }
+import ./file_data { describes, never_goes_back }
 import ./node { File, Id }
 import ./span { blocks_per_span }
 import ./stretch { Stretch }
 
+// The file has stopped inheriting just these bytes, and every block is where it was.
+pub spec fn stops(
+  was: File,
+  old_map: BlockMap,
+  now: File,
+  map: BlockMap,
+  start: Int,
+  end: Int,
+) -> Bool {
+  describes(now, map)
+    and never_goes_back(was, old_map, now, map)
+    and map.has_slots_of(old_map)
+    and every at: Int {
+      map.inherits(now, at) == (old_map.inherits(was, at) and not (start <= at < end))
+    }
+}
+
 // Stops inheriting anything past this size. It only removes rows.
 pub fn stop_from(edit catalog: Catalog, id: Id, edit file: File, size: Size) {
+  spec was = (old catalog.maps).of(id)
+
+  claim if catalog.is_faithful { old catalog.is_faithful }
+  claim if succeeds { file.inherited <= min(old file.inherited, size) }
+  claim if succeeds and catalog.is_faithful {
+    catalog.maps.change_only(old catalog.maps, id)
+      and if describes(old file, was) {
+        stops(old file, was, file, catalog.maps.of(id), size, old file.inherited)
+      }
+  }
+
   // An erased stretch that would be the last thing inherited goes too. Otherwise a block could wait
   // for the old volume with no byte to get from it.
   var end = min(size, file.inherited)
   if end > 0 and catalog.next_erased(id, end - 1) is some(last) { end = min(end, last.start) }
 
+  // Counting is skipped for a file that's deleted, or that has been moved.
   if end == 0 {
     file.missing_blocks = 0
   } else if file.missing_blocks > 0 {
+    inherited_blocks = file.inherited.ceil_div(block_size)
     file.missing_blocks -= count_old(
       edit catalog,
       id,
       file,
       end.ceil_div(block_size),
-      file.inherited.ceil_div(block_size),
+      inherited_blocks,
     )
   }
 
-  while catalog.next_erased(id, end) is some(next) { catalog.remove_erased(id, next) }
+  proof block_map.count_run(was, blocks_in(end), blocks_in(file.inherited))
+  prove if catalog.is_faithful and describes(old file, was) {
+    file.missing_blocks == blocks_in(end) - was.present(blocks_in(end))
+  }
+
+  spec has_counted = catalog.is_faithful
+  loop {
+    invariant if catalog.is_faithful {
+      has_counted
+        and catalog.maps.change_only(old catalog.maps, id)
+        and catalog.maps.of(id).has_slots_of(was)
+        and every at: Int {
+          if catalog.maps.of(id).erased.has(at) {
+            was.erased.has(at)
+          } else {
+            not was.erased.has(at) or at >= end or end == 0
+          }
+        }
+    }
+
+    next = catalog.next_erased(id, end) else break
+    catalog.remove_erased(id, next)
+  }
+
   file.inherited = end
+  proof if catalog.is_faithful and describes(old file, was) {
+    block_map.count_after_cut(was, catalog.maps.of(id), end)
+    prove file.missing_blocks == catalog.maps.of(id).missing(file)
+  }
 }
 
 // Stops inheriting a stretch that has inherited bytes after it. It adds one row, in place of those
 // of the stretches that it touches.
 pub fn stop_within(edit catalog: Catalog, id: Id, edit file: File, erased: Stretch) {
+  spec was = (old catalog.maps).of(id)
+
+  proved require erased.start < erased.end < file.inherited
+  proved require if catalog.is_faithful { describes(file, catalog.maps.of(id)) }
+  claim if catalog.is_faithful { old catalog.is_faithful }
+  claim if succeeds and catalog.is_faithful {
+    catalog.maps.change_only(old catalog.maps, id)
+      and stops(old file, was, file, catalog.maps.of(id), erased.start, erased.end)
+  }
+
   before = count_touched(edit catalog, id, file, erased)
+  spec has_counted = catalog.is_faithful
   var joined = erased
-  while catalog.next_erased(id, max(erased.start - 1, 0)) is some(next)
-      and next.start <= erased.end {
+  loop {
+    invariant joined.start <= erased.start and erased.end <= joined.end
+    invariant if catalog.is_faithful {
+      has_counted
+        and catalog.maps.change_only(old catalog.maps, id)
+        and catalog.maps.of(id).has_slots_of(was)
+        and catalog.maps.of(id).erased.is_joining(was.erased, erased, joined)
+    }
+
+    next = catalog.next_erased(id, max(erased.start - 1, 0)) else break
+    if next.start > erased.end { break }
     catalog.remove_erased(id, next)
     joined = Stretch { start: min(joined.start, next.start), end: max(joined.end, next.end) }
   }
 
   catalog.put_erased(id, joined)
-  file.missing_blocks -= before - count_touched(edit catalog, id, file, erased)
+  proof if catalog.is_faithful {
+    block_map.count_after_erasing(was, catalog.maps.of(id), erased, file)
+  }
+
+  after = count_touched(edit catalog, id, file, erased)
+  prove if catalog.is_faithful {
+    before == was.missing_in(erased.start / block_size, blocks_in(erased.end))
+  }
+
+  prove if catalog.is_faithful {
+    after == catalog.maps.of(id).missing_in(erased.start / block_size, blocks_in(erased.end))
+  }
+
+  prove if catalog.is_faithful { file.missing_blocks == was.missing(file) }
+  prove if catalog.is_faithful {
+    was.missing(file) - catalog.maps.of(id).missing(file) == before - after
+  }
+
+  file.missing_blocks -= before - after
+  prove if catalog.is_faithful { file.missing_blocks == catalog.maps.of(id).missing(file) }
 }
 
 // Counts the blocks on the old volume that have any of these inherited bytes.
 pub fn count_touched(edit catalog: Catalog, id: Id, file: File, bytes: Stretch) -> Size {
+  proved require bytes.start <= bytes.end <= file.inherited
+  claim if catalog.is_faithful { old catalog.is_faithful }
+  claim if succeeds and catalog.is_faithful {
+    result == catalog.maps.of(id).missing_in(bytes.start / block_size, blocks_in(bytes.end))
+  }
+
   count_old(edit catalog, id, file, bytes.start / block_size, bytes.end.ceil_div(block_size))
 }
 
 // Counts those of these inherited blocks that are on the old volume. It looks at the rows that
 // there are, so a huge gap between them takes no time.
 fn count_old(edit catalog: Catalog, id: Id, file: File, start: Size, end: Size) -> Size {
+  spec map = (old catalog.maps).of(id)
+
+  proved require start <= end <= blocks_in(file.inherited)
+  claim if catalog.is_faithful { old catalog.is_faithful }
+  claim if succeeds and catalog.is_faithful { result == map.missing_in(start, end) }
+
   var block = start, count = 0
   while block < end {
+    invariant if catalog.is_faithful {
+      old catalog.is_faithful and start <= block <= end and count == map.missing_in(start, block)
+    }
+
     erased = catalog.next_erased(id, block * block_size)
+    proof if catalog.is_faithful { stretch.blocks_up_to(map.erased, block, erased) }
     if erased is some(next) and next.covers(block) {
+      proof if catalog.is_faithful {
+        block_map.count_run(map, block, min(next.end / block_size, end))
+      }
+
       block = min(next.end / block_size, end)
       continue
     }
@@ -66,8 +185,10 @@ fn count_old(edit catalog: Catalog, id: Id, file: File, start: Size, end: Size) 
       first = span.first_block()
       if first <= block {
         stop = min(first + blocks_per_span, end)
-        for old in block..stop {
-          count += Int(blocks.origin(file, span, old - first) is :old_volume)
+        for counted in block..stop {
+          invariant if catalog.is_faithful { count == map.missing_in(start, counted) }
+
+          count += Int(blocks.origin(file, span, counted - first) is :old_volume)
         }
 
         block = stop
@@ -78,6 +199,7 @@ fn count_old(edit catalog: Catalog, id: Id, file: File, start: Size, end: Size) 
     }
 
     if erased is some(next) { stop = min(stop, max(next.start / block_size, block + 1)) }
+    proof if catalog.is_faithful { block_map.count_run(map, block, stop) }
     count += stop - block
     block = stop
   }

@@ -266,7 +266,8 @@ pub fn discard(edit catalog: Catalog, id: Id, file: File) {
   }
 
   claim if succeeds and catalog.is_faithful {
-    catalog.maps.change_only(old catalog.maps, id) and catalog.maps.of(id).is_blank_from(0)
+    catalog.maps.change_only(old catalog.maps, id)
+      and if file_data.describes(file, (old catalog.maps).of(id)) { catalog.maps.of(id).is_blank() }
   }
 
   var emptied = file

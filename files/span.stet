@@ -48,7 +48,7 @@ pub fn Span.encode(self, edit row: [u8; max_row_size]) -> Size {
 }
 
 pub fn Span.decode(number: Size, row: [u8]) -> Span {
-  claim result.number == number
+  claim result.number == number and every is_erased in result.erased { not is_erased }
   claim every index in 0..blocks_per_span {
     if index < row.size / pointer_size {
       row_has(row, index, result.slots[index])

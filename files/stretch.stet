@@ -28,6 +28,8 @@ pub spec fn ByteSet.has_block(self, block: Int) -> Bool {
 pub spec fn ByteSet.with_range(self, start: Int, end: Int, is_in: Bool) -> ByteSet {
   opaque
 
+  decreases max(end - start, 0)
+
   claim every at: Int {
     result.has(at) == if start <= at < end { is_in } else { @has(at) }
   }
@@ -45,8 +47,46 @@ pub spec fn ByteSet.has_run(self, run: Stretch) -> Bool {
     and not @has(run.end)
 }
 
+// Some of the runs that touch `added` have been taken out of the set, and joined to it.
+pub spec fn ByteSet.is_joining(self, before: ByteSet, added: Stretch, joined: Stretch) -> Bool {
+  (joined.start == added.start or not before.has(joined.start - 1))
+    and (joined.end == added.end or not before.has(joined.end))
+    and every at: Int {
+      if added.start <= at < added.end {
+        not @has(at) or before.has(at)
+      } else if joined.start <= at < joined.end {
+        before.has(at) and not @has(at)
+      } else {
+        @has(at) == before.has(at)
+      }
+    }
+}
+
 // What proofs rely on in an answer of `Catalog.next_erased`.
 pub spec fn ByteSet.may_be_next(self, start: Int, next: Stretch?) -> Bool {
   run = next else return every at: Int { at < start or not @has(at) }
   run.end > start and @has_run(run) and @has_none(start, run.start)
+}
+
+// Up to the end of the next stretch, the blocks that are wholly in the set are those that it
+// covers.
+pub proof fn blocks_up_to(set: ByteSet, first: Int, next: Stretch?) {
+  require set.may_be_next(first * block_size, next)
+  claim every block: Int {
+    if block >= first {
+      match next {
+        none => not set.has_block(block)
+        some(run) => block * block_size >= run.end
+          or set.has_block(block)
+            == (run.start <= block * block_size and (block + 1) * block_size <= run.end)
+      }
+    }
+  }
+}
+
+pub proof fn same_block(one: ByteSet, other: ByteSet, block: Int) {
+  spec start = block * block_size
+
+  claim one.has_block(block) == other.has_block(block)
+    or any at in start..start + block_size { one.has(at) != other.has(at) }
 }

@@ -12,6 +12,7 @@ import ./importing
 import ./naming
 import ./node { File, Id }
 import ./span { blocks_per_span }
+import ./stretch
 
 pub type Walk { position: Int = queue_start, buffer: List<u8> = [] }
 
@@ -65,6 +66,10 @@ fn Walk.copy_run(edit self, edit catalog: Catalog, id: Id, before: File) {
     // An erased stretch may be far too long to pass a span at a time.
     next = span.first_block() + blocks_per_span
     erased = catalog.next_erased(id, next * block_size)
+    proof if catalog.is_faithful {
+      stretch.blocks_up_to(catalog.maps.of(id).erased, next, erased)
+    }
+
     catalog.begin_removal()
     file.walked = if erased is some(found) and found.covers(next) {
       found.end / block_size

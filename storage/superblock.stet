@@ -88,7 +88,7 @@ pub fn find() -> (Superblock, Size)? {
 
 // Each version only adds kinds of row, so a disk from an earlier one is read as it is.
 fn has_known_version(bytes: [u8]) -> Bool {
-  bytes.starts_with(format_name) and bytes[version_at] is '1'..='3'
+  bytes.starts_with(format_name) and bytes[version_at] is '1' | '2' | '3'
 }
 
 fn decode(bytes: [u8]) -> Superblock? {
