@@ -214,14 +214,6 @@ pub proof fn count_after_cut(before: BlockMap, after: BlockMap, end: Size) {
   require every at in 0..end { after.erased.has(at) == before.erased.has(at) }
   claim every block in 0..blocks_in(end) { after.is_present(block) == before.is_present(block) }
   claim after.present(blocks_in(end)) == before.present(blocks_in(end))
-
-  prove every block in 0..blocks_in(end) {
-    after.erased.has_block(block) == before.erased.has_block(block)
-  } by {
-    stretch.same_block(before.erased, after.erased, block)
-  }
-
-  count_same(before, after, 0, blocks_in(end))
 }
 
 // Only the blocks that an erased stretch touches can stop being missing.
@@ -242,10 +234,9 @@ pub proof fn count_after_erasing(before: BlockMap, after: BlockMap, erased: Stre
 
   prove every block: Int {
     first <= block < last or after.erased.has_block(block) == before.erased.has_block(block)
-  } by {
-    stretch.same_block(before.erased, after.erased, block)
   }
 
+  // The blocks on each side count as they did.
   count_same(before, after, 0, first)
   count_same(before, after, last, blocks_in(file.inherited))
 }

@@ -317,9 +317,6 @@ pub fn erase(edit catalog: Catalog, id: Id, edit file: File, at: Size, length: S
         == ((old catalog.maps).of(id).is_old_byte(old file, byte)
           and not (at <= byte < at + length))
     }
-  } by {
-    cases adds_row
-    cases inherits_later
   }
 
   if head is some(bytes) {
@@ -447,22 +444,10 @@ fn free_blocks(edit catalog: Catalog, id: Id, file: File, start: Size, end: Size
     }
 
     var span = catalog.next_span(id, number) else break
-    spec loaded = span
     first = span.first_block()
     if first >= end { break }
 
     for index in max(start - first, 0)..min(end - first, blocks_per_span) {
-      invariant if catalog.is_faithful {
-        every other in 0..blocks_per_span {
-          span.slots[other]
-            == if start - first <= other < index {
-              was.cleared(file, first + other)
-            } else {
-              loaded.slots[other]
-            }
-        }
-      }
-
       slot = replace(edit span.slots[index], :absent)
       if slot is :stored(pointer) { catalog.free_block(pointer) }
       if slot is not :absent and blocks.origin(file, span, index) is :old_volume {

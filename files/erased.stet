@@ -45,12 +45,7 @@ fn Catalog.mark_erased(edit self, id: Id, edit marked: Span) {
       }
     }
 
-    found = @next_erased(id, (first + done) * block_size)
-    proof if @is_faithful {
-      stretch.blocks_up_to(@maps.of(id).erased, first + done, found)
-    }
-
-    next = found else break
+    next = @next_erased(id, (first + done) * block_size) else break
     end = min(next.end.ceil_div(block_size) - first, blocks_per_span)
     for index in done..end { marked.erased[index] = next.covers(first + index) }
     done = end

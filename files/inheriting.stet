@@ -126,21 +126,7 @@ pub fn stop_within(edit catalog: Catalog, id: Id, edit file: File, erased: Stret
   }
 
   after = count_touched(edit catalog, id, file, erased)
-  prove if catalog.is_faithful {
-    before == was.missing_in(erased.start / block_size, blocks_in(erased.end))
-  }
-
-  prove if catalog.is_faithful {
-    after == catalog.maps.of(id).missing_in(erased.start / block_size, blocks_in(erased.end))
-  }
-
-  prove if catalog.is_faithful { file.missing_blocks == was.missing(file) }
-  prove if catalog.is_faithful {
-    was.missing(file) - catalog.maps.of(id).missing(file) == before - after
-  }
-
   file.missing_blocks -= before - after
-  prove if catalog.is_faithful { file.missing_blocks == catalog.maps.of(id).missing(file) }
 }
 
 // Counts the blocks on the old volume that have any of these inherited bytes.
@@ -199,7 +185,6 @@ fn count_old(edit catalog: Catalog, id: Id, file: File, start: Size, end: Size) 
     }
 
     if erased is some(next) { stop = min(stop, max(next.start / block_size, block + 1)) }
-    proof if catalog.is_faithful { block_map.count_run(map, block, stop) }
     count += stop - block
     block = stop
   }

@@ -34,8 +34,8 @@ pub data File {
   names: Count = 1,
   undiscovered_names: Count = 0,
   old_id: u64 = 0,
-  // A byte below this offset comes from the old file, unless its block is here. It only ever
-  // shrinks, so what was cut off can't come back when the file grows again.
+  // A byte below this offset comes from the old file, unless its block is here or it's in an erased
+  // stretch. It only ever shrinks, so what was cut off can't come back when the file grows again.
   inherited: Size = 0,
   // How many of the inherited blocks aren't here. None of them is before block `walked`.
   missing_blocks: Size = 0,

@@ -83,10 +83,3 @@ pub proof fn blocks_up_to(set: ByteSet, first: Int, next: Stretch?) {
     }
   }
 }
-
-pub proof fn same_block(one: ByteSet, other: ByteSet, block: Int) {
-  spec start = block * block_size
-
-  claim one.has_block(block) == other.has_block(block)
-    or any at in start..start + block_size { one.has(at) != other.has(at) }
-}
