@@ -25,10 +25,10 @@ pub spec fn ByteSet.has_block(self, block: Int) -> Bool {
 }
 
 // Puts these bytes in the set, or takes them out.
-pub spec fn ByteSet.with_range(self, start: Int, end: Int, is_in: Bool) -> ByteSet {
+pub spec fn ByteSet.with_range(self, start: Size, end: Size, is_in: Bool) -> ByteSet {
   opaque
 
-  decreases max(end - start, 0)
+  decreases end
 
   claim every at: Int {
     result.has(at) == if start <= at < end { is_in } else { @has(at) }
