@@ -116,6 +116,23 @@ test "a full disk can erase a stretch whose block map is larger than all of its 
   volume.write(volume.create("/frame"), 0, List.filled(1998 * 4096, u8(1)))
 }
 
+test "a full disk can erase a long stretch that's all here, whether or not the rest has been moved"
+    with Device = MemoryDisk.new(1000), OldVolume = Huge {} {
+  var volume = Volume.take_over(), span = List.filled(64 * 4096, u8(0))
+  file = volume.open("/huge")
+  span[..5].copy_from("stars")
+  for number in 0..600 { volume.write(file, number * span.size, span) }
+  if each(true, false) { volume.resize(file, 600 * span.size) }
+  fill_disk(edit volume)
+  volume.sync()
+
+  volume.erase(file, 2, 599 * span.size)
+  expect bytes_at(edit volume, file, 0, 3) == ['s', 't', 0]
+  expect bytes_at(edit volume, file, 300 * span.size, span.size).all(byte => byte == 0)
+  expect bytes_at(edit volume, file, 599 * span.size + 1, 4) == [0, 'a', 'r', 's']
+  volume.write(volume.create("/frame"), 0, List.filled(598 * 4096, u8(1)))
+}
+
 test "erasing parts of old blocks on a full disk stores none of them" {
   var expected = noise(201 * 4096)
   OldVolume.add_file("/stream", expected)

@@ -245,7 +245,10 @@ test "a disk from version 1 that's too full for a new time can still be resized 
 
 test "a disk stays in version 2 until it records an erased stretch, which that version would miss" {
   load_sample()
+  OldVolume.add_file("/b/moved", List.filled(300_000, u8(1)))
   var volume = Volume.mount()
+  _ = volume.read_all("/b/moved")
+  volume.erase(volume.open("/b/moved"), 1, 290_000)
   volume.erase(volume.open("/new"), 1, 1)
   volume.erase(volume.open("/a/x"), 4, 1)
   volume.sync()
