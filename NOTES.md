@@ -1,7 +1,7 @@
 # Notes
 
 ## Open questions
-- **May `erase` ever fail with `:no_space`?** It's meant to need no free space. But a stretch in the middle of a file that's still being moved has to be recorded, or its old bytes would come back, and no disk has room for any number of records. So rule 10 wins: an erase is refused if its record could take the spare for deleting, and it gives back too few blocks to make up for that. On a disk that's too full to create a file, that takes over a thousand separate stretches.
+- **May `erase` ever fail with `:no_space`?** It's meant to need no free space. But a stretch in the middle of a file that's still being moved has to be recorded, or its old bytes would come back, and no disk has room for any number of records. So rule 10 wins: an erase is refused if its record could take the spare for deleting, and it frees too few of the file's blocks to make up for that. On a disk that's too full to create a file, that takes over a thousand separate stretches.
 
 ## Rules that always hold
 1. What I write stays written. Migration never puts old bytes over it. Erased bytes read as zeros until I write there again, and an erase changes no other byte.

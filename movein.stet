@@ -293,7 +293,8 @@ pub fn Volume.resize(edit self, handle: Handle, size: Size) fails Problem
 }
 
 // Makes a stretch of a file read as zeros, and frees every block that's wholly in it, even on a
-// full disk. The size stays as it is, and whatever is past the end is ignored.
+// full disk. The size stays as it is, and whatever is past the end is ignored. It can only fail
+// with :no_space in a file that's still being moved, as README.md explains.
 pub fn Volume.erase(edit self, handle: Handle, at: Size, length: Size) fails Problem
     uses Clock, Device {
   claim @catalog.keeps_names(old @catalog) and @catalog.keeps_contents(old @catalog, handle.id)
