@@ -202,7 +202,7 @@ pub fn Store.seek(edit self, key: Key, skips_equal: Bool = false) -> Found? {
 }
 
 pub fn Store.put(edit self, key: Key, value: [u8]) {
-  require @is_busy
+  require @is_busy, value.size <= page.max_value_size
 
   @tree.put(key, value)
 }
