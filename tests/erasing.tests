@@ -4,19 +4,11 @@ import ../memory_disk { MemoryDisk }
 import ../memory_old_volume { MemoryOldVolume }
 import ../movein { Volume }
 import ../old_volume { OldVolume }
-import ./helpers { attributes_of, bytes_at, fill_disk, noise, zeroed }
+import ./helpers { attributes_of, bytes_at, fill_disk, moved_in, nonzero, zeroed }
 
 with Device = MemoryDisk.new(1000),
   OldVolume = MemoryOldVolume.new(),
   Clock = FakeClock { ms: 1_000_000, frozen: true }
-
-fn moved_in() -> Volume {
-  var volume = Volume.take_over()
-  while volume.step() {}
-  volume
-}
-
-fn nonzero(size: Size) -> List<u8> { noise(size).map(byte => byte | 1) }
 
 fn time_of(edit volume: Volume, path: Str) -> Int {
   attributes_of(edit volume, path).modified.seconds

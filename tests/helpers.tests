@@ -1,7 +1,7 @@
 import random
 import ../attributes { Attributes, Mode, Time }
 import ../memory_old_volume { MemoryOldVolume }
-import ../movein { Handle, Volume }
+import ../movein { Handle, Options, Volume }
 
 pub fn stamp(seconds: Int, mode: Mode, owner: u32, group: u32) -> Attributes {
   Attributes { modified: Time { seconds }, mode, owner, group }
@@ -13,6 +13,14 @@ pub const usual = stamp(100, 0o750, 7, 8)
 pub fn noise(size: Size, seed: Int = 0) -> List<u8> {
   var rng = random.new(seed)
   rng.bytes(size)
+}
+
+pub fn nonzero(size: Size) -> List<u8> { noise(size).map(byte => byte | 1) }
+
+pub fn moved_in(options: Options = Options {}) -> Volume {
+  var volume = Volume.take_over(options)
+  while volume.step() {}
+  volume
 }
 
 // It lists two entries at a time, so that most directories take several pages.
