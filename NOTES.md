@@ -9,7 +9,7 @@
 3. Names that shared a file still share one, whenever each is discovered, even if I've changed the file and deleted every name that I'd seen.
 4. The old volume is declared removable exactly when nothing reachable depends on it, and a power cut doesn't take that back.
 5. An open reads only the directories on its own path from the old volume, the whole of each, and no contents.
-6. After a power cut I get the volume as it was at some moment since my last sync, and the walk goes on from there.
+6. After a power cut I get the volume as it was at some moment since my last sync, and the walk goes on from there. I lose no more than about `sync_after_blocks` blocks of writing, plus the last call, however I reuse the space.
 7. The old volume is never changed.
 8. Copying from the old volume never takes the room for writes, and no file's contents take the room for names while a directory is unfinished.
 9. Every file and symbolic link of the old volume arrives under its own name or its substitute, or else the old volume isn't declared removable, unless I deleted it. The exception is a symbolic link in a directory that version 1 finished.
@@ -32,6 +32,7 @@
 - A directory that version 1 had listed only part of is listed again from its start, so that its symbolic links arrive. The names that were imported stay as they are.
 - A default room is a sixteenth of the disk as it was at `take_over`, since a volume doesn't grow with its disk.
 - On a full disk you can still read, resize, erase, delete and set attributes in directories that have been imported.
+- Toward `sync_after_blocks`, a block counts each time that any of it is written or copied, even if it's all zeros. So does each changed block of records, once.
 - A call reads the clock once, as it starts, so every time that it sets is the same.
 - If the power fails in `remove_tree`, a directory that's left has the new time if it lost a name, or if the rest of its listing was given up.
 - A new target may hold any bytes, and is stored like a write, so it needs a block and may use the room for writes. An old target may be empty, and then doesn't depend on the old volume.

@@ -249,7 +249,11 @@ fn write_slots(edit catalog: Catalog, data: [u8], edit slots: [Slot]) {
     catalog.write_blocks(data[start * block_size..end * block_size], edit pointers[start..end])
     for index in start..end { slots[index] = :stored(pointers[index]) }
 
-    if end < slots.size { slots[end] = :zeros }
+    if end < slots.size {
+      slots[end] = :zeros
+      catalog.count_zero_block()
+    }
+
     start = end + 1
   }
 }

@@ -62,4 +62,6 @@ pub fn Catalog.write_blocks(edit self, data: [u8], edit pointers: [Pointer]) {
   @store.write_blocks(data, edit pointers)
 }
 
+pub fn Catalog.count_zero_block(edit self) { @store.count_zero_block() }
+
 pub fn Catalog.free_block(edit self, pointer: Pointer) { @store.free_block(pointer) }

@@ -31,8 +31,6 @@ pub type Space {
   // No word of the bitmap before this one has a block available.
   search_from: Int = 0,
   pub readonly available: Int,
-  // The blocks that have been allocated since the last commit.
-  pub readonly fresh: Int = 0,
   // The blocks that the next commit will make available.
   pub readonly held: Int = 0,
 }
@@ -127,7 +125,6 @@ pub fn Space.allocate(edit self) -> Size {
       group.available -= 1
       group.stale_copies = 2
       @available -= 1
-      @fresh += 1
       return @first_block + @search_from * 64 + bit
     }
 
@@ -156,7 +153,6 @@ pub fn Space.free(edit self, block: Size) {
 
   group.available += 1
   @available += 1
-  @fresh -= 1
   @search_from = min(@search_from, index / 64)
 }
 
@@ -196,7 +192,6 @@ pub fn Space.save(edit self, generation: Size) -> Summary {
   if @held > 0 { @search_from = 0 }
   @available += @held
   @held = 0
-  @fresh = 0
   @summary()
 }
 

@@ -18,7 +18,8 @@ pub const rows_per_removal = 8
 pub data Options {
   // How many blocks of names and block maps are kept in memory.
   cache_blocks: Size = 4096,
-  // The volume syncs by itself once it has written this many blocks since the last time.
+  // The volume syncs by itself once it has written this many blocks since the last time, as the
+  // next change begins. That includes blocks of zeros, and those that have since been freed.
   sync_after_blocks: Size = 16_384,
   // How many blocks files' contents leave free while any directory is unfinished, so that it can
   // still be imported. The default is a sixteenth of the disk.
@@ -47,6 +48,8 @@ pub type Store {
   pub readonly generation: Size,
   block_count: Size,
   sync_after_blocks: Size,
+  // How many blocks of files' contents have been written since the last commit.
+  blocks_written: Int = 0,
   pub readonly rooms: Rooms,
   // The superblock that a commit writes first. The other one is whole while this one may be torn.
   first_superblock: Size,
@@ -143,6 +146,7 @@ pub fn Store.commit(edit self) {
   superblock.store(1 - @first_superblock, bytes)
   device.flush()
   @has_uncommitted = false
+  @blocks_written = 0
   @is_busy = false
 }
 
@@ -242,7 +246,12 @@ pub fn Store.write_blocks(edit self, data: [u8], edit pointers: [Pointer]) {
     device.store(pointers[start].block, data[start * block_size..end * block_size])
     start = end
   }
+
+  @blocks_written += pointers.size
 }
+
+// A block of zeros isn't stored, but it's writing that a power cut would lose.
+pub fn Store.count_zero_block(edit self) { @blocks_written += 1 }
 
 pub fn read_blocks(pointers: [Pointer], edit into: [u8]) {
   require into.size == pointers.size * block_size
@@ -273,7 +282,7 @@ fn Store.make_room(edit self, blocks: Int) -> Bool {
 
   @refuse_if_stopped()
   space = @tree.pager.space
-  if space.fresh > @sync_after_blocks
+  if @blocks_written + @tree.pager.changed_count > @sync_after_blocks
       or @tree.pager.changed_count > @tree.pager.capacity / 2
       or space.available < blocks <= space.available + space.held {
     @commit()

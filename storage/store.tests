@@ -128,16 +128,17 @@ test "a removal on a full disk commits to get the blocks that earlier ones freed
   expect store.tree.pager.space.used_count() == 152
 }
 
-test "the store commits by itself only for blocks that are still unsaved, and never for nothing" {
+test "the store commits by itself for what was written since the last time, and never for nothing" {
   _ = new_store()
   var store = Store.mount(Options { sync_after_blocks: 3 })
   for _ in 0..3 {
+    // Three versions and the one page are over the limit, so it commits before 3, 6 and 9.
     generation = store.generation
     for version in 0..10 { store.set_version(u8(version)) }
     store.commit()
     written = Device.blocks_written
     store.commit()
-    expect store.generation == generation + 1 and Device.blocks_written == written
+    expect store.generation == generation + 4 and Device.blocks_written == written
   }
 }
 
