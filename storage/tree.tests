@@ -92,3 +92,57 @@ test "rows can be removed from a leaf that's its parent's only child" {
   tree.save()
   expect tree.height == 2 and tree.pager.changed_count == 0
 }
+
+type Direction = ascending | descending | shuffled
+
+fn some_order(edit rng: random.Rng, count: Size) -> List<Int> {
+  var numbers = List.filled_by(count, number => number)
+  match Direction.all[rng.below(3)] {
+    :ascending => {}
+    :descending => numbers.reverse()
+    :shuffled => rng.shuffle(edit numbers)
+  }
+
+  numbers
+}
+
+// A few pages are allowed for the root, and for the ends of the rows.
+fn Tree.expect_dense(self, rows: Size, tail: [u8], times: Int) {
+  fewest = rows.ceil_div(page.capacity / page.row_size(Key { head: 0, tail }, ""))
+  expect @pager.space.used_count() <= times * fewest + 3
+}
+
+test "rows take at most four times the fewest pages, in whatever order they're added" (seed: u32) {
+  var rng = random.new(seed), tree = Tree.new(Pager.new(Space.new(10_000), 8))
+  tail = List.filled([page.max_tail_size, rng.between(100, 255)][rng.below(2)], u8(1))
+
+  // Some rows are there already, far apart. Batches then go between those, or after them.
+  var heads = List.filled_by(rng.below(300), number => number << 20)
+  step = 1 << [10, 20][rng.below(2)]
+  start = if step == 1 << 20 { 0 } else { rng.below(heads.size + 1) << 20 }
+  batch_size = [1, 2, rng.between(1, 40)][rng.below(3)]
+  within = some_order(edit rng, batch_size)
+  for batch in some_order(edit rng, 600 / batch_size) {
+    heads.extend(within.map(number => start + batch * step + 1 + number))
+  }
+
+  for index, head in heads {
+    tree.put(Key { head, tail }, "")
+    tree.expect_dense(index + 1, tail, times: 4)
+    if rng.chance(0.01) { tree.save() }
+  }
+}
+
+test "what's left takes at most four times the fewest pages, in whatever order rows go" (
+  seed: u32,
+) {
+  var rng = random.new(seed), tree = Tree.new(Pager.new(Space.new(10_000), 8))
+  tail = List.filled(rng.between(100, 255), u8(1))
+  for head in some_order(edit rng, 1000) { tree.put(Key { head, tail }, "") }
+  period = rng.between(2, 60)
+  for head in some_order(edit rng, 1000) {
+    if head % period != 0 { tree.remove(Key { head, tail }) }
+  }
+
+  tree.expect_dense(1000.ceil_div(period), tail, times: 4)
+}
