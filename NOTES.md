@@ -19,6 +19,7 @@
 13. Once the old volume is declared removable, every attribute and target reads the same without it.
 14. A symbolic link is never followed, and its target is never rewritten. A target counts as contents in all of these rules.
 15. A disk from version 1 mounts, its move goes on, and I can delete and resize however full it is, and erase as on any other disk. It has two exceptions to these rules: what it already holds has time 0, owner and group 0 and the usual modes, and if it's too full to record attributes, setting them may be refused and a time may be left unset.
+16. No order of adding or removing names makes them take more than a few times the space that another order does.
 
 ## Other rules that a user would notice
 - A name is 1 to 255 bytes of anything but `/`, and isn't `.` or `..`. Repeated and trailing slashes are ignored. A file holds up to 2^56 bytes.

@@ -116,8 +116,19 @@ pub fn Page.append(edit self, other: Page, start: Int, end: Int) {
   for row in start..end { @insert(@count(), other.key(row), other.value(row)) }
 }
 
+// Whether the next row was inserted after this one. Rebuilding a page inserts its rows in order.
+pub fn Page.has_newer_next(self, row: Int) -> Bool {
+  row + 1 < @count() and @cell(row + 1) < @cell(row)
+}
+
 // Inserts a row that doesn't fit, by moving the later rows to a new page, which it returns.
-pub fn Page.split_to_insert(edit self, row: Int, key: Key, value: [u8]) -> Page {
+pub fn Page.split_to_insert(
+  edit self,
+  row: Int,
+  key: Key,
+  value: [u8],
+  in_halves: Bool = false,
+) -> Page {
   require value.size <= max_value_size, not @has_room(key, value)
 
   // `cut` counts the rows that stay, as if the new one were already among them.
@@ -129,7 +140,7 @@ pub fn Page.split_to_insert(edit self, row: Int, key: Key, value: [u8]) -> Page 
   }
 
   // Rows that arrive in order would leave every page half empty, so those are cut where they land.
-  if row > cut and @cell(row - 1) == @field(lowest_at) { cut = row }
+  if not in_halves and row > cut and @cell(row - 1) == @field(lowest_at) { cut = row }
 
   var left = Page.new(@level()), right = Page.new(@level())
   first_moved = cut - Int(row < cut)

@@ -60,6 +60,8 @@ pub fn Tree.seek(edit self, key: Key, skips_equal: Bool = false) -> Found? {
 
 // Adds or replaces a row. It allocates at most two blocks for each level, and one for a new root.
 pub fn Tree.put(edit self, key: Key, value: [u8]) {
+  require value.size <= page.max_value_size
+
   if @search_recent_leaf(key) is some((found, is_there))
       and @pager.is_changed(found.frame)
       and put_in_leaf(edit @pager.page(found.frame), found.row, is_there, key, value) {
@@ -99,8 +101,8 @@ pub fn Tree.remove(edit self, key: Key) {
     if @pager.page(frame).count() == 0 {
       @pager.discard(frame)
       @pager.page(parent.frame).remove(parent.row)
-    } else {
-      @absorb_neighbor(frame, parent)
+    } else if not @absorb_neighbor(frame, parent, parent.row - 1) {
+      _ = @absorb_neighbor(frame, parent, parent.row + 1)
     }
 
     frame = parent.frame
@@ -187,16 +189,23 @@ fn Tree.point_to(edit self, frame: FrameId, parent: Ancestor) {
   @pager.page(parent.frame).value(parent.row).copy_from(pointer)
 }
 
-// Returns the new page on the right, if this one had to split.
+// Returns the new page on the right, if this one had to split. Its ancestors are in `path`.
 fn Tree.insert(edit self, frame: FrameId, row: Int, key: Key, value: [u8]) -> FrameId? {
-  edit target = @pager.page(frame)
-  if target.has_room(key, value) {
-    target.insert(row, key, value)
+  if @pager.page(frame).has_room(key, value) {
+    @pager.page(frame).insert(row, key, value)
     return none
   }
 
-  right = target.split_to_insert(row, key, value)
+  in_halves = @was_left_behind()
+  right = @pager.page(frame).split_to_insert(row, key, value, in_halves)
   @pager.add(right)
+}
+
+// Whether the page that `path` leads to was the left part of its last split, which shows in its
+// next sibling being newer. It may have been left full, and could then shed a nearly empty page for
+// every row that it's given. Rows that arrive in order go on in the right part.
+fn Tree.was_left_behind(self) -> Bool {
+  @path.last() is some(parent) and @pager.page(parent.frame).has_newer_next(parent.row)
 }
 
 fn Tree.add_root(edit self) -> Ancestor {
@@ -208,20 +217,21 @@ fn Tree.add_root(edit self) -> Ancestor {
   Ancestor { frame, row: 0 }
 }
 
-// Moves a neighbor's rows into a page that has few, if they fit.
-fn Tree.absorb_neighbor(edit self, frame: FrameId, parent: Ancestor) {
-  if @pager.page(parent.frame).count() == 1 { return }
-  neighbor_row = if parent.row > 0 { parent.row - 1 } else { 1 }
+// Moves a neighbor's rows into a page that has few. Returns false if there's no such neighbor, or
+// they don't fit.
+fn Tree.absorb_neighbor(edit self, frame: FrameId, parent: Ancestor, neighbor_row: Int) -> Bool {
+  if not 0 <= neighbor_row < @pager.page(parent.frame).count() { return false }
   neighbor = @pager.load(@child(parent.frame, neighbor_row))
-  (left, right) = if parent.row > 0 { (neighbor, frame) } else { (frame, neighbor) }
+  (left, right) = if neighbor_row < parent.row { (neighbor, frame) } else { (frame, neighbor) }
   right_row = max(parent.row, neighbor_row)
 
   separator = @pager.page(parent.frame).key(right_row)
-  merged = merge(@pager.page(left), separator, @pager.page(right)) else return
+  merged = merge(@pager.page(left), separator, @pager.page(right)) else return false
   @pager.page(frame) = merged
   @pager.discard(neighbor)
   @pager.page(parent.frame).remove(right_row)
   @point_to(frame, Ancestor { frame: parent.frame, row: right_row - 1 })
+  true
 }
 
 fn merge(left: Page, separator: Key, right: Page) -> Page? {

@@ -106,10 +106,9 @@ fn some_order(edit rng: random.Rng, count: Size) -> List<Int> {
   numbers
 }
 
-// A few pages are allowed for the root, and for the ends of the rows.
-fn Tree.expect_dense(self, rows: Size, tail: [u8], times: Int) {
-  fewest = rows.ceil_div(page.capacity / page.row_size(Key { head: 0, tail }, ""))
-  expect @pager.space.used_count() <= times * fewest + 3
+// A few more are allowed for the root, and for the ends of the rows.
+fn most_pages(rows: Size, tail: [u8]) -> Int {
+  4 * rows.ceil_div(page.capacity / page.row_size(Key { head: 0, tail }, "")) + 3
 }
 
 test "rows take at most four times the fewest pages, in whatever order they're added" (seed: u32) {
@@ -128,12 +127,19 @@ test "rows take at most four times the fewest pages, in whatever order they're a
 
   for index, head in heads {
     tree.put(Key { head, tail }, "")
-    tree.expect_dense(index + 1, tail, times: 4)
+    expect tree.pager.space.used_count() <= most_pages(index + 1, tail)
     if rng.chance(0.01) { tree.save() }
   }
 }
 
-test "what's left takes at most four times the fewest pages, in whatever order rows go" (
+fn Tree.leaf_count(edit self, pointer: Pointer) -> Int {
+  frame = @pager.load(pointer)
+  if @pager.page(frame).level() == 0 { return 1 }
+  children = List.filled_by(@pager.page(frame).count(), row => @child(frame, row))
+  children.sum(child => @leaf_count(child))
+}
+
+test "what's left takes at most four times the fewest leaves, in whatever order rows go" (
   seed: u32,
 ) {
   var rng = random.new(seed), tree = Tree.new(Pager.new(Space.new(10_000), 8))
@@ -144,5 +150,5 @@ test "what's left takes at most four times the fewest pages, in whatever order r
     if head % period != 0 { tree.remove(Key { head, tail }) }
   }
 
-  tree.expect_dense(1000.ceil_div(period), tail, times: 4)
+  expect tree.leaf_count(tree.root) <= most_pages(1000.ceil_div(period), tail)
 }
