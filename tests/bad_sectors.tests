@@ -55,3 +55,53 @@ test "a volume with no whole superblock to read is neither missing nor overwritt
 
   expect mounted_log() == "comet seen"
 }
+
+type Harm = unharmed | torn | wiped | unreadable
+
+test "any whole superblock is enough, and nothing is guessed of one that can't be read" {
+  _ = with_log()
+  harms = [each(Harm.all), each(Harm.all)]
+  for block, harm in harms {
+    if harm is :torn { Device.damage(block, 20) }
+    if harm is :wiped { device.store(block, [u8(0); 4096]) }
+  }
+
+  written = Device.blocks_written
+  with Device = Unreadable { blocks: [0, 1].filter(block => harms[block] is :unreadable) } {
+    if harms.has(:unharmed) {
+      expect mounted_log() == "comet seen"
+      expect Volume.take_over() fails :disk_in_use
+    } else if harms.has(:unreadable) {
+      expect Volume.mount() fails :device_failed
+      expect Volume.take_over() fails :device_failed
+    }
+  }
+
+  expect harms.has(:unharmed) or Device.blocks_written == written
+}
+
+// The one that can't be read may be the newer, if a sync was cut short between the two.
+test "a superblock that's unreadable for one mount does no harm later, wherever the work stops" {
+  var volume = with_log()
+  volume.write(volume.open("/log"), 10, " twice")
+  Device.fail_after(each(0..=7))
+  is_synced = {
+    volume.sync()
+    true
+  } catch :device_failed {
+    false
+  }
+
+  Device.recover()
+  calls = each(0..=16)
+  Device.fail_after(calls)
+  seen: Text? = with Device = Unreadable { blocks: [each(0, 1)] } {
+    some(mounted_log()) catch :device_failed { none }
+  }
+
+  expect seen is not none or calls < 16
+  Device.cut_power(each(0..4))
+  found = mounted_log()
+  expect found == "comet seen twice" or (found == "comet seen" and not is_synced)
+  expect seen is none or seen == found
+}
