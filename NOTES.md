@@ -41,5 +41,5 @@
 - `dependents` also names what has been imported of an unfinished directory, after that directory.
 - Blocks of zeros take no space.
 - An erase never reads the old volume, even for a block that it clears in part. That block still depends on the old volume, until the rest of it is erased too or it's moved.
-- A damaged superblock is harmless while the other is whole. A damaged block of the bitmap that's in use makes `mount` fail with `:damaged`, and there's no repair.
+- A superblock that's damaged or can't be read is harmless while the other is whole. If one can't be read and the other isn't whole, `mount` and `take_over` fail with `:device_failed`. A damaged block of the bitmap that's in use makes `mount` fail with `:damaged`, and there's no repair.
 - `take_over` refuses a disk that holds a volume, even in another version of the format, and overwrites any other. Mounting writes to the disk.

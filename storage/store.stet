@@ -83,7 +83,8 @@ pub fn Store.mount(options: Options) -> Store {
   // blocks of the one before.
   device.flush()
 
-  (found, block) = superblock.find() else fail Problem.no_volume
+  newest = superblock.find() else fail Problem.no_volume
+  found = newest.superblock
   if found.block_count > Device.block_count() { fail Problem.damaged }
   space = Space.load(found.block_count, found.generation, found.bitmap)
   var store = Store {
@@ -93,11 +94,18 @@ pub fn Store.mount(options: Options) -> Store {
     block_count: found.block_count,
     sync_after_blocks: options.sync_after_blocks,
     rooms: Rooms.of(options, found.block_count),
-    first_superblock: 1 - block,
+    first_superblock: 1 - newest.block,
     has_uncommitted: true,
   }
 
-  // This mends a torn superblock, and gives each mount a generation of its own.
+  // A superblock that couldn't be read may be a newer one, from a commit that was cut short. It has
+  // to go before that commit's bitmap is overwritten, in case it can be read later.
+  if not newest.is_other_whole {
+    superblock.store(1 - newest.block, found.encode())
+    device.flush()
+  }
+
+  // This brings both superblocks up to date, and gives each mount a generation of its own.
   store.commit()
   store
 }

@@ -66,15 +66,24 @@ pub fn store(block: Size, bytes: [u8]) {
   device.store(block, bytes)
 }
 
-// Returns the newest whole copy and its block, or none if the disk has never held a volume.
-pub fn find() -> (Superblock, Size)? {
+// The newest copy that's whole, and whether the other one is too.
+pub data Newest { superblock: Superblock, block: Size, is_other_whole: Bool }
+
+// Returns none if the disk has never held a volume.
+pub fn find() -> Newest? {
   if Device.block_count() < 2 { return none }
   var both = [u8(0); 2 * block_size]
-  device.load(0, edit both)
+  readable = [0, 1].filter(block => {
+    Device.read_blocks(block, edit both.chunk(block, block_size)) is :done
+  })
 
-  copies = [0, 1].filter_map(block => (try decode(both.chunk(block, block_size)), block))
-  if copies.max_by(found => found.0.generation) is some(newest) { return newest }
+  copies = readable.filter_map(block => (try decode(both.chunk(block, block_size)), block))
+  if copies.max_by(found => found.0.generation) is some((newest, block)) {
+    return Newest { superblock: newest, block, is_other_whole: copies.size == 2 }
+  }
 
+  // A block that can't be read may hold anything.
+  if readable.size < 2 { fail Problem.device_failed }
   for bytes in both.chunks(block_size) {
     if bytes.starts_with(format_name) and not has_known_version(bytes) {
       fail Problem.other_version
