@@ -192,6 +192,25 @@ test "once stretches have taken all that they may, one is refused, but every way
   close_and_audit(volume)
 }
 
+test "a full disk that refuses new stretches can still repeat, lengthen and join recorded ones"
+    with Device = MemoryDisk.new(1000) {
+  OldVolume.add_file("/x", List.filled(50_000_000, u8(7)))
+  var volume = Volume.take_over()
+  file = volume.open("/x")
+  for n in 0..5000 { volume.erase(file, 10_000 * n, 1000) }
+  fill_disk(edit volume)
+  for n in 0..=33 {
+    at = 1_500_000 * n + 2000
+    volume.erase(file, at, 1000) catch :no_space {
+      expect bytes_at(edit volume, file, at, 1000) == List.filled(1000, u8(7))
+    }
+  }
+
+  for (at, length) in [(0, 1000), (1000, 1000), (0, 40_000_000)] { volume.erase(file, at, length) }
+  expect bytes_at(edit volume, file, 0, 40_001_001) == List.filled(40_001_000, u8(0)) + [7]
+  volume.remove("/x")
+}
+
 // It favors the edges of blocks and spans.
 fn some_offset(edit rng: random.Rng) -> Size {
   block = if rng.chance(0.3) { rng.below(4) * 64 } else { rng.below(200) }
