@@ -5,6 +5,7 @@ import random
 import ../attributes { Attributes }
 import ../movein { Kind }
 import ../old_volume { Identity, Listing, OldEntry, OldFile, OldVolume }
+import ./helpers { usual }
 
 // An inode's number is its place in the list, and the root's is 0.
 pub data Inode {
@@ -145,6 +146,26 @@ pub Impostor is OldVolume {
 
   fn read_file(self, _file: u64, _at: Size, edit into: [u8]) -> OldVolume.read_file {
     into.fill(0xcc)
+    :done
+  }
+}
+
+// It has one file, /huge, which is as large as a file can be and is all sevens.
+pub data Huge {}
+
+pub Huge is OldVolume {
+  fn identify(self) -> OldVolume.identify {
+    :found(Identity { volume: 1, root: 0, root_attributes: usual })
+  }
+
+  fn list(self, _directory: u64, _cursor: u64) -> OldVolume.list {
+    huge = OldFile { size: 1 << 56, links: 1 }
+    entry = OldEntry { name: "huge", id: 1, kind: :file(huge), attributes: usual }
+    :listed(Listing { entries: [entry], next: none })
+  }
+
+  fn read_file(self, _file: u64, _at: Size, edit into: [u8]) -> OldVolume.read_file {
+    into.fill(7)
     :done
   }
 }

@@ -6,9 +6,10 @@ import ../device { Device }
 import ../memory_disk { MemoryDisk }
 import ../memory_old_volume { MemoryOldVolume }
 import ../movein { Handle, Options, Progress, Volume }
-import ../old_volume { Identity, Listing, OldEntry, OldFile, OldVolume, Unplugged }
+import ../old_volume { OldVolume, Unplugged }
 import ./audit { close_and_audit }
-import ./helpers { attributes_of, bytes_at, fill_disk, noise, usual, zeroed }
+import ./awkward { Huge }
+import ./helpers { attributes_of, bytes_at, fill_disk, noise, zeroed }
 
 with Device = MemoryDisk.new(400), OldVolume = MemoryOldVolume.new()
 
@@ -64,26 +65,6 @@ test "a block doesn't wait for the old volume once a cut leaves only its erased 
   expect volume.old_volume_is_removable()
   volume.resize(file, 10_000)
   expect volume.read_all("/f") == List.filled(10_000, u8(0))
-}
-
-// It has one file, /huge, which is as large as a file can be and is all sevens.
-data Huge {}
-
-Huge is OldVolume {
-  fn identify(self) -> OldVolume.identify {
-    :found(Identity { volume: 1, root: 0, root_attributes: usual })
-  }
-
-  fn list(self, _directory: u64, _cursor: u64) -> OldVolume.list {
-    huge = OldFile { size: 1 << 56, links: 1 }
-    entry = OldEntry { name: "huge", id: 1, kind: :file(huge), attributes: usual }
-    :listed(Listing { entries: [entry], next: none })
-  }
-
-  fn read_file(self, _file: u64, _at: Size, edit into: [u8]) -> OldVolume.read_file {
-    into.fill(7)
-    :done
-  }
 }
 
 test "nearly all of a huge old file can be erased, and the walk then moves just the rest"
