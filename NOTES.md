@@ -1,8 +1,5 @@
 # Notes
 
-## Open questions
-- **May `erase` ever fail with `:no_space`?** It's meant to need no free space. But a stretch in the middle of a file that's still being moved has to be recorded, or its old bytes would come back, and no disk has room for any number of records. So rule 10 wins: an erase is refused if its record could take the spare for deleting, and it frees too few of the file's blocks to make up for that. On a disk that's too full to create a file, that takes over a thousand separate stretches.
-
 ## Rules that always hold
 1. What I write stays written. Migration never puts old bytes over it. Erased bytes read as zeros until I write there again, and an erase changes no other byte.
 2. A name that I delete or rename never comes back.
@@ -13,7 +10,7 @@
 7. The old volume is never changed.
 8. Copying from the old volume never takes the room for writes, and no file's contents take the room for names while a directory is unfinished.
 9. Every file and symbolic link of the old volume arrives under its own name or its substitute, or else the old volume isn't declared removable, unless I deleted it. The exception is a symbolic link in a directory that version 1 finished.
-10. A write or an erase that's refused changes nothing, and one that succeeds leaves me able to delete, resize and set attributes.
+10. A write or an erase that's refused changes nothing, and refused or not, it leaves me able to delete, resize and set attributes. So an erase that needs one more record may be refused for space. One that only repeats, lengthens or joins recorded stretches needs none, and succeeds on a full disk.
 11. Each attribute and target is the old volume's until one of my calls changes it. No import, read or step of the walk changes one, or undoes my change. Names that share a file share its attributes.
 12. After a power cut, a change and the times that it set are both wholly there or both missing, and a new symbolic link has its whole target or doesn't exist.
 13. Once the old volume is declared removable, every attribute and target reads the same without it.

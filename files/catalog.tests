@@ -94,6 +94,12 @@ fn some_node(edit rng: random.Rng, is_file: Bool) -> Node {
   :directory(Unfinished { old_id: rng.next(), cursor: rng.next() })
 }
 
+fn Plain.touched_by(self, id: Id, bytes: Stretch) -> Int? {
+  @erased.find_where(
+    ((file, row)) => file == id and row.start <= bytes.end and bytes.start <= row.end
+  )
+}
+
 fn Catalog.change_with(edit self, edit plain: Plain, edit rng: random.Rng) {
   id = Id(some_ids[rng.below(some_ids.size)])
   other = Id(some_ids[rng.below(some_ids.size)])
@@ -133,12 +139,15 @@ fn Catalog.change_with(edit self, edit plain: Plain, edit rng: random.Rng) {
     9..=11 => {
       start = some_offset(edit rng)
       added = Stretch { start, end: max(some_offset(edit rng), start + 1) }
-      touched = plain.erased.find_where(((file, saved)) => {
-        file == id and saved.start <= added.end and added.start <= saved.end
-      })
-
-      if touched is some(index) {
-        @remove_erased(id, plain.erased.remove(index).1)
+      if plain.touched_by(id, added) is some(index) {
+        was = plain.erased.remove(index).1
+        now = Stretch { start: min(was.start, added.start), end: max(was.end, added.end) }
+        if rng.chance(0.5) or plain.touched_by(id, now) is not none {
+          @remove_erased(id, was)
+        } else {
+          plain.erased.push((id, now))
+          @widen_erased(id, was, now)
+        }
       } else {
         plain.erased.push((id, added))
         @put_erased(id, added)

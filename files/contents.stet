@@ -302,13 +302,14 @@ pub fn erase(edit catalog: Catalog, id: Id, edit file: File, at: Size, length: S
   erased = Stretch { start: at, end }
   proof block_map.count_missing(catalog.maps.of(id), file)
   inherits_later = file.missing_blocks > 0 and end < file.inherited
-  adds_row = inherits_later and needs_row(edit catalog, id, file, erased)
+  joins_row = inherits_later and inheriting.touches_record(edit catalog, id, erased)
+  adds_row = inherits_later and not joins_row and needs_row(edit catalog, id, file, erased)
   if adds_row and not can_afford_row(edit catalog, id, erased) { fail Problem.no_space }
 
   sets_time = catalog.has_room_for_attributes(id)
   catalog.begin_removal()
   if sets_time { catalog.touch(id, now) }
-  if adds_row { inheriting.stop_within(edit catalog, id, edit file, erased) }
+  if joins_row or adds_row { inheriting.stop_within(edit catalog, id, edit file, erased) }
   if not inherits_later { inheriting.stop_from(edit catalog, id, edit file, at) }
   spec stopped = catalog.maps.of(id)
   prove if catalog.is_faithful {

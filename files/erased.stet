@@ -65,6 +65,30 @@ pub fn Catalog.put_erased(edit self, id: Id, added: Stretch) {
   @maps = proof_only(@maps.with_map(id, @maps.of(id).with_erased(added, true)))
 }
 
+// Makes a stretch longer, which takes no space. The row stays in its leaf, since the key that ends
+// the leaf was once the end of a later stretch, and what's erased stays so while it's inherited.
+pub fn Catalog.widen_erased(edit self, id: Id, was: Stretch, now: Stretch) {
+  proved require now.start <= was.start and was.end <= now.end
+  proved require if @is_faithful {
+    erased = @maps.of(id).erased
+    erased.has_run(was)
+      and erased.has_none(now.start - 1, was.start)
+      and erased.has_none(was.end, now.end + 1)
+  }
+
+  claim if succeeds {
+    identical(@maps, (old @maps).with_map(id, (old @maps).of(id).with_erased(now, true)))
+  }
+
+  @store.replace(
+    key(:erased, id, u64(was.end).be_bytes()),
+    key(:erased, id, u64(now.end).be_bytes()),
+    u64(now.start).le_bytes(),
+  )
+
+  @maps = proof_only(@maps.with_map(id, @maps.of(id).with_erased(now, true)))
+}
+
 pub fn Catalog.remove_erased(edit self, id: Id, removed: Stretch) {
   proved require if @is_faithful { @maps.of(id).erased.has_run(removed) }
   claim if succeeds {

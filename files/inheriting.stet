@@ -89,8 +89,15 @@ pub fn stop_from(edit catalog: Catalog, id: Id, edit file: File, size: Size) {
   }
 }
 
-// Stops inheriting a stretch that has inherited bytes after it. It adds one row, in place of those
-// of the stretches that it touches.
+// Whether a recorded stretch has one of these bytes, or the byte on either side of them.
+pub fn touches_record(edit catalog: Catalog, id: Id, bytes: Stretch) -> Bool {
+  claim if catalog.is_faithful { old catalog.is_faithful }
+
+  catalog.next_erased(id, max(bytes.start - 1, 0)) is some(next) and next.start <= bytes.end
+}
+
+// Stops inheriting a stretch that has inherited bytes after it. It takes over the last row that it
+// touches and removes the others, so it only adds one if it touches none.
 pub fn stop_within(edit catalog: Catalog, id: Id, edit file: File, erased: Stretch) {
   spec was = (old catalog.maps).of(id)
 
@@ -104,9 +111,9 @@ pub fn stop_within(edit catalog: Catalog, id: Id, edit file: File, erased: Stret
 
   before = count_touched(edit catalog, id, file, erased)
   spec has_counted = catalog.is_faithful
-  var joined = erased
+  var joined = erased, last: Stretch? = none
   loop {
-    invariant joined.start <= erased.start and erased.end <= joined.end
+    invariant last is none and joined.start <= erased.start and erased.end <= joined.end
     invariant if catalog.is_faithful {
       has_counted
         and catalog.maps.change_only(old catalog.maps, id)
@@ -116,11 +123,21 @@ pub fn stop_within(edit catalog: Catalog, id: Id, edit file: File, erased: Stret
 
     next = catalog.next_erased(id, max(erased.start - 1, 0)) else break
     if next.start > erased.end { break }
-    catalog.remove_erased(id, next)
     joined = Stretch { start: min(joined.start, next.start), end: max(joined.end, next.end) }
+    if catalog.next_erased(id, next.end) is some(later) and later.start <= erased.end {
+      catalog.remove_erased(id, next)
+    } else {
+      last = next
+      break
+    }
   }
 
-  catalog.put_erased(id, joined)
+  if last is some(row) {
+    catalog.widen_erased(id, row, joined)
+  } else {
+    catalog.put_erased(id, joined)
+  }
+
   proof if catalog.is_faithful {
     block_map.count_after_erasing(was, catalog.maps.of(id), erased, file)
   }

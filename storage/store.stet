@@ -219,6 +219,12 @@ pub fn Store.put(edit self, key: Key, value: [u8]) {
   @tree.put(key, value)
 }
 
+pub fn Store.replace(edit self, replaced: Key, key: Key, value: [u8]) {
+  require @is_busy, value.size <= page.max_value_size
+
+  @tree.replace(replaced, key, value)
+}
+
 pub fn Store.remove(edit self, key: Key) {
   require @is_busy
 

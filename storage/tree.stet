@@ -83,6 +83,22 @@ pub fn Tree.put(edit self, key: Key, value: [u8]) {
   }
 }
 
+// Puts a row in place of one that's there. If it's no larger, and belongs in the same leaf, then no
+// page splits, as one might if the removal were first left to merge two.
+pub fn Tree.replace(edit self, replaced: Key, key: Key, value: [u8]) {
+  require value.size <= page.max_value_size
+
+  frame = @descend_to_change(replaced)
+  (row, is_there) = @pager.page(frame).search(replaced)
+  if is_there and @descend(key).0.0.frame == frame {
+    @pager.page(frame).remove(row)
+  } else {
+    @remove(replaced)
+  }
+
+  @put(key, value)
+}
+
 // Removes a row, if it's there. It allocates at most one block for each level.
 pub fn Tree.remove(edit self, key: Key) {
   if @search_recent_leaf(key) is some((found, true))

@@ -34,7 +34,12 @@ test "a tree agrees with a Map as it grows, is reloaded and shrinks to nothing" 
       expect found.map(row => copy tree.value(row)) == model.get(name)
 
       (available, height) = (tree.pager.space.available, tree.height)
-      if rng.chance(0.8) {
+      if rng.chance(0.1) {
+        other = Key { ..key, tail: tail_for(number + rng.below(10)) }
+        model.swap_remove(name)
+        model[(other.head, copy other.tail)] = "moved"
+        tree.replace(key, other, "moved")
+      } else if rng.chance(0.8) {
         model[name] = List.filled(rng.below(4) * 256, u8(rng.below(256)))
         tree.put(key, model[name])
         expect available - tree.pager.space.available <= 2 * height + 1
@@ -60,6 +65,17 @@ test "a tree agrees with a Map as it grows, is reloaded and shrinks to nothing" 
   }
 
   expect tree.rows() == [] and tree.pager.space.used_count() == 1
+}
+
+test "a row that's replaced in its own leaf leaves the other pages alone" {
+  var tree = Tree.new(Pager.new(Space.new(10_000), 8))
+  tail = tail_for(1)
+
+  // The last leaf has just one row, and the leaf before it is full.
+  for number in 0..=30 { tree.put(Key { head: 2 * number, tail }, "") }
+  tree.save()
+  tree.replace(Key { head: 60, tail }, Key { head: 61, tail }, "")
+  expect tree.pager.changed_count == 2 and tree.rows().last()?.0.0 == 61
 }
 
 test "pages are merged when most of their rows have gone" {
