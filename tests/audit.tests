@@ -1,7 +1,8 @@
 // Checks the tables against each other and against the bitmap, as fsck would.
 
 import ../files/catalog { Catalog, Table, id_in, key }
-import ../files/node { Id, Node }
+import ../files/node { File, Id, Node }
+import ../files/span { Span }
 import ../files/stretch { Stretch }
 import ../movein { Options, Volume }
 import ../storage/pager { Pointer }
@@ -34,6 +35,17 @@ fn tree_blocks(edit catalog: Catalog) -> List<Int> {
   blocks
 }
 
+// A span's row has to lead to a stored block, or say which blocks are still to come. A new link's
+// target keeps its one short row even if it's all zeros.
+fn is_worth_a_row(file: File, span: Span) -> Bool {
+  for index, slot in span.slots {
+    is_inherited = (span.first_block() + index) * 4096 < file.inherited and not span.erased[index]
+    if slot is :stored(_) or (slot is :absent and is_inherited) { return true }
+  }
+
+  file.is_symlink
+}
+
 // With `is_complete`, nothing of the move may be left over either.
 pub fn audit(edit catalog: Catalog, is_complete: Bool = false) {
   var names = Map<Id, Int>(), blocks = tree_blocks(edit catalog), present = Map<Id, List<Int>>()
@@ -47,6 +59,7 @@ pub fn audit(edit catalog: Catalog, is_complete: Bool = false) {
 
   for row in rows_in(catalog, :spans) {
     span = catalog.span(row.id, Int(row.tail.load_be64(0)))
+    expect is_worth_a_row(catalog.file(row.id), span)
     for index, slot in span.slots {
       if slot is :absent { continue }
       expect (span.first_block() + index) * 4096 < catalog.file(row.id).size

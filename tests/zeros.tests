@@ -1,10 +1,12 @@
 // A long run of zeros takes next to no space, however it came about.
 
+import random
 import ../device { Device }
 import ../memory_disk { MemoryDisk }
 import ../memory_old_volume { MemoryOldVolume }
 import ../movein { Handle, Volume }
 import ../old_volume { Identity, Listing, OldEntry, OldFile, OldVolume, Unplugged }
+import ./audit { close_and_audit }
 import ./helpers { bytes_at, moved_in, nonzero, usual }
 
 with Device = MemoryDisk.new(1000), OldVolume = MemoryOldVolume.new()
@@ -66,4 +68,60 @@ test "an old file of a gibibyte of zeros is moved onto a small disk" {
     expect_zeros(edit volume, file, 1 << 30)
     volume.write(volume.create("/frame"), 0, nonzero(3_000_000))
   }
+}
+
+const span_size = 64 * 4096
+
+// It favors the edges of spans.
+fn some_offset(edit rng: random.Rng) -> Size {
+  within = [0, 0, 1, 4096, span_size - 1, rng.below(span_size)][rng.below(6)]
+  rng.below(6) * span_size + within
+}
+
+// The audit allows no row for a span that's all zeros.
+test "whatever leaves a span with nothing but zeros gives its row back, and changes no byte" (
+  seed: u32,
+) {
+  var rng = random.new(seed), expected = List.filled(some_offset(edit rng), u8(0))
+  for _ in 0..rng.below(6) {
+    at = some_offset(edit rng)
+    if at < expected.size {
+      expected[at..min(at + [1, span_size][rng.below(2)], expected.size)].fill(7)
+    }
+  }
+
+  OldVolume.add_file("/f", expected)
+  var volume = Volume.take_over(), file = volume.open("/f")
+  for _ in 0..20 {
+    at = some_offset(edit rng)
+    end = max(at + [1, 4096, 10_000][rng.below(3)], some_offset(edit rng) * rng.below(2))
+    (start_inside, end_inside) = (min(at, expected.size), min(end, expected.size))
+    match rng.below(7) {
+      0 => _ = volume.step()
+      1 => expect bytes_at(edit volume, file, at, end - at) == expected[start_inside..end_inside]
+      2 => {
+        volume.resize(file, end)
+        expected.grow_to(end, 0)
+        expected.truncate(end)
+      }
+      3 | 4 => {
+        byte = u8(rng.below(2))
+        volume.write(file, at, List.filled(end - at, byte))
+        expected.grow_to(end, 0)
+        expected[at..end].fill(byte)
+      }
+      else => {
+        volume.erase(file, at, end - at)
+        expected[start_inside..end_inside].fill(0)
+      }
+    }
+
+    close_and_audit(volume)
+    volume = Volume.mount()
+    file = volume.open("/f")
+  }
+
+  while volume.step() {}
+  with OldVolume = Unplugged {} { expect volume.read_all("/f") == expected }
+  close_and_audit(volume)
 }
