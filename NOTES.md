@@ -16,7 +16,7 @@
 13. Once the old volume is declared removable, every attribute and target reads the same without it.
 14. A symbolic link is never followed, and its target is never rewritten. A target counts as contents in all of these rules.
 15. A disk from version 1 mounts, its move goes on, and I can delete and resize however full it is, and erase as on any other disk. It has two exceptions to these rules: what it already holds has time 0, owner and group 0 and the usual modes, and if it's too full to record attributes, setting them may be refused and a time may be left unset.
-16. No order of adding or removing names makes them take more than a few times the space that another order does.
+16. A long run of zeros takes next to no space, and no order of adding or removing names makes them take more than a few times the space that another order does.
 
 ## Other rules that a user would notice
 - A name is 1 to 255 bytes of anything but `/`, and isn't `.` or `..`. Repeated and trailing slashes are ignored. A file holds up to 2^56 bytes.
@@ -36,7 +36,6 @@
 - A new target may hold any bytes, and is stored like a write, so it needs a block and may use the room for writes. An old target may be empty, and then doesn't depend on the old volume.
 - A symbolic link can be renamed over a file, and a file over a link. A trailing slash doesn't make a call follow one.
 - `dependents` also names what has been imported of an unfinished directory, after that directory.
-- Blocks of zeros take no space.
 - An erase never reads the old volume, even for a block that it clears in part. That block still depends on the old volume, until the rest of it is erased too or it's moved.
 - A superblock that's damaged or can't be read is harmless while the other is whole. If one can't be read and the other isn't whole, `mount` and `take_over` fail with `:device_failed`. A damaged block of the bitmap that's in use makes `mount` fail with `:damaged`, and there's no repair.
 - `take_over` refuses a disk that holds a volume, even in another version of the format, and overwrites any other. Mounting writes to the disk.

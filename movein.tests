@@ -616,15 +616,15 @@ test "a tall tree on a full disk can be emptied, and gives back every block" {
     source.add_file("/many/{"{number * 7919}".pad_start(255)}", "x")
   }
 
-  with OldVolume = edit source, Device = MemoryDisk.new(2500) {
+  with OldVolume = edit source, Device = MemoryDisk.new(6500) {
     var volume = Volume.take_over(Options { cache_blocks: 64 })
     while volume.step() {}
 
-    // Each of these has a span of its own, so they fill the disk with rows.
+    // Each of these has a span of its own, so they fill the disk with rows as well as blocks.
     scattered = volume.create("/scattered")
     var spans = 0
     loop {
-      volume.write(scattered, (spans * 64 + 63) * 4096, [0]) catch :no_space { break }
+      volume.write(scattered, (spans * 64 + 63) * 4096, [1]) catch :no_space { break }
       spans += 1
     }
 

@@ -1,6 +1,7 @@
 // Where all of one file's blocks are, for proofs, and how many of them are still on the old volume.
 
 import ../device { block_size }
+import ../storage/pager { Pointer }
 import ./node { File }
 import ./span { Slot, Span, blocks_per_span }
 import ./stretch { ByteSet, Stretch }
@@ -20,6 +21,10 @@ pub spec fn BlockMap.slot(self, block: Int) -> Slot {
   } else {
     :absent
   }
+}
+
+pub spec fn BlockMap.stored(self, block: Int) -> Pointer? {
+  if @slot(block) is :stored(pointer) { pointer } else { none }
 }
 
 pub spec fn BlockMap.holds(self, span: Span) -> Bool { @has_slots(span) and @has_marks(span) }

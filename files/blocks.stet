@@ -49,6 +49,17 @@ spec fn is_blank(file: File, span: Span, at: Int) -> Bool {
   }
 }
 
+// Whether the span has a row, though none of its blocks has to be read from either disk.
+pub fn lists_only_zeros(file: File, span: Span) -> Bool {
+  claim if result {
+    every index in 0..blocks_per_span { origin(file, span, index) is :nowhere }
+  }
+
+  origin(file, span, 0) is :nowhere
+    and end_of_run(file, span, 0, blocks_per_span) == blocks_per_span
+    and span.slots.has(:zeros)
+}
+
 // Fills `into` with the span's blocks from `first` on, and changes nothing. Returns whether any of
 // them came from the old volume.
 pub fn fetch(
@@ -208,21 +219,6 @@ pub fn overwrite(edit catalog: Catalog, edit file: File, edit span: Span, first:
   }
 
   write_slots(edit catalog, data, edit span.slots[first..end])
-}
-
-// Saves a file and its span, which changes at most three rows.
-pub fn save(edit catalog: Catalog, id: Id, file: File, span: Span) {
-  claim if catalog.is_faithful { old catalog.is_faithful }
-  claim if succeeds {
-    identical(catalog.tables, (old catalog.tables).with_node(id, :file(file)))
-      and identical(
-        catalog.maps,
-        (old catalog.maps).with_map(id, (old catalog.maps).of(id).with_span(span)),
-      )
-  }
-
-  catalog.save_span(id, span)
-  catalog.save_node(id, :file(file))
 }
 
 fn read_stored(slots: [Slot], edit into: [u8]) {

@@ -4,9 +4,9 @@ import ../device { block_size }
 import ./block_map { BlockMap, blocks_in }
 import ./blocks
 import ./catalog { Catalog }
-import ./file_data { describes, never_goes_back }
+import ./file_data { describes, never_goes_back, reads_the_same }
 import ./node { File, Id }
-import ./span { blocks_per_span }
+import ./span { Span, blocks_per_span, span_size }
 import ./stretch { Stretch }
 
 // The file has stopped inheriting just these bytes, and every block is where it was.
@@ -144,6 +144,64 @@ pub fn stop_within(edit catalog: Catalog, id: Id, edit file: File, erased: Stret
 
   after = count_touched(edit catalog, id, file, erased)
   file.missing_blocks -= before - after
+}
+
+// If the span lists nothing but zeros, makes it a hole, which needs no row. What it inherited joins
+// an erased stretch, so one record covers a run of any length. It stays as it is if a new record
+// could take the spare for deleting.
+pub fn drop_if_zeros(edit catalog: Catalog, id: Id, edit file: File, span: Span) {
+  spec was = (old catalog.maps).of(id)
+
+  proved require if catalog.is_faithful {
+    describes(file, catalog.maps.of(id)) and catalog.maps.of(id).holds(span)
+  }
+
+  claim if catalog.is_faithful { old catalog.is_faithful }
+  claim if succeeds and catalog.is_faithful {
+    catalog.maps.change_only(old catalog.maps, id)
+      and reads_the_same(old file, was, file, catalog.maps.of(id))
+  }
+
+  if not blocks.lists_only_zeros(file, span) { return }
+  zeros = Stretch { start: span.number * span_size, end: (span.number + 1) * span_size }
+  if not file.may_inherit_from(zeros.end) {
+    stop_from(edit catalog, id, edit file, zeros.start)
+  } else if catalog.store.blocks_short_of_row() == 0 or touches_record(edit catalog, id, zeros) {
+    stop_within(edit catalog, id, edit file, zeros)
+  } else {
+    return
+  }
+
+  hole = Span.decode(span.number, "")
+  proof if catalog.is_faithful {
+    block_map.count_missing(was, old file)
+    make_hole(old file, was, file, catalog.maps.of(id), hole)
+  }
+
+  catalog.save_span(id, hole)
+}
+
+// The file has stopped inheriting a span with no stored block, but no byte that it needed.
+proof fn make_hole(was: File, old_map: BlockMap, now: File, map: BlockMap, hole: Span) {
+  spec first = hole.first_block()
+  spec after = map.with_span(hole)
+
+  require describes(was, old_map), describes(now, map), never_goes_back(was, old_map, now, map)
+  require map.has_slots_of(old_map), every slot in hole.slots { slot is :absent }
+  require every block in first..first + blocks_per_span { old_map.stored(block) is none }
+  require every at in first * block_size..first * block_size + span_size {
+    not map.inherits(now, at)
+  }
+
+  require every at: Int { map.is_old_byte(now, at) == old_map.is_old_byte(was, at) }
+
+  claim reads_the_same(was, old_map, now, after)
+
+  prove every block in first..first + blocks_per_span {
+    block * block_size >= now.inherited or map.erased.has_block(block)
+  }
+
+  block_map.count_same(map, after, 0, blocks_in(now.inherited))
 }
 
 // Counts the blocks on the old volume that have any of these inherited bytes.

@@ -1,6 +1,7 @@
 import random
 import ../device { Device }
 import ../memory_disk { MemoryDisk }
+import ../storage/pager { Pointer }
 import ../storage/store { Options }
 import ./stretch { Stretch }
 
@@ -53,4 +54,25 @@ test "a file that's cut counts just the blocks that still have a byte to inherit
       == (plain.erased.first_where(one => one.start < cut <= one.end)?.start else cut)
     expect catalog.next_erased(id, max(file.inherited - 1, 0)) is none
   }
+}
+
+test "on a disk too full for a new record, zeros only lose their row if they need none" {
+  id = Id(2)
+  var catalog = Catalog.start(0, Options {}), ballast = [Pointer { block: 0, checksum: 0 }]
+  var file = File { size, inherited: size, missing_blocks: 400 - 64 }, span = catalog.span(id, 1)
+  span.slots.fill(:zeros)
+  catalog.save_span(id, span)
+  is_touching = each(false, true)
+  if is_touching {
+    catalog.put_erased(id, Stretch { start: span_size - 1, end: span_size })
+  }
+
+  while catalog.store.blocks_short_of_row() == 0 {
+    catalog.write_blocks([u8(1); 4096], edit ballast)
+  }
+
+  drop_if_zeros(edit catalog, id, edit file, span)
+  expect (catalog.next_span(id, 0) is none) == is_touching
+  expect catalog.next_erased(id, 0)
+    == if is_touching { some(Stretch { start: span_size - 1, end: 2 * span_size }) } else { none }
 }

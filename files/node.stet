@@ -63,6 +63,9 @@ pub fn File.kind(self) -> Kind {
   if @is_symlink { :symlink } else { :file }
 }
 
+// If not, it can stop inheriting the bytes before this offset with no record of which they are.
+pub fn File.may_inherit_from(self, at: Size) -> Bool { @missing_blocks > 0 and at < @inherited }
+
 // The new name takes the file as it is now, and nothing from its own entry on the old volume.
 pub fn File.with_discovered_name(self) -> File {
   require @undiscovered_names > 0

@@ -1,11 +1,13 @@
 // Where a run of a file's blocks are. Each span is one row.
 
+import ../device { block_size }
 import ../storage/pager { Pointer, pointer_size }
 
 pub const blocks_per_span = 64
+pub const span_size = blocks_per_span * block_size
 
 // An absent block is still on the old volume if the file inherits it, and otherwise is a hole.
-// `zeros` is a block that's here but takes no space, which keeps a sparse file sparse.
+// `zeros` is a block that's here but isn't stored. A span of nothing else loses its row.
 pub type Slot = absent | zeros | stored(Pointer)
 
 pub type Span {

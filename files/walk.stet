@@ -9,6 +9,7 @@ import ./catalog { Catalog, id_in, queue_start }
 import ./changes
 import ./file_data
 import ./importing
+import ./inheriting
 import ./naming
 import ./node { File, Id }
 import ./span { blocks_per_span }
@@ -97,11 +98,13 @@ fn Walk.copy_run(edit self, edit catalog: Catalog, id: Id, before: File) {
   blocks.adopt(edit catalog, edit file, edit span, start, run)
   file.walked = span.first_block() + end
   proof if catalog.is_faithful {
-    changes.change_file(catalog.tables, id, file)
     file_data.pull_across(catalog.maps.of(id), before, file, loaded, span, start, end)
   }
 
-  blocks.save(edit catalog, id, file, span)
+  catalog.save_span(id, span)
+  inheriting.drop_if_zeros(edit catalog, id, edit file, span)
+  proof if catalog.is_faithful { changes.change_file(catalog.tables, id, file) }
+  catalog.save_node(id, :file(file))
   proof if catalog.is_faithful {
     file_data.change_one((old catalog).file_data(), catalog.file_data(), id, none)
   }

@@ -305,8 +305,8 @@ fn Store.make_room(edit self, blocks: Int) -> Bool {
   blocks <= @tree.pager.space.available
 }
 
-// The one block is for the new end of a file that's cut short. An erase may store two, but changes
-// fewer paths.
+// The one block is for the new end of a file that's cut short. An erase may store two, which fit
+// because its paths share their root.
 fn removal_cost(height: Int) -> Int { rows_per_removal * height + 1 }
 
 fn end_of_run(pointers: [Pointer], start: Int) -> Int {

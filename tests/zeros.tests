@@ -2,12 +2,13 @@
 
 import random
 import ../device { Device }
+import ../files/span { span_size }
 import ../memory_disk { MemoryDisk }
 import ../memory_old_volume { MemoryOldVolume }
 import ../movein { Handle, Volume }
 import ../old_volume { Identity, Listing, OldEntry, OldFile, OldVolume, Unplugged }
 import ./audit { close_and_audit }
-import ./helpers { bytes_at, moved_in, nonzero, usual }
+import ./helpers { bytes_at, moved_in, nonzero, usual, zeroed }
 
 with Device = MemoryDisk.new(1000), OldVolume = MemoryOldVolume.new()
 
@@ -70,7 +71,15 @@ test "an old file of a gibibyte of zeros is moved onto a small disk" {
   }
 }
 
-const span_size = 64 * 4096
+test "erasing just one whole span that's here gives its row back while the rest is being moved" {
+  OldVolume.add_file("/f", nonzero(3 * span_size))
+  var volume = Volume.take_over()
+  file = volume.open("/f")
+  _ = bytes_at(edit volume, file, span_size, span_size)
+  volume.erase(file, span_size, span_size)
+  expect volume.read_all("/f") == zeroed(nonzero(3 * span_size), span_size, 2 * span_size)
+  close_and_audit(volume)
+}
 
 // It favors the edges of spans.
 fn some_offset(edit rng: random.Rng) -> Size {
