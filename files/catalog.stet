@@ -59,6 +59,8 @@ pub data Entry { name: List<u8>, target: Target }
 
 pub type Catalog {
   pub readonly store: Store,
+  // No file from this one on has an erased stretch, except before this offset in the first.
+  unerased_from: (Int, Size)? = none,
   // What has been put in the tables. Every read is compared with this, and `is_faithful` says that
   // they've all agreed. That the store gives back what was put in it is only tested, so that's the
   // condition of each claim about the tables.

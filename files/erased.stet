@@ -1,6 +1,6 @@
 // The table of stretches that were erased while their files still took bytes from the old volume.
 // One small row hides any number of those, where marking each block would need free space. A block
-// that's here isn't hidden, so a write leaves these rows alone.
+// that's here isn't hidden, so a write needn't shorten one. Whole spans of zeros are kept here too.
 //
 // A file's stretches never touch each other. Each is kept under its end, so that one search finds
 // the stretch that a byte is in.
@@ -13,20 +13,27 @@ pub fn Catalog.next_erased(edit self, id: Id, at: Size) -> Stretch? {
     old @is_faithful and (fails or @maps.of(id).erased.may_be_next(at, result))
   }
 
-  // Most disks never record one, and are spared the search.
-  row = if @store.totals.version < 3 {
-    none
-  } else {
-    @seek(key(:erased, id, u64(at).be_bytes()), skips_equal: true)
-  }
-
-  found = row.map(saved => Stretch {
+  found = @seek_erased(id, at).map(saved => Stretch {
     start: Int(@store.tree.value(saved).load_le64(0)),
     end: Int(@store.tree.key(saved).tail.load_be64(0)),
   })
 
   @is_faithful = proof_only(@is_faithful and @maps.of(id).erased.may_be_next(at, found))
   found
+}
+
+// Most disks never record a stretch, and are spared the search. So is a file past the last one that
+// has, for which the tree would have to start from its root each time.
+fn Catalog.seek_erased(edit self, id: Id, at: Size) -> Found? {
+  if @store.totals.version < 3 { return none }
+  if @unerased_from is some(first) and (Int(id), at) >= first { return none }
+  start = key(:erased, id, u64(at).be_bytes())
+  found = @store.seek(start, skips_equal: true) else {
+    @unerased_from = (Int(id), at)
+    return none
+  }
+
+  if @store.tree.key(found).head == start.head { found } else { none }
 }
 
 // Marks the span's blocks that are wholly erased. It searches at most once for each.
@@ -62,6 +69,7 @@ pub fn Catalog.put_erased(edit self, id: Id, added: Stretch) {
 
   @store.put(key(:erased, id, u64(added.end).be_bytes()), u64(added.start).le_bytes())
   @store.totals.version = 3
+  @unerased_from = none
   @maps = proof_only(@maps.with_map(id, @maps.of(id).with_erased(added, true)))
 }
 
@@ -86,6 +94,7 @@ pub fn Catalog.widen_erased(edit self, id: Id, was: Stretch, now: Stretch) {
     u64(now.start).le_bytes(),
   )
 
+  @unerased_from = none
   @maps = proof_only(@maps.with_map(id, @maps.of(id).with_erased(now, true)))
 }
 
