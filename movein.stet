@@ -207,8 +207,6 @@ pub fn Volume.list(edit self, path: [u8], after: [u8] = "", limit: Size? = none)
 
   var entries = List<Entry>()
   while entries.size != limit {
-    invariant @has_only_migrated(old self)
-
     previous = if entries.last() is some(entry) { entry.name[..] } else { after }
     next = @catalog.name_after(directory.id, previous) else break
     entries.push(Entry { name: next.name, kind: next.target.kind })

@@ -237,10 +237,6 @@ pub proof fn count_after_erasing(before: BlockMap, after: BlockMap, erased: Stre
     if before.is_present(block) { after.is_present(block) }
   }
 
-  prove every block: Int {
-    first <= block < last or after.erased.has_block(block) == before.erased.has_block(block)
-  }
-
   // The blocks on each side count as they did.
   count_same(before, after, 0, first)
   count_same(before, after, last, blocks_in(file.inherited))
