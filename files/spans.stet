@@ -59,6 +59,8 @@ pub fn Catalog.save_span(edit self, id: Id, saved: Span) {
 }
 
 pub fn Catalog.write_blocks(edit self, data: [u8], edit pointers: [Pointer]) {
+  require data.size == pointers.size * block_size
+
   @store.write_blocks(data, edit pointers)
 }
 
