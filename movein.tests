@@ -6,7 +6,7 @@ import ./memory_disk { MemoryDisk }
 import ./old_volume { Unplugged }
 import ./tests/audit { audit }
 import ./tests/awkward { Failing, Huge, Impostor, Watcher }
-import ./tests/helpers { bytes_at, fill_disk, noise, observatory }
+import ./tests/helpers { bytes_at, fill_disk, noise, observatory, walk }
 import ./tests/model { Call, FileCall, Model, Seen, View }
 
 // With these, pages are evicted and commits happen all the time.
@@ -136,7 +136,7 @@ test "users see a plain copy of the old volume, which is removable exactly when 
     }
 
     with Device = edit disk {
-      while volume.step() {}
+      walk(edit volume)
       expect volume.old_volume_is_removable()
       audit(edit volume.catalog, is_complete: true)
     }
@@ -235,7 +235,7 @@ test "each power cut leaves the volume as it was at some moment since the last s
     with Device = edit disk {
       var volume = Volume.mount()
       audit(edit volume.catalog)
-      while volume.step() {}
+      walk(edit volume)
       audit(edit volume.catalog, is_complete: true)
     }
   }
@@ -501,10 +501,7 @@ test "an open lists only its own path, however that was renamed, and nothing is 
       with OldVolume = edit watcher { expect try_something(edit volume, edit expected, edit rng) }
     }
 
-    with OldVolume = edit watcher {
-      while volume.step() {}
-    }
-
+    with OldVolume = edit watcher { walk(edit volume) }
     expect Set.of(watcher.pages).size == watcher.pages.size
   }
 }
@@ -572,7 +569,7 @@ test "damage to any one block is harmless or reported, and never read as data" {
   var disk = MemoryDisk.new(1000)
   with OldVolume = observatory(), Device = edit disk {
     var volume = Volume.take_over()
-    while volume.step() {}
+    walk(edit volume)
   }
 
   with OldVolume = Unplugged {} {
@@ -618,7 +615,7 @@ test "a tall tree on a full disk can be emptied, and gives back every block" {
 
   with OldVolume = edit source, Device = MemoryDisk.new(6500) {
     var volume = Volume.take_over(Options { cache_blocks: 64 })
-    while volume.step() {}
+    walk(edit volume)
 
     // Each of these has a span of its own, so they fill the disk with rows as well as blocks.
     scattered = volume.create("/scattered")

@@ -5,7 +5,7 @@ import ../memory_disk { MemoryDisk }
 import ../memory_old_volume { MemoryOldVolume }
 import ../movein { Volume }
 import ../old_volume { OldVolume, Unplugged }
-import ./helpers { attributes_of, fill_disk, noise, stamp, usual }
+import ./helpers { attributes_of, fill_disk, noise, stamp, usual, walk }
 
 with Device = MemoryDisk.new(400),
   OldVolume = MemoryOldVolume.new(page_size: 1, usual: usual),
@@ -37,7 +37,7 @@ test "attributes arrive with a name, and stay as they are through reads, the wal
 
   Clock.ms = 9_000_000
   expect volume.read_all("/nights/frame") == noise(5000)
-  while volume.step() {}
+  walk(edit volume)
   volume = Volume.mount()
   with OldVolume = Unplugged {} {
     for (path, given) in expected { expect attributes_of(edit volume, path) == given }
@@ -87,7 +87,7 @@ test "what's set on an unfinished directory needs no old volume, and outlasts it
     volume.set_attributes("/d", modified: Time { seconds: 50 }, group: 9)
   }
 
-  while volume.step() {}
+  walk(edit volume)
   expect attributes_of(edit volume, "/d") == stamp(50, 0o750, 7, 9)
   for name in ["a", "b", "c"] { expect attributes_of(edit volume, "/d/{name}") == usual }
 }
@@ -136,7 +136,7 @@ test "only a call that changes something sets a time, even if the clock has gone
 test "on a full disk attributes can be set, and resizing and deleting set times" {
   OldVolume.add_file("/d/x", noise(100))
   var volume = Volume.take_over()
-  while volume.step() {}
+  walk(edit volume)
   fill_disk(edit volume)
 
   Clock.ms = 7_000_000

@@ -9,7 +9,7 @@ import ../movein { Handle, Options, Progress, Volume }
 import ../old_volume { OldVolume, Unplugged }
 import ./audit { close_and_audit }
 import ./awkward { Huge }
-import ./helpers { attributes_of, bytes_at, fill_disk, noise, zeroed }
+import ./helpers { attributes_of, bytes_at, fill_disk, noise, walk, zeroed }
 
 with Device = MemoryDisk.new(400), OldVolume = MemoryOldVolume.new()
 
@@ -25,7 +25,7 @@ test "an erase needs no old volume, and the walk doesn't bring its bytes back" {
 
   volume.sync()
   volume = Volume.mount()
-  while volume.step() {}
+  walk(edit volume)
   with OldVolume = Unplugged {} {
     expect volume.read_all("/f") == zeroed(data, at, min(at + length, data.size))
   }

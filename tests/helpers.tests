@@ -17,9 +17,13 @@ pub fn noise(size: Size, seed: Int = 0) -> List<u8> {
 
 pub fn nonzero(size: Size) -> List<u8> { noise(size).map(byte => byte | 1) }
 
+pub fn walk(edit volume: Volume) {
+  while volume.step() {}
+}
+
 pub fn moved_in(options: Options = Options {}) -> Volume {
   var volume = Volume.take_over(options)
-  while volume.step() {}
+  walk(edit volume)
   volume
 }
 

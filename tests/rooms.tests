@@ -5,13 +5,9 @@ import ../memory_disk { MemoryDisk }
 import ../memory_old_volume { MemoryOldVolume }
 import ../movein { Options, Volume }
 import ../old_volume { OldVolume }
-import ./helpers { noise }
+import ./helpers { noise, walk }
 
 with Device = MemoryDisk.new(1600), OldVolume = MemoryOldVolume.new()
-
-fn walk(edit volume: Volume) {
-  while volume.step() {}
-}
 
 fn read_by_blocks(edit volume: Volume, path: Str) -> List<u8> {
   file = volume.open(path)

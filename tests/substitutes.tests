@@ -8,7 +8,7 @@ import ../memory_old_volume { MemoryOldVolume }
 import ../movein { Volume }
 import ../old_volume { Listing, OldEntry, OldFile, OldVolume }
 import ./awkward { AwkwardOldVolume, Inode }
-import ./helpers { names_in, usual }
+import ./helpers { names_in, usual, walk }
 
 with Device = MemoryDisk.new(1000), OldVolume = MemoryOldVolume.new()
 
@@ -28,7 +28,7 @@ test "a name that's too long arrives under a substitute, which is then an ordina
   volume.remove(substitute)
   volume.sync()
   volume = Volume.mount()
-  while volume.step() {}
+  walk(edit volume)
   expect names_in(edit volume, "/") == "log"
 }
 

@@ -4,15 +4,11 @@ import ../memory_disk { MemoryDisk }
 import ../memory_old_volume { MemoryOldVolume }
 import ../movein { Entry, Options, Volume }
 import ../old_volume { Listing, OldEntry, OldFile, OldVolume, Unplugged }
-import ./helpers { attributes_of, noise, stamp, usual }
+import ./helpers { attributes_of, noise, stamp, usual, walk }
 
 with Device = MemoryDisk.new(400),
   OldVolume = MemoryOldVolume.new(usual: usual),
   Clock = FakeClock { frozen: true }
-
-fn walk(edit volume: Volume) {
-  while volume.step() {}
-}
 
 test "a link is never followed, and needs the old volume until its target has been read" {
   OldVolume.add_file("/nights/7/log", "clear")

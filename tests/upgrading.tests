@@ -13,7 +13,7 @@ import ../storage/page { Key }
 import ../storage/store { Store }
 import ./audit { close_and_audit }
 import ./awkward { Failing }
-import ./helpers { attributes_of, fill_disk, names_in, stamp, usual }
+import ./helpers { attributes_of, fill_disk, names_in, stamp, usual, walk }
 
 // The first blocks of a disk of 400, as version 1 left it after it took over `two_files()`, listed
 // /a, wrote hello to a new file /new, and synced. The rest are blank.
@@ -66,7 +66,7 @@ test "what version 1 held has the plain attributes, and what's imported later ha
   expect attributes_of(edit volume, "/b/y") == usual
 
   volume.set_attributes("/a/x", modified: Time { seconds: 100 })
-  while volume.step() {}
+  walk(edit volume)
   volume = Volume.mount()
   with OldVolume = Unplugged {} {
     expect attributes_of(edit volume, "/a/x") == stamp(100, 0o644, 0, 0)

@@ -2,7 +2,7 @@ import ../device { Device }
 import ../memory_disk { MemoryDisk }
 import ../movein { Progress, Volume }
 import ../old_volume { OldVolume, Unplugged }
-import ./helpers { names_in, noise, observatory }
+import ./helpers { names_in, noise, observatory, walk }
 
 with Device = MemoryDisk.new(1000), OldVolume = observatory()
 
@@ -30,7 +30,7 @@ test "the walk syncs as it goes, so a power cut loses little of its work" {
   while OldVolume.bytes_read < 2_500_000 { _ = volume.step() }
   Device.cut_power(0)
   volume = Volume.mount()
-  while volume.step() {}
+  walk(edit volume)
   expect OldVolume.bytes_read <= all_bytes + 3_000_000 + 2 * 64 * 4096
 }
 
@@ -46,7 +46,7 @@ test "the walk doesn't overwrite a write, or bring back a name, that comes while
 
   volume.remove("/nights/jan/m42")
   volume.rename("/nights/jan/m31", "/m31")
-  while volume.step() {}
+  walk(edit volume)
   with OldVolume = Unplugged {} {
     expect volume.read_all("/survey") == expected and volume.read_all("/m31") == noise(10_000, 31)
     expect names_in(edit volume, "/nights/jan") == "log"
@@ -79,7 +79,7 @@ test "a deleted file whose other name is outside the tree isn't waited for or co
   var volume = Volume.take_over()
   readme = volume.open("/readme")
   volume.remove("/readme")
-  while volume.step() {}
+  walk(edit volume)
   expect volume.old_volume_is_removable() and OldVolume.bytes_read == all_bytes - 27
   expect volume.size(readme) fails :stale_handle
 }
@@ -97,7 +97,7 @@ test "an unreadable file or directory holds up nothing else" {
 
   OldVolume.set_unreadable("/readme", false)
   OldVolume.set_unreadable("/spare", false)
-  while volume.step() {}
+  walk(edit volume)
   expect volume.old_volume_is_removable()
 }
 
@@ -105,14 +105,11 @@ test "a walk that fills the disk goes on once there's room" {
   OldVolume.add_file("/first", noise(2_500_000, 1))
   OldVolume.add_file("/second", noise(2_500_000, 2))
   var volume = Volume.take_over()
-  {
-    while volume.step() {}
-  } catch :no_space {}
-
+  walk(edit volume) catch :no_space {}
   expect not volume.old_volume_is_removable()
 
   volume.remove("/first")
-  while volume.step() {}
+  walk(edit volume)
   with OldVolume = Unplugged {} { expect volume.read_all("/second") == noise(2_500_000, 2) }
 }
 

@@ -8,7 +8,7 @@ import ../memory_old_volume { MemoryOldVolume }
 import ../movein { Handle, Volume }
 import ../old_volume { Identity, Listing, OldEntry, OldFile, OldVolume, Unplugged }
 import ./audit { close_and_audit }
-import ./helpers { bytes_at, moved_in, nonzero, usual, zeroed }
+import ./helpers { bytes_at, moved_in, nonzero, usual, walk, zeroed }
 
 with Device = MemoryDisk.new(1000), OldVolume = MemoryOldVolume.new()
 
@@ -130,7 +130,7 @@ test "whatever leaves a span with nothing but zeros gives its row back, and chan
     file = volume.open("/f")
   }
 
-  while volume.step() {}
+  walk(edit volume)
   with OldVolume = Unplugged {} { expect volume.read_all("/f") == expected }
   close_and_audit(volume)
 }
