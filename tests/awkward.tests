@@ -131,6 +131,17 @@ pub Failing is OldVolume {
   }
 }
 
+// Fails any read that includes this byte of a file.
+pub data BadSector { at: Size }
+
+pub BadSector is OldVolume {
+  forward identify, list
+
+  fn read_file(self, file: u64, at: Size, edit into: [u8]) -> OldVolume.read_file {
+    if at <= @at < at + into.size { :failed } else { OldVolume.read_file(file, at, edit into) }
+  }
+}
+
 // Another volume, in which every directory is empty and every file is rubbish.
 pub data Impostor {}
 

@@ -9,7 +9,7 @@ import ../movein { Handle, Options, Progress, Volume }
 import ../old_volume { OldVolume, Unplugged }
 import ./audit { close_and_audit }
 import ./awkward { Huge }
-import ./helpers { attributes_of, bytes_at, fill_disk, noise, walk, zeroed }
+import ./helpers { attributes_of, bytes_at, fill_disk, noise, nonzero, walk, zeroed }
 
 with Device = MemoryDisk.new(400), OldVolume = MemoryOldVolume.new()
 
@@ -31,6 +31,20 @@ test "an erase needs no old volume, and the walk doesn't bring its bytes back" {
   }
 
   close_and_audit(volume)
+}
+
+test "a block that's erased in part still needs the old volume, and one that's all erased doesn't"
+    with Device = MemoryDisk.new(1000) {
+  OldVolume.add_file("/x", nonzero(20_000))
+  var volume = Volume.take_over()
+  file = volume.open("/x")
+  volume.erase(file, 100, 10_000)
+  with OldVolume = Unplugged {} {
+    expect bytes_at(edit volume, file, 4096, 4096) == List.filled(4096, u8(0))
+    expect bytes_at(edit volume, file, 100, 100) fails :old_unreadable
+  }
+
+  expect bytes_at(edit volume, file, 100, 100) == List.filled(100, u8(0))
 }
 
 test "a name that's discovered later shows an erase, even if the first name has gone" {

@@ -1,5 +1,6 @@
 import random
 import ../attributes { Attributes, Mode, Time }
+import ../device
 import ../memory_old_volume { MemoryOldVolume }
 import ../movein { Handle, Options, Volume }
 
@@ -83,4 +84,11 @@ pub fn bytes_at(edit volume: Volume, file: Handle, at: Size, count: Size) -> Lis
   var bytes = List.filled(count, u8(0xee))
   bytes.truncate(volume.read(file, at, edit bytes))
   bytes
+}
+
+// How each superblock starts. Earlier code fails with :other_version if it doesn't know the digit.
+pub fn formats() -> List<Text> {
+  var both = [u8(0); 2 * 4096]
+  device.load(0, edit both)
+  [0, 4096].map(at => both[at..at + 8].utf8_lossy())
 }

@@ -1,8 +1,8 @@
 import ../device { Device }
 import ../memory_disk { MemoryDisk }
 import ../memory_old_volume { MemoryOldVolume }
-import ../movein { Volume }
-import ../old_volume { Identity, Listing, OldEntry, OldFile, OldVolume, Unplugged }
+import ../movein { Entry, Kind, Volume }
+import ../old_volume { Identity, Listing, OldEntry, OldFile, OldKind, OldVolume, Unplugged }
 import ./helpers { names_in, observatory, usual }
 
 with Device = MemoryDisk.new(1000), OldVolume = observatory()
@@ -123,6 +123,35 @@ test "a file and a directory with the same old id are reported" {
   if each(true, false) { entries.reverse() }
   OldVolume.list.answer_next(:listed(Listing { entries, next: none }))
   expect volume.list("/") fails :old_invalid
+}
+
+// The old root lists `a` and then `b`, both with the old id 7.
+fn list_with_one_id(edit volume: Volume, a: OldKind, b: OldKind) -> List<Entry> {
+  entries: List<OldEntry> = [
+    OldEntry { name: "a", id: 7, kind: a, attributes: usual },
+    OldEntry { name: "b", id: 7, kind: b, attributes: usual },
+  ]
+
+  OldVolume.list.answer_next(:listed(Listing { entries, next: none }))
+  volume.list("/")
+}
+
+test "a file or a link with one name arrives, and so does a later directory with its old id" {
+  var volume = Volume.take_over()
+  only = OldFile { size: 1, links: 1 }
+  (first, kind) = each((OldKind.file(only), Kind.file), (OldKind.symlink(only), Kind.symlink))
+  expect list_with_one_id(edit volume, first, :directory)
+    == [Entry { name: "a", kind }, Entry { name: "b", kind: :directory }]
+}
+
+test "one old id for two kinds is reported if the first is a directory or promises another name" {
+  var volume = Volume.take_over()
+  (first, second) = each(
+    (OldKind.file(OldFile { size: 1, links: 2 }), OldKind.directory),
+    (OldKind.directory, OldKind.file(OldFile { size: 1, links: 1 })),
+  )
+
+  expect list_with_one_id(edit volume, first, second) fails :old_invalid
 }
 
 test "two files or directories with one name are reported, and neither is dropped" {

@@ -75,6 +75,23 @@ test "a substitute that clashes with another file's name is reported, and neithe
   }
 }
 
+test "a substitute that's another name of the same file becomes one name with it" {
+  var volume = Volume.take_over()
+  OldVolume.add_file("/f", "stars")
+  file = OldFile { size: 5, links: 2 }
+  entries = ["a/b", "a_b~07f4401c"].map(name => {
+    OldEntry { name: name.bytes, id: 1, kind: :file(file), attributes: usual }
+  })
+
+  OldVolume.list.answer_next(:listed(Listing { entries, next: none }))
+  expect names_in(edit volume, "/") == "a_b~07f4401c"
+  expect volume.read_all("/a_b~07f4401c") == "stars"
+
+  volume.remove("/a_b~07f4401c")
+  walk(edit volume)
+  expect volume.list("/") == [] and volume.old_volume_is_removable()
+}
+
 // Returns what a file arrives as, if it has this name and is alone in the old root.
 fn name_for(name: [u8]) -> List<u8> {
   with Device = MemoryDisk.new(100) {

@@ -13,7 +13,7 @@ import ../storage/page { Key }
 import ../storage/store { Store }
 import ./audit { close_and_audit }
 import ./awkward { Failing }
-import ./helpers { attributes_of, fill_disk, names_in, stamp, usual, walk }
+import ./helpers { attributes_of, fill_disk, formats, names_in, stamp, usual, walk }
 
 // The first blocks of a disk of 400, as version 1 left it after it took over `two_files()`, listed
 // /a, wrote hello to a new file /new, and synced. The rest are blank.
@@ -33,13 +33,6 @@ with Device = MemoryDisk.new(400),
 fn load_sample() {
   device.store(0, sample)
   device.flush()
-}
-
-// Version 1 fails with :other_version if both superblocks start with "move-in" and another digit.
-fn formats() -> List<Text> {
-  var both = [u8(0); 2 * 4096]
-  device.load(0, edit both)
-  [0, 4096].map(at => both[at..at + 8].utf8_lossy())
 }
 
 test "a disk from version 1 mounts, after which that version refuses it" {

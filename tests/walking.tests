@@ -1,8 +1,10 @@
 import ../device { Device }
 import ../memory_disk { MemoryDisk }
+import ../memory_old_volume { MemoryOldVolume }
 import ../movein { Progress, Volume }
 import ../old_volume { OldVolume, Unplugged }
-import ./helpers { names_in, noise, observatory, walk }
+import ./awkward { BadSector }
+import ./helpers { names_in, noise, nonzero, observatory, walk, zeroed }
 
 with Device = MemoryDisk.new(1000), OldVolume = observatory()
 
@@ -140,4 +142,49 @@ test "the walk passes over whole spans that a user has replaced, and copies only
   expect volume.old_volume_is_removable()
   expect OldVolume.bytes_read == all_bytes + 1_000_000 - replaced
   expect volume.read_all("/survey") == noise(replaced, 1) + noise(1_000_000)[replaced..]
+}
+
+test "dependents names what has been imported of an unfinished directory, after that directory"
+    with OldVolume = MemoryOldVolume.new(page_size: 2) {
+  for name in ["a", "b", "c"] { OldVolume.add_file("/d/{name}", "x") }
+  var volume = Volume.take_over()
+  for _ in 0..2 { _ = volume.step() }
+  expect volume.dependents() == ["/d", "/d/a", "/d/b"]
+  _ = volume.list("/d")
+  expect volume.dependents() == ["/d/a", "/d/b", "/d/c"]
+}
+
+test "a bad sector holds up the walk in its file, until its whole block is erased"
+    with OldVolume = MemoryOldVolume.new() {
+  OldVolume.add_file("/x", nonzero(40_960))
+  with OldVolume = BadSector { at: 5000 } {
+    var volume = Volume.take_over()
+    expect walk(edit volume) fails :old_unreadable
+    expect volume.progress().blocks_left == 10
+
+    file = volume.open("/x")
+    volume.erase(file, 4608, 512)
+    expect walk(edit volume) fails :old_unreadable
+    expect volume.progress().blocks_left == 10
+
+    volume.erase(file, 4096, 4096)
+    walk(edit volume)
+    expect volume.read_all("/x") == zeroed(nonzero(40_960), 4096, 8192)
+  }
+}
+
+test "a directory whose listing failed waits for the files before it's tried again"
+    with OldVolume = MemoryOldVolume.new() {
+  OldVolume.add_file("/big", nonzero(1_000_000))
+  OldVolume.add_directory("/d")
+  OldVolume.set_unreadable("/d", true)
+  var volume = Volume.take_over()
+  expect volume.step()
+  expect volume.step() fails :old_unreadable
+
+  OldVolume.set_unreadable("/d", false)
+  for _ in 0..4 { expect volume.step() }
+  expect volume.progress() == Progress { directories_left: 1, files_left: 0, blocks_left: 0 }
+  expect volume.step()
+  expect volume.progress() == Progress { directories_left: 0, files_left: 0, blocks_left: 0 }
 }

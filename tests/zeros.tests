@@ -8,7 +8,7 @@ import ../memory_old_volume { MemoryOldVolume }
 import ../movein { Handle, Volume }
 import ../old_volume { Identity, Listing, OldEntry, OldFile, OldVolume, Unplugged }
 import ./audit { close_and_audit }
-import ./helpers { bytes_at, moved_in, nonzero, usual, walk, zeroed }
+import ./helpers { bytes_at, formats, moved_in, nonzero, usual, walk, zeroed }
 
 with Device = MemoryDisk.new(1000), OldVolume = MemoryOldVolume.new()
 
@@ -69,6 +69,15 @@ test "an old file of a gibibyte of zeros is moved onto a small disk" {
     expect_zeros(edit volume, file, 1 << 30)
     volume.write(volume.create("/frame"), 0, nonzero(3_000_000))
   }
+}
+
+test "a whole span of zeros that's moved takes the disk to version 3, and one byte less doesn't" {
+  (zeros, format) = each((262_144, "move-in3"), (262_143, "move-in2"))
+  contents = concat([List.filled(zeros, u8(0)), "end"])
+  OldVolume.add_file("/f", contents)
+  var volume = moved_in()
+  expect formats() == [format, format]
+  with OldVolume = Unplugged {} { expect volume.read_all("/f") == contents }
 }
 
 test "erasing just one whole span that's here gives its row back while the rest is being moved" {
