@@ -74,10 +74,10 @@ pub unique type Volume { catalog: Catalog, walk: Walk, issuer: Issuer }
   }
   // A call that succeeds leaves no change half made. After one that does, every call is refused.
   claim every pub method {
-    if succeeds { not @catalog.store.is_busy }
+    if succeeds { not @has_stopped() }
   }
   claim every pub method {
-    if old @catalog.store.is_busy { fails and @catalog.store.is_busy }
+    if (old self).has_stopped() { fails and @has_stopped() }
   }
   // Only `write`, `resize` and `erase` change what's in a file.
   claim every pub method except [write, resize, erase] {
@@ -92,6 +92,9 @@ pub unique type Volume { catalog: Catalog, walk: Walk, issuer: Issuer }
 // The words that the claims below use. Each is about the names that have been imported.
 
 internal spec fn Volume.is_settled(self) -> Bool { @catalog.is_settled() }
+
+// Between calls, a change is only open if it failed partway.
+spec fn Volume.has_stopped(self) -> Bool { @catalog.store.has_open_change }
 
 internal spec fn Volume.has_only_migrated(self, before: Volume) -> Bool {
   @catalog.has_only_migrated(before.catalog)
@@ -192,7 +195,7 @@ pub fn Volume.set_attributes(
   }
 
   if not @catalog.has_room_for_attributes(target.id) { fail Problem.no_space }
-  @catalog.begin_removal()
+  @catalog.begin_on_spare()
   @catalog.save_attributes(target.id, changed)
   @catalog.end()
 }
@@ -385,7 +388,7 @@ pub fn Volume.step(edit self) -> Bool fails Problem uses Device, OldVolume {
 }
 
 pub fn Volume.progress(self) -> Progress fails Problem {
-  claim fails == @catalog.store.is_busy
+  claim fails == @has_stopped()
 
   @catalog.store.refuse_if_stopped()
   totals = @catalog.store.totals
@@ -434,7 +437,7 @@ fn Volume.file(edit self, handle: Handle) -> File {
   }
 
   claim if succeeds { not result.is_symlink }
-  claim if @catalog.store.is_busy { fails }
+  claim if @has_stopped() { fails }
 
   @catalog.store.refuse_if_stopped()
   if handle.issuer == @issuer

@@ -80,7 +80,7 @@ pub type Catalog {
   }
   claim if @is_faithful { @tables.has_no_node_past_next_id() }
   claim if @is_faithful { @recorded.next_id == @tables.next_id }
-  claim if @is_faithful and not @store.is_busy {
+  claim if @is_faithful and not @store.has_open_change {
     @tables.is_in_order() and file_data_of(@tables, @maps).is_in_order()
   }
 
@@ -95,10 +95,10 @@ pub spec fn Catalog.is_in_order(self) -> Bool {
 }
 
 // Whether the store has been faithful, and is between changes. One that has stopped never is again.
-pub spec fn Catalog.is_settled(self) -> Bool { @is_faithful and not @store.is_busy }
+pub spec fn Catalog.is_settled(self) -> Bool { @is_faithful and not @store.has_open_change }
 
 pub spec fn Catalog.has_ended_its_changes(self, before: Catalog) -> Bool {
-  before.store.is_busy or not @store.is_busy
+  before.store.has_open_change or not @store.has_open_change
 }
 
 pub spec fn Catalog.has_work_left(self) -> Bool {
@@ -148,7 +148,7 @@ pub spec fn Catalog.keeps_names(self, before: Catalog) -> Bool {
 pub fn Catalog.start(old_volume: u64, options: Options) -> Catalog {
   claim if succeeds {
     result.is_faithful
-      and result.store.is_busy
+      and result.store.has_open_change
       and identical(result.tables, Tables {})
       and identical(result.maps, BlockMaps {})
   }
@@ -177,14 +177,18 @@ pub fn Catalog.mount(options: Options) -> Catalog {
 }
 
 pub fn Catalog.has_room(edit self, rows: Size, blocks: Size, adding: Adding) -> Bool {
-  claim if old @store.is_busy { fails and @store.is_busy } else { fails or not @store.is_busy }
+  claim if old @store.has_open_change {
+    fails and @store.has_open_change
+  } else {
+    fails or not @store.has_open_change
+  }
 
   @store.has_room(rows, blocks, adding)
 }
 
 pub fn Catalog.begin(edit self, rows: Size, blocks: Size = 0, adding: Adding = :names) {
-  claim @store.is_busy or (fails and not old @store.is_busy)
-  claim if succeeds { not old @store.is_busy }
+  claim @store.has_open_change or (fails and not old @store.has_open_change)
+  claim if succeeds { not old @store.has_open_change }
   claim if succeeds and @is_faithful { @is_in_order() }
   claim if succeeds and adding is :copied_blocks {
     blocks + @store.rooms.for_writes < @store.free_for_contents()
@@ -193,12 +197,12 @@ pub fn Catalog.begin(edit self, rows: Size, blocks: Size = 0, adding: Adding = :
   @store.begin(rows, blocks, adding)
 }
 
-pub fn Catalog.begin_removal(edit self) {
-  claim @store.is_busy or (fails and not old @store.is_busy)
-  claim if succeeds { not old @store.is_busy }
+pub fn Catalog.begin_on_spare(edit self) {
+  claim @store.has_open_change or (fails and not old @store.has_open_change)
+  claim if succeeds { not old @store.has_open_change }
   claim if succeeds and @is_faithful { @is_in_order() }
 
-  @store.begin_removal()
+  @store.begin_on_spare()
 }
 
 pub fn Catalog.end(edit self) {
@@ -211,7 +215,7 @@ pub fn Catalog.commit(edit self) { @store.commit() }
 
 // From this commit on, version 1 refuses the disk.
 pub fn Catalog.leave_version_1(edit self) {
-  @begin_removal()
+  @begin_on_spare()
   @store.totals.version = 2
   @end()
   @commit()
@@ -268,7 +272,7 @@ pub fn Catalog.file(edit self, id: Id) -> File {
 // step with it. Each changes at most two rows.
 
 pub fn Catalog.add_node(edit self, added: Node, given: Attributes) -> Id {
-  require @store.is_busy
+  require @store.has_open_change
   claim if succeeds and @is_faithful {
     Int(result) == old @tables.next_id and identical(@tables, (old @tables).with_new_node(added))
   }

@@ -277,7 +277,7 @@ pub fn resize(edit catalog: Catalog, id: Id, edit file: File, size: Size, now: T
   }
 
   sets_time = size != file.size and catalog.has_room_for_attributes(id)
-  catalog.begin_removal()
+  catalog.begin_on_spare()
   if sets_time { catalog.touch(id, now) }
   if last_block is some(bytes) {
     put_blocks(edit catalog, id, edit file, size / block_size, bytes)
@@ -347,7 +347,7 @@ pub fn erase(edit catalog: Catalog, id: Id, edit file: File, at: Size, length: S
   if adds_row and not can_afford_row(edit catalog, id, erased) { fail Problem.no_space }
 
   sets_time = catalog.has_room_for_attributes(id)
-  catalog.begin_removal()
+  catalog.begin_on_spare()
   if sets_time { catalog.touch(id, now) }
   if joins_row or adds_row { inheriting.stop_within(edit catalog, id, edit file, erased) }
   if not inherits_later { inheriting.stop_from(edit catalog, id, edit file, at) }

@@ -75,7 +75,7 @@ pub fn upgrade(edit catalog: Catalog) {
       and catalog.node(id_in(head)) is :directory(some(unfinished)) {
     position = head + 1
     if unfinished.cursor == 0 { continue }
-    catalog.begin_removal()
+    catalog.begin_on_spare()
     rest = Unfinished { old_id: unfinished.old_id }
     proof if catalog.is_faithful { changes.advance_directory(catalog.tables, id_in(head), rest) }
     catalog.save_node(id_in(head), :directory(rest))
@@ -114,7 +114,7 @@ pub fn abandon(edit catalog: Catalog, id: Id, now: Time) -> Finished {
 
   if catalog.node(id).needs_old_volume() {
     sets_time = catalog.has_room_for_attributes(id)
-    catalog.begin_removal()
+    catalog.begin_on_spare()
     if sets_time { catalog.touch(id, now) }
     proof if catalog.is_faithful { changes.advance_directory(catalog.tables, id, none) }
     catalog.save_node(id, :directory(none))
@@ -171,7 +171,7 @@ pub fn import_page(edit catalog: Catalog, directory: Id, unfinished: Unfinished)
     import_listed(edit catalog, directory, entry)
   }
 
-  catalog.begin_removal()
+  catalog.begin_on_spare()
   rest = listing.next.map(cursor => Unfinished { ..unfinished, cursor })
   proof if catalog.is_faithful { changes.advance_directory(catalog.tables, directory, rest) }
   catalog.save_node(directory, :directory(rest))

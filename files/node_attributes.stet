@@ -15,12 +15,12 @@ pub fn Catalog.attributes(edit self, target: Target) -> Attributes {
   @row(target.id).recorded else node.unrecorded_attributes(target.kind)
 }
 
-// Says whether a node's attributes can be saved in a change that begins as a removal. They always
+// Says whether a node's attributes can be saved in a change that begins on the spare. They always
 // can, unless that lengthens a row from version 1.
 pub fn Catalog.has_room_for_attributes(edit self, id: Id) -> Bool {
   claim if @is_faithful { old @is_faithful }
-  claim if succeeds { @store.is_busy == old @store.is_busy }
-  claim if old @store.is_busy { @store.is_busy }
+  claim if succeeds { @store.has_open_change == old @store.has_open_change }
+  claim if old @store.has_open_change { @store.has_open_change }
 
   @row(id).recorded is not none or @has_room(rows: 1, blocks: 0, adding: :names)
 }

@@ -21,7 +21,7 @@ pub fn Walk.new() -> Walk { Walk {} }
 
 // Returns false if there was nothing left to do.
 pub fn Walk.step(edit self, edit catalog: Catalog) -> Bool {
-  claim if old catalog.store.is_busy { fails and catalog.store.is_busy }
+  claim if old catalog.store.has_open_change { fails and catalog.store.has_open_change }
   claim fails or catalog.has_ended_its_changes(old catalog)
   claim catalog.has_only_migrated(old catalog)
   claim if succeeds and catalog.is_settled() and not result { not catalog.has_work_left() }
@@ -71,7 +71,7 @@ fn Walk.copy_run(edit self, edit catalog: Catalog, id: Id, before: File) {
       stretch.blocks_up_to(catalog.maps.of(id).erased, next, erased)
     }
 
-    catalog.begin_removal()
+    catalog.begin_on_spare()
     file.walked = if erased is some(found) and found.covers(next) {
       found.end / block_size
     } else {
@@ -119,7 +119,7 @@ fn retire(edit catalog: Catalog, old_id: u64, id: Id) {
   claim fails or catalog.has_ended_its_changes(old catalog)
   claim catalog.has_only_migrated(old catalog)
 
-  catalog.begin_removal()
+  catalog.begin_on_spare()
   proof if catalog.is_faithful { changes.forget_link(catalog.tables, old_id) }
   catalog.remove_link(old_id)
   if catalog.find_node(id) is some(:file(file))

@@ -1,5 +1,8 @@
 // Rows and blocks that change together. A change runs from `begin` to `end`, and commits only come
 // between changes, so a power cut keeps all of a change or none of it.
+//
+// Even a removal needs free blocks, for new copies of the pages that it changes. The spare is as
+// many as the largest one can need, and every change leaves it free for the next.
 
 import crc
 import ../device { Device, block_size }
@@ -54,8 +57,9 @@ pub type Store {
   // The superblock that a commit writes first. The other one is whole while this one may be torn.
   first_superblock: Size,
   has_uncommitted: Bool,
-  // If a change or a commit fails partway, this stays set, and everything is refused from then on.
-  pub readonly is_busy: Bool = false,
+  // A change or a commit has begun, and hasn't ended. One that fails partway never ends, so if this
+  // is set between calls, the store has stopped, and refuses everything.
+  pub readonly has_open_change: Bool = false,
 }
 
 // Nothing is on the disk until the first change is committed, so a volume always has its root.
@@ -111,12 +115,12 @@ pub fn Store.mount(options: Options) -> Store {
 }
 
 pub fn Store.refuse_if_stopped(self) {
-  if @is_busy { fail Problem.stopped }
+  if @has_open_change { fail Problem.stopped }
 }
 
 pub fn Store.commit(edit self) {
-  claim fails == @is_busy
-  claim if old @is_busy { fails }
+  claim fails == @has_open_change
+  claim if old @has_open_change { fails }
   claim if succeeds and old @has_uncommitted { last Device.flush returned :done }
 
   // A superblock is written only once all that it leads to is durable, and so is the other copy.
@@ -134,7 +138,7 @@ pub fn Store.commit(edit self) {
 
   @refuse_if_stopped()
   if not @has_uncommitted { return }
-  @is_busy = true
+  @has_open_change = true
   @generation += 1
   @tree.save()
   bytes = Superblock {
@@ -155,7 +159,7 @@ pub fn Store.commit(edit self) {
   device.flush()
   @has_uncommitted = false
   @blocks_written = 0
-  @is_busy = false
+  @has_open_change = false
 }
 
 // The blocks that are free, or will be after a commit, less the room for names while that's kept.
@@ -164,11 +168,11 @@ pub spec fn Store.free_for_contents(self) -> Int {
   if @totals.directories_left > 0 { free - @rooms.for_names } else { free }
 }
 
-// Says whether a change of this many rows and blocks fits, and still leaves enough for a removal,
-// and the rooms that it may not use. The extra levels allow for the tree growing meanwhile.
+// Says whether a change of this many rows and blocks fits, and still leaves the spare, and the
+// rooms that it may not use. The extra levels allow for the tree growing meanwhile.
 pub fn Store.has_room(edit self, rows: Size, blocks: Size = 0, adding: Adding = :names) -> Bool {
-  spare = rows * (2 * @tree.height + 3) + removal_cost(@tree.height + 2)
-  @make_room(blocks + spare + @kept_from(adding))
+  pages = rows * (2 * @tree.height + 3)
+  @make_room(blocks + pages + spare_for(@tree.height + 2) + @kept_from(adding))
 }
 
 // How many blocks the rooms keep from such a change.
@@ -183,28 +187,29 @@ fn Store.kept_from(self, adding: Adding) -> Int {
 
 pub fn Store.begin(edit self, rows: Size, blocks: Size = 0, adding: Adding = :names) {
   if not @has_room(rows, blocks, adding) { fail Problem.no_space }
-  @is_busy = true
+  @has_open_change = true
 }
 
-// Begins a change that adds no row and lengthens none, and so can be made on a full disk. For the
-// one exception, see `blocks_short_of_row`.
-pub fn Store.begin_removal(edit self) {
-  if not @make_room(removal_cost(@tree.height)) { fail Problem.no_space }
-  @is_busy = true
+// Begins a change that may use the spare, and so can be made on a full disk. The next commit has to
+// give the spare back, so the change only adds or lengthens a row if `blocks_short_of_row` or
+// `has_room` has allowed that.
+pub fn Store.begin_on_spare(edit self) {
+  if not @make_room(spare_for(@tree.height)) { fail Problem.no_space }
+  @has_open_change = true
 }
 
-// How many blocks a removal has to free, if it's to add one row and still leave enough for the
-// next. The row may split a page at each level, and add a level.
+// How many blocks a change has to free, if it's to add one more row and still leave the spare. The
+// row may split a page at each level, and add a level.
 pub fn Store.blocks_short_of_row(self) -> Size {
   free = @tree.pager.space.available + @tree.pager.space.held
-  max(@tree.height + 1 + removal_cost(@tree.height + 1) - free, 0)
+  max(@tree.height + 1 + spare_for(@tree.height + 1) - free, 0)
 }
 
 pub fn Store.end(edit self) {
-  require @is_busy
+  require @has_open_change
 
   @has_uncommitted = true
-  @is_busy = false
+  @has_open_change = false
 }
 
 pub fn Store.find(edit self, key: Key) -> Found? { @tree.find(key) }
@@ -214,26 +219,26 @@ pub fn Store.seek(edit self, key: Key, skips_equal: Bool = false) -> Found? {
 }
 
 pub fn Store.put(edit self, key: Key, value: [u8]) {
-  require @is_busy, value.size <= page.max_value_size
+  require @has_open_change, value.size <= page.max_value_size
 
   @tree.put(key, value)
 }
 
 pub fn Store.replace(edit self, replaced: Key, key: Key, value: [u8]) {
-  require @is_busy, value.size <= page.max_value_size
+  require @has_open_change, value.size <= page.max_value_size
 
   @tree.replace(replaced, key, value)
 }
 
 pub fn Store.remove(edit self, key: Key) {
-  require @is_busy
+  require @has_open_change
 
   @tree.remove(key)
 }
 
 // Writes data to new blocks, with one call of the device for each run of them.
 pub fn Store.write_blocks(edit self, data: [u8], edit pointers: [Pointer]) {
-  require @is_busy, data.size == pointers.size * block_size
+  require @has_open_change, data.size == pointers.size * block_size
 
   // Data never lands on a block that's in use, or that the last commit uses.
   claim before device.store(first, run) {
@@ -286,13 +291,17 @@ pub fn read_blocks(pointers: [Pointer], edit into: [u8]) {
 }
 
 pub fn Store.free_block(edit self, pointer: Pointer) {
-  require @is_busy
+  require @has_open_change
 
   @tree.pager.space.free(pointer.block)
 }
 
 fn Store.make_room(edit self, blocks: Int) -> Bool {
-  claim if old @is_busy { fails and @is_busy } else { fails or not @is_busy }
+  claim if old @has_open_change {
+    fails and @has_open_change
+  } else {
+    fails or not @has_open_change
+  }
 
   @refuse_if_stopped()
   space = @tree.pager.space
@@ -307,7 +316,7 @@ fn Store.make_room(edit self, blocks: Int) -> Bool {
 
 // The one block is for the new end of a file that's cut short. An erase may store two, which fit
 // because its paths share their root.
-fn removal_cost(height: Int) -> Int { rows_per_removal * height + 1 }
+fn spare_for(height: Int) -> Int { rows_per_removal * height + 1 }
 
 fn end_of_run(pointers: [Pointer], start: Int) -> Int {
   require 0 <= start < pointers.size

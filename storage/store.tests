@@ -103,7 +103,7 @@ test "a change that needs the held blocks commits to get them, and one that can'
     expect store.begin(0, 150) fails :no_space
     store.commit()
 
-    store.begin_removal()
+    store.begin_on_spare()
     for pointer in pointers { store.free_block(pointer) }
     store.end()
   }
@@ -119,7 +119,7 @@ test "a removal on a full disk commits to get the blocks that earlier ones freed
   // Each takes a new block in place of a committed one, as cutting a file short does.
   for pointer in pointers {
     var replacement = [pointer]
-    store.begin_removal()
+    store.begin_on_spare()
     store.free_block(pointer)
     store.write_blocks([u8(2); block_size], edit replacement)
     store.end()
@@ -197,13 +197,13 @@ test "rows that are added while no blocks are short always leave enough for a re
   with Device = MemoryDisk.new(each(40..80)) {
     var store = Store.new(Totals { old_volume: 7, next_id: 0 }, Options {}), head = 0
     while store.blocks_short_of_row() == 0 {
-      store.begin_removal()
+      store.begin_on_spare()
       store.put(Key { head, tail: [u8(1); page.max_tail_size] }, [u8(1); page.max_value_size])
       store.end()
       head += 1
     }
 
     expect head > 0
-    store.begin_removal()
+    store.begin_on_spare()
   }
 }
