@@ -66,7 +66,7 @@ pub type Catalog {
   // condition of each claim about the tables.
   pub readonly tables: ProofOnly<Tables>,
   pub readonly maps: ProofOnly<BlockMaps>,
-  pub readonly recorded: ProofOnly<AttributeTable> = proof_only(AttributeTable {}),
+  pub readonly attribute_table: ProofOnly<AttributeTable> = proof_only(AttributeTable {}),
   queued: ProofOnly<SpecSet<Id>> = proof_only(SpecSet<Id>()),
   pub readonly is_faithful: ProofOnly<Bool>,
 }
@@ -79,7 +79,7 @@ pub type Catalog {
     every id: Id { @queued.has(id) == tables.is_left(@tables.nodes.get(id)) }
   }
   claim if @is_faithful { @tables.has_no_node_past_next_id() }
-  claim if @is_faithful { @recorded.next_id == @tables.next_id }
+  claim if @is_faithful { @attribute_table.next_id == @tables.next_id }
   claim if @is_faithful and not @store.has_open_change {
     @tables.is_in_order() and file_data_of(@tables, @maps).is_in_order()
   }
@@ -117,13 +117,13 @@ pub spec fn Catalog.has_only_migrated(self, before: Catalog) -> Bool {
 
 pub spec fn Catalog.keeps_attributes(self, before: Catalog, changed: Id?) -> Bool {
   if @is_settled() {
-    before.is_settled() and @recorded.keeps(before.recorded, changed)
+    before.is_settled() and @attribute_table.keeps(before.attribute_table, changed)
   }
 }
 
 pub spec fn Catalog.sets_only_times(self, before: Catalog) -> Bool {
   if @is_settled() {
-    before.is_settled() and @recorded.sets_only_times(before.recorded)
+    before.is_settled() and @attribute_table.sets_only_times(before.attribute_table)
   }
 }
 
@@ -230,7 +230,7 @@ fn Catalog.find_row(edit self, id: Id) -> Row? {
 }
 
 spec fn Catalog.row_of(self, id: Id) -> Row? {
-  Row { node: try @tables.nodes.get(id), recorded: @recorded.by_id.get(id) }
+  Row { node: try @tables.nodes.get(id), attributes: @attribute_table.by_id.get(id) }
 }
 
 fn Catalog.row(edit self, id: Id) -> Row {
@@ -278,17 +278,18 @@ pub fn Catalog.add_node(edit self, added: Node, given: Attributes) -> Id {
   }
 
   claim if succeeds and @is_faithful {
-    @recorded.by_id.get(result) == given and @recorded.keeps(old @recorded, none)
+    @attribute_table.by_id.get(result) == given
+      and @attribute_table.keeps(old @attribute_table, none)
   }
 
   id = Id(@store.totals.next_id)
   @store.totals.next_id += 1
   @tables = proof_only(Tables { ..@tables, next_id: @store.totals.next_id })
-  @recorded = proof_only(
-    AttributeTable { ..@recorded.with_entry(id, given), next_id: @store.totals.next_id },
+  @attribute_table = proof_only(
+    AttributeTable { ..@attribute_table.with_entry(id, given), next_id: @store.totals.next_id },
   )
 
-  @change_node(id, none, Row { node: added, recorded: given })
+  @change_node(id, none, Row { node: added, attributes: given })
   id
 }
 
@@ -312,7 +313,10 @@ fn Catalog.change_node(edit self, id: Id, before: Node?, saved: Row?) {
     before == @tables.nodes.get(id) and Int(id) < @tables.next_id
   }
 
-  proved require if @is_faithful and saved is some(row) { row.recorded == @recorded.by_id.get(id) }
+  proved require if @is_faithful and saved is some(row) {
+    row.attributes == @attribute_table.by_id.get(id)
+  }
+
   claim if succeeds { identical(@tables, (old @tables).with_node(id, saved?.node)) }
 
   after = saved?.node

@@ -112,15 +112,15 @@ fn Catalog.change_with(edit self, edit plain: Plain, edit rng: random.Rng) {
         row.node = saved
         @save_node(id, saved)
       } else {
-        recorded: Attributes? = if rng.chance(0.3) { none } else { some_attributes(edit rng) }
-        plain.nodes[id] = Row { node: saved, recorded }
+        attributes: Attributes? = if rng.chance(0.3) { none } else { some_attributes(edit rng) }
+        plain.nodes[id] = Row { node: saved, attributes }
         @change_node(id, none, plain.nodes[id])
       }
     }
     1 => if plain.nodes.swap_remove(id) is not none { @remove_node(id) }
     7 => if edit plain.nodes.get(id) is some(row) {
       changed = some_attributes(edit rng)
-      row.recorded = changed
+      row.attributes = changed
       @save_attributes(id, changed)
     }
     2 | 3 => {

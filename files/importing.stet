@@ -46,7 +46,7 @@ pub fn start(options: Options) -> Catalog {
     any source.identify returned found {
       result.store.totals.old_volume == found.volume
         and result.tables.nodes.get(node.root) == :directory(Unfinished { old_id: found.root })
-        and result.recorded.by_id.get(node.root) == found.root_attributes
+        and result.attribute_table.by_id.get(node.root) == found.root_attributes
     }
   }
 
@@ -224,7 +224,7 @@ fn import_entry(edit catalog: Catalog, directory: Id, entry: OldEntry) {
         some(id) => target.id == id
         none => Int(target.id) == was.next_id
           and catalog.tables.nodes.get(target.id) == Node.from_old(entry)
-          and catalog.recorded.by_id.get(target.id) == entry.attributes
+          and catalog.attribute_table.by_id.get(target.id) == entry.attributes
       }
   }
 
@@ -311,8 +311,8 @@ fn add_old_node(edit catalog: Catalog, entry: OldEntry) -> Target {
     Int(result.id) == old catalog.tables.next_id
       and result.kind == Node.from_old(entry).kind()
       and identical(catalog.tables, changes.with_old_node(old catalog.tables, entry))
-      and catalog.recorded.by_id.get(result.id) == entry.attributes
-      and catalog.recorded.keeps(old catalog.recorded, none)
+      and catalog.attribute_table.by_id.get(result.id) == entry.attributes
+      and catalog.attribute_table.keeps(old catalog.attribute_table, none)
   }
 
   added = Node.from_old(entry)

@@ -19,7 +19,7 @@ pub table usual_mode(kind: Kind) -> Mode {
 }
 
 // What a node that version 1 made has, until a call sets one of its attributes.
-pub fn unrecorded_attributes(kind: Kind) -> Attributes {
+pub fn version_1_attributes(kind: Kind) -> Attributes {
   Attributes { modified: Time { seconds: 0 }, mode: usual_mode(kind), owner: 0, group: 0 }
 }
 
@@ -110,7 +110,7 @@ pub fn Node.kind(self) -> Kind {
 }
 
 // A node and then its attributes, which a row from version 1 lacks.
-pub data Row { node: Node, recorded: Attributes? }
+pub data Row { node: Node, attributes: Attributes? }
 
 // A node is all 64-bit numbers, and their count says what it is: seven for a file, those and a zero
 // for a symbolic link, two for an unfinished directory and none for a finished one. So no change to
@@ -127,26 +127,26 @@ pub fn Row.encode(self, edit row: [u8; max_row_size]) -> Size {
   claim result <= max_row_size and Row.decode(row[..result]) == self
 
   at = @node.encode(edit row)
-  recorded = @recorded else return at
-  row.store_le64(at, u64.wrap(recorded.modified.seconds))
-  row.store_le32(at + 8, u32(recorded.modified.nanoseconds))
-  row.store_le32(at + 12, recorded.owner)
-  row.store_le32(at + 16, recorded.group)
-  row.store_le16(at + 20, u16(recorded.mode))
+  attributes = @attributes else return at
+  row.store_le64(at, u64.wrap(attributes.modified.seconds))
+  row.store_le32(at + 8, u32(attributes.modified.nanoseconds))
+  row.store_le32(at + 12, attributes.owner)
+  row.store_le32(at + 16, attributes.group)
+  row.store_le16(at + 20, u16(attributes.mode))
   at + attributes_size
 }
 
 pub fn Row.decode(row: [u8]) -> Row {
-  if row.size % 8 == 0 { return Row { node: Node.decode(row), recorded: none } }
+  if row.size % 8 == 0 { return Row { node: Node.decode(row), attributes: none } }
   at = row.size - attributes_size
-  recorded = Attributes {
+  attributes = Attributes {
     modified: Time { seconds: Int.wrap(row.load_le64(at)), nanoseconds: row.load_le32(at + 8) },
     owner: row.load_le32(at + 12),
     group: row.load_le32(at + 16),
     mode: row.load_le16(at + 20),
   }
 
-  Row { node: Node.decode(row[..at]), recorded }
+  Row { node: Node.decode(row[..at]), attributes }
 }
 
 fn Node.encode(self, edit row: [u8; max_row_size]) -> Size {

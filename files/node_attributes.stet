@@ -4,7 +4,7 @@
 part of catalog
 
 pub spec fn Catalog.attributes_of(self, target: Target) -> Attributes {
-  @recorded.by_id.get(target.id) else node.unrecorded_attributes(target.kind)
+  @attribute_table.by_id.get(target.id) else node.version_1_attributes(target.kind)
 }
 
 pub fn Catalog.attributes(edit self, target: Target) -> Attributes {
@@ -12,7 +12,7 @@ pub fn Catalog.attributes(edit self, target: Target) -> Attributes {
     old @is_faithful and (fails or result == @attributes_of(target))
   }
 
-  @row(target.id).recorded else node.unrecorded_attributes(target.kind)
+  @row(target.id).attributes else node.version_1_attributes(target.kind)
 }
 
 // Says whether a node's attributes can be saved in a change that begins on the spare. They always
@@ -22,27 +22,28 @@ pub fn Catalog.has_room_for_attributes(edit self, id: Id) -> Bool {
   claim if succeeds { @store.has_open_change == old @store.has_open_change }
   claim if old @store.has_open_change { @store.has_open_change }
 
-  @row(id).recorded is not none or @has_room(rows: 1, blocks: 0, adding: :names)
+  @row(id).attributes is not none or @has_room(rows: 1, blocks: 0, adding: :names)
 }
 
 pub fn Catalog.save_attributes(edit self, id: Id, changed: Attributes) {
   claim if @is_faithful { old @is_faithful }
   claim if succeeds {
-    identical(@recorded, (old @recorded).with_entry(id, changed))
+    identical(@attribute_table, (old @attribute_table).with_entry(id, changed))
   }
 
-  @put_row(id, Row { node: @node(id), recorded: changed })
-  @recorded = proof_only(@recorded.with_entry(id, changed))
+  @put_row(id, Row { node: @node(id), attributes: changed })
+  @attribute_table = proof_only(@attribute_table.with_entry(id, changed))
 }
 
 // Sets a node's time, within the change that it's the time of.
 pub fn Catalog.touch(edit self, id: Id, now: Time) {
   claim if @is_faithful { old @is_faithful }
   claim if succeeds and @is_faithful {
-    @recorded.keeps(old @recorded, id) and @recorded.sets_only_times(old @recorded)
+    @attribute_table.keeps(old @attribute_table, id)
+      and @attribute_table.sets_only_times(old @attribute_table)
   }
 
   row = @row(id)
-  was = row.recorded else node.unrecorded_attributes(row.node.kind())
+  was = row.attributes else node.version_1_attributes(row.node.kind())
   if was.modified != now { @save_attributes(id, Attributes { ..was, modified: now }) }
 }
