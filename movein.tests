@@ -390,9 +390,8 @@ test "the largest write that's accepted leaves the room for names, and room to d
 
 fn Volume.blocks_in_use(self) -> Int { @catalog.store.tree.pager.space.used_count() }
 
-test "an erase that touches a recorded stretch never takes space, however full the disk is" (
-  seed: u32,
-) with OldVolume = Huge {}, Device = MemoryDisk.new(150) {
+test "an erase that touches an erasure never takes space, however full the disk is" (seed: u32)
+    with OldVolume = Huge {}, Device = MemoryDisk.new(150) {
   var rng = random.new(seed), volume = Volume.take_over(), erased = List<(Size, Size)>()
   file = volume.open("/huge")
   gap = [10, 5000, 1 << 30][rng.below(3)]

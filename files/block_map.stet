@@ -221,7 +221,7 @@ pub proof fn count_after_cut(before: BlockMap, after: BlockMap, end: Size) {
   claim after.present(blocks_in(end)) == before.present(blocks_in(end))
 }
 
-// Only the blocks that an erased stretch touches can stop being missing.
+// Only the blocks that a new erasure touches can stop being missing.
 pub proof fn count_after_erasing(before: BlockMap, after: BlockMap, erased: Stretch, file: File) {
   spec first = erased.start / block_size
   spec last = blocks_in(erased.end)

@@ -146,7 +146,7 @@ fn hide_erased(edit catalog: Catalog, id: Id, at: Size, edit bytes: [u8]) {
       }
     }
 
-    next = catalog.next_erased(id, at + done) else break
+    next = catalog.next_erasure(id, at + done) else break
     end = min(next.end - at, bytes.size)
     bytes[(next.start - at).clamp(done, end)..end].fill(0)
     done = end

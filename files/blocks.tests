@@ -8,12 +8,12 @@ import ./stretch { Stretch }
 
 with Device = MemoryDisk.new(200), OldVolume = MemoryOldVolume.new()
 
-test "an erased stretch hides old bytes but not a block that's here, and spares whole reads" {
+test "an erasure hides old bytes but not a block that's here, and spares whole reads" {
   OldVolume.add_file("/f", noise(6 * 4096))
   id = Id(2)
   var catalog = Catalog.start(1, Options {}), expected = noise(6 * 4096)
   for (start, end) in [(10, 20), (21, 22), (4095, 4 * 4096 + 1)] {
-    catalog.put_erased(id, Stretch { start, end })
+    catalog.put_erasure(id, Stretch { start, end })
     expected[start..end].fill(0)
   }
 

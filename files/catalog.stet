@@ -1,6 +1,6 @@
 // The file system's tables, which all share the store's tree. Nothing else can change the store.
 
-part erased, links, node_attributes, spans
+part erasures, links, node_attributes, spans
 
 import ../attributes { Attributes, Time }
 import ../device { block_size }
@@ -27,8 +27,8 @@ import ./tables { Name, Tables }
 //   links                            old id     id
 //   directories_to_move  directory
 //   files_to_move        file
-//   erased               file        end        start
-pub type Table = nodes | names | spans | links | directories_to_move | files_to_move | erased
+//   erasures             file        end        start
+pub type Table = nodes | names | spans | links | directories_to_move | files_to_move | erasures
 
 // Each table is a region of the tree.
 const id_bits = tree.region_shift
@@ -59,8 +59,8 @@ pub data Entry { name: List<u8>, target: Target }
 
 pub type Catalog {
   pub readonly store: Store,
-  // No file from this one on has an erased stretch, except before this offset in the first.
-  unerased_from: (Int, Size)? = none,
+  // No file from this one on has an erasure, except before this offset in the first.
+  erasures_end: (Int, Size)? = none,
   // What has been put in the tables. Every read is compared with this, and `is_faithful` says that
   // they've all agreed. That the store gives back what was put in it is only tested, so that's the
   // condition of each claim about the tables.
@@ -359,7 +359,7 @@ fn count(edit totals: Totals, counted: Node?, sign: Int) {
 
 // The two queues are next to each other in the tree.
 pub const queue_start = key(:directories_to_move, Id(0)).head
-const queue_end = key(:erased, Id(0)).head
+const queue_end = key(:erasures, Id(0)).head
 
 // Returns the head of the queues' first row, from this one on.
 pub fn Catalog.queued_from(edit self, head: Int) -> Int? {

@@ -52,7 +52,7 @@ type Plain {
   names: Map<(Id, List<u8>), Target> = Map(),
   spans: Map<(Id, Size), Span> = Map(),
   links: Map<u64, Id> = Map(),
-  erased: List<(Id, Stretch)> = [],
+  erasures: List<(Id, Stretch)> = [],
 }
 
 // Few enough to be used again and again, and alike in all but some high or low bits.
@@ -95,8 +95,8 @@ fn some_node(edit rng: random.Rng, is_file: Bool) -> Node {
 }
 
 fn Plain.touched_by(self, id: Id, bytes: Stretch) -> Int? {
-  @erased.find_where(
-    ((file, row)) => file == id and row.start <= bytes.end and bytes.start <= row.end
+  @erasures.find_where(
+    ((file, erasure)) => file == id and erasure.start <= bytes.end and bytes.start <= erasure.end
   )
 }
 
@@ -140,17 +140,17 @@ fn Catalog.change_with(edit self, edit plain: Plain, edit rng: random.Rng) {
       start = some_offset(edit rng)
       added = Stretch { start, end: max(some_offset(edit rng), start + 1) }
       if plain.touched_by(id, added) is some(index) {
-        was = plain.erased.remove(index).1
+        was = plain.erasures.remove(index).1
         now = Stretch { start: min(was.start, added.start), end: max(was.end, added.end) }
         if rng.chance(0.5) or plain.touched_by(id, now) is not none {
-          @remove_erased(id, was)
+          @remove_erasure(id, was)
         } else {
-          plain.erased.push((id, now))
-          @widen_erased(id, was, now)
+          plain.erasures.push((id, now))
+          @widen_erasure(id, was, now)
         }
       } else {
-        plain.erased.push((id, added))
-        @put_erased(id, added)
+        plain.erasures.push((id, added))
+        @put_erasure(id, added)
       }
     }
     else => if plain.links.swap_remove(old_id) is none {
@@ -165,8 +165,9 @@ fn Catalog.change_with(edit self, edit plain: Plain, edit rng: random.Rng) {
 fn Plain.marked(self, id: Id, take marked: Span) -> Span {
   for index, edit is_erased in marked.erased {
     at = (marked.number * 64 + index) * 4096
-    is_erased =
-      @erased.any(((file, row)) => file == id and row.start <= at and at + 4096 <= row.end)
+    is_erased = @erasures.any(
+      ((file, erasure)) => file == id and erasure.start <= at and at + 4096 <= erasure.end
+    )
   }
 
   marked
@@ -189,9 +190,9 @@ fn Catalog.compare_at(edit self, plain: Plain, id: Id, name: [u8], number: Size)
     == later_spans.values().map(saved => plain.marked(id, saved)).min_by(saved => saved.number)
 }
 
-fn Catalog.compare_erased(edit self, plain: Plain, id: Id, at: Size) {
-  later = plain.erased.filter(((file, saved)) => file == id and saved.end > at)
-  expect @next_erased(id, at) == later.map(row => row.1).min_by(saved => saved.start)
+fn Catalog.compare_erasure(edit self, plain: Plain, id: Id, at: Size) {
+  later = plain.erasures.filter(((file, saved)) => file == id and saved.end > at)
+  expect @next_erasure(id, at) == later.map(found => found.1).min_by(saved => saved.start)
 }
 
 fn Catalog.queue(edit self) -> List<Id> {
@@ -220,7 +221,7 @@ test "every read gives back what was last put in the tables, across commits and 
 
     for id in some_ids {
       for number in some_numbers {
-        catalog.compare_erased(plain, Id(id), if number == 0 { 0 } else { some_offset(edit rng) })
+        catalog.compare_erasure(plain, Id(id), if number == 0 { 0 } else { some_offset(edit rng) })
         catalog.compare_at(
           plain,
           Id(id),

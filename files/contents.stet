@@ -342,14 +342,15 @@ pub fn erase(edit catalog: Catalog, id: Id, edit file: File, at: Size, length: S
   erased = Stretch { start: at, end }
   proof block_map.count_missing(catalog.maps.of(id), file)
   inherits_later = file.may_inherit_from(end)
-  joins_row = inherits_later and inheriting.touches_record(edit catalog, id, erased)
-  adds_row = inherits_later and not joins_row and needs_row(edit catalog, id, file, erased)
-  if adds_row and not can_afford_row(edit catalog, id, erased) { fail Problem.no_space }
+  joins_erasure = inherits_later and inheriting.touches_erasure(edit catalog, id, erased)
+  adds_erasure =
+    inherits_later and not joins_erasure and needs_erasure(edit catalog, id, file, erased)
+  if adds_erasure and not can_afford_erasure(edit catalog, id, erased) { fail Problem.no_space }
 
   sets_time = catalog.has_room_for_attributes(id)
   catalog.begin_on_spare()
   if sets_time { catalog.touch(id, now) }
-  if joins_row or adds_row { inheriting.stop_within(edit catalog, id, edit file, erased) }
+  if joins_erasure or adds_erasure { inheriting.stop_within(edit catalog, id, edit file, erased) }
   if not inherits_later { inheriting.stop_from(edit catalog, id, edit file, at) }
   spec stopped = catalog.maps.of(id)
   prove if catalog.is_faithful {
@@ -391,9 +392,9 @@ pub fn erase(edit catalog: Catalog, id: Id, edit file: File, at: Size, length: S
   catalog.end()
 }
 
-// Says whether an inherited stretch has to be recorded. If it's all here, its blocks can be marked
+// Says whether an inherited stretch needs an erasure. If it's all here, its blocks can be marked
 // as zeros instead. But that rewrites their rows, and a full disk only has room for two of those.
-fn needs_row(edit catalog: Catalog, id: Id, file: File, erased: Stretch) -> Bool {
+fn needs_erasure(edit catalog: Catalog, id: Id, file: File, erased: Stretch) -> Bool {
   spec first = erased.start / block_size
 
   proved require erased.start <= erased.end <= file.inherited
@@ -407,8 +408,9 @@ fn needs_row(edit catalog: Catalog, id: Id, file: File, erased: Stretch) -> Bool
     or inheriting.count_touched(edit catalog, id, file, erased) > 0
 }
 
-// Says whether there will still be enough to delete, once this stretch is erased and has a row.
-fn can_afford_row(edit catalog: Catalog, id: Id, erased: Stretch) -> Bool {
+// Says whether there will still be enough to delete, once this stretch is erased and has an
+// erasure.
+fn can_afford_erasure(edit catalog: Catalog, id: Id, erased: Stretch) -> Bool {
   claim if catalog.is_faithful { old catalog.is_faithful }
 
   var short: Int = catalog.store.blocks_short_of_row()

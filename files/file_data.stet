@@ -114,7 +114,7 @@ pub spec fn only_migrates(was: File, old_map: BlockMap, now: File, map: BlockMap
     }
 }
 
-// Every byte comes from where it did, though zeros may be recorded in another way.
+// Every byte comes from where it did, though zeros may be kept in another way.
 pub spec fn reads_the_same(was: File, old_map: BlockMap, now: File, map: BlockMap) -> Bool {
   describes(now, map)
     and never_goes_back(was, old_map, now, map)

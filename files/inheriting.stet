@@ -26,7 +26,7 @@ pub spec fn stops(
     }
 }
 
-// Stops inheriting anything past this size. It only removes rows.
+// Stops inheriting anything past this size. It only removes erasures.
 pub fn stop_from(edit catalog: Catalog, id: Id, edit file: File, size: Size) {
   spec was = (old catalog.maps).of(id)
 
@@ -39,10 +39,10 @@ pub fn stop_from(edit catalog: Catalog, id: Id, edit file: File, size: Size) {
       }
   }
 
-  // An erased stretch that would be the last thing inherited goes too. Otherwise a block could wait
+  // An erasure that would be the last thing inherited goes too. Otherwise a block could wait
   // for the old volume with no byte to get from it.
   var end = min(size, file.inherited)
-  if end > 0 and catalog.next_erased(id, end - 1) is some(last) { end = min(end, last.start) }
+  if end > 0 and catalog.next_erasure(id, end - 1) is some(last) { end = min(end, last.start) }
 
   // Counting is skipped for a file that's deleted, or that has been moved.
   if end == 0 {
@@ -78,8 +78,8 @@ pub fn stop_from(edit catalog: Catalog, id: Id, edit file: File, size: Size) {
         }
     }
 
-    next = catalog.next_erased(id, end) else break
-    catalog.remove_erased(id, next)
+    next = catalog.next_erasure(id, end) else break
+    catalog.remove_erasure(id, next)
   }
 
   file.inherited = end
@@ -89,15 +89,15 @@ pub fn stop_from(edit catalog: Catalog, id: Id, edit file: File, size: Size) {
   }
 }
 
-// Whether a recorded stretch has one of these bytes, or the byte on either side of them.
-pub fn touches_record(edit catalog: Catalog, id: Id, bytes: Stretch) -> Bool {
+// Whether an erasure has one of these bytes, or the byte on either side of them.
+pub fn touches_erasure(edit catalog: Catalog, id: Id, bytes: Stretch) -> Bool {
   claim if catalog.is_faithful { old catalog.is_faithful }
 
-  catalog.next_erased(id, max(bytes.start - 1, 0)) is some(next) and next.start <= bytes.end
+  catalog.next_erasure(id, max(bytes.start - 1, 0)) is some(next) and next.start <= bytes.end
 }
 
-// Stops inheriting a stretch that has inherited bytes after it. It takes over the last row that it
-// touches and removes the others, so it only adds one if it touches none.
+// Stops inheriting a stretch that has inherited bytes after it. It takes over the last erasure that
+// it touches and removes the others, so it only adds one if it touches none.
 pub fn stop_within(edit catalog: Catalog, id: Id, edit file: File, erased: Stretch) {
   spec was = (old catalog.maps).of(id)
 
@@ -121,21 +121,21 @@ pub fn stop_within(edit catalog: Catalog, id: Id, edit file: File, erased: Stret
         and catalog.maps.of(id).erased.is_joining(was.erased, erased, joined)
     }
 
-    next = catalog.next_erased(id, max(erased.start - 1, 0)) else break
+    next = catalog.next_erasure(id, max(erased.start - 1, 0)) else break
     if next.start > erased.end { break }
     joined = Stretch { start: min(joined.start, next.start), end: max(joined.end, next.end) }
-    if catalog.next_erased(id, next.end) is some(later) and later.start <= erased.end {
-      catalog.remove_erased(id, next)
+    if catalog.next_erasure(id, next.end) is some(later) and later.start <= erased.end {
+      catalog.remove_erasure(id, next)
     } else {
       last = next
       break
     }
   }
 
-  if last is some(row) {
-    catalog.widen_erased(id, row, joined)
+  if last is some(touched) {
+    catalog.widen_erasure(id, touched, joined)
   } else {
-    catalog.put_erased(id, joined)
+    catalog.put_erasure(id, joined)
   }
 
   proof if catalog.is_faithful {
@@ -147,8 +147,8 @@ pub fn stop_within(edit catalog: Catalog, id: Id, edit file: File, erased: Stret
 }
 
 // If the span lists nothing but zeros, makes it a hole, which needs no row. What it inherited joins
-// an erased stretch, so one record covers a run of any length. It stays as it is if a new record
-// could take the spare for deleting.
+// an erasure, so one covers a run of any length. It stays as it is if a new erasure could take the
+// spare.
 pub fn drop_if_zeros(edit catalog: Catalog, id: Id, edit file: File, span: Span) {
   spec was = (old catalog.maps).of(id)
 
@@ -166,7 +166,7 @@ pub fn drop_if_zeros(edit catalog: Catalog, id: Id, edit file: File, span: Span)
   zeros = Stretch { start: span.number * span_size, end: (span.number + 1) * span_size }
   if not file.may_inherit_from(zeros.end) {
     stop_from(edit catalog, id, edit file, zeros.start)
-  } else if catalog.store.blocks_short_of_row() == 0 or touches_record(edit catalog, id, zeros) {
+  } else if catalog.store.blocks_short_of_row() == 0 or touches_erasure(edit catalog, id, zeros) {
     stop_within(edit catalog, id, edit file, zeros)
   } else {
     return
@@ -230,9 +230,9 @@ fn count_old(edit catalog: Catalog, id: Id, file: File, start: Size, end: Size) 
       old catalog.is_faithful and start <= block <= end and count == map.missing_in(start, block)
     }
 
-    erased = catalog.next_erased(id, block * block_size)
-    proof if catalog.is_faithful { stretch.blocks_up_to(map.erased, block, erased) }
-    if erased is some(next) and next.covers(block) {
+    erasure = catalog.next_erasure(id, block * block_size)
+    proof if catalog.is_faithful { stretch.blocks_up_to(map.erased, block, erasure) }
+    if erasure is some(next) and next.covers(block) {
       proof if catalog.is_faithful {
         block_map.count_run(map, block, min(next.end / block_size, end))
       }
@@ -259,7 +259,7 @@ fn count_old(edit catalog: Catalog, id: Id, file: File, start: Size, end: Size) 
       stop = min(stop, first)
     }
 
-    if erased is some(next) { stop = min(stop, max(next.start / block_size, block + 1)) }
+    if erasure is some(next) { stop = min(stop, max(next.start / block_size, block + 1)) }
     count += stop - block
     block = stop
   }

@@ -41,7 +41,7 @@ test "a file that's cut counts just the blocks that still have a byte to inherit
   edges = Set.of(List.filled_by(rng.below(12), _ => some_offset(edit rng))).keys().sorted()
   for pair in edges.filter(edge => edge < size).chunks(2) {
     [start, end] = pair else break
-    catalog.put_erased(id, Stretch { start, end })
+    catalog.put_erasure(id, Stretch { start, end })
     plain.erased.push(Stretch { start, end })
   }
 
@@ -52,11 +52,11 @@ test "a file that's cut counts just the blocks that still have a byte to inherit
     expect file.missing_blocks == plain.missing_blocks(cut)
     expect file.inherited
       == (plain.erased.first_where(one => one.start < cut <= one.end)?.start else cut)
-    expect catalog.next_erased(id, max(file.inherited - 1, 0)) is none
+    expect catalog.next_erasure(id, max(file.inherited - 1, 0)) is none
   }
 }
 
-test "on a disk too full for a new record, zeros only lose their row if they need none" {
+test "on a disk too full for a new erasure, zeros only lose their row if they need none" {
   id = Id(2)
   var catalog = Catalog.start(0, Options {}), ballast = [Pointer { block: 0, checksum: 0 }]
   var file = File { size, inherited: size, missing_blocks: 400 - 64 }, span = catalog.span(id, 1)
@@ -64,7 +64,7 @@ test "on a disk too full for a new record, zeros only lose their row if they nee
   catalog.save_span(id, span)
   is_touching = each(false, true)
   if is_touching {
-    catalog.put_erased(id, Stretch { start: span_size - 1, end: span_size })
+    catalog.put_erasure(id, Stretch { start: span_size - 1, end: span_size })
   }
 
   while catalog.store.blocks_short_of_row() == 0 {
@@ -73,6 +73,6 @@ test "on a disk too full for a new record, zeros only lose their row if they nee
 
   drop_if_zeros(edit catalog, id, edit file, span)
   expect (catalog.next_span(id, 0) is none) == is_touching
-  expect catalog.next_erased(id, 0)
+  expect catalog.next_erasure(id, 0)
     == if is_touching { some(Stretch { start: span_size - 1, end: 2 * span_size }) } else { none }
 }

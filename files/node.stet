@@ -34,8 +34,8 @@ pub data File {
   names: Count = 1,
   undiscovered_names: Count = 0,
   old_id: u64 = 0,
-  // A byte below this offset comes from the old file, unless its block is here or it's in an erased
-  // stretch. It only ever shrinks, so what was cut off can't come back when the file grows again.
+  // A byte below this offset comes from the old file, unless its block is here or it's in an
+  // erasure. It only ever shrinks, so what was cut off can't come back when the file grows again.
   inherited: Size = 0,
   // How many of the inherited blocks aren't here. None of them is before block `walked`.
   missing_blocks: Size = 0,
@@ -63,7 +63,7 @@ pub fn File.kind(self) -> Kind {
   if @is_symlink { :symlink } else { :file }
 }
 
-// If not, it can stop inheriting the bytes before this offset with no record of which they are.
+// If not, it can stop inheriting the bytes before this offset with no erasure.
 pub fn File.may_inherit_from(self, at: Size) -> Bool { @missing_blocks > 0 and at < @inherited }
 
 // The new name takes the file as it is now, and nothing from its own entry on the old volume.

@@ -13,7 +13,7 @@ pub type Slot = absent | zeros | stored(Pointer)
 pub type Span {
   pub readonly number: Size,
   pub slots: [Slot; blocks_per_span],
-  // The blocks that are wholly in an erased stretch, and so aren't inherited. It isn't in the row.
+  // The blocks that are wholly in an erasure, and so aren't inherited. It isn't in the row.
   pub erased: [Bool; blocks_per_span] = [false; blocks_per_span],
 }
 

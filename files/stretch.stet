@@ -62,7 +62,7 @@ pub spec fn ByteSet.is_joining(self, before: ByteSet, added: Stretch, joined: St
     }
 }
 
-// What proofs rely on in an answer of `Catalog.next_erased`.
+// What proofs rely on in an answer of `Catalog.next_erasure`.
 pub spec fn ByteSet.may_be_next(self, start: Int, next: Stretch?) -> Bool {
   run = next else return every at: Int { at < start or not @has(at) }
   run.end > start and @has_run(run) and @has_none(start, run.start)

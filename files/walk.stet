@@ -64,15 +64,15 @@ fn Walk.copy_run(edit self, edit catalog: Catalog, id: Id, before: File) {
   }
 
   if start == blocks_per_span {
-    // An erased stretch may be far too long to pass a span at a time.
+    // An erasure may be far too long to pass a span at a time.
     next = span.first_block() + blocks_per_span
-    erased = catalog.next_erased(id, next * block_size)
+    erasure = catalog.next_erasure(id, next * block_size)
     proof if catalog.is_faithful {
-      stretch.blocks_up_to(catalog.maps.of(id).erased, next, erased)
+      stretch.blocks_up_to(catalog.maps.of(id).erased, next, erasure)
     }
 
     catalog.begin_on_spare()
-    file.walked = if erased is some(found) and found.covers(next) {
+    file.walked = if erasure is some(found) and found.covers(next) {
       found.end / block_size
     } else {
       next

@@ -14,8 +14,8 @@ import ./superblock { Superblock, Totals }
 import ./tree { Found, Tree }
 
 // The most paths through the tree that a removal changes. A run of neighboring rows counts as two,
-// since each page in between is freed before the next is touched. Deleting a file that has erased
-// stretches takes all eight.
+// since each page in between is freed before the next is touched. Deleting a file that has
+// erasures takes all eight.
 pub const rows_per_removal = 8
 
 pub data Options {

@@ -12,7 +12,7 @@ const format_name = "move-in"
 const version_at = format_name.size
 const checksum_at = block_size - 4
 
-// Version 2 added attributes and symbolic links, and version 3 added erased stretches.
+// Version 2 added attributes and symbolic links, and version 3 added erasures.
 pub type Version = u8 where 1 <= it <= 3
 
 // What the file system keeps beside its rows.
@@ -23,7 +23,7 @@ pub data Totals {
   directories_left: Size = 0,
   files_left: Size = 0,
   blocks_left: i128 = 0,
-  // A disk leaves version 1 at its first mount, and version 2 when it first records a stretch.
+  // A disk leaves version 1 at its first mount, and version 2 at its first erasure.
   version: Version = 2,
 }
 

@@ -68,12 +68,12 @@ pub fn audit(edit catalog: Catalog, is_complete: Bool = false) {
     }
   }
 
-  // A file's stretches are apart from each other, and from the end of what it inherits.
-  var erased = Map<Id, List<Stretch>>()
-  for row in rows_in(catalog, :erased) {
+  // A file's erasures are apart from each other, and from the end of what it inherits.
+  var erasures = Map<Id, List<Stretch>>()
+  for row in rows_in(catalog, :erasures) {
     end = Int(row.tail.load_be64(0))
-    found = catalog.next_erased(row.id, end - 1) else panic("a row can't be found by its key")
-    edit earlier = erased.get_or_insert(row.id, [])
+    found = catalog.next_erasure(row.id, end - 1) else panic("a row can't be found by its key")
+    edit earlier = erasures.get_or_insert(row.id, [])
     expect (earlier.last()?.end else -1) < found.start < end < catalog.file(row.id).inherited
     earlier.push(found)
   }
@@ -92,7 +92,7 @@ pub fn audit(edit catalog: Catalog, is_complete: Bool = false) {
       }
       :file(file) => {
         here = present.get(row.id) else []
-        gone = erased.get(row.id) else []
+        gone = erasures.get(row.id) else []
         missing = List
           .filled_by(file.inherited.ceil_div(4096), block => block)
           .filter(block => not here.has(block))

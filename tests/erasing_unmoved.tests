@@ -156,7 +156,7 @@ fn erase_until_refused(edit volume: Volume, file: Handle, start: Size) -> Int {
 
 type WayOut = erase_here | erase_much | erase_tail | erase_another | cut_short | delete
 
-test "once stretches have taken all that they may, one is refused, but every way out works"
+test "once erasures have taken all that they may, one is refused, but every way out works"
     with Clock = FakeClock { frozen: true } {
   var expected = noise(200 * 4096)
   OldVolume.add_file("/f", expected)
@@ -187,7 +187,7 @@ test "once stretches have taken all that they may, one is refused, but every way
   close_and_audit(volume)
 }
 
-test "a full disk that refuses new stretches can still repeat, lengthen and join recorded ones"
+test "a full disk that refuses new erasures can still repeat, lengthen and join those it has"
     with Device = MemoryDisk.new(1000) {
   OldVolume.add_file("/x", List.filled(50_000_000, u8(7)))
   var volume = Volume.take_over()

@@ -236,7 +236,7 @@ test "a disk from version 1 that's too full for a new time can still be resized 
   close_and_audit(volume)
 }
 
-test "a disk stays in version 2 until it records an erased stretch, which that version would miss" {
+test "a disk stays in version 2 until it has an erasure, which that version would miss" {
   load_sample()
   OldVolume.add_file("/b/moved", List.filled(300_000, u8(1)))
   var volume = Volume.mount()

@@ -1,19 +1,20 @@
-// The table of stretches that were erased while their files still took bytes from the old volume.
-// One small row hides any number of those, where marking each block would need free space. A block
-// that's here isn't hidden, so a write needn't shorten one. Whole spans of zeros are kept here too.
+// The table of erasures. An erasure says that a file no longer inherits a stretch of its old bytes,
+// because they were erased or are whole spans of zeros. It hides any number of them in one small
+// row, where marking each block would need free space. A block that's here isn't hidden, so a write
+// needn't shorten one.
 //
-// A file's stretches never touch each other. Each is kept under its end, so that one search finds
-// the stretch that a byte is in.
+// A file's erasures never touch each other. Each is kept under its end, so that one search finds
+// the one that a byte is in.
 
 part of catalog
 
-// Returns the file's first stretch that has this byte or a later one.
-pub fn Catalog.next_erased(edit self, id: Id, at: Size) -> Stretch? {
+// Returns the file's first erasure that has this byte or a later one.
+pub fn Catalog.next_erasure(edit self, id: Id, at: Size) -> Stretch? {
   claim if @is_faithful {
     old @is_faithful and (fails or @maps.of(id).erased.may_be_next(at, result))
   }
 
-  found = @seek_erased(id, at).map(saved => Stretch {
+  found = @seek_erasure(id, at).map(saved => Stretch {
     start: Int(@store.tree.value(saved).load_le64(0)),
     end: Int(@store.tree.key(saved).tail.load_be64(0)),
   })
@@ -22,14 +23,14 @@ pub fn Catalog.next_erased(edit self, id: Id, at: Size) -> Stretch? {
   found
 }
 
-// Most disks never record a stretch, and are spared the search. So is a file past the last one that
+// Most disks never have an erasure, and are spared the search. So is a file past the last one that
 // has, for which the tree would have to start from its root each time.
-fn Catalog.seek_erased(edit self, id: Id, at: Size) -> Found? {
+fn Catalog.seek_erasure(edit self, id: Id, at: Size) -> Found? {
   if @store.totals.version < 3 { return none }
-  if @unerased_from is some(first) and (Int(id), at) >= first { return none }
-  start = key(:erased, id, u64(at).be_bytes())
+  if @erasures_end is some(first) and (Int(id), at) >= first { return none }
+  start = key(:erasures, id, u64(at).be_bytes())
   found = @store.seek(start, skips_equal: true) else {
-    @unerased_from = (Int(id), at)
+    @erasures_end = (Int(id), at)
     return none
   }
 
@@ -52,7 +53,7 @@ fn Catalog.mark_erased(edit self, id: Id, edit marked: Span) {
       }
     }
 
-    next = @next_erased(id, (first + done) * block_size) else break
+    next = @next_erasure(id, (first + done) * block_size) else break
     end = min(next.end.ceil_div(block_size) - first, blocks_per_span)
     for index in done..end { marked.erased[index] = next.covers(first + index) }
     done = end
@@ -60,22 +61,22 @@ fn Catalog.mark_erased(edit self, id: Id, edit marked: Span) {
 }
 
 // From this change on, version 2 refuses the disk, since it would bring the old bytes back.
-pub fn Catalog.put_erased(edit self, id: Id, added: Stretch) {
+pub fn Catalog.put_erasure(edit self, id: Id, added: Stretch) {
   proved require added.start < added.end
   proved require if @is_faithful { @maps.of(id).erased.has_none(added.start - 1, added.end + 1) }
   claim if succeeds {
     identical(@maps, (old @maps).with_map(id, (old @maps).of(id).with_erased(added, true)))
   }
 
-  @store.put(key(:erased, id, u64(added.end).be_bytes()), u64(added.start).le_bytes())
+  @store.put(key(:erasures, id, u64(added.end).be_bytes()), u64(added.start).le_bytes())
   @store.totals.version = 3
-  @unerased_from = none
+  @erasures_end = none
   @maps = proof_only(@maps.with_map(id, @maps.of(id).with_erased(added, true)))
 }
 
-// Makes a stretch longer, which takes no space. The row stays in its leaf, since the key that ends
-// the leaf was once the end of a later stretch, and what's erased stays so while it's inherited.
-pub fn Catalog.widen_erased(edit self, id: Id, was: Stretch, now: Stretch) {
+// Makes an erasure longer, which takes no space. The row stays in its leaf, since the key that ends
+// the leaf was once the end of a later erasure, and what's erased stays so while it's inherited.
+pub fn Catalog.widen_erasure(edit self, id: Id, was: Stretch, now: Stretch) {
   proved require now.start <= was.start and was.end <= now.end
   proved require if @is_faithful {
     erased = @maps.of(id).erased
@@ -89,21 +90,21 @@ pub fn Catalog.widen_erased(edit self, id: Id, was: Stretch, now: Stretch) {
   }
 
   @store.replace(
-    key(:erased, id, u64(was.end).be_bytes()),
-    key(:erased, id, u64(now.end).be_bytes()),
+    key(:erasures, id, u64(was.end).be_bytes()),
+    key(:erasures, id, u64(now.end).be_bytes()),
     u64(now.start).le_bytes(),
   )
 
-  @unerased_from = none
+  @erasures_end = none
   @maps = proof_only(@maps.with_map(id, @maps.of(id).with_erased(now, true)))
 }
 
-pub fn Catalog.remove_erased(edit self, id: Id, removed: Stretch) {
+pub fn Catalog.remove_erasure(edit self, id: Id, removed: Stretch) {
   proved require if @is_faithful { @maps.of(id).erased.has_run(removed) }
   claim if succeeds {
     identical(@maps, (old @maps).with_map(id, (old @maps).of(id).with_erased(removed, false)))
   }
 
-  @store.remove(key(:erased, id, u64(removed.end).be_bytes()))
+  @store.remove(key(:erasures, id, u64(removed.end).be_bytes()))
   @maps = proof_only(@maps.with_map(id, @maps.of(id).with_erased(removed, false)))
 }
