@@ -14,6 +14,7 @@ import ./attribute_table { AttributeTable }
 import ./block_map
 import ./file_data { BlockMaps, FileData }
 import ./node { File, Id, Kind, Node, Row }
+import ./rows
 import ./span { Span, blocks_per_span }
 import ./stretch { Stretch }
 import ./tables { Name, Tables }
@@ -156,7 +157,7 @@ pub fn Catalog.start(old_volume: u64, options: Options) -> Catalog {
   claim if succeeds { result.store.totals.old_volume == old_volume }
 
   var store = Store.new(Totals { old_volume, next_id: Int(node.root) }, options)
-  store.begin(rows: 3)
+  store.begin(rows.to_add_root)
   Catalog {
     store,
     tables: proof_only(Tables {}),
@@ -176,17 +177,17 @@ pub fn Catalog.mount(options: Options) -> Catalog {
   }
 }
 
-pub fn Catalog.has_room(edit self, rows: Size, blocks: Size, adding: Adding) -> Bool {
+pub fn Catalog.has_room(edit self, row_count: Size, blocks: Size, adding: Adding) -> Bool {
   claim if old @store.has_open_change {
     fails and @store.has_open_change
   } else {
     fails or not @store.has_open_change
   }
 
-  @store.has_room(rows, blocks, adding)
+  @store.has_room(row_count, blocks, adding)
 }
 
-pub fn Catalog.begin(edit self, rows: Size, blocks: Size = 0, adding: Adding = :names) {
+pub fn Catalog.begin(edit self, row_count: Size, blocks: Size = 0, adding: Adding = :names) {
   claim @store.has_open_change or (fails and not old @store.has_open_change)
   claim if succeeds { not old @store.has_open_change }
   claim if succeeds and @is_faithful { @is_in_order() }
@@ -194,7 +195,7 @@ pub fn Catalog.begin(edit self, rows: Size, blocks: Size = 0, adding: Adding = :
     blocks + @store.rooms.for_writes < @store.free_for_contents()
   }
 
-  @store.begin(rows, blocks, adding)
+  @store.begin(row_count, blocks, adding)
 }
 
 pub fn Catalog.begin_on_spare(edit self) {

@@ -235,6 +235,6 @@ test "every read gives back what was last put in the tables, across commits and 
     expect catalog.first_link() == plain.links.into_list().min()
     expect catalog.queue()
       == plain.nodes.filter((_, saved) => saved.node.needs_old_volume()).keys().sorted()
-    catalog.begin(rows: 40)
+    catalog.begin(row_count: 40)
   }
 }

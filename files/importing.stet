@@ -13,6 +13,7 @@ import ./catalog { Catalog, Target, id_in, queue_start }
 import ./changes
 import ./file_data
 import ./node { File, Id, Node, Unfinished }
+import ./rows
 import ./source
 
 // A directory that has no more names to come. Only this module can make one, and each function that
@@ -236,7 +237,7 @@ fn import_entry(edit catalog: Catalog, directory: Id, entry: OldEntry) {
   }
 
   known = find_known_file(edit catalog, entry)
-  catalog.begin(rows: 4)
+  catalog.begin(rows.to_import_name)
   spec before = catalog.tables
   target = match known {
     some((id, file)) => reunite(edit catalog, id, file)

@@ -2,7 +2,6 @@
 
 import ../attributes { Attributes, Time }
 import ../problem { Problem }
-import ../storage/store
 import ./catalog { Catalog, Entry, Target }
 import ./changes
 import ./contents
@@ -11,6 +10,7 @@ import ./importing { Finished }
 import ./node { File, Id, Node }
 import ./paths
 import ./reaching { follow, is_deleted, name_at }
+import ./rows
 import ./tables { Name, Tables }
 
 // A name, which may not exist yet, in a directory that may be changed.
@@ -30,7 +30,7 @@ pub fn create(edit catalog: Catalog, names: [[u8]], created: Node, now: Time) ->
   }
 
   place = locate_unused(edit catalog, names)
-  catalog.begin(rows: 3)
+  catalog.begin(rows.to_add_name)
   proof if catalog.is_faithful { changes.create(catalog.tables, place.key(), created) }
   id = add_new(edit catalog, place, created, now)
   catalog.end()
@@ -55,7 +55,7 @@ pub fn create_symlink(edit catalog: Catalog, names: [[u8]], target: [u8], now: T
 
   if not 1 <= target.size <= max_target_size { fail Problem.invalid_target }
   place = locate_unused(edit catalog, names)
-  catalog.begin(rows: 4, blocks: 1, adding: :written_blocks)
+  catalog.begin(rows.to_add_symlink, blocks: 1, adding: :written_blocks)
   created = Node.file(File { is_symlink: true, size: target.size })
   proof if catalog.is_faithful { changes.create(catalog.tables, place.key(), created) }
   spec before = catalog.file_data()
@@ -90,7 +90,7 @@ pub fn link(edit catalog: Catalog, existing: [[u8]], names: [[u8]], now: Time) {
   if target.kind is :directory { fail Problem.is_directory }
   place = locate_unused(edit catalog, names)
   file = catalog.file(target.id)
-  catalog.begin(rows: 3)
+  catalog.begin(rows.to_add_name)
   catalog.touch(place.directory.id, now)
   linked = File { ..file, names: file.names + 1 }
   proof if catalog.is_faithful { changes.link(catalog.tables, place.key(), target.id, linked) }
@@ -241,7 +241,7 @@ pub fn rename(edit catalog: Catalog, old_names: [[u8]], new_names: [[u8]], now: 
     refuse_unless_empty(edit catalog, target)
   }
 
-  catalog.begin(rows: 1 + store.rows_per_removal)
+  catalog.begin(rows.to_rename)
   catalog.touch(source.directory.id, now)
   catalog.touch(destination.directory.id, now)
   proof if catalog.is_faithful {

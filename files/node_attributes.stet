@@ -22,7 +22,7 @@ pub fn Catalog.has_room_for_attributes(edit self, id: Id) -> Bool {
   claim if succeeds { @store.has_open_change == old @store.has_open_change }
   claim if old @store.has_open_change { @store.has_open_change }
 
-  @row(id).attributes is not none or @has_room(rows: 1, blocks: 0, adding: :names)
+  @row(id).attributes is not none or @has_room(rows.to_add_attributes, blocks: 0, adding: :names)
 }
 
 pub fn Catalog.save_attributes(edit self, id: Id, changed: Attributes) {

@@ -12,6 +12,7 @@ import ./importing
 import ./inheriting
 import ./naming
 import ./node { File, Id }
+import ./rows
 import ./span { blocks_per_span }
 import ./stretch
 
@@ -93,7 +94,7 @@ fn Walk.copy_run(edit self, edit catalog: Catalog, id: Id, before: File) {
   edit run = @buffer[..(end - start) * block_size]
   _ = blocks.fetch(edit catalog, id, file, span, start, edit run)
 
-  catalog.begin(rows: 3, blocks: end - start, adding: :copied_blocks)
+  catalog.begin(rows.to_copy_blocks, blocks: end - start, adding: :copied_blocks)
   spec loaded = span
   blocks.adopt(edit catalog, edit file, edit span, start, run)
   file.walked = span.first_block() + end

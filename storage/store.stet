@@ -13,9 +13,10 @@ import ./space { Space }
 import ./superblock { Superblock, Totals }
 import ./tree { Found, Tree }
 
-// The most paths through the tree that a removal changes. A run of neighboring rows counts as two,
-// since each page in between is freed before the next is touched. Deleting a file that has
-// erasures takes all eight.
+// The most paths through the tree that a removal changes. Deleting a file takes all eight: its
+// name, its directory's node, its own node, its place in the queue, and two each for its spans and
+// its erasures. A run of neighboring rows counts as two, since each page in between is freed before
+// the next is touched.
 pub const rows_per_removal = 8
 
 pub data Options {
@@ -169,7 +170,8 @@ pub spec fn Store.free_for_contents(self) -> Int {
 }
 
 // Says whether a change of this many rows and blocks fits, and still leaves the spare, and the
-// rooms that it may not use. The extra levels allow for the tree growing meanwhile.
+// rooms that it may not use. A row may copy and split a page at each level, and add a root. The
+// extra levels allow for the tree growing meanwhile.
 pub fn Store.has_room(edit self, rows: Size, blocks: Size = 0, adding: Adding = :names) -> Bool {
   pages = rows * (2 * @tree.height + 3)
   @make_room(blocks + pages + spare_for(@tree.height + 2) + @kept_from(adding))
