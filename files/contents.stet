@@ -277,9 +277,12 @@ pub fn resize(edit catalog: Catalog, id: Id, edit file: File, size: Size, now: T
     none
   }
 
-  sets_time = size != file.size and catalog.has_room_for_attributes(id)
-  catalog.begin_on_spare()
-  if sets_time { catalog.touch(id, now) }
+  if size == file.size {
+    catalog.begin_on_spare()
+  } else {
+    catalog.begin_on_spare_and_touch(id, now)
+  }
+
   if last_block is some(bytes) {
     put_blocks(edit catalog, id, edit file, size / block_size, bytes)
   }
@@ -348,9 +351,7 @@ pub fn erase(edit catalog: Catalog, id: Id, edit file: File, at: Size, length: S
     inherits_later and not joins_erasure and needs_erasure(edit catalog, id, file, erased)
   if adds_erasure and not can_afford_erasure(edit catalog, id, erased) { fail Problem.no_space }
 
-  sets_time = catalog.has_room_for_attributes(id)
-  catalog.begin_on_spare()
-  if sets_time { catalog.touch(id, now) }
+  catalog.begin_on_spare_and_touch(id, now)
   if joins_erasure or adds_erasure { inheriting.stop_within(edit catalog, id, edit file, erased) }
   if not inherits_later { inheriting.stop_from(edit catalog, id, edit file, at) }
   spec stopped = catalog.maps.of(id)

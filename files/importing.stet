@@ -114,9 +114,7 @@ pub fn abandon(edit catalog: Catalog, id: Id, now: Time) -> Finished {
   claim if succeeds and catalog.is_settled() { not catalog.tables.is_unfinished(id) }
 
   if catalog.node(id).needs_old_volume() {
-    sets_time = catalog.has_room_for_attributes(id)
-    catalog.begin_on_spare()
-    if sets_time { catalog.touch(id, now) }
+    catalog.begin_on_spare_and_touch(id, now)
     proof if catalog.is_faithful { changes.advance_directory(catalog.tables, id, none) }
     catalog.save_node(id, :directory(none))
     catalog.end()

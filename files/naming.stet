@@ -343,9 +343,7 @@ fn unlink(edit catalog: Catalog, place: Place, target: Target, now: Time) {
     }
   }
 
-  sets_time = catalog.has_room_for_attributes(place.directory.id)
-  catalog.begin_on_spare()
-  if sets_time { catalog.touch(place.directory.id, now) }
+  catalog.begin_on_spare_and_touch(place.directory.id, now)
   proof if catalog.is_faithful { changes.remove_name(catalog.tables, place.key(), target) }
   catalog.remove_name(place.directory.id, place.name)
   release(edit catalog, target)

@@ -47,3 +47,11 @@ pub fn Catalog.touch(edit self, id: Id, now: Time) {
   was = row.attributes else node.version_1_attributes(row.node.kind())
   if was.modified != now { @save_attributes(id, Attributes { ..was, modified: now }) }
 }
+
+// Begins a change on the spare, and sets a node's time in it. If the node is from version 1, and
+// the disk is too full to lengthen its row, the change goes ahead without the time.
+pub fn Catalog.begin_on_spare_and_touch(edit self, id: Id, now: Time) {
+  has_room = @has_room_for_attributes(id)
+  @begin_on_spare()
+  if has_room { @touch(id, now) }
+}
