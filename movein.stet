@@ -132,7 +132,7 @@ pub fn Volume.take_over(options: Options = Options {}) -> Volume fails Problem
 // Goes on with the volume that's on the disk, as it was at its last sync.
 pub fn Volume.mount(options: Options = Options {}) -> Volume fails Problem uses Device {
   var mounted = Catalog.mount(options)
-  if mounted.store.totals.version == 1 { importing.upgrade(edit mounted) }
+  if mounted.store.totals.version is :before_attributes { importing.upgrade(edit mounted) }
   Volume.of(mounted)
 }
 

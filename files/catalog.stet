@@ -217,7 +217,7 @@ pub fn Catalog.commit(edit self) { @store.commit() }
 // From this commit on, version 1 refuses the disk.
 pub fn Catalog.leave_version_1(edit self) {
   @begin_on_spare()
-  @store.totals.version = 2
+  @store.totals.version = :before_erasures
   @end()
   @commit()
 }

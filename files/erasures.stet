@@ -26,7 +26,7 @@ pub fn Catalog.next_erasure(edit self, id: Id, at: Size) -> Stretch? {
 // Most disks never have an erasure, and are spared the search. So is a file past the last one that
 // has, for which the tree would have to start from its root each time.
 fn Catalog.seek_erasure(edit self, id: Id, at: Size) -> Found? {
-  if @store.totals.version < 3 { return none }
+  if @store.totals.version is not :with_erasures { return none }
   if @erasures_end is some(first) and (Int(id), at) >= first { return none }
   start = key(:erasures, id, u64(at).be_bytes())
   found = @store.seek(start, skips_equal: true) else {
@@ -69,7 +69,7 @@ pub fn Catalog.put_erasure(edit self, id: Id, added: Stretch) {
   }
 
   @store.put(key(:erasures, id, u64(added.end).be_bytes()), u64(added.start).le_bytes())
-  @store.totals.version = 3
+  @store.totals.version = :with_erasures
   @erasures_end = none
   @maps = proof_only(@maps.with_map(id, @maps.of(id).with_erased(added, true)))
 }

@@ -27,7 +27,7 @@ fn Store.version(edit self) -> Int {
     read_blocks([Pointer.decode(@tree.value(found))], edit bytes)
   }
 
-  expect Totals { ..@totals, version: 2 }
+  expect Totals { ..@totals, version: :before_erasures }
     == Totals { old_volume: 7, next_id: bytes[0], blocks_left: 1 << 70 }
   bytes[0]
 }
@@ -186,7 +186,7 @@ test "a disk is only taken for blank if a first commit could have left it so" (v
   } else if harms.has(:unharmed) {
     expect new_store() fails :disk_in_use
     expect mounted_version() == 0
-    expect Store.mount(Options {}).totals.version == written - '0'
+    expect Store.mount(Options {}).totals.version.digit == written
   } else {
     expect new_store() fails :damaged
     expect Store.mount(Options {}) fails :damaged

@@ -12,8 +12,14 @@ const format_name = "move-in"
 const version_at = format_name.size
 const checksum_at = block_size - 4
 
-// Version 2 added attributes and symbolic links, and version 3 added erasures.
-pub type Version = u8 where 1 <= it <= 3
+// The versions of the format. The second added attributes and symbolic links, and a disk reaches it
+// at its first mount. It only reaches the third with its first erasure, so that until then the
+// earlier code can still mount it.
+pub table Version   | digit: u8 {
+  before_attributes | '1'
+  before_erasures   | '2'
+  with_erasures     | '3'
+}
 
 // What the file system keeps beside its rows.
 pub data Totals {
@@ -23,8 +29,7 @@ pub data Totals {
   directories_left: Size = 0,
   files_left: Size = 0,
   blocks_left: i128 = 0,
-  // A disk leaves version 1 at its first mount, and version 2 at its first erasure.
-  version: Version = 2,
+  version: Version = :before_erasures,
 }
 
 pub data Superblock {
@@ -43,7 +48,7 @@ pub fn Superblock.encode(self) -> List<u8> {
 
   var bytes = List.filled(block_size, u8(0))
   bytes[..version_at].copy_from(format_name)
-  bytes[version_at] = '0' + @totals.version
+  bytes[version_at] = @totals.version.digit
   bytes.store_le64(8, u64(@generation))
   bytes.store_le64(16, u64(@block_count))
   bytes.store_le64(24, u64(@height))
@@ -85,23 +90,24 @@ pub fn find() -> Newest? {
   // A block that can't be read may hold anything.
   if readable.size < 2 { fail Problem.device_failed }
   for bytes in both.chunks(block_size) {
-    if bytes.starts_with(format_name) and not has_known_version(bytes) {
+    if bytes.starts_with(format_name) and known_version(bytes) is none {
       fail Problem.other_version
     }
   }
 
   // A first commit that's cut short may tear block 0, but only writes block 1 once that's whole.
-  if has_known_version(both[block_size..]) { fail Problem.damaged }
+  if known_version(both[block_size..]) is not none { fail Problem.damaged }
   none
 }
 
 // Each version only adds kinds of row, so a disk from an earlier one is read as it is.
-fn has_known_version(bytes: [u8]) -> Bool {
-  bytes.starts_with(format_name) and bytes[version_at] is '1' | '2' | '3'
+fn known_version(bytes: [u8]) -> Version? {
+  if not bytes.starts_with(format_name) { return none }
+  Version.all.first_where(version => version.digit == bytes[version_at])
 }
 
 fn decode(bytes: [u8]) -> Superblock? {
-  if not has_known_version(bytes) { return none }
+  version = try known_version(bytes)
   if bytes.load_le32(checksum_at) != crc.crc32c(0, bytes[..checksum_at]) { return none }
   Superblock {
     generation: try size_at(bytes, 8),
@@ -115,7 +121,7 @@ fn decode(bytes: [u8]) -> Superblock? {
       directories_left: try size_at(bytes, 72),
       files_left: try size_at(bytes, 80),
       blocks_left: (i128(try size_at(bytes, 96)) << 64) + bytes.load_le64(88),
-      version: bytes[version_at] - '0',
+      version,
     },
   }
 }
