@@ -8,7 +8,7 @@ import ../old_volume { OldEntry }
 import ../storage/page { Key, max_tail_size }
 import ../storage/pager { Pointer }
 import ../storage/store { Adding, Options, Store }
-import ../storage/superblock { Totals }
+import ../storage/superblock { Totals, Version }
 import ../storage/tree { Found }
 import ./attribute_table { AttributeTable }
 import ./block_map
@@ -60,8 +60,8 @@ pub data Entry { name: List<u8>, target: Target }
 
 pub type Catalog {
   pub readonly store: Store,
-  // No file from this one on has an erasure, except before this offset in the first.
-  erasures_end: (Int, Size)? = none,
+  // If it's known, a file's id and an offset in it, past which the table of erasures has no row.
+  erasures_end: (Int, Size)?,
   // What has been put in the tables. Every read is compared with this, and `is_faithful` says that
   // they've all agreed. That the store gives back what was put in it is only tested, so that's the
   // condition of each claim about the tables.
@@ -159,6 +159,7 @@ pub fn Catalog.start(old_volume: u64, options: Options) -> Catalog {
   var store = Store.new(Totals { old_volume, next_id: Int(node.root) }, options)
   store.begin(rows.to_add_root)
   Catalog {
+    erasures_end: known_erasures_end(store.totals.version),
     store,
     tables: proof_only(Tables {}),
     maps: proof_only(BlockMaps {}),
@@ -169,8 +170,10 @@ pub fn Catalog.start(old_volume: u64, options: Options) -> Catalog {
 // A proof can't name what's on the disk. But `tables` has no effect on a run, and each call's
 // claims are proved for any value of it, so they also hold for the tables that were last committed.
 pub fn Catalog.mount(options: Options) -> Catalog {
+  store = Store.mount(options)
   Catalog {
-    store: Store.mount(options),
+    erasures_end: known_erasures_end(store.totals.version),
+    store,
     tables: proof_only(Tables {}),
     maps: proof_only(BlockMaps {}),
     is_faithful: proof_only(false),
@@ -433,8 +436,12 @@ pub fn Catalog.remove_name(edit self, directory: Id, name: [u8]) {
 
 // Returns the first row from this key on, if it has the same table and id.
 fn Catalog.seek(edit self, start: Key, skips_equal: Bool = false) -> Found? {
-  found = try @store.seek(start, skips_equal)
-  if @store.tree.key(found).head == start.head { found } else { none }
+  found = @store.seek(start, skips_equal)
+  @if_same_head(found, start)
+}
+
+fn Catalog.if_same_head(self, found: Found?, start: Key) -> Found? {
+  if @store.tree.key(try found).head == start.head { found } else { none }
 }
 
 // The lowest bit is set for a directory, and the highest for a symbolic link.

@@ -23,18 +23,20 @@ pub fn Catalog.next_erasure(edit self, id: Id, at: Size) -> Stretch? {
   found
 }
 
-// Most disks never have an erasure, and are spared the search. So is a file past the last one that
-// has, for which the tree would have to start from its root each time.
+// A search past the table's last row would start from the tree's root each time, so the catalog
+// remembers where one has found the end.
 fn Catalog.seek_erasure(edit self, id: Id, at: Size) -> Found? {
-  if @store.totals.version is not :with_erasures { return none }
-  if @erasures_end is some(first) and (Int(id), at) >= first { return none }
+  place = (Int(id), at)
+  if @erasures_end is some(end) and place >= end { return none }
   start = key(:erasures, id, u64(at).be_bytes())
-  found = @store.seek(start, skips_equal: true) else {
-    @erasures_end = (Int(id), at)
-    return none
-  }
+  found = @store.seek(start, skips_equal: true)
+  if found is none { @erasures_end = place }
+  @if_same_head(found, start)
+}
 
-  if @store.tree.key(found).head == start.head { found } else { none }
+// Most disks never get an erasure, and their version shows that with no search.
+fn known_erasures_end(version: Version) -> (Int, Size)? {
+  if version is :with_erasures { none } else { (0, 0) }
 }
 
 // Marks the span's blocks that are wholly erased. It searches at most once for each.
