@@ -223,15 +223,18 @@ proof fn move_counts(before: Tables, source: Name, destination: Name, moved: Tar
   claim after.has_names_in_order() and after.adds_no_names(before, destination)
 }
 
+// They differ only in their contents.
+pub spec fn is_same_file(was: File, now: File) -> Bool {
+  now.names == was.names
+    and now.undiscovered_names == was.undiscovered_names
+    and now.old_id == was.old_id
+    and now.is_symlink == was.is_symlink
+}
+
 pub proof fn change_file(before: Tables, id: Id, file: File) {
   spec after = before.with_node(id, :file(file))
 
-  require before.is_in_order(),
-    before.file(id) is some(was)
-      and file.names == was.names
-      and file.undiscovered_names == was.undiscovered_names
-      and file.old_id == was.old_id
-      and file.is_symlink == was.is_symlink
+  require before.is_in_order(), before.file(id) is some(was) and is_same_file(was, file)
 
   claim after.is_in_order() and after.keeps_names(before)
 }

@@ -7,7 +7,7 @@ import ../storage/store
 import ./block_map { blocks_in }
 import ./blocks
 import ./catalog { Catalog }
-import ./changes
+import ./file_change { Touched }
 import ./file_data
 import ./inheriting
 import ./node { File, Id }
@@ -98,13 +98,7 @@ pub fn write(edit catalog: Catalog, id: Id, edit file: File, at: Size, data: [u8
   put_blocks(edit catalog, id, edit file, middle_start / block_size, middle)
   if tail is some(bytes) { put_blocks(edit catalog, id, edit file, last, bytes) }
   file.size = max(file.size, end)
-  drop_written_zeros(edit catalog, id, edit file, at, data)
-  proof if catalog.is_faithful { changes.change_file(catalog.tables, id, file) }
-  catalog.save_node(id, :file(file))
-  proof if catalog.is_faithful {
-    file_data.change_one((old catalog).file_data(), catalog.file_data(), id, id)
-  }
-
+  file_change.save(edit catalog, id, edit file, :written(at, data), proof_only(old catalog.maps))
   catalog.touch(id, now)
   catalog.end()
 }
@@ -180,30 +174,6 @@ fn put_blocks(edit catalog: Catalog, id: Id, edit file: File, first: Size, data:
   }
 }
 
-// Drops the row of each span that writing this data has left with nothing but zeros.
-fn drop_written_zeros(edit catalog: Catalog, id: Id, edit file: File, at: Size, data: [u8]) {
-  spec was = (old catalog.maps).of(id)
-
-  proved require if catalog.is_faithful { file_data.describes(file, catalog.maps.of(id)) }
-  claim if catalog.is_faithful { old catalog.is_faithful }
-  claim if succeeds and catalog.is_faithful {
-    catalog.maps.change_only(old catalog.maps, id)
-      and file_data.reads_the_same(old file, was, file, catalog.maps.of(id))
-  }
-
-  for number in at / span_size..(at + data.size).ceil_div(span_size) {
-    invariant if catalog.is_faithful {
-      old catalog.is_faithful
-        and catalog.maps.change_only(old catalog.maps, id)
-        and file_data.reads_the_same(old file, was, file, catalog.maps.of(id))
-    }
-
-    // One byte is enough to rule out most spans, and spares them a search.
-    if data[max(number * span_size - at, 0)] != 0 { continue }
-    inheriting.drop_if_zeros(edit catalog, id, edit file, catalog.span(id, number))
-  }
-}
-
 // Reads blocks of one span, and keeps those that came from the old volume. If there's no room for
 // them the read still works, and they stay where they are.
 fn pull(edit catalog: Catalog, id: Id, edit file: File, block: Size, edit into: [u8]) {
@@ -234,13 +204,7 @@ fn pull(edit catalog: Catalog, id: Id, edit file: File, block: Size, edit into: 
   }
 
   catalog.save_span(id, span)
-  inheriting.drop_if_zeros(edit catalog, id, edit file, span)
-  proof if catalog.is_faithful { changes.change_file(catalog.tables, id, file) }
-  catalog.save_node(id, :file(file))
-  proof if catalog.is_faithful {
-    file_data.change_one((old catalog).file_data(), catalog.file_data(), id, none)
-  }
-
+  file_change.save(edit catalog, id, edit file, :copied(span), proof_only(old catalog.maps))
   catalog.end()
 }
 
@@ -288,17 +252,14 @@ pub fn resize(edit catalog: Catalog, id: Id, edit file: File, size: Size, now: T
   }
 
   if is_cut { drop_from(edit catalog, id, edit file, size) }
+  touched: Touched = if is_cut {
+    :cleared(Stretch { start: size, end: file.size })
+  } else {
+    :no_blocks
+  }
+
   file.size = size
-  if is_cut {
-    inheriting.drop_if_zeros(edit catalog, id, edit file, catalog.span(id, size / span_size))
-  }
-
-  proof if catalog.is_faithful { changes.change_file(catalog.tables, id, file) }
-  catalog.save_node(id, :file(file))
-  proof if catalog.is_faithful {
-    file_data.change_one((old catalog).file_data(), catalog.file_data(), id, id)
-  }
-
+  file_change.save(edit catalog, id, edit file, touched, proof_only(old catalog.maps))
   catalog.end()
 }
 
@@ -378,19 +339,7 @@ pub fn erase(edit catalog: Catalog, id: Id, edit file: File, at: Size, length: S
     }
   }
 
-  // The spans in between have no rows left, and may be too many to look at.
-  (first, last) = (at / span_size, (end - 1) / span_size)
-  inheriting.drop_if_zeros(edit catalog, id, edit file, catalog.span(id, first))
-  if last > first {
-    inheriting.drop_if_zeros(edit catalog, id, edit file, catalog.span(id, last))
-  }
-
-  proof if catalog.is_faithful { changes.change_file(catalog.tables, id, file) }
-  catalog.save_node(id, :file(file))
-  proof if catalog.is_faithful {
-    file_data.change_one((old catalog).file_data(), catalog.file_data(), id, id)
-  }
-
+  file_change.save(edit catalog, id, edit file, :cleared(erased), proof_only(old catalog.maps))
   catalog.end()
 }
 

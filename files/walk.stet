@@ -7,9 +7,9 @@ import ./block_map
 import ./blocks
 import ./catalog { Catalog, id_in, queue_start }
 import ./changes
+import ./file_change
 import ./file_data
 import ./importing
-import ./inheriting
 import ./naming
 import ./node { File, Id }
 import ./rows
@@ -79,12 +79,7 @@ fn Walk.copy_run(edit self, edit catalog: Catalog, id: Id, before: File) {
       next
     }
 
-    proof if catalog.is_faithful { changes.change_file(catalog.tables, id, file) }
-    catalog.save_node(id, :file(file))
-    proof if catalog.is_faithful {
-      file_data.change_one((old catalog).file_data(), catalog.file_data(), id, none)
-    }
-
+    file_change.save(edit catalog, id, edit file, :no_blocks, proof_only(old catalog.maps))
     catalog.end()
     return
   }
@@ -103,13 +98,7 @@ fn Walk.copy_run(edit self, edit catalog: Catalog, id: Id, before: File) {
   }
 
   catalog.save_span(id, span)
-  inheriting.drop_if_zeros(edit catalog, id, edit file, span)
-  proof if catalog.is_faithful { changes.change_file(catalog.tables, id, file) }
-  catalog.save_node(id, :file(file))
-  proof if catalog.is_faithful {
-    file_data.change_one((old catalog).file_data(), catalog.file_data(), id, none)
-  }
-
+  file_change.save(edit catalog, id, edit file, :copied(span), proof_only(old catalog.maps))
   catalog.end()
 }
 
