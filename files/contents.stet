@@ -12,7 +12,7 @@ import ./file_data
 import ./inheriting
 import ./node { File, Id }
 import ./rows
-import ./span { Slot, blocks_per_span, span_size }
+import ./span { Slot, Span, blocks_per_span, span_size }
 import ./stretch { Stretch }
 
 type Block = [u8; block_size]
@@ -187,20 +187,37 @@ fn pull(edit catalog: Catalog, id: Id, edit file: File, block: Size, edit into: 
   if not blocks.fetch(edit catalog, id, file, span, first, edit into) { return }
   count = into.size / block_size
   if not catalog.has_room(rows.to_copy_blocks, blocks: count, adding: :copied_blocks) { return }
+  keep_fetched(edit catalog, id, edit file, edit span, first, into, file.walked)
+}
 
-  catalog.begin(rows.to_copy_blocks, blocks: count, adding: :copied_blocks)
-  spec loaded = span
-  blocks.adopt(edit catalog, edit file, edit span, first, into)
+// Stores the blocks that `blocks.fetch` has just read from the old volume, as one change. `walked`
+// is how far the walk has then got in the file.
+pub fn keep_fetched(
+  edit catalog: Catalog,
+  id: Id,
+  edit file: File,
+  edit span: Span,
+  first: Int,
+  fetched: [u8],
+  walked: Size,
+) {
+  spec end = first + fetched.size / block_size
+
+  require 0 <= first, first + fetched.size / block_size <= blocks_per_span
+  proved require if catalog.is_settled() {
+    catalog.has_in_use(id, file) and catalog.maps.of(id).holds(span)
+  }
+
+  proved require file_data.may_walk_to(file, span, first, first + fetched.size / block_size, walked)
+  claim fails or catalog.has_ended_its_changes(old catalog)
+  claim catalog.has_only_migrated(old catalog)
+  claim if succeeds and catalog.is_settled() { catalog.has_in_use(id, file) }
+
+  catalog.begin(rows.to_copy_blocks, blocks: fetched.size / block_size, adding: :copied_blocks)
+  blocks.adopt(edit catalog, edit file, edit span, first, fetched)
+  file.walked = walked
   proof if catalog.is_faithful {
-    file_data.pull_across(
-      catalog.maps.of(id),
-      old file,
-      file,
-      loaded,
-      span,
-      first,
-      first + into.size / block_size,
-    )
+    file_data.pull_across(catalog.maps.of(id), old file, file, old span, span, first, end)
   }
 
   catalog.save_span(id, span)

@@ -158,6 +158,19 @@ pub proof fn change_one(before: FileData, after: FileData, id: Id, changed: Id?)
   }
 }
 
+// The walk stays where it is, or moves to the end of these blocks and passes no other that's old.
+pub spec fn may_walk_to(file: File, span: Span, start: Int, end: Int, walked: Int) -> Bool {
+  require start <= blocks_per_span
+
+  first = span.first_block()
+  walked == file.walked
+    or (walked == first + end
+      and first <= file.walked
+      and every index in file.walked - first..start {
+        not block_map.is_old(span, file.inherited, index)
+      })
+}
+
 // Blocks of one span come across from the old volume, and the walk may move on to their end.
 pub proof fn pull_across(
   map: BlockMap,
@@ -169,7 +182,6 @@ pub proof fn pull_across(
   end: Int,
 ) {
   spec filled = map.with_span(after)
-  spec first = before.first_block()
 
   require describes(was, map), map.holds(before), 0 <= start <= end <= blocks_per_span
   require block_map.adopts(before, after, was.inherited),
@@ -178,12 +190,7 @@ pub proof fn pull_across(
     == was.missing_blocks - block_map.old_blocks(before, was.inherited, start, end)
   require now.size == was.size, now.inherited == was.inherited, now.old_id == was.old_id
   require now.is_symlink == was.is_symlink
-  require now.walked == was.walked
-    or (now.walked == first + end
-      and first <= was.walked
-      and every index in was.walked - first..start {
-        not block_map.is_old(before, was.inherited, index)
-      })
+  require may_walk_to(was, before, start, end, now.walked)
 
   claim describes(now, filled)
   claim never_goes_back(was, map, now, filled) and only_migrates(was, map, now, filled)

@@ -7,13 +7,13 @@ import ./block_map
 import ./blocks
 import ./catalog { Catalog, id_in, queue_start }
 import ./changes
+import ./contents
 import ./file_change
 import ./file_data
 import ./importing
 import ./naming
 import ./node { File, Id }
-import ./rows
-import ./span { blocks_per_span }
+import ./span { Span, blocks_per_span }
 import ./stretch
 
 pub type Walk { position: Int = queue_start, buffer: List<u8> = [] }
@@ -39,7 +39,7 @@ pub fn Walk.step(edit self, edit catalog: Catalog) -> Bool {
   // If this one fails, the others get their turn before it's tried again.
   @position = head + 1
   match catalog.node(id) {
-    :file(file) => @copy_run(edit catalog, id, file)
+    :file(file) => @advance_file(edit catalog, id, file)
     :directory(some(unfinished)) => importing.import_page(edit catalog, id, unfinished)
     :directory(none) => panic("a finished directory is in the queue")
   }
@@ -49,56 +49,62 @@ pub fn Walk.step(edit self, edit catalog: Catalog) -> Bool {
 }
 
 // Copies the next run of missing blocks, looking no further than the end of one span.
-fn Walk.copy_run(edit self, edit catalog: Catalog, id: Id, before: File) {
+fn Walk.advance_file(edit self, edit catalog: Catalog, id: Id, before: File) {
   proved require if catalog.is_settled() { catalog.has_in_use(id, before) }
   claim fails or catalog.has_ended_its_changes(old catalog)
   claim catalog.has_only_migrated(old catalog)
 
   var file = before, span = catalog.span(id, before.walked / blocks_per_span)
-  var start = file.walked % blocks_per_span
-  while start < blocks_per_span and blocks.origin(file, span, start) is not :old_volume {
-    invariant every index in before.walked % blocks_per_span..start {
-      not block_map.is_old(span, file.inherited, index)
-    }
-
-    start += 1
-  }
-
-  if start == blocks_per_span {
-    // An erasure may be far too long to pass a span at a time.
-    next = span.first_block() + blocks_per_span
-    erasure = catalog.next_erasure(id, next * block_size)
-    proof if catalog.is_faithful {
-      stretch.blocks_up_to(catalog.maps.of(id).erased, next, erasure)
-    }
-
-    catalog.begin_on_spare()
-    file.walked = if erasure is some(found) and found.covers(next) {
-      found.end / block_size
-    } else {
-      next
-    }
-
-    file_change.save(edit catalog, id, edit file, :no_blocks, proof_only(old catalog.maps))
-    catalog.end()
-    return
-  }
-
+  start = next_old_block(file, span) else return skip_span(edit catalog, id, edit file, span)
   end = blocks.end_of_run(file, span, start, blocks_per_span)
   @buffer.grow_to((end - start) * block_size, 0)
   edit run = @buffer[..(end - start) * block_size]
   _ = blocks.fetch(edit catalog, id, file, span, start, edit run)
+  walked = span.first_block() + end
+  contents.keep_fetched(edit catalog, id, edit file, edit span, start, run, walked)
+}
 
-  catalog.begin(rows.to_copy_blocks, blocks: end - start, adding: :copied_blocks)
-  spec loaded = span
-  blocks.adopt(edit catalog, edit file, edit span, start, run)
-  file.walked = span.first_block() + end
-  proof if catalog.is_faithful {
-    file_data.pull_across(catalog.maps.of(id), before, file, loaded, span, start, end)
+// Returns the index of the first block that's on the old volume, from where the walk is in its
+// span.
+fn next_old_block(file: File, span: Span) -> Int? {
+  claim if result is some(found) { file.walked % blocks_per_span <= found < blocks_per_span }
+  claim if result is some(found) { block_map.is_old(span, file.inherited, found) }
+  claim every index in file.walked % blocks_per_span..(result else blocks_per_span) {
+    not block_map.is_old(span, file.inherited, index)
   }
 
-  catalog.save_span(id, span)
-  file_change.save(edit catalog, id, edit file, :copied(span), proof_only(old catalog.maps))
+  for index in file.walked % blocks_per_span..blocks_per_span {
+    if blocks.origin(file, span, index) is :old_volume { return index }
+  }
+
+  none
+}
+
+// Moves the walk past a span that has nothing left to copy.
+fn skip_span(edit catalog: Catalog, id: Id, edit file: File, span: Span) {
+  proved require span.number == file.walked / blocks_per_span and next_old_block(file, span) is none
+  proved require if catalog.is_settled() {
+    catalog.has_in_use(id, file) and catalog.maps.of(id).holds(span)
+  }
+
+  claim fails or catalog.has_ended_its_changes(old catalog)
+  claim catalog.has_only_migrated(old catalog)
+
+  // An erasure may be far too long to pass a span at a time.
+  next = span.first_block() + blocks_per_span
+  erasure = catalog.next_erasure(id, next * block_size)
+  proof if catalog.is_faithful {
+    stretch.blocks_up_to(catalog.maps.of(id).erased, next, erasure)
+  }
+
+  catalog.begin_on_spare()
+  file.walked = if erasure is some(found) and found.covers(next) {
+    found.end / block_size
+  } else {
+    next
+  }
+
+  file_change.save(edit catalog, id, edit file, :no_blocks, proof_only(old catalog.maps))
   catalog.end()
 }
 
