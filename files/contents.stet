@@ -12,7 +12,7 @@ import ./file_data
 import ./inheriting
 import ./node { File, Id }
 import ./rows
-import ./span { Slot, Span, blocks_per_span, span_size }
+import ./span { Slot, Span, blocks_per_span, slot_index_at, span_number_at, span_size }
 import ./stretch { Stretch }
 
 type Block = [u8; block_size]
@@ -83,19 +83,17 @@ pub fn write(edit catalog: Catalog, id: Id, edit file: File, at: Size, data: [u8
   if data.is_empty() { return }
   end = Size.of(at + data.size) else fail Problem.too_large
 
-  // The data is a part of a block, then whole blocks, and then a part, any of which may be empty.
-  middle_start = min(at.round_up(block_size), end)
-  middle_end = max(end - end % block_size, middle_start)
-  head = patched_block(edit catalog, id, file, at, data[..middle_start - at])
-  tail = patched_block(edit catalog, id, file, middle_end, data[middle_end - at..])
+  parts = Stretch { start: at, end }.split_at_blocks()
+  head = patched_block(edit catalog, id, file, at, data[..parts.head.end - at])
+  tail = patched_block(edit catalog, id, file, parts.tail.start, data[parts.tail.start - at..])
 
   first = at / block_size
   last = (end - 1) / block_size
-  spans = last / blocks_per_span - first / blocks_per_span + 1
+  spans = span_number_at(end - 1) - span_number_at(at) + 1
   catalog.begin(rows.to_write(spans), blocks: last - first + 1, adding: :written_blocks)
-  middle = data[middle_start - at..middle_end - at]
+  middle = data[parts.middle.start - at..parts.middle.end - at]
   if head is some(bytes) { put_blocks(edit catalog, id, edit file, first, bytes) }
-  put_blocks(edit catalog, id, edit file, middle_start / block_size, middle)
+  put_blocks(edit catalog, id, edit file, parts.middle.start / block_size, middle)
   if tail is some(bytes) { put_blocks(edit catalog, id, edit file, last, bytes) }
   file.size = max(file.size, end)
   file_change.save(edit catalog, id, edit file, :written(at, data), proof_only(old catalog.maps))
@@ -128,8 +126,8 @@ fn patched_block(edit catalog: Catalog, id: Id, file: File, at: Size, part: [u8]
   start = at - offset
   var bytes = [u8(0); block_size]
   if start < file.size and (offset > 0 or at + part.size < file.size) {
-    span = catalog.span(id, start / block_size / blocks_per_span)
-    _ = blocks.fetch(edit catalog, id, file, span, start / block_size % blocks_per_span, edit bytes)
+    span = catalog.span(id, span_number_at(start))
+    _ = blocks.fetch(edit catalog, id, file, span, slot_index_at(start), edit bytes)
   }
 
   bytes[offset..offset + part.size].copy_from(part)
@@ -315,13 +313,11 @@ pub fn erase(edit catalog: Catalog, id: Id, edit file: File, at: Size, length: S
   end = min(at + length, file.size)
   if end <= at { return }
 
-  // As in a write, there's a part of a block, then whole blocks, and then a part.
-  middle_start = min(at.round_up(block_size), end)
-  middle_end = max(end - end % block_size, middle_start)
-  head = cleared_block(edit catalog, id, at, middle_start)
-  tail = cleared_block(edit catalog, id, middle_end, end)
-
   erased = Stretch { start: at, end }
+  parts = erased.split_at_blocks()
+  head = cleared_block(edit catalog, id, parts.head.start, parts.head.end)
+  tail = cleared_block(edit catalog, id, parts.tail.start, parts.tail.end)
+
   proof block_map.count_missing(catalog.maps.of(id), file)
   inherits_later = file.may_inherit_from(end)
   joins_erasure = inherits_later and inheriting.touches_erasure(edit catalog, id, erased)
@@ -382,7 +378,7 @@ fn can_afford_erasure(edit catalog: Catalog, id: Id, erased: Stretch) -> Bool {
   claim if catalog.is_faithful { old catalog.is_faithful }
 
   var short: Int = catalog.store.blocks_short_of_row()
-  var number = erased.start / block_size / blocks_per_span
+  var number = span_number_at(erased.start)
   while short > 0 {
     span = catalog.next_span(id, number) else return false
     if span.first_block() >= erased.end / block_size { return false }
@@ -410,8 +406,8 @@ fn cleared_block(edit catalog: Catalog, id: Id, start: Size, end: Size) -> Block
   }
 
   if start == end { return none }
-  span = catalog.span(id, start / block_size / blocks_per_span)
-  :stored(pointer) = span.slots[start / block_size % blocks_per_span] else return none
+  span = catalog.span(id, span_number_at(start))
+  :stored(pointer) = span.slots[slot_index_at(start)] else return none
 
   var bytes = [u8(0); block_size]
   store.read_blocks([pointer], edit bytes)

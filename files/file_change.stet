@@ -5,7 +5,7 @@ import ./changes
 import ./file_data { BlockMaps, FileData, describes, never_goes_back, reads_the_same }
 import ./inheriting
 import ./node { File, Id }
-import ./span { Span, span_size }
+import ./span { Span, span_number_at, span_size }
 import ./stretch { Stretch }
 
 // What a change did to the file's blocks, which tells where it may have left nothing but zeros.
@@ -82,7 +82,7 @@ fn drop_zeros(edit catalog: Catalog, id: Id, edit file: File, touched: Touched) 
   match touched {
     :no_blocks => {}
     :copied(copied) => inheriting.drop_if_zeros(edit catalog, id, edit file, copied)
-    :written(at, data) => for number in at / span_size..(at + data.size).ceil_div(span_size) {
+    :written(at, data) => for number in span_number_at(at)..span_number_at(at + data.size - 1) + 1 {
       invariant if catalog.is_faithful {
         old catalog.is_faithful
           and catalog.maps.change_only(old catalog.maps, id)
@@ -95,7 +95,7 @@ fn drop_zeros(edit catalog: Catalog, id: Id, edit file: File, touched: Touched) 
     }
     :cleared(bytes) => {
       // The spans in between have no rows left, and nor has one that's past the end of the file.
-      (first, last) = (bytes.start / span_size, (bytes.end - 1) / span_size)
+      (first, last) = (span_number_at(bytes.start), span_number_at(bytes.end - 1))
       inheriting.drop_if_zeros(edit catalog, id, edit file, catalog.span(id, first))
       if last > first and last * span_size < file.size {
         inheriting.drop_if_zeros(edit catalog, id, edit file, catalog.span(id, last))

@@ -27,6 +27,10 @@ spec fn Slot.is_valid(self) -> Bool {
 
 pub fn Span.first_block(self) -> Int { @number * blocks_per_span }
 
+// The number of the span that a file's byte is in, and the index of its block there.
+pub fn span_number_at(at: Size) -> Size { at / span_size }
+pub fn slot_index_at(at: Size) -> Size { at % span_size / block_size }
+
 pub const max_row_size = blocks_per_span * pointer_size
 
 // Returns the length of the row. Absent blocks at the end are left out, so a small file has a small

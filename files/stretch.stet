@@ -1,4 +1,4 @@
-// A stretch of a file's bytes, and for proofs, a set of them.
+// A stretch is a range of a file's bytes. A ByteSet, for proofs, is any set of them.
 
 import ../device { block_size }
 
@@ -6,6 +6,19 @@ pub data Stretch { start: Size, end: Size }
 
 pub fn Stretch.covers(self, block: Int) -> Bool {
   @start <= block * block_size and (block + 1) * block_size <= @end
+}
+
+// A part of a block, then whole blocks, and then a part of another. Any of them may be empty.
+pub data Parts { head: Stretch, middle: Stretch, tail: Stretch }
+
+pub fn Stretch.split_at_blocks(self) -> Parts {
+  middle_start = min(@start.round_up(block_size), @end)
+  middle_end = max(@end - @end % block_size, middle_start)
+  Parts {
+    head: Stretch { start: @start, end: middle_start },
+    middle: Stretch { start: middle_start, end: middle_end },
+    tail: Stretch { start: middle_end, end: @end },
+  }
 }
 
 pub spec data ByteSet { offsets: SpecSet<Int> = SpecSet<Int>() }
