@@ -11,6 +11,7 @@ import ./attributes { Attributes, Mode, Time }
 import ./device { Device }
 import ./files/catalog { Catalog, Target }
 import ./files/contents
+import ./files/erasing
 import ./files/importing
 import ./files/naming
 import ./files/node { File, Id }
@@ -286,11 +287,11 @@ pub fn Volume.resize(edit self, handle: Handle, size: Size) fails Problem
   claim @catalog.keeps_attributes(old @catalog, handle.id)
   claim if (old self).is_symlink(handle.id) { @has_only_migrated(old self) }
   claim if succeeds and @is_settled() {
-    contents.is_resized(old @catalog, @catalog, handle.id, size)
+    erasing.is_resized(old @catalog, @catalog, handle.id, size)
   }
 
   var file = @file(handle)
-  contents.resize(edit @catalog, handle.id, edit file, size, now())
+  erasing.resize(edit @catalog, handle.id, edit file, size, now())
 }
 
 // Makes a stretch of a file read as zeros, and frees every block that's wholly in it, even on a
@@ -302,11 +303,11 @@ pub fn Volume.erase(edit self, handle: Handle, at: Size, length: Size) fails Pro
   claim @catalog.keeps_attributes(old @catalog, handle.id)
   claim if fails or (old self).is_symlink(handle.id) { @has_only_migrated(old self) }
   claim if succeeds and @is_settled() {
-    contents.is_erased(old @catalog, @catalog, handle.id, at, at + length)
+    erasing.is_erased(old @catalog, @catalog, handle.id, at, at + length)
   }
 
   var file = @file(handle)
-  contents.erase(edit @catalog, handle.id, edit file, at, length, now())
+  erasing.erase(edit @catalog, handle.id, edit file, at, length, now())
 }
 
 // Makes an empty file. It fails if the name exists, even if only the old volume knew it so far.

@@ -6,11 +6,11 @@ import ./blocks
 import ./catalog { Catalog }
 import ./file_data { describes, never_goes_back, reads_the_same }
 import ./node { File, Id }
-import ./span { Span, blocks_per_span, span_size }
+import ./span { Span, blocks_per_span, span_number_at, span_size }
 import ./stretch { Stretch }
 
 // The file has stopped inheriting just these bytes, and every block is where it was.
-pub spec fn stops(
+spec fn stops(
   was: File,
   old_map: BlockMap,
   now: File,
@@ -24,6 +24,128 @@ pub spec fn stops(
     and every at: Int {
       map.inherits(now, at) == (old_map.inherits(was, at) and not (start <= at < end))
     }
+}
+
+// How a file stops taking a stretch from the old volume.
+pub type Plan =
+  // It needs nothing after the stretch either, so it inherits only what's before it.
+  | shorten
+  // The stretch's blocks are all here, so their own slots can hide the old ones.
+  | mark_blocks
+  | use_erasure
+
+// A span of zeros is to lose its row, so it has no slots to mark, and it frees no blocks.
+pub type Cause = erase | span_of_zeros
+
+pub spec fn Plan.suits(self, file: File, map: BlockMap, bytes: Stretch) -> Bool {
+  match self {
+    :shorten => not file.may_inherit_from(bytes.end)
+    :mark_blocks => every block in bytes.start / block_size..blocks_in(bytes.end) {
+      map.is_present(block)
+    }
+    :use_erasure => bytes.end < file.inherited
+  }
+}
+
+// Returns none if the only way is a new erasure, and that could take the spare. It changes nothing.
+pub fn plan_to_stop(
+  edit catalog: Catalog,
+  id: Id,
+  file: File,
+  bytes: Stretch,
+  cause: Cause,
+) -> Plan? {
+  proved require bytes.start < bytes.end
+  claim if catalog.is_faithful { old catalog.is_faithful }
+  claim if succeeds and catalog.is_faithful and result is some(plan) {
+    plan.suits(file, catalog.maps.of(id), bytes)
+  }
+
+  claim if succeeds and result is some(:use_erasure) { bytes.end < file.inherited }
+  claim if succeeds and result is some(:mark_blocks) { cause is :erase }
+
+  if not file.may_inherit_from(bytes.end) { return :shorten }
+  if touches_erasure(edit catalog, id, bytes) { return :use_erasure }
+  if cause is :erase and can_mark_blocks(edit catalog, id, file, bytes) { return :mark_blocks }
+
+  short = catalog.store.blocks_short_of_row()
+  if short == 0 or (cause is :erase and has_stored_blocks(edit catalog, id, bytes, short)) {
+    :use_erasure
+  } else {
+    none
+  }
+}
+
+// Whether an erasure has one of these bytes, or the byte on either side of them.
+fn touches_erasure(edit catalog: Catalog, id: Id, bytes: Stretch) -> Bool {
+  claim if catalog.is_faithful { old catalog.is_faithful }
+
+  catalog.next_erasure(id, max(bytes.start - 1, 0)) is some(next) and next.start <= bytes.end
+}
+
+// Marking blocks rewrites their spans' rows, and the spare only allows for two of those.
+fn can_mark_blocks(edit catalog: Catalog, id: Id, file: File, bytes: Stretch) -> Bool {
+  spec first = bytes.start / block_size
+
+  proved require bytes.start <= bytes.end <= file.inherited
+  claim if catalog.is_faithful { old catalog.is_faithful }
+  claim if succeeds and catalog.is_faithful and result {
+    every block in first..blocks_in(bytes.end) { catalog.maps.of(id).is_present(block) }
+  }
+
+  proof block_map.count_run(catalog.maps.of(id), first, blocks_in(bytes.end))
+  bytes.end - bytes.start <= span_size and count_touched(edit catalog, id, file, bytes) == 0
+}
+
+// Whether at least this many stored blocks are wholly in the stretch.
+fn has_stored_blocks(edit catalog: Catalog, id: Id, bytes: Stretch, count: Size) -> Bool {
+  claim if catalog.is_faithful { old catalog.is_faithful }
+
+  var found = 0, number = span_number_at(bytes.start)
+  while found < count {
+    span = catalog.next_span(id, number) else return false
+    if span.first_block() >= bytes.end / block_size { return false }
+    for index, slot in span.slots {
+      if slot is :stored(_) and bytes.covers(span.first_block() + index) { found += 1 }
+    }
+
+    number = span.number + 1
+  }
+
+  true
+}
+
+// Carries out a plan, within a change. Marking blocks is left to whatever frees them.
+pub fn stop(edit catalog: Catalog, id: Id, edit file: File, bytes: Stretch, plan: Plan) {
+  spec was = (old catalog.maps).of(id)
+
+  proved require bytes.start < bytes.end and if plan is :use_erasure { bytes.end < file.inherited }
+  proved require if catalog.is_faithful {
+    describes(file, catalog.maps.of(id)) and plan.suits(file, catalog.maps.of(id), bytes)
+  }
+
+  claim if catalog.is_faithful { old catalog.is_faithful }
+  claim if succeeds and catalog.is_faithful {
+    catalog.maps.change_only(old catalog.maps, id)
+      and describes(file, catalog.maps.of(id))
+      and never_goes_back(old file, was, file, catalog.maps.of(id))
+      and catalog.maps.of(id).has_slots_of(was)
+      and every at: Int {
+        catalog.maps.of(id).is_old_byte(file, at)
+          == (was.is_old_byte(old file, at) and not (bytes.start <= at < bytes.end))
+      }
+  }
+
+  claim if succeeds and catalog.is_faithful and plan is not :mark_blocks {
+    every at in bytes.start..bytes.end { not catalog.maps.of(id).inherits(file, at) }
+  }
+
+  proof block_map.count_missing(was, file)
+  match plan {
+    :shorten => stop_from(edit catalog, id, edit file, bytes.start)
+    :mark_blocks => {}
+    :use_erasure => stop_within(edit catalog, id, edit file, bytes)
+  }
 }
 
 // Stops inheriting anything past this size. It only removes erasures.
@@ -89,16 +211,9 @@ pub fn stop_from(edit catalog: Catalog, id: Id, edit file: File, size: Size) {
   }
 }
 
-// Whether an erasure has one of these bytes, or the byte on either side of them.
-pub fn touches_erasure(edit catalog: Catalog, id: Id, bytes: Stretch) -> Bool {
-  claim if catalog.is_faithful { old catalog.is_faithful }
-
-  catalog.next_erasure(id, max(bytes.start - 1, 0)) is some(next) and next.start <= bytes.end
-}
-
 // Stops inheriting a stretch that has inherited bytes after it. It takes over the last erasure that
 // it touches and removes the others, so it only adds one if it touches none.
-pub fn stop_within(edit catalog: Catalog, id: Id, edit file: File, erased: Stretch) {
+fn stop_within(edit catalog: Catalog, id: Id, edit file: File, erased: Stretch) {
   spec was = (old catalog.maps).of(id)
 
   proved require erased.start < erased.end < file.inherited
@@ -164,13 +279,8 @@ pub fn drop_if_zeros(edit catalog: Catalog, id: Id, edit file: File, span: Span)
 
   if not blocks.lists_only_zeros(file, span) { return }
   zeros = Stretch { start: span.number * span_size, end: (span.number + 1) * span_size }
-  if not file.may_inherit_from(zeros.end) {
-    stop_from(edit catalog, id, edit file, zeros.start)
-  } else if catalog.store.blocks_short_of_row() == 0 or touches_erasure(edit catalog, id, zeros) {
-    stop_within(edit catalog, id, edit file, zeros)
-  } else {
-    return
-  }
+  plan = plan_to_stop(edit catalog, id, file, zeros, :span_of_zeros) else return
+  stop(edit catalog, id, edit file, zeros, plan)
 
   hole = Span.decode(span.number, "")
   proof if catalog.is_faithful {
@@ -205,7 +315,7 @@ proof fn make_hole(was: File, old_map: BlockMap, now: File, map: BlockMap, hole:
 }
 
 // Counts the blocks on the old volume that have any of these inherited bytes.
-pub fn count_touched(edit catalog: Catalog, id: Id, file: File, bytes: Stretch) -> Size {
+fn count_touched(edit catalog: Catalog, id: Id, file: File, bytes: Stretch) -> Size {
   proved require bytes.start <= bytes.end <= file.inherited
   claim if catalog.is_faithful { old catalog.is_faithful }
   claim if succeeds and catalog.is_faithful {

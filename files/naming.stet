@@ -5,6 +5,7 @@ import ../problem { Problem }
 import ./catalog { Catalog, Entry, Target }
 import ./changes
 import ./contents
+import ./erasing
 import ./file_data
 import ./importing { Finished }
 import ./node { File, Id, Node }
@@ -271,7 +272,7 @@ pub fn discard(edit catalog: Catalog, id: Id, file: File) {
   }
 
   var emptied = file
-  contents.drop_from(edit catalog, id, edit emptied, 0)
+  erasing.drop_from(edit catalog, id, edit emptied, 0)
   catalog.remove_node(id)
 }
 
