@@ -46,11 +46,7 @@ fn Volume.use_file(edit self, handle: Handle, call: FileCall) -> List<u8> {
     :write(at, data) => @write(handle, at, data)
     :resize(size) => @resize(handle, size)
     :erase(at, length) => @erase(handle, at, length)
-    :read(at, count) => {
-      var bytes = List.filled(count, u8(0xee))
-      bytes.truncate(@read(handle, at, edit bytes))
-      return bytes
-    }
+    :read(at, count) => return bytes_at(edit self, handle, at, count)
   }
 
   []

@@ -5,7 +5,7 @@ import ../memory_disk { MemoryDisk }
 import ../memory_old_volume { MemoryOldVolume }
 import ../movein { Volume }
 import ../old_volume { OldVolume, Unplugged }
-import ./helpers { attributes_of, fill_disk, noise, stamp, usual, walk }
+import ./helpers { attributes_of, fill_disk, noise, stamp, times, usual, walk }
 
 with Device = MemoryDisk.new(400),
   OldVolume = MemoryOldVolume.new(page_size: 1, usual: usual),
@@ -90,10 +90,6 @@ test "what's set on an unfinished directory needs no old volume, and outlasts it
   walk(edit volume)
   expect attributes_of(edit volume, "/d") == stamp(50, 0o750, 7, 9)
   for name in ["a", "b", "c"] { expect attributes_of(edit volume, "/d/{name}") == usual }
-}
-
-fn times(edit volume: Volume, paths: [Str]) -> List<Int> {
-  paths.map(path => attributes_of(edit volume, path).modified.seconds)
 }
 
 test "a name that's discovered later has the attributes that were set through another" {

@@ -161,8 +161,9 @@ pub Impostor is OldVolume {
   }
 }
 
-// It has one file, /huge, which is as large as a file can be and is all sevens.
-pub data Huge {}
+// It has one file, /huge, which is `count` copies of one byte and then `ending`. By default it's as
+// large as a file can be, and all sevens.
+pub data Huge { byte: u8 = 7, count: Size = 1 << 56, ending: List<u8> = [] }
 
 pub Huge is OldVolume {
   fn identify(self) -> OldVolume.identify {
@@ -170,13 +171,14 @@ pub Huge is OldVolume {
   }
 
   fn list(self, _directory: u64, _cursor: u64) -> OldVolume.list {
-    huge = OldFile { size: 1 << 56, links: 1 }
+    huge = OldFile { size: @count + @ending.size, links: 1 }
     entry = OldEntry { name: "huge", id: 1, kind: :file(huge), attributes: usual }
     :listed(Listing { entries: [entry], next: none })
   }
 
-  fn read_file(self, _file: u64, _at: Size, edit into: [u8]) -> OldVolume.read_file {
-    into.fill(7)
+  fn read_file(self, _file: u64, at: Size, edit into: [u8]) -> OldVolume.read_file {
+    into.fill(@byte)
+    for offset in max(at, @count)..at + into.size { into[offset - at] = @ending[offset - @count] }
     :done
   }
 }

@@ -4,15 +4,11 @@ import ../memory_disk { MemoryDisk }
 import ../memory_old_volume { MemoryOldVolume }
 import ../movein { Volume }
 import ../old_volume { OldVolume }
-import ./helpers { attributes_of, bytes_at, fill_disk, moved_in, nonzero, zeroed }
+import ./helpers { bytes_at, fill_disk, moved_in, nonzero, times, zeroed }
 
 with Device = MemoryDisk.new(1000),
   OldVolume = MemoryOldVolume.new(),
   Clock = FakeClock { ms: 1_000_000, frozen: true }
-
-fn time_of(edit volume: Volume, path: Str) -> Int {
-  attributes_of(edit volume, path).modified.seconds
-}
 
 test "erased bytes are zeros, and only the file gets a new time" {
   var volume = moved_in()
@@ -22,7 +18,7 @@ test "erased bytes are zeros, and only the file gets a new time" {
   volume.erase(log, 5, 7)
   expect volume.read_all("/log") == concat(["clear", [u8(0); 7], " seen"])
     and volume.size(log) == 17
-  expect time_of(edit volume, "/log") == 2000 and time_of(edit volume, "/") == 1000
+  expect times(edit volume, ["/log", "/"]) == [2000, 1000]
 }
 
 test "what's past the end is ignored, and an erase of no bytes doesn't even set the time" {
@@ -34,16 +30,16 @@ test "what's past the end is ignored, and an erase of no bytes doesn't even set 
     volume.erase(file, at, length)
   }
 
-  expect volume.read_all("/f") == nonzero(10_000) and time_of(edit volume, "/f") == 1000
+  expect volume.read_all("/f") == nonzero(10_000) and times(edit volume, ["/f"]) == [1000]
 
   Clock.ms = 3_000_000
   volume.erase(file, 9000, 1 << 56)
   expect volume.read_all("/f") == zeroed(nonzero(10_000), 9000, 10_000)
-  expect time_of(edit volume, "/f") == 3000
+  expect times(edit volume, ["/f"]) == [3000]
 
   Clock.ms = 4_000_000
   volume.erase(file, 9000, 1000)
-  expect time_of(edit volume, "/f") == 4000
+  expect times(edit volume, ["/f"]) == [4000]
 }
 
 test "erasing makes room on a full disk" with Device = MemoryDisk.new(4000) {
@@ -124,6 +120,6 @@ test "after a power cut, an erase and its time are both wholly there or both mis
   expect is_synced or calls < 12
   Device.cut_power(each(0..4))
   volume = Volume.mount()
-  found = (volume.read_all("/f"), time_of(edit volume, "/f"))
+  found = (volume.read_all("/f"), times(edit volume, ["/f"])[0])
   expect found == (zeroed(data, 50_000, 550_000), 2000) or (found == (data, 1000) and not is_synced)
 }

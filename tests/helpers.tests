@@ -58,6 +58,11 @@ pub fn fill_disk(edit volume: Volume, path: Str = "/ballast") {
 
 pub fn attributes_of(edit volume: Volume, path: Str) -> Attributes { volume.info(path).attributes }
 
+// When each path was modified, in whole seconds.
+pub fn times(edit volume: Volume, paths: [Str]) -> List<Int> {
+  paths.map(path => attributes_of(edit volume, path).modified.seconds)
+}
+
 pub fn some_attributes(edit rng: random.Rng) -> Attributes {
   seconds = [0, -1, Int.min_value(), Int.max_value(), Int.wrap(rng.next())][rng.below(5)]
   Attributes {
