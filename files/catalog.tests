@@ -1,7 +1,7 @@
 import random
 import ../device { Device }
 import ../memory_disk { MemoryDisk }
-import ../tests/helpers { some_attributes, usual }
+import ../tests/helpers { Edges, some_attributes, some_offset, usual }
 import ./node { Unfinished }
 import ./span { Slot, blocks_per_span }
 
@@ -60,11 +60,8 @@ const some_ids = [1, 2, 1 + (1 << 32), 1 + (1 << 55), 1 << 56]
 const some_numbers = [0, 1, 255, 256, 1 << 32, 1 << 38]
 const some_old_ids: [u64; 5] = [0, 1, 1 + (1 << 32), 1 + (1 << 63), u64.max_value()]
 
-// They're on each side of the edges of blocks and spans, and some are far apart.
-fn some_offset(edit rng: random.Rng) -> Size {
-  block = [1, 2, 3, 63, 64, 65, 255 * 64 + 5, 1 << 38, (1 << 44) - 1][rng.below(9)]
-  block * 4096 + rng.between(-1, 1)
-}
+// These are on each side of the edges of blocks and spans, and some are far apart.
+const edges = Edges { blocks: [1, 2, 3, 63, 64, 65, 255 * 64 + 5, 1 << 38, (1 << 44) - 1] }
 
 fn some_name(edit rng: random.Rng) -> List<u8> {
   List.filled([1, 2, 255][rng.below(3)], [u8(0), 'a', 0xff][rng.below(3)])
@@ -137,8 +134,8 @@ fn Catalog.change_with(edit self, edit plain: Plain, edit rng: random.Rng) {
       @save_span(id, saved)
     }
     9..=11 => {
-      start = some_offset(edit rng)
-      added = Stretch { start, end: max(some_offset(edit rng), start + 1) }
+      start = some_offset(edit rng, edges)
+      added = Stretch { start, end: max(some_offset(edit rng, edges), start + 1) }
       if plain.touched_by(id, added) is some(index) {
         was = plain.erasures.remove(index).1
         now = Stretch { start: min(was.start, added.start), end: max(was.end, added.end) }
@@ -221,7 +218,11 @@ test "every read gives back what was last put in the tables, across commits and 
 
     for id in some_ids {
       for number in some_numbers {
-        catalog.compare_erasure(plain, Id(id), if number == 0 { 0 } else { some_offset(edit rng) })
+        catalog.compare_erasure(
+          plain,
+          Id(id),
+          if number == 0 { 0 } else { some_offset(edit rng, edges) },
+        )
         catalog.compare_at(
           plain,
           Id(id),

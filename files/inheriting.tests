@@ -3,15 +3,14 @@ import ../device { Device }
 import ../memory_disk { MemoryDisk }
 import ../storage/pager { Pointer }
 import ../storage/store { Options }
+import ../tests/helpers { Edges, some_offset }
 import ./stretch { Stretch }
 
 with Device = MemoryDisk.new(200)
 
 const size = 400 * 4096
 
-fn some_offset(edit rng: random.Rng) -> Size {
-  (rng.below(401) * 4096 + rng.between(-1, 1)).clamp(0, size)
-}
+const block_edges = Edges { blocks: List.filled_by(401, block => block), limit: size }
 
 // A file of 400 blocks, of which some are here, and the stretches that were erased from it.
 type Plain { here: Set<Int> = Set(), erased: List<Stretch> = [] }
@@ -38,7 +37,8 @@ test "a file that's cut counts just the blocks that still have a byte to inherit
     plain.here.add(block)
   }
 
-  edges = Set.of(List.filled_by(rng.below(12), _ => some_offset(edit rng))).keys().sorted()
+  edges =
+    Set.of(List.filled_by(rng.below(12), _ => some_offset(edit rng, block_edges))).keys().sorted()
   for pair in edges.filter(edge => edge < size).chunks(2) {
     [start, end] = pair else break
     catalog.put_erasure(id, Stretch { start, end })
@@ -46,7 +46,7 @@ test "a file that's cut counts just the blocks that still have a byte to inherit
   }
 
   var file = File { size, inherited: size, missing_blocks: plain.missing_blocks(size) }
-  for cut in reverse (edges + [0, some_offset(edit rng)]).sorted() {
+  for cut in reverse (edges + [0, some_offset(edit rng, block_edges)]).sorted() {
     if cut > 0 and rng.chance(0.5) { continue }
     stop_from(edit catalog, id, edit file, cut)
     expect file.missing_blocks == plain.missing_blocks(cut)

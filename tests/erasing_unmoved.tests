@@ -9,7 +9,9 @@ import ../movein { Handle, Options, Progress, Volume }
 import ../old_volume { OldVolume, Unplugged }
 import ./audit { close_and_audit }
 import ./awkward { Huge }
-import ./helpers { attributes_of, bytes_at, fill_disk, noise, nonzero, walk, zeroed }
+import ./helpers {
+  Edges, attributes_of, bytes_at, fill_disk, noise, nonzero, some_offset, walk, zeroed,
+}
 
 with Device = MemoryDisk.new(400), OldVolume = MemoryOldVolume.new()
 
@@ -206,10 +208,13 @@ test "a full disk that refuses new erasures can still repeat, lengthen and join 
   volume.remove("/x")
 }
 
-// It favors the edges of blocks and spans.
-fn some_offset(edit rng: random.Rng) -> Size {
-  block = if rng.chance(0.3) { rng.below(4) * 64 } else { rng.below(200) }
-  max(block * 4096 + [-1, 0, 0, 1, rng.below(4096)][rng.below(5)], 0)
+// These favor the edges of blocks and spans.
+const edges = Edges {
+  blocks: List.filled_by(200, block => block),
+  rare_blocks: [0, 64, 128, 192],
+  rare_chance: 0.3,
+  steps: [-1, 0, 0, 1],
+  spread: 4096,
 }
 
 test "many erases of one file agree with a plain copy, on a full disk and across power cuts" (
@@ -221,9 +226,9 @@ test "many erases of one file agree with a plain copy, on a full disk and across
   var volume = Volume.take_over(options), file = volume.open("/f")
   if rng.chance(0.5) { fill_disk(edit volume) }
   for _ in 0..60 {
-    at = min(some_offset(edit rng), expected.size - 1)
+    at = min(some_offset(edit rng, edges), expected.size - 1)
     end = min(
-      at + [1, 4096, rng.between(1, 20_000), some_offset(edit rng) / 2][rng.below(4)],
+      at + [1, 4096, rng.between(1, 20_000), some_offset(edit rng, edges) / 2][rng.below(4)],
       expected.size,
     )
     match rng.below(10) {

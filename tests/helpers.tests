@@ -80,6 +80,25 @@ fn some_owner(edit rng: random.Rng) -> u32 {
   [0, u32.max_value(), u32.wrap(rng.next())][rng.below(3)]
 }
 
+// Where a test's offsets fall. Each is one of `steps` from the start of a block, or as often as any
+// one of those, somewhere in the `spread` bytes from there.
+pub data Edges {
+  blocks: List<Int>,
+  rare_blocks: List<Int> = [],
+  rare_chance: F64 = 0.0,
+  steps: List<Int> = [-1, 0, 1],
+  spread: Size = 0,
+  limit: Size = 1 << 56,
+}
+
+pub fn some_offset(edit rng: random.Rng, edges: Edges) -> Size {
+  blocks = if rng.chance(edges.rare_chance) { edges.rare_blocks[..] } else { edges.blocks[..] }
+  block = blocks[rng.below(blocks.size)]
+  choice = rng.below(edges.steps.size + Int(edges.spread > 0))
+  step = if choice < edges.steps.size { edges.steps[choice] } else { rng.below(edges.spread) }
+  (block * 4096 + step).clamp(0, edges.limit)
+}
+
 pub fn zeroed(take bytes: List<u8>, start: Size, end: Size) -> List<u8> {
   bytes[start..end].fill(0)
   bytes

@@ -6,7 +6,7 @@ import random
 import ../attributes { Attributes, Mode, Time }
 import ../movein { Kind, Problem }
 import ./awkward { AwkwardOldVolume, Inode }
-import ./helpers { noise, some_attributes }
+import ./helpers { Edges, noise, some_attributes, some_offset }
 
 pub type Call =
   | create(Text)
@@ -233,7 +233,7 @@ pub fn random_old_volume(edit rng: random.Rng) -> (AwkwardOldVolume, Model) {
       inodes[item.number].links += 1
       model.items[path] = item
     } else {
-      contents = noise(some_offset(edit rng), rng.below(1000))
+      contents = noise(some_offset(edit rng, edges), rng.below(1000))
 
       // Some files also have a name outside the tree.
       kind: Kind = if rng.chance(0.25) { :symlink } else { :file }
@@ -281,11 +281,13 @@ fn some_setting(edit rng: random.Rng) -> Setting {
 
 pub fn random_file_call(edit rng: random.Rng) -> FileCall {
   match rng.below(12) {
-    0..=3 => :write(some_offset(edit rng), some_data(edit rng))
-    4 | 5 => :resize(some_offset(edit rng))
-    6..=8 =>
-      :erase(some_offset(edit rng), if rng.chance(0.1) { 1 << 56 } else { some_offset(edit rng) })
-    else => :read(some_offset(edit rng), some_offset(edit rng))
+    0..=3 => :write(some_offset(edit rng, edges), some_data(edit rng))
+    4 | 5 => :resize(some_offset(edit rng, edges))
+    6..=8 => :erase(
+      some_offset(edit rng, edges),
+      if rng.chance(0.1) { 1 << 56 } else { some_offset(edit rng, edges) },
+    )
+    else => :read(some_offset(edit rng, edges), some_offset(edit rng, edges))
   }
 }
 
@@ -317,13 +319,16 @@ fn some_invalid_name(edit rng: random.Rng) -> Text {
   if name == "" or name.size > 255 or name.contains("/") { name } else { "/{name}" }
 }
 
-// It favors the edges of blocks, and now and then is in a file's second span.
-fn some_offset(edit rng: random.Rng) -> Size {
-  block = if rng.chance(0.06) { rng.between(63, 66) } else { rng.below(4) }
-  block * 4096 + [0, 0, 1, 4095, rng.below(4096)][rng.below(5)]
+// These favor the edges of blocks, and now and then are in a file's second span.
+const edges = Edges {
+  blocks: [0, 1, 2, 3],
+  rare_blocks: [63, 64, 65, 66],
+  rare_chance: 0.06,
+  steps: [0, 0, 1, 4095],
+  spread: 4096,
 }
 
 fn some_data(edit rng: random.Rng) -> List<u8> {
-  size = max(some_offset(edit rng), 1)
+  size = max(some_offset(edit rng, edges), 1)
   if rng.chance(0.2) { List.filled(size, u8(0)) } else { rng.bytes(size) }
 }

@@ -9,7 +9,7 @@ import ../movein { Handle, Volume }
 import ../old_volume { OldVolume, Unplugged }
 import ./audit { close_and_audit }
 import ./awkward { Huge }
-import ./helpers { bytes_at, formats, moved_in, nonzero, walk, zeroed }
+import ./helpers { Edges, bytes_at, formats, moved_in, nonzero, some_offset, walk, zeroed }
 
 with Device = MemoryDisk.new(1000), OldVolume = MemoryOldVolume.new()
 
@@ -70,19 +70,20 @@ test "erasing just one whole span that's here gives its row back while the rest 
   close_and_audit(volume)
 }
 
-// It favors the edges of spans.
-fn some_offset(edit rng: random.Rng) -> Size {
-  within = [0, 0, 1, 4096, span_size - 1, rng.below(span_size)][rng.below(6)]
-  rng.below(6) * span_size + within
+// These favor the edges of spans.
+const edges = Edges {
+  blocks: [0, 64, 128, 192, 256, 320],
+  steps: [0, 0, 1, 4096, span_size - 1],
+  spread: span_size,
 }
 
 // The audit allows no row for a span that's all zeros.
 test "whatever leaves a span with nothing but zeros gives its row back, and changes no byte" (
   seed: u32,
 ) {
-  var rng = random.new(seed), expected = List.filled(some_offset(edit rng), u8(0))
+  var rng = random.new(seed), expected = List.filled(some_offset(edit rng, edges), u8(0))
   for _ in 0..rng.below(6) {
-    at = some_offset(edit rng)
+    at = some_offset(edit rng, edges)
     if at < expected.size {
       expected[at..min(at + [1, span_size][rng.below(2)], expected.size)].fill(7)
     }
@@ -91,8 +92,8 @@ test "whatever leaves a span with nothing but zeros gives its row back, and chan
   OldVolume.add_file("/f", expected)
   var volume = Volume.take_over(), file = volume.open("/f")
   for _ in 0..20 {
-    at = some_offset(edit rng)
-    end = max(at + [1, 4096, 10_000][rng.below(3)], some_offset(edit rng) * rng.below(2))
+    at = some_offset(edit rng, edges)
+    end = max(at + [1, 4096, 10_000][rng.below(3)], some_offset(edit rng, edges) * rng.below(2))
     (start_inside, end_inside) = (min(at, expected.size), min(end, expected.size))
     match rng.below(7) {
       0 => _ = volume.step()
