@@ -7,7 +7,8 @@ import ./old_volume { Unplugged }
 import ./tests/audit { audit }
 import ./tests/awkward { Failing, Huge, Impostor, Watcher }
 import ./tests/helpers { bytes_at, fill_disk, noise, observatory, walk }
-import ./tests/model { Call, FileCall, Model, Seen, View }
+import ./tests/model { Call, FileCall, Model }
+import ./tests/viewing { view, view_of }
 
 // With these, pages are evicted and commits happen all the time.
 const cramped = Options { cache_blocks: 4, sync_after_blocks: 20 }
@@ -58,40 +59,6 @@ fn Volume.outcome(edit self, call: Call) -> Outcome {
 
 fn expected_outcome(edit expected: Model, call: Call) -> Outcome {
   Outcome.done(expected.apply(call)) catch failure { :refused(failure) }
-}
-
-// Reads everything that's reachable.
-fn Volume.view(edit self) -> View {
-  var infos = Map<Text, Info>(), pending: List<Text> = [""]
-  while pending.pop() is some(path) {
-    info = @info(path)
-    infos[path] = info
-    if info.kind is :directory {
-      pending.append(@list(path).map(entry => "{path}/{entry.name.utf8_lossy()}"))
-    }
-  }
-
-  var view = View(), first_paths = Map<Int, Text>()
-  for path in infos.keys().sorted() {
-    first = first_paths.get_or_insert(infos[path].id, path)
-    seen: Seen = match infos[path].kind {
-      :directory => :directory
-      :file => :file(first, @read_all(path))
-      :symlink => :symlink(first, @read_target(path))
-    }
-
-    view[path] = (seen, infos[path].attributes)
-  }
-
-  view
-}
-
-// Looks at a copy of the disk, since looking at the real one would finish the move.
-fn view_of(disk: MemoryDisk) -> View {
-  with Device = copy disk {
-    var volume = Volume.mount()
-    volume.view()
-  }
 }
 
 fn can_do_without_old_volume(disk: MemoryDisk) -> Bool {
@@ -181,7 +148,7 @@ test "handles that are kept open follow their files, whatever happens to the nam
     }
 
     audit(edit volume.catalog)
-    expect volume.view() == expected.view()
+    expect view(edit volume) == expected.view()
   }
 }
 
@@ -271,7 +238,7 @@ test "a call that's refused for want of space or of the old volume changes nothi
     audit(edit volume.catalog)
     volume.remove("/ballast")
     for call in [Call.create("/ballast"), :remove("/ballast")] { _ = expected.apply(call) }
-    expect volume.view() == expected.view()
+    expect view(edit volume) == expected.view()
   }
 }
 
@@ -468,7 +435,7 @@ test "an old volume that fails partway through a call, and may be swapped, spoil
     }
 
     audit(edit volume.catalog)
-    expect volume.view() == expected.view()
+    expect view(edit volume) == expected.view()
   }
 }
 
@@ -583,21 +550,6 @@ test "damage to any one block is harmless or reported, and never read as data" {
 
     // These are the bitmap, the tree's one page, and the files' blocks.
     expect reported == 1 + 1 + 11
-  }
-}
-
-test "a synced write survives the power going off, and then damage to a superblock" {
-  var disk = MemoryDisk.new(1000)
-  with OldVolume = observatory() {
-    with Device = edit disk {
-      var volume = Volume.take_over()
-      volume.write(volume.create("/tonight"), 0, "comet")
-      volume.sync()
-    }
-
-    disk.cut_power(each(0..6))
-    disk.damage(each(0, 1), 20)
-    expect view_of(disk).get("/tonight")?.0 == Seen.file("/tonight", "comet")
   }
 }
 

@@ -1,3 +1,4 @@
+import crc
 import random
 import ../attributes { Attributes, Mode, Time }
 import ../device
@@ -115,4 +116,17 @@ pub fn formats() -> List<Text> {
   var both = [u8(0); 2 * 4096]
   device.load(0, edit both)
   [0, 4096].map(at => both[at..at + 8].utf8_lossy())
+}
+
+// Gives both superblocks this digit for their version, and checksums that match.
+pub fn set_format(digit: u8) {
+  var bytes = [u8(0); 4096]
+  for block in 0..2 {
+    device.load(block, edit bytes)
+    bytes[7] = digit
+    bytes.store_le32(4092, crc.crc32c(0, bytes[..4092]))
+    device.store(block, bytes)
+  }
+
+  device.flush()
 }

@@ -1,7 +1,6 @@
 // The disk was written by version 1 of the format, which had no attributes or symbolic links.
 
 import clock { FakeClock }
-import crc
 import ../attributes { Time }
 import ../device { Device }
 import ../files/catalog { key }
@@ -13,7 +12,7 @@ import ../storage/page { Key }
 import ../storage/store { Store }
 import ./audit { close_and_audit }
 import ./awkward { Failing }
-import ./helpers { attributes_of, fill_disk, formats, names_in, stamp, usual, walk }
+import ./helpers { attributes_of, fill_disk, formats, names_in, set_format, stamp, usual, walk }
 
 // The first blocks of a disk of 400, as version 1 left it after it took over `two_files()`, listed
 // /a, wrote hello to a new file /new, and synced. The rest are blank.
@@ -116,13 +115,7 @@ fn rewrite_as_version_1() {
   for (head, tail, value) in rows { store.put(Key { head, tail }, value) }
   store.end()
   store.commit()
-
-  var block = [u8(0); 4096]
-  device.load(0, edit block)
-  block[7] = '1'
-  block.store_le32(4092, crc.crc32c(0, block[..4092]))
-  for number in 0..2 { device.store(number, block) }
-  device.flush()
+  set_format('1')
 }
 
 // All that a provider for version 1 could do with a symbolic link was to leave it out.

@@ -1,11 +1,16 @@
-// The disk can't read a superblock.
+// What `mount` and `take_over` make of the two superblocks: whole, blank, damaged, unreadable or in
+// another version of the format.
 
 import ../device { Device }
 import ../memory_disk { MemoryDisk }
 import ../memory_old_volume { MemoryOldVolume }
-import ../movein { Volume }
+import ../movein { Options, Volume }
 import ../old_volume { OldVolume }
-import ./helpers { moved_in }
+import ../storage/counter { mounted_count, new_store, set_count }
+import ../storage/store { Store }
+import ./helpers { moved_in, observatory, set_format }
+import ./model { Seen }
+import ./viewing { view_of }
 
 with Device = MemoryDisk.new(1000), OldVolume = MemoryOldVolume.new()
 
@@ -21,6 +26,18 @@ Unreadable is Device {
   }
 }
 
+type Harm = unharmed | torn | wiped | unreadable
+
+const readable_harms = [Harm.unharmed, :torn, :wiped]
+
+// Does to each superblock the harm that shows in its bytes.
+fn spoil(harms: [Harm]) {
+  for block, harm in harms {
+    if harm is :torn { Device.damage(block, 20) }
+    if harm is :wiped { device.store(block, [u8(0); 4096]) }
+  }
+}
+
 fn with_log() -> Volume {
   var volume = moved_in()
   volume.write(volume.create("/log"), 0, "comet seen")
@@ -31,6 +48,78 @@ fn with_log() -> Volume {
 fn mounted_log() -> Text {
   var volume = Volume.mount()
   volume.read_all("/log").utf8_lossy()
+}
+
+test "a blank disk isn't mounted, and a used one isn't formatted" {
+  expect Store.mount(Options {}) fails :no_volume
+  _ = new_store()
+  expect new_store() fails :disk_in_use
+}
+
+test "a disk that has shrunk isn't mounted" with Device = MemoryDisk.new(200) {
+  _ = new_store()
+  for _ in 0..2 { Device.block_count.answer_next(199) }
+  expect Store.mount(Options {}) fails :damaged
+}
+
+test "a volume in another version of the format isn't mounted or overwritten" {
+  _ = new_store()
+  set_format('4')
+  expect Store.mount(Options {}) fails :other_version
+  expect new_store() fails :other_version
+}
+
+test "a disk is only taken for blank if a first commit could have left it so" (version: u8) {
+  _ = new_store()
+  written = each(version, '1', '2', '3')
+  is_ours = written is '1' | '2' | '3'
+  harms = [each(readable_harms), each(readable_harms)]
+  set_format(written)
+  spoil(harms)
+
+  is_blank = harms == [Harm.wiped, :wiped] or (is_ours and harms == [Harm.torn, :wiped])
+  if is_blank {
+    expect Store.mount(Options {}) fails :no_volume
+    _ = new_store()
+  } else if not is_ours {
+    expect new_store() fails :other_version
+    expect Store.mount(Options {}) fails :other_version
+  } else if harms.has(:unharmed) {
+    expect new_store() fails :disk_in_use
+    expect mounted_count() == 0
+    expect Store.mount(Options {}).totals.version.digit == written
+  } else {
+    expect new_store() fails :damaged
+    expect Store.mount(Options {}) fails :damaged
+  }
+}
+
+test "either superblock is enough, and damage to both is reported" {
+  var store = new_store()
+  set_count(edit store, 1)
+  store.commit()
+  Device.damage(each(0, 1), 20)
+  expect mounted_count() == 1
+
+  Device.damage(0, 20)
+  Device.damage(1, 20)
+  expect Store.mount(Options {}) fails :damaged
+  expect new_store() fails :damaged
+}
+
+test "a synced write survives the power going off, and then damage to a superblock" {
+  var disk = MemoryDisk.new(1000)
+  with OldVolume = observatory() {
+    with Device = edit disk {
+      var volume = Volume.take_over()
+      volume.write(volume.create("/tonight"), 0, "comet")
+      volume.sync()
+    }
+
+    disk.cut_power(each(0..6))
+    disk.damage(each(0, 1), 20)
+    expect view_of(disk).get("/tonight")?.0 == Seen.file("/tonight", "comet")
+  }
 }
 
 test "a volume works with one superblock that can't be read" {
@@ -56,16 +145,10 @@ test "a volume with no whole superblock to read is neither missing nor overwritt
   expect mounted_log() == "comet seen"
 }
 
-type Harm = unharmed | torn | wiped | unreadable
-
 test "any whole superblock is enough, and nothing is guessed of one that can't be read" {
   _ = with_log()
   harms = [each(Harm.all), each(Harm.all)]
-  for block, harm in harms {
-    if harm is :torn { Device.damage(block, 20) }
-    if harm is :wiped { device.store(block, [u8(0); 4096]) }
-  }
-
+  spoil(harms)
   written = Device.blocks_written
   with Device = Unreadable { blocks: [0, 1].filter(block => harms[block] is :unreadable) } {
     if harms.has(:unharmed) {
