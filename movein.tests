@@ -1,12 +1,13 @@
-// Runs random calls on a volume and on the plain model, with the walk stepping in between.
+// Runs random calls on a volume and on the plain model, with the walk stepping in between. The
+// tests that need no model are in tests/, by subject.
 
 import clock { FakeClock }
 import random
 import ./memory_disk { MemoryDisk }
 import ./old_volume { Unplugged }
 import ./tests/audit { audit }
-import ./tests/awkward { Failing, Huge, Impostor, Watcher }
-import ./tests/helpers { bytes_at, fill_disk, noise, observatory, walk }
+import ./tests/awkward { Failing, Impostor, Watcher }
+import ./tests/helpers { bytes_at, expect_rooms, unneeded_blocks, walk }
 import ./tests/model { Call, FileCall, Model }
 import ./tests/viewing { view, view_of }
 
@@ -230,7 +231,7 @@ test "a call that's refused for want of space or of the old volume changes nothi
         volume.outcome(call)
       }
 
-      expect volume.unneeded_blocks() > 0
+      expect unneeded_blocks(volume) > 0
       if outcome is :refused(:no_space | :old_unreadable) { continue }
       expect outcome == expected_outcome(edit expected, call)
     }
@@ -240,17 +241,6 @@ test "a call that's refused for want of space or of the old volume changes nothi
     for call in [Call.create("/ballast"), :remove("/ballast")] { _ = expected.apply(call) }
     expect view(edit volume) == expected.view()
   }
-}
-
-// The blocks that are free, or will be at the next sync, beyond those that a removal may need.
-fn Volume.unneeded_blocks(self) -> Int {
-  tree = @catalog.store.tree
-  tree.pager.space.available + tree.pager.space.held - store.rows_per_removal * tree.height
-}
-
-fn Volume.expect_rooms(self, for_names: Size, for_writes: Size = 0) {
-  expect @unneeded_blocks()
-    > for_writes + if @progress().directories_left > 0 { for_names } else { 0 }
 }
 
 fn some_room(edit rng: random.Rng) -> Size? {
@@ -277,7 +267,7 @@ test "whatever stores a file's contents leaves the rooms free" (seed: u32) {
       data = List.filled(blocks * 4096, u8(1))
       loop {
         volume.write(ballast, volume.size(ballast), data) catch :no_space { break }
-        volume.expect_rooms(for_names)
+        expect_rooms(volume, for_names)
       }
     }
 
@@ -303,7 +293,7 @@ test "whatever stores a file's contents leaves the rooms free" (seed: u32) {
       if rng.chance(walk_rate) {
         _ = volume.step() catch :no_space { true }
         if volume.progress().blocks_left < blocks_left {
-          volume.expect_rooms(for_names, for_writes)
+          expect_rooms(volume, for_names, for_writes)
         }
 
         continue
@@ -313,83 +303,17 @@ test "whatever stores a file's contents leaves the rooms free" (seed: u32) {
       if outcome is :refused(:no_space) { continue }
       expect outcome == expected_outcome(edit expected, call)
       if call is :use_file(_, :write(_, _)) | :make_symlink(_, _) and outcome is :done(_) {
-        volume.expect_rooms(for_names)
+        expect_rooms(volume, for_names)
       }
 
       if call is :use_file(_, :read(_, _)) | :read_target(_)
           and volume.progress().blocks_left < blocks_left {
-        volume.expect_rooms(for_names, for_writes)
+        expect_rooms(volume, for_names, for_writes)
       }
     }
 
     audit(edit volume.catalog)
   }
-}
-
-// On the larger disks, the write's block map takes more than any fixed spare.
-test "the largest write that's accepted leaves the room for names, and room to delete" {
-  (disk_size, at, room) =
-    each((300, 0, 0), (2000, 4095, 500), (16_000, 1 << 40, 0), (16_000, 1, 1000))
-  data = List.filled(disk_size * 4096, u8(1))
-  with OldVolume = observatory(), Device = MemoryDisk.new(disk_size) {
-    var volume = Volume.take_over(Options { room_for_names: room })
-    file = volume.open("/readme")
-    before = volume.unneeded_blocks()
-    for blocks in reverse 1..disk_size {
-      volume.write(file, at, data[..blocks * 4096]) catch :no_space {
-        expect volume.size(file) == 27 and volume.unneeded_blocks() == before
-        continue
-      }
-
-      break
-    }
-
-    expect volume.size(file) - at > data.size / 2
-    volume.expect_rooms(room)
-    volume.remove("/readme")
-    audit(edit volume.catalog)
-  }
-}
-
-fn Volume.blocks_in_use(self) -> Int { @catalog.store.tree.pager.space.used_count() }
-
-test "an erase that touches an erasure never takes space, however full the disk is" (seed: u32)
-    with OldVolume = Huge {}, Device = MemoryDisk.new(150) {
-  var rng = random.new(seed), volume = Volume.take_over(), erased = List<(Size, Size)>()
-  file = volume.open("/huge")
-  gap = [10, 5000, 1 << 30][rng.below(3)]
-  earlier = rng.between(1, 1500)
-  for n in 0..earlier {
-    volume.erase(file, n * gap, 1)
-    erased.push((n * gap, n * gap + 1))
-  }
-
-  fill_disk(edit volume)
-  loop {
-    at = rng.below(3 * earlier * gap + 100_000)
-    volume.erase(file, at, 1) catch :no_space { break }
-    erased.push((at, at + 1))
-  }
-
-  // Each of these has a byte of an earlier one, or the byte on one side of it.
-  for _ in 0..200 {
-    (start, end) = erased[rng.below(erased.size)]
-    length =
-      rng.between(1, [1, gap, 3 * gap, 300 * gap][rng.below(if rng.chance(0.1) { 4 } else { 3 })])
-    at = max([start - length, start, end][rng.below(3)], 0)
-    before = volume.blocks_in_use()
-    volume.erase(file, at, length)
-    erased.push((at, at + length))
-    expect volume.blocks_in_use() <= before
-  }
-
-  for _ in 0..20 {
-    at = erased[erased.size - 1 - rng.below(200)].1 - rng.below(2)
-    is_erased = erased.any(((start, end)) => start <= at < end)
-    expect bytes_at(edit volume, file, at, 1) == [if is_erased { 0 } else { 7 }]
-  }
-
-  volume.remove("/huge")
 }
 
 // Takes a step of the walk or makes a call. Returns false if the old volume held it up.
@@ -466,128 +390,4 @@ test "an open lists only its own path, however that was renamed, and nothing is 
     with OldVolume = edit watcher { walk(edit volume) }
     expect Set.of(watcher.pages).size == watcher.pages.size
   }
-}
-
-test "a power cut in remove_tree leaves whole files, and brings back none that had gone" {
-  var disk = MemoryDisk.new(1000)
-  var source = observatory()
-  source.add_directory("/nights/empty")
-  for name in ["a", "b", "c"] { source.add_file("/nights/half/{name}", "x") }
-  with OldVolume = edit source {
-    var volume = with Device = edit disk { Volume.take_over(Options { cache_blocks: 0 }) }
-    with Device = edit disk {
-      volume.remove("/nights/jan/m31")
-
-      // This imports only the first page.
-      with OldVolume = Failing { calls_left: 2 } {
-        expect volume.list("/nights/half") fails :old_unreadable
-      }
-
-      volume.sync()
-    }
-
-    before = view_of(disk)
-    Clock.ms += 1000
-    disk.fail_after(each(0..80))
-    with Device = edit disk {
-      volume.remove_tree("/nights") catch :device_failed {}
-    }
-
-    disk.cut_power(each(0..3))
-
-    after = view_of(disk)
-    expect after.all((path, found) => before.get(path)?.0 == found.0)
-    expect before.all((path, _) => after.has(path) or path.starts_with("/nights"))
-
-    // A directory has the new time exactly if it has lost a name.
-    for path, found in after {
-      has_lost = before.any((other, _) => other.cut_last('/').0 == path and not after.has(other))
-      was = before[path].1
-      expect found.1 == if has_lost { Attributes { ..was, modified: now() } } else { was }
-    }
-
-    with Device = edit disk {
-      volume = Volume.mount()
-      audit(edit volume.catalog)
-    }
-  }
-}
-
-test "a power cut while taking over leaves a volume that works, or a disk that can be used again" {
-  var disk = MemoryDisk.new(1000)
-  with OldVolume = observatory() {
-    disk.fail_after(each(0..8))
-    options = each(Options {}, Options { cache_blocks: 0, sync_after_blocks: 0 })
-    with Device = edit disk { expect Volume.take_over(options) fails :device_failed }
-    disk.cut_power(each(0..9))
-    with Device = edit disk {
-      var volume = Volume.mount() catch :no_volume { Volume.take_over() }
-      expect volume.read_all("/nights/jan/m31") == noise(10_000, 31)
-    }
-  }
-}
-
-test "damage to any one block is harmless or reported, and never read as data" {
-  var disk = MemoryDisk.new(1000)
-  with OldVolume = observatory(), Device = edit disk {
-    var volume = Volume.take_over()
-    walk(edit volume)
-  }
-
-  with OldVolume = Unplugged {} {
-    whole = view_of(disk)
-    var reported = 0
-    for block in 0..20 {
-      var damaged = copy disk
-      damaged.damage(block, 3)
-      found = view_of(damaged) catch :damaged {
-        reported += 1
-        continue
-      }
-
-      expect found == whole
-    }
-
-    // These are the bitmap, the tree's one page, and the files' blocks.
-    expect reported == 1 + 1 + 11
-  }
-}
-
-test "a tall tree on a full disk can be emptied, and gives back every block" {
-  set_time_limit(120s)
-  var source = observatory()
-  for number in 0..1500 {
-    source.add_file("/many/{"{number * 7919}".pad_start(255)}", "x")
-  }
-
-  with OldVolume = edit source, Device = MemoryDisk.new(6500) {
-    var volume = Volume.take_over(Options { cache_blocks: 64 })
-    walk(edit volume)
-
-    // Each of these has a span of its own, so they fill the disk with rows as well as blocks.
-    scattered = volume.create("/scattered")
-    var spans = 0
-    loop {
-      volume.write(scattered, (spans * 64 + 63) * 4096, [1]) catch :no_space { break }
-      spans += 1
-    }
-
-    volume.sync()
-    expect volume.catalog.store.tree.height >= 3 and spans > 2000
-    for entry in volume.list("/many") {
-      volume.set_attributes(concat(["/many/", entry.name]), owner: 1)
-    }
-
-    volume.resize(scattered, spans * 32 * 4096)
-    audit(edit volume.catalog, is_complete: true)
-    for entry in volume.list("/") { volume.remove_tree(entry.name) }
-    audit(edit volume.catalog, is_complete: true)
-    expect volume.catalog.store.tree.pager.space.used_count() == 1
-  }
-}
-
-test "a disk that's too small is refused untouched" with OldVolume = observatory() {
-  var disk = MemoryDisk.new(each(0, 1, 4, 5, 40))
-  with Device = edit disk { expect Volume.take_over() fails :no_space }
-  expect disk.blocks_written == 0
 }

@@ -116,6 +116,12 @@ pub fn audit(edit catalog: Catalog, is_complete: Bool = false) {
   expect totals.blocks_left == blocks_left
 }
 
+// Audits a volume as it is in memory, with no sync.
+pub fn audit_volume(volume: Volume, is_complete: Bool = false) {
+  var tables = copy volume.catalog
+  audit(edit tables, is_complete)
+}
+
 pub fn close_and_audit(take volume: Volume) {
   volume.sync()
   var mounted = Catalog.mount(Options {})

@@ -1,12 +1,41 @@
-// A block of the new disk goes bad without the disk noticing.
+// A block of the new disk goes bad without the disk noticing. For blocks 0 and 1, see
+// superblocks.tests.
 
 import ../device { Device }
 import ../memory_disk { MemoryDisk }
 import ../memory_old_volume { MemoryOldVolume }
-import ../old_volume { OldVolume }
-import ./helpers { bytes_at, moved_in, nonzero }
+import ../movein { Volume }
+import ../old_volume { OldVolume, Unplugged }
+import ./helpers { bytes_at, moved_in, nonzero, observatory, walk }
+import ./viewing { view_of }
 
 with Device = MemoryDisk.new(1000), OldVolume = MemoryOldVolume.new()
+
+test "damage to any one block is harmless or reported, and never read as data" {
+  var disk = MemoryDisk.new(1000)
+  with OldVolume = observatory(), Device = edit disk {
+    var volume = Volume.take_over()
+    walk(edit volume)
+  }
+
+  with OldVolume = Unplugged {} {
+    whole = view_of(disk)
+    var reported = 0
+    for block in 0..20 {
+      var damaged = copy disk
+      damaged.damage(block, 3)
+      found = view_of(damaged) catch :damaged {
+        reported += 1
+        continue
+      }
+
+      expect found == whole
+    }
+
+    // These are the bitmap, the tree's one page, and the files' blocks.
+    expect reported == 1 + 1 + 11
+  }
+}
 
 fn block_that_starts_with(bytes: [u8]) -> Size {
   var block = [u8(0); 4096]

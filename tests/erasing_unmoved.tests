@@ -208,6 +208,47 @@ test "a full disk that refuses new erasures can still repeat, lengthen and join 
   volume.remove("/x")
 }
 
+fn Volume.blocks_in_use(self) -> Int { @catalog.store.tree.pager.space.used_count() }
+
+test "an erase that touches an erasure never takes space, however full the disk is" (seed: u32)
+    with OldVolume = Huge {}, Device = MemoryDisk.new(150) {
+  var rng = random.new(seed), volume = Volume.take_over(), erased = List<(Size, Size)>()
+  file = volume.open("/huge")
+  gap = [10, 5000, 1 << 30][rng.below(3)]
+  earlier = rng.between(1, 1500)
+  for n in 0..earlier {
+    volume.erase(file, n * gap, 1)
+    erased.push((n * gap, n * gap + 1))
+  }
+
+  fill_disk(edit volume)
+  loop {
+    at = rng.below(3 * earlier * gap + 100_000)
+    volume.erase(file, at, 1) catch :no_space { break }
+    erased.push((at, at + 1))
+  }
+
+  // Each of these has a byte of an earlier one, or the byte on one side of it.
+  for _ in 0..200 {
+    (start, end) = erased[rng.below(erased.size)]
+    length =
+      rng.between(1, [1, gap, 3 * gap, 300 * gap][rng.below(if rng.chance(0.1) { 4 } else { 3 })])
+    at = max([start - length, start, end][rng.below(3)], 0)
+    before = volume.blocks_in_use()
+    volume.erase(file, at, length)
+    erased.push((at, at + length))
+    expect volume.blocks_in_use() <= before
+  }
+
+  for _ in 0..20 {
+    at = erased[erased.size - 1 - rng.below(200)].1 - rng.below(2)
+    is_erased = erased.any(((start, end)) => start <= at < end)
+    expect bytes_at(edit volume, file, at, 1) == [if is_erased { 0 } else { 7 }]
+  }
+
+  volume.remove("/huge")
+}
+
 // These favor the edges of blocks and spans.
 const edges = Edges {
   blocks: List.filled_by(200, block => block),

@@ -4,6 +4,7 @@ import ../attributes { Attributes, Mode, Time }
 import ../device
 import ../memory_old_volume { MemoryOldVolume }
 import ../movein { Handle, Options, Volume }
+import ../storage/store { rows_per_removal }
 
 pub fn stamp(seconds: Int, mode: Mode, owner: u32, group: u32) -> Attributes {
   Attributes { modified: Time { seconds }, mode, owner, group }
@@ -129,4 +130,15 @@ pub fn set_format(digit: u8) {
   }
 
   device.flush()
+}
+
+// The blocks that are free, or will be at the next sync, beyond those that a removal may need.
+pub fn unneeded_blocks(volume: Volume) -> Int {
+  tree = volume.catalog.store.tree
+  tree.pager.space.available + tree.pager.space.held - rows_per_removal * tree.height
+}
+
+pub fn expect_rooms(volume: Volume, for_names: Size, for_writes: Size = 0) {
+  expect unneeded_blocks(volume)
+    > for_writes + if volume.progress().directories_left > 0 { for_names } else { 0 }
 }

@@ -7,12 +7,6 @@ import ./helpers { names_in, observatory, usual }
 
 with Device = MemoryDisk.new(1000), OldVolume = observatory()
 
-test "taking over lists nothing, and writes a few blocks however large the disk is" {
-  var disk = MemoryDisk.new(1 << 40)
-  with Device = edit disk { _ = Volume.take_over() }
-  expect disk.blocks_written == 4 and OldVolume.list never called
-}
-
 test "a path imports its own directories, once, and no others" {
   var volume = Volume.take_over()
   expect volume.info("/nights/jan/m31").size == 10_000

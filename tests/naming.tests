@@ -1,8 +1,13 @@
+import clock { FakeClock }
+import ../attributes { Attributes, Time }
 import ../device { Device }
 import ../memory_disk { MemoryDisk }
-import ../movein { Volume }
+import ../movein { Options, Volume }
 import ../old_volume { OldVolume }
-import ./helpers { names_in, noise, observatory }
+import ./audit { audit_volume }
+import ./awkward { Failing }
+import ./helpers { names_in, observatory }
+import ./viewing { view_of }
 
 with Device = MemoryDisk.new(1000), OldVolume = observatory()
 
@@ -59,22 +64,6 @@ test "a rename replaces only its own kind, and a handle follows it" {
   expect volume.rename("/", "/top") fails :invalid_name
 }
 
-test "a full disk still lets a file be deleted, which makes room" {
-  var volume = Volume.take_over(movein.Options { room_for_names: 0 }), count = 0
-  {
-    loop {
-      file = volume.create("/spare/{count}")
-      volume.write(file, 0, noise(40_000))
-      count += 1
-    }
-  } catch :no_space {}
-
-  expect count >= 90
-  for number in 0..count { volume.remove("/spare/{number}") }
-  file = volume.create("/large")
-  volume.write(file, 0, noise(3_000_000))
-}
-
 test "a tree is removed without importing the rest of it" {
   var volume = Volume.take_over()
   _ = volume.read_all("/nights/jan/m31")
@@ -82,4 +71,51 @@ test "a tree is removed without importing the rest of it" {
   volume.remove_tree("/nights")
   expect OldVolume.entries_listed == listed and names_in(edit volume, "/") == "readme spare"
   expect volume.dependents() == ["/readme", "/spare"]
+}
+
+test "a power cut in remove_tree leaves whole files, and brings back none that had gone"
+    with Clock = FakeClock { frozen: true } {
+  var disk = MemoryDisk.new(1000)
+  var source = observatory()
+  source.add_directory("/nights/empty")
+  for name in ["a", "b", "c"] { source.add_file("/nights/half/{name}", "x") }
+  with OldVolume = edit source {
+    var volume = with Device = edit disk { Volume.take_over(Options { cache_blocks: 0 }) }
+    with Device = edit disk {
+      volume.remove("/nights/jan/m31")
+
+      // This imports only the first page.
+      with OldVolume = Failing { calls_left: 2 } {
+        expect volume.list("/nights/half") fails :old_unreadable
+      }
+
+      volume.sync()
+    }
+
+    before = view_of(disk)
+    Clock.ms += 1000
+    disk.fail_after(each(0..80))
+    with Device = edit disk {
+      volume.remove_tree("/nights") catch :device_failed {}
+    }
+
+    disk.cut_power(each(0..3))
+
+    after = view_of(disk)
+    expect after.all((path, found) => before.get(path)?.0 == found.0)
+    expect before.all((path, _) => after.has(path) or path.starts_with("/nights"))
+
+    // A directory has the new time exactly if it has lost a name.
+    for path, found in after {
+      has_lost = before.any((other, _) => other.cut_last('/').0 == path and not after.has(other))
+      was = before[path].1
+      expect found.1
+        == if has_lost { Attributes { ..was, modified: Time.of(Clock.now()) } } else { was }
+    }
+
+    with Device = edit disk {
+      volume = Volume.mount()
+      audit_volume(volume)
+    }
+  }
 }

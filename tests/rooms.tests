@@ -5,7 +5,8 @@ import ../memory_disk { MemoryDisk }
 import ../memory_old_volume { MemoryOldVolume }
 import ../movein { Options, Volume }
 import ../old_volume { OldVolume }
-import ./helpers { noise, walk }
+import ./audit { audit_volume }
+import ./helpers { expect_rooms, noise, observatory, unneeded_blocks, walk }
 
 with Device = MemoryDisk.new(1600), OldVolume = MemoryOldVolume.new()
 
@@ -99,6 +100,31 @@ test "each room takes just its own size, from just the contents that have to lea
   no_rooms = Options { room_for_names: 0, room_for_writes: 0 }
   fitted = blocks_that_fit(207, options, filling, is_unfinished)
   expect fitted > 100 and fitted == blocks_that_fit(207 - kept, no_rooms, filling, is_unfinished)
+}
+
+// On the larger disks, the write's block map takes more than any fixed spare.
+test "the largest write that's accepted leaves the room for names, and room to delete" {
+  (disk_size, at, room) =
+    each((300, 0, 0), (2000, 4095, 500), (16_000, 1 << 40, 0), (16_000, 1, 1000))
+  data = List.filled(disk_size * 4096, u8(1))
+  with OldVolume = observatory(), Device = MemoryDisk.new(disk_size) {
+    var volume = Volume.take_over(Options { room_for_names: room })
+    file = volume.open("/readme")
+    before = unneeded_blocks(volume)
+    for blocks in reverse 1..disk_size {
+      volume.write(file, at, data[..blocks * 4096]) catch :no_space {
+        expect volume.size(file) == 27 and unneeded_blocks(volume) == before
+        continue
+      }
+
+      break
+    }
+
+    expect volume.size(file) - at > data.size / 2
+    expect_rooms(volume, room)
+    volume.remove("/readme")
+    audit_volume(volume)
+  }
 }
 
 test "rooms that are larger than the disk stop nothing but storing contents, and aren't saved" {

@@ -1,6 +1,5 @@
 import ../device { Device }
 import ../memory_disk { MemoryDisk }
-import ../memory_old_volume { MemoryOldVolume }
 import ../movein { Volume }
 import ../old_volume { OldVolume, Unplugged }
 import ./helpers { noise, observatory }
@@ -78,14 +77,4 @@ test "cutting a file short frees its blocks" {
   }
 
   expect volume.read_all(m42) == noise(10, 2)
-}
-
-test "a write that would leave no room to delete is refused, and changes nothing" {
-  with Device = MemoryDisk.new(30_000), OldVolume = MemoryOldVolume.new() {
-    var volume = Volume.take_over()
-    file = volume.create("/f")
-    expect volume.write(file, 0, List.filled(29_900 * 4096, u8(1))) fails :no_space
-    expect volume.size(file) == 0
-    volume.remove("/f")
-  }
 }
