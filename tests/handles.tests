@@ -1,10 +1,21 @@
-// A handle is used on a volume that didn't give it.
+// A handle is used on a volume or a mount that didn't give it. For the handles of deleted files,
+// see links.tests.
 
 import ../device { Device }
 import ../memory_disk { MemoryDisk }
 import ../memory_old_volume { MemoryOldVolume }
 import ../movein { Handle, Volume }
 import ../old_volume { OldVolume }
+import ./helpers { observatory }
+
+test "a handle from an earlier mount is refused"
+    with Device = MemoryDisk.new(1000), OldVolume = observatory() {
+  var volume = Volume.take_over()
+  readme = volume.open("/readme")
+  volume = Volume.mount()
+  _ = volume.open("/readme")
+  expect volume.size(readme) fails :stale_handle
+}
 
 fn with_one_file(serial: u64, path: Str) -> MemoryOldVolume {
   var source = MemoryOldVolume.new(serial)
@@ -73,4 +84,18 @@ test "only its own volume accepts a handle, however little the old volumes diffe
     expect volume.read_all("/log") == "this is /log" and volume.read_all("/new") == []
     for handle in own { expect not accepts(edit volume, handle).has(false) }
   }
+}
+
+test "a handle from another move of the same old volume can't rewrite a target"
+    with Device = MemoryDisk.new(400), OldVolume = MemoryOldVolume.new() {
+  OldVolume.add_symlink("/l", "there")
+  foreign = with Device = MemoryDisk.new(400), OldVolume = MemoryOldVolume.new() {
+    var other = Volume.take_over()
+    other.create("/f")
+  }
+
+  var volume = Volume.take_over()
+  expect volume.info("/l").id == Int(foreign.id)
+  expect volume.write(foreign, 0, "w") fails :stale_handle
+  expect volume.resize(foreign, 0) fails :stale_handle
 }

@@ -17,6 +17,14 @@ fn labeled(serial: u64, label: Str) -> MemoryOldVolume {
 
 with Device = MemoryDisk.new(1000), OldVolume = labeled(1, "right")
 
+test "a different old volume is refused" {
+  _ = Volume.take_over()
+  var volume = Volume.mount()
+  with OldVolume = MemoryOldVolume.new(serial: 2) {
+    expect volume.list("/") fails :wrong_old_volume
+  }
+}
+
 type Gap = idle | restart | failed_read | failed_listing
 
 test "another volume's names and bytes are refused, whenever it was swapped in" {

@@ -1,6 +1,5 @@
 import ../device { Device }
 import ../memory_disk { MemoryDisk }
-import ../memory_old_volume { MemoryOldVolume }
 import ../movein { Entry, Kind, Volume }
 import ../old_volume { Identity, Listing, OldEntry, OldFile, OldKind, OldVolume, Unplugged }
 import ./helpers { names_in, observatory, usual }
@@ -48,14 +47,6 @@ test "what was imported and synced needs no old volume after a restart" {
   }
 
   expect names_in(edit volume, "/nights/jan") == "log m31 m42"
-}
-
-test "a different old volume is refused" {
-  _ = Volume.take_over()
-  var volume = Volume.mount()
-  with OldVolume = MemoryOldVolume.new(serial: 2) {
-    expect volume.list("/") fails :wrong_old_volume
-  }
 }
 
 fn answer_with(names: [Str]) -> OldVolume.list {
@@ -115,6 +106,19 @@ test "a file and a directory with the same old id are reported" {
   var volume = Volume.take_over()
   var entries: List<OldEntry> = [empty_file("a", 7), empty_directory("b", 7)]
   if each(true, false) { entries.reverse() }
+  OldVolume.list.answer_next(:listed(Listing { entries, next: none }))
+  expect volume.list("/") fails :old_invalid
+}
+
+test "a file and a link with the same old id are reported" {
+  found = OldFile { size: 1, links: 2 }
+  var entries: List<OldEntry> = [
+    OldEntry { name: "a", id: 7, kind: :file(found), attributes: usual },
+    OldEntry { name: "b", id: 7, kind: :symlink(found), attributes: usual },
+  ]
+
+  if each(true, false) { entries.reverse() }
+  var volume = Volume.take_over()
   OldVolume.list.answer_next(:listed(Listing { entries, next: none }))
   expect volume.list("/") fails :old_invalid
 }

@@ -37,19 +37,3 @@ test "a file that's larger than the disk can still be read" {
   var volume = Volume.take_over()
   for _ in 0..2 { expect volume.read_all("/survey") == noise(5_000_000) }
 }
-
-test "blocks of zeros take no space" {
-  sparse = noise(5000) + List.filled(5_000_000, u8(0)) + noise(5000)
-  OldVolume.add_file("/sparse", sparse)
-  var volume = Volume.take_over()
-  expect volume.read_all("/sparse") == sparse
-  with OldVolume = Unplugged {} { expect volume.read_all("/sparse") == sparse }
-}
-
-test "a handle from an earlier mount is refused" {
-  var volume = Volume.take_over()
-  readme = volume.open("/readme")
-  volume = Volume.mount()
-  _ = volume.open("/readme")
-  expect volume.size(readme) fails :stale_handle
-}

@@ -3,7 +3,7 @@ import ../device { Device }
 import ../memory_disk { MemoryDisk }
 import ../memory_old_volume { MemoryOldVolume }
 import ../movein { Entry, Options, Volume }
-import ../old_volume { Listing, OldEntry, OldFile, OldVolume, Unplugged }
+import ../old_volume { OldVolume, Unplugged }
 import ./helpers { attributes_of, noise, stamp, usual, walk }
 
 with Device = MemoryDisk.new(400),
@@ -47,32 +47,6 @@ test "a target that would take the room for writes is read, but not kept" {
   expect volume.read_target("/l") == "there"
   expect walk(edit volume) fails :no_space
   expect volume.dependents() == ["/l"]
-}
-
-test "a file and a link with the same old id are reported" {
-  found = OldFile { size: 1, links: 2 }
-  var entries: List<OldEntry> = [
-    OldEntry { name: "a", id: 7, kind: :file(found), attributes: usual },
-    OldEntry { name: "b", id: 7, kind: :symlink(found), attributes: usual },
-  ]
-
-  if each(true, false) { entries.reverse() }
-  var volume = Volume.take_over()
-  OldVolume.list.answer_next(:listed(Listing { entries, next: none }))
-  expect volume.list("/") fails :old_invalid
-}
-
-test "a handle from another move of the same old volume can't rewrite a target" {
-  OldVolume.add_symlink("/l", "there")
-  foreign = with Device = MemoryDisk.new(400), OldVolume = MemoryOldVolume.new() {
-    var other = Volume.take_over()
-    other.create("/f")
-  }
-
-  var volume = Volume.take_over()
-  expect volume.info("/l").id == Int(foreign.id)
-  expect volume.write(foreign, 0, "w") fails :stale_handle
-  expect volume.resize(foreign, 0) fails :stale_handle
 }
 
 test "naming, removing and setting attributes act on the link itself" {

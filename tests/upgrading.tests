@@ -1,4 +1,5 @@
-// The disk was written by version 1 of the format, which had no attributes or symbolic links.
+// The disk was written by an earlier version of the format. Version 1 had no attributes or symbolic
+// links, and version 2 had no erasures.
 
 import clock { FakeClock }
 import ../attributes { Time }

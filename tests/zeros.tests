@@ -9,9 +9,19 @@ import ../movein { Handle, Volume }
 import ../old_volume { OldVolume, Unplugged }
 import ./audit { close_and_audit }
 import ./awkward { Huge }
-import ./helpers { Edges, bytes_at, formats, moved_in, nonzero, some_offset, walk, zeroed }
+import ./helpers {
+  Edges, bytes_at, formats, moved_in, noise, nonzero, observatory, some_offset, walk, zeroed,
+}
 
 with Device = MemoryDisk.new(1000), OldVolume = MemoryOldVolume.new()
+
+test "blocks of zeros take no space" with OldVolume = observatory() {
+  sparse = noise(5000) + List.filled(5_000_000, u8(0)) + noise(5000)
+  OldVolume.add_file("/sparse", sparse)
+  var volume = Volume.take_over()
+  expect volume.read_all("/sparse") == sparse
+  with OldVolume = Unplugged {} { expect volume.read_all("/sparse") == sparse }
+}
 
 fn expect_zeros(edit volume: Volume, file: Handle, size: Size) {
   zeros = List.filled(1 << 20, u8(0))
