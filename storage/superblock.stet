@@ -103,7 +103,12 @@ pub fn find() -> Newest? {
 // Each version only adds kinds of row, so a disk from an earlier one is read as it is.
 fn known_version(bytes: [u8]) -> Version? {
   if not bytes.starts_with(format_name) { return none }
-  Version.all.first_where(version => version.digit == bytes[version_at])
+  match bytes[version_at] {
+    '1' => :before_attributes
+    '2' => :before_erasures
+    '3' => :with_erasures
+    else => none
+  }
 }
 
 fn decode(bytes: [u8]) -> Superblock? {
