@@ -48,7 +48,7 @@ pub fn Walk.step(edit self, edit catalog: Catalog) -> Bool {
   true
 }
 
-// Copies the next run of missing blocks, looking no further than the end of one span.
+// Copies the next run of missing blocks in the span that the walk has reached, if there is one.
 fn Walk.advance_file(edit self, edit catalog: Catalog, id: Id, before: File) {
   proved require if catalog.is_settled() { catalog.has_in_use(id, before) }
   claim fails or catalog.has_ended_its_changes(old catalog)
@@ -64,8 +64,7 @@ fn Walk.advance_file(edit self, edit catalog: Catalog, id: Id, before: File) {
   contents.keep_fetched(edit catalog, id, edit file, edit span, start, run, walked)
 }
 
-// Returns the index of the first block that's on the old volume, from where the walk is in its
-// span.
+// Returns the span's first block that's on the old volume, from where the walk is in it.
 fn next_old_block(file: File, span: Span) -> Int? {
   claim if result is some(found) { file.walked % blocks_per_span <= found < blocks_per_span }
   claim if result is some(found) { block_map.is_old(span, file.inherited, found) }
@@ -82,9 +81,10 @@ fn next_old_block(file: File, span: Span) -> Int? {
 
 // Moves the walk past a span that has nothing left to copy.
 fn skip_span(edit catalog: Catalog, id: Id, edit file: File, span: Span) {
-  proved require span.number == file.walked / blocks_per_span and next_old_block(file, span) is none
   proved require if catalog.is_settled() {
-    catalog.has_in_use(id, file) and catalog.maps.of(id).holds(span)
+    catalog.has_in_use(id, file) and every block in 0..span.first_block() + blocks_per_span {
+      not catalog.maps.of(id).is_old(file, block)
+    }
   }
 
   claim fails or catalog.has_ended_its_changes(old catalog)
