@@ -21,7 +21,7 @@ release_and_expect() {
 }
 
 sed -n '/^```stet$/,/^```$/p' "$package/README.md" | grep -v '^```' |
-  release_and_expect 'clear, comet seen' true
+  release_and_expect true 'clear, comet seen'
 
 # This one makes every call, through providers of its own.
 release_and_expect 'clear true' 'latest 1' <<'END'

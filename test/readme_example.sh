@@ -14,4 +14,4 @@ echo '  may use Clock' >> package.stet
 sed -n '/^```stet$/,/^```$/p' "$package/README.md" | grep -v '^```' > src/main.stet
 stet build src/main.stet --dev -o example
 ./example > printed
-printf '%s\n' 'clear, comet seen' true | diff - printed
+printf '%s\n' true 'clear, comet seen' | diff - printed
