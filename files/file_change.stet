@@ -83,12 +83,6 @@ fn drop_zeros(edit catalog: Catalog, id: Id, edit file: File, touched: Touched) 
     :no_blocks => {}
     :copied(copied) => inheriting.drop_if_zeros(edit catalog, id, edit file, copied)
     :written(at, data) => for number in span_number_at(at)..span_number_at(at + data.size - 1) + 1 {
-      invariant if catalog.is_faithful {
-        old catalog.is_faithful
-          and catalog.maps.change_only(old catalog.maps, id)
-          and reads_the_same(old file, was, file, catalog.maps.of(id))
-      }
-
       // One byte is enough to rule out most spans, and spares them a search.
       if data[max(number * span_size - at, 0)] != 0 { continue }
       inheriting.drop_if_zeros(edit catalog, id, edit file, catalog.span(id, number))

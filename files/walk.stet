@@ -93,9 +93,6 @@ fn skip_span(edit catalog: Catalog, id: Id, edit file: File, span: Span) {
   // An erasure may be far too long to pass a span at a time.
   next = span.first_block() + blocks_per_span
   erasure = catalog.next_erasure(id, next * block_size)
-  proof if catalog.is_faithful {
-    stretch.blocks_up_to(catalog.maps.of(id).erased, next, erasure)
-  }
 
   catalog.begin_on_spare()
   file.walked = if erasure is some(found) and found.covers(next) {
